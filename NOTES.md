@@ -1,0 +1,20 @@
+# Notes
+
+## Open questions
+- **What do the office's extracts look like?** SPEC.md names no format. The program reads one WKT
+  `POLYGON` on each line, and a parcel is known by its line. Parcel numbers, other attributes and
+  `MULTIPOLYGON` are refused, and never dropped.
+- **Does "lossless" cover the spelling of the text?** It's taken to cover what SPEC.md lists, and
+  the order of parcels and holes. Spacing, letter case, line endings, `+` and leading zeros aren't
+  kept.
+
+## Rules that must always hold
+1. Every outline comes back with the same vertices, starting point, direction and holes, in the
+   order that I sent them.
+2. A boundary that neighbors have in common is stored once, whichever way each of them runs along it.
+3. Boundaries are shared only where their coordinates match exactly. My slivers, overlaps, spikes
+   and repeated points are never tidied away.
+4. No other predictor would have stored an arc in fewer bits than the one that it got.
+5. A damaged file is refused. It never gives me wrong parcels, or crashes the program.
+6. A run that fails leaves my files as they were.
+7. A whole canton takes seconds.
