@@ -1,0 +1,13 @@
+// The polygons of a survey extract, exactly as they were sent.
+import ./groups { Groups }
+
+// A position, in whole millimeters.
+pub data Point { x: Int, y: Int }
+
+pub data Extract {
+  // The rings of all parcels, in order. A ring doesn't repeat its first vertex at its end.
+  rings: Groups<Point> = Groups.new(),
+
+  // How many of the rings belong to each parcel. Its first is its outline, and the rest are holes.
+  ring_counts: List<Size> = [],
+}

@@ -1,0 +1,59 @@
+import ./samples { Ring, extract_of, parse }
+
+fn text_of(extract: Extract) -> Text {
+  var text = List<u8>()
+  write(extract, edit text)
+  text.utf8_lossy()
+}
+
+fn error_in(line: Str) -> (Int, Problem)? {
+  var extract = Extract {}
+  read_polygon(line, edit extract) catch e { return (e.column, e.problem) }
+  none
+}
+
+test "a polygon with a hole" {
+  text = "POLYGON ((0 0, 9 0, 9 -9, 0 0), (5 -1, 8 -4, 8 -1, 5 -1))\n"
+  extract = parse(text)
+  expect extract.ring_counts == [2]
+  expect extract.rings.group(0)
+    == [Point { x: 0, y: 0 }, Point { x: 9, y: 0 }, Point { x: 9, y: -9 }]
+  expect text_of(extract) == text
+}
+
+test "other spellings are written back in the usual one" {
+  expect text_of(parse(" polygon((+1\t02,3 -0 , 1 2 ) ) \nPolygon empty"))
+    == "POLYGON ((1 2, 3 0, 1 2))\nPOLYGON EMPTY\n"
+}
+
+test "repeated points and the largest coordinates are kept" {
+  text = each(
+    "POLYGON ((1 1, 1 1))\n",
+    "POLYGON ((1 1, 1 1, 2 2, 1 1, 1 1))\n",
+    "POLYGON ((-9223372036854775808 9223372036854775807, -9223372036854775808 9223372036854775807))\n",
+  )
+  expect text_of(parse(text)) == text
+}
+
+test "what's written reads back the same" (parcels: List<List<Ring>>) {
+  extract = extract_of(parcels)
+  expect parse(text_of(extract)) == extract
+}
+
+test "a mistake is reported with its column" {
+  expect error_in("") == (1, :no_polygon)
+  expect error_in("MULTIPOLYGON (((0 0, 0 0)))") == (1, :no_polygon)
+  expect error_in("POLYGON Z ((0 0 0, 0 0 0))") == (9, :no_open)
+  expect error_in("POLYGON (0 0, 0 0)") == (10, :no_open)
+  expect error_in("POLYGON (())") == (11, :no_coordinate)
+  expect error_in("POLYGON ((0 0.5, 0 0.5))") == (13, :no_coordinate)
+  expect error_in("POLYGON ((1e3 0, 1e3 0))") == (11, :no_coordinate)
+  expect error_in("POLYGON ((1-2, 1-2))") == (11, :no_coordinate)
+  expect error_in("POLYGON ((- 2, - 2))") == (11, :no_coordinate)
+  expect error_in("POLYGON ((9223372036854775808 0, 0 0))") == (11, :too_large)
+  expect error_in("POLYGON ((0 0 0, 0 0 0))") == (15, :no_comma)
+  expect error_in("POLYGON ((0 0, 0 0)") == (20, :no_comma)
+  expect error_in("POLYGON ((0 0, 1 0, 1 1))") == (24, :not_closed)
+  expect error_in("POLYGON ((0 0))") == (14, :not_closed)
+  expect error_in("POLYGON ((0 0, 0 0)) 17") == (22, :trailing_text)
+}
