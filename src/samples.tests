@@ -24,3 +24,13 @@ pub fn extract_of(parcels: [List<Ring>]) -> Extract {
 
   extract
 }
+
+// With only nine places to go, generated rings often share edges, repeat points and turn back.
+pub type Spot = Int where 0 <= it < 9
+pub type CrowdedRing = List<Spot> where it.size > 0
+
+pub fn crowded_extract(parcels: [List<CrowdedRing>]) -> Extract {
+  extract_of(parcels.map(rings => rings.map(ring => on_grid(ring))))
+}
+
+fn on_grid(ring: CrowdedRing) -> Ring { ring.map(spot => Point { x: spot % 3, y: spot / 3 }) }
