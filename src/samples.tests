@@ -34,3 +34,6 @@ pub fn crowded_extract(parcels: [List<CrowdedRing>]) -> Extract {
 }
 
 fn on_grid(ring: CrowdedRing) -> Ring { ring.map(spot => Point { x: spot % 3, y: spot / 3 }) }
+
+// Three plots, a road, an enclave and two houses.
+pub const street: Str = embed "../examples/street.wkt"
