@@ -1,0 +1,27 @@
+// What the `info` command says about a packed file.
+import ./prediction { Predictor }
+import ./walks { Decoded }
+
+pub fn describe(decoded: Decoded, file_size: Size) -> Text {
+  network = decoded.network
+  vertices = network.walks.items.sum(leg => network.arcs.group(leg.arc).size - 1)
+
+  var text = ""
+  text.add("parcels: {network.ring_counts.size}\n")
+  text.add("rings: {network.walks.count()}\n")
+  text.add("vertices: {vertices}\n")
+  text.add("stored edges: {network.arcs.items.size - network.arcs.count()}\n")
+  text.add("junctions: {network.junctions.size}\n")
+  text.add("arcs: {network.arcs.count()}\n")
+  for at, predictor in Predictor.all {
+    text.add("  {predictor.name}: {decoded.predictor_uses[at]}\n")
+  }
+
+  text.add("  with nothing to predict: {network.arcs.count() - decoded.predictor_uses.sum()}\n")
+  text.add("bytes: {file_size}\n")
+  if vertices > 0 {
+    text.add("bits per vertex: {(8.0 * F64(file_size) / F64(vertices)).to_fixed(1)}\n")
+  }
+
+  text
+}
