@@ -1,0 +1,45 @@
+#!/usr/bin/env python3
+"""Reads the built program's files with a second reader, which checks each arc's predictor too."""
+import os
+import pathlib
+import random
+import re
+import subprocess
+import sys
+
+HERE = pathlib.Path(__file__).resolve().parent
+sys.dont_write_bytecode = True
+sys.path.insert(0, str(HERE / "support"))
+import canton
+import plain_reader
+
+
+def check(polygons):
+    text = "".join(map(canton.wkt, polygons)).encode()
+    file = subprocess.check_output([os.environ["PROGRAM"], "pack"], input=text)
+    unpacked, arcs = plain_reader.read(file)
+    assert unpacked == polygons
+
+    sent = {frozenset(edge) for rings in polygons for ring in rings
+            for edge in zip(ring, ring[1:] + ring[:1])}
+    stored = [frozenset(edge) for arc in arcs for edge in zip(arc, arc[1:])]
+    assert set(stored) == sent and len(stored) == len(sent)
+
+
+def parse(line):
+    return [[tuple(map(int, point.split())) for point in ring.split(",")][:-1]
+            for ring in re.findall(r"\(([^()]+)\)", line)]
+
+
+check([parse(line) for line in (HERE.parent / "examples/street.wkt").read_text().splitlines()])
+
+rng = random.Random(1)
+villages = list(canton.polygons(3200))
+check(villages)
+check(rng.sample(villages, len(villages) // 2))
+
+# Scribbles over a few coordinates, some of which are at the edges of the arithmetic.
+for values in ([0, 1], [0, 1, 2, 3, 5], [-2**63, -2**30, -1, 0, 7, 2**30, 2**30 + 1, 2**63 - 1]):
+    for parcels in (1, 2, 3, 5, 8, 200):
+        check([[[(rng.choice(values), rng.choice(values)) for _ in range(rng.randint(1, 9))]
+                for _ in range(rng.randint(0, 2))] for _ in range(parcels)])
