@@ -17,6 +17,7 @@ pub fn cut(extract: Extract) -> Network {
   var cutter = Cutter {
     is_junction: find_junctions(extract, vertices, vertex_count),
     network: Network { ring_counts: extract.ring_counts },
+    junction_numbers: List.filled(vertex_count, none),
   }
 
   for ring in 0..extract.rings.count() {
@@ -29,9 +30,10 @@ pub fn cut(extract: Extract) -> Network {
 
 // Returns the vertex of each point, and how many distinct ones there are.
 fn number_vertices(points: [Point]) -> (List<Vertex>, Size) {
-  var numbers = Map<Point, Vertex>(), vertices = List<Vertex>()
-  for point in points { vertices.push(numbers.get_or_insert(point, numbers.size)) }
-  (vertices, numbers.size)
+  var seen = Map<Point, Bool>()
+  seen.reserve(points.size)
+  vertices: List<Vertex> = points.map(point => seen.position_or_insert(point, true))
+  (vertices, seen.size)
 }
 
 // Returns whether each vertex is a junction.
@@ -67,7 +69,9 @@ fn after(at: Int, size: Int) -> Int {
 type Cutter {
   is_junction: List<Bool>,
   network: Network,
-  junction_numbers: Map<Vertex, Size> = Map(),
+
+  // For each vertex, its number in the network, once an arc has ended at it.
+  junction_numbers: List<Size?>,
 
   // The leg that begins with each directed edge out of a junction.
   legs_by_edge: Map<(Vertex, Vertex), Leg> = Map(),
@@ -102,7 +106,7 @@ fn Cutter.best_start(self, ring: [Vertex]) -> Int {
     if is_arc_known and follows_new_arc { return at }
     follows_new_arc = not is_arc_known
     if first is none { first = at }
-    if first_known is none and @junction_numbers.has(vertex) { first_known = at }
+    if first_known is none and @junction_numbers[vertex] is not none { first_known = at }
   }
 
   first_known else first else panic("every ring has a junction")
@@ -110,6 +114,8 @@ fn Cutter.best_start(self, ring: [Vertex]) -> Int {
 
 // Returns the known leg by which a ring leaves the junction at a position.
 fn Cutter.leg_from(self, ring: [Vertex], at: Int) -> Leg? {
+  // No arc has reached a new junction, so the slower lookup can be skipped.
+  if @junction_numbers[ring[at]] is none { return none }
   @legs_by_edge.get((ring[at], ring[after(at, ring.size)]))
 }
 
@@ -135,7 +141,7 @@ fn Cutter.add_arc(edit self, points: [Point], ring: [Vertex], start: Int) -> Leg
 }
 
 fn Cutter.junction_number(edit self, vertex: Vertex, point: Point) -> Size {
-  if @junction_numbers.get(vertex) is some(number) { return number }
+  if @junction_numbers[vertex] is some(number) { return number }
   number = @network.junctions.size
   @junction_numbers[vertex] = number
   @network.junctions.push(point)

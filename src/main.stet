@@ -82,9 +82,7 @@ fn pack(input: Path?, output: Path?) {
 fn unpack(input: Path?, output: Path?) {
   check_distinct(input, output)
   extract = packed.unpack(io.reader_or_stdin(input).read_all())
-  var text = List<u8>()
-  wkt.write(extract, edit text)
-  io.save_or_print(output, add => add(text))
+  io.save_or_print(output, add => wkt.write(extract, add))
 }
 
 fn check_distinct(input: Path?, output: Path?) {

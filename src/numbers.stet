@@ -3,6 +3,7 @@
 // A number is the Huffman word of its class, and then the bits that the class leaves open. Each
 // field has a code of its own, which both sides learn from the numbers so far, so a file needs no
 // tables. The codes only change in `adapt`, so until then a number's cost is known exactly.
+import cursor
 import leb128
 import cursor/bits
 import ./huffman { Code, Symbol, Weights }
@@ -24,9 +25,6 @@ pub type Field =
   | square_run
   | square_miss
   | parallelogram_miss
-
-// The stream stopped in the middle of a number.
-pub type CutShort {}
 
 // A class gives a number's width and its lowest bit, which is the sign of a zigzagged one.
 fn class_of(number: u64) -> Symbol { 2 * (number >> 1).bit_width() + Int(number & 1) }
@@ -141,15 +139,21 @@ pub fn Reader.new(bytes: [u8]) -> Reader {
   Reader { model: Model.new(), input: bits.reader(bytes) }
 }
 
-pub fn Reader.get(edit self, field: Field) -> u64 fails CutShort {
-  (class, length) = @model.code(field).decode(@input.peek())
+// One peek gives this many bits, which hold all but the largest numbers.
+const window_bits = 57
+
+// Fails if the stream stops in the middle of the number.
+pub fn Reader.get(edit self, field: Field) -> u64 fails cursor.Error {
+  window = @input.peek()
+  (class, length) = @model.code(field).decode(window)
   width = middle_width(class)
-  middle = {
+  middle = if length + width <= window_bits {
+    @input.skip(length + width)
+    (window >> (64 - length - width)) & ((u64(1) << width) - 1)
+  } else {
     @input.skip(length)
-    high = if width > 32 { @input.unsigned(width - 32) } else { 0 }
-    (u64(high) << 32) | u64(@input.unsigned(min(width, 32)))
-  } catch _ {
-    fail CutShort {}
+    high = @input.unsigned(width - 32)
+    (u64(high) << 32) | u64(@input.unsigned(32))
   }
 
   @model.count(field, class)

@@ -69,5 +69,5 @@ test "a number that's cut short is refused" {
   writer.put(:jump, u64.max_value())
   bytes = writer.finish()
   var reader = Reader.new(bytes[..each(0..bytes.size)])
-  expect reader.get(:jump) fails CutShort {}
+  expect reader.get(:jump) fails cursor.Error(_)
 }

@@ -1,3 +1,4 @@
+import cursor
 import ./cutting
 import ./samples { CrowdedRing, Ring, crowded_extract, extract_of, parse }
 
@@ -115,7 +116,7 @@ test "a walk that can't be is refused" {
     (:ring_count, 1),
     (:start, each(1, 2, 4, u64.max_value())),
   ]) fails BadWalk.unknown_junction
-  expect read_stream([(:parcel_count, 1 << 40)]) fails numbers.CutShort {}
+  expect read_stream([(:parcel_count, 1 << 40)]) fails cursor.Error(_)
   expect read_stream([(:parcel_count, u64.max_value())]) fails BadWalk.impossible_count
 }
 

@@ -99,9 +99,11 @@ fn Parser.skip_blanks(edit self) { @at = @line.skip(@at, blanks) }
 
 fn Parser.error(self, problem: Problem) -> SyntaxError { SyntaxError { column: @at + 1, problem } }
 
-// Adds a line to `text` for each of the extract's parcels.
-pub fn write(extract: Extract, edit text: List<u8>) {
-  var first_ring = 0
+const piece_size = 1 << 16
+
+// Writes a line for each parcel. The text is passed to `add` in pieces, and is never held whole.
+pub fn write<E>(extract: Extract, add: fn([u8]) fails E) {
+  var text = List<u8>(), first_ring = 0
   for ring_count in extract.ring_counts {
     text.extend(if ring_count == 0 { "POLYGON EMPTY\n" } else { "POLYGON (" })
     for index in 0..ring_count {
@@ -110,7 +112,13 @@ pub fn write(extract: Extract, edit text: List<u8>) {
     }
 
     first_ring += ring_count
+    if text.size >= piece_size {
+      add(text)
+      text.clear()
+    }
   }
+
+  add(text)
 }
 
 fn write_ring(ring: [Point], edit text: List<u8>) {

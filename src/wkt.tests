@@ -2,7 +2,7 @@ import ./samples { Ring, extract_of, parse }
 
 fn text_of(extract: Extract) -> Text {
   var text = List<u8>()
-  write(extract, edit text)
+  write(extract, piece => text.extend(piece))
   text.utf8_lossy()
 }
 
@@ -32,6 +32,11 @@ test "repeated points and the largest coordinates are kept" {
     "POLYGON ((1 1, 1 1, 2 2, 1 1, 1 1))\n",
     "POLYGON ((-9223372036854775808 9223372036854775807, -9223372036854775808 9223372036854775807))\n",
   )
+  expect text_of(parse(text)) == text
+}
+
+test "a text of several pieces" {
+  text = "POLYGON ((1 2, 3 4, 1 2))\n".repeat(6000)
   expect text_of(parse(text)) == text
 }
 
