@@ -18,3 +18,16 @@
 5. A damaged file is refused. It never gives me wrong parcels, or crashes the program.
 6. A run that fails leaves my files as they were.
 7. A whole canton takes seconds.
+
+## Other rules
+- A coordinate may be any signed 64-bit whole number. A decimal point is refused, even in `12.0`,
+  since it suggests that the extract is in meters. So is a third coordinate.
+- A ring has to end at its first point. Nothing else is asked of it: it may have no area, cross
+  itself, or lie outside its outline. `POLYGON EMPTY` and an empty extract are accepted.
+- A blank line is refused, since skipping it would move every later parcel to another line.
+- An edge is shared only if both neighbors have both of its ends as consecutive vertices. A vertex
+  that only one of them has on a straight boundary is never given to the other.
+- "Cheapest" means the fewest bits for that arc, with the codes as they stand when it's reached. A
+  tie goes to straight, and then to square.
+- The same polygons in the same order always give the same packed file.
+- `-o` replaces an existing file, unless it's the named input. `pack` won't write to a terminal.
