@@ -33,6 +33,7 @@ def round_trip(name, polygons):
 
 
 assert round_trip("canton", canton.polygons(480_000)) < 16_000_000
+assert round_trip("shuffled canton", canton.polygons(160_000, shuffled=True)) < 7_000_000
 
 slices = [[[(0, 0), (i, 10**6), (i + 1, 10**6)]] for i in range(300_000)]
 random.Random(1).shuffle(slices)

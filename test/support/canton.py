@@ -1,8 +1,9 @@
-"""Makes up a survey extract, as WKT on standard output: canton.py PARCELS [SEED]
+"""Makes up a survey extract, as WKT on standard output: canton.py PARCELS [SEED [SHUFFLED]]
 
 Each village is a grid of plots at some angle, in Swiss coordinates. Plots have uneven widths, so
 they meet the next row at T junctions. Some boundaries wander, most plots have a house, and a few
 have an enclave or miss their neighbor by a millimeter. Rings start anywhere and run either way.
+With a SHUFFLED of 1, each village's polygons come in a random order.
 """
 import math
 import random
@@ -67,12 +68,16 @@ def village(rng, east, north, side):
     yield from houses
 
 
-def polygons(parcels, seed=1):
+def polygons(parcels, seed=1, shuffled=False):
     rng = random.Random(seed)
     side = min(40, math.isqrt(parcels))
     for index in range(parcels // side**2):
         east, north = 2_670_000_000 + index % 16 * 3_000_000, 1_225_000_000 + index // 16 * 3_000_000
-        for rings in village(rng, east, north, side):
+        members = village(rng, east, north, side)
+        if shuffled:
+            members = list(members)
+            rng.shuffle(members)
+        for rings in members:
             turned = []
             for ring in rings:
                 start = rng.randrange(len(ring))
