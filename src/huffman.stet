@@ -6,7 +6,7 @@ pub type Symbol = Int where 0 <= it < symbol_count
 
 // A tree that's 23 deep has weights that add up to at least 75,025, the 25th Fibonacci number.
 pub const max_total_weight = 1 << 16
-const max_length = 22
+pub const max_length = 22
 const node_count = 2 * symbol_count - 1
 
 pub type Weights = [Int; symbol_count]

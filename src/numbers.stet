@@ -27,29 +27,29 @@ pub type Field =
   | parallelogram_miss
 
 // A class gives a number's width and its lowest bit, which is the sign of a zigzagged one.
-fn class_of(number: u64) -> Symbol { 2 * (number >> 1).bit_width() + Int(number & 1) }
+pub fn class_of(number: u64) -> Symbol { 2 * (number >> 1).bit_width() + Int(number & 1) }
 
 // Returns how many bits lie between the highest and the lowest of a number in this class.
-fn middle_width(class: Symbol) -> Int { max(class / 2 - 1, 0) }
+pub fn middle_width(class: Symbol) -> Int { max(class / 2 - 1, 0) }
 
-fn middle_of(number: u64) -> u64 {
+pub fn middle_of(number: u64) -> u64 {
   claim from_parts(class_of(number), result) == number by bits
   claim result >> middle_width(class_of(number)) == 0 by bits
 
   (number >> 1) & ((u64(1) << middle_width(class_of(number))) - 1)
 }
 
-fn from_parts(class: Symbol, middle: u64) -> u64 {
+pub fn from_parts(class: Symbol, middle: u64) -> u64 {
   highest = if class < 2 { u64(0) } else { u64(1) << (class / 2) }
   highest | (middle <<% 1) | u64(class % 2)
 }
 
 // A class that hasn't been seen has a weight of 1, and gains this much each time that it is.
-const weight_per_use = 16
+pub const weight_per_use = 16
 
 // A code is rebuilt after this many uses, then after twice as many, and so on up to the longest.
-const first_interval = 2
-const longest_interval = 2048
+pub const first_interval = 2
+pub const longest_interval = 2048
 
 type Learner {
   code: Code,
