@@ -21,7 +21,7 @@ type Order = [Class; symbol_count]
 // A canonical code. The words of each length are consecutive, and stand for consecutive `classes`.
 pub data Code { classes: Order, word_counts: [u8; max_length + 1] }
 
-pub type Learner {
+pub data Learner {
   weights: [Int; token_count] = [1; token_count],
 
   // How many more uses each field's code can have before it's due. It's negative once it is.

@@ -1,0 +1,58 @@
+import /src/numbers { Writer }
+
+type Action = one(Field, u64) | two(Field, u64, Field, u64) | adapt | resume
+
+// Writes the numbers with the plain writer, and reads them back with a cursor.
+fn expect_read_back(actions: [Action]) {
+  var writer = Writer.new([]), bits = 0
+  for action in actions {
+    numbers: List<(Field, u64)> = match action {
+      :one(field, number) => [(field, number)]
+      :two(field, number, next_field, next) => [(field, number), (next_field, next)]
+      :adapt | :resume => []
+    }
+
+    for (field, number) in numbers {
+      bits += writer.cost(field, number)
+      writer.put(field, number)
+    }
+
+    if action is :adapt { writer.adapt() }
+  }
+
+  input = writer.finish()
+  var model = Model.new(), cursor = Cursor.at(input, 0)
+  for action in actions {
+    match action {
+      :one(field, number) => expect cursor.get(edit model, input, field) == number
+      :two(field, number, next_field, next) => {
+        expect cursor.get_two(edit model, input, field, next_field) == (number, next)
+      }
+      :adapt => cursor.adapt(edit model)
+      :resume => cursor = Cursor.at(input, cursor.position())
+    }
+  }
+
+  expect cursor.position() == bits
+}
+
+test "a cursor reads what the plain writer wrote" (actions: List<Action>) {
+  expect_read_back(actions)
+}
+
+test "every width, in a stream that's long enough for the weights to be halved" {
+  var actions = List<Action>()
+  for i in 0..10_000 {
+    first = u64.max_value() >> (i * i % 127 % 64)
+    second = u64(i * 7919) >> (i % 29)
+    actions.extend([:two(:blind, first, :square_run, second), :adapt])
+  }
+
+  expect_read_back(actions)
+}
+
+test "past its end a stream reads as zeros, and the position shows it" {
+  var model = Model.new(), cursor = Cursor.at([0b0000_0010], 0)
+  expect cursor.get_two(edit model, [0b0000_0010], :move, :move) == (1, 0)
+  expect cursor.position() == 14
+}
