@@ -12,12 +12,12 @@ import ./survey { Point }
 const origin = Point { x: 0, y: 0 }
 
 // This stands in place of a junction's name, when the junction is a new one.
-const new_junction = u64(0)
+pub const new_junction = u64(0)
 
 // Names a known junction by its distance from the newest one, with an odd number, or from the one
 // that was named last, with an even number. In an extract that goes row by row, one of those is in
 // the parcel before this one, and the other is in the row before.
-fn junction_name(junction: Size, known: Size, last_named: Size) -> u64 {
+pub fn junction_name(junction: Size, known: Size, last_named: Size) -> u64 {
   require junction < known, last_named < known
   claim result != new_junction and named_junction(result, known, last_named) == junction
 
@@ -28,7 +28,7 @@ fn junction_name(junction: Size, known: Size, last_named: Size) -> u64 {
 }
 
 // Returns none if no known junction has this name.
-fn named_junction(name: u64, known: Size, last_named: Size) -> Size? {
+pub fn named_junction(name: u64, known: Size, last_named: Size) -> Size? {
   junction = match name % 4 {
     0 => last_named - Int(name / 4)
     2 => last_named + Int(name / 4)
