@@ -1,7 +1,10 @@
 // The command line. It exits with 1 if the input is wrong, and with 2 for any other failure.
 import cli
+import file_changes
 import io
 import system
+import ./fast/tracing { Unusual }
+import ./fast/unpacking
 import ./packed
 import ./summary
 import ./survey { Extract }
@@ -81,8 +84,33 @@ fn pack(input: Path?, output: Path?) {
 
 fn unpack(input: Path?, output: Path?) {
   check_distinct(input, output)
-  extract = packed.unpack(io.reader_or_stdin(input).read_all())
-  io.save_or_print(output, add => wkt.write(extract, add))
+  file = io.reader_or_stdin(input).read_all()
+  unpack_quickly(packed.checked_stream(file), output) catch Unusual {} {
+    extract = packed.unpack(file)
+    io.save_or_print(output, add => wkt.write(extract, add))
+  }
+}
+
+// If it fails with Unusual, it has left no output.
+fn unpack_quickly(stream: [u8], output: Path?) {
+  if output is some(path) and can_save(path) {
+    file_changes.save_by_writer(path, (edit writer) => {
+      unpacking.write_as_read(stream, unpacking.round_size, text => writer.add(text))
+    }) catch io.Error(error) {
+      _ = unpacking.read_all(stream, unpacking.round_size)  // Damage is reported first.
+      fail error
+    }
+  } else {
+    plots = unpacking.read_all(stream, unpacking.round_size)
+    io.save_or_print(output, add => unpacking.write_all(plots, add))
+  }
+}
+
+// Whether what's written to a path stays out of sight until it's complete, so that it can be
+// written before all of it has been checked. That isn't so of a pipe or of /dev/stdout.
+fn can_save(path: Path) -> Bool {
+  stat = io.stat_no_follow(path) catch _ { return false }  // Saving will say what's wrong.
+  stat?.kind is none | some(:file)
 }
 
 fn check_distinct(input: Path?, output: Path?) {

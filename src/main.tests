@@ -6,10 +6,12 @@ import ./samples { parse, street }
 
 fn with_tool(scene: fn()) {
   street_file = packed.pack(parse(street))
+  forged_file = packed.with_checksum(copy street_file[..130])
   files: List<(Str, [u8])> = [
     ("street.wkt", street.bytes),
     ("street.parc", street_file),
     ("cut.parc", street_file[..60]),
+    ("forged.parc", forged_file),
     ("kept", "an earlier result".bytes),
   ]
   scenarios.run(main, autostart: false, files: files, scene)
@@ -38,6 +40,16 @@ test "an empty extract, CR LF and a last line with no ending" with scenarios {
     expect run_command("pack -o new.parc", input: input) == CommandResult {}
     expect run_command("unpack new.parc") == CommandResult { stdout: output }
     expect run_command("info new.parc").exit_code == 0
+  })
+}
+
+test "a polygon that's too wide for the fast path comes back too" with scenarios {
+  text = "{street}POLYGON ((0 0, 9000000000 0, 0 5, 0 0))\n{street}"
+  with_tool(() => {
+    expect run_command("pack -o new.parc", input: text) == CommandResult {}
+    expect run_command("unpack new.parc") == CommandResult { stdout: text }
+    expect run_command("unpack new.parc -o kept") == CommandResult {}
+    expect read_file("kept") == text
   })
 }
 
@@ -70,6 +82,8 @@ test "a run that fails says why, and leaves the files alone" with scenarios {
     expect run_command("unpack street.wkt -o kept") == failure(1, "this isn't a packed parcel file")
     expect run_command(each("unpack cut.parc", "unpack cut.parc -o kept", "info cut.parc"))
       == failure(1, "the file is damaged or incomplete: its checksum is wrong")
+    expect run_command("unpack forged.parc {each("", "-o kept", "-o missing/new")}")
+      == failure(1, "the file is damaged: it doesn't describe a set of parcels")
     expect run_command("pack missing -o kept") == failure(2, "\"missing\": no such file or folder")
     expect run_command(each("pack kept -o ./kept", "unpack kept -o kept"))
       == failure(2, "the output would replace the input")

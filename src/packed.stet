@@ -37,7 +37,7 @@ fn encode(extract: Extract) -> List<u8> {
   with_checksum(writer.finish())
 }
 
-fn with_checksum(take bytes: List<u8>) -> List<u8> {
+pub fn with_checksum(take bytes: List<u8>) -> List<u8> {
   bytes.put_le32(crc.crc32(0, bytes))
   bytes
 }
@@ -52,7 +52,7 @@ pub fn decode(file: [u8]) -> Decoded fails Refusal {
 }
 
 // Returns what lies between the header and the checksum, if those are right.
-fn checked_stream(file: [u8]) -> [u8] fails Refusal {
+pub fn checked_stream(file: [u8]) -> [u8] fails Refusal {
   if not file.starts_with(signature) { fail :not_packed }
   if file.size < header_size + checksum_size { fail :bad_checksum }
   if file[signature.size] != version { fail :unknown_version }

@@ -1,0 +1,73 @@
+import /src/packed
+import /src/samples { CrowdedRing, crowded_extract, parse, street }
+import /src/survey { Extract }
+import /src/wkt
+
+fn text_of(extract: Extract) -> List<u8> {
+  var text = List<u8>()
+  wkt.write(extract, piece => text.extend(piece))
+  text
+}
+
+// Returns none if the stream is left to the plain code. Both ways of unpacking have to agree.
+fn unpacked(stream: [u8], size: Size) -> List<u8>? {
+  var as_read = List<u8>(), afterward = List<u8>()
+  plots = read_all(stream, size) catch Unusual {} {
+    expect write_as_read(stream, size, text => as_read.extend(text)) fails Unusual {}
+    return none
+  }
+
+  write_all(plots, text => afterward.extend(text))
+  write_as_read(stream, size, text => as_read.extend(text))
+  expect as_read == afterward
+  as_read
+}
+
+test "a street comes back, in rounds of any size" {
+  file = packed.pack(parse(street))
+  expect unpacked(packed.checked_stream(file), each(1, 2, 12, round_size)) == street.bytes
+}
+
+test "overlapping and degenerate polygons come back, with no help from the plain code" (
+  parcels: List<List<CrowdedRing>>,
+  size: u8,
+) {
+  extract = crowded_extract(parcels)
+  file = packed.pack(extract)
+  expect unpacked(packed.checked_stream(file), Int(size) + 1) == text_of(extract)
+}
+
+// Whatever the fast path accepts, the plain code has to accept too, as the same polygons.
+fn expect_plain_answer(take body: List<u8>) {
+  file = packed.with_checksum(body)
+  text = unpacked(packed.checked_stream(file), 8) else return
+  expect text == text_of(packed.unpack(file))
+}
+
+const header_size = 5
+
+test "a flipped bit, a cut or an extra byte under a forged checksum gets the plain answer" {
+  file = packed.pack(parse(street))
+  body = file[..file.size - 4]
+  for bit in 8 * header_size..8 * body.size {
+    var damaged = copy body
+    damaged[bit / 8] ^= u8(1) << (bit % 8)
+    expect_plain_answer(damaged)
+  }
+
+  for size in header_size..body.size { expect_plain_answer(copy body[..size]) }
+  expect_plain_answer(concat([body, [u8(0)]]))
+}
+
+test "changed bytes under a forged checksum get the plain answer" (
+  parcels: List<List<CrowdedRing>>,
+  changes: List<(u16, u8)>,
+) {
+  var body = packed.pack(crowded_extract(parcels))
+  body.truncate(body.size - 4)
+  for (at, byte) in changes.first_items(3) {
+    body[header_size + Int(at) % (body.size - header_size)] = byte
+  }
+
+  expect_plain_answer(body)
+}
