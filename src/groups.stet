@@ -23,6 +23,11 @@ pub fn Groups.push(edit self, take item: T) { @items.push(item) }
 // Ends the group that's being built, and starts the next.
 pub fn Groups.close(edit self) { @ends.push(@items.size) }
 
+pub fn Groups.clear(edit self) {
+  @items.clear()
+  @ends.clear()
+}
+
 test "each group has the items that were pushed before it was closed" (lists: List<List<u8>>) {
   var groups = Groups.new<u8>()
   for list in lists {

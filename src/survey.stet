@@ -11,3 +11,18 @@ pub data Extract {
   // How many of the rings belong to each parcel. Its first is its outline, and the rest are holes.
   ring_counts: List<Size> = [],
 }
+
+pub fn Extract.clear(edit self) {
+  @rings.clear()
+  @ring_counts.clear()
+}
+
+// Adds another extract's parcels after this one's.
+pub fn Extract.append(edit self, more: Extract) {
+  for ring in 0..more.rings.count() {
+    for point in more.rings.group(ring) { @rings.push(point) }
+    @rings.close()
+  }
+
+  @ring_counts.extend(more.ring_counts)
+}

@@ -24,7 +24,7 @@ pub inline fn point_near(near: Point, spot: Spot) -> Point {
 
 // Whether both parts of a step are in -reach..reach. `reach` has to be a power of two.
 pub inline fn is_within(reach: Int, x: Int, y: Int) -> Bool {
-  require 0 < reach <= 1 << 31
+  require 0 < reach <= 1 << 61
 
   u64.wrap((x +% reach) | (y +% reach)) < 2 * reach
 }

@@ -1,0 +1,88 @@
+import sim
+import /src/samples { Ring, extract_of, street }
+import ./spots { point_near }
+
+fn Scanner.to_extract(self) -> Extract {
+  var extract = Extract {}
+  for sheet in @sheets {
+    for at, spot in sheet.spots {
+      extract.rings.push(point_near(sheet.anchor, spot))
+      if sheet.ring_ends.has(u32(at + 1)) { extract.rings.close() }
+    }
+
+    for count in sheet.ring_counts { extract.ring_counts.push(count) }
+  }
+
+  extract.append(@rest)
+  extract
+}
+
+// Checks that the text gives the plain reader's polygons, or its first error.
+fn expect_plain_answer(text: [u8]) {
+  var scanner = Scanner {}, extract = Extract {}
+  for at, line in text.lines() {
+    wkt.read_polygon(line, edit extract) catch error {
+      expected = BadLine { number: at + 1, error }
+      scanner.add_lines(text) catch bad {
+        expect bad == expected
+        return
+      }
+
+      panic("a wrong line was accepted")
+    }
+  }
+
+  scanner.add_lines(text)
+  expect scanner.to_extract() == extract
+  expect scanner.line_count == extract.ring_counts.size
+}
+
+const usual = concat([
+  "POLYGON ((2600000000 1200000000, 2600009999 1200000000, 2599999999 1200012345, ",
+  "2600000000 1200000000), (2600000001 1200000002, 2600000001 1200000002))\n",
+  "POLYGON((2600000000 999999999,2600000007 1000000000,2600000000 999999999))\r\n",
+])
+
+test "the usual spellings don't need the plain reader" {
+  text = concat([usual, " ".repeat(lookahead)])
+  var sheet = Sheet { anchor: Point { x: 2_600_000_000, y: 1_200_000_000 } }
+  expect sheet.add_usual_lines(text, 0) == usual.size
+  expect (sheet.ring_counts, sheet.ring_ends) == ([2, 1], [3, 4, 6])
+}
+
+test "any one byte that's changed, added or dropped gets the plain answer" {
+  whole = concat([usual, usual, usual])
+  for at in usual.size..2 * usual.size {
+    expect_plain_answer(concat([whole[..at], whole[at + 1..]]))
+    for byte in "0 ,()-+.:/\t\r\n".bytes {
+      expect_plain_answer(concat([whole[..at], [byte], whole[at + 1..]]))
+      expect_plain_answer(concat([whole[..at], [byte], whole[at..]]))
+    }
+  }
+}
+
+test "a text that ends anywhere gets the plain answer" {
+  whole = concat([usual, street])
+  for size in 0..=usual.size + 300 { expect_plain_answer(whole[..size]) }
+}
+
+fn any_coordinate() -> Int { Sim.below(10.pow(Sim.below(19))) * sim.one_of([1, 1, -1]) }
+
+test "numbers of every length, and rings of every width" (_seed: u8) {
+  var text = ""
+  for _ in 0..6 {
+    (x, y) = (any_coordinate(), any_coordinate())
+    width = sim.one_of([1, 9999, ring_reach - 1, ring_reach, -ring_reach, -ring_reach - 1, 1 << 32])
+    for shift in [0, 7, sheet_reach - 1, sheet_reach, 1 << 32] {
+      text.add("POLYGON (({x + shift} {y}, {x + shift} {y + width}, {x + shift} {y}))\n")
+    }
+  }
+
+  expect_plain_answer(text)
+}
+
+test "any polygons get the plain answer" (parcels: List<List<Ring>>) {
+  var text = List<u8>()
+  wkt.write(extract_of(parcels), piece => text.extend(piece))
+  expect_plain_answer(text)
+}
