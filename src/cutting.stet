@@ -7,7 +7,7 @@ import ./network { Ends, Leg, Network }
 import ./survey { Extract, Point }
 
 // The number of a distinct point. Two points have the same one only if they're exactly equal.
-type Vertex = Size
+pub type Vertex = Size
 
 // What the rings so far have done at a vertex.
 type Role = unvisited | between(Vertex, Vertex) | junction
@@ -29,7 +29,7 @@ pub fn cut(extract: Extract) -> Network {
 }
 
 // Returns the vertex of each point, and how many distinct ones there are.
-fn number_vertices(points: [Point]) -> (List<Vertex>, Size) {
+pub fn number_vertices(points: [Point]) -> (List<Vertex>, Size) {
   var seen = Map<Point, Bool>()
   seen.reserve(points.size)
   vertices: List<Vertex> = points.map(point => seen.position_or_insert(point, true))
@@ -37,7 +37,7 @@ fn number_vertices(points: [Point]) -> (List<Vertex>, Size) {
 }
 
 // Returns whether each vertex is a junction.
-fn find_junctions(extract: Extract, vertices: [Vertex], vertex_count: Size) -> List<Bool> {
+pub fn find_junctions(extract: Extract, vertices: [Vertex], vertex_count: Size) -> List<Bool> {
   var roles = List.filled(vertex_count, Role.unvisited)
   for index in 0..extract.rings.count() {
     (start, end) = extract.rings.bounds(index)
