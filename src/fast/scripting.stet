@@ -1,0 +1,280 @@
+// The first stage of packing, once the junctions are known. It cuts rings into walks by the rules
+// of cutting.stet and walk_writing.stet, and lists the numbers that the stream has to hold.
+import hint
+import leb128
+import /src/numbers { Field }
+import /src/prediction { step_between }
+import /src/survey { Point }
+import /src/walks { junction_name, new_junction }
+import ./regions { Region }
+import ./seams { Link, Seams }
+import ./spots { Spot, Stride, point_near }
+
+// The numbers for some whole parcels.
+pub data Script {
+  parcel_count: Size = 0,
+  vertex_count: Size = 0,
+
+  // An item in the field `predictor` stands for a whole arc's points, and has their count.
+  items: List<Item> = [],
+
+  // For each such item, the two steps before the arc, and then the step to each of its points.
+  strides: List<Stride> = [],
+}
+
+// A number of up to 60 bits, above its field.
+pub type Item = u64
+
+pub inline fn field_of(item: Item) -> Field { Field.all[Int(item & 15)] }
+
+pub inline fn number_of(item: Item) -> u64 { item >> 4 }
+
+pub inline fn Script.put(edit self, field: Field, number: u64) {
+  @items.push((number << 4) | u64(Int(field)))
+}
+
+pub fn Script.clear(edit self) {
+  (@parcel_count, @vertex_count) = (0, 0)
+  @items.clear()
+  @strides.clear()
+}
+
+// An exit is known by its first step. Few junctions have more than are kept here.
+data Junction { exits: [Stride; kept_exits], exit_count: u32, number: u32 }
+const kept_exits = 4
+const no_exit = Int.min_value()  // longer than any step
+const unnumbered = u32.max_value()
+const unreached = Junction { exits: [no_exit; kept_exits], exit_count: 0, number: unnumbered }
+
+// A vertex's mark is twice its place in `junctions`, plus 1 if it's a junction. Place 0 stands for
+// all that don't have one of their own yet.
+type Mark = u32
+
+pub type Cutter {
+  // The next parcel and its first ring.
+  region: Size = 0,
+  parcel: Size = 0,
+  ring: Size = 0,
+  marks: List<Mark> = [],
+
+  // After place 0 come the seams, and then the junctions of this region alone.
+  junctions: List<Junction>,
+  is_seam_junction: List<Bool>,
+
+  // The ordinal of each exit that a junction doesn't keep, by the junction's number.
+  later_exits: Map<(u32, Stride), u32> = Map(),
+  numbered: Size = 0,
+  last_named: Size = 0,
+  last_start: Point = Point { x: 0, y: 0 },
+
+  // The ring that's being cut, twice over, so that a walk from any start is one stretch of it.
+  path: List<Spot> = [],
+  stops: List<Stop> = [],
+}
+
+// A junction on a ring, and its position in `path`.
+data Stop { at: u32, vertex: u32 }
+
+// `path` has room for this many spots before the ring, to stand for the steps before a walk.
+pub const lead = 2
+
+pub fn Cutter.new(seams: Seams) -> Cutter {
+  Cutter {
+    junctions: List.filled(1 + seams.is_junction.size, unreached),
+    is_seam_junction: seams.is_junction,
+  }
+}
+
+// Replaces `script` with the next parcels, until it has `size` of them or of their vertices.
+pub simd fn Cutter.cut(
+  edit self,
+  regions: [Region],
+  seams: Seams,
+  size: Size,
+  edit script: Script,
+) {
+  script.clear()
+  while @region < regions.size and max(script.parcel_count, script.vertex_count) < size {
+    region = regions[@region]
+    if @parcel == 0 { @enter(region, seams.links[@region]) }
+    while @parcel < region.ring_counts.size
+        and max(script.parcel_count, script.vertex_count) < size {
+      ring_count = region.ring_counts[@parcel]
+      script.put(:ring_count, ring_count)
+      for _ in 0..ring_count {
+        (start, end) = region.bounds(@ring)
+        @cut_ring(region, region.vertices[start..end], edit script)
+        script.vertex_count += end - start
+        @ring += 1
+      }
+
+      script.parcel_count += 1
+      @parcel += 1
+    }
+
+    if @parcel == region.ring_counts.size { (@region, @parcel, @ring) = (@region + 1, 0, 0) }
+  }
+}
+
+inline fn Cutter.enter(edit self, region: Region, links: [Link]) {
+  @junctions.truncate(1 + @is_seam_junction.size)
+  @marks.clear()
+  for is_junction in region.is_junction { @marks.push(u32(is_junction)) }
+  for link in links {
+    @marks[link.vertex] = 2 * (link.seam + 1) + u32(@is_seam_junction[link.seam])
+  }
+}
+
+inline fn Cutter.cut_ring(edit self, region: Region, ring: [u32], edit script: Script) {
+  size = ring.size
+  if @stops.size < size {
+    hint.cold_path()
+    @stops.grow_to(size, Stop { at: 0, vertex: 0 })
+    @path.grow_to(lead + 2 * size, 0)
+  }
+
+  var stop_count: Size = 0
+  for at, vertex in ring {
+    @path[lead + at] = region.spots[vertex]
+    @path[lead + at + size] = region.spots[vertex]
+    @stops[stop_count] = Stop { at: u32(lead + at), vertex }
+    stop_count += Int(@marks[vertex] & 1)
+  }
+
+  var stop: Size = 0
+  if stop_count == 0 {
+    // A ring that meets no other, such as a lone building's, still needs somewhere to start.
+    @make_junction(ring[0])
+    @stops[0] = Stop { at: lead, vertex: ring[0] }
+    stop_count = 1
+  } else {
+    stop = @best_start(stop_count)
+  }
+
+  first = Int(@stops[stop].at)
+  @path[first - 1] = @path[first]
+  @path[first - 2] = @path[first]
+
+  start = point_near(region.anchor, @path[first])
+  if @name(:start, @stops[stop].vertex, edit script) {
+    jump = step_between(@last_start, start)
+    script.put(:jump, leb128.zigzag(jump.x))
+    script.put(:jump, leb128.zigzag(jump.y))
+  }
+
+  @last_start = start
+  script.put(:leg_count, u64(stop_count - 1))
+
+  var at = first, from = @marks[@stops[stop].vertex] >> 1
+  for legs_left in reverse 0..stop_count {
+    stop = (stop + 1) & ((stop + 1 - stop_count) >> 63)
+    next = @stops[stop]
+    end = next.at + (size & ((Int(next.at) - first - 1) >> 63))
+    stride = @path[at + 1] -% @path[at]
+    ordinal = @exit_ordinal(from, stride)
+    exit_count = @junctions[from].exit_count
+    if ordinal < exit_count {
+      script.put(:move, u64(2 * (exit_count - 1 - ordinal) + 1))
+    } else {
+      script.put(:move, u64(2 * (end - at - 1)))
+      has_new_end = legs_left > 0 and @name(:ending, next.vertex, edit script)
+      put_points(@path, at, end - at - 1 + Int(has_new_end), edit script)
+      @add_exit(from, stride)
+      @add_exit(@marks[next.vertex] >> 1, @path[end - 1] -% @path[end])
+    }
+
+    (at, from) = (end, @marks[next.vertex] >> 1)
+  }
+
+  script.put(:start_offset, u64(if first == lead { 0 } else { size + lead - first }))
+}
+
+inline fn Cutter.make_junction(edit self, vertex: u32) {
+  if @marks[vertex] != 0 { @is_seam_junction[(@marks[vertex] >> 1) - 1] = true }
+  @marks[vertex] |= 1
+}
+
+// Returns the first stop that has a known arc after a new one, or else the first that an arc has
+// reached, or else the first.
+inline fn Cutter.best_start(self, stop_count: Size) -> Size {
+  var best = Int.max_value(), follows_new_arc = false
+  for index, stop in @stops[..stop_count] {
+    place = @marks[stop.vertex] >> 1
+    junction = @junctions[place]
+    is_known = @exit_ordinal(place, @path[stop.at + 1] -% @path[stop.at]) < junction.exit_count
+    rank = 2 - Int(junction.number != unnumbered) - Int(is_known & follows_new_arc)
+    best = min(best, (rank << 32) | index)
+    follows_new_arc = not is_known
+  }
+
+  best & 0xffff_ffff
+}
+
+// Returns how many exits of a junction are older than the one that begins with a step. If there's
+// no such exit, the result is at least the junction's count of them.
+inline fn Cutter.exit_ordinal(self, place: u32, stride: Stride) -> Int {
+  junction = @junctions[place]
+  var matches: u32 = 0
+  for at in 0..kept_exits {
+    matches |= if junction.exits[at] == stride { u32(1) << at } else { 0 }
+  }
+
+  if junction.exit_count > kept_exits and matches == 0 {
+    hint.cold_path()
+    return @later_ordinal(junction, stride)
+  }
+
+  matches.trailing_zeros()
+}
+
+fn Cutter.later_ordinal(self, junction: Junction, stride: Stride) -> Int {
+  hint.no_inline()
+  @later_exits.get((junction.number, stride)) else junction.exit_count
+}
+
+inline fn Cutter.add_exit(edit self, place: u32, stride: Stride) {
+  edit junction = @junctions[place]
+  ordinal = junction.exit_count
+  junction.exit_count += 1
+  if ordinal < kept_exits {
+    junction.exits[ordinal] = stride
+  } else {
+    hint.cold_path()
+    @add_later_exit(junction.number, stride, ordinal)
+  }
+}
+
+// Both ends of a repeated point's arc begin with the same step, and the first one is taken.
+fn Cutter.add_later_exit(edit self, number: u32, stride: Stride, ordinal: u32) {
+  hint.no_inline()
+  _ = @later_exits.get_or_insert((number, stride), ordinal)
+}
+
+// Lists a junction's name. Returns true if it's new, so that its position has to follow.
+inline fn Cutter.name(edit self, field: Field, vertex: u32, edit script: Script) -> Bool {
+  place = @marks[vertex] >> 1
+  number = @junctions[place].number
+  if number != unnumbered {
+    script.put(field, junction_name(number, @numbered, @last_named))
+    @last_named = number
+    return false
+  }
+
+  if place == 0 {
+    @marks[vertex] = u32(2 * @junctions.size + 1)
+    @junctions.push(Junction { ..unreached, number: u32(@numbered) })
+  } else {
+    @junctions[place].number = u32(@numbered)
+  }
+
+  script.put(field, new_junction)
+  @numbered += 1
+  true
+}
+
+// Lists the `count` points that follow a position in a path.
+inline fn put_points(path: [Spot], at: Size, count: Size, edit script: Script) {
+  if count == 0 { return }
+  script.put(:predictor, u64(count))
+  for step in at - lead..at + count { script.strides.push(path[step + 1] -% path[step]) }
+}

@@ -1,0 +1,62 @@
+import /src/corners
+import /src/cutting
+import /src/numbers { Writer }
+import /src/prediction { Heading, Step, point_after }
+import /src/samples { CrowdedRing, crowded_extract, parse, street }
+import /src/survey { Extract }
+import /src/walks
+import ./sample_regions { regions_of }
+import ./spots { x_of, y_of }
+
+fn step_of(stride: Stride) -> Step { Step { x: x_of(stride), y: y_of(stride) } }
+
+// Writes a script's numbers with the plain code.
+fn perform(script: Script, edit writer: Writer) {
+  var strides = script.strides[..]
+  for item in script.items {
+    if field_of(item) is :move { writer.adapt() }
+    if field_of(item) is not :predictor {
+      writer.put(field_of(item), number_of(item))
+      continue
+    }
+
+    end = lead + Int(number_of(item))
+    var points: List<Point> = [Point { x: 0, y: 0 }]
+    for at, stride in strides[lead..end] { points.push(point_after(points[at], step_of(stride))) }
+    heading = Heading { last: step_of(strides[1]), before_last: step_of(strides[0]) }
+    corners.write(edit writer, heading, points)
+    strides = strides[end..]
+  }
+}
+
+fn expect_plain_stream(extract: Extract, region_size: Size, script_size: Size) {
+  regions = regions_of(extract, region_size)
+  seams = Seams.of(regions, 0)
+  var cutter = Cutter.new(seams), script = Script {}, writer = Writer.new([])
+  writer.put(:parcel_count, u64(extract.ring_counts.size))
+  while cutter.region < regions.size {
+    cutter.cut(regions, seams, script_size, edit script)
+    perform(script, edit writer)
+  }
+
+  var plain = Writer.new([])
+  walks.write(cutting.cut(extract), edit plain)
+  expect writer.finish() == plain.finish()
+}
+
+test "a street's numbers are the plain code's, however it's divided" {
+  expect_plain_stream(parse(street), each(1..8), each(1, 10, 100))
+}
+
+test "so are those of overlapping and degenerate polygons" (
+  parcels: List<List<CrowdedRing>>,
+  region_size: u8,
+  script_size: u8,
+) {
+  expect_plain_stream(crowded_extract(parcels), region_size % 6 + 1, Int(script_size) + 1)
+}
+
+test "a lone ring starts at the same junction in a later region" {
+  extract = parse("POLYGON ((5 1, 8 4, 8 1, 5 1))\nPOLYGON ((8 1, 8 4, 5 1, 8 1))\n".repeat(2))
+  expect_plain_stream(extract, each(1, 2, 3), 100)
+}
