@@ -87,7 +87,7 @@ pub fn read(
   predictor
 }
 
-table fields_for(predicted: Prediction) -> (Field, Field) {
+pub table fields_for(predicted: Prediction) -> (Field, Field) {
   :blind            => (:blind, :blind)
   :straight(_)      => (:straight_run, :straight_miss)
   :square(_)        => (:square_run, :square_miss)
