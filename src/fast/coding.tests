@@ -1,0 +1,50 @@
+import /src/corners
+import /src/numbers { Writer }
+import /src/prediction { Heading, Step, point_after }
+import /src/survey { Point }
+import ./spots { stride_of }
+
+type Length = Int where -(1 << 29) <= it <= 1 << 29
+type Steps = List<(Length, Length)> where it.size > lead
+type Action = put(Field, u64) | points(Steps, shift: u8) | flush
+
+fn expect_plain_bytes(actions: [Action]) {
+  var coder = Coder.new(), script = Script {}, piece = List<u8>(), bytes = List<u8>()
+  var plain = Writer.new([])
+  for action in actions + [Action.flush] {
+    match action {
+      :put(:predictor, _) => {}
+      :put(field, number) => {
+        if field is :move { plain.adapt() }
+        plain.put(field, number >> 4)
+        script.put(field, number >> 4)
+      }
+      :points(lengths, shift) => {
+        steps = lengths.map(((x, y)) => Step { x: x >> (shift % 30), y: y >> (shift % 30) })
+        var points: List<Point> = [Point { x: 0, y: 0 }]
+        for at, step in steps[lead..] { points.push(point_after(points[at], step)) }
+        corners.write(edit plain, Heading { last: steps[1], before_last: steps[0] }, points)
+        script.put(:predictor, u64(steps.size - lead))
+        script.strides.extend(steps.map(step => stride_of(step.x, step.y)))
+      }
+      :flush => {
+        coder.write(script, edit piece)
+        bytes.extend(piece)
+        script.clear()
+      }
+    }
+  }
+
+  if coder.last_byte() is some(last) { bytes.push(last) }
+  expect bytes == plain.finish()
+}
+
+test "the bytes are the plain writer's, with the same predictors" (actions: List<Action>) {
+  expect_plain_bytes(actions)
+}
+
+test "every width, in a stream that's long enough for the weights to be halved" {
+  expect_plain_bytes(
+    List.filled_by(10_000, i => Action.put(:move, u64.max_value() >> (i * i % 127 % 64)))
+  )
+}
