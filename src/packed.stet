@@ -5,8 +5,8 @@ import ./numbers { Reader, Writer }
 import ./survey { Extract }
 import ./walks { Decoded }
 
-const signature = "PARC"
-const version = u8(1)
+pub const signature = "PARC"
+pub const version = u8(1)
 const header_size = signature.size + 1
 const checksum_size = 4
 

@@ -52,7 +52,7 @@ type Mark = u32
 
 pub type Cutter {
   // The next parcel and its first ring.
-  region: Size = 0,
+  pub readonly region: Size = 0,
   parcel: Size = 0,
   ring: Size = 0,
   marks: List<Mark> = [],

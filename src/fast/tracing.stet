@@ -81,6 +81,12 @@ pub fn Tracer.is_at_end(self, input: [u8]) -> Bool {
     and (padding == 0 or input[input.size - 1].trailing_zeros() >= padding)
 }
 
+// Drops the bytes that have been read from the front of the input.
+pub fn Tracer.drop_read_bytes(edit self, edit input: List<u8>) {
+  input.remove_range(0, @position / 8)
+  @position %= 8
+}
+
 // Replaces `trace` with the next parcels. It stops after `max_parcels`, or once it has enough
 // vertices.
 pub simd fn Tracer.read(

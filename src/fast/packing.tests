@@ -1,0 +1,40 @@
+import /src/packed
+import /src/prediction { Step, point_after }
+import /src/samples { CrowdedRing, crowded_extract, extract_of, parse, street }
+import /src/survey { Extract, Point }
+import ./sample_regions { regions_of }
+import ./scanning { ring_reach }
+
+fn expect_plain_file(extract: Extract, region_size: Size, round_size: Size) {
+  var file = List<u8>()
+  pack(regions_of(extract, region_size), 1, round_size, piece => file.extend(piece))
+  expect file == packed.pack(extract)
+}
+
+test "a street gives the plain code's file, however it's divided" {
+  expect_plain_file(parse(street.repeat(each(0, 1, 3))), each(1, 3, 100), each(1, 10, 1000))
+}
+
+test "so do parcels that take a bit each" {
+  expect_plain_file(parse("{street}{"POLYGON EMPTY\n".repeat(40)}{street}"), 9, each(1, 3, 8))
+}
+
+test "so do overlapping and degenerate polygons" (
+  parcels: List<List<CrowdedRing>>,
+  region_size: u8,
+  round_size: u8,
+) {
+  expect_plain_file(crowded_extract(parcels), region_size % 6 + 1, Int(round_size) + 1)
+}
+
+type Offset = Int where -ring_reach / 2 <= it < ring_reach / 2
+type NearRing = List<(Offset, Offset)> where it.size > 0
+
+test "so do rings of up to 268 km, however far apart" (rings: List<(i32, i32, NearRing)>) {
+  parcels: List<List<samples.Ring>> = rings.map(((east, north, ring)) => {
+    center = Point { x: Int(east) << 24, y: north }
+    [ring.map(((x, y)) => point_after(center, Step { x, y }))]
+  })
+
+  expect_plain_file(extract_of(parcels), 4, 20)
+}
