@@ -3,11 +3,14 @@ import cli
 import file_changes
 import io
 import system
+import ./fast/loading
+import ./fast/packing
+import ./fast/regions { Region }
+import ./fast/scanning { BadLine }
 import ./fast/tracing { Unusual }
 import ./fast/unpacking
 import ./packed
 import ./summary
-import ./survey { Extract }
 import ./wkt
 
 // Packs land parcels without loss, storing each common boundary once.
@@ -28,8 +31,6 @@ data Input {
 Command is cli.Cli
 Files is cli.Cli { file as "FILE", out as "-o --out FILE" }
 Input is cli.Cli { file as "FILE" }
-
-data BadLine { number: Int, error: wkt.SyntaxError }
 
 table BadOutput | message: Str {
   is_input      | "the output would replace the input"
@@ -71,15 +72,27 @@ fn pack(input: Path?, output: Path?) {
   check_distinct(input, output)
   if output is none and Terminal.is_terminal(:output) { fail BadOutput.is_terminal }
 
-  var extract = Extract {}
-  io.reader_or_stdin(input).each_line(line => {
-    wkt.read_polygon(line, edit extract) catch error {
-      fail BadLine { number: extract.ring_counts.size + 1, error }
+  seed = Random.bytes(8).load_le64(0)
+  match take loading.load(input, loading.part_size, seed) {
+    :regions(regions) => pack_quickly(regions, seed, output)
+    :extract(extract) => {
+      file = packed.pack(extract)
+      io.save_or_print(output, add => add(file))
     }
-  })
+  }
+}
 
-  file = packed.pack(extract)
-  io.save_or_print(output, add => add(file))
+fn pack_quickly(take regions: List<Region>, seed: u64, output: Path?) {
+  var unpacked = regions
+  if output is some(path) and can_save(path) {
+    file_changes.save_by_writer(path, (edit writer) => {
+      packing.pack(unpacked.take(), seed, unpacking.round_size, piece => writer.add(piece))
+    })
+  } else {
+    var file = List<u8>()
+    packing.pack(unpacked, seed, unpacking.round_size, piece => file.extend(piece))
+    io.save_or_print(output, add => add(file))
+  }
 }
 
 fn unpack(input: Path?, output: Path?) {

@@ -1,5 +1,5 @@
-// Unpacks a stream as it's being written, and compares it with the polygons that were read. The user
-// may keep only the packed file, so a difference stops the program.
+// Unpacks a stream as it's being written, and compares it with the polygons that were read. The
+// user may keep only the packed file, so a difference stops the program.
 import parallel
 import ./plotting { Plot, Plotter }
 import ./regions { Region }

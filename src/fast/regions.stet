@@ -1,7 +1,7 @@
 // Numbers the distinct points of a few megabytes of input, and finds the junctions that its own
 // rings make. Each core does that for a region at a time, and seams.stet then joins the regions.
 import hint
-import /src/survey { Point }
+import /src/survey { Extract, Point }
 import ./scanning { Sheet }
 import ./spots { Spot, point_near }
 
@@ -38,6 +38,17 @@ pub inline fn Region.point(self, vertex: Size) -> Point { point_near(@anchor, @s
 // Returns where a ring lies in `vertices`, as a start and an end.
 pub inline fn Region.bounds(self, ring: Size) -> (Size, Size) {
   (if ring == 0 { 0 } else { @ring_ends[ring - 1] }, @ring_ends[ring])
+}
+
+// Adds the region's parcels to an extract, for the plain code.
+pub fn Region.add_to(self, edit extract: Extract) {
+  for ring in 0..@ring_ends.size {
+    (start, end) = @bounds(ring)
+    for vertex in @vertices[start..end] { extract.rings.push(@point(vertex)) }
+    extract.rings.close()
+  }
+
+  for count in @ring_counts { extract.ring_counts.push(count) }
 }
 
 pub inline fn hash(number: Int, seed: u64) -> u32 {

@@ -1,0 +1,172 @@
+// Reads the WKT input on all cores, in parts of whole lines. How it's divided has no effect on the
+// packed file.
+import cores
+import io
+import /src/survey { Extract }
+import ./regions { Region }
+import ./scanning { BadLine, Scanner }
+import ./tracing { max_items }
+
+// Larger parts have fewer seams, but their hash tables fit less well in a core's cache.
+pub const part_size = 8 << 20
+
+// A part of a file is read this much at a time, so that the text stays in the cache.
+const piece_size = 1 << 18
+
+const byte_order_mark = [u8(0xef), 0xbb, 0xbf]
+
+// The polygons, in the form that the fast path or the plain code needs.
+pub type Loaded = regions(List<Region>) | extract(Extract)
+
+// The parcels in `rest` follow those in `regions`.
+data Part { regions: List<Region> = [], rest: Extract = Extract {}, bad_line: BadLine? = none }
+
+data Parts { parts: List<Part> = [], line_count: Size = 0 }
+
+pub fn load(path: Path?, size: Size, seed: u64) -> Loaded {
+  if path is some(name) { load_file(name, size, seed) } else { load_stream(io.stdin(), size, seed) }
+}
+
+fn load_file(path: Path, size: Size, seed: u64) -> Loaded {
+  require size > 0
+
+  file = io.open(path)
+  stat = file.stat()
+  if stat.kind is not :file { return load_stream(file.into_reader(), size, seed) }
+
+  if stat.size <= size {
+    var parts = Parts {}
+    parts.add(read_part(file, 0, stat.size, stat.size, seed))
+    return parts.finish()
+  }
+
+  starts = List.filled_by(stat.size.ceil_div(size), at => at * size)
+  cores
+    .fold(
+      starts,
+      :in_order,
+      Parts {},
+      start => read_part(file, start, min(start + size, stat.size), stat.size, seed),
+      (edit parts, take part) => parts.add(part),
+    )
+    .finish()
+}
+
+// Reads the lines that start in `start..end`.
+fn read_part(file: io.File, start: Size, end: Size, file_size: Size, seed: u64) -> Part {
+  var at = line_start(file, start, end), scanner = Scanner {}, buffer = List<u8>(), held: Size = 0
+  stop = if at == end or end == file_size { end } else { line_start(file, end, file_size) }
+  while at < stop {
+    count = min(piece_size, stop - at)
+    buffer.grow_to(held + count, 0)
+    read_exactly(file, at, edit buffer[held..held + count])
+    is_first = at == held
+    at += count
+
+    last_feed = buffer[held..held + count].find_last('\n')
+    whole = if at == stop { held + count } else { last_feed.map(feed => held + feed + 1) else 0 }
+    scan(edit scanner, buffer[..whole], is_first) catch bad_line { return Part { bad_line } }
+    held += count - whole
+    if whole > 0 { buffer.copy_items(whole, 0, held) }
+  }
+
+  part_of(scanner, seed)
+}
+
+// Returns where the first line in `from..limit` starts, or else `limit`.
+fn line_start(file: io.File, from: Size, limit: Size) -> Size {
+  if from == 0 { return 0 }
+
+  var buffer = [u8(0); 4096]
+  for at in from - 1..limit by buffer.size {
+    count = min(buffer.size, limit - at)
+    read_exactly(file, at, edit buffer[..count])
+    if buffer[..count].find('\n') is some(feed) { return at + feed + 1 }
+  }
+
+  limit
+}
+
+// Like an `io.Reader`, this fails if the file has become shorter.
+fn read_exactly(file: io.File, at: Size, edit into: [u8]) {
+  if file.read_at(at, edit into) < into.size { fail file.error(:busy) }
+}
+
+// A pipe can only be read in order, so the cores take turns at that.
+type Stream { reader: io.Reader, unread: List<u8> = [], is_first: Bool = true }
+
+data Lines { text: List<u8>, is_first: Bool }
+
+fn Stream.next(edit self, size: Size) -> Lines? {
+  var text = @unread.take()
+  while @reader.next() is some(piece) {
+    if text.size + piece.size >= size and piece.find_last('\n') is some(feed) {
+      text.extend(piece[..feed + 1])
+      @unread.extend(piece[feed + 1..])
+      break
+    }
+
+    text.extend(piece)
+  }
+
+  if text.is_empty() { none } else { Lines { text, is_first: replace(edit @is_first, false) } }
+}
+
+fn load_stream(take reader: io.Reader, size: Size, seed: u64) -> Loaded {
+  (parts, _) = cores.fold_stream(
+    Stream { reader },
+    (edit stream) => stream.next(size),
+    :in_order,
+    Parts {},
+    (take lines) => {
+      var scanner = Scanner {}
+      scan(edit scanner, lines.text, lines.is_first) catch bad_line { return Part { bad_line } }
+      part_of(scanner, seed)
+    },
+    (edit parts, take part) => parts.add(part),
+  )
+
+  parts.finish()
+}
+
+// A byte-order mark at the start of the input is dropped, but still counts as starting a line.
+fn scan(edit scanner: Scanner, text: [u8], is_first: Bool) fails BadLine {
+  if is_first and text.strip_prefix(byte_order_mark) is some(rest) {
+    return scanner.add_lines(if rest.is_empty() { "\n".bytes } else { rest })
+  }
+
+  scanner.add_lines(text)
+}
+
+fn part_of(take scanner: Scanner, seed: u64) -> Part {
+  Scanner { sheets, rest, .. } = take scanner
+  var part = Part { rest }
+  for sheet in take sheets {
+    if not sheet.ring_counts.is_empty() { part.regions.push(Region.of(sheet, seed)) }
+  }
+
+  part
+}
+
+fn Parts.add(edit self, take part: Part) fails BadLine {
+  if part.bad_line is some(line) { fail BadLine { ..line, number: @line_count + line.number } }
+  @line_count += part.regions.sum(region => region.ring_counts.size) + part.rest.ring_counts.size
+  @parts.push(part)
+}
+
+fn Parts.finish(take self) -> Loaded {
+  vertex_count = @parts.sum(part => part.regions.sum(region => region.vertices.size))
+  if vertex_count < max_items - 1 and @parts.all(part => part.rest.ring_counts.is_empty()) {
+    var regions = List<Region>()
+    for part in take @parts { regions.append(take part.regions) }
+    return :regions(regions)
+  }
+
+  var extract = Extract {}
+  for part in take @parts {
+    for region in part.regions { region.add_to(edit extract) }
+    extract.append(part.rest)
+  }
+
+  :extract(extract)
+}

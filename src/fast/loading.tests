@@ -1,0 +1,84 @@
+import system { FakeDisk }
+import /src/samples { street }
+import /src/wkt
+
+with Fs, Disk, FileInfo, FileControl = FakeDisk.new()
+
+type Answer = polygons(Extract) | refused(BadLine)
+
+fn plain_answer() -> Answer {
+  var extract = Extract {}
+  io.reader("in").each_line(line => {
+    wkt.read_polygon(line, edit extract) catch error {
+      fail BadLine { number: extract.ring_counts.size + 1, error }
+    }
+  }) catch BadLine(line) {
+    return :refused(line)
+  }
+
+  :polygons(extract)
+}
+
+fn answer(size: Size, as_stream: Bool) -> Answer {
+  loaded = (if as_stream {
+    load_stream(io.reader("in"), size, 0)
+  } else {
+    load_file("in", size, 0)
+  }) catch BadLine(line) {
+    return :refused(line)
+  }
+
+  match loaded {
+    :extract(extract) => :polygons(extract)
+    :regions(regions) => {
+      var extract = Extract {}
+      for region in regions { region.add_to(edit extract) }
+      :polygons(extract)
+    }
+  }
+}
+
+fn expect_plain_answer(text: [u8], sizes: [Size]) {
+  io.save("in", text)
+  expected = plain_answer()
+  for size in sizes {
+    for as_stream in [false, true] { expect answer(size, as_stream) == expected }
+  }
+}
+
+const empty = "POLYGON EMPTY"
+const mark = "\u{feff}"
+
+test "line endings and byte-order marks are read as `each_line` reads them, in parts of any size" {
+  text = each(
+    "",
+    "\n",
+    mark,
+    "{mark}\n",
+    "{mark}POLYGON x",
+    "{mark}{empty}\r\n{empty}",
+    "{empty}\n{mark}{empty}\n",
+    "{empty}\r",
+    "{empty}\r\r\n",
+    "{empty}\n\r",
+    "{empty}\n{empty}\n\n",
+  )
+  expect_plain_answer(text, [1, 2, 3, 13, 14, 15, 100])
+}
+
+test "polygons keep their order, and an error its line, among wide and far ones" {
+  middle = each(
+    "",
+    "POLYGON ((0 0, 9000000000 0, 0 0))\n",
+    "POLYGON ((9000000000 0, 9000000000 0))\n",
+    "POLYGON ((0 0, 9000000000 0, 0 0))\nPOLYGON ((0 0, 1 1))\n",
+  )
+  last = each("", "POLYGON\n")
+  expect_plain_answer("{street.repeat(4)}{middle}{street.repeat(4)}{last}", [97, 1160, 5000])
+}
+
+test "a line that's longer than a piece or a part" {
+  long =
+    "POLYGON (({"2600000000 1200000000, ".repeat(2 * piece_size / 23)}2600000000 1200000000))\n"
+  expect_plain_answer("{mark}{long}{street}{long}", [piece_size / 2, part_size])
+}
