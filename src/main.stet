@@ -7,7 +7,7 @@ import ./fast/loading
 import ./fast/packing
 import ./fast/regions { Region }
 import ./fast/scanning { BadLine }
-import ./fast/tracing { Unusual }
+import ./fast/reading { Unusual }
 import ./fast/unpacking
 import ./packed
 import ./summary

@@ -4,7 +4,8 @@ import parallel
 import ./plotting { Plot, Plotter }
 import ./regions { Region }
 import ./spots { point_near }
-import ./tracing { Trace, Tracer, Unusual, max_items }
+import ./reading { Unusual }
+import ./tracing { Trace, Tracer, max_items }
 
 pub type Checker {
   // The bytes that haven't been traced, and how many more parcels they're known to hold in full.

@@ -22,15 +22,16 @@ type Width = u8 where it < 128
 const max_store = 56
 
 inline fn Tables.install(edit self, field: Field, code: Code) {
-  code.each_word((class, word, length) => {
-    token = token_of(field, class)
+  for class in 0..symbol_count {
+    (word, length) = (Int(code.words[class]), Int(code.lengths[class]))
+    token = token_of(field, u8(class))
     width = length + middle_width(class)
     @widths[token] = u8(width)
     @words[token] = u32(word)
     if width <= max_store {
       @offsets[token] = (word << middle_width(class)) - Int(from_parts(class, 0) >> 1)
     }
-  })
+  }
 }
 
 simd fn Model.adapt(edit self) {
@@ -39,7 +40,7 @@ simd fn Model.adapt(edit self) {
 }
 
 // The end of the output. The last `held` bits of `latest` don't fill a byte yet.
-type Pen { latest: u64 = 0, held: Held = 0, size: Size = 0, due: Int = 0 }
+type Pen { latest: u64 = 0, held: Held = 0, size: Size = 0 }
 type Held = Int where 0 <= it < 8
 
 inline fn Pen.put_bits(edit self, edit out: [u8], bits: u64, width: Int) {
@@ -54,7 +55,7 @@ inline fn Pen.put_bits(edit self, edit out: [u8], bits: u64, width: Int) {
 
 inline fn Pen.put_token(edit self, edit model: Model, edit out: [u8], token: Token, number: u64) {
   width = model.tables.widths[token]
-  @due |= model.learner.count(token / symbol_count, token)
+  model.learner.count(token / symbol_count, token)
   if 1 <= width <= max_store {
     @put_bits(edit out, u64(Int(number >> 1) + model.tables.offsets[token]), width)
   } else {
@@ -93,10 +94,9 @@ pub simd fn Coder.write(edit self, script: Script, edit out: List<u8>) {
       continue
     }
 
-    if pen.due < 0 and field is :move {
+    if @model.learner.due != 0 and field is :move {
       hint.cold_path()
       @model.adapt()
-      pen.due = 0
     }
 
     pen.put_token(edit @model, edit out, token_of(field, u8(class_of(number))), number)
@@ -136,7 +136,7 @@ inline fn Pen.put_points(
     block = offers[step / lanes]
     lane = step % lanes
     for row in 2 * predictor..2 * predictor + 2 {
-      @put_token(edit model, edit out, u16(block.tokens[row][lane]), block.numbers[row][lane])
+      @put_token(edit model, edit out, block.tokens[row][lane], block.numbers[row][lane])
     }
   }
 }

@@ -2,14 +2,10 @@ import /src/huffman
 
 fn expect_same_code(code: Code, weights: huffman.Weights) {
   plain = huffman.Code.new(weights)
-  var count = 0
-  code.each_word((class, word, length) => {
-    expect (word, length) == (plain.word(class), plain.length(class))
-    expect code.decode(u64(word) << (64 - length)) == (class, length)
-    count += 1
-  })
-
-  expect count == symbol_count
+  for class, length in code.lengths {
+    expect (code.words[class], length) == (plain.word(class), plain.length(class))
+    expect code.decode(u64(code.words[class]) << (64 - length)) == class
+  }
 }
 
 test "the untrained code is the plain one" { expect_same_code(untrained, [1; symbol_count]) }
@@ -25,6 +21,13 @@ test "each rebuild gives the plain code, whatever order the last one left" (
   }
 }
 
+test "so do small weights, which have many ties" (gains: [u8; symbol_count], limit: u8) {
+  var weights = [1; symbol_count], order = ascending
+  for class, gain in gains { weights[class] += gain % (limit % 8 + 1) }
+  code = rebuild(edit weights, edit order)
+  expect_same_code(code, weights)
+}
+
 test "the most lopsided weights give the plain code" {
   var weights = [1; symbol_count], order = ascending
   weights[1] = 128
@@ -36,12 +39,11 @@ test "the most lopsided weights give the plain code" {
 test "a code is due after 2 uses, and then after twice as many, up to 2,048" {
   var learner = Learner {}, rebuilt_at = List<Int>()
   for uses in 1..=6200 {
-    if learner.count(Int(Field.move), token_of(:move, 3)) < 0 {
-      learner.adapt((field, _) => {
-        expect field == :move
-        rebuilt_at.push(uses)
-      })
-    }
+    learner.count(Int(Field.move), token_of(:move, 3))
+    learner.adapt((field, _) => {
+      expect field == :move
+      rebuilt_at.push(uses)
+    })
   }
 
   expect rebuilt_at == [2, 6, 14, 30, 62, 126, 254, 510, 1022, 2046, 4094, 6142]

@@ -48,7 +48,7 @@ inline fn step_of(stride: Stride) -> Step { Step { x: x_of(stride), y: y_of(stri
 
 inline fn Offers.set(edit self, row: Size, lane: Size, field: Field, number: u64) {
   @numbers[row][lane] = u32(number)
-  @tokens[row][lane] = token_of(field, u8(class_of(number)))
+  @tokens[row][lane] = u32(token_of(field, u8(class_of(number))))
 }
 
 const zeros = [i32(0); lanes]

@@ -8,7 +8,7 @@ import ./coding { Coder }
 import ./regions { Region }
 import ./scripting { Cutter, Script }
 import ./seams { Seams }
-import ./tracing { Unusual }
+import ./reading { Unusual }
 
 // A parcel takes at least a bit, so no more than this many end in a byte that isn't complete.
 const parcels_in_last_byte = 7

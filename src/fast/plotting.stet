@@ -3,11 +3,12 @@ import /src/prediction { Step, point_after, step_between }
 import /src/survey { Point }
 import ./slopes { from_zigzag, pick, rise_over, steepness }
 import ./spots { Spot, Stride, is_within, point_near, spot_of, stride_of, x_of, y_of }
-import ./tracing { Leg, Trace, Unusual, Way }
+import ./reading { Unusual }
+import ./tracing { Leg, Trace, Way }
 
 // Some whole parcels.
 pub data Plot {
-  ring_counts: List<Size> = [],
+  ring_counts: List<u32> = [],
   rings: List<Ring> = [],
 
   // The vertices of all the rings, in the order of their walks. The list may be longer than needed.
@@ -48,7 +49,7 @@ pub simd fn Plotter.plot(edit self, trace: Trace, edit plot: Plot) fails Unusual
     first = at
     var here = walk.start
     spots[at] = spot_of(start)
-    for leg in trace.legs[next_leg..next_leg + walk.leg_count] {
+    for leg in trace.legs[next_leg..next_leg + walk.last_leg + 1] {
       end = at + Int(leg.corner_count) + 1
       if leg.way is :forward | :backward {
         @copy_corners(leg, edit spots[at + 1..end])
@@ -70,7 +71,7 @@ pub simd fn Plotter.plot(edit self, trace: Trace, edit plot: Plot) fails Unusual
       here = leg.to
     }
 
-    next_leg += walk.leg_count
+    next_leg += Int(walk.last_leg) + 1
     plot.rings.push(Ring { start, size: at - first, start_offset: walk.start_offset })
   }
 }

@@ -11,7 +11,7 @@ fn plotted(input: [u8]) -> Extract {
   while tracer.parcels_left > 0 {
     tracer.read(input, 3, 20, edit trace)
     plotter.plot(trace, edit plot)
-    extract.ring_counts.extend(plot.ring_counts)
+    for count in plot.ring_counts { extract.ring_counts.push(count) }
     var first = 0
     for ring in plot.rings {
       for at in 0..ring.size {

@@ -11,7 +11,7 @@ fn AnyRing.points(self) -> samples.Ring {
 }
 
 fn expect_plain_text(parcels: [List<AnyRing>]) {
-  var plot = Plot { ring_counts: parcels.map(rings => rings.size) }
+  var plot = Plot { ring_counts: parcels.map(rings => u32(rings.size)) }
   for ring in parcels.flatten() {
     start_offset = ring.start_offset % ring.offsets.size
     var spots = ring.points().map(point => spot_of(point))

@@ -3,43 +3,48 @@ import hint
 import /src/numbers { Field, from_parts, middle_width }
 import ./learning { Class, Code, Learner, field_count, token_count, token_of }
 
-// A number is *quick* if its word has up to `index_bits`, and it takes up to `quick_bits` in all.
-// Two of those fit in the bits that one refill leaves.
+// A cursor holds at least this many bits after `refill`.
+const window_bits = 57
+
+// A number is *quick* if its word has up to `index_bits`, and it takes no more bits than this in
+// all. Between refills, a caller may read any fields whose limits add up to `window_bits`.
 const index_bits = 9
-const quick_bits = 28
+
+table quick_bits(field: Field) -> QuickWidth {
+  :predictor                         => 9
+  :ring_count or :leg_count or :move => 14
+  else                               => 28
+}
+
+type QuickWidth = u8 where it <= 28
 
 // What a number's first bits say about it. A `width` of 0 means that it isn't a quick one.
 data Entry { width: QuickWidth, class: Class }
-type QuickWidth = u8 where it <= quick_bits
 
 const not_quick = Entry { width: 0, class: 0 }
 
-pub type Tables {
+type Tables {
   entries: [[Entry; 1 << index_bits]; field_count] = [[not_quick; 1 << index_bits]; field_count],
 
-  // A quick number is twice its bits, the word included, plus its token's offset.
-  offsets: [Int; token_count] = [0; token_count],
+  // A quick number is twice its bits, the word included, with its token's flips applied.
+  flips: [Flips; token_count] = [0; token_count],
   codes: [Code; field_count] = [learning.untrained; field_count],
 }
 
-simd fn Tables.install(edit self, field: Field, code: Code) {
-  edit entries = @entries[Int(field)]
-  var filled = 0
-  code.each_word((class, word, length) => {
-    if length > index_bits { return }
-    width = length + middle_width(class)
-    end = (word + 1) << (index_bits - length)
-    entries[filled..end].fill(
-      if width > quick_bits { not_quick } else { Entry { width: u8(width), class } }
-    )
-    filled = end
-    if width <= quick_bits {
-      @offsets[token_of(field, class)] =
-        Int(from_parts(class, 0)) - (word << (middle_width(class) + 1))
-    }
-  })
+type Flips = u64 where it < 1 << 29
 
-  entries[filled..].fill(not_quick)
+inline fn Tables.install(edit self, field: Field, code: Code) {
+  edit entries = @entries[Int(field)]
+  entries.fill(not_quick)
+  for class in reverse code.order {
+    (word, length) = (Int(code.words[class]), Int(code.lengths[class]))
+    if length > index_bits { break }
+    width = length + middle_width(class)
+    if width > quick_bits(field) { continue }
+    entries.chunk(word, 1 << (index_bits - length)).fill(Entry { width: u8(width), class })
+    @flips[token_of(field, class)] = from_parts(class, 0) ^ u64(word << (middle_width(class) + 1))
+  }
+
   @codes[Int(field)] = code
 }
 
@@ -52,119 +57,100 @@ pub fn Model.new() -> Box<Model> {
   model
 }
 
-fn Model.adapt(edit self) {
+// Rebuilds the codes that are due.
+pub inline fn Model.adapt(edit self) {
+  if @learner.due == 0 { return }
+  hint.cold_path()
+  @rebuild()
+}
+
+simd fn Model.rebuild(edit self) {
   hint.no_inline()
   @learner.adapt((field, code) => @tables.install(field, code))
 }
 
-// A place in a stream. It's kept apart from the Model so that it can stay in registers. The stream
-// reads as zeros past its end, so the caller has to compare `position` with the stream's size.
-pub type Cursor {
-  // The next bits, of which `held` are counted as read from the bytes before `next_byte`.
-  window: u64 = 0,
-  held: Held = 0,
-  next_byte: Size = 0,
+// The fast path doesn't handle this input, so the plain code has to unpack it, or refuse it.
+pub data Unusual {}
 
-  // This is negative if a code may be due to be rebuilt.
-  due: Int = -1,
+// A count of bits. A refill fails once it's past the end of the stream, which stops a false count
+// before it costs time or memory.
+pub type Position = Int where 0 <= it <= 1 << 60
+
+// A place in a stream. It's kept apart from the Model so that it can stay in registers.
+pub type Cursor { pub readonly position: Position, window: u64 = 0 }
+
+pub inline fn Cursor.at(position: Position) -> Cursor { Cursor { position } }
+
+pub inline fn Cursor.refill(edit self, input: [u8]) fails Unusual {
+  byte = @position >> 3
+  if byte + 8 <= input.size {
+    @window = input.load_be64(byte) <<% (@position & 7)
+  } else {
+    hint.cold_path()
+    if @position > 8 * input.size { fail Unusual {} }
+    @window = word_at(input, byte) <<% (@position & 7)
+  }
 }
 
-type Held = Int where 0 <= it < 64
-
-pub inline fn Cursor.at(input: [u8], position: Size) -> Cursor {
-  var cursor = Cursor {}
-  cursor.seek(input, position)
-  cursor
-}
-
-inline fn Cursor.seek(edit self, input: [u8], position: Size) {
-  @window = word_at(input, position / 8) <<% (position % 8)
-  @held = 56 - position % 8
-  @next_byte = position / 8 + 7
-}
-
-// Returns how many bits have been read.
-pub inline fn Cursor.position(self) -> Size { 8 * @next_byte - @held }
-
-inline fn word_at(input: [u8], at: Size) -> u64 {
-  if at + 8 <= input.size { return input.load_be64(at) }
-  hint.cold_path()
-  last_word(input, at)
-}
-
-fn last_word(input: [u8], at: Size) -> u64 {
+// Past its end, the input reads as zeros.
+fn word_at(input: [u8], at: Int) -> u64 {
   hint.no_inline()
-  input[min(at, input.size)..].load_le64_padded().swap_bytes()
+  input.be64(at) else input[min(at, input.size)..].load_le64_padded().swap_bytes()
 }
 
-inline fn Cursor.refill(edit self, input: [u8]) {
-  claim @held >= 56
-
-  @window |= word_at(input, @next_byte) >> @held
-  @next_byte += (63 - @held) >> 3
-  @held |= 56
-}
-
-// Reads a number from the bits that are held.
-inline fn Cursor.take_number(edit self, edit model: Model, input: [u8], field: Field) -> u64 {
-  require @held >= quick_bits
-
+// Reads a number that has to fit in 32 bits.
+pub inline fn Cursor.get(edit self, edit model: Model, input: [u8], field: Field) -> u32 {
   entry = model.tables.entries[Int(field)][Int(@window >> (64 - index_bits))]
   if entry.width == 0 {
     hint.cold_path()
-    (number, end) = read_slowly(edit model, input, @position(), field)
-    @seek(input, end)
-    @due = -1
-    return number
+    return u32.of(@get_slowly(edit model, input, field)) else fail Unusual {}
   }
 
+  @take_quick(edit model, field, entry)
+}
+
+// Reads a number of any size.
+pub inline fn Cursor.get_wide(edit self, edit model: Model, input: [u8], field: Field) -> u64 {
+  entry = model.tables.entries[Int(field)][Int(@window >> (64 - index_bits))]
+  if entry.width == 0 {
+    hint.cold_path()
+    return @get_slowly(edit model, input, field)
+  }
+
+  @take_quick(edit model, field, entry)
+}
+
+inline fn Cursor.take_quick(edit self, edit model: Model, field: Field, entry: Entry) -> u32 {
+  require entry.width > 0
+
   token = token_of(field, entry.class)
-  bits = Int(@window >> (64 - entry.width))
+  bits = @window >> (64 - entry.width)
   @window = @window <<% entry.width
-  @held -= entry.width
-  @due |= model.learner.count(Int(field), token)
-  u64(2 * bits + model.tables.offsets[token])
+  @position += entry.width
+  model.learner.count(Int(field), token)
+  u32((2 * bits) ^ model.tables.flips[token])
+}
+
+inline fn Cursor.get_slowly(edit self, edit model: Model, input: [u8], field: Field) -> u64 {
+  (number, end) = read_at(edit model, input, @position, field)
+  @position = end
+  @refill(input)
+  number
 }
 
 // Returns a number of any size, and the position after it.
-fn read_slowly(edit model: Model, input: [u8], position: Size, field: Field) -> (u64, Size) {
+simd fn read_at(edit model: Model, input: [u8], position: Int, field: Field) -> (u64, Int) {
   hint.no_inline()
-  (class, length) = model.tables.codes[Int(field)].decode(bits_at(input, position))
-  _ = model.learner.count(Int(field), token_of(field, class))
-  width = middle_width(class)
+  code = model.tables.codes[Int(field)]
+  class = code.decode(bits_at(input, position))
+  model.learner.count(Int(field), token_of(field, class))
+  (length, width) = (code.lengths[class], middle_width(class))
   middle = bits_at(input, position + length) >> 1 >> (63 - width)
   (from_parts(class, middle), position + length + width)
 }
 
 // Returns the 64 bits from a position on.
-fn bits_at(input: [u8], position: Size) -> u64 {
-  skipped = position % 8
-  (word_at(input, position / 8) <<% skipped)
-    | (word_at(input, position / 8 + 8) >> 1 >> (63 - skipped))
-}
-
-pub inline fn Cursor.get(edit self, edit model: Model, input: [u8], field: Field) -> u64 {
-  @refill(input)
-  @take_number(edit model, input, field)
-}
-
-pub inline fn Cursor.get_two(
-  edit self,
-  edit model: Model,
-  input: [u8],
-  first_field: Field,
-  second_field: Field,
-) -> (u64, u64) {
-  @refill(input)
-  first = @take_number(edit model, input, first_field)
-  second = @take_number(edit model, input, second_field)
-  (first, second)
-}
-
-// Rebuilds the codes that are due.
-pub inline fn Cursor.adapt(edit self, edit model: Model) {
-  if @due >= 0 { return }
-  hint.cold_path()
-  model.adapt()
-  @due = 0
+inline fn bits_at(input: [u8], position: Int) -> u64 {
+  (byte, skipped) = (position >> 3, position & 7)
+  (word_at(input, byte) <<% skipped) | (word_at(input, byte + 8) >> 1 >> (63 - skipped))
 }

@@ -21,19 +21,24 @@ fn expect_read_back(actions: [Action]) {
   }
 
   input = writer.finish()
-  var model = Model.new(), cursor = Cursor.at(input, 0)
+  var model = Model.new(), cursor = Cursor.at(0)
   for action in actions {
     match action {
-      :one(field, number) => expect cursor.get(edit model, input, field) == number
-      :two(field, number, next_field, next) => {
-        expect cursor.get_two(edit model, input, field, next_field) == (number, next)
+      :one(field, number) => {
+        cursor.refill(input)
+        expect cursor.get_wide(edit model, input, field) == number
       }
-      :adapt => cursor.adapt(edit model)
-      :resume => cursor = Cursor.at(input, cursor.position())
+      :two(field, number, next_field, next) => {
+        cursor.refill(input)
+        expect cursor.get_wide(edit model, input, field) == number
+        expect cursor.get_wide(edit model, input, next_field) == next
+      }
+      :adapt => model.adapt()
+      :resume => cursor = Cursor.at(cursor.position)
     }
   }
 
-  expect cursor.position() == bits
+  expect cursor.position == bits
 }
 
 test "a cursor reads what the plain writer wrote" (actions: List<Action>) {
@@ -51,8 +56,22 @@ test "every width, in a stream that's long enough for the weights to be halved" 
   expect_read_back(actions)
 }
 
-test "past its end a stream reads as zeros, and the position shows it" {
-  var model = Model.new(), cursor = Cursor.at([0b0000_0010], 0)
-  expect cursor.get_two(edit model, [0b0000_0010], :move, :move) == (1, 0)
-  expect cursor.position() == 14
+test "past its end a stream reads as zeros, until the next refill fails" {
+  var model = Model.new(), cursor = Cursor.at(0)
+  cursor.refill([0b0000_0010])
+  for expected in [1, 0] {
+    expect cursor.get(edit model, [0b0000_0010], :move) == expected
+  }
+
+  expect cursor.refill([0b0000_0010]) fails Unusual {}
+}
+
+// These are the runs of fields that tracing.stet reads between refills.
+test "the quick numbers between two refills fit in the window" {
+  runs: List<List<Field>> = [[:ring_count, :start, :leg_count], [:move, :ending, :predictor]]
+  for run in runs {
+    expect run.sum(field => Int(quick_bits(field))) <= window_bits
+  }
+
+  for field in Field.all { expect 2 * quick_bits(field) <= window_bits }
 }

@@ -9,17 +9,14 @@ import leb128
 import /src/numbers { Field }
 import /src/prediction { Predictor, Step }
 import /src/walks { named_junction, new_junction }
-import ./reading { Cursor, Model }
-
-// The fast path doesn't handle this input, so the plain code has to unpack it, or refuse it.
-pub data Unusual {}
+import ./reading { Cursor, Model, Position, Unusual }
 
 // The fast path numbers junctions, arcs and corners in 32 bits.
 pub const max_items = 1 << 30
 
 // Some whole parcels. Each list has the items of all of them, in order.
 pub data Trace {
-  ring_counts: List<Size> = [],
+  ring_counts: List<u32> = [],
   walks: List<Walk> = [],
   legs: List<Leg> = [],
 
@@ -29,7 +26,7 @@ pub data Trace {
   vertex_count: Size = 0,
 }
 
-pub data Walk { start: u32, leg_count: u32, start_offset: Size }
+pub data Walk { start: u32, last_leg: u32, start_offset: u32 }
 
 // The corners of all arcs are numbered together, in the order of the stream.
 pub data Leg { to: u32, first_corner: u32, corner_count: u32, way: Way }
@@ -54,23 +51,28 @@ data Arc { ends: u32, corners_end: u32 }
 type Exit = u32
 const recent_count = 4
 
-pub type Tracer {
-  model: Box<Model>,
-  pub readonly position: Size,  // in bits
-  pub readonly parcels_left: u64,
+type Graph {
   last_named: Size = 0,
   arcs: List<Arc> = [Arc { ends: 0, corners_end: 0 }],
 
   // Each junction's latest exits, newest first. Few have any more, which are kept oldest first.
   recent_exits: List<[Exit; recent_count]> = [],
-  older_exits: Map<Size, List<Exit>> = Map(),
+  older_exits: Map<u32, List<Exit>> = Map(),
+}
+
+pub type Tracer {
+  model: Box<Model>,
+  position: Position,
+  pub readonly parcels_left: u64,
+  graph: Graph = Graph {},
 }
 
 // Reads the count of parcels that starts a stream.
 pub fn Tracer.new(input: [u8]) -> Tracer {
-  var model = Model.new(), cursor = Cursor.at(input, 0)
-  parcels_left = cursor.get(edit model, input, :parcel_count)
-  Tracer { model, position: cursor.position(), parcels_left }
+  var model = Model.new(), cursor = Cursor.at(0)
+  cursor.refill(input)
+  parcels_left = cursor.get_wide(edit model, input, :parcel_count)
+  Tracer { model, position: cursor.position, parcels_left }
 }
 
 // Whether all the parcels have been read, and only the padding is left.
@@ -97,181 +99,180 @@ pub simd fn Tracer.read(
   edit trace: Trace,
 ) fails Unusual {
   trace.clear()
-  var cursor = Cursor.at(input, @position)
-  while @parcels_left > 0
-      and trace.ring_counts.size < max_parcels
-      and trace.vertex_count < enough_vertices {
-    ring_count = checked_count(cursor.get(edit @model, input, :ring_count), cursor, input)
-    for _ in 0..ring_count { @read_walk(edit cursor, input, edit trace) }
+  var cursor = Cursor.at(@position)
+  edit model = @model.value
+  for _ in 0..Int(min(@parcels_left, u64(max_parcels))) {
+    cursor.refill(input)
+    ring_count = cursor.get(edit model, input, :ring_count)
+    for _ in 0..ring_count {
+      read_walk(edit cursor, edit model, input, edit @graph, edit trace)
+      cursor.refill(input)
+    }
+
     trace.ring_counts.push(ring_count)
-    @parcels_left -= 1
+    if trace.vertex_count >= enough_vertices { break }
   }
 
-  @position = cursor.position()
-  if @position > 8 * input.size { fail Unusual {} }
+  cursor.refill(input)
+  @position = cursor.position
+  @parcels_left -= u64(trace.ring_counts.size)
 }
 
-// Each item takes at least a bit, so this stops a false count before it costs time or memory.
-inline fn checked_count(count: u64, cursor: Cursor, input: [u8]) -> Int fails Unusual {
-  claim if succeeds { 0 <= result < max_items }
-
-  if count >= max_items or count > 8 * input.size - cursor.position() { fail Unusual {} }
-  Int(count)
-}
-
-// Bit 0 says that the last step was zero, and bit 1 that the one before it was.
-type Zeros = Int where 0 <= it < 4
-
-inline fn Tracer.read_walk(edit self, edit cursor: Cursor, input: [u8], edit trace: Trace) {
-  name = cursor.get(edit @model, input, :start)
-  start = @junction_for(name)
+inline fn read_walk(
+  edit cursor: Cursor,
+  edit model: Model,
+  input: [u8],
+  edit graph: Graph,
+  edit trace: Trace,
+) fails Unusual {
+  name = cursor.get(edit model, input, :start)
+  start = graph.junction_for(name)
   if name == new_junction {
-    (x, y) = cursor.get_two(edit @model, input, :jump, :jump)
-    trace.jumps.push(Step { x: leb128.from_zigzag(x), y: leb128.from_zigzag(y) })
+    cursor.refill(input)
+    x = leb128.from_zigzag(cursor.get_wide(edit model, input, :jump))
+    y = leb128.from_zigzag(cursor.get_wide(edit model, input, :jump))
+    trace.jumps.push(Step { x, y })
+    cursor.refill(input)
   }
 
-  leg_count = checked_count(cursor.get(edit @model, input, :leg_count), cursor, input) + 1
-  var here = start, zeros: Zeros = 3, edge_count = 0
-  for legs_left in reverse 0..leg_count {
-    cursor.adapt(edit @model)
-    move = cursor.get(edit @model, input, :move)
-    leg = if move & 1 == 1 {
-      @known_leg(here, move >> 1)
-    } else {
-      corner_count = checked_count(move >> 1, cursor, input)
-      known = @recent_exits.size
-      to = if legs_left == 0 {
-        start
-      } else {
-        @junction_for(cursor.get(edit @model, input, :ending))
-      }
+  last_leg = cursor.get(edit model, input, :leg_count)
 
-      count = corner_count + @recent_exits.size - known
+  // `edge_count - blind_at` is how many steps there have been since one that was zero.
+  var here = start, edge_count = 0, blind_at = 0
+  for legs_left in reverse 0..=Int(last_leg) {
+    model.adapt()
+    cursor.refill(input)
+    move = cursor.get(edit model, input, :move)
+    leg = if move & 1 == 1 {
+      graph.known_leg(here, move >> 1)
+    } else {
+      corner_count = move >> 1
+      ending = if legs_left == 0 { none } else { cursor.get(edit model, input, :ending) }
+
+      to = if ending is some(known) { graph.junction_for(known) } else { start }
+      first_corner = graph.add_arc(here, to, corner_count)
+      count = corner_count + u32(ending == new_junction)
       way = if count == 0 {
         :straight
       } else {
-        @read_points(count, zeros, edit cursor, input, edit trace)
+        read_points(edit cursor, edit model, input, count, edge_count - blind_at, edit trace)
       }
 
-      Leg {
-        to: u32(to),
-        first_corner: @add_arc(here, to, corner_count),
-        corner_count: u32(corner_count),
-        way,
-      }
+      Leg { to, first_corner, corner_count, way }
     }
 
     trace.legs.push(leg)
-    zeros = (((zeros & 1) << 1) | Int(leg.to == here)) * Int(leg.corner_count == 0)
     edge_count += Int(leg.corner_count) + 1
+    if (leg.to ^ here) | leg.corner_count == 0 {
+      hint.cold_path()
+      blind_at = edge_count
+    }
+
     here = leg.to
   }
 
-  start_offset = cursor.get(edit @model, input, :start_offset)
+  cursor.refill(input)
+  start_offset = cursor.get(edit model, input, :start_offset)
   if here != start or start_offset >= edge_count { fail Unusual {} }
-  trace.walks.push(Walk {
-    start: u32(start),
-    leg_count: u32(leg_count),
-    start_offset: Int(start_offset),
-  })
-
+  trace.walks.push(Walk { start, last_leg, start_offset })
   trace.vertex_count += edge_count
 }
 
-// Returns the junction that has a name, after adding it if it's new.
-inline fn Tracer.junction_for(edit self, name: u64) -> Size fails Unusual {
-  if name == new_junction {
-    if @recent_exits.size == max_items { fail Unusual {} }
-    @recent_exits.push([0; recent_count])
-    return @recent_exits.size - 1
-  }
-
-  @last_named = named_junction(name, @recent_exits.size, @last_named) else fail Unusual {}
-  @last_named
-}
-
-inline fn Tracer.known_leg(self, from: Size, newer_exits: u64) -> Leg fails Unusual {
-  exit = if newer_exits < recent_count {
-    @recent_exits[from][Int(newer_exits)]
-  } else {
-    hint.cold_path()
-    @older_exit(from, newer_exits - recent_count)
-  }
-
-  if exit == 0 { fail Unusual {} }
-  arc = @arcs[exit >> 1]
-  first_corner = @arcs[(exit >> 1) - 1].corners_end
-  Leg {
-    to: u32(from) ^ arc.ends,
-    first_corner,
-    corner_count: arc.corners_end - first_corner,
-    way: Way.all[Int(Way.forward) + Int(exit & 1)],
-  }
-}
-
-fn Tracer.older_exit(self, from: Size, newer_exits: u64) -> Exit {
-  hint.no_inline()
-  exits = @older_exits.get(from) else return 0
-  if newer_exits < exits.size { exits[exits.size - 1 - Int(newer_exits)] } else { 0 }
-}
-
-// Returns the number of the arc's first corner.
-inline fn Tracer.add_arc(edit self, from: Size, to: Size, corner_count: Size) -> u32 fails Unusual {
-  arc = @arcs.size
-  first_corner = @arcs[arc - 1].corners_end
-  if max(arc, first_corner + corner_count) >= max_items { fail Unusual {} }
-  @arcs.push(Arc { ends: u32(from ^ to), corners_end: u32(first_corner + corner_count) })
-  @add_exit(from, u32(2 * arc))
-  @add_exit(to, u32(2 * arc + 1))
-  first_corner
-}
-
-inline fn Tracer.add_exit(edit self, junction: Size, exit: Exit) {
-  edit exits = @recent_exits[junction]
-  oldest = exits[3]
-  exits = [exit, exits[0], exits[1], exits[2]]
-  if oldest != 0 {
-    hint.cold_path()
-    @add_older_exit(junction, oldest)
-  }
-}
-
-fn Tracer.add_older_exit(edit self, junction: Size, exit: Exit) {
-  hint.no_inline()
-  @older_exits.get_or_insert(junction, []).push(exit)
-}
-
-// A point's fields, for each predictor and each value of Zeros.
+// A point's fields, for each predictor, after 0, 1, and 2 or more steps that aren't zero.
 const blind: (Field, Field) = (:blind, :blind)
 const straight: (Field, Field) = (:straight_run, :straight_miss)
 const square: (Field, Field) = (:square_run, :square_miss)
 const parallelogram: (Field, Field) = (:parallelogram_miss, :parallelogram_miss)
 
 const point_fields = [
-  [straight, blind, straight, blind],
-  [square, blind, square, blind],
-  [parallelogram, blind, square, blind],
+  [blind, straight, straight],
+  [blind, square, square],
+  [blind, square, parallelogram],
 ]
 
-inline fn Tracer.read_points(
-  edit self,
-  count: Size,
-  first_zeros: Zeros,
+inline fn read_points(
   edit cursor: Cursor,
+  edit model: Model,
   input: [u8],
+  count: u32,
+  steps_before: Int,
   edit trace: Trace,
 ) -> Way fails Unusual {
-  predictor = cursor.get(edit @model, input, :predictor)
+  predictor = cursor.get(edit model, input, :predictor)
   if predictor >= Predictor.all.size { fail Unusual {} }
 
-  var zeros: Zeros = first_zeros
-  for _ in 0..count {
-    (first_field, second_field) = point_fields[Int(predictor)][zeros]
-    (first, second) = cursor.get_two(edit @model, input, first_field, second_field)
-    if (first | second) >> 32 != 0 { fail Unusual {} }
-    trace.residuals.push((u32(first), u32(second)))
-    zeros = (zeros & 1) << 1
+  for steps in steps_before..steps_before + count {
+    (first_field, second_field) = point_fields[predictor][min(steps, 2)]
+    cursor.refill(input)
+    first = cursor.get(edit model, input, first_field)
+    second = cursor.get(edit model, input, second_field)
+    trace.residuals.push((first, second))
   }
 
-  Way.all[Int(predictor)]
+  Way.all[predictor]
+}
+
+// Returns the junction that has a name, after adding it if it's new.
+inline fn Graph.junction_for(edit self, name: u32) -> u32 fails Unusual {
+  known = @recent_exits.size
+  if known >= max_items { fail Unusual {} }
+  if name == new_junction {
+    @recent_exits.push([0; recent_count])
+    return u32(known)
+  }
+
+  @last_named = named_junction(name, known, @last_named) else fail Unusual {}
+  u32(@last_named)
+}
+
+inline fn Graph.known_leg(self, from: u32, newer_exits: u32) -> Leg fails Unusual {
+  exit = if newer_exits < recent_count {
+    @recent_exits[from][newer_exits]
+  } else {
+    hint.cold_path()
+    @older_exit(from, newer_exits - recent_count)
+  }
+
+  if exit < 2 { fail Unusual {} }
+  arc = @arcs[exit >> 1]
+  first_corner = @arcs[(exit >> 1) - 1].corners_end
+  Leg {
+    to: from ^ arc.ends,
+    first_corner,
+    corner_count: arc.corners_end - first_corner,
+    way: Way.all[Int(Way.forward) + Int(exit & 1)],
+  }
+}
+
+fn Graph.older_exit(self, from: u32, newer_exits: u32) -> Exit {
+  hint.no_inline()
+  exits = @older_exits.get(from) else return 0
+  exits.get(exits.size - 1 - newer_exits) else 0
+}
+
+// Returns the number of the arc's first corner.
+inline fn Graph.add_arc(edit self, from: u32, to: u32, corner_count: u32) -> u32 fails Unusual {
+  arc = @arcs.size
+  first_corner = @arcs[arc - 1].corners_end
+  corners_end = Int(first_corner) + corner_count
+  if arc >= max_items or corners_end >= max_items { fail Unusual {} }
+  @arcs.push(Arc { ends: from ^ to, corners_end: u32(corners_end) })
+  @add_exit(from, u32(2 * arc))
+  @add_exit(to, u32(2 * arc + 1))
+  first_corner
+}
+
+inline fn Graph.add_exit(edit self, junction: u32, exit: Exit) {
+  if @recent_exits[junction][3] != 0 {
+    hint.cold_path()
+    @keep_oldest_exit(junction)
+  }
+
+  edit exits = @recent_exits[junction]
+  exits = [exit, exits[0], exits[1], exits[2]]
+}
+
+fn Graph.keep_oldest_exit(edit self, junction: u32) {
+  hint.no_inline()
+  @older_exits.get_or_insert(junction, []).push(@recent_exits[junction][3])
 }

@@ -18,7 +18,7 @@ fn expect_traced(network: Network, at_once: Size) {
     tracer.read(input, at_once, 20, edit trace)
     expect 1 <= trace.ring_counts.size <= at_once
     legs.extend(trace.legs)
-    offsets.extend(trace.walks.map(walk => walk.start_offset))
+    offsets.extend(trace.walks.map(walk => Size(walk.start_offset)))
   }
 
   expect tracer.is_at_end(input)

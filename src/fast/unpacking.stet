@@ -5,7 +5,8 @@
 import parallel
 import ./plotting { Plot, Plotter }
 import ./printing { Page }
-import ./tracing { Trace, Tracer, Unusual }
+import ./reading { Unusual }
+import ./tracing { Trace, Tracer }
 
 // A round has about this many vertices, so that its buffers stay in a core's own cache.
 pub const round_size = 30_000
