@@ -15,7 +15,7 @@ pub type Checker {
   tracer: Tracer? = none,
   trace: Trace = Trace {},
   next_trace: Trace = Trace {},
-  plotter: Plotter = Plotter {},
+  plotter: Plotter = Plotter.new(),
   plot: Plot = Plot {},
   pub readonly place: Place = Place {},
 }

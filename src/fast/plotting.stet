@@ -1,9 +1,9 @@
 // The second stage of unpacking, which turns traced walks into points.
-import /src/prediction { Step, point_after, step_between }
+import hint
+import /src/prediction { point_after }
 import /src/survey { Point }
-import ./slopes { from_zigzag, pick, rise_over, steepness }
-import ./spots { Spot, Stride, is_within, point_near, spot_of, stride_of, x_of, y_of }
 import ./reading { Unusual }
+import ./spots { Spot, Stride, is_near, origin, point_near, spot_of, stride_of, x_of, y_of }
 import ./tracing { Leg, Trace, Way }
 
 // Some whole parcels.
@@ -23,11 +23,19 @@ pub data Ring { start: Point, size: Size, start_offset: Size }
 // as near to some other start, are near enough to be restored.
 const reach = 1 << 29
 
-pub data Plotter {
-  junctions: List<Point> = [],
+// From `first_junction` on, until the next anchor's, junctions can be restored from `point`. Each
+// walk starts within `anchor_reach` of the latest one.
+data Anchor { first_junction: Size, point: Point }
+const anchor_reach = 1 << 30
+
+pub type Plotter {
+  junctions: List<Spot> = [],
   corners: List<Spot> = [],
-  last_start: Point = Point { x: 0, y: 0 },
+  anchors: List<Anchor> = [Anchor { first_junction: 0, point: origin }],
+  last_start: Point = origin,
 }
+
+pub fn Plotter.new() -> Plotter { Plotter {} }
 
 // Replaces `plot` with the parcels of a trace.
 pub simd fn Plotter.plot(edit self, trace: Trace, edit plot: Plot) fails Unusual {
@@ -36,50 +44,96 @@ pub simd fn Plotter.plot(edit self, trace: Trace, edit plot: Plot) fails Unusual
   plot.rings.clear()
   plot.spots.grow_to(trace.vertex_count + 1, 0)
 
-  edit spots = plot.spots[..]
-  var at: Size = 0, next_leg: Size = 0, next_jump: Size = 0, next_residual: Size = 0
+  var at: Size = 0, legs = trace.legs[..], jumps = trace.jumps[..], residuals = trace.residuals[..]
   for walk in trace.walks {
-    if walk.start == @junctions.size {
-      @junctions.push(point_after(@last_start, trace.jumps[next_jump]))
-      next_jump += 1
+    start = if walk.start == @junctions.size {
+      jump = jumps[0]
+      jumps = jumps[1..]
+      point_after(@last_start, jump)
+    } else {
+      @point_of(walk.start)
     }
 
-    start = @junctions[walk.start]
-    @last_start = start
-    first = at
-    var here = walk.start
-    spots[at] = spot_of(start)
-    for leg in trace.legs[next_leg..next_leg + walk.last_leg + 1] {
-      end = at + Int(leg.corner_count) + 1
-      if leg.way is :forward | :backward {
-        @copy_corners(leg, edit spots[at + 1..end])
-        spots[end] = @junction_near(start, leg.to)
-      } else if leg.to == @junctions.size {
-        draw(leg.way, trace.residuals[next_residual..][..end - at], edit spots[first..end + 1])
-        next_residual += end - at
-        for corner in spots[at + 1..end] { @corners.push(corner) }
-        @junctions.push(point_near(start, spots[end]))
-      } else {
-        draw(leg.way, trace.residuals[next_residual..][..end - at - 1], edit spots[first..end])
-        next_residual += end - at - 1
-        for corner in spots[at + 1..end] { @corners.push(corner) }
-        spots[end] = @junction_near(start, leg.to)
-        if spots[end] == spots[end - 1] and (leg.to != here or end > at + 1) { fail Unusual {} }
-      }
-
-      at = end
-      here = leg.to
-    }
-
-    next_leg += Int(walk.last_leg) + 1
-    plot.rings.push(Ring { start, size: at - first, start_offset: walk.start_offset })
+    @start_at(start)
+    if walk.start == @junctions.size { @junctions.push(spot_of(start)) }
+    leg_count = Int(walk.last_leg) + 1
+    (size, used) = @plot_walk(walk.start, legs[..leg_count], residuals, edit plot.spots[at..])
+    plot.rings.push(Ring { start, size, start_offset: walk.start_offset })
+    at += size
+    legs = legs[leg_count..]
+    residuals = residuals[used..]
   }
 }
 
-inline fn Plotter.junction_near(self, start: Point, junction: u32) -> Spot fails Unusual {
-  Step { x, y } = step_between(start, @junctions[junction])
-  if not is_within(reach, x, y) { fail Unusual {} }
-  spot_of(@junctions[junction])
+inline fn Plotter.start_at(edit self, start: Point) {
+  @last_start = start
+  if not is_near(anchor_reach, @anchors[@anchors.size - 1].point, start) {
+    hint.cold_path()
+    @anchors.push(Anchor { first_junction: @junctions.size, point: start })
+  }
+}
+
+inline fn Plotter.point_of(self, junction: u32) -> Point {
+  var anchor = @anchors[@anchors.size - 1]
+  if junction < anchor.first_junction {
+    hint.cold_path()
+    anchor = @anchor_of(junction)
+  }
+
+  point_near(anchor.point, @junctions[junction])
+}
+
+fn Plotter.anchor_of(self, junction: u32) -> Anchor {
+  hint.no_inline()
+  @anchors[@anchors.partition_point(anchor => anchor.first_junction <= junction) - 1]
+}
+
+// Fills in a walk's spots, with its start at both ends. Returns its count of edges, and how many
+// residuals it used.
+inline fn Plotter.plot_walk(
+  edit self,
+  start: u32,
+  legs: [Leg],
+  residuals: [(u32, u32)],
+  edit spots: [Spot],
+) -> (Size, Size) fails Unusual {
+  first_anchored = @anchors[@anchors.size - 1].first_junction
+  spots[0] = @junctions[start]
+  corner = spots[0] -% stride_of(reach, reach)
+  var at = 0, used = 0, here = start
+  for leg in legs {
+    end = at + leg.corner_count + 1
+    if leg.way is :forward | :backward {
+      @copy_corners(leg, edit spots[at + 1..end])
+    } else {
+      has_new_end = leg.to == @junctions.size
+      count = Int(leg.corner_count) + Int(has_new_end)
+      draw(leg.way, residuals[used..used + count], corner, edit spots, at, edit @corners)
+      used += count
+      if has_new_end {
+        @junctions.push(@corners.pop() else panic("the end was drawn"))
+      } else if @junctions[leg.to] == spots[end - 1] and (leg.to != here or end > at + 1) {
+        fail Unusual {}
+      }
+    }
+
+    // Spots can't tell that a junction is far away if it has another anchor.
+    spots[end] = @junctions[leg.to]
+    if is_outside(corner, spots[end]) { fail Unusual {} }
+    if leg.to < first_anchored {
+      hint.cold_path()
+      if not is_near(reach, @last_start, @point_of(leg.to)) { fail Unusual {} }
+    }
+
+    (at, here) = (end, leg.to)
+  }
+
+  (at, used)
+}
+
+// Whether a spot is out of reach of a walk, whose square has its lowest corner at `corner`.
+inline fn is_outside(corner: Spot, spot: Spot) -> Bool {
+  (spot -% corner) & ~stride_of(2 * reach - 1, 2 * reach - 1) != 0
 }
 
 inline fn Plotter.copy_corners(self, leg: Leg, edit into: [Spot]) {
@@ -91,34 +145,51 @@ inline fn Plotter.copy_corners(self, leg: Leg, edit into: [Spot]) {
   }
 }
 
-// Fills in the last spots of the walk so far, one for each residual.
-inline fn draw(way: Way, residuals: [(u32, u32)], edit walk: [Spot]) fails Unusual {
-  from = walk.size - residuals.size - 1
-  var last = walk[from] -% walk[max(from - 1, 0)]
+// Adds a spot for each residual, both after `from` in the walk and to `corners`.
+inline fn draw(
+  way: Way,
+  residuals: [(u32, u32)],
+  corner: Spot,
+  edit walk: [Spot],
+  from: Size,
+  edit corners: List<Spot>,
+) fails Unusual {
+  var spot = walk[from], last = spot -% walk[max(from - 1, 0)]
   var before_last = walk[max(from - 1, 0)] -% walk[max(from - 2, 0)]
-  var x = Int(x_of(walk[from] -% walk[0])), y = Int(y_of(walk[from] -% walk[0]))
-  for done, (first, second) in residuals {
-    step = step_after(way, last, before_last, from_zigzag(first), from_zigzag(second))
-    x += step.x
-    y += step.y
-    before_last = last
-    last = stride_of(step.x, step.y)
-    if not is_within(reach, x, y) or last == 0 { fail Unusual {} }
-    walk[from + done + 1] = walk[0] +% stride_of(x, y)
+  edit drawn = walk[from + 1..][..residuals.size]
+  for at, (first, second) in residuals {
+    // Larger numbers could lead so far that a spot would seem to be in reach again.
+    if first | second >= 4 * reach { fail Unusual {} }
+    stride = if way is :parallelogram and before_last != 0 and last != 0 {
+      stride_of(from_zigzag(first), from_zigzag(second)) -% before_last
+    } else if last == 0 {
+      stride_of(from_zigzag(first), from_zigzag(second))
+    } else {
+      stride_along(last, way is not :straight, first, second)
+    }
+
+    spot = spot +% stride
+    if stride == 0 or is_outside(corner, spot) { fail Unusual {} }
+    drawn[at] = spot
+    corners.push(spot)
+    (before_last, last) = (last, stride)
   }
 }
 
-inline fn step_after(way: Way, last: Stride, before_last: Stride, first: i32, second: i32) -> Step {
-  if last == 0 { return Step { x: first, y: second } }
-  if way is :parallelogram and before_last != 0 {
-    return Step { x: Int(first) - x_of(before_last), y: Int(second) - y_of(before_last) }
-  }
+inline fn from_zigzag(number: u32) -> Int { Int(number >> 1) ^ -Int(number & 1) }
 
-  turns = -Int(way is not :straight)
-  x = pick(turns, -y_of(last), x_of(last))
-  y = pick(turns, x_of(last), y_of(last))
-  steep = steepness(x, y)
-  rise = second + rise_over(first, pick(steep, y, x), pick(steep, x, y))
-  swapped = (first ^ rise) & steep
-  Step { x: first ^ swapped, y: rise ^ swapped }
+// Returns the step that a zigzagged run and miss stand for, either straight on from `last` or
+// square to it. It's the arithmetic of prediction.stet, with masks of 0 or -1 in place of the
+// branches.
+inline fn stride_along(last: Stride, is_square: Bool, run: u32, miss: u32) -> Stride {
+  (x, y) = (Int(x_of(last)), Int(y_of(last)))
+  (main, other) = (max(x.abs(), y.abs()), min(x.abs(), y.abs()))
+  turns = -Int(is_square)
+  is_steep = (((x.abs() - y.abs()) ^ turns) - turns) >> 63
+  falls = ((x ^ y) >> 63) ^ turns ^ -Int(run & 1)
+
+  length = (Int(run) + 1) >> 1
+  climb = Int(u64(length * other + (main >> 1)) / u64(main))
+  rise = from_zigzag(miss) + ((climb ^ falls) - falls)
+  (from_zigzag(run) <<% (is_steep & 32)) +% (rise <<% (~is_steep & 32))
 }

@@ -1,12 +1,14 @@
+import leb128
 import /src/cutting
 import /src/numbers { Field, Writer }
+import /src/prediction { Heading, Predictor, Residual, Step }
 import /src/samples { CrowdedRing, crowded_extract, extract_of, parse, street }
 import /src/survey { Extract }
 import /src/walks
 import ./tracing { Tracer }
 
 fn plotted(input: [u8]) -> Extract {
-  var tracer = Tracer.new(input), trace = Trace {}, plotter = Plotter {}, plot = Plot {}
+  var tracer = Tracer.new(input), trace = Trace {}, plotter = Plotter.new(), plot = Plot {}
   var extract = Extract {}
   while tracer.parcels_left > 0 {
     tracer.read(input, 3, 20, edit trace)
@@ -48,6 +50,41 @@ test "rings of up to 536 km are plotted, wherever they are" (rings: List<(Point,
     rings.map(((center, ring)) => ring.map(((x, y)) => point_after(center, Step { x, y }))),
   ])
   expect plotted(stream_of(extract)) == extract
+}
+
+test "a slope is followed as it is in the plain code" (
+  numbers: [i32; 4],
+  shift: u8,
+  is_square: Bool,
+) {
+  (run, miss) = (numbers[0] >> 2, numbers[1] >> 2)
+  last = Step { x: numbers[2] >> (1 + shift % 31), y: numbers[3] >> (1 + shift % 31) }
+  if last == (Step { x: 0, y: 0 }) { return }
+  predictor: Predictor = if is_square { :square } else { :straight }
+  step = predictor.predict(Heading { last }).step(Residual { first: run, second: miss })
+  expect stride_along(
+    stride_of(last.x, last.y),
+    is_square,
+    u32(leb128.zigzag(run)),
+    u32(leb128.zigzag(miss)),
+  ) == stride_of(step.x, step.y)
+}
+
+test "a walk can return to the junctions of an earlier anchor" {
+  far = 1 << 32
+  extract = parse("""
+    POLYGON ((0 0, 5 0, 5 9, 0 0))
+    POLYGON (({far} 0, {far + 5} 0, {far + 5} 9, {far} 0))
+    POLYGON ((5 0, 9 0, 5 9, 5 0))
+    POLYGON (({far + 5} 0, {far + 9} 0, {far + 5} 9, {far + 5} 0))
+    """)
+  expect plotted(stream_of(extract)) == extract
+}
+
+test "a ring that joins two far junctions is left to the plain code" {
+  far = each(reach + 1, 1 << 32, (1 << 32) + 1)
+  text = "POLYGON ((0 0, 0 0))\nPOLYGON (({far} 0, {far} 0))\nPOLYGON ((0 0, {far} 0, 0 0))"
+  expect plotted(stream_of(parse(text))) fails Unusual {}
 }
 
 test "a wider ring is left to the plain code" {

@@ -4,12 +4,12 @@ import hint
 import masks
 import /src/survey { Extract, Point }
 import /src/wkt
-import ./spots { Spot, is_within, spot_of }
+import ./spots { Spot, is_near, origin, spot_of }
 import ./tracing { max_items }
 
 // Consecutive parcels that are near enough to `anchor` to be restored from their Spots.
 pub data Sheet {
-  anchor: Point = Point { x: 0, y: 0 },
+  anchor: Point = origin,
   ring_counts: List<u32> = [],
   ring_ends: List<u32> = [],
   spots: List<Spot> = [],
@@ -60,8 +60,8 @@ fn Scanner.add_any_line(edit self, line: [u8], edit polygon: Extract) fails BadL
   if @rest.ring_counts.is_empty() {
     if @sheets[@sheets.size - 1].add_polygon(polygon) { return }
 
-    var sheet = Sheet { anchor: polygon.rings.items.first() else Point { x: 0, y: 0 } }
-    if is_within(max_anchor, sheet.anchor.x, sheet.anchor.y) and sheet.add_polygon(polygon) {
+    var sheet = Sheet { anchor: polygon.rings.items.first() else origin }
+    if is_near(max_anchor, origin, sheet.anchor) and sheet.add_polygon(polygon) {
       @sheets.push(sheet)
       return
     }
@@ -88,10 +88,6 @@ fn Sheet.add_polygon(edit self, polygon: Extract) -> Bool {
 
   @ring_counts.push(u32(polygon.rings.count()))
   true
-}
-
-inline fn is_near(reach: Int, from: Point, to: Point) -> Bool {
-  is_within(reach, to.x -% from.x, to.y -% from.y)
 }
 
 // A point is only read if the text has this many more bytes, which is enough for any usual one and

@@ -8,7 +8,7 @@ import /src/survey { Point }
 import /src/walks { junction_name, new_junction }
 import ./regions { Region }
 import ./seams { Link, Seams }
-import ./spots { Spot, Stride, point_near }
+import ./spots { Spot, Stride, origin, point_near }
 
 // The numbers for some whole parcels.
 pub data Script {
@@ -65,7 +65,7 @@ pub type Cutter {
   later_exits: Map<(u32, Stride), u32> = Map(),
   numbered: Size = 0,
   last_named: Size = 0,
-  last_start: Point = Point { x: 0, y: 0 },
+  last_start: Point = origin,
 
   // The ring that's being cut, twice over, so that a walk from any start is one stretch of it.
   path: List<Spot> = [],

@@ -8,6 +8,8 @@ import /src/survey { Point }
 pub type Spot = Int
 pub type Stride = Int
 
+pub const origin = Point { x: 0, y: 0 }
+
 pub inline fn spot_of(point: Point) -> Spot { stride_of(point.x, point.y) }
 
 pub inline fn stride_of(x: Int, y: Int) -> Stride { x +% (y <<% 32) }
@@ -22,11 +24,12 @@ pub inline fn point_near(near: Point, spot: Spot) -> Point {
   point_after(near, Step { x: x_of(stride), y: y_of(stride) })
 }
 
-// Whether both parts of a step are in -reach..reach. `reach` has to be a power of two.
-pub inline fn is_within(reach: Int, x: Int, y: Int) -> Bool {
+// Whether both parts of the step between two points are in -reach..reach. `reach` has to be a power
+// of two.
+pub inline fn is_near(reach: Int, from: Point, to: Point) -> Bool {
   require 0 < reach <= 1 << 61
 
-  u64.wrap((x +% reach) | (y +% reach)) < 2 * reach
+  u64.wrap((to.x -% (from.x -% reach)) | (to.y -% (from.y -% reach))) < 2 * reach
 }
 
 test "a point is restored from its spot and any point near it" (near: Point, x: i32, y: i32) {
@@ -36,5 +39,5 @@ test "a point is restored from its spot and any point near it" (near: Point, x: 
 
 test "the ends of a reach" {
   (x, y) = (each(-9, -8, 0, 7, 8, Int.min_value()), each(-9, -8, 7, 8, Int.max_value()))
-  expect is_within(8, x, y) == (-8 <= x < 8 and -8 <= y < 8)
+  expect is_near(8, origin, Point { x, y }) == (-8 <= x < 8 and -8 <= y < 8)
 }

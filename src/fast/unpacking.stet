@@ -14,7 +14,12 @@ pub const round_size = 30_000
 type Unpacker { tracer: Tracer, plotter: Plotter, trace: Trace, next_trace: Trace }
 
 fn Unpacker.new(input: [u8]) -> Unpacker {
-  Unpacker { tracer: Tracer.new(input), plotter: Plotter {}, trace: Trace {}, next_trace: Trace {} }
+  Unpacker {
+    tracer: Tracer.new(input),
+    plotter: Plotter.new(),
+    trace: Trace {},
+    next_trace: Trace {},
+  }
 }
 
 fn Unpacker.is_done(self) -> Bool { @tracer.parcels_left == 0 and @trace.ring_counts.is_empty() }
