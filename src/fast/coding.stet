@@ -2,37 +2,40 @@
 // each arc its cheapest predictor.
 import hint
 import /src/huffman { symbol_count }
-import /src/numbers { Field, class_of, from_parts, middle_of, middle_width }
+import /src/numbers { Field, class_of, middle_width }
 import ./learning { Code, Learner, Token, token_count, token_of }
-import ./offers { Offers, lanes, make_offers }
-import ./scripting { Script, field_of, lead, number_of }
-
-type Model { learner: Learner = Learner {}, tables: Tables = Tables {} }
+import ./offers { Offers, window }
+import ./scripting { Script, half_of, is_in, lead, token_for }
+import ./spots { Stride }
 
 type Tables {
-  // A number takes its token's width, in bits. Those bits are half of it, plus its token's offset.
-  widths: [Width; token_count] = [0; token_count],
-  offsets: [Int; token_count] = [0; token_count],
+  // A number takes its token's width, in bits. The lowest 64 of those are half of the number, with
+  // its token's flips applied.
+  widths: [Width; token_count] = [1; token_count],
+  flips: [u64; token_count] = [0; token_count],
 
   // Only numbers that are too wide for one store need their word by itself.
   words: [u32; token_count] = [0; token_count],
 }
 
-type Width = u8 where it < 128
+type Width = u8 where 0 < it < 128
 const max_store = 56
+
+// For each class, how many bits follow the word, and the highest bit of half of a number.
+const middle_widths: List<u8> = List.filled_by(symbol_count, class => u8(middle_width(class)))
+const highest_bits: List<u64> = List.filled_by(symbol_count, class => (u64(1) << (class / 2)) >> 1)
 
 inline fn Tables.install(edit self, field: Field, code: Code) {
   for class in 0..symbol_count {
-    (word, length) = (Int(code.words[class]), Int(code.lengths[class]))
     token = token_of(field, u8(class))
-    width = length + middle_width(class)
-    @widths[token] = u8(width)
-    @words[token] = u32(word)
-    if width <= max_store {
-      @offsets[token] = (word << middle_width(class)) - Int(from_parts(class, 0) >> 1)
-    }
+    @widths[token] = code.lengths[class] + middle_widths[class]
+    @flips[token] = (u64(code.words[class]) <<% middle_widths[class]) ^ highest_bits[class]
+    @words[token] = code.words[class]
   }
 }
+
+// All that a number's bits depend on, in one block.
+type Model { learner: Learner = Learner {}, tables: Tables = Tables {}, offers: Offers = Offers {} }
 
 simd fn Model.adapt(edit self) {
   hint.no_inline()
@@ -44,7 +47,7 @@ type Pen { latest: u64 = 0, held: Held = 0, size: Size = 0 }
 type Held = Int where 0 <= it < 8
 
 inline fn Pen.put_bits(edit self, edit out: [u8], bits: u64, width: Int) {
-  require 1 <= width <= max_store
+  require 0 < width <= max_store
 
   @latest = (@latest <<% width) | bits
   filled = @held + width
@@ -53,21 +56,27 @@ inline fn Pen.put_bits(edit self, edit out: [u8], bits: u64, width: Int) {
   @held = filled & 7
 }
 
-inline fn Pen.put_token(edit self, edit model: Model, edit out: [u8], token: Token, number: u64) {
+inline fn Pen.put(edit self, edit model: Model, edit out: [u8], token: Token, half: u64) {
   width = model.tables.widths[token]
   model.learner.count(token / symbol_count, token)
-  if 1 <= width <= max_store {
-    @put_bits(edit out, u64(Int(number >> 1) + model.tables.offsets[token]), width)
+  if width <= max_store {
+    @put_bits(edit out, half ^ model.tables.flips[token], width)
   } else {
     hint.cold_path()
-    middle = middle_width(token % symbol_count)
-    @put_bits(edit out, model.tables.words[token], width - middle)
-    @put_bits(edit out, middle_of(number) >> 32, middle - 32)
-    @put_bits(edit out, middle_of(number) & 0xffff_ffff, 32)
+    self = after_wide_number(self, model.tables, edit out, token, half)
   }
 }
 
-pub type Coder { model: Box<Model>, pen: Pen = Pen {}, offers: List<Offers> = [] }
+fn after_wide_number(start: Pen, tables: Tables, edit out: [u8], token: Token, half: u64) -> Pen {
+  hint.no_inline()
+  class = token % symbol_count
+  var pen = start
+  pen.put_bits(edit out, tables.words[token], tables.widths[token] - middle_widths[class])
+  pen.put_bits(edit out, half ^ highest_bits[class], middle_widths[class])
+  pen
+}
+
+pub type Coder { model: Box<Model>, pen: Pen = Pen {} }
 
 pub fn Coder.new() -> Coder {
   var model = Box.of(Model {})
@@ -75,35 +84,52 @@ pub fn Coder.new() -> Coder {
   Coder { model }
 }
 
-// The most bytes that a number can take.
-const room_for_number = 11
+// The most bytes that an item can take, and that a point's two numbers can.
+const room_for_item = 10
+const room_for_point = 14
 
-// Replaces `out` with the whole bytes that a script adds to the stream.
-pub simd fn Coder.write(edit self, script: Script, edit out: List<u8>) {
-  make_offers(script.strides, edit @offers)
-  out.grow_to(room_for_number * (script.items.size + 2 * script.strides.size) + 8, 0)
+// Writes the whole bytes that a script adds to the stream at the start of `buffer`, which grows if
+// it has to. Returns how many there are.
+pub fn Coder.write(edit self, script: Script, edit buffer: List<u8>) -> Size {
+  buffer.grow_to(room_for_item * script.items.size + room_for_point * script.strides.size + 8, 0)
+  @pen = after_script(Pen { ..@pen, size: 0 }, edit @model.value, edit buffer, script)
+  @pen.size
+}
 
-  var pen = Pen { ..@pen, size: 0 }, next_step: Size = 0
+simd fn after_script(start: Pen, edit model: Model, edit out: [u8], script: Script) -> Pen {
+  // The next arc's strides start `next` places after those of the offers that have been made.
+  var pen = start, offered = -window, next = window
   for item in script.items {
-    field = field_of(item)
-    number = number_of(item)
-    if field is :predictor {
-      end = next_step + Int(number)
-      pen.put_points(edit @model, edit out, @offers, next_step, end)
-      next_step = end + lead
+    if is_in(item, :predictor) {
+      count = Int(half_of(item))
+      if next + count > window {
+        hint.cold_path()
+        (offered, next) = (offered + next, 0)
+        if count > window {
+          pen = after_long_arc(pen, edit model, edit out, script.strides[offered..][..lead + count])
+          next = lead + count
+          continue
+        }
+
+        model.offers.make(script.strides[offered..])
+      }
+
+      predictor = cheapest(add_costs(model.predictor_costs(), model, next, next + count))
+      pen.put_predictor(edit model, edit out, predictor)
+      pen.put_points(edit model, edit out, predictor, next, next + count)
+      next += count + lead
       continue
     }
 
-    if @model.learner.due != 0 and field is :move {
+    if model.learner.due != 0 and is_in(item, :move) {
       hint.cold_path()
-      @model.adapt()
+      model.adapt()
     }
 
-    pen.put_token(edit @model, edit out, token_of(field, u8(class_of(number))), number)
+    pen.put(edit model, edit out, token_for(item), half_of(item))
   }
 
-  out.truncate(pen.size)
-  @pen = pen
+  pen
 }
 
 // Returns the bits that haven't been written, padded with zeros to a byte, if there are any.
@@ -111,43 +137,98 @@ pub fn Coder.last_byte(self) -> u8? {
   if @pen.held == 0 { none } else { u8.wrap(@pen.latest <<% (8 - @pen.held)) }
 }
 
+// An arc that's longer than the window has its offers made twice, to price it and to write it.
+simd fn after_long_arc(start: Pen, edit model: Model, edit out: [u8], strides: [Stride]) -> Pen {
+  hint.no_inline()
+  count = strides.size - lead
+  var costs = model.predictor_costs(), pen = start
+  for at in 0..count by window {
+    model.offers.make(strides[at..])
+    costs = add_costs(costs, model, 0, min(count - at, window))
+  }
+
+  pen.put_predictor(edit model, edit out, cheapest(costs))
+  for at in 0..count by window {
+    model.offers.make(strides[at..])
+    pen.put_points(edit model, edit out, cheapest(costs), 0, min(count - at, window))
+  }
+
+  pen
+}
+
+// The bits that each predictor would take.
+data Costs { straight: Int, square: Int, parallelogram: Int }
+
+// A predictor's number. With a number this small, it's also its class.
+type Choice = Int where 0 <= it < 3
+
+inline fn Model.predictor_costs(self) -> Costs {
+  Costs {
+    straight: @tables.widths[token_of(:predictor, 0)],
+    square: @tables.widths[token_of(:predictor, 1)],
+    parallelogram: @tables.widths[token_of(:predictor, 2)],
+  }
+}
+
+inline fn add_costs(before: Costs, model: Model, start: Int, end: Int) -> Costs {
+  require 0 <= start <= end <= window
+
+  var costs = before
+  for at in start..end {
+    costs.straight += model.point_cost(0, at)
+    costs.square += model.point_cost(1, at)
+    costs.parallelogram += model.point_cost(2, at)
+  }
+
+  costs
+}
+
+inline fn Model.point_cost(self, predictor: Choice, at: Int) -> Int {
+  Int(@tables.widths[@offers.tokens[2 * predictor][at]])
+    + @tables.widths[@offers.tokens[2 * predictor + 1][at]]
+}
+
+// A tie goes to the earlier predictor.
+inline fn cheapest(costs: Costs) -> Choice {
+  Costs { straight, square, parallelogram } = costs
+  Int(min(square, parallelogram) < straight) << Int(parallelogram < square)
+}
+
+inline fn Pen.put_predictor(edit self, edit model: Model, edit out: [u8], predictor: Choice) {
+  @put(edit model, edit out, token_of(:predictor, u8(predictor)), u64(predictor >> 1))
+}
+
 inline fn Pen.put_points(
   edit self,
   edit model: Model,
   edit out: [u8],
-  offers: [Offers],
-  start: Size,
-  end: Size,
+  predictor: Choice,
+  start: Int,
+  end: Int,
 ) {
-  var straight = Int(model.tables.widths[predictor_token(0)])
-  var square = Int(model.tables.widths[predictor_token(1)])
-  var parallelogram = Int(model.tables.widths[predictor_token(2)])
-  for step in start..end {
-    tokens = offers[step / lanes].tokens
-    lane = step % lanes
-    straight += model.tables.widths[tokens[0][lane]] + model.tables.widths[tokens[1][lane]]
-    square += model.tables.widths[tokens[2][lane]] + model.tables.widths[tokens[3][lane]]
-    parallelogram += model.tables.widths[tokens[4][lane]] + model.tables.widths[tokens[5][lane]]
-  }
+  require 0 <= start <= end <= window
 
-  predictor = cheapest(straight, square, parallelogram)
-  @put_token(edit model, edit out, predictor_token(predictor), u64(predictor))
-  for step in start..end {
-    block = offers[step / lanes]
-    lane = step % lanes
-    for row in 2 * predictor..2 * predictor + 2 {
-      @put_token(edit model, edit out, block.tokens[row][lane], block.numbers[row][lane])
+  for at in start..end {
+    (first, second) =
+      (model.offers.tokens[2 * predictor][at], model.offers.tokens[2 * predictor + 1][at])
+    (first_half, second_half) =
+      (model.offers.halves[2 * predictor][at], model.offers.halves[2 * predictor + 1][at])
+    second_width = model.tables.widths[second]
+    width = Int(model.tables.widths[first]) + second_width
+    if width > max_store {
+      hint.cold_path()
+      @put(edit model, edit out, first, first_half)
+      @put(edit model, edit out, second, second_half)
+      continue
     }
+
+    model.learner.count(first / symbol_count, first)
+    model.learner.count(second / symbol_count, second)
+    first_bits = first_half ^ model.tables.flips[first]
+    @put_bits(
+      edit out,
+      (first_bits <<% second_width) | (second_half ^ model.tables.flips[second]),
+      width,
+    )
   }
-}
-
-inline fn predictor_token(predictor: Int) -> Token {
-  token_of(:predictor, u8(class_of(u64(predictor))))
-}
-
-// Returns the position of the lowest of three costs. A tie goes to the earlier.
-inline fn cheapest(straight: Int, square: Int, parallelogram: Int) -> Int {
-  claim 0 <= result < 3
-
-  Int(min(square, parallelogram) < straight) * (1 + Int(parallelogram < square))
 }

@@ -4,7 +4,8 @@ import hint
 import /src/huffman { max_length, max_total_weight, symbol_count }
 import /src/numbers { Field, first_interval, longest_interval, weight_per_use }
 
-pub const field_count = Field.all.size
+// There's room for one more field than there is, so that any 11 bits are a token.
+pub const field_count = 16
 
 pub type Class = u8 where it < symbol_count
 

@@ -5,32 +5,41 @@ import /src/corners { fields_for }
 import /src/huffman { symbol_count }
 import /src/numbers { Field, class_of }
 import /src/prediction { Heading, Predictor, Step }
-import ./learning { Token, token_of }
+import ./learning { Token, token_count, token_of }
 import ./spots { Stride, x_of, y_of }
 
-pub const lanes = 8
+const lanes = 8
 
-// Each predictor has two rows, for its first and its second numbers, which are zigzagged.
-pub const row_count = 2 * Predictor.all.size
-pub data Offers { numbers: [[u32; lanes]; row_count], tokens: [[u32; lanes]; row_count] }
+// The offers for this many steps are made at once, and stay in the nearest cache until they're
+// used.
+pub const window = 256
 
-const no_offers = Offers { numbers: [[0; lanes]; row_count], tokens: [[0; lanes]; row_count] }
+// Each predictor has two rows, for its first and its second numbers. Those are zigzagged and then
+// halved, since a token has the lowest bit.
+const row_count = 2 * Predictor.all.size
 
-// Makes the offers for each stride but the first two, from the two before it. The list may be left
-// longer than needed.
-pub simd fn make_offers(strides: [Stride], edit offers: List<Offers>) {
-  count = max(strides.size - 2, 0)
-  offers.grow_to(count.ceil_div(lanes), no_offers)
+pub data Offers {
+  halves: [[u32; window]; row_count] = [[0; window]; row_count],
+  tokens: [[ShortToken; window]; row_count] = [[0; window]; row_count],
+}
+
+type ShortToken = u32 where it < token_count
+
+// Makes the offers for the strides after the first two, or for as many as fit. A stride is
+// predicted from the two before it.
+pub simd fn Offers.make(edit self, strides: [Stride]) {
+  hint.no_inline()
+  count = min(strides.size - 2, window)
   for block in 0..count / lanes {
-    offer_block(strides[block * lanes..][..lanes + 2], edit offers[block])
+    @make_block(block * lanes, strides[block * lanes..][..lanes + 2])
   }
 
   if count % lanes != 0 {
-    offer_plainly(strides[count.round_down(lanes)..], edit offers[count / lanes])
+    @make_plainly(count - count % lanes, strides[count - count % lanes..])
   }
 }
 
-fn offer_plainly(strides: [Stride], edit offers: Offers) {
+fn Offers.make_plainly(edit self, start: Size, strides: [Stride]) {
   hint.no_inline()
   for lane in 0..strides.size - 2 {
     heading = Heading { last: step_of(strides[lane + 1]), before_last: step_of(strides[lane]) }
@@ -38,17 +47,17 @@ fn offer_plainly(strides: [Stride], edit offers: Offers) {
       predicted = predictor.predict(heading)
       residual = predicted.residual(step_of(strides[lane + 2]))
       (first_field, second_field) = fields_for(predicted)
-      offers.set(2 * at, lane, first_field, leb128.zigzag(residual.first))
-      offers.set(2 * at + 1, lane, second_field, leb128.zigzag(residual.second))
+      @put_plainly(2 * at, start + lane, first_field, leb128.zigzag(residual.first))
+      @put_plainly(2 * at + 1, start + lane, second_field, leb128.zigzag(residual.second))
     }
   }
 }
 
 inline fn step_of(stride: Stride) -> Step { Step { x: x_of(stride), y: y_of(stride) } }
 
-inline fn Offers.set(edit self, row: Size, lane: Size, field: Field, number: u64) {
-  @numbers[row][lane] = u32(number)
-  @tokens[row][lane] = u32(token_of(field, u8(class_of(number))))
+inline fn Offers.put_plainly(edit self, row: Size, at: Size, field: Field, number: u64) {
+  @halves[row][at] = u32(number >> 1)
+  @tokens[row][at] = u32(token_of(field, u8(class_of(number))))
 }
 
 const zeros = [i32(0); lanes]
@@ -56,8 +65,8 @@ const zeros = [i32(0); lanes]
 // For steps of less than 1 km, an F32 gives each rise to within 1, and holds each number exactly.
 const short = 1 << 20
 
-inline fn offer_block(strides: [Stride], edit offers: Offers) {
-  require strides.size == lanes + 2
+inline fn Offers.make_block(edit self, start: Size, strides: [Stride]) {
+  require strides.size == lanes + 2, start + lanes <= window
 
   var x = zeros, y = zeros, last_x = zeros, last_y = zeros, before_x = zeros, before_y = zeros
   for k in 0..lanes {
@@ -77,7 +86,7 @@ inline fn offer_block(strides: [Stride], edit offers: Offers) {
     )
   }
 
-  if sizes >= 2 * short { return offer_plainly(strides, edit offers) }
+  if sizes >= 2 * short { return @make_plainly(start, strides) }
 
   for k in 0..lanes {
     (wide, tall) = (size_of(last_x[k]), size_of(last_y[k]))
@@ -95,19 +104,19 @@ inline fn offer_block(strides: [Stride], edit offers: Offers) {
 
     square_run_field = if is_blind { base_of(:blind) } else { base_of(:square_run) }
     square_miss_field = if is_blind { base_of(:blind) } else { base_of(:square_miss) }
-    offers.put(0, k, if is_blind { base_of(:blind) } else { base_of(:straight_run) }, run)
-    offers.put(1, k, if is_blind { base_of(:blind) } else { base_of(:straight_miss) }, miss)
-    offers.put(2, k, square_run_field, square_run)
-    offers.put(3, k, square_miss_field, square_miss)
-    offers.put(
+    @put(0, start + k, if is_blind { base_of(:blind) } else { base_of(:straight_run) }, run)
+    @put(1, start + k, if is_blind { base_of(:blind) } else { base_of(:straight_miss) }, miss)
+    @put(2, start + k, square_run_field, square_run)
+    @put(3, start + k, square_miss_field, square_miss)
+    @put(
       4,
-      k,
+      start + k,
       if completes { base_of(:parallelogram_miss) } else { square_run_field },
       if completes { x[k] +% before_x[k] } else { square_run },
     )
-    offers.put(
+    @put(
       5,
-      k,
+      start + k,
       if completes { base_of(:parallelogram_miss) } else { square_miss_field },
       if completes { y[k] +% before_y[k] } else { square_miss },
     )
@@ -131,11 +140,10 @@ inline fn rise_over(run: i32, main: i32, other: i32, slope: F32, sign: i32) -> i
   if (run ^ sign) < 0 { 0 -% rise } else { rise }
 }
 
-inline fn Offers.put(edit self, row: Size, lane: Size, base: u32, number: i32) {
+inline fn Offers.put(edit self, row: Size, at: Size, base: u32, number: i32) {
   // A float's exponent gives the width of its number.
-  half = number ^ (number >> 31)
-  width = max(F32(half).bits() >> 23, 126) - 126
-  is_negative = u32.wrap(number) >> 31
-  @numbers[row][lane] = (u32.wrap(half) <<% 1) | is_negative
-  @tokens[row][lane] = base + 2 * width + is_negative
+  half = u32(number ^ (number >> 31))
+  width = max(F32(i32(half)).bits() >> 23, 126) - 126
+  @halves[row][at] = half
+  @tokens[row][at] = base | (2 * width) | u32(number < 0)
 }

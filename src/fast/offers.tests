@@ -2,12 +2,11 @@ import ./spots { stride_of }
 
 fn expect_plain_offers(steps: [(Int, Int)]) {
   strides = steps.map(((x, y)) => stride_of(x, y))
-  var offers = List<Offers>()
-  make_offers(strides, edit offers)
-  for block in 0..max(strides.size - 2, 0) / lanes {
-    var plain = no_offers
-    offer_plainly(strides[block * lanes..][..lanes + 2], edit plain)
-    expect offers[block] == plain
+  for start in 0..strides.size - 2 by window {
+    var offers = Offers {}, plain = Offers {}
+    offers.make(strides[start..])
+    plain.make_plainly(0, strides[start..].first_items(window + 2))
+    expect offers == plain
   }
 }
 

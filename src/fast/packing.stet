@@ -25,7 +25,7 @@ pub fn pack<E>(
   seams = Seams.of(unchecked, seed)
   var cutter = Cutter.new(seams), coder = Coder.new(), checker = Checker.new()
   var script = Script {}, next_script = Script {}, held_back: Size = 0
-  var piece = concat([signature, [version]]), next_piece = List<u8>(), checksum: u32 = 0
+  var piece = concat([signature, [version]]), buffer = List<u8>(), size = 0, checksum: u32 = 0
 
   script.put(:parcel_count, u64(unchecked.sum(region => region.ring_counts.size)))
   while cutter.region < unchecked.size or not script.items.is_empty() {
@@ -37,7 +37,7 @@ pub fn pack<E>(
             write(piece)
             cutter.cut(unchecked, seams, round_size, edit next_script)
           },
-          () => coder.write(script, edit next_piece),
+          () => { size = coder.write(script, edit buffer) },
         )
       },
       () => checker.advance(unchecked) catch Unusual {} { refuse() },
@@ -45,9 +45,10 @@ pub fn pack<E>(
 
     coded = held_back + script.parcel_count
     held_back = min(coded, parcels_in_last_byte)
-    checker.add(next_piece, coded - held_back)
+    piece.clear()
+    piece.extend(buffer[..size])
+    checker.add(piece, coded - held_back)
     swap(edit script, edit next_script)
-    swap(edit piece, edit next_piece)
     for edit region in unchecked[freed..checker.place.region] { region = Region.empty() }
     freed = checker.place.region
   }

@@ -3,7 +3,7 @@ import /src/prediction { Step, point_after }
 import /src/samples { CrowdedRing, crowded_extract, extract_of, parse, street }
 import /src/survey { Extract, Point }
 import ./sample_regions { regions_of }
-import ./scanning { ring_reach }
+import ./scanning { max_anchor, ring_reach }
 
 fn expect_plain_file(extract: Extract, region_size: Size, round_size: Size) {
   var file = List<u8>()
@@ -27,12 +27,18 @@ test "so do overlapping and degenerate polygons" (
   expect_plain_file(crowded_extract(parcels), region_size % 6 + 1, Int(round_size) + 1)
 }
 
+test "so do the longest jumps that the fast path takes" {
+  (low, high) = (-max_anchor, max_anchor - 1)
+  text = "POLYGON (({low} {high}, {low} {high}))\nPOLYGON (({high} {low}, {high} {low}))\n"
+  expect_plain_file(parse("{text}{street}{text}"), 100, 100)
+}
+
 type Offset = Int where -ring_reach / 2 <= it < ring_reach / 2
 type NearRing = List<(Offset, Offset)> where it.size > 0
 
 test "so do rings of up to 268 km, however far apart" (rings: List<(i32, i32, NearRing)>) {
   parcels: List<List<samples.Ring>> = rings.map(((east, north, ring)) => {
-    center = Point { x: Int(east) << 24, y: north }
+    center = Point { x: Int(east) << 18, y: north }
     [ring.map(((x, y)) => point_after(center, Step { x, y }))]
   })
 

@@ -19,7 +19,7 @@ pub data Sheet {
 // 1,073 km of the anchor. An anchor has to leave a few bits free in a jump from any other.
 pub const ring_reach = 1 << 28
 const sheet_reach = 1 << 30
-const max_anchor = 1 << 56
+pub const max_anchor = 1 << 50
 
 pub data BadLine { number: Int, error: wkt.SyntaxError }
 

@@ -6,6 +6,7 @@ import /src/numbers { Field }
 import /src/prediction { step_between }
 import /src/survey { Point }
 import /src/walks { junction_name, new_junction }
+import ./learning { Token, token_of }
 import ./regions { Region }
 import ./seams { Link, Seams }
 import ./spots { Spot, Stride, origin, point_near }
@@ -15,22 +16,29 @@ pub data Script {
   parcel_count: Size = 0,
   vertex_count: Size = 0,
 
-  // An item in the field `predictor` stands for a whole arc's points, and has their count.
+  // An item in the field `predictor` stands for a whole arc's points, and has twice their count.
   items: List<Item> = [],
 
   // For each such item, the two steps before the arc, and then the step to each of its points.
   strides: List<Stride> = [],
 }
 
-// A number of up to 60 bits, above its field.
+// A number of up to 54 bits and its field. Its lowest bit and its field are where they are in a
+// token, and the rest of it is above them.
 pub type Item = u64
 
-pub inline fn field_of(item: Item) -> Field { Field.all[Int(item & 15)] }
+pub inline fn item_of(field: Field, number: u64) -> Item {
+  ((number >> 1) << 11) | u64(token_of(field, 0)) | (number & 1)
+}
 
-pub inline fn number_of(item: Item) -> u64 { item >> 4 }
+pub inline fn is_in(item: Item, field: Field) -> Bool { item & 0x780 == u64(token_of(field, 0)) }
+
+pub inline fn half_of(item: Item) -> u64 { item >> 11 }
+
+pub inline fn token_for(item: Item) -> Token { Int(item & 0x781) | (2 * half_of(item).bit_width()) }
 
 pub inline fn Script.put(edit self, field: Field, number: u64) {
-  @items.push((number << 4) | u64(Int(field)))
+  @items.push(item_of(field, number))
 }
 
 pub fn Script.clear(edit self) {
@@ -275,6 +283,6 @@ inline fn Cutter.name(edit self, field: Field, vertex: u32, edit script: Script)
 // Lists the `count` points that follow a position in a path.
 inline fn put_points(path: [Spot], at: Size, count: Size, edit script: Script) {
   if count == 0 { return }
-  script.put(:predictor, u64(count))
+  script.put(:predictor, u64(2 * count))
   for step in at - lead..at + count { script.strides.push(path[step + 1] -% path[step]) }
 }

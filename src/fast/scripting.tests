@@ -14,13 +14,14 @@ fn step_of(stride: Stride) -> Step { Step { x: x_of(stride), y: y_of(stride) } }
 fn perform(script: Script, edit writer: Writer) {
   var strides = script.strides[..]
   for item in script.items {
-    if field_of(item) is :move { writer.adapt() }
-    if field_of(item) is not :predictor {
-      writer.put(field_of(item), number_of(item))
+    field = Field.all.first_where(field => is_in(item, field)) else panic("no field")
+    if field is :move { writer.adapt() }
+    if field is not :predictor {
+      writer.put(field, 2 * half_of(item) + (item & 1))
       continue
     }
 
-    end = lead + Int(number_of(item))
+    end = lead + Int(half_of(item))
     var points: List<Point> = [Point { x: 0, y: 0 }]
     for at, stride in strides[lead..end] { points.push(point_after(points[at], step_of(stride))) }
     heading = Heading { last: step_of(strides[1]), before_last: step_of(strides[0]) }

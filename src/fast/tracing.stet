@@ -91,7 +91,7 @@ pub fn Tracer.drop_read_bytes(edit self, edit input: List<u8>) {
 
 // Replaces `trace` with the next parcels. It stops after `max_parcels`, or once it has enough
 // vertices.
-pub simd fn Tracer.read(
+pub fn Tracer.read(
   edit self,
   input: [u8],
   max_parcels: Size,
@@ -99,13 +99,36 @@ pub simd fn Tracer.read(
   edit trace: Trace,
 ) fails Unusual {
   trace.clear()
-  var cursor = Cursor.at(@position)
-  edit model = @model.value
-  for _ in 0..Int(min(@parcels_left, u64(max_parcels))) {
-    cursor.refill(input)
+  count = Int(min(@parcels_left, u64(max_parcels)))
+  @position = read_parcels(
+    @position,
+    edit @model.value,
+    input,
+    count,
+    enough_vertices,
+    edit @graph,
+    edit trace,
+  )
+  @parcels_left -= u64(trace.ring_counts.size)
+}
+
+// Returns the position after the parcels.
+simd fn read_parcels(
+  start: Position,
+  edit model: Model,
+  input: [u8],
+  max_parcels: Size,
+  enough_vertices: Size,
+  edit graph: Graph,
+  edit trace: Trace,
+) -> Position fails Unusual {
+  var cursor = Cursor.at(start)
+  cursor.refill(input)
+  for _ in 0..max_parcels {
     ring_count = cursor.get(edit model, input, :ring_count)
+    if ring_count == 0 { cursor.refill(input) }
     for _ in 0..ring_count {
-      read_walk(edit cursor, edit model, input, edit @graph, edit trace)
+      read_walk(edit cursor, edit model, input, edit graph, edit trace)
       cursor.refill(input)
     }
 
@@ -113,9 +136,7 @@ pub simd fn Tracer.read(
     if trace.vertex_count >= enough_vertices { break }
   }
 
-  cursor.refill(input)
-  @position = cursor.position
-  @parcels_left -= u64(trace.ring_counts.size)
+  cursor.position
 }
 
 inline fn read_walk(
