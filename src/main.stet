@@ -84,13 +84,13 @@ fn pack(input: Path?, output: Path?) {
 
 fn pack_quickly(take regions: List<Region>, seed: u64, output: Path?) {
   var unpacked = regions
-  if output is some(path) and can_save(path) {
+  if output is some(path) and can_take_back(output) {
     file_changes.save_by_writer(path, (edit writer) => {
-      packing.pack(unpacked.take(), seed, unpacking.round_size, piece => writer.add(piece))
+      packing.pack(unpacked.take(), seed, 30_000, piece => writer.add(piece))
     })
   } else {
     var file = List<u8>()
-    packing.pack(unpacked, seed, unpacking.round_size, piece => file.extend(piece))
+    packing.pack(unpacked, seed, 30_000, piece => file.extend(piece))
     io.save_or_print(output, add => add(file))
   }
 }
@@ -106,22 +106,17 @@ fn unpack(input: Path?, output: Path?) {
 
 // If it fails with Unusual, it has left no output.
 fn unpack_quickly(stream: [u8], output: Path?) {
-  if output is some(path) and can_save(path) {
-    file_changes.save_by_writer(path, (edit writer) => {
-      unpacking.write_as_read(stream, unpacking.round_size, text => writer.add(text))
-    }) catch io.Error(error) {
-      _ = unpacking.read_all(stream, unpacking.round_size)  // Damage is reported first.
-      fail error
-    }
-  } else {
-    plots = unpacking.read_all(stream, unpacking.round_size)
-    io.save_or_print(output, add => unpacking.write_all(plots, add))
+  if not can_take_back(output) { unpacking.check(stream, unpacking.batch_size) }
+  unpacking.unpack(stream, unpacking.batch_size, output) catch io.Error(error) {
+    unpacking.check(stream, unpacking.batch_size)  // Damage is reported first.
+    fail error
   }
 }
 
-// Whether what's written to a path stays out of sight until it's complete, so that it can be
+// Whether what's written to an output stays out of sight until it's complete, so that it can be
 // written before all of it has been checked. That isn't so of a pipe or of /dev/stdout.
-fn can_save(path: Path) -> Bool {
+fn can_take_back(output: Path?) -> Bool {
+  path = output else return false
   stat = io.stat_no_follow(path) catch _ { return false }  // Saving will say what's wrong.
   stat?.kind is none | some(:file)
 }

@@ -1,3 +1,4 @@
+import system { FakeDisk }
 import /src/packed
 import /src/samples { CrowdedRing, crowded_extract, parse, street }
 import /src/survey { Extract }
@@ -9,23 +10,24 @@ fn text_of(extract: Extract) -> List<u8> {
   text
 }
 
-// Returns none if the stream is left to the plain code. Both ways of unpacking have to agree.
+with Fs, Disk, FileInfo, FileControl = FakeDisk.new()
+
+// Returns none if the stream is left to the plain code, which `check` has to foretell.
 fn unpacked(stream: [u8], size: Size) -> List<u8>? {
-  var as_read = List<u8>(), afterward = List<u8>()
-  plots = read_all(stream, size) catch Unusual {} {
-    expect write_as_read(stream, size, text => as_read.extend(text)) fails Unusual {}
+  io.save("out", "before")
+  check(stream, size) catch Unusual {} {
+    expect unpack(stream, size, "out") fails Unusual {}
+    expect io.read_text("out") == "before" and io.list_names(".") == ["out"]
     return none
   }
 
-  write_all(plots, text => afterward.extend(text))
-  write_as_read(stream, size, text => as_read.extend(text))
-  expect as_read == afterward
-  as_read
+  unpack(stream, size, "out")
+  io.read("out")
 }
 
-test "a street comes back, in rounds of any size" {
+test "a street comes back, in batches of any size" {
   file = packed.pack(parse(street))
-  expect unpacked(packed.checked_stream(file), each(1, 2, 12, round_size)) == street.bytes
+  expect unpacked(packed.checked_stream(file), each(1, 2, 12, batch_size)) == street.bytes
 }
 
 test "overlapping and degenerate polygons come back, with no help from the plain code" (
