@@ -1,11 +1,9 @@
 // The command line. It exits with 1 if the input is wrong, and with 2 for any other failure.
 import cli
-import file_changes
 import io
 import system
 import ./fast/loading
 import ./fast/packing
-import ./fast/regions { Region }
 import ./fast/scanning { BadLine }
 import ./fast/reading { Unusual }
 import ./fast/unpacking
@@ -74,24 +72,12 @@ fn pack(input: Path?, output: Path?) {
 
   seed = Random.bytes(8).load_le64(0)
   match take loading.load(input, loading.part_size, seed) {
-    :regions(regions) => pack_quickly(regions, seed, output)
+    :regions(regions) =>
+      packing.pack(regions, seed, packing.batch_size, output, can_take_back(output))
     :extract(extract) => {
       file = packed.pack(extract)
       io.save_or_print(output, add => add(file))
     }
-  }
-}
-
-fn pack_quickly(take regions: List<Region>, seed: u64, output: Path?) {
-  var unpacked = regions
-  if output is some(path) and can_take_back(output) {
-    file_changes.save_by_writer(path, (edit writer) => {
-      packing.pack(unpacked.take(), seed, 30_000, piece => writer.add(piece))
-    })
-  } else {
-    var file = List<u8>()
-    packing.pack(unpacked, seed, 30_000, piece => file.extend(piece))
-    io.save_or_print(output, add => add(file))
   }
 }
 

@@ -1,95 +1,100 @@
 // Unpacks a stream as it's being written, and compares it with the polygons that were read. The
 // user may keep only the packed file, so a difference stops the program.
-import parallel
-import ./plotting { Plot, Plotter }
-import ./regions { Region }
-import ./spots { point_near }
+import ./plotting { Plot, Plotter, Ring }
 import ./reading { Unusual }
+import ./regions { Region }
+import ./spots { Spot, is_near }
 import ./tracing { Trace, Tracer, max_items }
 
-pub type Checker {
-  // The bytes that haven't been traced, and how many more parcels they're known to hold in full.
+// Traces a stream that arrives in pieces.
+pub type Retracer {
+  // The bytes that haven't been traced, and how many parcels have been written but not traced.
   input: List<u8> = [],
-  ready: Size = 0,
-
+  waiting: Size = 0,
   tracer: Tracer? = none,
-  trace: Trace = Trace {},
-  next_trace: Trace = Trace {},
+}
+
+// A parcel takes at least a bit, so no more than this many end in a byte that's still to come.
+const parcels_in_last_byte = 7
+
+pub fn Retracer.new() -> Retracer { Retracer {} }
+
+// Takes the whole bytes that some more parcels added to the stream, and replaces `trace` with those
+// that are sure to have arrived in full.
+pub fn Retracer.add(edit self, bytes: [u8], parcel_count: Size, is_last: Bool, edit trace: Trace)
+    fails Unusual {
+  @input.extend(bytes)
+  @waiting += parcel_count
+  if @waiting <= parcels_in_last_byte and not is_last { return trace.clear() }
+
+  if @tracer is none { @tracer = Tracer.new(@input) }
+  edit tracer = @tracer else panic("it was just made")
+  tracer.read(
+    @input,
+    if is_last { @waiting } else { @waiting - parcels_in_last_byte },
+    max_items,
+    edit trace,
+  )
+  if is_last and not tracer.is_at_end(@input) { fail Unusual {} }
+  tracer.drop_read_bytes(edit @input)
+  @waiting -= trace.ring_counts.size
+}
+
+pub type Comparer {
+  // The regions that are left, last first, and the next parcel and ring in the one that's next.
+  pub regions: List<Frozen<Region>> = [],
+  parcel: Size = 0,
+  ring: Size = 0,
   plotter: Plotter = Plotter.new(),
   plot: Plot = Plot {},
-  pub readonly place: Place = Place {},
 }
 
-// The next parcel to compare, and its first ring.
-pub data Place { region: Size = 0, parcel: Size = 0, ring: Size = 0 }
+pub fn Comparer.new() -> Comparer { Comparer {} }
 
-pub fn Checker.new() -> Checker { Checker {} }
+// Fails unless a trace has the parcels that come next, and the last one has all that are left.
+pub simd fn Comparer.compare(edit self, trace: Trace, is_last: Bool) fails Unusual {
+  @plotter.plot(trace, edit @plot)
+  var ring_counts = @plot.ring_counts[..], rings = @plot.rings[..], spots = @plot.spots[..]
+  while not ring_counts.is_empty() {
+    region = @regions.last() else fail Unusual {}
+    expected = region.ring_counts[@parcel..].first_items(ring_counts.size)
+    if expected != ring_counts[..expected.size] { fail Unusual {} }
 
-// Adds the next bytes of the stream, which complete this many parcels.
-pub fn Checker.add(edit self, bytes: [u8], parcel_count: Size) {
-  if edit @tracer is some(tracer) { tracer.drop_read_bytes(edit @input) }
-  @input.extend(bytes)
-  @ready += parcel_count
-}
-
-// Traces the parcels that are ready, and compares those that were traced by the last call.
-pub fn Checker.advance(edit self, regions: [Region]) fails Unusual {
-  if @ready > 0 and @tracer is none { @tracer = Tracer.new(@input) }
-  edit tracer = @tracer else return
-  _ = parallel.both_complete(
-    () => tracer.read(@input, @ready, max_items, edit @next_trace),
-    () => {
-      @plotter.plot(@trace, edit @plot)
-      if not is_same(regions, edit @place, @plot) { fail Unusual {} }
-    },
-  )
-
-  @ready -= @next_trace.ring_counts.size
-  swap(edit @trace, edit @next_trace)
-}
-
-// Checks the rest, once the whole stream has been added.
-pub fn Checker.finish(edit self, regions: [Region]) fails Unusual {
-  if @tracer is none { @tracer = Tracer.new(@input) }
-  for _ in 0..2 { @advance(regions) }
-  @place.skip_finished(regions)
-  if @place.region < regions.size or @tracer?.is_at_end(@input) != true { fail Unusual {} }
-}
-
-inline fn Place.skip_finished(edit self, regions: [Region]) {
-  while @region < regions.size and @parcel == regions[@region].ring_counts.size {
-    self = Place { region: @region + 1 }
+    ring_count = expected.sum(count => Int(count))
+    spot_count = compare_rings(region, @ring, rings[..ring_count], spots)
+    (ring_counts, rings, spots) =
+      (ring_counts[expected.size..], rings[ring_count..], spots[spot_count..])
+    (@parcel, @ring) = (@parcel + expected.size, @ring + ring_count)
+    if @parcel == region.ring_counts.size {
+      @regions.pop()
+      (@parcel, @ring) = (0, 0)
+    }
   }
+
+  if is_last and not @regions.is_empty() { fail Unusual {} }
 }
 
-// Whether a plot has the parcels that come next.
-simd fn is_same(regions: [Region], edit place: Place, plot: Plot) -> Bool {
-  var next_ring: Size = 0, next_spot: Size = 0, differences = 0
-  for ring_count in plot.ring_counts {
-    place.skip_finished(regions)
-    region = regions.get(place.region) else return false
-    if ring_count != region.ring_counts[place.parcel] { return false }
+// Returns how many spots the rings have.
+inline fn compare_rings(region: Region, first_ring: Size, rings: [Ring], spots: [Spot]) -> Size
+    fails Unusual {
+  first = if first_ring == 0 { 0 } else { Int(region.ring_ends[first_ring - 1]) }
+  var start = first, differences = 0
+  for at, end in region.ring_ends[first_ring..][..rings.size] {
+    ring = rings[at]
+    if ring.size != end - start { fail Unusual {} }
 
-    for ring in plot.rings[next_ring..next_ring + ring_count] {
-      (start, end) = region.bounds(place.ring)
-      if ring.size != end - start { return false }
-
-      // A ring is small, so if one of its points is right, its spots settle the rest.
-      spots = plot.spots[next_spot..next_spot + ring.size]
-      if point_near(ring.start, spots[0]) != point_near(region.anchor, spots[0]) { return false }
-      var next = ring.start_offset
-      for vertex in region.vertices[start..end] {
-        differences |= region.spots[vertex] ^ spots[next]
-        next = (next + 1) & ((next + 1 - spots.size) >> 63)
-      }
-
-      next_spot += ring.size
-      place.ring += 1
+    // A ring's first spot is its start's. If that isn't 2^32 away from the right point, nor is any.
+    if not is_near(1 << 31, region.anchor, ring.start) { fail Unusual {} }
+    plotted = spots[start - first..][..ring.size]
+    var next = ring.start_offset
+    for vertex in region.vertices[start..end] {
+      differences |= region.spots[vertex] ^ plotted[next]
+      next = (next + 1) & ((next + 1 - plotted.size) >> 63)
     }
 
-    next_ring += ring_count
-    place.parcel += 1
+    start = end
   }
 
-  differences == 0
+  if differences != 0 { fail Unusual {} }
+  start - first
 }

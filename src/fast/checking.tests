@@ -8,10 +8,15 @@ const sent = "POLYGON ((0 0, 9 0, 9 9, 0 0), (5 1, 5 1))\nPOLYGON EMPTY"
 fn check(text: Str, more: [u8] = []) {
   extract = parse(text)
   file = packed.pack(extract)
-  var checker = Checker.new()
-  checker.add(packed.checked_stream(file), extract.ring_counts.size)
-  checker.add(more, 0)
-  checker.finish(regions_of(parse(sent), each(1, 2)))
+  var retracer = Retracer.new(), trace = Trace {}, comparer = Comparer.new()
+  comparer.regions = regions_of(parse(sent), each(1, 2)).reversed()
+  retracer.add(
+    concat([packed.checked_stream(file), more]),
+    extract.ring_counts.size,
+    true,
+    edit trace,
+  )
+  comparer.compare(trace, true)
 }
 
 test "the check passes the same parcels, but not with a byte after them" {

@@ -89,10 +89,11 @@ const room_for_item = 10
 const room_for_point = 14
 
 // Writes the whole bytes that a script adds to the stream at the start of `buffer`, which grows if
-// it has to. Returns how many there are.
-pub fn Coder.write(edit self, script: Script, edit buffer: List<u8>) -> Size {
-  buffer.grow_to(room_for_item * script.items.size + room_for_point * script.strides.size + 8, 0)
+// it has to. Returns how many there are. The last script's last byte is padded with zeros.
+pub fn Coder.write(edit self, script: Script, is_last: Bool, edit buffer: List<u8>) -> Size {
+  buffer.grow_to(room_for_item * script.items.size + room_for_point * script.strides.size + 16, 0)
   @pen = after_script(Pen { ..@pen, size: 0 }, edit @model.value, edit buffer, script)
+  if is_last and @pen.held > 0 { @pen.put_bits(edit buffer, 0, 8 - @pen.held) }
   @pen.size
 }
 
@@ -130,11 +131,6 @@ simd fn after_script(start: Pen, edit model: Model, edit out: [u8], script: Scri
   }
 
   pen
-}
-
-// Returns the bits that haven't been written, padded with zeros to a byte, if there are any.
-pub fn Coder.last_byte(self) -> u8? {
-  if @pen.held == 0 { none } else { u8.wrap(@pen.latest <<% (8 - @pen.held)) }
 }
 
 // An arc that's longer than the window has its offers made twice, to price it and to write it.

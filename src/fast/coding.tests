@@ -11,7 +11,7 @@ type Action = put(Field, u64) | points(Steps, shift: u8) | flush
 fn expect_plain_bytes(actions: [Action]) {
   var coder = Coder.new(), script = Script {}, piece = List<u8>(), bytes = List<u8>()
   var plain = Writer.new([])
-  for action in actions + [Action.flush] {
+  for index, action in actions + [Action.flush] {
     match action {
       :put(:predictor, _) => {}
       :put(field, number) => {
@@ -28,14 +28,13 @@ fn expect_plain_bytes(actions: [Action]) {
         script.strides.extend(steps.map(step => stride_of(step.x, step.y)))
       }
       :flush => {
-        size = coder.write(script, edit piece)
+        size = coder.write(script, index == actions.size, edit piece)
         bytes.extend(piece[..size])
         script.clear()
       }
     }
   }
 
-  if coder.last_byte() is some(last) { bytes.push(last) }
   expect bytes == plain.finish()
 }
 

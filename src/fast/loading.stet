@@ -16,10 +16,14 @@ const piece_size = 1 << 18
 const byte_order_mark = [u8(0xef), 0xbb, 0xbf]
 
 // The polygons, in the form that the fast path or the plain code needs.
-pub type Loaded = regions(List<Region>) | extract(Extract)
+pub type Loaded = regions(List<Frozen<Region>>) | extract(Extract)
 
 // The parcels in `rest` follow those in `regions`.
-data Part { regions: List<Region> = [], rest: Extract = Extract {}, bad_line: BadLine? = none }
+data Part {
+  regions: List<Frozen<Region>> = [],
+  rest: Extract = Extract {},
+  bad_line: BadLine? = none,
+}
 
 data Parts { parts: List<Part> = [], line_count: Size = 0 }
 
@@ -142,7 +146,7 @@ fn part_of(take scanner: Scanner, seed: u64) -> Part {
   Scanner { sheets, rest, .. } = take scanner
   var part = Part { rest }
   for sheet in take sheets {
-    if not sheet.ring_counts.is_empty() { part.regions.push(Region.of(sheet, seed)) }
+    if not sheet.ring_counts.is_empty() { part.regions.push(Frozen.of(Region.of(sheet, seed))) }
   }
 
   part
@@ -157,7 +161,7 @@ fn Parts.add(edit self, take part: Part) fails BadLine {
 fn Parts.finish(take self) -> Loaded {
   vertex_count = @parts.sum(part => part.regions.sum(region => region.vertices.size))
   if vertex_count < max_items - 1 and @parts.all(part => part.rest.ring_counts.is_empty()) {
-    var regions = List<Region>()
+    var regions = List<Frozen<Region>>()
     for part in take @parts { regions.append(take part.regions) }
     return :regions(regions)
   }

@@ -1,64 +1,112 @@
-// Packs regions on up to four cores, which cut them, code them, trace the result and compare it.
-// The stages work in rounds, as those in unpacking.stet do.
+// Packs regions on four cores, which cut them, code them, trace the result, and compare and write
+// it.
+import cores
 import crc
-import parallel
+import io
 import /src/packed { signature, version }
-import ./checking { Checker }
+import ./checking { Comparer, Retracer }
 import ./coding { Coder }
+import ./reading { Unusual }
 import ./regions { Region }
+import ./relay { Relay }
 import ./scripting { Cutter, Script }
 import ./seams { Seams }
-import ./reading { Unusual }
+import ./tracing { Trace }
 
-// A parcel takes at least a bit, so no more than this many end in a byte that isn't complete.
-const parcels_in_last_byte = 7
+// A batch has about this many vertices.
+pub const batch_size = 10_000
+const batch_count = 12
 
-// Passes the packed file to `write` in pieces, before they've been checked. It mustn't be handed
-// over until this returns. Each region is freed once it has been checked.
-pub fn pack<E>(
-  take regions: List<Region>,
-  seed: u64,
-  round_size: Size,
-  write: nonblocking fn([u8]) fails E,
-) {
-  var unchecked = regions, freed: Size = 0
-  seams = Seams.of(unchecked, seed)
-  var cutter = Cutter.new(seams), coder = Coder.new(), checker = Checker.new()
-  var script = Script {}, next_script = Script {}, held_back: Size = 0
-  var piece = concat([signature, [version]]), buffer = List<u8>(), size = 0, checksum: u32 = 0
+data Batch {
+  // The first batch brings all the regions, last first, to the two stages that need them, so that
+  // nothing else holds them. Each is freed once both have finished with it.
+  regions: List<Frozen<Region>> = [],
+  script: Script = Script {},
 
-  script.put(:parcel_count, u64(unchecked.sum(region => region.ring_counts.size)))
-  while cutter.region < unchecked.size or not script.items.is_empty() {
-    _ = parallel.both_complete(
-      () => {
-        _ = parallel.both_complete(
-          () => {
-            checksum = crc.crc32(checksum, piece)
-            write(piece)
-            cutter.cut(unchecked, seams, round_size, edit next_script)
-          },
-          () => { size = coder.write(script, edit buffer) },
-        )
-      },
-      () => checker.advance(unchecked) catch Unusual {} { refuse() },
-    )
-
-    coded = held_back + script.parcel_count
-    held_back = min(coded, parcels_in_last_byte)
-    piece.clear()
-    piece.extend(buffer[..size])
-    checker.add(piece, coded - held_back)
-    swap(edit script, edit next_script)
-    for edit region in unchecked[freed..checker.place.region] { region = Region.empty() }
-    freed = checker.place.region
-  }
-
-  last: List<u8> = if coder.last_byte() is some(byte) { [byte] } else { [] }
-  checker.add(last, held_back)
-  checker.finish(unchecked) catch Unusual {} { refuse() }
-  piece.extend(last)
-  piece.put_le32(crc.crc32(checksum, piece))
-  write(piece)
+  // The script's part of the stream is at the start of `buffer`.
+  buffer: List<u8> = [],
+  size: Size = 0,
+  trace: Trace = Trace {},
+  is_last: Bool = false,
 }
 
-fn refuse() -> never { panic("the packed file doesn't unpack to the same parcels") }
+locked port Batches = Relay<Batch>
+
+// If the output can be taken back, it's written while the rest is being checked. Otherwise none of
+// it is written until all of it has been.
+pub fn pack(
+  take regions: List<Frozen<Region>>,
+  seed: u64,
+  size: Size,
+  output: Path?,
+  can_take_back: Bool,
+) {
+  seams = Seams.of(regions, seed)
+  var batches = List.filled(batch_count, Batch {})
+  regions.reverse()
+  batches[0].regions = regions
+  with Batches = Relay.new(4, batches) {
+    cores.each(4, core => match core {
+      0 => relay.saving(() => save(output, can_take_back))
+      1 => cut_all(seams, size)
+      2 => code_all()
+      else => trace_all()
+    }) catch Unusual {} {
+      panic("the packed file doesn't unpack to the same parcels")
+    }
+  }
+}
+
+fn cut_all(seams: Seams, size: Size) {
+  var cutter = Cutter.new(seams)
+  relay.run(Batches, 0, (edit batch) => {
+    cutter.regions.extend(batch.regions)
+    cutter.cut(seams, size, edit batch.script)
+    batch.is_last = cutter.regions.is_empty()
+    batch.is_last
+  })
+}
+
+fn code_all() {
+  var coder = Coder.new()
+  relay.run(Batches, 1, (edit batch) => {
+    batch.size = coder.write(batch.script, batch.is_last, edit batch.buffer)
+    batch.is_last
+  })
+}
+
+fn trace_all() {
+  var retracer = Retracer.new()
+  relay.run(Batches, 2, (edit batch) => {
+    retracer.add(
+      batch.buffer[..batch.size],
+      batch.script.parcel_count,
+      batch.is_last,
+      edit batch.trace,
+    )
+    batch.is_last
+  })
+}
+
+fn save(output: Path?, can_take_back: Bool) {
+  if can_take_back { return io.save_or_print(output, add => compare_all(add)) }
+
+  var file = List<u8>()
+  compare_all(piece => file.extend(piece))
+  io.save_or_print(output, add => add(file))
+}
+
+fn compare_all(add: fn([u8]) fails io.Error) {
+  header = concat([signature, [version]])
+  add(header)
+  var comparer = Comparer.new(), checksum = crc.crc32(0, header)
+  relay.run(Batches, 3, (edit batch) => {
+    comparer.regions.append(batch.regions.take())
+    comparer.compare(batch.trace, batch.is_last)
+    checksum = crc.crc32(checksum, batch.buffer[..batch.size])
+    add(batch.buffer[..batch.size])
+    batch.is_last
+  })
+
+  add(checksum.le_bytes())
+}

@@ -1,3 +1,4 @@
+import system { FakeDisk }
 import /src/packed
 import /src/prediction { Step, point_after }
 import /src/samples { CrowdedRing, crowded_extract, extract_of, parse, street }
@@ -5,10 +6,11 @@ import /src/survey { Extract, Point }
 import ./sample_regions { regions_of }
 import ./scanning { max_anchor, ring_reach }
 
-fn expect_plain_file(extract: Extract, region_size: Size, round_size: Size) {
-  var file = List<u8>()
-  pack(regions_of(extract, region_size), 1, round_size, piece => file.extend(piece))
-  expect file == packed.pack(extract)
+with Fs, Disk, FileInfo, FileControl = FakeDisk.new()
+
+fn expect_plain_file(extract: Extract, region_size: Size, size: Size) {
+  pack(regions_of(extract, region_size), 1, size, "out", can_take_back: size % 2 == 0)
+  expect io.read("out") == packed.pack(extract)
 }
 
 test "a street gives the plain code's file, however it's divided" {
@@ -22,9 +24,9 @@ test "so do parcels that take a bit each" {
 test "so do overlapping and degenerate polygons" (
   parcels: List<List<CrowdedRing>>,
   region_size: u8,
-  round_size: u8,
+  size: u8,
 ) {
-  expect_plain_file(crowded_extract(parcels), region_size % 6 + 1, Int(round_size) + 1)
+  expect_plain_file(crowded_extract(parcels), region_size % 6 + 1, Int(size) + 1)
 }
 
 test "so do the longest jumps that the fast path takes" {

@@ -31,8 +31,6 @@ pub fn Region.of(take sheet: Sheet, seed: u64) -> Region {
   Region { anchor, ring_counts, ring_ends, vertices, spots: distinct, is_junction, cells }
 }
 
-pub fn Region.empty() -> Region { Region.of(Sheet {}, 0) }
-
 pub inline fn Region.point(self, vertex: Size) -> Point { point_near(@anchor, @spots[vertex]) }
 
 // Returns where a ring lies in `vertices`, as a start and an end.

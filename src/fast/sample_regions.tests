@@ -5,14 +5,16 @@ import ./regions { Region }
 import ./scanning { Scanner }
 
 // Starts a new region after every `size` parcels.
-pub fn regions_of(extract: Extract, size: Size) -> List<Region> {
-  var text = List<u8>(), regions = List<Region>()
+pub fn regions_of(extract: Extract, size: Size) -> List<Frozen<Region>> {
+  var text = List<u8>(), regions = List<Frozen<Region>>()
   wkt.write(extract, piece => text.extend(piece))
   for lines in text.split_inclusive('\n').chunks(size) {
     var scanner = Scanner {}
     scanner.add_lines(lines.join([]))
     expect scanner.rest.ring_counts.is_empty()
-    for sheet in scanner.sheets { regions.push(Region.of(sheet, u64(size))) }
+    for sheet in scanner.sheets.filter(sheet => not sheet.ring_counts.is_empty()) {
+      regions.push(Frozen.of(Region.of(sheet, u64(size))))
+    }
   }
 
   regions

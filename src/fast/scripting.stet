@@ -59,10 +59,11 @@ const unreached = Junction { exits: [no_exit; kept_exits], exit_count: 0, number
 type Mark = u32
 
 pub type Cutter {
-  // The next parcel and its first ring.
-  pub readonly region: Size = 0,
+  // The regions that are left, last first, and the next parcel and ring in the one that's next.
+  pub regions: List<Frozen<Region>> = [],
   parcel: Size = 0,
   ring: Size = 0,
+  has_started: Bool = false,
   marks: List<Mark> = [],
 
   // After place 0 come the seams, and then the junctions of this region alone.
@@ -94,37 +95,45 @@ pub fn Cutter.new(seams: Seams) -> Cutter {
 }
 
 // Replaces `script` with the next parcels, until it has `size` of them or of their vertices.
-pub simd fn Cutter.cut(
-  edit self,
-  regions: [Region],
-  seams: Seams,
-  size: Size,
-  edit script: Script,
-) {
+pub fn Cutter.cut(edit self, seams: Seams, size: Size, edit script: Script) {
   script.clear()
-  while @region < regions.size and max(script.parcel_count, script.vertex_count) < size {
-    region = regions[@region]
-    if @parcel == 0 { @enter(region, seams.links[@region]) }
-    while @parcel < region.ring_counts.size
-        and max(script.parcel_count, script.vertex_count) < size {
-      ring_count = region.ring_counts[@parcel]
-      script.put(:ring_count, ring_count)
-      for _ in 0..ring_count {
-        (start, end) = region.bounds(@ring)
-        @cut_ring(region, region.vertices[start..end], edit script)
-        script.vertex_count += end - start
-        @ring += 1
-      }
+  if not replace(edit @has_started, true) {
+    script.put(:parcel_count, u64(@regions.sum(region => region.ring_counts.size)))
+  }
 
-      script.parcel_count += 1
-      @parcel += 1
+  while not script.is_full(size) and @regions.pop() is some(region) {
+    if @parcel == 0 {
+      @enter(region, seams.links[seams.links.size - 1 - @regions.size])
     }
 
-    if @parcel == region.ring_counts.size { (@region, @parcel, @ring) = (@region + 1, 0, 0) }
+    @cut_parcels(region, size, edit script)
+    if @parcel < region.ring_counts.size {
+      @regions.push(region)
+    } else {
+      (@parcel, @ring) = (0, 0)
+    }
   }
 }
 
-inline fn Cutter.enter(edit self, region: Region, links: [Link]) {
+inline fn Script.is_full(self, size: Size) -> Bool { max(@parcel_count, @vertex_count) >= size }
+
+simd fn Cutter.cut_parcels(edit self, region: Region, size: Size, edit script: Script) {
+  for ring_count in region.ring_counts[@parcel..] {
+    if script.is_full(size) { break }
+    script.put(:ring_count, ring_count)
+    for _ in 0..ring_count {
+      (start, end) = region.bounds(@ring)
+      @cut_ring(region, region.vertices[start..end], edit script)
+      script.vertex_count += end - start
+      @ring += 1
+    }
+
+    script.parcel_count += 1
+    @parcel += 1
+  }
+}
+
+simd fn Cutter.enter(edit self, region: Region, links: [Link]) {
   @junctions.truncate(1 + @is_seam_junction.size)
   @marks.clear()
   for is_junction in region.is_junction { @marks.push(u32(is_junction)) }

@@ -34,10 +34,11 @@ fn expect_plain_stream(extract: Extract, region_size: Size, script_size: Size) {
   regions = regions_of(extract, region_size)
   seams = Seams.of(regions, 0)
   var cutter = Cutter.new(seams), script = Script {}, writer = Writer.new([])
-  writer.put(:parcel_count, u64(extract.ring_counts.size))
-  while cutter.region < regions.size {
-    cutter.cut(regions, seams, script_size, edit script)
+  cutter.regions = regions.reversed()
+  loop {
+    cutter.cut(seams, script_size, edit script)
     perform(script, edit writer)
+    if cutter.regions.is_empty() { break }
   }
 
   var plain = Writer.new([])

@@ -16,7 +16,7 @@ pub data Link { vertex: u32, seam: u32 }
 // What the rings of one region, or of all so far, have done at a seam.
 type Role = unvisited | between(Stride, Stride) | junction
 
-pub fn Seams.of(regions: [Region], seed: u64) -> Seams {
+pub fn Seams.of(regions: [Frozen<Region>], seed: u64) -> Seams {
   contested = contested_cells(regions)
   candidates = parallel.map(regions, region => vertices_in(region, contested))
   (links, seam_count) = link(regions, candidates, seed)
@@ -33,7 +33,7 @@ pub fn Seams.of(regions: [Region], seed: u64) -> Seams {
 }
 
 // Returns the cells that more than one region has a point in.
-fn contested_cells(regions: [Region]) -> Set<Cell> {
+fn contested_cells(regions: [Frozen<Region>]) -> Set<Cell> {
   var first_regions = Map<Cell, Int>(), contested = Set<Cell>()
   for at, region in regions {
     for cell in region.cells {
@@ -62,7 +62,7 @@ inline fn scatter(cell: Cell) -> u32 { cell *% 0x9e37_79b1 }
 
 // Numbers the points that are candidates in more than one region. Returns the links to them, and
 // how many there are.
-fn link(regions: [Region], candidates: [List<u32>], seed: u64) -> (List<List<Link>>, Size) {
+fn link(regions: [Frozen<Region>], candidates: [List<u32>], seed: u64) -> (List<List<Link>>, Size) {
   var table = List.filled(2 * candidates.sum(vertices => vertices.size) + 1, vacant)
   var points = List<Point>(), seams = List<u32>(), seam_count: u32 = 0
   numbers = List.filled_by(regions.size, at => {
