@@ -1,10 +1,10 @@
 // Reads WKT into Spots. Lines in the usual spellings are read here, and wkt.stet reads the rest, so
 // it alone decides what's an error.
 import hint
-import masks
 import /src/survey { Extract, Point }
 import /src/wkt
-import ./spots { Spot, is_near, origin, spot_of }
+import ./digits { Pattern, have_same_start, lookahead, no_pattern, read_point, read_with_pattern }
+import ./spots { Spot, is_near, origin, point_near, spot_of }
 import ./tracing { max_items }
 
 // Consecutive parcels that are near enough to `anchor` to be restored from their Spots.
@@ -16,7 +16,8 @@ pub data Sheet {
 }
 
 // On each axis, a ring's points have to be within 268 km of its first, and that has to be within
-// 1,073 km of the anchor. An anchor has to leave a few bits free in a jump from any other.
+// 1,073 km of the anchor, or 100 km more if a pattern reads it. An anchor has to leave a few bits
+// free in a jump from any other.
 pub const ring_reach = 1 << 28
 const sheet_reach = 1 << 30
 pub const max_anchor = 1 << 50
@@ -90,16 +91,12 @@ fn Sheet.add_polygon(edit self, polygon: Extract) -> Bool {
   true
 }
 
-// A point is only read if the text has this many more bytes, which is enough for any usual one and
-// for what follows it.
-const lookahead = 48
-
 // Reads lines for as long as they're usual and fit on the sheet, and returns where it stopped.
 simd fn Sheet.add_usual_lines(edit self, text: [u8], start: Size) -> Size {
-  var at = start
+  var at = start, pattern = no_pattern
   loop {
     (spot_count, ring_count) = (@spots.size, @ring_ends.size)
-    at = @add_usual_line(text, at) else {
+    at = @add_usual_line(text, at, edit pattern) else {
       @spots.truncate(spot_count)
       @ring_ends.truncate(ring_count)
       return at
@@ -109,7 +106,7 @@ simd fn Sheet.add_usual_lines(edit self, text: [u8], start: Size) -> Size {
   }
 }
 
-inline fn Sheet.add_usual_line(edit self, text: [u8], start: Size) -> Size? {
+inline fn Sheet.add_usual_line(edit self, text: [u8], start: Size, edit pattern: Pattern) -> Size? {
   if start + lookahead > text.size or text[start..start + 7] != "POLYGON".bytes { return none }
   var at: Size = start + 7 + Int(text[start + 7] == ' ')
   if text[at] != '(' { return none }
@@ -117,7 +114,7 @@ inline fn Sheet.add_usual_line(edit self, text: [u8], start: Size) -> Size? {
   at += 1
   loop {
     if text[at] != '(' { return none }
-    at = try @add_usual_ring(text, at + 1)
+    at = try @add_usual_ring(text, at + 1, edit pattern)
     if text[at] != ',' { break }
     at += 1 + Int(text[at + 1] == ' ')
   }
@@ -128,85 +125,46 @@ inline fn Sheet.add_usual_line(edit self, text: [u8], start: Size) -> Size? {
 }
 
 // Reads a ring's points and its closing bracket.
-inline fn Sheet.add_usual_ring(edit self, text: [u8], start: Size) -> Size? {
+inline fn Sheet.add_usual_ring(edit self, text: [u8], start: Size, edit pattern: Pattern) -> Size? {
   if start + lookahead > text.size { return none }
-  (first, first_size) = try usual_point(text[start..start + lookahead])
-  if text[start + first_size] != ',' or not is_near(sheet_reach, @anchor, first) { return none }
+  first_text = text[start..start + lookahead]
+  first = pattern.read(first_text) else {
+    hint.cold_path()
+    (point, next_pattern) = try read_with_pattern(first_text)
+    if not is_near(sheet_reach, @anchor, point) { return none }
+    pattern = next_pattern
+    spot_of(point)
+  }
 
-  var at: Size = start + first_size, point = first
-  while text[at] == ',' {
-    @spots.push(spot_of(point))
-    if text[at + 1] == ' ' {
-      at += 2
-    } else {
-      hint.cold_path()
-      at += 1
+  @spots.push(first)
+  var at: Size = start + pattern.size
+  while at + lookahead <= text.size {
+    next = text[at..at + lookahead]
+    if pattern.read(next) is some(spot) {
+      @spots.push(spot)
+      at += pattern.size
+      continue
     }
 
-    if at + lookahead > text.size { return none }
-    (next, size) = try usual_point(text[at..at + lookahead])
-    if not is_near(ring_reach, first, next) { return none }
-    point = next
-    at += size
+    var end = pattern.point_size
+    if not have_same_start(next, first_text, end) or next[end] != ')' {
+      hint.cold_path()
+      (point, size) = try read_point(next)
+      first_point = point_near(@anchor, first)
+      if next[size] == ',' and is_near(ring_reach, first_point, point) {
+        @spots.push(spot_of(point))
+        at += size + 1 + Int(next[size + 1] == ' ')
+        continue
+      }
+
+      if next[size] != ')' or point != first_point { return none }
+      end = size
+    }
+
+    if @spots.size >= max_items { return none }
+    @ring_ends.push(u32(@spots.size))
+    return at + end + 1
   }
 
-  if text[at] != ')' or point != first or @spots.size >= max_items { return none }
-  @ring_ends.push(u32(@spots.size))
-  at + 1
+  none
 }
-
-// Reads the point at the start of `text`, and returns its size too. The caller has to check that
-// a comma or a bracket follows.
-inline fn usual_point(text: [u8]) -> (Point, Size)? {
-  require text.size == lookahead
-
-  digits = masks.bitmask_x32(at => text[at] -% '0' < 10)
-  if digits & 0x3f_ffff == 0b0_1111111111_0_1111111111 and text[10] == ' ' {
-    return (Point { x: ten_digits(text, 0), y: ten_digits(text, 11) }, 21)
-  }
-
-  hint.cold_path()
-  other_point(text)
-}
-
-inline fn ten_digits(text: [u8], at: Size) -> Int {
-  100 * eight_digits(text.load_le64(at)) + 10 * Int(text[at + 8] & 15) + Int(text[at + 9] & 15)
-}
-
-// Returns the value of eight digits, the first of which is in the lowest byte. Each product joins
-// neighboring groups of digits, and what it loses at the top isn't wanted.
-inline fn eight_digits(digits: u64) -> Int {
-  pairs = ((digits & 0x0f0f_0f0f_0f0f_0f0f) *% (1 + (10 << 8))) >> 8
-  fours = ((pairs & 0x00ff_00ff_00ff_00ff) *% (1 + (100 << 16))) >> 16
-  Int(((fours & 0x0000_ffff_0000_ffff) *% (1 + (10_000 << 32))) >> 32)
-}
-
-simd fn other_point(text: [u8]) -> (Point, Size)? {
-  require text.size == lookahead
-
-  hint.no_inline()
-  others = ~u64(masks.bitmask_x32(at => text[at] -% '0' < 10))
-  (x, x_end) = try usual_number(text, others, 0)
-  if text[x_end] != ' ' { return none }
-  (y, y_end) = try usual_number(text, others, x_end + 1)
-  (Point { x, y }, y_end)
-}
-
-// Reads a number of up to 14 digits. `others` has a bit for each byte that isn't a digit.
-inline fn usual_number(text: [u8], others: u64, start: Size) -> (Int, Size)? {
-  is_negative = text[start] == '-'
-  first = start + Int(is_negative)
-  count = (others >> first).trailing_zeros()
-  if not (1 <= count <= 14) { return none }
-
-  leading = min(count, 8)
-  var number = eight_digits(text.load_le64(first) <<% (64 - 8 * leading))
-  if count > 8 {
-    trailing = eight_digits(text.load_le64(first + 8) <<% (128 - 8 * count))
-    number = number * powers_of_ten[count - 8] + trailing
-  }
-
-  (if is_negative { -number } else { number }, first + count)
-}
-
-const powers_of_ten = [1, 10, 100, 1000, 10_000, 100_000, 1_000_000]

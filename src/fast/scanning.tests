@@ -81,6 +81,22 @@ test "numbers of every length, and rings of every width" (_seed: u8) {
   expect_plain_answer(text)
 }
 
+test "rings that cross from one pattern of digits to another" {
+  var text = List<u8>()
+  edges = [10_000_000, 100_000_000, 2_700_000_000, 10_000_000_000]
+  (x, y) = (each(edges), each(edges))
+  for step in [1, -1, 0, 99_999_999] {
+    ring: Ring = [(0, 0), (-1, 5), (step, 0), (7, -1)].map(((east, north)) => Point {
+      x: x + east - step,
+      y: y + north,
+    })
+
+    wkt.write(extract_of([[ring, ring], [ring]]), piece => text.extend(piece))
+  }
+
+  expect_plain_answer(text)
+}
+
 test "any polygons get the plain answer" (parcels: List<List<Ring>>) {
   var text = List<u8>()
   wkt.write(extract_of(parcels), piece => text.extend(piece))
