@@ -38,22 +38,23 @@ fn load_file(path: Path, size: Size, seed: u64) -> Loaded {
   stat = file.stat()
   if stat.kind is not :file { return load_stream(file.into_reader(), size, seed) }
 
-  if stat.size <= size {
+  if stat.size <= size / 16 {
     var parts = Parts {}
     parts.add(read_part(file, 0, stat.size, stat.size, seed))
     return parts.finish()
   }
 
-  starts = List.filled_by(stat.size.ceil_div(size), at => at * size)
-  cores
-    .fold(
-      starts,
-      :in_order,
-      Parts {},
-      start => read_part(file, start, min(start + size, stat.size), stat.size, seed),
-      (edit parts, take part) => parts.add(part),
-    )
-    .finish()
+  // The cores get the same number of parts, so that they finish together.
+  even_size = stat.size.ceil_div(stat.size.ceil_div(size).round_up(cores.count()))
+  parts = cores.fold(
+    List.filled_by(stat.size.ceil_div(even_size), at => at * even_size),
+    :in_order,
+    Parts {},
+    start => read_part(file, start, min(start + even_size, stat.size), stat.size, seed),
+    (edit earlier, take part) => earlier.add(part),
+  )
+
+  parts.finish()
 }
 
 // Reads the lines that start in `start..end`.

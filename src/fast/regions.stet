@@ -4,6 +4,7 @@ import hint
 import /src/survey { Extract, Point }
 import ./scanning { Sheet }
 import ./spots { Spot, point_near }
+import ./tracing { max_items }
 
 pub data Region {
   anchor: Point,
@@ -66,31 +67,44 @@ const prefetch_distance = 16
 
 // Returns the vertex of each spot, and leaves just the distinct ones in `spots`.
 simd fn number_vertices(edit spots: List<Spot>, seed: u64) -> List<u32> {
-  var table = List.filled(2 * spots.size + 1, vacant), count: u32 = 0
+  var vertices = List.filled(spots.size, u32(0)), table = List.filled(2 * spots.size + 1, vacant)
+  for at, spot in spots { vertices[at] = hash(spot, seed) }
+  count = replace_hashes(edit vertices, edit spots, edit table)
+  spots.truncate(count)
+  vertices
+}
 
-  // Each item is first its spot's slot, and then its vertex.
-  var vertices = spots.map(spot => slot_for(hash(spot, seed), table.size))
-  for at in 0..vertices.size {
-    if at + prefetch_distance < vertices.size { table.prefetch(vertices[at + prefetch_distance]) }
+// Replaces each spot's hash with its vertex, and returns how many of those there are. A slot has a
+// vertex in its low bits, and more of its hash above them, so few other spots have to be looked at.
+simd fn replace_hashes(edit hashes: [u32], edit spots: [Spot], edit table: [u32]) -> Size {
+  require hashes.size == spots.size < max_items, 0 < table.size <= 1 << 31
+
+  hint.no_inline()
+  vertex_bits = u32(spots.size).bit_width()
+  var count: u32 = 0
+  for at in 0..hashes.size {
+    if hashes.get(at + prefetch_distance) is some(ahead) {
+      table.prefetch(slot_for(ahead, table.size))
+    }
 
     // The spot is stored as the next vertex, which a vacant slot then leads to. So a new spot and
     // a known one take the same branches.
-    spot = spots[at]
+    (spot, tag) = (spots[at], hashes[at] <<% vertex_bits)
     spots[count] = spot
-    var slot: Size = vertices[at], vertex = min(table[slot], count)
-    while spots[vertex] != spot {
+    var slot: Size = slot_for(hashes[at], table.size), vertex = count
+    loop {
+      vertex = if table[slot] == vacant { count } else { table[slot] ^ tag }
+      if vertex <= count and spots[vertex] == spot { break }
       hint.cold_path()
       slot = if slot + 1 == table.size { 0 } else { slot + 1 }
-      vertex = min(table[slot], count)
     }
 
-    table[slot] = vertex
-    vertices[at] = vertex
+    table[slot] = tag | vertex
+    hashes[at] = vertex
     count += u32(vertex == count)
   }
 
-  spots.truncate(count)
-  vertices
+  count
 }
 
 // What the rings so far have done at a vertex: nothing, made it a junction, or else passed between
@@ -105,13 +119,14 @@ simd fn find_junctions(vertices: [u32], ring_ends: [u32], vertex_count: Size) ->
     ring = vertices[start..end]
     var previous = ring[max(ring.size - 2, 0)], vertex = ring[ring.size - 1]
     for next in ring {
-      role = roles[vertex]
-      passage = (u64(min(previous, next)) << 32) | max(previous, next)
-      is_junction = (previous == next)
-        | (previous == vertex)
-        | (next == vertex)
-        | ((role != unvisited) & (role != passage))
-      roles[vertex] = passage | (junction * u64(is_junction))
+      var passage = (u64(min(previous, next)) << 32) | max(previous, next)
+      if previous == next or previous == vertex or next == vertex {
+        hint.cold_path()
+        passage = junction
+      }
+
+      role = if roles[vertex] == unvisited { passage } else { roles[vertex] }
+      roles[vertex] = if role == passage { passage } else { junction }
       (previous, vertex) = (vertex, next)
     }
 

@@ -96,6 +96,8 @@ pub fn Cutter.new(seams: Seams) -> Cutter {
 
 // Replaces `script` with the next parcels, until it has `size` of them or of their vertices.
 pub fn Cutter.cut(edit self, seams: Seams, size: Size, edit script: Script) {
+  require size > 0
+
   script.clear()
   if not replace(edit @has_started, true) {
     script.put(:parcel_count, u64(@regions.sum(region => region.ring_counts.size)))

@@ -41,6 +41,8 @@ pub fn unpack(stream: [u8], size: Size, output: Path?) {
 }
 
 fn trace_all(stream: [u8], size: Size) {
+  require size > 0
+
   var tracer = Tracer.new(stream)
   relay.run(Batches, 0, (edit batch) => {
     tracer.read(stream, size, size, edit batch.trace)
