@@ -16,12 +16,22 @@ pub data Link { vertex: u32, seam: u32 }
 // What the rings of one region, or of all so far, have done at a seam.
 type Role = unvisited | between(Stride, Stride) | junction
 
+// The cells are divided into this many shares, whose points are compared on different cores.
+const share_count = 4
+
+// A region's vertices that may be seams, in each share.
+type Candidates = [List<u32>; share_count]
+
+// The seams of one share, which are numbered from 0, and each region's links to them.
+data Share { links: List<List<Link>>, seam_count: u32 }
+
 pub fn Seams.of(regions: [Frozen<Region>], seed: u64) -> Seams {
   contested = contested_cells(regions)
   candidates = parallel.map(regions, region => vertices_in(region, contested))
-  (links, seam_count) = link(regions, candidates, seed)
+  shares = parallel.filled_by(share_count, share => Share.of(regions, candidates, share, seed))
+  links = parallel.filled_by(regions.size, at => links_of(shares, at))
 
-  var roles = List.filled(seam_count, Role.unvisited)
+  var roles = List.filled(shares.sum(share => Int(share.seam_count)), Role.unvisited)
   for at, region_roles in parallel.filled_by(regions.size, at => roles_of(regions[at], links[at])) {
     for index, role in region_roles {
       edit joined = roles[links[at][index].seam]
@@ -45,14 +55,18 @@ fn contested_cells(regions: [Frozen<Region>]) -> Set<Cell> {
 }
 
 // Returns the region's vertices that are in any of the cells, and perhaps some others.
-simd fn vertices_in(region: Region, cells: Set<Cell>) -> List<u32> {
-  var is_wanted = List.filled(min(64 * region.cells.size, 1 << 16), false), vertices = List<u32>()
+simd fn vertices_in(region: Region, cells: Set<Cell>) -> Candidates {
+  var is_wanted = List.filled(min(64 * region.cells.size, 1 << 16), false)
   for cell in region.cells {
     if cells.has(cell) { is_wanted[slot_for(scatter(cell), is_wanted.size)] = true }
   }
 
+  var vertices: Candidates = [[], [], [], []]
   for vertex, spot in region.spots {
-    if is_wanted[slot_for(scatter(cell_of(spot)), is_wanted.size)] { vertices.push(u32(vertex)) }
+    scattered = scatter(cell_of(spot))
+    if is_wanted[slot_for(scattered, is_wanted.size)] {
+      vertices[slot_for(scattered, share_count)].push(u32(vertex))
+    }
   }
 
   vertices
@@ -60,18 +74,18 @@ simd fn vertices_in(region: Region, cells: Set<Cell>) -> List<u32> {
 
 inline fn scatter(cell: Cell) -> u32 { cell *% 0x9e37_79b1 }
 
-// Numbers the points that are candidates in more than one region. Returns the links to them, and
-// how many there are.
-fn link(regions: [Frozen<Region>], candidates: [List<u32>], seed: u64) -> (List<List<Link>>, Size) {
-  var table = List.filled(2 * candidates.sum(vertices => vertices.size) + 1, vacant)
-  var points = List<Point>(), seams = List<u32>(), seam_count: u32 = 0
-  numbers = List.filled_by(regions.size, at => {
-    slots =
-      candidates[at].map(vertex => slot_for(hash_of(regions[at].point(vertex), seed), table.size))
-    List.filled_by(slots.size, index => {
-      if slots.get(index + 16) is some(ahead) { table.prefetch(ahead) }
-      point = regions[at].point(candidates[at][index])
-      var slot: Size = slots[index]
+// Finds the points that are candidates in more than one region.
+fn Share.of(regions: [Frozen<Region>], candidates: [Candidates], share: Int, seed: u64) -> Share {
+  count = candidates.sum(vertices => vertices[share].size)
+  var table = List.filled(2 * count + 1, vacant), seam_count: u32 = 0
+
+  // These have an item for each distinct point, and `numbers` says which each candidate is.
+  var points = List<Point>(), seams = List<u32>(), numbers = List<u32>()
+  points.reserve(count)
+  for at, region in regions {
+    for vertex in candidates[at][share] {
+      point = region.point(vertex)
+      var slot: Size = slot_for(hash_of(point, seed), table.size)
       while table[slot] != vacant and points[table[slot]] != point {
         slot = if slot + 1 == table.size { 0 } else { slot + 1 }
       }
@@ -85,22 +99,32 @@ fn link(regions: [Frozen<Region>], candidates: [List<u32>], seed: u64) -> (List<
         seam_count += 1
       }
 
-      table[slot]
-    })
-  })
-
-  links = parallel.filled_by(regions.size, at => {
-    var found = List<Link>()
-    for index, number in numbers[at] {
-      if seams[number] != vacant {
-        found.push(Link { vertex: candidates[at][index], seam: seams[number] })
-      }
+      numbers.push(table[slot])
     }
+  }
 
-    found
-  })
+  var links = List.filled(regions.size, List<Link>()), next = 0
+  for at, vertices in candidates {
+    for vertex in vertices[share] {
+      seam = seams[numbers[next]]
+      if seam != vacant { links[at].push(Link { vertex, seam }) }
+      next += 1
+    }
+  }
 
-  (links, seam_count)
+  Share { links, seam_count }
+}
+
+// Returns a region's links, with the seams of all shares numbered together.
+fn links_of(shares: [Share], region: Int) -> List<Link> {
+  var links = List<Link>(), first_seam: u32 = 0
+  for share in shares {
+    for link in share.links[region] { links.push(Link { ..link, seam: first_seam + link.seam }) }
+    first_seam += share.seam_count
+  }
+
+  links.sort_by_int(link => link.vertex)
+  links
 }
 
 inline fn hash_of(point: Point, seed: u64) -> u32 {

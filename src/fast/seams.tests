@@ -37,6 +37,19 @@ test "so do overlapping and degenerate polygons" (
   expect_plain_junctions(crowded_extract(parcels), size % 4 + 1, seed)
 }
 
+test "so does a grid whose cells are in every share" {
+  var text = ""
+  for at in 0..64 {
+    (x, y) = (at * 5 % 8 * 200_000, at / 8 * 200_000)
+    (east, north) = (x + 200_000, y + 200_000)
+    text.add(
+      "POLYGON (({x} {y}, {x + 9} {y}, {east} {y}, {east} {north}, {x + 9} {north}, {x} {north}, {x} {y}))\n"
+    )
+  }
+
+  expect_plain_junctions(parse(text), each(1, 7, 30), 0)
+}
+
 test "points that only agree in their low 32 bits aren't a seam" {
   far = 1 << 32
   extract = parse("""
