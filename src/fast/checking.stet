@@ -11,7 +11,7 @@ pub type Retracer {
   // The bytes that haven't been traced, and how many parcels have been written but not traced.
   input: List<u8> = [],
   waiting: Size = 0,
-  tracer: Tracer? = none,
+  tracer: Tracer = Tracer.new(),
 }
 
 // A parcel takes at least a bit, so no more than this many end in a byte that's still to come.
@@ -27,16 +27,14 @@ pub fn Retracer.add(edit self, bytes: [u8], parcel_count: Size, is_last: Bool, e
   @waiting += parcel_count
   if @waiting <= parcels_in_last_byte and not is_last { return trace.clear() }
 
-  if @tracer is none { @tracer = Tracer.new(@input) }
-  edit tracer = @tracer else panic("it was just made")
-  tracer.read(
+  @tracer.read(
     @input,
     if is_last { @waiting } else { @waiting - parcels_in_last_byte },
     max_items,
     edit trace,
   )
-  if is_last and not tracer.is_at_end(@input) { fail Unusual {} }
-  tracer.drop_read_bytes(edit @input)
+  if is_last and not @tracer.is_at_end(@input) { fail Unusual {} }
+  @tracer.drop_read_bytes(edit @input)
   @waiting -= trace.ring_counts.size
 }
 

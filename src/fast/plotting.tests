@@ -8,9 +8,9 @@ import /src/walks
 import ./tracing { Tracer }
 
 fn plotted(input: [u8]) -> Extract {
-  var tracer = Tracer.new(input), trace = Trace {}, plotter = Plotter.new(), plot = Plot {}
+  var tracer = Tracer.new(), trace = Trace {}, plotter = Plotter.new(), plot = Plot {}
   var extract = Extract {}
-  while tracer.parcels_left > 0 {
+  while not tracer.has_read_all() {
     tracer.read(input, 3, 20, edit trace)
     plotter.plot(trace, edit plot)
     for count in plot.ring_counts { extract.ring_counts.push(count) }

@@ -62,23 +62,19 @@ type Graph {
 
 pub type Tracer {
   model: Box<Model>,
-  position: Position,
-  pub readonly parcels_left: u64,
+  pub readonly position: Position = 0,
+  parcels_left: u64? = none,  // until their count has been read
   graph: Graph = Graph {},
 }
 
-// Reads the count of parcels that starts a stream.
-pub fn Tracer.new(input: [u8]) -> Tracer {
-  var model = Model.new(), cursor = Cursor.at(0)
-  cursor.refill(input)
-  parcels_left = cursor.get_wide(edit model, input, :parcel_count)
-  Tracer { model, position: cursor.position, parcels_left }
-}
+pub fn Tracer.new() -> Tracer { Tracer { model: Model.new() } }
+
+pub fn Tracer.has_read_all(self) -> Bool { @parcels_left == 0 }
 
 // Whether all the parcels have been read, and only the padding is left.
 pub fn Tracer.is_at_end(self, input: [u8]) -> Bool {
   padding = 8 * input.size - @position
-  @parcels_left == 0
+  @has_read_all()
     and 0 <= padding < 8
     and (padding == 0 or input[input.size - 1].trailing_zeros() >= padding)
 }
@@ -99,7 +95,8 @@ pub fn Tracer.read(
   edit trace: Trace,
 ) fails Unusual {
   trace.clear()
-  count = Int(min(@parcels_left, u64(max_parcels)))
+  left = @parcels_left else @read_parcel_count(input)
+  count = Int(min(left, u64(max_parcels)))
   @position = read_parcels(
     @position,
     edit @model.value,
@@ -109,7 +106,15 @@ pub fn Tracer.read(
     edit @graph,
     edit trace,
   )
-  @parcels_left -= u64(trace.ring_counts.size)
+  @parcels_left = left - u64(trace.ring_counts.size)
+}
+
+fn Tracer.read_parcel_count(edit self, input: [u8]) -> u64 fails Unusual {
+  var cursor = Cursor.at(0)
+  cursor.refill(input)
+  count = cursor.get_wide(edit @model, input, :parcel_count)
+  @position = cursor.position
+  count
 }
 
 // Returns the position after the parcels.

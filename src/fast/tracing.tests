@@ -13,10 +13,10 @@ fn stream_of(network: Network) -> List<u8> {
 // Traces a network's stream a few parcels at a time, and compares each leg with the network's.
 fn expect_traced(network: Network, at_once: Size) {
   input = stream_of(network)
-  var tracer = Tracer.new(input), trace = Trace {}, legs = List<Leg>(), offsets = List<Size>()
-  while tracer.parcels_left > 0 {
+  var tracer = Tracer.new(), trace = Trace {}, legs = List<Leg>(), offsets = List<Size>()
+  while not tracer.has_read_all() {
     tracer.read(input, at_once, 20, edit trace)
-    expect 1 <= trace.ring_counts.size <= at_once
+    expect min(network.ring_counts.size, 1) <= trace.ring_counts.size <= at_once
     legs.extend(trace.legs)
     offsets.extend(trace.walks.map(walk => Size(walk.start_offset)))
   }
@@ -41,6 +41,6 @@ test "walks are followed through repeated points and crowded junctions" (
 test "a stream that's cut short is left to the plain code" {
   whole = stream_of(cutting.cut(parse(street)))
   input = whole[..each(2..whole.size)]
-  var tracer = Tracer.new(input), trace = Trace {}
+  var tracer = Tracer.new(), trace = Trace {}
   expect tracer.read(input, 100, 1000, edit trace) fails Unusual {}
 }

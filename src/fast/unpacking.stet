@@ -43,10 +43,10 @@ pub fn unpack(stream: [u8], size: Size, output: Path?) {
 fn trace_all(stream: [u8], size: Size) {
   require size > 0
 
-  var tracer = Tracer.new(stream)
+  var tracer = Tracer.new()
   relay.run(Batches, 0, (edit batch) => {
     tracer.read(stream, size, size, edit batch.trace)
-    batch.is_last = tracer.parcels_left == 0
+    batch.is_last = tracer.has_read_all()
     if batch.is_last and not tracer.is_at_end(stream) { fail Unusual {} }
     batch.is_last
   })

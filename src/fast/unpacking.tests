@@ -61,6 +61,10 @@ test "a flipped bit, a cut or an extra byte under a forged checksum gets the pla
   expect_plain_answer(concat([body, [u8(0)]]))
 }
 
+test "a count of parcels that's cut short is left to the plain code" {
+  expect unpacked(each([], [0xfe], [0xfe, 0, 0]), 8) is none
+}
+
 test "changed bytes under a forged checksum get the plain answer" (
   parcels: List<List<CrowdedRing>>,
   changes: List<(u16, u8)>,
