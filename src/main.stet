@@ -83,20 +83,35 @@ fn pack(input: Path?, output: Path?) {
 
 fn unpack(input: Path?, output: Path?) {
   check_distinct(input, output)
+  if input is some(path) and can_take_back(output) and is_file(path) {
+    // Nothing is left of a try that fails, and the plain code then finds out what's wrong.
+    return unpacking.unpack_file(
+      path, unpacking.batch_size, unpacking.read_margin, output,
+    ) catch _ {
+      unpack_plainly(io.reader(path).read_all(), output)
+    }
+  }
+
   file = io.reader_or_stdin(input).read_all()
-  unpack_quickly(packed.checked_stream(file), output) catch Unusual {} {
-    extract = packed.unpack(file)
-    io.save_or_print(output, add => wkt.write(extract, add))
+  stream = packed.checked_stream(file)
+  unpacking.check(stream, unpacking.batch_size) catch Unusual {} {
+    return unpack_plainly(file, output)
+  }
+
+  unpacking.unpack(stream, unpacking.batch_size, output) catch Unusual {} {
+    panic("the stream passed its check")
   }
 }
 
-// If it fails with Unusual, it has left no output.
-fn unpack_quickly(stream: [u8], output: Path?) {
-  if not can_take_back(output) { unpacking.check(stream, unpacking.batch_size) }
-  unpacking.unpack(stream, unpacking.batch_size, output) catch io.Error(error) {
-    unpacking.check(stream, unpacking.batch_size)  // Damage is reported first.
-    fail error
-  }
+fn unpack_plainly(file: [u8], output: Path?) {
+  extract = packed.unpack(file)
+  io.save_or_print(output, add => wkt.write(extract, add))
+}
+
+// If this can't tell, reading the file will say what's wrong.
+fn is_file(path: Path) -> Bool {
+  stat = io.stat(path) catch _ { return false }
+  stat?.kind == :file
 }
 
 // Whether what's written to an output stays out of sight until it's complete, so that it can be

@@ -8,7 +8,7 @@ import ./walks { Decoded }
 pub const signature = "PARC"
 pub const version = u8(1)
 const header_size = signature.size + 1
-const checksum_size = 4
+pub const checksum_size = 4
 
 pub table Refusal | message: Str {
   not_packed      | "this isn't a packed parcel file"

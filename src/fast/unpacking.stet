@@ -5,11 +5,15 @@ import ./plotting { Plot, Plotter }
 import ./printing { Page }
 import ./reading { Unusual }
 import ./relay { Relay }
+import ./sources { Source }
 import ./tracing { Trace, Tracer }
 
 // A batch has about this many vertices.
 pub const batch_size = 10_000
 const batch_count = 8
+
+// A file is read at least this far ahead, which is ten times what a batch usually takes.
+pub const read_margin = 1 << 18
 
 data Batch {
   trace: Trace = Trace {},
@@ -22,7 +26,7 @@ locked port Batches = Relay<Batch>
 
 // Fails if `unpack` would, but writes nothing.
 pub fn check(stream: [u8], size: Size) {
-  with Batches = Relay.new(2, List.filled(batch_count, Batch {})) {
+  with Batches = new_relay(2) {
     cores.each(2, stage => if stage == 0 { trace_all(stream, size) } else { plot_all() })
   }
 }
@@ -30,14 +34,60 @@ pub fn check(stream: [u8], size: Size) {
 // Writes the text while it's reading the stream. So a pipe may have had some by the time that this
 // fails, though a file is left as it was.
 pub fn unpack(stream: [u8], size: Size, output: Path?) {
-  with Batches = Relay.new(4, List.filled(batch_count, Batch {})) {
-    cores.each(4, core => match core {
-      0 => relay.saving(() => io.save_or_print(output, add => write_all(add)))
-      1 => trace_all(stream, size)
-      2 => plot_all()
-      else => print_all()
+  with Batches = new_relay(4) {
+    cores.each(4, core => if core == 1 {
+      trace_all(stream, size)
+    } else {
+      run_later_stage(core, output)
     })
   }
+}
+
+// Unpacks a file as it's read. Its checksum is only known at the end, so this is just for an output
+// that can be taken back. A parcel that takes more than `margin` bytes may be Unusual.
+pub fn unpack_file(path: Path, size: Size, margin: Size, output: Path?) {
+  file = io.open(path)
+  source = Source.of(file)
+  with Batches = new_relay(4) {
+    cores.each(4, core => if core == 1 {
+      trace_file(file, source, size, margin)
+    } else {
+      run_later_stage(core, output)
+    })
+  }
+}
+
+fn new_relay(stage_count: Size) -> Relay<Batch> {
+  Relay.new(stage_count, List.filled(batch_count, Batch {}))
+}
+
+fn run_later_stage(core: Int, output: Path?) {
+  match core {
+    0 => relay.saving(() => io.save_or_print(output, add => write_all(add)))
+    2 => plot_all()
+    else => print_all()
+  }
+}
+
+fn trace_file(file: io.File, start: Source, size: Size, margin: Size) {
+  require size > 0
+
+  var source = start, tracer = Tracer.new(), input = List<u8>()
+  relay.run(Batches, 0, (edit batch) => {
+    if input.size - tracer.position / 8 < margin and not source.is_empty() {
+      tracer.drop_read_bytes(edit input)
+      source.add_to(file, 2 * margin, edit input)
+    }
+
+    tracer.read(input, size, size, edit batch.trace)
+    batch.is_last = tracer.has_read_all()
+    if batch.is_last {
+      source.finish(file)
+      if not tracer.is_at_end(input) { fail Unusual {} }
+    }
+
+    batch.is_last
+  })
 }
 
 fn trace_all(stream: [u8], size: Size) {

@@ -39,6 +39,36 @@ test "overlapping and degenerate polygons come back, with no help from the plain
   expect unpacked(packed.checked_stream(file), Int(size) + 1) == text_of(extract)
 }
 
+fn unpacked_file(file: [u8], size: Size, margin: Size) -> List<u8>? {
+  io.save("in", file)
+  io.save("out", "before")
+  unpack_file("in", size, margin, "out") catch Unusual {} {
+    expect io.read_text("out") == "before" and io.list_names(".") == ["in", "out"]
+    return none
+  }
+
+  io.read("out")
+}
+
+test "a file comes back as it's read, unless a parcel outruns the margin" {
+  text = street.repeat(20)
+  file = packed.pack(parse(text))
+  expect unpacked_file(file, 1, each(40, 41, 100, read_margin)) == text.bytes
+  expect unpacked_file(file, 1, 3) is none
+}
+
+test "a file that's read as it goes is left alone if a byte is wrong, missing or extra" {
+  file = packed.pack(parse(street))
+  for at in 0..file.size {
+    var damaged = copy file
+    damaged[at] ^= u8(1) << (at % 8)
+    expect unpacked_file(damaged, 8, 60) is none
+    expect unpacked_file(file[..at], 8, 60) is none
+  }
+
+  expect unpacked_file(concat([file, [u8(0)]]), 8, 60) is none
+}
+
 // Whatever the fast path accepts, the plain code has to accept too, as the same polygons.
 fn expect_plain_answer(take body: List<u8>) {
   file = packed.with_checksum(body)

@@ -1,0 +1,48 @@
+// Reads the stream in a packed file a little at a time, so that it's never held whole.
+import crc
+import io
+import /src/packed { checksum_size, signature, version }
+import ./reading { Unusual }
+
+pub type Source {
+  // The stream's next bytes are at `at` in the file, and it ends at `end`.
+  at: Size,
+  end: Size,
+  checksum: u32,
+}
+
+// Any damage or failure is Unusual here. The plain code then reads the file whole, and finds out
+// what's wrong.
+pub fn Source.of(file: io.File) -> Source fails Unusual {
+  header = concat([signature, [version]])
+  end = (file.size() catch _ { fail Unusual {} }) - checksum_size
+  if end < header.size or bytes_at(file, 0, header.size) != header { fail Unusual {} }
+  Source { at: header.size, end, checksum: crc.crc32(0, header) }
+}
+
+// Adds up to `count` more bytes of the stream to `input`.
+pub fn Source.add_to(edit self, file: io.File, count: Size, edit input: List<u8>) fails Unusual {
+  had = input.size
+  input.grow_by(min(count, @end - @at), 0)
+  read_exactly(file, @at, edit input[had..])
+  @checksum = crc.crc32(@checksum, input[had..])
+  @at += input.size - had
+}
+
+pub fn Source.is_empty(self) -> Bool { @at == @end }
+
+// Fails unless the whole stream has been read, and has the file's checksum.
+pub fn Source.finish(self, file: io.File) fails Unusual {
+  if @at < @end or bytes_at(file, @end, checksum_size).le32(0) != @checksum { fail Unusual {} }
+}
+
+fn bytes_at(file: io.File, at: Size, count: Size) -> List<u8> fails Unusual {
+  var bytes = List.filled(count, u8(0))
+  read_exactly(file, at, edit bytes)
+  bytes
+}
+
+fn read_exactly(file: io.File, at: Size, edit into: [u8]) fails Unusual {
+  count = file.read_at(at, edit into) catch _ { fail Unusual {} }
+  if count < into.size { fail Unusual {} }
+}
