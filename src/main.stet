@@ -1,5 +1,6 @@
 // The command line. It exits with 1 if the input is wrong, and with 2 for any other failure.
 import cli
+import cores
 import io
 import system
 import ./fast/loading
@@ -34,6 +35,10 @@ table BadOutput | message: Str {
   is_input      | "the output would replace the input"
   is_terminal   | "a packed file can't be shown on a terminal, so name a file with -o"
 }
+
+// With less input than this, huge pages would only cost memory.
+const large_text_size = 64 << 20
+const large_packed_size = 4 << 20
 
 fn main() -> u8 {
   command = cli.read<Command>("parcelpack") catch e { return cli.report(e) }
@@ -70,6 +75,7 @@ fn pack(input: Path?, output: Path?) {
   check_distinct(input, output)
   if output is none and Terminal.is_terminal(:output) { fail BadOutput.is_terminal }
 
+  if (file_size(input) else 0) > large_text_size { cores.use_huge_pages() }
   seed = Random.bytes(8).load_le64(0)
   match take loading.load(input, loading.part_size, seed) {
     :regions(regions) =>
@@ -83,7 +89,9 @@ fn pack(input: Path?, output: Path?) {
 
 fn unpack(input: Path?, output: Path?) {
   check_distinct(input, output)
-  if input is some(path) and can_take_back(output) and is_file(path) {
+  size = file_size(input)
+  if (size else 0) > large_packed_size { cores.use_huge_pages() }
+  if input is some(path) and size is not none and can_take_back(output) {
     // Nothing is left of a try that fails, and the plain code then finds out what's wrong.
     return unpacking.unpack_file(
       path, unpacking.batch_size, unpacking.read_margin, output,
@@ -108,10 +116,11 @@ fn unpack_plainly(file: [u8], output: Path?) {
   io.save_or_print(output, add => wkt.write(extract, add))
 }
 
-// If this can't tell, reading the file will say what's wrong.
-fn is_file(path: Path) -> Bool {
-  stat = io.stat(path) catch _ { return false }
-  stat?.kind == :file
+// Returns none unless the input is an ordinary file.
+fn file_size(input: Path?) -> Size? {
+  path = input else return none
+  stat = io.stat(path) catch _ { return none }  // Reading it will say what's wrong.
+  if stat is some(file) and file.kind == :file { file.size } else { none }
 }
 
 // Whether what's written to an output stays out of sight until it's complete, so that it can be
