@@ -10,6 +10,7 @@ import ./fast/reading { Unusual }
 import ./fast/unpacking
 import ./packed
 import ./summary
+import ./survey { Extract }
 import ./wkt
 
 // Packs land parcels without loss, storing each common boundary once.
@@ -35,6 +36,11 @@ table BadOutput | message: Str {
   is_input      | "the output would replace the input"
   is_terminal   | "a packed file can't be shown on a terminal, so name a file with -o"
 }
+
+// For a file of up to this size, the plain code is quicker than starting the other cores. It also
+// reads to the end of a file that doesn't know its size, such as one in /proc.
+const small_text_size = 32 << 10
+const small_packed_size = 4 << 10
 
 // With less input than this, huge pages would only cost memory.
 const large_text_size = 64 << 20
@@ -75,29 +81,41 @@ fn pack(input: Path?, output: Path?) {
   check_distinct(input, output)
   if output is none and Terminal.is_terminal(:output) { fail BadOutput.is_terminal }
 
-  if (file_size(input) else 0) > large_text_size { cores.use_huge_pages() }
+  if file_size(input) is some(size) {
+    if size <= small_text_size { return pack_plainly(read_plainly(input), output) }
+    if size > large_text_size { cores.use_huge_pages() }
+  }
+
   seed = Random.bytes(8).load_le64(0)
   match take loading.load(input, loading.part_size, seed) {
     :regions(regions) =>
       packing.pack(regions, seed, packing.batch_size, output, can_take_back(output))
-    :extract(extract) => {
-      file = packed.pack(extract)
-      io.save_or_print(output, add => add(file))
-    }
+    :extract(extract) => pack_plainly(extract, output)
   }
+}
+
+fn read_plainly(input: Path?) -> Extract {
+  var extract = Extract {}
+  io.reader_or_stdin(input).each_line(line => {
+    wkt.read_polygon(line, edit extract) catch error {
+      fail BadLine { number: extract.ring_counts.size + 1, error }
+    }
+  })
+
+  extract
+}
+
+fn pack_plainly(extract: Extract, output: Path?) {
+  file = packed.pack(extract)
+  io.save_or_print(output, add => add(file))
 }
 
 fn unpack(input: Path?, output: Path?) {
   check_distinct(input, output)
-  size = file_size(input)
-  if (size else 0) > large_packed_size { cores.use_huge_pages() }
-  if input is some(path) and size is not none and can_take_back(output) {
-    // Nothing is left of a try that fails, and the plain code then finds out what's wrong.
-    return unpacking.unpack_file(
-      path, unpacking.batch_size, unpacking.read_margin, output,
-    ) catch _ {
-      unpack_plainly(io.reader(path).read_all(), output)
-    }
+  if input is some(path) and file_size(path) is some(size) {
+    if size <= small_packed_size { return unpack_plainly(io.reader(path).read_all(), output) }
+    if size > large_packed_size { cores.use_huge_pages() }
+    if can_take_back(output) { return unpack_as_read(path, output) }
   }
 
   file = io.reader_or_stdin(input).read_all()
@@ -108,6 +126,13 @@ fn unpack(input: Path?, output: Path?) {
 
   unpacking.unpack(stream, unpacking.batch_size, output) catch Unusual {} {
     panic("the stream passed its check")
+  }
+}
+
+// Nothing is left of a try that fails, and the plain code then finds out what's wrong.
+fn unpack_as_read(path: Path, output: Path?) {
+  unpacking.unpack_file(path, unpacking.batch_size, unpacking.read_margin, output) catch _ {
+    unpack_plainly(io.reader(path).read_all(), output)
   }
 }
 

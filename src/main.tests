@@ -4,32 +4,62 @@ import server/scenarios {
 }
 import ./samples { parse, street }
 
-fn with_tool(scene: fn()) {
-  street_file = packed.pack(parse(street))
-  forged_file = packed.with_checksum(copy street_file[..130])
-  files: List<(Str, [u8])> = [
-    ("street.wkt", street.bytes),
-    ("street.parc", street_file),
-    ("cut.parc", street_file[..60]),
-    ("forged.parc", forged_file),
-    ("kept", "an earlier result".bytes),
-  ]
-  scenarios.run(main, autostart: false, files: files, scene)
+fn corner(at: Int, row: Int) -> Text {
+  "{2_600_000_000 + 20_000 * at + at * at * 37 % 9973} {row + at * at * at % 7919}"
 }
+
+// A row of plots that's too large, as text and when packed, to be left to the plain code.
+fn village() -> Text {
+  plots = List.filled_by(600, at => {
+    (south, north) = (1_200_000_000, 1_200_030_000 + at * at % 1009)
+    ring = [corner(at, south), corner(at + 1, south), corner(at + 1, north), corner(at, north)]
+    "POLYGON (({ring.join(", ")}, {ring[0]}))\n"
+  })
+
+  plots.join("")
+}
+
+fn with_tool(scene: fn()) {
+  var files: List<(Text, List<u8>)> = [("kept", copy "an earlier result".bytes)]
+  for (name, text) in [("street", copy street), ("village", village())] {
+    file = packed.pack(parse(text))
+    files.push(("{name}.wkt", copy text.bytes))
+    files.push(("cut-{name}.parc", copy file[..file.size - 87]))
+    files.push(("forged-{name}.parc", packed.with_checksum(copy file[..file.size - 17])))
+    files.push(("{name}.parc", file))
+  }
+
+  scenarios.run(
+    main,
+    autostart: false,
+    files: files.map(((name, file)) => (name[..], file[..])),
+    scene,
+  )
+}
+
+fn either_name() -> Str { each("street", "village") }
 
 fn failure(exit_code: Int, message: Str) -> CommandResult {
   CommandResult { exit_code, stderr: "parcelpack: {message}\n" }
 }
 
-test "a street is packed and unpacked, by files or by streams" with scenarios {
-  with_tool(() => {
-    expect run_command("pack street.wkt -o new.parc") == CommandResult {}
-    expect run_command("unpack new.parc --out new.wkt") == CommandResult {}
-    expect read_file("new.wkt") == street
+test "the street is left to the plain code, and the village isn't" {
+  expect street.size <= small_text_size and packed.pack(parse(street)).size <= small_packed_size
+  expect village().size > small_text_size
+  expect packed.pack(parse(village())).size > small_packed_size + 100
+}
 
-    expect run_command("pack -o piped.parc", input: street) == CommandResult {}
+test "parcels are packed and unpacked, by files or by streams" with scenarios {
+  (name, text) = each(("street", copy street), ("village", village()))
+  with_tool(() => {
+    expect run_command("pack {name}.wkt -o new.parc") == CommandResult {}
+    expect run_command("unpack new.parc --out new.wkt") == CommandResult {}
+    expect read_file("new.wkt") == text
+
+    expect run_command("pack -o piped.parc", input: text) == CommandResult {}
     file = read_file_bytes("piped.parc") else panic("it wasn't written")
-    expect run_command("unpack - -o -", input: file) == CommandResult { stdout: street }
+    expect read_file_bytes("new.parc") == file
+    expect run_command("unpack - -o -", input: file) == CommandResult { stdout: text }
   })
 }
 
@@ -44,7 +74,7 @@ test "an empty extract, CR LF and a last line with no ending" with scenarios {
 }
 
 test "a polygon that's too wide for the fast path comes back too" with scenarios {
-  text = "{street}POLYGON ((0 0, 9000000000 0, 0 5, 0 0))\n{street}"
+  text = "{each(copy street, village())}POLYGON ((0 0, 9000000000 0, 0 5, 0 0))\n{street}"
   with_tool(() => {
     expect run_command("pack -o new.parc", input: text) == CommandResult {}
     expect run_command("unpack new.parc") == CommandResult { stdout: text }
@@ -74,16 +104,19 @@ test "info counts what a file holds" with scenarios {
 }
 
 test "a run that fails says why, and leaves the files alone" with scenarios {
+  name = either_name()
   with_tool(() => {
     expect run_command("pack -o kept", input: "POLYGON EMPTY\nPOLYGON ((0.5 0, 0.5 0))")
       == failure(1, "line 2, column 11: expected a coordinate in whole millimeters")
     expect run_command("pack -o kept", input: "POLYGON EMPTY\n\nPOLYGON EMPTY\n")
       == failure(1, "line 2, column 1: expected POLYGON")
-    expect run_command("unpack street.wkt -o kept") == failure(1, "this isn't a packed parcel file")
-    expect run_command(each("unpack cut.parc", "unpack cut.parc -o kept", "info cut.parc"))
-      == failure(1, "the file is damaged or incomplete: its checksum is wrong")
-    expect run_command("unpack forged.parc {each("", "-o kept", "-o missing/new")}")
+    expect run_command("unpack {name}.wkt -o kept") == failure(1, "this isn't a packed parcel file")
+    expect run_command(
+      each("unpack cut-{name}.parc", "unpack cut-{name}.parc -o kept", "info cut-{name}.parc")
+    ) == failure(1, "the file is damaged or incomplete: its checksum is wrong")
+    expect run_command("unpack forged-{name}.parc {each("", "-o kept", "-o missing/new")}")
       == failure(1, "the file is damaged: it doesn't describe a set of parcels")
+    expect run_command("pack kept -o new") == failure(1, "line 1, column 1: expected POLYGON")
     expect run_command("pack missing -o kept") == failure(2, "\"missing\": no such file or folder")
     expect run_command(each("pack kept -o ./kept", "unpack kept -o kept"))
       == failure(2, "the output would replace the input")
@@ -94,11 +127,13 @@ test "a run that fails says why, and leaves the files alone" with scenarios {
 }
 
 test "whatever fails, the output is the old file or the whole new one" with scenarios {
+  name = either_name()
   with_tool(
-    () => check_all_or_nothing(each("pack street.wkt -o kept", "unpack street.parc -o kept"))
+    () => check_all_or_nothing(each("pack {name}.wkt -o kept", "unpack {name}.parc -o kept"))
   )
 }
 
 test "two runs that write one file act as if one ran after the other" with scenarios {
-  with_tool(() => check_concurrent("pack street.wkt -o kept", "unpack street.parc -o kept"))
+  name = either_name()
+  with_tool(() => check_concurrent("pack {name}.wkt -o kept", "unpack {name}.parc -o kept"))
 }
