@@ -186,8 +186,17 @@ inline fn Model.point_cost(self, predictor: Choice, at: Int) -> Int {
 
 // A tie goes to the earlier predictor.
 inline fn cheapest(costs: Costs) -> Choice {
+  claim every other: Choice { cost_of(costs, result) <= cost_of(costs, other) }
+  claim every other: Choice {
+    other >= result or cost_of(costs, result) < cost_of(costs, other)
+  }
+
   Costs { straight, square, parallelogram } = costs
   Int(min(square, parallelogram) < straight) << Int(parallelogram < square)
+}
+
+fn cost_of(costs: Costs, predictor: Choice) -> Int {
+  [costs.straight, costs.square, costs.parallelogram][predictor]
 }
 
 inline fn Pen.put_predictor(edit self, edit model: Model, edit out: [u8], predictor: Choice) {
