@@ -29,5 +29,5 @@
   that only one of them has on a straight boundary is never given to the other.
 - "Cheapest" means the fewest bits for that arc, with the codes as they stand when it's reached. A
   tie goes to straight, and then to square.
-- The same polygons in the same order always give the same packed file.
+- The same polygons in the same order always give the same packed file, on any number of cores.
 - `-o` replaces an existing file, unless it's the named input. `pack` won't write to a terminal.

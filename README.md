@@ -27,24 +27,48 @@ extract was at hand. The order matters: a file is smallest when neighbors are ne
 | WKT | 203.8 MB | |
 | `gzip -6` | 44.3 MB | 11 s |
 | `xz -6` | 30.0 MB | 200 s |
-| parcelpack | 15.6 MB | 3 s |
+| parcelpack | 15.6 MB | 1 s |
 
-Unpacking takes 1 s. Both work in memory, about 650 MB to pack and 370 MB to unpack. A small file
-can stand for very many vertices, so look at a stranger's with `info`, which doesn't expand it.
+From a file to a file, on four cores:
+
+| | Packing | Unpacking |
+|-|-:|-:|
+| The canton | 0.29 s, 127 MB | 0.20 s, 87 MB |
+| Shuffled within each municipality (16.7 MB when packed) | 0.30 s, 132 MB | 0.20 s, 86 MB |
+| Ten times as large | 2.8 s, 1.0 GB | 2.0 s, 0.7 GB |
+| Ten times as large, and shuffled | 3.0 s, 1.1 GB | 2.2 s, 0.7 GB |
+
+Unpacking from or to a pipe takes about twice as long, since the file is read through once before
+anything is written. A small file can stand for very many vertices, so look at a stranger's with
+`info`, which doesn't expand it.
+
+## The plain code and the fast path
+The program has two implementations, which write the same bytes. The plain one is in `src/`, and
+is the one to read first. The fast path is in `src/fast/`, and starts at `loading.stet`,
+`packing.stet` and `unpacking.stet`. It reads the text on all cores, and then passes batches through
+four stages, each on its own core.
+
+The plain code runs `info`, takes files of a few kilobytes, and does whatever the fast path can't,
+at a fifth to a tenth of the speed and in up to six times the memory. Above all, that's a damaged
+file, and an extract in which some ring reaches more than 268 km from its first point.
 
 ## How sure it is
 **Proved,** for every input:
-- A corner is restored exactly from its two stored numbers, given the same prediction, and that
-  arithmetic can't overflow.
-- The predictor that's chosen for an arc has the lowest count of bits of the three. That the count
+- Of the three counts of bits for an arc, the predictor that's chosen has the lowest. That a count
   is what's really written is only tested.
-- A number is restored from its class and its remaining bits, and a junction from its name.
+- A junction is restored from its name.
+- In the plain code, a corner is restored exactly from its two stored numbers, given the same
+  prediction, and that arithmetic can't overflow. A number is restored from its class and its
+  remaining bits. The fast path has its own arithmetic for both, which is only tested.
 
 **Checked on every run:** `pack` unpacks its own result and compares it with the polygons that it
-read. If they differed, it would stop without writing. `unpack` and `info` check a CRC-32 first.
+read. If they differed, it would stop, and leave no output. `unpack` and `info` check a CRC-32. A
+file named by `-o` may be drafted during these checks, but only takes that name once they've passed.
 
 **Only tested:**
-- Reading and writing WKT, and that packing always passes its own check.
+- Reading and writing WKT, and that packing always passes its own check. In the fast path, reading
+  includes giving equal points one number, so that comes before what the check compares.
+- The fast path gives the plain code's bytes, text and errors, however the input is divided.
 - Each distinct edge is stored once, and no sliver, overlap, spike or repeated point is changed.
 - A second reader, written from FORMAT.md, gets the same polygons, and finds no cheaper predictor.
 - A flipped bit or a cut is refused, and damage under a forged checksum causes no panic.
