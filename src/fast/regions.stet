@@ -23,6 +23,11 @@ pub data Region {
 
 // `seed` is for the hash, so that no input is slow on every run. It has no effect on the result.
 pub fn Region.of(take sheet: Sheet, seed: u64) -> Region {
+  // Numbering moves no point, merges none that differ, and leaves the rings as they were.
+  claim result.anchor == old sheet.anchor
+  claim result.ring_counts == old sheet.ring_counts and result.ring_ends == old sheet.ring_ends
+  claim stand_for(result.vertices, result.spots, old sheet.spots)
+
   Sheet { anchor, ring_counts, ring_ends, spots } = take sheet
   var distinct = spots
   vertices = number_vertices(edit distinct, seed)
@@ -65,8 +70,17 @@ pub inline fn slot_for(hashed: u32, slot_count: Size) -> u32 {
 
 const prefetch_distance = 16
 
+// Whether looking up each of the vertices in `distinct` gives `spots`.
+pub spec fn stand_for(vertices: [u32], distinct: [Spot], spots: [Spot]) -> Bool {
+  vertices.size == spots.size and every at in 0..spots.size {
+    vertices[at] < distinct.size and distinct[vertices[at]] == spots[at]
+  }
+}
+
 // Returns the vertex of each spot, and leaves just the distinct ones in `spots`.
 simd fn number_vertices(edit spots: List<Spot>, seed: u64) -> List<u32> {
+  claim stand_for(result, spots, old spots)
+
   var vertices = List.filled(spots.size, u32(0)), table = List.filled(2 * spots.size + 1, vacant)
   for at, spot in spots { vertices[at] = hash(spot, seed) }
   count = replace_hashes(edit vertices, edit spots, edit table)
@@ -78,11 +92,18 @@ simd fn number_vertices(edit spots: List<Spot>, seed: u64) -> List<u32> {
 // vertex in its low bits, and more of its hash above them, so few other spots have to be looked at.
 simd fn replace_hashes(edit hashes: [u32], edit spots: [Spot], edit table: [u32]) -> Size {
   require hashes.size == spots.size < max_items, 0 < table.size <= 1 << 31
+  claim result <= spots.size and stand_for(hashes, spots[..result], old spots)
 
   hint.no_inline()
   vertex_bits = u32(spots.size).bit_width()
   var count: u32 = 0
   for at in 0..hashes.size {
+    invariant count <= at
+    invariant every later in at..spots.size { spots[later] == (old spots)[later] }
+    invariant every done in 0..at {
+      hashes[done] < count and spots[hashes[done]] == (old spots)[done]
+    }
+
     if hashes.get(at + prefetch_distance) is some(ahead) {
       table.prefetch(slot_for(ahead, table.size))
     }

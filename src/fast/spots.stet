@@ -20,6 +20,9 @@ pub inline fn y_of(stride: Stride) -> i32 { i32((stride +% (1 << 31)) >> 32) }
 
 // Returns the point that has this Spot and is within 2,147 km of `near`, on each axis.
 pub inline fn point_near(near: Point, spot: Spot) -> Point {
+  claim never panics
+  claim spot_of(result) == spot by bits
+
   stride = spot -% spot_of(near)
   point_after(near, Step { x: x_of(stride), y: y_of(stride) })
 }
@@ -28,8 +31,24 @@ pub inline fn point_near(near: Point, spot: Spot) -> Point {
 // of two.
 pub inline fn is_near(reach: Int, from: Point, to: Point) -> Bool {
   require 0 < reach <= 1 << 61
+  claim if reach.is_power_of_two() { result == is_within(reach, from, to) }
 
   u64.wrap((to.x -% (from.x -% reach)) | (to.y -% (from.y -% reach))) < 2 * reach
+}
+
+pub spec fn is_within(reach: Int, from: Point, to: Point) -> Bool {
+  -reach <= to.x -% from.x < reach and -reach <= to.y -% from.y < reach
+}
+
+// Cutting a point to 32 bits loses nothing, so long as it's restored from one within 2,147 km.
+pub proof fn spot_is_restored(near: Point, point: Point) {
+  require is_within(1 << 31, near, point)
+  claim point_near(near, spot_of(point)) == point
+}
+
+pub proof fn stride_is_restored(x: Int, y: Int) {
+  require -(1 << 31) <= x < 1 << 31, -(1 << 31) <= y < 1 << 31
+  claim x_of(stride_of(x, y)) == x and y_of(stride_of(x, y)) == y
 }
 
 test "a point is restored from its spot and any point near it" (near: Point, x: i32, y: i32) {
