@@ -1,6 +1,23 @@
 // A list of lists that's kept in one block, so that a million small rings don't take a million
 // allocations.
 pub type Groups<T> { pub readonly items: List<T> = [], ends: List<Size> = [] }
+  claim every index in 0..@ends.size { @start_of(index) <= @ends[index] <= @items.size }
+
+pub spec fn Groups.start_of(self, index: Int) -> Int {
+  if 0 < index <= @ends.size { @ends[index - 1] } else { 0 }
+}
+
+// The groups that have been closed.
+pub spec fn Groups.closed(self) -> [[T]] {
+  claim result.size == @ends.size
+  claim every index in 0..@ends.size { result[index] == @items[@start_of(index)..@ends[index]] }
+
+  range_list(0, @ends.size)
+    .map(index => if 0 <= index < @ends.size { @items[@start_of(index)..@ends[index]] } else { [] })
+}
+
+// The group that's being built.
+pub spec fn Groups.open(self) -> [T] { @items[@start_of(@ends.size)..] }
 
 pub fn Groups.new<T>() -> Groups<T> { Groups {} }
 
@@ -13,15 +30,25 @@ pub fn Groups.bounds(self, index: Int) -> (Size, Size) {
 }
 
 pub fn Groups.group(self, index: Int) -> [T] {
+  claim identical(result, @closed()[index])
+
   (start, end) = @bounds(index)
   @items[start..end]
 }
 
 // Adds an item to the group that's being built.
-pub fn Groups.push(edit self, take item: T) { @items.push(item) }
+pub fn Groups.push(edit self, take item: T) {
+  claim identical(@closed(), old @closed()) and identical(@open(), old @open() + [old item])
+
+  @items.push(item)
+}
 
 // Ends the group that's being built, and starts the next.
-pub fn Groups.close(edit self) { @ends.push(@items.size) }
+pub fn Groups.close(edit self) {
+  claim identical(@closed(), old @closed() + [old @open()]) and @open().size == 0
+
+  @ends.push(@items.size)
+}
 
 pub fn Groups.clear(edit self) {
   @items.clear()

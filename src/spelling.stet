@@ -16,3 +16,66 @@ pub spec fn is_point_with(space: Int, text: [u8], point: Point) -> Bool {
 pub spec fn is_comma(text: [u8]) -> Bool {
   1 <= text.size <= 2 and text[0] == ',' and (text.size == 1 or text[1] == ' ')
 }
+
+// The rest are about `text[start..end]`.
+
+// "0 0, 9 0, ", where each point has a comma after it.
+pub spec fn are_points(text: [u8], start: Int, end: Int, points: [Point]) -> Bool {
+  last = points.last() else return start == end
+  0 <= start and end <= text.size and any cut in start..end {
+    are_points(text, start, cut, points[..points.size - 1]) and any comma in cut..end {
+      is_point(text[cut..comma], last) and is_comma(text[comma..end])
+    }
+  }
+}
+
+// "(0 0, 9 0, 0 0)"
+pub spec fn is_ring(text: [u8], start: Int, end: Int, ring: [Point]) -> Bool {
+  opaque
+  0 <= start < end <= text.size
+    and text[start] == '('
+    and text[end - 1] == ')'
+    and ring.size > 0
+    and any cut in start..end {
+      are_points(text, start + 1, cut, ring) and is_point(text[cut..end - 1], ring[0])
+    }
+}
+
+// "(0 0, 9 0, 0 0), (5 1, 5 1)"
+pub spec fn are_rings(text: [u8], start: Int, end: Int, rings: [[Point]]) -> Bool {
+  last = rings.last() else return false
+  if rings.size == 1 { return is_ring(text, start, end, last) }
+  0 <= start and end <= text.size and any cut in start..end {
+    is_ring(text, cut, end, last) and any comma in start..cut {
+      are_rings(text, start, comma, rings[..rings.size - 1]) and is_comma(text[comma..cut])
+    }
+  }
+}
+
+// "POLYGON ((0 0, 9 0, 0 0))", and a line ending.
+pub spec fn is_line(text: [u8], start: Int, end: Int, rings: [[Point]]) -> Bool {
+  opaque
+  if not (0 <= start and start + 11 <= end <= text.size) { return false }
+  open = start + 7 + Int(text[start + 7] == ' ')
+  close = end - 2 - Int(text[end - 2] == '\r')
+  text[start..start + 7] == "POLYGON".bytes
+    and text[open] == '('
+    and are_rings(text, open + 1, close, rings)
+    and text[close] == ')'
+    and text[end - 1] == '\n'
+}
+
+// A line for each of the counts, which has that many of the rings.
+pub spec fn are_lines(
+  text: [u8],
+  start: Int,
+  end: Int,
+  ring_counts: [u32],
+  rings: [[Point]],
+) -> Bool {
+  count = ring_counts.last() else return start == end and rings.size == 0
+  count <= rings.size and any cut in start..end {
+    are_lines(text, start, cut, ring_counts[..ring_counts.size - 1], rings[..rings.size - count])
+      and is_line(text, cut, end, rings[rings.size - count..])
+  }
+}

@@ -59,7 +59,10 @@ fn load_file(path: Path, size: Size, seed: u64) -> Loaded {
 
 // Reads the lines that start in `start..end`.
 fn read_part(file: io.File, start: Size, end: Size, file_size: Size, seed: u64) -> Part {
-  var at = line_start(file, start, end), scanner = Scanner {}, buffer = List<u8>(), held: Size = 0
+  var at = line_start(file, start, end)
+  var scanner = Scanner.new()
+  var buffer = List<u8>()
+  var held: Size = 0
   stop = if at == end or end == file_size { end } else { line_start(file, end, file_size) }
   while at < stop {
     count = min(piece_size, stop - at)
@@ -124,7 +127,7 @@ fn load_stream(take reader: io.Reader, size: Size, seed: u64) -> Loaded {
     :in_order,
     Parts {},
     (take lines) => {
-      var scanner = Scanner {}
+      var scanner = Scanner.new()
       scan(edit scanner, lines.text, lines.is_first) catch bad_line { return Part { bad_line } }
       part_of(scanner, seed)
     },
@@ -144,7 +147,7 @@ fn scan(edit scanner: Scanner, text: [u8], is_first: Bool) fails BadLine {
 }
 
 fn part_of(take scanner: Scanner, seed: u64) -> Part {
-  Scanner { sheets, rest, .. } = take scanner
+  (sheets, rest) = scanner.finish()
   var part = Part { rest }
   for sheet in take sheets {
     if not sheet.ring_counts.is_empty() { part.regions.push(Frozen.of(Region.of(sheet, seed))) }

@@ -1,10 +1,15 @@
 // Reads WKT into Spots. Lines in the usual spellings are read here, and wkt.stet reads the rest, so
 // it alone decides what's an error.
+part proofs/scanning
+
 import hint
+import /src/spelling { are_lines, are_points, are_rings, is_comma, is_line, is_point, is_ring }
 import /src/survey { Extract, Point }
 import /src/wkt
-import ./digits { Pattern, have_same_start, lookahead, no_pattern, read_point, read_with_pattern }
-import ./spots { Spot, is_near, origin, point_near, spot_of }
+import ./digits {
+  Pattern, have_same_start, lookahead, no_pattern, pattern_reach, read_point, read_with_pattern,
+}
+import ./spots { Spot, is_near, is_within, origin, point_near, spot_is_restored, spot_of }
 import ./tracing { max_items }
 
 // Consecutive parcels that are near enough to `anchor` to be restored from their Spots.
@@ -13,6 +18,26 @@ pub data Sheet {
   ring_counts: List<u32> = [],
   ring_ends: List<u32> = [],
   spots: List<Spot> = [],
+}
+
+// The rings that a sheet stands for, with their full coordinates.
+pub spec fn Sheet.rings(self) -> [[Point]] {
+  claim result.size == @ring_ends.size
+
+  range_list(0, @ring_ends.size).map(ring => ring_of(restored(@anchor, @spots), @ring_ends, ring))
+}
+
+pub spec fn ring_of(points: [Point], ends: [u32], ring: Int) -> [Point] {
+  if not 0 <= ring < ends.size { return [] }
+  start = if ring == 0 { 0 } else { ends[ring - 1] }
+  if start <= ends[ring] <= points.size { points[start..ends[ring]] } else { [] }
+}
+
+pub spec fn restored(near: Point, spots: [Spot]) -> [Point] {
+  claim result.size == spots.size
+    and every at in 0..spots.size { result[at] == point_near(near, spots[at]) }
+
+  spots.map(spot => point_near(near, spot))
 }
 
 // On each axis, a ring's points have to be within 268 km of its first, and that has to be within
@@ -24,14 +49,19 @@ pub const max_anchor = 1 << 50
 
 pub data BadLine { number: Int, error: wkt.SyntaxError }
 
-pub data Scanner {
+pub type Scanner {
   // The last sheet is the one that's being filled.
-  sheets: List<Sheet> = [Sheet {}],
+  pub readonly sheets: List<Sheet> = [Sheet {}],
 
   // This has all the parcels from the first one that fits on no sheet.
-  rest: Extract = Extract {},
+  pub readonly rest: Extract = Extract {},
   line_count: Size = 0,
 }
+  claim @sheets.size > 0 and @sheets[@sheets.size - 1].is_whole()
+
+pub fn Scanner.new() -> Scanner { Scanner {} }
+
+pub fn Scanner.finish(take self) -> (List<Sheet>, Extract) { (take @sheets, take @rest) }
 
 // Reads some lines. Only the last line of the whole input may lack its line feed.
 pub fn Scanner.add_lines(edit self, text: [u8]) fails BadLine {
@@ -73,18 +103,45 @@ fn Scanner.add_any_line(edit self, line: [u8], edit polygon: Extract) fails BadL
 
 // Returns false if the polygon doesn't fit on the sheet.
 fn Sheet.add_polygon(edit self, polygon: Extract) -> Bool {
+  proved require @is_whole()
+  claim @is_whole()
+  claim if result {
+    @rings() == old @rings() + polygon.rings.closed()
+      and @ring_counts == old @ring_counts + [u32(polygon.rings.count())]
+  } else {
+    self == old self
+  }
+
   if @spots.size + polygon.rings.items.size >= max_items { return false }
   for index in 0..polygon.rings.count() {
+    invariant every earlier in 0..index { fits(@anchor, polygon.rings.closed()[earlier]) }
+
     ring = polygon.rings.group(index)
     if not (is_near(sheet_reach, @anchor, ring[0])
         and ring.all(point => is_near(ring_reach, ring[0], point))) {
       return false
     }
+
+    prove every point in ring { point_near(@anchor, spot_of(point)) == point } by {
+      nearby_point_is_restored(@anchor, ring[0], point)
+    }
   }
 
   for index in 0..polygon.rings.count() {
-    for point in polygon.rings.group(index) { @spots.push(spot_of(point)) }
+    invariant @is_whole() and @rings() == old @rings() + polygon.rings.closed()[..index]
+
+    spec before = self
+    ring = polygon.rings.group(index)
+    for at, point in ring {
+      invariant @spots == before.spots + ring[..at].map(each => spot_of(each))
+
+      @spots.push(spot_of(point))
+    }
+
     @ring_ends.push(u32(@spots.size))
+    prove fits(@anchor, ring)
+    prove restored(@anchor, @spots[before.spots.size..]) == ring
+    proof ring_is_added(before, self)
   }
 
   @ring_counts.push(u32(polygon.rings.count()))
@@ -93,39 +150,120 @@ fn Sheet.add_polygon(edit self, polygon: Extract) -> Bool {
 
 // Reads lines for as long as they're usual and fit on the sheet, and returns where it stopped.
 simd fn Sheet.add_usual_lines(edit self, text: [u8], start: Size) -> Size {
+  proved require @is_whole()
+  claim @is_whole()
+
+  // The sheet keeps what it had, and gains just the polygons that the lines spell.
+  claim (old @rings()).is_prefix_of(@rings()) and (old @ring_counts).is_prefix_of(@ring_counts)
+  claim are_lines(
+    text,
+    start,
+    result,
+    @ring_counts[old @ring_counts.size..],
+    @rings()[old @ring_ends.size..],
+  )
+
   var at = start, pattern = no_pattern
   loop {
+    invariant @is_whole() and is_for(@anchor, pattern) and start <= at
+    invariant (old @rings()).is_prefix_of(@rings())
+      and (old @ring_counts).is_prefix_of(@ring_counts)
+    invariant are_lines(
+      text,
+      start,
+      at,
+      @ring_counts[old @ring_counts.size..],
+      @rings()[old @ring_ends.size..],
+    )
+
+    spec (before, cut) = (self, at)
     (spot_count, ring_count) = (@spots.size, @ring_ends.size)
     at = @add_usual_line(text, at, edit pattern) else {
       @spots.truncate(spot_count)
       @ring_ends.truncate(ring_count)
+      prove self == before
       return at
     }
 
+    spec rings = @rings()
     @ring_counts.push(u32(@ring_ends.size - ring_count))
+    prove @rings() == rings
+    proof line_is_added(
+      text,
+      start,
+      cut,
+      at,
+      before.ring_counts[old @ring_counts.size..],
+      before.rings()[old @ring_ends.size..],
+      rings[ring_count..],
+    )
+    prove rings[old @ring_ends.size..]
+      == before.rings()[old @ring_ends.size..] + rings[ring_count..]
+    prove @ring_counts[old @ring_counts.size..]
+      == before.ring_counts[old @ring_counts.size..] + [u32(rings[ring_count..].size)]
   }
 }
 
 inline fn Sheet.add_usual_line(edit self, text: [u8], start: Size, edit pattern: Pattern) -> Size? {
+  proved require @is_whole(), is_for(@anchor, pattern)
+  claim @extends(old self) and is_for(@anchor, pattern)
+  claim if result is some(end) {
+    start < end
+      and @is_whole()
+      and (old @rings()).is_prefix_of(@rings())
+      and is_line(text, start, end, @rings()[old @ring_ends.size..])
+  }
+
   if start + lookahead > text.size or text[start..start + 7] != "POLYGON".bytes { return none }
   var at: Size = start + 7 + Int(text[start + 7] == ' ')
   if text[at] != '(' { return none }
 
   at += 1
+  spec first = at
+  spec var comma = at, rings = List<[Point]>()
   loop {
+    invariant @extends(old self) and is_for(@anchor, pattern)
+    invariant @is_whole() and @rings() == old @rings() + rings
+    invariant if rings.size == 0 {
+      at == first
+    } else {
+      first <= comma < at <= text.size
+        and are_rings(text, first, comma, rings)
+        and is_comma(text[comma..at])
+    }
+
     if text[at] != '(' { return none }
+    spec (before, cut) = (self, at)
     at = try @add_usual_ring(text, at + 1, edit pattern)
+    spec ring = restored(@anchor, @spots[before.spots.size..])
+    proof ring_is_added(before, self)
+    proof ring_is_listed(text, first, comma, cut, at, rings, ring)
+    spec rings = rings + [ring]
+    spec comma = at
     if text[at] != ',' { break }
     at += 1 + Int(text[at + 1] == ' ')
   }
 
   if text[at] != ')' { return none }
   at += 1 + Int(text[at + 1] == '\r')
+  prove @rings()[old @ring_ends.size..] == rings
+  prove if at < text.size and text[at] == '\n' { is_line(text, start, at + 1, rings) } by {
+    unfold is_line(text, start, at + 1, rings)
+  }
+
   if text[at] == '\n' { at + 1 } else { none }
 }
 
 // Reads a ring's points and its closing bracket.
 inline fn Sheet.add_usual_ring(edit self, text: [u8], start: Size, edit pattern: Pattern) -> Size? {
+  proved require 0 < start <= text.size, text[start - 1] == '(', is_for(@anchor, pattern)
+  claim @extends(old self) and is_for(@anchor, pattern)
+  claim if result is some(end) {
+    start < end
+      and @ring_ends == old @ring_ends + [u32(@spots.size)]
+      and is_ring(text, start - 1, end, restored(@anchor, @spots[old @spots.size..]))
+  }
+
   if start + lookahead > text.size { return none }
   first_text = text[start..start + lookahead]
   first = pattern.read(first_text) else {
@@ -133,14 +271,35 @@ inline fn Sheet.add_usual_ring(edit self, text: [u8], start: Size, edit pattern:
     (point, next_pattern) = try read_with_pattern(first_text)
     if not is_near(sheet_reach, @anchor, point) { return none }
     pattern = next_pattern
+    proof nearby_point_is_restored(@anchor, point, point)
     spot_of(point)
   }
 
+  proof covered_point_is_restored(@anchor, pattern, first)
+  prove pattern.measures(first_text, point_near(@anchor, first))
+  spec var ring: [Point] = [point_near(@anchor, first)]
+  proof point_is_listed(text, start, start, pattern.point_size, pattern.size, [], ring[0])
   @spots.push(first)
   var at: Size = start + pattern.size
   while at + lookahead <= text.size {
+    invariant @extends(old self) and @ring_ends == old @ring_ends and start < at
+    invariant ring.size > 0 and ring[0] == point_near(@anchor, first)
+    invariant ring == restored(@anchor, @spots[old @spots.size..])
+    invariant are_points(text, start, at, ring)
+
     next = text[at..at + lookahead]
     if pattern.read(next) is some(spot) {
+      proof covered_point_is_restored(@anchor, pattern, spot)
+      proof point_is_listed(
+        text,
+        start,
+        at,
+        pattern.point_size,
+        pattern.size,
+        ring,
+        point_near(@anchor, spot),
+      )
+      spec ring = ring + [point_near(@anchor, spot)]
       @spots.push(spot)
       at += pattern.size
       continue
@@ -152,6 +311,17 @@ inline fn Sheet.add_usual_ring(edit self, text: [u8], start: Size, edit pattern:
       (point, size) = try read_point(next)
       first_point = point_near(@anchor, first)
       if next[size] == ',' and is_near(ring_reach, first_point, point) {
+        proof nearby_point_is_restored(@anchor, first_point, point)
+        proof point_is_listed(
+          text,
+          start,
+          at,
+          size,
+          size + 1 + Int(next[size + 1] == ' '),
+          ring,
+          point,
+        )
+        spec ring = ring + [point]
         @spots.push(spot_of(point))
         at += size + 1 + Int(next[size + 1] == ' ')
         continue
@@ -161,6 +331,7 @@ inline fn Sheet.add_usual_ring(edit self, text: [u8], start: Size, edit pattern:
       end = size
     }
 
+    proof ring_is_closed(text, start, at, end, ring)
     if @spots.size >= max_items { return none }
     @ring_ends.push(u32(@spots.size))
     return at + end + 1
