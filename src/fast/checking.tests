@@ -1,6 +1,7 @@
 import /src/packed
 import /src/samples { parse }
 import ./sample_regions { regions_of }
+import ./scanning
 
 const sent = "POLYGON ((0 0, 9 0, 9 9, 0 0), (5 1, 5 1))\nPOLYGON EMPTY"
 
@@ -38,4 +39,22 @@ test "it notices another start, direction, grouping, point or count" {
       "{sent}\nPOLYGON EMPTY",
     )
   ) fails Unusual {}
+}
+
+// Compares a plotted ring with one that has the same spots, and was read near the origin.
+fn is_same_when_read_from(start: Point, second: Point) -> Bool {
+  spots = [spot_of(start), spot_of(second)]
+  region = Region.of(scanning.Sheet { ring_counts: [1], ring_ends: [2], spots: copy spots[..] }, 0)
+  is_same_ring(
+    region,
+    region.vertices,
+    Ring { start, first_spot: 0, size: 2, start_offset: 0 },
+    spots,
+  )
+}
+
+test "equal spots don't pass if they stand for points that are 4,295 km apart" {
+  start = Point { x: start_reach - 1, y: 0 }
+  expect is_same_when_read_from(start, Point { x: start.x + reach - 1, y: 0 })
+  expect not is_same_when_read_from(start, Point { x: 1 << 31, y: 0 })
 }

@@ -46,3 +46,9 @@ test "so do rings of up to 268 km, however far apart" (rings: List<(i32, i32, Ne
 
   expect_plain_file(extract_of(parcels), 4, 20)
 }
+
+test "so does a ring at the edge of its sheet, whose walk starts farther out still" {
+  (edge, far) = ((1 << 30) - 1, (1 << 30) - 1 + ring_reach - 1)
+  ring = "{edge} 0, {far} 0, {far} 0, {edge - ring_reach} 5, {edge} 0"
+  expect_plain_file(parse("POLYGON ((0 0, 0 0))\nPOLYGON (({ring}))"), 100, 100)
+}

@@ -16,12 +16,46 @@ pub data Plot {
 }
 
 // A ring's spots are all near `start`. Its own first vertex is `start_offset` places into them.
-pub data Ring { start: Point, size: Size, start_offset: Size }
+pub data Ring { start: Point, first_spot: Size, size: Size, start_offset: Size }
+
+// The rings that a plot stands for, with their full coordinates. Both `pack`'s check and the
+// printed text are proved against this.
+pub spec fn Plot.outlines(self) -> [[Point]] {
+  claim result.size == @rings.size
+    and every at, ring in @rings { result[at] == ring.points(@spots) }
+
+  @rings.map(ring => ring.points(@spots))
+}
+
+pub spec fn Ring.points(self, spots: [Spot]) -> [Point] {
+  claim result.size == @size
+  claim every at in 0..@size {
+    result[at] == point_near(@start, spots.get(@first_spot + @place_of(at)) else 0)
+  }
+
+  range_list(0, @size).map(at => point_near(@start, spots.get(@first_spot + @place_of(at)) else 0))
+}
+
+// How far into its spots a ring's own vertex is.
+pub spec fn Ring.place_of(self, vertex: Int) -> Int {
+  if @start_offset + vertex < @size {
+    @start_offset + vertex
+  } else {
+    @start_offset + vertex - @size
+  }
+}
+
+// Returns the next place around a ring, without a branch.
+pub inline fn place_after(place: Size, size: Size) -> Size {
+  claim result == if place + 1 < size { place + 1 } else { 0 }
+
+  (place + 1) & ((place + 1 - size) >> 63)
+}
 
 // A walk's junctions and new corners have to be within 536 km of its start, on each axis. Then its
 // steps are short enough for their slopes to count, and the corners of its known arcs, which are
 // as near to some other start, are near enough to be restored.
-const reach = 1 << 29
+pub const reach = 1 << 29
 
 // From `first_junction` on, until the next anchor's, junctions can be restored from `point`. Each
 // walk starts within `anchor_reach` of the latest one.
@@ -58,7 +92,7 @@ pub simd fn Plotter.plot(edit self, trace: Trace, edit plot: Plot) fails Unusual
     if walk.start == @junctions.size { @junctions.push(spot_of(start)) }
     leg_count = Int(walk.last_leg) + 1
     (size, used) = @plot_walk(walk.start, legs[..leg_count], residuals, edit plot.spots[at..])
-    plot.rings.push(Ring { start, size, start_offset: walk.start_offset })
+    plot.rings.push(Ring { start, first_spot: at, size, start_offset: walk.start_offset })
     at += size
     legs = legs[leg_count..]
     residuals = residuals[used..]
@@ -132,9 +166,9 @@ inline fn Plotter.plot_walk(
 }
 
 // Whether a spot is out of reach of a walk, whose square has its lowest corner at `corner`.
-inline fn is_outside(corner: Spot, spot: Spot) -> Bool {
-  (spot -% corner) & ~stride_of(2 * reach - 1, 2 * reach - 1) != 0
-}
+inline fn is_outside(corner: Spot, spot: Spot) -> Bool { (spot -% corner) & beyond_reach != 0 }
+
+pub const beyond_reach = ~stride_of(2 * reach - 1, 2 * reach - 1)
 
 inline fn Plotter.copy_corners(self, leg: Leg, edit into: [Spot]) {
   is_backward = Int(leg.way is :backward)

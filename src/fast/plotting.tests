@@ -14,15 +14,13 @@ fn plotted(input: [u8]) -> Extract {
     tracer.read(input, 3, 20, edit trace)
     plotter.plot(trace, edit plot)
     for count in plot.ring_counts { extract.ring_counts.push(count) }
-    var first = 0
     for ring in plot.rings {
       for at in 0..ring.size {
-        spot = plot.spots[first + (at + ring.start_offset) % ring.size]
+        spot = plot.spots[ring.first_spot + (at + ring.start_offset) % ring.size]
         extract.rings.push(point_near(ring.start, spot))
       }
 
       extract.rings.close()
-      first += ring.size
     }
   }
 

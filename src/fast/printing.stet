@@ -1,7 +1,7 @@
 // Writes plotted parcels as WKT, in the same spelling as wkt.stet.
 import hint
 import /src/survey { Point }
-import ./plotting { Plot, Ring }
+import ./plotting { Plot, Ring, place_after }
 import ./spots { Spot, point_near }
 
 // Some text, in a buffer that's used again. Numbers are stored 8 bytes at a time, so there's room
@@ -18,7 +18,7 @@ const room_for_keywords = 16
 
 // Replaces the text with a line for each parcel.
 pub simd fn Page.print(edit self, plot: Plot) {
-  var at: Size = 0, next_ring: Size = 0, next_spot: Size = 0
+  var at: Size = 0, next_ring: Size = 0
   for ring_count in plot.ring_counts {
     @buffer.grow_to(at + room_for_keywords, 0)
     if ring_count == 0 {
@@ -29,9 +29,8 @@ pub simd fn Page.print(edit self, plot: Plot) {
     at = put_text(edit @buffer, at, "POLYGON (")
     for ring in plot.rings[next_ring..next_ring + ring_count] {
       @buffer.grow_to(at + (ring.size + 1) * room_for_point + room_for_keywords, 0)
-      at = put_ring(edit @buffer, at, ring, plot.spots[next_spot..next_spot + ring.size])
+      at = put_ring(edit @buffer, at, ring, plot.spots[ring.first_spot..][..ring.size])
       at = put_text(edit @buffer, at, ", ")
-      next_spot += ring.size
     }
 
     at = put_text(edit @buffer, at - 2, ")\n")
@@ -51,7 +50,7 @@ inline fn put_ring(edit out: [u8], start: Size, ring: Ring, spots: [Spot]) -> Si
   var at = put_text(edit out, start, "("), next = ring.start_offset
   for _ in 0..=spots.size {
     at += put_point(edit out[at..][..room_for_point], point_near(ring.start, spots[next]))
-    next = (next + 1) & ((next + 1 - spots.size) >> 63)
+    next = place_after(next, spots.size)
   }
 
   put_text(edit out, at - 2, ")")

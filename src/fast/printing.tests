@@ -16,8 +16,14 @@ fn expect_plain_text(parcels: [List<AnyRing>]) {
     start_offset = ring.start_offset % ring.offsets.size
     var spots = ring.points().map(point => spot_of(point))
     spots.rotate_right(start_offset)
+    plot.rings.push(Ring {
+      start: ring.start,
+      first_spot: plot.spots.size,
+      size: spots.size,
+      start_offset,
+    })
+
     plot.spots.extend(spots)
-    plot.rings.push(Ring { start: ring.start, size: spots.size, start_offset })
   }
 
   var page = Page.new(), plain = List<u8>()

@@ -2,7 +2,7 @@
 // rings make. Each core does that for a region at a time, and seams.stet then joins the regions.
 import hint
 import /src/survey { Extract, Point }
-import ./scanning { Sheet }
+import ./scanning { Sheet, restored, rings_of }
 import ./spots { Spot, point_near }
 import ./tracing { max_items }
 
@@ -24,9 +24,7 @@ pub data Region {
 // `seed` is for the hash, so that no input is slow on every run. It has no effect on the result.
 pub fn Region.of(take sheet: Sheet, seed: u64) -> Region {
   // Numbering moves no point, merges none that differ, and leaves the rings as they were.
-  claim result.anchor == old sheet.anchor
-  claim result.ring_counts == old sheet.ring_counts and result.ring_ends == old sheet.ring_ends
-  claim stand_for(result.vertices, result.spots, old sheet.spots)
+  claim result.rings() == old sheet.rings() and result.ring_counts == old sheet.ring_counts
 
   Sheet { anchor, ring_counts, ring_ends, spots } = take sheet
   var distinct = spots
@@ -34,7 +32,24 @@ pub fn Region.of(take sheet: Sheet, seed: u64) -> Region {
   distinct.shrink_to_fit()
   is_junction = find_junctions(vertices, ring_ends, distinct.size)
   cells = cells_of(distinct)
+  prove looked_up(anchor, distinct, vertices) == restored(anchor, old sheet.spots)
   Region { anchor, ring_counts, ring_ends, vertices, spots: distinct, is_junction, cells }
+}
+
+// The rings that a region stands for, with their full coordinates.
+pub spec fn Region.rings(self) -> [[Point]] {
+  claim result.size == @ring_ends.size
+
+  rings_of(looked_up(@anchor, @spots, @vertices), @ring_ends)
+}
+
+pub spec fn looked_up(anchor: Point, spots: [Spot], vertices: [u32]) -> [Point] {
+  claim result.size == vertices.size
+  claim every at, vertex in vertices {
+    vertex >= spots.size or result[at] == point_near(anchor, spots[vertex])
+  }
+
+  vertices.map(vertex => point_near(anchor, spots.get(vertex) else 0))
 }
 
 pub inline fn Region.point(self, vertex: Size) -> Point { point_near(@anchor, @spots[vertex]) }
@@ -71,7 +86,7 @@ pub inline fn slot_for(hashed: u32, slot_count: Size) -> u32 {
 const prefetch_distance = 16
 
 // Whether looking up each of the vertices in `distinct` gives `spots`.
-pub spec fn stand_for(vertices: [u32], distinct: [Spot], spots: [Spot]) -> Bool {
+spec fn stand_for(vertices: [u32], distinct: [Spot], spots: [Spot]) -> Bool {
   vertices.size == spots.size and every at in 0..spots.size {
     vertices[at] < distinct.size and distinct[vertices[at]] == spots[at]
   }

@@ -24,7 +24,14 @@ pub data Sheet {
 pub spec fn Sheet.rings(self) -> [[Point]] {
   claim result.size == @ring_ends.size
 
-  range_list(0, @ring_ends.size).map(ring => ring_of(restored(@anchor, @spots), @ring_ends, ring))
+  rings_of(restored(@anchor, @spots), @ring_ends)
+}
+
+pub spec fn rings_of(points: [Point], ends: [u32]) -> [[Point]] {
+  claim result.size == ends.size
+    and every ring in 0..ends.size { result[ring] == ring_of(points, ends, ring) }
+
+  range_list(0, ends.size).map(ring => ring_of(points, ends, ring))
 }
 
 pub spec fn ring_of(points: [Point], ends: [u32], ring: Int) -> [Point] {
