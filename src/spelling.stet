@@ -1,6 +1,39 @@
 // What the usual spellings of WKT say, for the claims on reading and printing. None of this is run.
 import ./survey { Point }
 
+// The text that `unpack` writes: a line for each of the counts, which has that many of the rings.
+pub spec fn text_of(ring_counts: [Int], rings: [[Point]]) -> [u8] {
+  count = ring_counts.last() else return []
+  first = (rings.size - count).clamp(0, rings.size)
+  text_of(ring_counts[..ring_counts.size - 1], rings[..first]) + line_of(rings[first..])
+}
+
+pub spec fn line_of(rings: [[Point]]) -> [u8] {
+  last = rings.last() else return "POLYGON EMPTY\n".bytes
+  "POLYGON (".bytes + rings_with_commas(rings[..rings.size - 1]) + ring_text(last) + ")\n".bytes
+}
+
+pub spec fn rings_with_commas(rings: [[Point]]) -> [u8] {
+  last = rings.last() else return []
+  rings_with_commas(rings[..rings.size - 1]) + ring_text(last) + ", ".bytes
+}
+
+pub spec fn ring_text(ring: [Point]) -> [u8] {
+  first = ring.first() else return []
+  "(".bytes + points_with_commas(ring) + point_text(first) + ")".bytes
+}
+
+pub spec fn points_with_commas(points: [Point]) -> [u8] {
+  last = points.last() else return []
+  points_with_commas(points[..points.size - 1]) + point_text(last) + ", ".bytes
+}
+
+pub spec fn point_text(point: Point) -> [u8] {
+  signed_decimal(point.x) + " ".bytes + signed_decimal(point.y)
+}
+
+// What's read may be spelled in a few more ways.
+
 // "12 -34"
 pub spec fn is_point(text: [u8], point: Point) -> Bool {
   any space in 0..text.size { is_point_with(space, text, point) }

@@ -3,6 +3,8 @@
 //   POLYGON ((0 0, 9000 0, 9000 9000, 0 0), (5000 1000, 8000 4000, 8000 1000, 5000 1000))
 //
 // Any ring that ends where it starts is accepted, even if it crosses itself or has no area.
+import ./spelling { line_of, point_text, points_with_commas, ring_text, rings_with_commas }
+import ./groups { Groups }
 import ./survey { Extract, Point }
 
 pub table Problem | message: Str {
@@ -105,12 +107,7 @@ const piece_size = 1 << 16
 pub fn write<E>(extract: Extract, add: fn([u8]) fails E) {
   var text = List<u8>(), first_ring = 0
   for ring_count in extract.ring_counts {
-    text.extend(if ring_count == 0 { "POLYGON EMPTY\n" } else { "POLYGON (" })
-    for index in 0..ring_count {
-      write_ring(extract.rings.group(first_ring + index), edit text)
-      text.extend(if index + 1 < ring_count { ", " } else { ")\n" })
-    }
-
+    write_line(extract.rings, first_ring, first_ring + ring_count, edit text)
     first_ring += ring_count
     if text.size >= piece_size {
       add(text)
@@ -121,9 +118,32 @@ pub fn write<E>(extract: Extract, add: fn([u8]) fails E) {
   add(text)
 }
 
+fn write_line(rings: Groups<Point>, first: Size, end: Size, edit text: List<u8>) {
+  require first <= end <= rings.count()
+  spec parcel = rings.closed()[first..end]
+  claim text == old text + line_of(parcel)
+
+  if first == end { return text.extend("POLYGON EMPTY\n") }
+  text.extend("POLYGON (")
+  for index in first..end - 1 {
+    invariant text == old text + "POLYGON (".bytes + rings_with_commas(parcel[..index - first])
+
+    prove parcel[..index - first + 1][..index - first] == parcel[..index - first]
+    write_ring(rings.group(index), edit text)
+    text.extend(", ")
+  }
+
+  write_ring(rings.group(end - 1), edit text)
+  text.extend(")\n")
+}
+
 fn write_ring(ring: [Point], edit text: List<u8>) {
+  claim text == old text + ring_text(ring)
+
   text.push('(')
-  for point in ring {
+  for at, point in ring {
+    invariant text == old text + "(".bytes + points_with_commas(ring[..at])
+
     write_point(point, edit text)
     text.extend(", ")
   }
@@ -133,6 +153,8 @@ fn write_ring(ring: [Point], edit text: List<u8>) {
 }
 
 fn write_point(point: Point, edit text: List<u8>) {
+  claim text == old text + point_text(point)
+
   text.extend_number(point.x, 10)
   text.push(' ')
   text.extend_number(point.y, 10)

@@ -1,5 +1,10 @@
 // Writes plotted parcels as WKT, in the same spelling as wkt.stet.
+part proofs/printing
+
 import hint
+import /src/spelling {
+  line_of, point_text, points_with_commas, ring_text, rings_with_commas, text_of,
+}
 import /src/survey { Point }
 import ./plotting { Plot, Ring, place_after }
 import ./spots { Spot, point_near }
@@ -18,41 +23,105 @@ const room_for_keywords = 16
 
 // Replaces the text with a line for each parcel.
 pub simd fn Page.print(edit self, plot: Plot) {
+  spec counts = plot.ring_counts.map(count => Int(count))
+  claim @size <= @buffer.size and counts.sum() <= plot.rings.size
+  claim @text() == text_of(counts, plot.outlines()[..counts.sum()])
+
   var at: Size = 0, next_ring: Size = 0
-  for ring_count in plot.ring_counts {
-    @buffer.grow_to(at + room_for_keywords, 0)
-    if ring_count == 0 {
-      at = put_text(edit @buffer, at, "POLYGON EMPTY\n")
-      continue
-    }
+  for parcel, ring_count in plot.ring_counts {
+    invariant at <= @buffer.size and next_ring == counts[..parcel].sum() <= plot.rings.size
+    invariant @buffer[..at] == text_of(counts[..parcel], plot.outlines()[..next_ring])
 
-    at = put_text(edit @buffer, at, "POLYGON (")
-    for ring in plot.rings[next_ring..next_ring + ring_count] {
-      @buffer.grow_to(at + (ring.size + 1) * room_for_point + room_for_keywords, 0)
-      at = put_ring(edit @buffer, at, ring, plot.spots[ring.first_spot..][..ring.size])
-      at = put_text(edit @buffer, at, ", ")
-    }
-
-    at = put_text(edit @buffer, at - 2, ")\n")
+    rings = plot.rings[next_ring..next_ring + ring_count]
+    at = put_line(edit @buffer, at, rings, plot.spots)
+    prove rings.map(ring => ring.points(plot.spots))
+      == plot.outlines()[..next_ring + ring_count][next_ring..]
+    prove counts[..parcel + 1][..parcel] == counts[..parcel]
+    prove plot.outlines()[..next_ring + ring_count][..next_ring] == plot.outlines()[..next_ring]
     next_ring += ring_count
   }
 
   @size = at
 }
 
+// Whether `out` has just `text` between `start` and `end`, and is as it was before `start`.
+spec fn wrote(out: [u8], before: [u8], start: Int, end: Int, text: [u8]) -> Bool {
+  0 <= start <= before.size and start <= end <= out.size and out[..end] == before[..start] + text
+}
+
 // Each of these functions writes at `at`, and returns where its text ends.
+inline fn put_line(edit out: List<u8>, start: Size, rings: [Ring], spots: [Spot]) -> Size {
+  spec outlines = rings.map(ring => ring.points(spots))
+  proved require start <= out.size
+  claim wrote(out, old out, start, result, line_of(outlines))
+
+  out.grow_to(start + room_for_keywords, 0)
+  if rings.is_empty() { return put_text(edit out, start, "POLYGON EMPTY\n") }
+
+  var at = put_text(edit out, start, "POLYGON (")
+  for index, ring in rings {
+    invariant wrote(
+      out,
+      old out,
+      start,
+      at,
+      "POLYGON (".bytes + rings_with_commas(outlines[..index]),
+    )
+
+    spec before = out[..at]
+    out.grow_to(at + (ring.size + 1) * room_for_point + room_for_keywords, 0)
+    prove out[..at] == before
+    at = put_ring(edit out, at, ring, spots)
+    at = put_text(edit out, at, ", ")
+    prove outlines[..index + 1][..index] == outlines[..index]
+  }
+
+  prove outlines[..rings.size] == outlines
+  proof comma_is_dropped(
+    out,
+    at,
+    (old out)[..start]
+      + "POLYGON (".bytes
+      + rings_with_commas(outlines[..rings.size - 1])
+      + ring_text(outlines[rings.size - 1]),
+  )
+  put_text(edit out, at - 2, ")\n")
+}
+
 inline fn put_text(edit out: [u8], at: Size, text: Str) -> Size {
+  claim wrote(out, old out, at, result, text.bytes)
+
   out[at..at + text.size].copy_from(text)
   at + text.size
 }
 
-inline fn put_ring(edit out: [u8], start: Size, ring: Ring, spots: [Spot]) -> Size {
+inline fn put_ring(edit out: [u8], start: Size, ring: Ring, all_spots: [Spot]) -> Size {
+  spec points = ring.points(all_spots)
+  claim wrote(out, old out, start, result, ring_text(points))
+
+  spots = all_spots[ring.first_spot..][..ring.size]
+  if ring.start_offset >= spots.size { panic("a ring starts at one of its vertices") }
+  spec closed = points + [points[0]]
   var at = put_text(edit out, start, "("), next = ring.start_offset
-  for _ in 0..=spots.size {
-    at += put_point(edit out[at..][..room_for_point], point_near(ring.start, spots[next]))
+  for count in 0..spots.size + 1 {
+    invariant count > spots.size or next == ring.place_of(count)
+    invariant wrote(out, old out, start, at, "(".bytes + points_with_commas(closed[..count]))
+
+    spec (before, cut) = (out, at)
+    point = point_near(ring.start, spots[next])
+    prove point == closed[count] and closed[..count + 1][..count] == closed[..count]
+    at += put_point(edit out[at..][..room_for_point], point)
+    prove out[..cut] == before[..cut] and out[cut..at] == point_text(point) + ", ".bytes
+    prove out[..at] == before[..cut] + point_text(point) + ", ".bytes
     next = place_after(next, spots.size)
   }
 
+  prove closed[..spots.size + 1] == closed and closed[..spots.size] == points
+  proof comma_is_dropped(
+    out,
+    at,
+    (old out)[..start] + "(".bytes + points_with_commas(points) + point_text(points[0]),
+  )
   put_text(edit out, at - 2, ")")
 }
 
@@ -61,10 +130,12 @@ const eight_digits = 100_000_000
 // Writes a point and ", " at the start of `out`.
 inline fn put_point(edit out: [u8], point: Point) -> Size {
   require out.size == room_for_point
+  claim wrote(out, old out, 0, result, point_text(point) + ", ".bytes)
 
   if has_ten_digits(point.x) and has_ten_digits(point.y) {
     put_ten_digits(edit out, 0, u64(point.x))
     out[10] = ' '
+    prove out[..11] == signed_decimal(point.x) + " ".bytes
     put_ten_digits(edit out, 11, u64(point.y))
     return put_text(edit out, 21, ", ")
   }
@@ -76,23 +147,46 @@ inline fn has_ten_digits(number: Int) -> Bool { 10 * eight_digits <= number < 10
 
 inline fn put_ten_digits(edit out: [u8], at: Size, number: u64) {
   require number < 100 * eight_digits
+  claim if number >= 10 * eight_digits { wrote(out, old out, at, at + 10, decimal(number)) }
 
   (high, low) = (number / 10_000, number % 10_000)
+  proof {
+    table_has(high / 10_000)
+    table_has(high % 10_000)
+    table_has(low)
+  }
+
   out.store_le16(at, u16(four_digits[Int(high / 10_000)] >> 16))
   out.store_le32(at + 2, four_digits[Int(high % 10_000)])
   out.store_le32(at + 6, four_digits[Int(low)])
+  prove out[at..at + 10] == four_of(high / 10_000)[2..] + four_of(high % 10_000) + four_of(low)
+  proof if number >= 10 * eight_digits {
+    four_more_digits(number)
+    four_more_digits(high)
+    short_number(high / 10_000)
+  }
 }
 
 fn put_any_point(edit out: [u8], point: Point) -> Size {
+  claim wrote(out, old out, 0, result, point_text(point) + ", ".bytes)
+
   hint.no_inline()
   after_x = put_text(edit out, put_number(edit out, 0, point.x), " ")
   put_text(edit out, put_number(edit out, after_x, point.y), ", ")
 }
 
 inline fn put_number(edit out: [u8], start: Size, number: Int) -> Size {
+  claim wrote(out, old out, start, result, signed_decimal(number))
+
   out[start] = '-'
-  size = u64(i128(number).abs())
-  var at = start + Int(number < 0)
+  prove out[..start + Int(number < 0)] == (old out)[..start] + if number < 0 { ['-'] } else { [] }
+  put_unsigned(edit out, start + Int(number < 0), u64(i128(number).abs()))
+}
+
+inline fn put_unsigned(edit out: [u8], start: Size, size: u64) -> Size {
+  claim wrote(out, old out, start, result, decimal(size))
+
+  var at = start
   if size < eight_digits { return put_leading_digits(edit out, at, size) }
 
   high = size / eight_digits
@@ -100,24 +194,47 @@ inline fn put_number(edit out: [u8], start: Size, number: Int) -> Size {
     at = put_leading_digits(edit out, at, high)
   } else {
     at = put_leading_digits(edit out, at, high / eight_digits)
-    out.store_le64(at, digits_of(high % eight_digits))
-    at += 8
+    at = put_eight_digits(edit out, at, high % eight_digits)
+    proof eight_more_digits(high)
   }
 
-  out.store_le64(at, digits_of(size % eight_digits))
+  prove wrote(out, old out, start, at, decimal(high))
+  proof eight_more_digits(size)
+  put_eight_digits(edit out, at, size % eight_digits)
+}
+
+inline fn put_eight_digits(edit out: [u8], at: Size, number: u64) -> Size {
+  claim wrote(out, old out, at, result, eight_of(number))
+
+  out.store_le64(at, digits_of(number))
+  prove out[at..at + 8] == bytes_of(digits_of(number))
   at + 8
 }
 
 // Writes a number of up to eight digits, with no leading zeros.
 inline fn put_leading_digits(edit out: [u8], at: Size, number: u64) -> Size {
+  claim wrote(out, old out, at, result, decimal(number))
+
   digits = digits_of(number)
   zeros = min((digits ^ 0x3030_3030_3030_3030).trailing_zeros() / 8, 7)
   out.store_le64(at, digits >> (8 * zeros))
+  proof zeros_are_counted(digits, zeros)
+  proof zeros_are_dropped(number, zeros)
+  prove out[at..at + 8] == bytes_of(digits >> (8 * zeros))
+  prove out[at..at + 8 - zeros] == bytes_of(digits)[zeros..]
   at + 8 - zeros
 }
 
 // Returns eight characters, the first of which is in the lowest byte.
 inline fn digits_of(number: u64) -> u64 {
+  claim number < eight_digits and bytes_of(result) == eight_of(number)
+
+  proof if number < eight_digits {
+    table_has(number / 10_000)
+    table_has(number % 10_000)
+    halves_join(four_digits[number / 10_000], four_digits[number % 10_000])
+  }
+
   u64(four_digits[Int(number / 10_000)]) | (u64(four_digits[Int(number % 10_000)]) << 32)
 }
 
