@@ -103,3 +103,65 @@ fn rise_over(run: Int, direction: Step) -> Int {
   half = main.abs() / 2
   (if product < 0 { product - half } else { product + half }) / main
 }
+
+// The fast path works with sizes, and puts the sign in last. These say that it comes to the same.
+pub spec fn climb_over(length: Int, main: Int, other: Int) -> Int {
+  require main > 0
+
+  (length * other + main / 2) / main
+}
+
+pub spec fn signed_climb(last: Step, is_square: Bool, run: Int) -> Int {
+  climb =
+    climb_over(run.abs(), max(max(last.x.abs(), last.y.abs()), 1), min(last.x.abs(), last.y.abs()))
+  if (((last.x < 0) != (last.y < 0)) != is_square) != (run < 0) { -climb } else { climb }
+}
+
+pub spec fn runs_on_y(last: Step, is_square: Bool) -> Bool {
+  if is_square { last.x.abs() > last.y.abs() } else { last.y.abs() > last.x.abs() }
+}
+
+proof fn rise_has_sign(run: Int, main: Int, other: Int) {
+  require main != 0
+  claim (if run * other < 0 { run * other - main.abs() / 2 } else { run * other + main.abs() / 2 })
+        / main
+      == if ((main < 0) != (other < 0)) != (run < 0) {
+        -climb_over(run.abs(), main.abs(), other.abs())
+      } else {
+        climb_over(run.abs(), main.abs(), other.abs())
+      } by {
+    cases run < 0
+    cases main < 0
+    cases other < 0
+  }
+}
+
+pub proof fn step_along(last: Step, is_square: Bool, residual: Residual) {
+  require last != no_step, is_short(last.x), is_short(last.y), is_short(residual.first)
+  claim {
+    predictor: Predictor = if is_square { :square } else { :straight }
+    rise = residual.second +% Int.wrap(signed_climb(last, is_square, residual.first))
+    predictor.predict(Heading { last }).step(residual)
+      == if runs_on_y(last, is_square) {
+        Step { x: rise, y: residual.first }
+      } else {
+        Step { x: residual.first, y: rise }
+      }
+  }
+
+  rise_along(last, is_square, residual.first)
+}
+
+pub proof fn rise_along(last: Step, is_square: Bool, run: Int) {
+  require last != no_step, is_short(last.x), is_short(last.y), is_short(run)
+
+  spec direction = if is_square { Step { x: 0 -% last.y, y: last.x } } else { last }
+  claim is_steep(direction) == runs_on_y(last, is_square)
+  claim rise_over(run, direction) == signed_climb(last, is_square, run)
+
+  if is_steep(direction) {
+    rise_has_sign(run, direction.y, direction.x)
+  } else {
+    rise_has_sign(run, direction.x, direction.y)
+  }
+}

@@ -4,9 +4,9 @@ import leb128
 import /src/corners { fields_for }
 import /src/huffman { symbol_count }
 import /src/numbers { Field, class_of }
-import /src/prediction { Heading, Predictor, Step }
+import /src/prediction { Heading, Predictor }
 import ./learning { Token, token_count, token_of }
-import ./spots { Stride, x_of, y_of }
+import ./spots { Stride, step_of, x_of, y_of }
 
 const lanes = 8
 
@@ -52,8 +52,6 @@ fn Offers.make_plainly(edit self, start: Size, strides: [Stride]) {
     }
   }
 }
-
-inline fn step_of(stride: Stride) -> Step { Step { x: x_of(stride), y: y_of(stride) } }
 
 inline fn Offers.put_plainly(edit self, row: Size, at: Size, field: Field, number: u64) {
   @halves[row][at] = u32(number >> 1)

@@ -1,9 +1,13 @@
 // The second stage of unpacking, which turns traced walks into points.
 import hint
-import /src/prediction { point_after }
+import leb128
+import /src/prediction { Heading, Predictor, Residual, Step, point_after }
 import /src/survey { Point }
 import ./reading { Unusual }
-import ./spots { Spot, Stride, is_near, origin, point_near, spot_of, stride_of, x_of, y_of }
+import ./spots {
+  Spot, Stride, is_near, origin, point_near, spot_of, step_of, stride_has_parts, stride_of, x_of,
+  y_of,
+}
 import ./tracing { Leg, Trace, Way }
 
 // Some whole parcels.
@@ -194,14 +198,7 @@ inline fn draw(
   for at, (first, second) in residuals {
     // Larger numbers could lead so far that a spot would seem to be in reach again.
     if first | second >= 4 * reach { fail Unusual {} }
-    stride = if way is :parallelogram and before_last != 0 and last != 0 {
-      stride_of(from_zigzag(first), from_zigzag(second)) -% before_last
-    } else if last == 0 {
-      stride_of(from_zigzag(first), from_zigzag(second))
-    } else {
-      stride_along(last, way is not :straight, first, second)
-    }
-
+    stride = stride_for(way, before_last, last, first, second)
     spot = spot +% stride
     if stride == 0 or is_outside(corner, spot) { fail Unusual {} }
     drawn[at] = spot
@@ -210,20 +207,103 @@ inline fn draw(
   }
 }
 
-inline fn from_zigzag(number: u32) -> Int { Int(number >> 1) ^ -Int(number & 1) }
+// Returns the step that a point's two zigzagged numbers stand for.
+pub inline fn stride_for(
+  way: Way,
+  before_last: Stride,
+  last: Stride,
+  first: u32,
+  second: u32,
+) -> Stride {
+  claim never panics
+  claim if is_short(last) and first < 4 * reach {
+    heading = Heading { last: step_of(last), before_last: step_of(before_last) }
+    step = predictor_of(way).predict(heading).step(residual_of(first, second))
+    result == stride_of(step.x, step.y)
+  }
+
+  proof {
+    stride_has_parts(last)
+    stride_has_parts(before_last)
+  }
+
+  if way is :parallelogram and before_last != 0 and last != 0 {
+    stride_of(from_zigzag(first), from_zigzag(second)) -% before_last
+  } else if last == 0 {
+    stride_of(from_zigzag(first), from_zigzag(second))
+  } else {
+    stride_along(last, way is not :straight, first, second)
+  }
+}
+
+pub spec fn predictor_of(way: Way) -> Predictor {
+  match way {
+    :straight => :straight
+    :parallelogram => :parallelogram
+    else => :square
+  }
+}
+
+pub spec fn residual_of(first: u32, second: u32) -> Residual {
+  Residual { first: leb128.from_zigzag(first), second: leb128.from_zigzag(second) }
+}
+
+// Any step between two spots that are in reach of one start is this short.
+pub spec fn is_short(stride: Stride) -> Bool {
+  -2 * reach <= x_of(stride) <= 2 * reach and -2 * reach <= y_of(stride) <= 2 * reach
+}
+
+inline fn from_zigzag(number: u32) -> Int {
+  claim result == leb128.from_zigzag(number)
+  claim result == if number % 2 == 0 { number / 2 } else { -(number / 2) - 1 }
+
+  Int(number >> 1) ^ -Int(number & 1)
+}
+
+// Negates a number if the mask is -1, and leaves it if that's 0.
+inline fn negated_if(mask: Int, number: Int) -> Int {
+  proved require -1 <= mask <= 0, number > Int.min_value()
+  claim never panics
+  claim result == if mask == 0 { number } else { -number }
+
+  (number ^ mask) - mask
+}
 
 // Returns the step that a zigzagged run and miss stand for, either straight on from `last` or
 // square to it. It's the arithmetic of prediction.stet, with masks of 0 or -1 in place of the
 // branches.
 inline fn stride_along(last: Stride, is_square: Bool, run: u32, miss: u32) -> Stride {
+  proved require last != 0
+  claim never panics
+  claim if is_short(last) and run < 4 * reach {
+    predictor: Predictor = if is_square { :square } else { :straight }
+    step = predictor.predict(Heading { last: step_of(last) }).step(residual_of(run, miss))
+    result == stride_of(step.x, step.y)
+  }
+
+  proof stride_has_parts(last)
   (x, y) = (Int(x_of(last)), Int(y_of(last)))
   (main, other) = (max(x.abs(), y.abs()), min(x.abs(), y.abs()))
   turns = -Int(is_square)
-  is_steep = (((x.abs() - y.abs()) ^ turns) - turns) >> 63
+  is_steep = negated_if(turns, x.abs() - y.abs()) >> 63
   falls = ((x ^ y) >> 63) ^ turns ^ -Int(run & 1)
 
   length = (Int(run) + 1) >> 1
   climb = Int(u64(length * other + (main >> 1)) / u64(main))
-  rise = from_zigzag(miss) + ((climb ^ falls) - falls)
+  prove -1 <= falls <= 0
+    and (falls == -1) == ((((x < 0) != (y < 0)) != is_square) != (from_zigzag(run) < 0))
+  prove length == from_zigzag(run).abs() and climb == prediction.climb_over(length, main, other)
+  rise = from_zigzag(miss) + negated_if(falls, climb)
+  proof if is_short(last) and run < 4 * reach {
+    prediction.step_along(step_of(last), is_square, residual_of(run, miss))
+  }
+
+  prove (from_zigzag(run) <<% (is_steep & 32)) +% (rise <<% (~is_steep & 32))
+    == if is_steep == 0 {
+      stride_of(from_zigzag(run), rise)
+    } else {
+      stride_of(rise, from_zigzag(run))
+    }
+
   (from_zigzag(run) <<% (is_steep & 32)) +% (rise <<% (~is_steep & 32))
 }

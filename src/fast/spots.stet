@@ -18,6 +18,8 @@ pub inline fn x_of(stride: Stride) -> i32 { i32.wrap(stride) }
 
 pub inline fn y_of(stride: Stride) -> i32 { i32((stride +% (1 << 31)) >> 32) }
 
+pub inline fn step_of(stride: Stride) -> Step { Step { x: x_of(stride), y: y_of(stride) } }
+
 // Returns the point that has this Spot and is within 2,147 km of `near`, on each axis.
 pub inline fn point_near(near: Point, spot: Spot) -> Point {
   claim never panics
@@ -44,6 +46,10 @@ pub spec fn is_within(reach: Int, from: Point, to: Point) -> Bool {
 pub proof fn spot_is_restored(near: Point, point: Point) {
   require is_within(1 << 31, near, point)
   claim point_near(near, spot_of(point)) == point
+}
+
+pub proof fn stride_has_parts(stride: Stride) {
+  claim stride_of(x_of(stride), y_of(stride)) == stride
 }
 
 pub proof fn stride_is_restored(x: Int, y: Int) {
