@@ -165,3 +165,28 @@ pub proof fn rise_along(last: Step, is_square: Bool, run: Int) {
     rise_has_sign(run, direction.x, direction.y)
   }
 }
+
+pub spec fn Step.is_below(self, limit: Int) -> Bool { -limit < @x < limit and -limit < @y < limit }
+
+pub proof fn residual_is_small(predictor: Predictor, heading: Heading, step: Step, limit: Int) {
+  require limit <= longest,
+    heading.last.is_below(limit),
+    heading.before_last.is_below(limit),
+    step.is_below(limit)
+
+  spec residual = predictor.predict(heading).residual(step)
+  claim residual.first.abs() < 2 * limit and residual.second.abs() < 2 * limit
+
+  last = heading.last
+  if last != no_step {
+    is_square = predictor is not :straight
+    run = if runs_on_y(last, is_square) { step.y } else { step.x }
+    rise_along(last, is_square, run)
+    climb_is_small(run.abs(), max(last.x.abs(), last.y.abs()), min(last.x.abs(), last.y.abs()))
+  }
+}
+
+proof fn climb_is_small(length: Int, main: Int, other: Int) {
+  require length >= 0, main > 0, 0 <= other <= main
+  claim 0 <= climb_over(length, main, other) <= length
+}

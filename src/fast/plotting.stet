@@ -236,6 +236,30 @@ pub inline fn stride_for(
   }
 }
 
+// offers.stet is proved to store the numbers that prediction.stet gives, so this is the fast path's
+// round trip for a corner. No step of a ring that it packs is longer than `reach`.
+pub proof fn corner_is_restored(way: Way, before_last: Stride, last: Stride, stride: Stride) {
+  require step_of(before_last).is_below(reach),
+    step_of(last).is_below(reach),
+    step_of(stride).is_below(reach)
+
+  spec heading = Heading { last: step_of(last), before_last: step_of(before_last) }
+  spec residual = predictor_of(way).predict(heading).residual(step_of(stride))
+  spec first = leb128.zigzag(residual.first)
+  spec second = leb128.zigzag(residual.second)
+  claim first < 4 * reach and second < 4 * reach
+  claim stride_for(way, before_last, last, u32(first), u32(second)) == stride
+
+  prediction.residual_is_small(predictor_of(way), heading, step_of(stride), reach)
+  prediction.corner_is_restored(predictor_of(way).predict(heading), origin, Point {
+    x: x_of(stride),
+    y: y_of(stride),
+  })
+
+  prove residual_of(u32(first), u32(second)) == residual
+  stride_has_parts(stride)
+}
+
 pub spec fn predictor_of(way: Way) -> Predictor {
   match way {
     :straight => :straight
