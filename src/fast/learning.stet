@@ -2,7 +2,7 @@
 // from the order that the last one found, and hurries through the many classes that are unused.
 import hint
 import /src/huffman { max_length, max_total_weight, symbol_count }
-import /src/numbers { Field, first_interval, longest_interval, weight_per_use }
+import /src/numbers { Field, class_of, first_interval, longest_interval, weight_per_use }
 
 // There's room for one more field than there is, so that any 11 bits are a token.
 pub const field_count = 16
@@ -18,8 +18,17 @@ pub inline fn token_of(field: Field, class: Class) -> Token { Int(field) * symbo
 type Length = u8 where it <= max_length
 type Order = [Class; symbol_count]
 
+// A token has a number's lowest bit, so with the rest of the number it stands for all of it.
+pub spec fn stand_for(token: Token, half: u64, field: Field, number: u64) -> Bool {
+  token == Int(field) * symbol_count + class_of(number) and half == number >> 1
+}
+
 // `order` has the classes from the lightest to the heaviest, so their words get no longer.
 pub data Code { lengths: [Length; symbol_count], words: [u32; symbol_count], order: Order }
+
+pub inline fn Code.has_short_words(self) -> Bool {
+  every class in 0..symbol_count { @words[class] >> @lengths[class] == 0 }
+}
 
 pub data Learner {
   weights: [Int; token_count] = [1; token_count],

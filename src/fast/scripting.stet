@@ -6,7 +6,7 @@ import /src/numbers { Field }
 import /src/prediction { step_between }
 import /src/survey { Point }
 import /src/walks { junction_name, new_junction }
-import ./learning { Token, token_of }
+import ./learning { Token, stand_for, token_of }
 import ./regions { Region }
 import ./seams { Link, Seams }
 import ./spots { Spot, Stride, origin, point_near }
@@ -28,6 +28,9 @@ pub data Script {
 pub type Item = u64
 
 pub inline fn item_of(field: Field, number: u64) -> Item {
+  claim stand_for(token_for(result), half_of(result), field, number)
+  claim every other: Field { is_in(result, other) == (other == field) }
+
   ((number >> 1) << 11) | u64(token_of(field, 0)) | (number & 1)
 }
 
