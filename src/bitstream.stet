@@ -3,8 +3,8 @@
 import leb128
 import cursor/bits { bit_at }
 import ./corners { fields_for }
-import ./huffman { symbol_count }
-import ./numbers { Field, class_of, middle_of, middle_width }
+import ./huffman { Symbol, symbol_count }
+import ./numbers { Field, class_of, from_parts, middle_of, middle_width }
 import ./prediction { Heading, Predictor, Step }
 
 // The lowest `width` bits of a value, highest first.
@@ -76,4 +76,20 @@ pub proof fn bits_join(high: u64, high_width: Int, low: u64, low_width: Int) {
     has_bit((high <<% low_width) | low, place)
       == if place < low_width { has_bit(low, place) } else { has_bit(high, place - low_width) }
   }
+}
+
+pub proof fn window_has_bits(window: u64, bytes: [u8], start: Int, width: Int) {
+  require 0 <= width < 64, bits.word_matches(window, bytes, start, width)
+  claim bits_in(bytes, start, start + width) == bits_of(window >> 1 >> (63 - width), width)
+
+  prove every at in 0..width {
+    has_bit(window >> 1 >> (63 - width), width - 1 - at) == has_bit(window, 63 - at)
+  }
+}
+
+// A class and a middle that fits it are the parts of the number that they make.
+pub proof fn parts_make_number(class: Symbol, middle: u64) {
+  require middle >> middle_width(class) == 0
+  claim class_of(from_parts(class, middle)) == class by bits
+  claim middle_of(from_parts(class, middle)) == middle by { cases class }
 }

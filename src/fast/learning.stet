@@ -174,6 +174,8 @@ inline fn each_depth(weights: [u32; symbol_count], visit: fn(Int)) {
 
 // Returns the class whose word is in the highest bits of `window`.
 pub fn Code.decode(self, window: u64) -> Class {
+  claim @lengths[result] > 0 and window >> (64 - @lengths[result]) == @words[result]
+
   @order.last_where(class => window >> (64 - @lengths[class]) == @words[class])
     else panic("a Huffman code has a word for any bits")
 }

@@ -1,16 +1,21 @@
 // Reads the stream of numbers that numbers.stet describes, with one table lookup for most of them.
+part proofs/reading
+
 import hint
-import /src/numbers { Field, from_parts, middle_width }
+import cursor/bits { word_matches }
+import /src/bitstream { Words, bits_in, bits_join, bits_of, parts_make_number, window_has_bits }
+import /src/huffman { symbol_count }
+import /src/numbers { Field, class_of, from_parts, middle_of, middle_width }
 import ./learning { Class, Code, Learner, field_count, token_count, token_of }
 
 // A cursor holds at least this many bits after `refill`.
-const window_bits = 57
+pub const window_bits = 57
 
 // A number is *quick* if its word has up to `index_bits`, and it takes no more bits than this in
 // all. Between refills, a caller may read any fields whose limits add up to `window_bits`.
 const index_bits = 9
 
-table quick_bits(field: Field) -> QuickWidth {
+pub table quick_bits(field: Field) -> QuickWidth {
   :predictor                         => 9
   :ring_count or :leg_count or :move => 14
   else                               => 28
@@ -30,6 +35,11 @@ type Tables {
   flips: [Flips; token_count] = [0; token_count],
   codes: [Code; field_count] = [learning.untrained; field_count],
 }
+  claim every field: Field {
+    every index in 0..1 << index_bits {
+      is_right(@entries[Int(field)][index], index, field, @codes[Int(field)], @flips)
+    }
+  }
 
 type Flips = u64 where it < 1 << 29
 
@@ -37,6 +47,14 @@ inline fn Tables.install(edit self, field: Field, code: Code) {
   edit entries = @entries[Int(field)]
   entries.fill(not_quick)
   for class in reverse code.order {
+    invariant every index in 0..1 << index_bits {
+      is_right(entries[index], index, field, code, @flips)
+    }
+
+    invariant every token in 0..token_count {
+      token / symbol_count == Int(field) or @flips[token] == (old @flips)[token]
+    }
+
     (word, length) = (Int(code.words[class]), Int(code.lengths[class]))
     if length > index_bits { break }
     width = length + middle_width(class)
@@ -50,6 +68,8 @@ inline fn Tables.install(edit self, field: Field, code: Code) {
 
 // The codes of all fields.
 pub type Model { learner: Learner = Learner {}, tables: Tables = Tables {} }
+
+pub spec fn Model.words(self) -> Words { words_of(@tables.codes) }
 
 pub fn Model.new() -> Box<Model> {
   var model = Box.of(Model {})
@@ -77,46 +97,92 @@ pub data Unusual {}
 pub type Position = Int where 0 <= it <= 1 << 60
 
 // A place in a stream. It's kept apart from the Model so that it can stay in registers.
-pub type Cursor { pub readonly position: Position, window: u64 = 0 }
+pub type Cursor {
+  pub readonly position: Position,
+  window: u64 = 0,
+  // how many of the window's bits are sure to be the stream's
+  fresh: ProofOnly<Int> = proof_only(0),
+}
+
+// Whether at least `count` bits can be read before the next refill.
+pub spec fn Cursor.holds(self, input: [u8], count: Int) -> Bool {
+  count <= @fresh <= window_bits
+    and @position <= 8 * input.size + window_bits - @fresh
+    and word_matches(@window, input, @position, @fresh)
+}
+
+// Whether the cursor has moved over just the bits of a number, and used no more of its window than
+// the field allows.
+pub spec fn Cursor.has_read(
+  self,
+  before: Cursor,
+  input: [u8],
+  model: Model,
+  field: Field,
+  number: u64,
+) -> Bool {
+  before.position < @position
+    and bits_in(input, before.position, @position) == model.words().number_bits(field, number)
+    and @holds(input, before.fresh - quick_bits(field))
+}
 
 pub inline fn Cursor.at(position: Position) -> Cursor { Cursor { position } }
 
 pub inline fn Cursor.refill(edit self, input: [u8]) fails Unusual {
+  claim @position == old @position
+  claim if succeeds { @holds(input, window_bits) }
+
   byte = @position >> 3
   if byte + 8 <= input.size {
     @window = input.load_be64(byte) <<% (@position & 7)
+    proof load_matches(input, @position)
   } else {
     hint.cold_path()
     if @position > 8 * input.size { fail Unusual {} }
-    @window = word_at(input, byte) <<% (@position & 7)
+    @window = window_at(input, @position)
   }
+
+  @fresh = proof_only(window_bits)
 }
 
 // Past its end, the input reads as zeros.
-fn word_at(input: [u8], at: Int) -> u64 {
+fn window_at(input: [u8], position: Int) -> u64 {
+  require position >= 0
+  claim word_matches(result, input, position, window_bits)
+
   hint.no_inline()
-  input.be64(at) else input[min(at, input.size)..].load_le64_padded().swap_bytes()
+  bits.peek_at(input, position)
 }
 
 // Reads a number that has to fit in 32 bits.
 pub inline fn Cursor.get(edit self, edit model: Model, input: [u8], field: Field) -> u32 {
+  proved require @holds(input, quick_bits(field))
+  claim model.tables == old model.tables
+  claim if succeeds { @has_read(old self, input, model, field, result) }
+
   entry = model.tables.entries[Int(field)][Int(@window >> (64 - index_bits))]
   if entry.width == 0 {
     hint.cold_path()
     return u32.of(@get_slowly(edit model, input, field)) else fail Unusual {}
   }
 
+  proof entry_has_number(model.tables, field, @window, input, @position, @fresh)
   @take_quick(edit model, field, entry)
 }
 
 // Reads a number of any size.
 pub inline fn Cursor.get_wide(edit self, edit model: Model, input: [u8], field: Field) -> u64 {
+  proved require @holds(input, quick_bits(field))
+  claim model.tables == old model.tables
+  claim if succeeds { @has_read(old self, input, model, field, result) }
+
   entry = model.tables.entries[Int(field)][Int(@window >> (64 - index_bits))]
   if entry.width == 0 {
     hint.cold_path()
     return @get_slowly(edit model, input, field)
   }
 
+  proof entry_has_number(model.tables, field, @window, input, @position, @fresh)
   @take_quick(edit model, field, entry)
 }
 
@@ -124,11 +190,12 @@ inline fn Cursor.take_quick(edit self, edit model: Model, field: Field, entry: E
   require entry.width > 0
 
   token = token_of(field, entry.class)
-  bits = @window >> (64 - entry.width)
+  taken = @window >> (64 - entry.width)
   @window = @window <<% entry.width
   @position += entry.width
+  @fresh = proof_only(max(@fresh, entry.width) - entry.width)
   model.learner.count(Int(field), token)
-  u32((2 * bits) ^ model.tables.flips[token])
+  u32((2 * taken) ^ model.tables.flips[token])
 }
 
 inline fn Cursor.get_slowly(edit self, edit model: Model, input: [u8], field: Field) -> u64 {
@@ -140,17 +207,36 @@ inline fn Cursor.get_slowly(edit self, edit model: Model, input: [u8], field: Fi
 
 // Returns a number of any size, and the position after it.
 simd fn read_at(edit model: Model, input: [u8], position: Int, field: Field) -> (u64, Int) {
+  require 0 <= position <= 1 << 60
+  claim model.tables == old model.tables and position < result.1 <= position + 84
+  claim bits_in(input, position, result.1) == model.words().number_bits(field, result.0)
+
   hint.no_inline()
   code = model.tables.codes[Int(field)]
-  class = code.decode(bits_at(input, position))
+  class = code.decode(window_at(input, position))
   model.learner.count(Int(field), token_of(field, class))
   (length, width) = (code.lengths[class], middle_width(class))
   middle = bits_at(input, position + length) >> 1 >> (63 - width)
+  proof window_has_bits(window_at(input, position), input, position, length)
+  proof window_has_bits(bits_at(input, position + length), input, position + length, width)
+  proof number_has_bits(model.tables.codes, field, class, middle)
+  prove bits_in(input, position, position + length + width)
+    == bits_in(input, position, position + length)
+      + bits_in(input, position + length, position + length + width)
   (from_parts(class, middle), position + length + width)
 }
 
 // Returns the 64 bits from a position on.
 inline fn bits_at(input: [u8], position: Int) -> u64 {
-  (byte, skipped) = (position >> 3, position & 7)
-  (word_at(input, byte) <<% skipped) | (word_at(input, byte + 8) >> 1 >> (63 - skipped))
+  require 0 <= position <= 1 << 61
+  claim word_matches(result, input, position, 64)
+
+  (high, low) = (window_at(input, position), window_at(input, position + 32))
+  both = (high & 0xffff_ffff_0000_0000) | (low >> 32)
+  prove every at in 0..64 {
+    has_bit(both, 63 - at)
+      == if at < 32 { has_bit(high, 63 - at) } else { has_bit(low, 63 - (at - 32)) }
+  }
+
+  both
 }

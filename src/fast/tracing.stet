@@ -9,7 +9,7 @@ import leb128
 import /src/numbers { Field }
 import /src/prediction { Predictor, Step }
 import /src/walks { named_junction, new_junction }
-import ./reading { Cursor, Model, Position, Unusual }
+import ./reading { Cursor, Model, Position, Unusual, quick_bits, window_bits }
 
 // The fast path numbers junctions, arcs and corners in 32 bits.
 pub const max_items = 1 << 30
@@ -130,9 +130,16 @@ simd fn read_parcels(
   var cursor = Cursor.at(start)
   cursor.refill(input)
   for _ in 0..max_parcels {
+    invariant cursor.holds(input, window_bits)
+
     ring_count = cursor.get(edit model, input, :ring_count)
     if ring_count == 0 { cursor.refill(input) }
-    for _ in 0..ring_count {
+    for ring in 0..ring_count {
+      invariant cursor.holds(
+        input,
+        if ring == 0 < ring_count { window_bits - quick_bits(:ring_count) } else { window_bits },
+      )
+
       read_walk(edit cursor, edit model, input, edit graph, edit trace)
       cursor.refill(input)
     }
@@ -151,6 +158,8 @@ inline fn read_walk(
   edit graph: Graph,
   edit trace: Trace,
 ) fails Unusual {
+  proved require cursor.holds(input, quick_bits(:start) + quick_bits(:leg_count))
+
   name = cursor.get(edit model, input, :start)
   start = graph.junction_for(name)
   if name == new_junction {
@@ -224,6 +233,8 @@ inline fn read_points(
   steps_before: Int,
   edit trace: Trace,
 ) -> Way fails Unusual {
+  proved require cursor.holds(input, quick_bits(:predictor))
+
   predictor = cursor.get(edit model, input, :predictor)
   if predictor >= Predictor.all.size { fail Unusual {} }
 
