@@ -3,7 +3,7 @@ import ./samples { Ring }
 fn path(points: [(Int, Int)]) -> List<Point> { points.map(((x, y)) => Point { x, y }) }
 
 fn predictor_for(points: [(Int, Int)]) -> Predictor {
-  cheapest(Writer.new([]), Heading {}, path(points))
+  cheapest(Writer.new(), Heading {}, path(points))
 }
 
 test "a road's edge goes straight, an L turns square, and a rectangle completes a parallelogram" {
@@ -14,7 +14,7 @@ test "a road's edge goes straight, an L turns square, and a rectangle completes 
 
 // Returns a writer that has learned from some earlier arcs.
 fn writer_after(arcs: [Ring]) -> Writer {
-  var writer = Writer.new([])
+  var writer = Writer.new()
   for arc in arcs {
     write(edit writer, Heading {}, arc)
     writer.adapt()
@@ -58,7 +58,7 @@ test "any points read back, with any predictor" (
   heading: Heading,
   arc: Ring,
 ) {
-  var writer = Writer.new([])
+  var writer = Writer.new()
   write_with(edit writer, predictor, heading, arc)
   bytes = writer.finish()
 

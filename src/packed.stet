@@ -32,9 +32,9 @@ fn unpacks_to(file: [u8], extract: Extract) -> Bool {
 }
 
 fn encode(extract: Extract) -> List<u8> {
-  var writer = Writer.new(concat([signature, [version]]))
+  var writer = Writer.new()
   walks.write(cutting.cut(extract), edit writer)
-  with_checksum(writer.finish())
+  with_checksum(concat([signature, [version], writer.finish()]))
 }
 
 pub fn with_checksum(take bytes: List<u8>) -> List<u8> {

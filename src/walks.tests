@@ -1,9 +1,8 @@
-import cursor
 import ./cutting
 import ./samples { CrowdedRing, Ring, crowded_extract, extract_of, parse }
 
 fn encoded(network: Network) -> List<u8> {
-  var writer = Writer.new([])
+  var writer = Writer.new()
   write(network, edit writer)
   writer.finish()
 }
@@ -25,7 +24,7 @@ test "rings of any points read back the same" (parcels: List<List<Ring>>) {
 
 // Each move adapts the codes first, as it does in a real stream.
 fn stream(numbers: [(Field, u64)]) -> List<u8> {
-  var writer = Writer.new([])
+  var writer = Writer.new()
   for (field, number) in numbers {
     if field is :move { writer.adapt() }
     writer.put(field, number)
@@ -116,7 +115,7 @@ test "a walk that can't be is refused" {
     (:ring_count, 1),
     (:start, each(1, 2, 4, u64.max_value())),
   ]) fails BadWalk.unknown_junction
-  expect read_stream([(:parcel_count, 1 << 40)]) fails cursor.Error(_)
+  expect read_stream([(:parcel_count, 1 << 40)]) fails numbers.CutShort {}
   expect read_stream([(:parcel_count, u64.max_value())]) fails BadWalk.impossible_count
 }
 

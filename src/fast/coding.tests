@@ -10,7 +10,7 @@ type Action = put(Field, u64) | points(Steps, shift: u8) | flush
 
 fn expect_plain_bytes(actions: [Action]) {
   var coder = Coder.new(), script = Script {}, piece = List<u8>(), bytes = List<u8>()
-  var plain = Writer.new([])
+  var plain = Writer.new()
   for index, action in actions + [Action.flush] {
     match action {
       :put(:predictor, _) => {}

@@ -28,7 +28,7 @@ fn plotted(input: [u8]) -> Extract {
 }
 
 fn stream_of(extract: Extract) -> List<u8> {
-  var writer = Writer.new([])
+  var writer = Writer.new()
   walks.write(cutting.cut(extract), edit writer)
   writer.finish()
 }
@@ -93,7 +93,7 @@ test "a wider ring is left to the plain code" {
 
 // `pack` makes a repeated point a junction, but the format lets a file have one as a corner.
 test "a zero step inside an arc is left to the plain code" {
-  var writer = Writer.new([])
+  var writer = Writer.new()
   for field in [Field.parcel_count, :ring_count] { writer.put(field, 1) }
   for field in [Field.start, :jump, :jump, :leg_count] { writer.put(field, 0) }
   writer.adapt()

@@ -4,7 +4,7 @@ type Action = one(Field, u64) | two(Field, u64, Field, u64) | adapt | resume
 
 // Writes the numbers with the plain writer, and reads them back with a cursor.
 fn expect_read_back(actions: [Action]) {
-  var writer = Writer.new([]), bits = 0
+  var writer = Writer.new(), bits = 0
   for action in actions {
     numbers: List<(Field, u64)> = match action {
       :one(field, number) => [(field, number)]

@@ -33,7 +33,7 @@ fn perform(script: Script, edit writer: Writer) {
 fn expect_plain_stream(extract: Extract, region_size: Size, script_size: Size) {
   regions = regions_of(extract, region_size)
   seams = Seams.of(regions, 0)
-  var cutter = Cutter.new(seams), script = Script {}, writer = Writer.new([])
+  var cutter = Cutter.new(seams), script = Script {}, writer = Writer.new()
   cutter.regions = regions.reversed()
   loop {
     cutter.cut(seams, script_size, edit script)
@@ -41,7 +41,7 @@ fn expect_plain_stream(extract: Extract, region_size: Size, script_size: Size) {
     if cutter.regions.is_empty() { break }
   }
 
-  var plain = Writer.new([])
+  var plain = Writer.new()
   walks.write(cutting.cut(extract), edit plain)
   expect writer.finish() == plain.finish()
 }

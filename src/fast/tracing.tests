@@ -5,7 +5,7 @@ import /src/samples { CrowdedRing, crowded_extract, parse, street }
 import /src/walks
 
 fn stream_of(network: Network) -> List<u8> {
-  var writer = Writer.new([])
+  var writer = Writer.new()
   walks.write(network, edit writer)
   writer.finish()
 }
