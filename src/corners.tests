@@ -63,6 +63,6 @@ test "any points read back, with any predictor" (
   bytes = writer.finish()
 
   var reader = Reader.new(bytes), points: List<Point> = [arc[0]]
-  expect read(edit reader, heading, arc[0], arc.size - 1, point => points.push(point)) == predictor
+  expect read(edit reader, heading, arc.size - 1, edit points, proof_only([])) == predictor
   expect points == arc
 }

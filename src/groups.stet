@@ -50,6 +50,14 @@ pub fn Groups.close(edit self) {
   @ends.push(@items.size)
 }
 
+// Adds a whole group.
+pub fn Groups.add<T: Plain>(edit self, group: [T]) {
+  claim identical(@closed(), old @closed() + [old @open() + group]) and @open().size == 0
+
+  @items.extend(group)
+  @ends.push(@items.size)
+}
+
 pub fn Groups.clear(edit self) {
   @items.clear()
   @ends.clear()

@@ -195,10 +195,6 @@ pub fn Writer.cost(self, field: Field, number: u64) -> Int {
   @model.code(field).length(class) + middle_width(class)
 }
 
-pub fn Writer.signed_cost(self, field: Field, number: Int) -> Int {
-  @cost(field, leb128.zigzag(number))
-}
-
 pub fn Writer.put(edit self, field: Field, number: u64) {
   claim @stream() == old @stream() + @words().number_bits(field, number)
   claim @words() == old @words() and @log == old @log + [:number(field, number)]

@@ -11,7 +11,7 @@ test "numbers read back the same, and take just the bits that they were said to 
         writer.put(field, number)
       }
       :put_signed(field, number) => {
-        cost += writer.signed_cost(field, number)
+        cost += writer.cost(field, leb128.zigzag(number))
         writer.put_signed(field, number)
       }
       :adapt => writer.adapt()

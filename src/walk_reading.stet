@@ -17,6 +17,7 @@ type Decoder {
 
   // The legs that leave each known junction, oldest first.
   exits: List<List<Leg>> = [],
+  path: List<Point> = [],  // of the arc that's being read
 }
 
 // No count is trusted to size a list. Each item takes at least a bit, so a false count just runs
@@ -95,20 +96,18 @@ fn Decoder.read_arc(
   heading: Heading,
   edit reader: Reader,
 ) -> Leg {
-  edit arcs = @decoded.network.arcs
-  first = @decoded.network.junctions[from]
-  arcs.push(first)
+  @path.clear()
+  @path.push(@decoded.network.junctions[from])
 
   count = corner_count + Int(end is none)
   if count > 0 {
-    predictor = corners.read(edit reader, heading, first, count, point => arcs.push(point))
+    predictor = corners.read(edit reader, heading, count, edit @path, proof_only([]))
     @decoded.predictor_uses[Int(predictor)] += 1
   }
 
-  if end is some(known) { arcs.push(@decoded.network.junctions[known]) }
-  arcs.close()
-  last = arcs.items[arcs.items.size - 1]
-  to = end else @add_junction(last)
+  if end is some(known) { @path.push(@decoded.network.junctions[known]) }
+  @decoded.network.arcs.add(@path)
+  to = end else @add_junction(@path[@path.size - 1])
 
   leg = Leg { arc: @decoded.network.arc_ends.size, is_reversed: false }
   @decoded.network.arc_ends.push(Ends { from, to })
