@@ -1,7 +1,7 @@
 import ./samples { CrowdedRing, crowded_extract, parse }
 
 // Describes each arc by its points, after checking that nothing was lost.
-fn arcs_in(text: Str) -> List<Text> {
+fn arcs_for(text: Str) -> List<Text> {
   extract = parse(text)
   network = cut(extract)
   expect network.to_extract() == extract
@@ -16,29 +16,29 @@ test "two neighbors share one arc, in whichever direction and from whichever sta
     "POLYGON ((6 4, 5 0, 9 0, 9 9, 5 9, 6 4))",
     "POLYGON ((9 9, 9 0, 5 0, 6 4, 5 9, 9 9))",
   )
-  arcs = arcs_in("POLYGON ((0 0, 5 0, 6 4, 5 9, 0 9, 0 0))\n{right}")
+  arcs = arcs_for("POLYGON ((0 0, 5 0, 6 4, 5 9, 0 9, 0 0))\n{right}")
   expect arcs.size == 3
   expect arcs[..2] == ["5 0, 6 4, 5 9", "5 9, 0 9, 0 0, 5 0"]
 }
 
 test "a hole and the parcel that fills it are one arc" {
-  expect arcs_in(
+  expect arcs_for(
     "POLYGON ((0 0, 9 0, 9 9, 0 0), (5 1, 8 4, 8 1, 5 1))\nPOLYGON ((8 1, 8 4, 5 1, 8 1))"
   ) == ["0 0, 9 0, 9 9, 0 0", "5 1, 8 4, 8 1, 5 1"]
 }
 
 test "a sliver of one millimeter isn't closed" {
-  expect arcs_in("POLYGON ((0 0, 5 0, 6 4, 5 9, 0 0))\nPOLYGON ((5 0, 9 0, 5 9, 7 4, 5 0))")
+  expect arcs_for("POLYGON ((0 0, 5 0, 6 4, 5 9, 0 0))\nPOLYGON ((5 0, 9 0, 5 9, 7 4, 5 0))")
     == ["5 0, 6 4, 5 9", "5 9, 0 0, 5 0", "5 0, 9 0, 5 9", "5 9, 7 4, 5 0"]
 }
 
 test "a vertex that only one neighbor has on a straight boundary isn't given to the other" {
-  expect arcs_in("POLYGON ((0 0, 5 0, 5 8, 0 0))\nPOLYGON ((5 0, 9 0, 5 8, 5 4, 5 0))")
+  expect arcs_for("POLYGON ((0 0, 5 0, 5 8, 0 0))\nPOLYGON ((5 0, 9 0, 5 8, 5 4, 5 0))")
     == ["5 0, 5 8", "5 8, 0 0, 5 0", "5 0, 9 0, 5 8", "5 8, 5 4, 5 0"]
 }
 
 test "a spike is one arc, which is walked out and back" {
-  expect arcs_in("POLYGON ((0 0, 5 0, 7 0, 9 1, 7 0, 5 0, 5 5, 0 0))")
+  expect arcs_for("POLYGON ((0 0, 5 0, 7 0, 9 1, 7 0, 5 0, 5 5, 0 0))")
     == ["5 0, 7 0, 9 1", "5 0, 5 5, 0 0, 5 0"]
 }
 

@@ -19,7 +19,11 @@ pub spec fn Groups.closed(self) -> [[T]] {
 // The group that's being built.
 pub spec fn Groups.open(self) -> [T] { @items[@start_of(@ends.size)..] }
 
-pub fn Groups.new<T>() -> Groups<T> { Groups {} }
+pub fn Groups.new<T>() -> Groups<T> {
+  claim result.items.size == 0 and result.count() == 0
+
+  Groups {}
+}
 
 // Returns how many groups have been closed.
 pub fn Groups.count(self) -> Size { @ends.size }
@@ -43,18 +47,16 @@ pub fn Groups.push(edit self, take item: T) {
   @items.push(item)
 }
 
+pub fn Groups.extend<T: Plain>(edit self, items: [T]) {
+  claim identical(@closed(), old @closed()) and identical(@open(), old @open() + items)
+
+  @items.extend(items)
+}
+
 // Ends the group that's being built, and starts the next.
 pub fn Groups.close(edit self) {
   claim identical(@closed(), old @closed() + [old @open()]) and @open().size == 0
 
-  @ends.push(@items.size)
-}
-
-// Adds a whole group.
-pub fn Groups.add<T: Plain>(edit self, group: [T]) {
-  claim identical(@closed(), old @closed() + [old @open() + group]) and @open().size == 0
-
-  @items.extend(group)
   @ends.push(@items.size)
 }
 

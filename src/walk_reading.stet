@@ -106,7 +106,8 @@ fn Decoder.read_arc(
   }
 
   if end is some(known) { @path.push(@decoded.network.junctions[known]) }
-  @decoded.network.arcs.add(@path)
+  @decoded.network.arcs.extend(@path)
+  @decoded.network.arcs.close()
   to = end else @add_junction(@path[@path.size - 1])
 
   leg = Leg { arc: @decoded.network.arc_ends.size, is_reversed: false }

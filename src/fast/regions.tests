@@ -8,10 +8,11 @@ fn expect_plain_vertices(extract: Extract, seed: u64) {
   var scanner = Scanner.new()
   wkt.write(extract, text => scanner.add_lines(text))
   region = Region.of(scanner.sheets[scanner.sheets.size - 1], seed)
-  (vertices, vertex_count) = cutting.number_vertices(extract.rings.items)
+  (vertices, places) = cutting.number_vertices(extract.rings.items)
   expect region.vertices == vertices.map(vertex => u32(vertex))
   expect region.vertices.map(vertex => region.point(vertex)) == extract.rings.items
-  expect region.is_junction == cutting.find_junctions(extract, vertices, vertex_count)
+  expect region.is_junction
+    == cutting.find_roles(extract, vertices, places.size).map(role => role is :junction)
   expect Set.of(region.cells) == Set.of(region.spots.map(spot => cell_of(spot)))
 }
 

@@ -19,8 +19,8 @@ fn expect_plain_junctions(extract: Extract, size: Size, seed: u64) {
     for vertex in 0..region.spots.size { region_counts.increment(region.point(vertex)) }
   }
 
-  (vertices, vertex_count) = cutting.number_vertices(extract.rings.items)
-  plain = cutting.find_junctions(extract, vertices, vertex_count)
+  (vertices, places) = cutting.number_vertices(extract.rings.items)
+  plain = cutting.find_roles(extract, vertices, places.size).map(role => role is :junction)
   expect found == vertices.map(vertex => plain[vertex])
   expect seams.is_junction.size == region_counts.count((_, count) => count > 1)
 }
