@@ -61,7 +61,7 @@ fn Decoder.read_walk(edit self, edit reader: Reader) {
 
     edit network = @decoded.network
     network.walks.push(leg)
-    follow(edit heading, network, leg)
+    heading = heading_after(heading, network.arcs.group(leg.arc), leg.is_reversed)
     junction = network.ends(leg).to
     edge_count += network.arcs.group(leg.arc).size - 1
   }

@@ -1,11 +1,15 @@
 // Stores a network as one stream of numbers, walk by walk, as FORMAT.md describes. An arc is
 // spelled out where a walk first takes it. After that, it's just one of the few exits from a
 // junction.
-part walk_writing, walk_reading
+part walk_writing, walk_reading, proofs/walks
 
-import ./corners
-import ./network { Ends, Leg, Network }
-import ./numbers { Field, Reader, Writer }
+import leb128
+import ./corners { with_points }
+import ./network {
+  Ends, Leg, Network, arcs_in, are_ends_in_order, are_legs_in_order, ends_of, is_round,
+  junctions_in,
+}
+import ./numbers { Event, Field, Reader, Writer }
 import ./prediction { Heading, Predictor, point_after, step_between }
 import ./survey { Point }
 
@@ -38,16 +42,24 @@ pub fn named_junction(name: u64, known: Size, last_named: Size) -> Size? {
   if 0 <= junction < known { junction } else { none }
 }
 
-// Moves a heading to the end of a leg. Only the last two edges matter.
-fn follow(edit heading: Heading, network: Network, leg: Leg) {
-  points = network.arcs.group(leg.arc)
-  for left in reverse 0..min(points.size - 1, 2) {
-    heading.advance(
-      if leg.is_reversed {
-        step_between(points[left + 1], points[left])
-      } else {
-        step_between(points[points.size - 2 - left], points[points.size - 1 - left])
-      }
-    )
+// Returns the heading at the end of a leg. Only its last two edges matter.
+fn heading_after(heading: Heading, arc: [Point], is_reversed: Bool) -> Heading {
+  require arc.size >= 2
+  claim never panics
+
+  end = arc.size - 1
+  last = if is_reversed {
+    step_between(arc[1], arc[0])
+  } else {
+    step_between(arc[end - 1], arc[end])
   }
+
+  if arc.size == 2 { return Heading { last, before_last: heading.last } }
+  before_last = if is_reversed {
+    step_between(arc[2], arc[1])
+  } else {
+    step_between(arc[end - 2], arc[end - 1])
+  }
+
+  Heading { last, before_last }
 }
