@@ -1,15 +1,15 @@
 // Stores a network as one stream of numbers, walk by walk, as FORMAT.md describes. An arc is
 // spelled out where a walk first takes it. After that, it's just one of the few exits from a
 // junction.
-part walk_writing, walk_reading, proofs/walks
+part walk_writing, walk_reading, proofs/walks, proofs/walk_reading
 
 import leb128
 import ./corners { with_points }
 import ./network {
-  Ends, Leg, Network, arcs_in, are_ends_in_order, are_legs_in_order, ends_of, is_round,
-  junctions_in,
+  Ends, Leg, Network, arcs_in, are_ends_in_order, are_legs_in_order, ends_of, is_round, joins,
+  junctions_in, more_arcs_keep_path, path_of, walk_is_kept,
 }
-import ./numbers { Event, Field, Reader, Writer }
+import ./numbers { Event, Field, Reader, Writer, too_many_numbers }
 import ./prediction { Heading, Predictor, point_after, step_between }
 import ./survey { Point }
 

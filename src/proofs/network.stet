@@ -103,3 +103,15 @@ pub proof fn walk_is_kept(earlier: Network, later: Network, index: Int) {
 
   more_arcs_keep_path(earlier.arcs.closed(), later.arcs.closed(), legs)
 }
+
+// Whether a network is in order, and each of its walks is in a parcel.
+pub spec fn Network.is_whole(self) -> Bool {
+  @is_in_order() and @ring_counts.sum() == @walks.count() and @walks.open().size == 0
+}
+
+pub spec fn Network.has_walks_of(self, other: Network) -> Bool {
+  @arcs.closed() == other.arcs.closed()
+    and @walks.closed() == other.walks.closed()
+    and @start_offsets == other.start_offsets
+    and @ring_counts == other.ring_counts
+}
