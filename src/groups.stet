@@ -19,6 +19,33 @@ pub spec fn Groups.closed(self) -> [[T]] {
 // The group that's being built.
 pub spec fn Groups.open(self) -> [T] { @items[@start_of(@ends.size)..] }
 
+pub proof fn Groups.same_groups_are_equal(self, other: Groups<T>) {
+  require identical(@closed(), other.closed()), @open().size == 0, other.open().size == 0
+  claim identical(self, other)
+
+  @same_groups_start_alike(other, @ends.size)
+}
+
+proof fn Groups.same_groups_start_alike(self, other: Groups<T>, count: Int) {
+  require identical(@closed(), other.closed()), 0 <= count <= @ends.size
+  decreases count
+  claim @ends[..count] == other.ends[..count] and @start_of(count) == other.start_of(count)
+  claim identical(@items[..@start_of(count)], other.items[..@start_of(count)])
+
+  if count > 0 {
+    @same_groups_start_alike(other, count - 1)
+    prove identical(@closed()[count - 1], other.closed()[count - 1])
+    prove identical(
+      @items[..@ends[count - 1]],
+      @items[..@start_of(count - 1)] + @closed()[count - 1],
+    )
+    prove identical(
+      other.items[..other.ends[count - 1]],
+      other.items[..other.start_of(count - 1)] + other.closed()[count - 1],
+    )
+  }
+}
+
 pub fn Groups.new<T>() -> Groups<T> {
   claim result.items.size == 0 and result.count() == 0
 
@@ -26,7 +53,12 @@ pub fn Groups.new<T>() -> Groups<T> {
 }
 
 // Returns how many groups have been closed.
-pub fn Groups.count(self) -> Size { @ends.size }
+pub fn Groups.count(self) -> Size {
+  claim never panics
+  claim terminates
+
+  @ends.size
+}
 
 // Returns where a group lies in `items`, as a start and an end.
 pub fn Groups.bounds(self, index: Int) -> (Size, Size) {

@@ -95,16 +95,17 @@ pub spec fn has_each_edge_once(arcs: [[Point]]) -> Bool {
 
 // Follows the walks, to rebuild the extract that they were cut from.
 pub fn Network.to_extract(self) -> Extract {
-  claim if @is_sound() {
-    @stands_for(result.rings.closed()) and result.rings.open().size == 0
-  }
-
-  claim result.ring_counts == @ring_counts
+  proved require @is_sound()
+  claim never panics
+  claim @stands_for(result.rings.closed()) and result.rings.open().size == 0
+  claim result.ring_counts == @ring_counts and every ring in result.rings.closed() { ring.size > 0 }
 
   var extract = Extract { ring_counts: @ring_counts }, points = List<Point>()
   for ring, offset in @start_offsets {
     invariant extract.rings.count() == ring and extract.rings.open().size == 0
-    invariant every done, outline in extract.rings.closed() { outline == @ring(done) }
+    invariant every done, outline in extract.rings.closed() {
+      outline == @ring(done) and outline.size > 0
+    }
 
     points.clear()
     legs = @walks.group(ring)

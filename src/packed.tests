@@ -3,7 +3,7 @@ import ./samples { CrowdedRing, Ring, crowded_extract, extract_of, parse, street
 
 test "any polygons come back the same" (parcels: List<List<Ring>>) {
   extract = extract_of(parcels)
-  expect unpack(pack(extract)) == extract
+  expect unpack(pack(extract)) == extract and round_trips(extract)
 }
 
 test "overlapping and degenerate polygons come back the same" (parcels: List<List<CrowdedRing>>) {

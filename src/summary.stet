@@ -3,10 +3,18 @@ import ./prediction { Predictor }
 import ./walks { Decoded }
 
 pub fn describe(decoded: Decoded, file_size: Size) -> Text {
-  network = decoded.network
-  vertices = network.walks.items.sum(leg => network.arcs.group(leg.arc).size - 1)
+  proved require decoded.is_sound()
+  claim never panics
 
-  var text = ""
+  network = decoded.network
+  var vertices = i128(0), text = ""
+  for at, leg in network.walks.items {
+    invariant 0 <= vertices <= at << 56
+
+    vertices += network.arcs.group(leg.arc).size - 1
+  }
+
+  [straight, square, parallelogram] = decoded.predictor_uses
   text.add("parcels: {network.ring_counts.size}\n")
   text.add("rings: {network.walks.count()}\n")
   text.add("vertices: {vertices}\n")
@@ -17,7 +25,9 @@ pub fn describe(decoded: Decoded, file_size: Size) -> Text {
     text.add("  {predictor.name}: {decoded.predictor_uses[at]}\n")
   }
 
-  text.add("  with nothing to predict: {network.arcs.count() - decoded.predictor_uses.sum()}\n")
+  text.add(
+    "  with nothing to predict: {network.arcs.count() - straight - square - parallelogram}\n"
+  )
   text.add("bytes: {file_size}\n")
   if vertices > 0 {
     text.add("bits per vertex: {(8.0 * F64(file_size) / F64(vertices)).to_fixed(1)}\n")

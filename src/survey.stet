@@ -12,6 +12,13 @@ pub data Extract {
   ring_counts: List<Size> = [],
 }
 
+// Whether each point is in a ring, each ring is in a parcel, and no ring is empty.
+pub spec fn Extract.is_whole(self) -> Bool {
+  @rings.open().size == 0
+    and @ring_counts.sum() == @rings.count()
+    and every ring in @rings.closed() { ring.size > 0 }
+}
+
 pub fn Extract.clear(edit self) {
   @rings.clear()
   @ring_counts.clear()

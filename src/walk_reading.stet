@@ -30,7 +30,7 @@ type Decoder {
   sent: ProofOnly<Network>,
 }
 
-pub fn unknown_network() -> ProofOnly<Network> { proof_only(Network {}) }
+fn unknown_network() -> ProofOnly<Network> { proof_only(Network {}) }
 
 // No count is trusted to size a list. Each item takes at least a bit, so a false count just runs
 // into the end of the stream.

@@ -28,11 +28,19 @@ type Parser { line: [u8], at: Size = 0 }
 
 // Adds the polygon on a line to the extract. After a failure, the extract may hold a part of it.
 pub fn read_polygon(line: [u8], edit extract: Extract) {
+  claim if succeeds and (old extract).is_whole() { extract.is_whole() }
+
   var parser = Parser { line }, ring_count: Size = 0
   if not parser.eat_keyword("POLYGON") { fail parser.error(:no_polygon) }
   if not parser.eat_keyword("EMPTY") {
     if not parser.eat('(') { fail parser.error(:no_open) }
     loop {
+      invariant extract.ring_counts == old extract.ring_counts
+        and extract.rings.count() == old extract.rings.count() + ring_count
+      invariant if (old extract).is_whole() {
+        extract.rings.open().size == 0 and every ring in extract.rings.closed() { ring.size > 0 }
+      }
+
       parser.read_ring(edit extract)
       ring_count += 1
       if not parser.has_next_item() { break }
@@ -45,10 +53,20 @@ pub fn read_polygon(line: [u8], edit extract: Extract) {
 }
 
 fn Parser.read_ring(edit self, edit extract: Extract) {
+  claim if succeeds {
+    extract.rings.count() == old extract.rings.count() + 1
+      and extract.rings.open().size == 0
+      and (old extract.rings.closed()).is_prefix_of(extract.rings.closed())
+      and extract.rings.closed()[old extract.rings.count()].size > 0
+  }
+
   if not @eat('(') { fail @error(:no_open) }
   first = @read_point()
   var latest = first, is_closed = false
   while @has_next_item() {
+    invariant extract.rings.closed() == old extract.rings.closed()
+      and (not is_closed or extract.rings.open().size > 0)
+
     extract.rings.push(latest)
     latest = @read_point()
     is_closed = latest == first
@@ -105,8 +123,14 @@ const piece_size = 1 << 16
 
 // Writes a line for each parcel. The text is passed to `add` in pieces, and is never held whole.
 pub fn write<E>(extract: Extract, add: fn([u8]) fails E) {
+  proved require extract.is_whole()
+  claim never panics
+
   var text = List<u8>(), first_ring = 0
-  for ring_count in extract.ring_counts {
+  for parcel, ring_count in extract.ring_counts {
+    invariant first_ring == extract.ring_counts[..parcel].sum()
+
+    prove extract.ring_counts[..parcel + 1].sum() <= extract.ring_counts.sum()
     write_line(extract.rings, first_ring, first_ring + ring_count, edit text)
     first_ring += ring_count
     if text.size >= piece_size {
@@ -120,6 +144,8 @@ pub fn write<E>(extract: Extract, add: fn([u8]) fails E) {
 
 fn write_line(rings: Groups<Point>, first: Size, end: Size, edit text: List<u8>) {
   require first <= end <= rings.count()
+  proved require every ring in rings.closed() { ring.size > 0 }
+  claim never panics
   spec parcel = rings.closed()[first..end]
   claim text == old text + line_of(parcel)
 
