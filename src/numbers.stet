@@ -65,6 +65,8 @@ type Learner {
 // No count gets this high in a stream of less than 256 TB.
 pub const max_count = 1 << 55
 
+pub type Weight = Int where 0 < it <= max_count
+
 pub fn too_many_numbers() -> never { panic("a stream has fewer than 2^51 numbers") }
 
 fn Learner.count(edit self, class: Symbol) {
@@ -90,7 +92,8 @@ fn Learner.rebuild(edit self) {
   @interval = min(2 * @interval, longest_interval)
 }
 
-fn total_of(weights: Weights) -> Int {
+pub inline fn total_of(weights: [Int]) -> Int {
+  proved require weights.size == symbol_count
   proved require every weight in weights { 0 < weight <= max_count }
   claim never panics
   claim result == weights.sum()

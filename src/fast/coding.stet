@@ -65,7 +65,11 @@ inline fn Tables.install(edit self, field: Int, code: Code) {
 }
 
 // All that a number's bits depend on, in one block.
-type Model { learner: Learner = Learner {}, tables: Tables = Tables {}, offers: Offers = Offers {} }
+type Model {
+  learner: Learner = Learner.new(),
+  tables: Tables = Tables {},
+  offers: Offers = Offers {},
+}
 
 simd fn Model.adapt(edit self) {
   proved require @tables.are_right()
@@ -75,7 +79,7 @@ simd fn Model.adapt(edit self) {
   @learner.adapt((field, code) => {
     invariant @tables.are_right()
 
-    @tables.install(Int(field), code)
+    @tables.install(field, code)
   })
 }
 

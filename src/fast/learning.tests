@@ -1,7 +1,8 @@
+import arrays
 import /src/huffman
 
-fn expect_same_code(code: Code, weights: huffman.Weights) {
-  plain = huffman.Code.new(weights)
+fn expect_same_code(code: Code, weights: [Weight; symbol_count]) {
+  plain = huffman.Code.new(arrays.map(weights, weight => Int(weight)))
   for class, length in code.lengths {
     expect (code.words[class], length) == (plain.word(class), plain.length(class))
     expect code.decode(u64(code.words[class]) << (64 - length)) == class
@@ -13,7 +14,7 @@ test "the untrained code is the plain one" { expect_same_code(untrained, [1; sym
 test "each rebuild gives the plain code, whatever order the last one left" (
   rounds: List<List<(Class, u16)>>,
 ) {
-  var weights = [1; symbol_count], order = ascending
+  var weights: [Weight; symbol_count] = [1; symbol_count], order = ascending
   for gains in rounds.first_items(6) {
     for (class, gain) in gains { weights[class] += gain }
     code = rebuild(edit weights, edit order)
@@ -22,14 +23,14 @@ test "each rebuild gives the plain code, whatever order the last one left" (
 }
 
 test "so do small weights, which have many ties" (gains: [u8; symbol_count], limit: u8) {
-  var weights = [1; symbol_count], order = ascending
+  var weights: [Weight; symbol_count] = [1; symbol_count], order = ascending
   for class, gain in gains { weights[class] += gain % (limit % 8 + 1) }
   code = rebuild(edit weights, edit order)
   expect_same_code(code, weights)
 }
 
 test "the most lopsided weights give the plain code" {
-  var weights = [1; symbol_count], order = ascending
+  var weights: [Weight; symbol_count] = [1; symbol_count], order = ascending
   weights[1] = 128
   for class in 2..13 { weights[class] = weights[class - 1] + weights[class - 2] }
   code = rebuild(edit weights, edit order)
@@ -37,11 +38,11 @@ test "the most lopsided weights give the plain code" {
 }
 
 test "a code is due after 2 uses, and then after twice as many, up to 2,048" {
-  var learner = Learner {}, rebuilt_at = List<Int>()
+  var learner = Learner.new(), rebuilt_at = List<Int>()
   for uses in 1..=6200 {
     learner.count(Int(Field.move), token_of(:move, 3))
     learner.adapt((field, _) => {
-      expect field == :move
+      expect field == Int(Field.move)
       rebuilt_at.push(uses)
     })
   }

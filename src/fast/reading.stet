@@ -5,7 +5,7 @@ import hint
 import cursor/bits { word_matches }
 import /src/bitstream { Words, bits_in, bits_join, bits_of, parts_make_number, window_has_bits }
 import /src/huffman { symbol_count }
-import /src/numbers { Field, class_of, from_parts, middle_of, middle_width }
+import /src/numbers { Field, class_of, from_parts, middle_of, middle_width, too_many_numbers }
 import ./learning { Class, Code, Learner, field_count, token_count, token_of }
 
 // A cursor holds at least this many bits after `refill`.
@@ -44,6 +44,9 @@ type Tables {
 type Flips = u64 where it < 1 << 29
 
 inline fn Tables.install(edit self, field: Field, code: Code) {
+  require code.has_short_words()
+  claim never panics
+
   edit entries = @entries[Int(field)]
   entries.fill(not_quick)
   for class in reverse code.order {
@@ -58,8 +61,9 @@ inline fn Tables.install(edit self, field: Field, code: Code) {
     (word, length) = (Int(code.words[class]), Int(code.lengths[class]))
     if length > index_bits { break }
     width = length + middle_width(class)
-    if width > quick_bits(field) { continue }
+    if length == 0 or width > quick_bits(field) { continue }
     entries.chunk(word, 1 << (index_bits - length)).fill(Entry { width: u8(width), class })
+    proof flips_are_small(class, word, length)
     @flips[token_of(field, class)] = from_parts(class, 0) ^ u64(word << (middle_width(class) + 1))
   }
 
@@ -67,7 +71,7 @@ inline fn Tables.install(edit self, field: Field, code: Code) {
 }
 
 // The codes of all fields.
-pub type Model { learner: Learner = Learner {}, tables: Tables = Tables {} }
+pub type Model { learner: Learner = Learner.new(), tables: Tables = Tables {} }
 
 pub spec fn Model.words(self) -> Words { words_of(@tables.codes) }
 
@@ -86,7 +90,9 @@ pub inline fn Model.adapt(edit self) {
 
 simd fn Model.rebuild(edit self) {
   hint.no_inline()
-  @learner.adapt((field, code) => @tables.install(field, code))
+  @learner.adapt((field, code) => if Field.all.get(field) is some(known) {
+    @tables.install(known, code)
+  })
 }
 
 // The fast path doesn't handle this input, so the plain code has to unpack it, or refuse it.
@@ -156,6 +162,7 @@ fn window_at(input: [u8], position: Int) -> u64 {
 
 // Reads a number that has to fit in 32 bits.
 pub inline fn Cursor.get(edit self, edit model: Model, input: [u8], field: Field) -> u32 {
+  claim never panics except [too_many_numbers]
   proved require @holds(input, quick_bits(field))
   claim model.tables == old model.tables
   claim if succeeds { @has_read(old self, input, model, field, result) }
@@ -172,6 +179,7 @@ pub inline fn Cursor.get(edit self, edit model: Model, input: [u8], field: Field
 
 // Reads a number of any size.
 pub inline fn Cursor.get_wide(edit self, edit model: Model, input: [u8], field: Field) -> u64 {
+  claim never panics except [too_many_numbers]
   proved require @holds(input, quick_bits(field))
   claim model.tables == old model.tables
   claim if succeeds { @has_read(old self, input, model, field, result) }
@@ -208,12 +216,15 @@ inline fn Cursor.get_slowly(edit self, edit model: Model, input: [u8], field: Fi
 // Returns a number of any size, and the position after it.
 simd fn read_at(edit model: Model, input: [u8], position: Int, field: Field) -> (u64, Int) {
   require 0 <= position <= 1 << 60
-  claim model.tables == old model.tables and position < result.1 <= position + 84
-  claim bits_in(input, position, result.1) == model.words().number_bits(field, result.0)
+  claim model.tables == old model.tables
+  claim if succeeds {
+    position < result.1 <= position + 84
+      and bits_in(input, position, result.1) == model.words().number_bits(field, result.0)
+  }
 
   hint.no_inline()
   code = model.tables.codes[Int(field)]
-  class = code.decode(window_at(input, position))
+  class = code.decode(window_at(input, position)) else fail Unusual {}
   model.learner.count(Int(field), token_of(field, class))
   (length, width) = (code.lengths[class], middle_width(class))
   middle = bits_at(input, position + length) >> 1 >> (63 - width)

@@ -6,7 +6,7 @@
 // and the next one checks it.
 import hint
 import leb128
-import /src/numbers { Field }
+import /src/numbers { Field, too_many_numbers }
 import /src/prediction { Predictor, Step }
 import /src/walks { named_junction, new_junction }
 import ./reading { Cursor, Model, Position, Unusual, quick_bits, window_bits }
@@ -60,12 +60,33 @@ type Graph {
   older_exits: Map<u32, List<Exit>> = Map(),
 }
 
+// Whether each exit leads along a known arc to a known junction.
+spec fn Graph.is_sound(self) -> Bool {
+  0 < @arcs.size <= max_items
+    and @recent_exits.size <= max_items
+    and (every arc in 1..@arcs.size {
+      @arcs[arc - 1].corners_end <= @arcs[arc].corners_end < max_items
+    })
+    and (every junction, exits in @recent_exits {
+      every exit in exits { @is_exit(junction, exit) }
+    })
+    and every junction, exits in @older_exits {
+      every exit in exits { @is_exit(junction, exit) }
+    }
+}
+
+spec fn Graph.is_exit(self, junction: Int, exit: Exit) -> Bool {
+  exit < 2
+    or exit / 2 < @arcs.size and u32.wrap(junction) ^ @arcs[exit / 2].ends < @recent_exits.size
+}
+
 pub type Tracer {
   model: Box<Model>,
   pub readonly position: Position = 0,
   parcels_left: u64? = none,  // until their count has been read
   graph: Graph = Graph {},
 }
+  claim @graph.is_sound()
 
 pub fn Tracer.new() -> Tracer { Tracer { model: Model.new() } }
 
@@ -73,6 +94,8 @@ pub fn Tracer.has_read_all(self) -> Bool { @parcels_left == 0 }
 
 // Whether all the parcels have been read, and only the padding is left.
 pub fn Tracer.is_at_end(self, input: [u8]) -> Bool {
+  claim never panics
+
   padding = 8 * input.size - @position
   @has_read_all()
     and 0 <= padding < 8
@@ -81,6 +104,9 @@ pub fn Tracer.is_at_end(self, input: [u8]) -> Bool {
 
 // Drops the bytes that have been read from the front of the input.
 pub fn Tracer.drop_read_bytes(edit self, edit input: List<u8>) {
+  require @position <= 8 * input.size
+  claim never panics
+
   input.remove_range(0, @position / 8)
   @position %= 8
 }
@@ -94,6 +120,9 @@ pub fn Tracer.read(
   enough_vertices: Size,
   edit trace: Trace,
 ) fails Unusual {
+  claim never panics except [too_many_numbers]
+  claim if succeeds { @position <= 8 * input.size }
+
   trace.clear()
   left = @parcels_left else @read_parcel_count(input)
   count = Int(min(left, u64(max_parcels)))
@@ -127,14 +156,23 @@ simd fn read_parcels(
   edit graph: Graph,
   edit trace: Trace,
 ) -> Position fails Unusual {
+  proved require graph.is_sound()
+  claim never panics except [too_many_numbers]
+  claim graph.is_sound()
+  claim if succeeds {
+    result <= 8 * input.size and trace.ring_counts.size <= old trace.ring_counts.size + max_parcels
+  }
+
   var cursor = Cursor.at(start)
   cursor.refill(input)
-  for _ in 0..max_parcels {
-    invariant cursor.holds(input, window_bits)
+  for parcel in 0..max_parcels {
+    invariant cursor.holds(input, window_bits) and graph.is_sound()
+    invariant trace.ring_counts.size == old trace.ring_counts.size + parcel
 
     ring_count = cursor.get(edit model, input, :ring_count)
     if ring_count == 0 { cursor.refill(input) }
     for ring in 0..ring_count {
+      invariant graph.is_sound()
       invariant cursor.holds(
         input,
         if ring == 0 < ring_count { window_bits - quick_bits(:ring_count) } else { window_bits },
@@ -158,7 +196,9 @@ inline fn read_walk(
   edit graph: Graph,
   edit trace: Trace,
 ) fails Unusual {
-  proved require cursor.holds(input, quick_bits(:start) + quick_bits(:leg_count))
+  proved require cursor.holds(input, quick_bits(:start) + quick_bits(:leg_count)), graph.is_sound()
+  claim never panics except [too_many_numbers]
+  claim graph.is_sound()
 
   name = cursor.get(edit model, input, :start)
   start = graph.junction_for(name)
@@ -174,7 +214,10 @@ inline fn read_walk(
 
   // `edge_count - blind_at` is how many steps there have been since one that was zero.
   var here = start, edge_count = 0, blind_at = 0
-  for legs_left in reverse 0..=Int(last_leg) {
+  for legs_left in reverse 0..Int(last_leg) + 1 {
+    invariant graph.is_sound() and max(here, start) < graph.recent_exits.size
+    invariant 0 <= blind_at <= edge_count <= (last_leg + 1 - legs_left) * max_items
+
     model.adapt()
     cursor.refill(input)
     move = cursor.get(edit model, input, :move)
@@ -209,6 +252,7 @@ inline fn read_walk(
   cursor.refill(input)
   start_offset = cursor.get(edit model, input, :start_offset)
   if here != start or start_offset >= edge_count { fail Unusual {} }
+  if trace.vertex_count + edge_count >= max_items { fail Unusual {} }
   trace.walks.push(Walk { start, last_leg, start_offset })
   trace.vertex_count += edge_count
 }
@@ -233,7 +277,8 @@ inline fn read_points(
   steps_before: Int,
   edit trace: Trace,
 ) -> Way fails Unusual {
-  proved require cursor.holds(input, quick_bits(:predictor))
+  proved require cursor.holds(input, quick_bits(:predictor)), 0 <= steps_before <= 1 << 62
+  claim never panics except [too_many_numbers]
 
   predictor = cursor.get(edit model, input, :predictor)
   if predictor >= Predictor.all.size { fail Unusual {} }
@@ -251,6 +296,12 @@ inline fn read_points(
 
 // Returns the junction that has a name, after adding it if it's new.
 inline fn Graph.junction_for(edit self, name: u32) -> u32 fails Unusual {
+  proved require @is_sound()
+  claim never panics
+  claim @is_sound()
+    and @recent_exits.size >= old @recent_exits.size
+    and (fails or result < @recent_exits.size)
+
   known = @recent_exits.size
   if known >= max_items { fail Unusual {} }
   if name == new_junction {
@@ -263,6 +314,12 @@ inline fn Graph.junction_for(edit self, name: u32) -> u32 fails Unusual {
 }
 
 inline fn Graph.known_leg(self, from: u32, newer_exits: u32) -> Leg fails Unusual {
+  proved require @is_sound(), from < @recent_exits.size
+  claim never panics
+  claim if succeeds {
+    result.to < @recent_exits.size and result.corner_count < max_items
+  }
+
   exit = if newer_exits < recent_count {
     @recent_exits[from][newer_exits]
   } else {
@@ -282,6 +339,9 @@ inline fn Graph.known_leg(self, from: u32, newer_exits: u32) -> Leg fails Unusua
 }
 
 fn Graph.older_exit(self, from: u32, newer_exits: u32) -> Exit {
+  claim never panics
+  claim if @is_sound() { @is_exit(from, result) }
+
   hint.no_inline()
   exits = @older_exits.get(from) else return 0
   exits.get(exits.size - 1 - newer_exits) else 0
@@ -289,17 +349,28 @@ fn Graph.older_exit(self, from: u32, newer_exits: u32) -> Exit {
 
 // Returns the number of the arc's first corner.
 inline fn Graph.add_arc(edit self, from: u32, to: u32, corner_count: u32) -> u32 fails Unusual {
+  proved require @is_sound(), max(from, to) < @recent_exits.size
+  claim never panics
+  claim @is_sound()
+    and @recent_exits.size == old @recent_exits.size
+    and (fails or corner_count < max_items)
+
   arc = @arcs.size
   first_corner = @arcs[arc - 1].corners_end
   corners_end = Int(first_corner) + corner_count
   if arc >= max_items or corners_end >= max_items { fail Unusual {} }
   @arcs.push(Arc { ends: from ^ to, corners_end: u32(corners_end) })
+  prove from ^ (from ^ to) == to and to ^ (from ^ to) == from
   @add_exit(from, u32(2 * arc))
   @add_exit(to, u32(2 * arc + 1))
   first_corner
 }
 
 inline fn Graph.add_exit(edit self, junction: u32, exit: Exit) {
+  proved require @is_sound(), junction < @recent_exits.size, @is_exit(junction, exit)
+  claim never panics
+  claim @is_sound() and @recent_exits.size == old @recent_exits.size
+
   if @recent_exits[junction][3] != 0 {
     hint.cold_path()
     @keep_oldest_exit(junction)
@@ -310,6 +381,10 @@ inline fn Graph.add_exit(edit self, junction: u32, exit: Exit) {
 }
 
 fn Graph.keep_oldest_exit(edit self, junction: u32) {
+  proved require @is_sound(), junction < @recent_exits.size
+  claim never panics
+  claim @is_sound()
+
   hint.no_inline()
   @older_exits.get_or_insert(junction, []).push(@recent_exits[junction][3])
 }

@@ -1,12 +1,12 @@
 part of huffman
 
 // The least that a tree of each height can weigh, after one more 1. They're the Fibonacci numbers.
-const least_weights = [
+pub const least_weights = [
   1, 1, 2, 3, 5, 8, 13, 21, 34, 55, 89, 144, 233, 377, 610, 987, 1597, 2584, 4181, 6765, 10_946,
   17_711, 28_657, 46_368, 75_025,
 ]
 
-proof fn least_weights_add_up(height: Int) {
+pub proof fn least_weights_add_up(height: Int) {
   require 1 <= height <= max_length + 1
   claim least_weights[height + 1] == least_weights[height] + least_weights[height - 1] by {
     cases height
@@ -139,7 +139,7 @@ proof fn order_has_each_symbol(order: [Int]) {
   }
 }
 
-proof fn sum_in_order(order: [Int], ordered: [Int], by_symbol: [Int]) {
+pub proof fn sum_in_order(order: [Int], ordered: [Int], by_symbol: [Int]) {
   require is_permutation(order, range_list(0, symbol_count)),
     ordered.size == order.size,
     by_symbol.size == symbol_count

@@ -109,3 +109,12 @@ proof fn shifts_agree(window: u64, length: Int, width: Int) {
     cases length
   }
 }
+
+proof fn flips_are_small(class: Class, word: Int, length: Int) {
+  require 0 <= length <= index_bits,
+    0 <= word < 1 << length,
+    length + middle_width(class) <= 28,
+    length > 0
+  claim word << (middle_width(class) + 1) < 1 << 29
+  claim from_parts(class, 0) ^ u64(word << (middle_width(class) + 1)) < 1 << 29 by { cases class }
+}
