@@ -8,7 +8,7 @@ import ./spots {
   Spot, Stride, is_near, origin, point_near, spot_of, step_of, stride_has_parts, stride_of, x_of,
   y_of,
 }
-import ./tracing { Leg, Trace, Way }
+import ./tracing { Leg, Trace, Way, max_items }
 
 // Some whole parcels.
 pub data Plot {
@@ -38,6 +38,28 @@ pub spec fn Ring.points(self, spots: [Spot]) -> [Point] {
   }
 
   range_list(0, @size).map(at => point_near(@start, spots.get(@first_spot + @place_of(at)) else 0))
+}
+
+// Whether each ring is in a parcel, and has its spots and its first vertex.
+pub fn Plot.is_sound(self) -> Bool {
+  claim never panics
+  claim result
+    == (@ring_counts.sum() == @rings.size and every ring in @rings { ring.is_in(@spots.size) })
+
+  var rings = 0
+  for at, count in @ring_counts {
+    invariant rings == @ring_counts[..at].sum() and 0 <= rings <= @rings.size
+
+    prove @ring_counts[..at + 1].sum() <= @ring_counts.sum()
+    rings += count
+    if rings > @rings.size { return false }
+  }
+
+  rings == @rings.size and @rings.all(ring => ring.is_in(@spots.size))
+}
+
+pub inline fn Ring.is_in(self, spot_count: Size) -> Bool {
+  @start_offset < @size and @first_spot + @size <= min(spot_count, max_items)
 }
 
 // How far into its spots a ring's own vertex is.
@@ -72,11 +94,21 @@ pub type Plotter {
   anchors: List<Anchor> = [Anchor { first_junction: 0, point: origin }],
   last_start: Point = origin,
 }
+  claim @anchors.size > 0 and @anchors[0].first_junction == 0
+  claim every at, anchor in @anchors {
+    anchor.first_junction <= @junctions.size
+      and every before in 0..at { @anchors[before].first_junction <= anchor.first_junction }
+  }
 
 pub fn Plotter.new() -> Plotter { Plotter {} }
 
-// Replaces `plot` with the parcels of a trace.
+// Replaces `plot` with the parcels of a trace. That comes from another core, where no proof can
+// follow it, so one whose lists don't fit together is left to the plain code.
 pub simd fn Plotter.plot(edit self, trace: Trace, edit plot: Plot) fails Unusual {
+  claim never panics
+  claim if succeeds { plot.is_sound() }
+
+  if trace.vertex_count >= max_items { fail Unusual {} }
   plot.ring_counts.clear()
   plot.ring_counts.extend(trace.ring_counts)
   plot.rings.clear()
@@ -84,8 +116,12 @@ pub simd fn Plotter.plot(edit self, trace: Trace, edit plot: Plot) fails Unusual
 
   var at: Size = 0, legs = trace.legs[..], jumps = trace.jumps[..], residuals = trace.residuals[..]
   for walk in trace.walks {
+    invariant at < plot.spots.size
+
+    leg_count = Int(walk.last_leg) + 1
+    if walk.start > @junctions.size or leg_count > legs.size { fail Unusual {} }
     start = if walk.start == @junctions.size {
-      jump = jumps[0]
+      jump = jumps.first() else fail Unusual {}
       jumps = jumps[1..]
       point_after(@last_start, jump)
     } else {
@@ -94,13 +130,14 @@ pub simd fn Plotter.plot(edit self, trace: Trace, edit plot: Plot) fails Unusual
 
     @start_at(start)
     if walk.start == @junctions.size { @junctions.push(spot_of(start)) }
-    leg_count = Int(walk.last_leg) + 1
     (size, used) = @plot_walk(walk.start, legs[..leg_count], residuals, edit plot.spots[at..])
     plot.rings.push(Ring { start, first_spot: at, size, start_offset: walk.start_offset })
     at += size
     legs = legs[leg_count..]
     residuals = residuals[used..]
   }
+
+  if not plot.is_sound() { fail Unusual {} }
 }
 
 inline fn Plotter.start_at(edit self, start: Point) {
@@ -122,6 +159,8 @@ inline fn Plotter.point_of(self, junction: u32) -> Point {
 }
 
 fn Plotter.anchor_of(self, junction: u32) -> Anchor {
+  claim never panics
+
   hint.no_inline()
   @anchors[@anchors.partition_point(anchor => anchor.first_junction <= junction) - 1]
 }
@@ -135,21 +174,33 @@ inline fn Plotter.plot_walk(
   residuals: [(u32, u32)],
   edit spots: [Spot],
 ) -> (Size, Size) fails Unusual {
+  proved require start < @junctions.size, spots.size > 0
+  claim never panics
+  claim if succeeds { result.0 < spots.size and result.1 <= residuals.size }
+
   first_anchored = @anchors[@anchors.size - 1].first_junction
   spots[0] = @junctions[start]
   corner = spots[0] -% stride_of(reach, reach)
   var at = 0, used = 0, here = start
   for leg in legs {
+    invariant 0 <= at < spots.size and 0 <= used <= residuals.size
+
     end = at + leg.corner_count + 1
+    if end >= spots.size or leg.to > @junctions.size { fail Unusual {} }
     if leg.way is :forward | :backward {
+      if leg.to == @junctions.size or Int(leg.first_corner) + leg.corner_count > @corners.size {
+        fail Unusual {}
+      }
+
       @copy_corners(leg, edit spots[at + 1..end])
     } else {
       has_new_end = leg.to == @junctions.size
       count = Int(leg.corner_count) + Int(has_new_end)
+      if used + count > residuals.size { fail Unusual {} }
       draw(leg.way, residuals[used..used + count], corner, edit spots, at, edit @corners)
       used += count
       if has_new_end {
-        @junctions.push(@corners.pop() else panic("the end was drawn"))
+        @junctions.push(@corners.pop() else never)
       } else if @junctions[leg.to] == spots[end - 1] and (leg.to != here or end > at + 1) {
         fail Unusual {}
       }
@@ -175,9 +226,15 @@ inline fn is_outside(corner: Spot, spot: Spot) -> Bool { (spot -% corner) & beyo
 pub const beyond_reach = ~stride_of(2 * reach - 1, 2 * reach - 1)
 
 inline fn Plotter.copy_corners(self, leg: Leg, edit into: [Spot]) {
+  proved require leg.first_corner + into.size <= @corners.size
+  claim never panics
+
   is_backward = Int(leg.way is :backward)
   var corner = leg.first_corner + is_backward * (into.size - 1)
-  for edit spot in into {
+  for at, edit spot in into {
+    invariant corner
+      == leg.first_corner + if leg.way is :backward { into.size - 1 - at } else { at }
+
     spot = @corners[corner]
     corner += 1 - 2 * is_backward
   }
@@ -192,10 +249,16 @@ inline fn draw(
   from: Size,
   edit corners: List<Spot>,
 ) fails Unusual {
+  proved require from + residuals.size < walk.size
+  claim never panics
+  claim if succeeds { corners.size == old corners.size + residuals.size }
+
   var spot = walk[from], last = spot -% walk[max(from - 1, 0)]
   var before_last = walk[max(from - 1, 0)] -% walk[max(from - 2, 0)]
   edit drawn = walk[from + 1..][..residuals.size]
   for at, (first, second) in residuals {
+    invariant corners.size == old corners.size + at
+
     // Larger numbers could lead so far that a spot would seem to be in reach again.
     if first | second >= 4 * reach { fail Unusual {} }
     stride = stride_for(way, before_last, last, first, second)

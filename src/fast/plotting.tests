@@ -101,3 +101,18 @@ test "a zero step inside an arc is left to the plain code" {
   for field in [Field.predictor, :blind, :blind, :start_offset] { writer.put(field, 0) }
   expect plotted(writer.finish()) fails Unusual {}
 }
+
+test "a trace whose lists don't fit together is left to the plain code" {
+  var tracer = Tracer.new(), trace = Trace {}, plotter = Plotter.new(), plot = Plot {}
+  tracer.read(stream_of(parse(street)), 100, 1000, edit trace)
+  match each(0..6) {
+    0 => trace.jumps.clear()
+    1 => trace.residuals.clear()
+    2 => trace.legs.clear()
+    3 => trace.ring_counts.push(1)
+    4 => trace.walks[0].start = 1
+    else => trace.vertex_count -= 1
+  }
+
+  expect plotter.plot(trace, edit plot) fails Unusual {}
+}

@@ -23,6 +23,8 @@ const room_for_keywords = 16
 
 // Replaces the text with a line for each parcel.
 pub simd fn Page.print(edit self, plot: Plot) {
+  require plot.is_sound()
+  claim never panics
   spec counts = plot.ring_counts.map(count => Int(count))
   claim @size <= @buffer.size and counts.sum() <= plot.rings.size
   claim @text() == text_of(counts, plot.outlines()[..counts.sum()])
@@ -32,6 +34,7 @@ pub simd fn Page.print(edit self, plot: Plot) {
     invariant at <= @buffer.size and next_ring == counts[..parcel].sum() <= plot.rings.size
     invariant @buffer[..at] == text_of(counts[..parcel], plot.outlines()[..next_ring])
 
+    prove counts[..parcel + 1].sum() <= counts.sum() == plot.ring_counts.sum()
     rings = plot.rings[next_ring..next_ring + ring_count]
     at = put_line(edit @buffer, at, rings, plot.spots)
     prove rings.map(ring => ring.points(plot.spots))
@@ -52,7 +55,8 @@ spec fn wrote(out: [u8], before: [u8], start: Int, end: Int, text: [u8]) -> Bool
 // Each of these functions writes at `at`, and returns where its text ends.
 inline fn put_line(edit out: List<u8>, start: Size, rings: [Ring], spots: [Spot]) -> Size {
   spec outlines = rings.map(ring => ring.points(spots))
-  proved require start <= out.size
+  proved require start <= out.size, every ring in rings { ring.is_in(spots.size) }
+  claim never panics
   claim wrote(out, old out, start, result, line_of(outlines))
 
   out.grow_to(start + room_for_keywords, 0)
@@ -97,13 +101,16 @@ inline fn put_text(edit out: [u8], at: Size, text: Str) -> Size {
 
 inline fn put_ring(edit out: [u8], start: Size, ring: Ring, all_spots: [Spot]) -> Size {
   spec points = ring.points(all_spots)
-  claim wrote(out, old out, start, result, ring_text(points))
+  proved require ring.is_in(all_spots.size),
+    start + (ring.size + 1) * room_for_point + room_for_keywords <= out.size
+  claim never panics
+  claim wrote(out, old out, start, result, ring_text(points)) and result + 2 <= out.size
 
   spots = all_spots[ring.first_spot..][..ring.size]
-  if ring.start_offset >= spots.size { panic("a ring starts at one of its vertices") }
   spec closed = points + [points[0]]
   var at = put_text(edit out, start, "("), next = ring.start_offset
   for count in 0..spots.size + 1 {
+    invariant start < at <= start + 1 + count * room_for_point
     invariant count > spots.size or next == ring.place_of(count)
     invariant wrote(out, old out, start, at, "(".bytes + points_with_commas(closed[..count]))
 
@@ -130,6 +137,7 @@ const eight_digits = 100_000_000
 // Writes a point and ", " at the start of `out`.
 inline fn put_point(edit out: [u8], point: Point) -> Size {
   require out.size == room_for_point
+  claim never panics
   claim wrote(out, old out, 0, result, point_text(point) + ", ".bytes)
 
   if has_ten_digits(point.x) and has_ten_digits(point.y) {
@@ -168,6 +176,8 @@ inline fn put_ten_digits(edit out: [u8], at: Size, number: u64) {
 }
 
 fn put_any_point(edit out: [u8], point: Point) -> Size {
+  require out.size == room_for_point
+  claim never panics
   claim wrote(out, old out, 0, result, point_text(point) + ", ".bytes)
 
   hint.no_inline()
@@ -176,6 +186,8 @@ fn put_any_point(edit out: [u8], point: Point) -> Size {
 }
 
 inline fn put_number(edit out: [u8], start: Size, number: Int) -> Size {
+  proved require start + 1 + 20 + 8 <= out.size
+  claim never panics
   claim wrote(out, old out, start, result, signed_decimal(number))
 
   out[start] = '-'
@@ -184,6 +196,8 @@ inline fn put_number(edit out: [u8], start: Size, number: Int) -> Size {
 }
 
 inline fn put_unsigned(edit out: [u8], start: Size, size: u64) -> Size {
+  proved require start + 24 <= out.size
+  claim never panics
   claim wrote(out, old out, start, result, decimal(size))
 
   var at = start
