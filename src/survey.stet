@@ -26,8 +26,18 @@ pub fn Extract.clear(edit self) {
 
 // Adds another extract's parcels after this one's.
 pub fn Extract.append(edit self, more: Extract) {
+  claim @ring_counts == old @ring_counts + more.ring_counts
+  claim if old @rings.open().size == 0 {
+    @rings.closed() == old @rings.closed() + more.rings.closed() and @rings.open().size == 0
+  }
+
   for ring in 0..more.rings.count() {
-    for point in more.rings.group(ring) { @rings.push(point) }
+    invariant if old @rings.open().size == 0 {
+      @rings.closed() == old @rings.closed() + more.rings.closed()[..ring]
+        and @rings.open().size == 0
+    }
+
+    @rings.extend(more.rings.group(ring))
     @rings.close()
   }
 

@@ -29,6 +29,7 @@ type Parser { line: [u8], at: Size = 0 }
 // Adds the polygon on a line to the extract. After a failure, the extract may hold a part of it.
 pub fn read_polygon(line: [u8], edit extract: Extract) {
   claim if succeeds and (old extract).is_whole() { extract.is_whole() }
+  claim if succeeds { extract.ring_counts.size == old extract.ring_counts.size + 1 }
 
   var parser = Parser { line }, ring_count: Size = 0
   if not parser.eat_keyword("POLYGON") { fail parser.error(:no_polygon) }

@@ -61,9 +61,28 @@ pub inline fn Region.bounds(self, ring: Size) -> (Size, Size) {
 
 // Adds the region's parcels to an extract, for the plain code.
 pub fn Region.add_to(self, edit extract: Extract) {
+  spec is_closed = old extract.rings.open().size == 0
+  claim extract.ring_counts == old extract.ring_counts + @ring_counts.map(count => Size(count))
+  claim if is_closed {
+    extract.rings.closed() == old extract.rings.closed() + @rings()
+      and extract.rings.open().size == 0
+  }
+
   for ring in 0..@ring_ends.size {
+    invariant if is_closed {
+      extract.rings.closed() == old extract.rings.closed() + @rings()[..ring]
+        and extract.rings.open().size == 0
+    }
+
     (start, end) = @bounds(ring)
-    for vertex in @vertices[start..end] { extract.rings.push(@point(vertex)) }
+    spec before = extract.rings
+    for at, vertex in @vertices[start..end] {
+      invariant extract.rings.closed() == before.closed()
+        and extract.rings.open() == before.open() + @rings()[ring][..at]
+
+      extract.rings.push(@point(vertex))
+    }
+
     extract.rings.close()
   }
 

@@ -65,6 +65,15 @@ pub type Scanner {
   line_count: Size = 0,
 }
   claim @sheets.size > 0 and @sheets[@sheets.size - 1].is_whole()
+  claim @rest.rings.open().size == 0 and (@rest.ring_counts.size > 0 or @rest.rings.count() == 0)
+
+// All that has been read, in order.
+spec fn Scanner.rings(self) -> [[Point]] { rings_on(@sheets) + @rest.rings.closed() }
+
+spec fn rings_on(sheets: [Sheet]) -> [[Point]] {
+  last = sheets.last() else return []
+  rings_on(sheets[..sheets.size - 1]) + last.rings()
+}
 
 pub fn Scanner.new() -> Scanner { Scanner {} }
 
@@ -92,15 +101,22 @@ pub fn Scanner.add_lines(edit self, text: [u8]) fails BadLine {
 }
 
 fn Scanner.add_any_line(edit self, line: [u8], edit polygon: Extract) fails BadLine {
+  // Wherever the polygon goes, it keeps its full coordinates and its place.
+  claim if succeeds { @rings() == old @rings() + polygon.rings.closed() }
+
   @line_count += 1
   polygon.clear()
   wkt.read_polygon(line, edit polygon) catch error { fail BadLine { number: @line_count, error } }
   if @rest.ring_counts.is_empty() {
-    if @sheets[@sheets.size - 1].add_polygon(polygon) { return }
+    is_added = @sheets[@sheets.size - 1].add_polygon(polygon)
+    prove @sheets[..@sheets.size - 1] == (old @sheets)[..@sheets.size - 1]
+    if is_added { return }
 
+    prove @sheets == old @sheets
     var sheet = Sheet { anchor: polygon.rings.items.first() else origin }
     if is_near(max_anchor, origin, sheet.anchor) and sheet.add_polygon(polygon) {
       @sheets.push(sheet)
+      prove @sheets[..@sheets.size - 1] == old @sheets
       return
     }
   }
