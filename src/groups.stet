@@ -66,6 +66,9 @@ pub fn Groups.bounds(self, index: Int) -> (Size, Size) {
 }
 
 pub fn Groups.group(self, index: Int) -> [T] {
+  require 0 <= index < @count()
+  claim never panics
+  claim terminates
   claim identical(result, @closed()[index])
 
   (start, end) = @bounds(index)

@@ -190,3 +190,22 @@ proof fn climb_is_small(length: Int, main: Int, other: Int) {
   require length >= 0, main > 0, 0 <= other <= main
   claim 0 <= climb_over(length, main, other) <= length
 }
+
+pub spec fn Step.has_32_bits(self) -> Bool {
+  -(1 << 31) <= @x < 1 << 31 and -(1 << 31) <= @y < 1 << 31
+}
+
+pub proof fn residual_has_33_bits(predictor: Predictor, heading: Heading, step: Step) {
+  require heading.last.has_32_bits(), heading.before_last.has_32_bits(), step.has_32_bits()
+
+  spec residual = predictor.predict(heading).residual(step)
+  claim -(1 << 32) <= residual.first < 1 << 32 and -(1 << 32) <= residual.second < 1 << 32
+
+  last = heading.last
+  is_square = predictor is not :straight
+  run = if runs_on_y(last, is_square) { step.y } else { step.x }
+  if last != no_step and is_short(last.x) and is_short(last.y) {
+    rise_along(last, is_square, if is_short(run) { run } else { 0 })
+    climb_is_small(run.abs(), max(last.x.abs(), last.y.abs()), min(last.x.abs(), last.y.abs()))
+  }
+}

@@ -58,6 +58,7 @@ pub spec fn Offers.has_number(self, row: Int, at: Int, field: Field, number: Int
 // predicted from the two before it.
 pub simd fn Offers.make(edit self, strides: [Stride]) {
   require strides.size >= 2
+  claim never panics
   claim every at in 0..min(strides.size - 2, window) {
     @are_right(at, strides[at], strides[at + 1], strides[at + 2])
   }
@@ -105,6 +106,12 @@ inline fn Offers.make_one_plainly(
   claim @are_kept(old self, at) and @are_right(at, before_last, last, stride)
 
   heading = Heading { last: step_of(last), before_last: step_of(before_last) }
+  proof {
+    prediction.residual_has_33_bits(:straight, heading, step_of(stride))
+    prediction.residual_has_33_bits(:square, heading, step_of(stride))
+    prediction.residual_has_33_bits(:parallelogram, heading, step_of(stride))
+  }
+
   @put_offer(0, at, Predictor.straight.predict(heading), step_of(stride))
   @put_offer(2, at, Predictor.square.predict(heading), step_of(stride))
   @put_offer(4, at, Predictor.parallelogram.predict(heading), step_of(stride))

@@ -97,16 +97,23 @@ fn save(output: Path?, can_take_back: Bool) {
 }
 
 fn compare_all(add: fn([u8]) fails io.Error) {
+  // A file is only finished once the check has passed its last parcel.
+  claim if succeeds {
+    Comparer.compare(is_last: true) returned _ and Comparer.compare never failed
+  }
+
   header = concat([signature, [version]])
   add(header)
-  var comparer = Comparer.new(), checksum = crc.crc32(0, header)
+  var comparer = Comparer.new(), checksum = crc.crc32(0, header), is_finished = false
   relay.run(Batches, 3, (edit batch) => {
     comparer.regions.append(batch.regions.take())
     comparer.compare(batch.trace, batch.is_last)
     checksum = crc.crc32(checksum, batch.buffer[..batch.size])
     add(batch.buffer[..batch.size])
-    batch.is_last
+    is_finished = batch.is_last
+    is_finished
   })
 
+  if not is_finished { fail Unusual {} }
   add(checksum.le_bytes())
 }

@@ -252,22 +252,40 @@ inline fn draw(
   proved require from + residuals.size < walk.size
   claim never panics
   claim if succeeds { corners.size == old corners.size + residuals.size }
+  claim walk[..from + 1] == (old walk)[..from + 1]
+  claim if succeeds {
+    every at, numbers in residuals { is_drawn(way, numbers, walk, from + at) }
+  }
 
   var spot = walk[from], last = spot -% walk[max(from - 1, 0)]
   var before_last = walk[max(from - 1, 0)] -% walk[max(from - 2, 0)]
-  edit drawn = walk[from + 1..][..residuals.size]
   for at, (first, second) in residuals {
-    invariant corners.size == old corners.size + at
+    invariant corners.size == old corners.size + at and walk[..from + 1] == (old walk)[..from + 1]
+    invariant spot == walk[from + at]
+      and last == stride_to(walk, from + at)
+      and before_last == stride_to(walk, from + at - 1)
+    invariant every done in 0..at { is_drawn(way, residuals[done], walk, from + done) }
 
     // Larger numbers could lead so far that a spot would seem to be in reach again.
     if first | second >= 4 * reach { fail Unusual {} }
     stride = stride_for(way, before_last, last, first, second)
     spot = spot +% stride
     if stride == 0 or is_outside(corner, spot) { fail Unusual {} }
-    drawn[at] = spot
+    walk[from + 1 + at] = spot
     corners.push(spot)
     (before_last, last) = (last, stride)
   }
+}
+
+// Whether the spot after `at` is where its two numbers lead from the spots before it.
+spec fn is_drawn(way: Way, numbers: (u32, u32), walk: [Spot], at: Int) -> Bool {
+  0 <= at < walk.size - 1
+    and stride_to(walk, at + 1)
+      == stride_for(way, stride_to(walk, at - 1), stride_to(walk, at), numbers.0, numbers.1)
+}
+
+spec fn stride_to(walk: [Spot], at: Int) -> Stride {
+  if 0 < at < walk.size { Int.wrap(walk[at] - walk[at - 1]) } else { 0 }
 }
 
 // Returns the step that a point's two zigzagged numbers stand for.
