@@ -1,4 +1,6 @@
+import sim
 import system { FakeDisk }
+import tasks
 import /src/packed
 import /src/prediction { Step, point_after }
 import /src/samples { CrowdedRing, crowded_extract, extract_of, parse, street }
@@ -51,4 +53,16 @@ test "so does a ring at the edge of its sheet, whose walk starts farther out sti
   (edge, far) = ((1 << 30) - 1, (1 << 30) - 1 + ring_reach - 1)
   ring = "{edge} 0, {far} 0, {far} 0, {edge - ring_reach} 5, {edge} 0"
   expect_plain_file(parse("POLYGON ((0 0, 0 0))\nPOLYGON (({ring}))"), 100, 100)
+}
+
+test "if cutting would move a vertex, the check stops it, and the output is left alone" {
+  // Both rings leave 0 0 by the same edge. If it's the only junction, they seem to be one arc.
+  text = "POLYGON ((0 0, 5 0, 5 9, 0 0))\nPOLYGON ((0 0, 5 0, 5 8, 0 0))"
+  region = regions_of(parse(text), 2)[0]
+  wrong = Frozen.of(Region { ..region.value, is_junction: [true, false, false, false] })
+  can_take_back = each(false, true)
+  io.save("out", "before")
+  sim.allow_panics(1)
+  expect tasks.isolated(() => pack([wrong], 1, 100, "out", can_take_back)) fails tasks.StopReport(_)
+  expect io.read_text("out") == "before" and io.list_names(".") == ["out"]
 }

@@ -1,7 +1,12 @@
 import system { FakeDisk }
+import /src/cutting
+import /src/groups { Groups }
+import /src/network { Network }
+import /src/numbers { Writer }
 import /src/packed
 import /src/samples { CrowdedRing, crowded_extract, parse, street }
-import /src/survey { Extract }
+import /src/survey { Extract, Point }
+import /src/walks
 import /src/wkt
 
 fn text_of(extract: Extract) -> List<u8> {
@@ -106,4 +111,67 @@ test "changed bytes under a forged checksum get the plain answer" (
   }
 
   expect_plain_answer(body)
+}
+
+// Returns a file that's valid, but that `pack` wouldn't write. Each point of a crowded extract is
+// moved once it has been cut, so corners may repeat, and junctions may coincide or be far apart.
+fn with_points_moved(extract: Extract, places: [Point; 9]) -> List<u8> {
+  cut = cutting.cut(extract)
+  var network = Network {
+    ..cut,
+    junctions: cut.junctions.map(point => places[point.x + 3 * point.y]),
+    arcs: Groups.new(),
+  }
+
+  for arc in 0..cut.arcs.count() {
+    for point in cut.arcs.group(arc) { network.arcs.push(places[point.x + 3 * point.y]) }
+    network.arcs.close()
+  }
+
+  var writer = Writer.new()
+  walks.write(network, edit writer)
+  concat([packed.signature, [packed.version], writer.finish()])
+}
+
+// These are around the plotter's reach, its anchors' reach, and the size of a spot.
+const distances = [
+  0,
+  1,
+  2,
+  -1,
+  (1 << 29) - 1,
+  1 << 29,
+  -(1 << 29),
+  1 << 30,
+  (1 << 31) - 1,
+  1 << 31,
+  1 << 32,
+  (1 << 32) + 1,
+  -(1 << 32),
+  Int.min_value(),
+]
+
+type Distance = Int where 0 <= it < distances.size
+
+test "a valid file that `pack` wouldn't write gets the plain answer" (
+  parcels: List<List<CrowdedRing>>,
+  moves: List<(samples.Spot, Distance, Distance)>,
+) {
+  var places = [Point { x: 0, y: 0 }; 9]
+  for at in 0..9 { places[at] = Point { x: at % 3, y: at / 3 } }
+  for (at, x, y) in moves.first_items(3) { places[at] = Point { x: distances[x], y: distances[y] } }
+  expect_plain_answer(with_points_moved(crowded_extract(parcels), places))
+}
+
+test "so does one in which a walk takes an earlier one's arc, wherever two of its points are" {
+  extract = crowded_extract([[[0, 1, 2, 5, 4]], [[8]], [[2, 1, 0, 3]], [[8, 5, 2, 7]]])
+  var places = [Point { x: 0, y: 0 }; 9]
+  for at in 0..9 { places[at] = Point { x: at % 3, y: at / 3 } }
+  (first, second) = each((1, 3), (2, 8), (7, 8))
+  for near in distances {
+    for far in distances {
+      (places[first].x, places[second].x) = (near, far)
+      expect_plain_answer(with_points_moved(extract, places))
+    }
+  }
 }
