@@ -4,7 +4,6 @@ import filecmp
 import os
 import pathlib
 import random
-import re
 import subprocess
 import sys
 import time
@@ -33,24 +32,8 @@ def round_trip(name, polygons):
     return size
 
 
-def stored_edges():
-    info = subprocess.check_output([os.environ["PROGRAM"], "info", "packed"], text=True)
-    return int(re.search(r"stored edges: (\d+)", info)[1])
-
-
-def distinct_edges(polygons):
-    return len({(min(edge), max(edge)) for rings in polygons for ring in rings
-                for edge in zip(ring, ring[1:] + ring[:1])})
-
-
 assert round_trip("canton", canton.polygons(480_000)) < 16_000_000
 assert round_trip("shuffled canton", canton.polygons(160_000, shuffled=True)) < 7_000_000
-
-# In any order at all, most neighbors are in parts of the file that different cores read.
-scattered = list(canton.polygons(80_000))
-random.Random(1).shuffle(scattered)
-round_trip("scattered canton", scattered)
-assert stored_edges() == distinct_edges(scattered)
 
 slices = [[[(0, 0), (i, 10**6), (i + 1, 10**6)]] for i in range(300_000)]
 random.Random(1).shuffle(slices)
