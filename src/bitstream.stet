@@ -91,5 +91,5 @@ pub proof fn window_has_bits(window: u64, bytes: [u8], start: Int, width: Int) {
 pub proof fn parts_make_number(class: Symbol, middle: u64) {
   require middle >> middle_width(class) == 0
   claim class_of(from_parts(class, middle)) == class by bits
-  claim middle_of(from_parts(class, middle)) == middle by { cases class }
+  claim middle_of(from_parts(class, middle)) == middle
 }

@@ -23,8 +23,6 @@ pub fn write(edit writer: Writer, heading: Heading, points: [Point]) {
   prove every other: Predictor {
     writer.words().arc_bits(predictor, steps_of(heading, points)).size
       <= writer.words().arc_bits(other, steps_of(heading, points)).size
-  } by {
-    cases other
   }
 
   write_with(edit writer, predictor, heading, points)

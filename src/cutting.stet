@@ -32,19 +32,8 @@ pub fn cut(extract: Extract) -> Network {
     ground: proof_only(Ground { places, roles }),
   }
 
-  spec first_junctions = cutter.is_junction
-  proof nothing_is_cut(cutter)
   for ring in 0..extract.rings.count() {
-    invariant cutter.is_between_rings()
-      and cutter.network.stands_for(extract.rings.closed()[..ring])
-    invariant cutter.network.ring_counts == extract.ring_counts
-    invariant cutter.ground.places == places and cutter.ground.roles == roles
-    invariant every vertex, is_junction in first_junctions {
-      not is_junction or cutter.is_junction[vertex]
-    }
-
     (start, end) = extract.rings.bounds(ring)
-    prove has_roles(roles, vertices[start..end])
     prove placed(places, vertices[start..end]) == extract.rings.closed()[ring]
     cutter.add_ring(extract.rings.items[start..end], vertices[start..end])
   }
@@ -61,8 +50,7 @@ pub fn number_vertices(points: [Point]) -> (List<Vertex>, List<Point>) {
   var seen = Map<Point, Bool>(), vertices = List<Vertex>()
   seen.reserve(points.size)
   vertices.reserve(points.size)
-  for at, point in points {
-    invariant vertices.size == at
+  for point in points {
     invariant every done, vertex in vertices {
       vertex < seen.size and seen.entry_list()[vertex].key == points[done]
     }
@@ -84,20 +72,8 @@ pub fn find_roles(extract: Extract, vertices: [Vertex], vertex_count: Size) -> L
 
   var roles = List.filled(vertex_count, Role.unvisited)
   for index in 0..extract.rings.count() {
-    invariant roles.size == vertex_count
-    invariant every done in 0..index {
-      rings.bounds(done).1 <= vertices.size
-        and has_roles(roles, vertices[rings.bounds(done).0..rings.bounds(done).1])
-    }
-
     (start, end) = extract.rings.bounds(index)
-    spec before = roles
     add_visits(vertices[start..end], edit roles)
-    prove every done in 0..index {
-      has_roles(roles, vertices[rings.bounds(done).0..rings.bounds(done).1])
-    } by {
-      roles_are_kept(before, roles, vertices[rings.bounds(done).0..rings.bounds(done).1])
-    }
   }
 
   roles
@@ -110,7 +86,6 @@ inline fn add_visits(ring: [Vertex], edit roles: [Role]) {
   for at, vertex in ring {
     invariant previous == ring[if at == 0 { ring.size - 1 } else { at - 1 }]
       and keep(roles, old roles)
-    invariant every done in 0..at { has_role(roles, ring, done) }
 
     roles[vertex] = role_after(roles[vertex], previous, vertex, ring[after(at, ring.size)])
     previous = vertex
@@ -179,7 +154,6 @@ fn Cutter.add_ring(edit self, points: [Point], ring: [Vertex]) {
     invariant 0 <= done < ring.size and at == place_of(start + done, ring.size)
 
     spec before = self
-    prove route[done] == ring[at] and route[done + 1] == ring[after(at, ring.size)]
     leg = @leg_from(ring, at) else {
       proof missing_edge_is_new(self, route[done], route[done + 1])
       @add_arc(points, ring, at, proof_only(Progress { start, done }))
@@ -208,9 +182,6 @@ fn Cutter.best_start(self, ring: [Vertex]) -> Int {
 
   var first: Int? = none, first_known: Int? = none, follows_new_arc = false
   for at, vertex in ring {
-    invariant if first is some(found) { @has_junction_at(ring, found) }
-    invariant if first_known is some(found) { @has_junction_at(ring, found) }
-
     if not @is_junction[vertex] { continue }
     is_arc_known = @leg_from(ring, at) is not none
     if is_arc_known and follows_new_arc { return at }

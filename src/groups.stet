@@ -32,18 +32,7 @@ proof fn Groups.same_groups_start_alike(self, other: Groups<T>, count: Int) {
   claim @ends[..count] == other.ends[..count] and @start_of(count) == other.start_of(count)
   claim identical(@items[..@start_of(count)], other.items[..@start_of(count)])
 
-  if count > 0 {
-    @same_groups_start_alike(other, count - 1)
-    prove identical(@closed()[count - 1], other.closed()[count - 1])
-    prove identical(
-      @items[..@ends[count - 1]],
-      @items[..@start_of(count - 1)] + @closed()[count - 1],
-    )
-    prove identical(
-      other.items[..other.ends[count - 1]],
-      other.items[..other.start_of(count - 1)] + other.closed()[count - 1],
-    )
-  }
+  if count > 0 { @same_groups_start_alike(other, count - 1) }
 }
 
 pub fn Groups.new<T>() -> Groups<T> {

@@ -66,15 +66,7 @@ pub fn Code.new(weights: Weights) -> Code {
           and words[symbols[place]] == place - first_position + first_word
       }
 
-      invariant every other in 0..symbol {
-        lengths[other] != length
-          or first_word <= words[other] < word
-            and symbols[words[other] - first_word + first_position] == other
-      }
-
       if lengths[symbol] != length { continue }
-      prove lengths[..symbol + 1].count(each => each == length)
-        <= lengths.count(each => each == length)
       words[symbol] = u32(word)
       symbols[position] = u8(symbol)
       word += 1
@@ -216,13 +208,8 @@ fn depths_in(tree: Tree) -> [u8; node_count] {
 
   var node_depths = [u8(0); node_count]
   for node in reverse 0..node_count - 1 {
-    invariant node_depths[node_count - 1] == 0
     invariant every done in node..node_count {
       node_depths[done] + tree.shape.heights[done] <= max_length
-    }
-
-    invariant every done in node..node_count - 1 {
-      node_depths[done] == node_depths[tree.parents[done]] + 1
     }
 
     node_depths[node] = node_depths[tree.parents[node]] + 1
@@ -235,7 +222,6 @@ fn depths_in(tree: Tree) -> [u8; node_count] {
 pub fn Code.length(self, symbol: Symbol) -> Int {
   claim 1 <= result <= max_length
 
-  prove @lists(symbol)
   @lengths[symbol]
 }
 
@@ -245,11 +231,7 @@ pub spec fn Code.starts(self, window: u64, symbol: Symbol) -> Bool {
   window >> (64 - @length(symbol)) == @word(symbol)
 }
 
-pub proof fn Code.word_fits(self, symbol: Symbol) {
-  claim @word(symbol) >> @length(symbol) == 0
-
-  prove @lists(symbol)
-}
+pub proof fn Code.word_fits(self, symbol: Symbol) { claim @word(symbol) >> @length(symbol) == 0 }
 
 // Returns the symbol whose word is in the highest bits of `window`, and the word's length.
 pub fn Code.decode(self, window: u64) -> (Symbol, Int) {

@@ -103,20 +103,15 @@ pub fn Network.to_extract(self) -> Extract {
   var extract = Extract { ring_counts: @ring_counts }, points = List<Point>()
   for ring, offset in @start_offsets {
     invariant extract.rings.count() == ring and extract.rings.open().size == 0
-    invariant every done, outline in extract.rings.closed() {
-      outline == @ring(done) and outline.size > 0
-    }
 
     points.clear()
     legs = @walks.group(ring)
     for at, leg in legs {
       invariant points == path_of(@arcs.closed(), legs[..at])
 
-      prove leg == @walks.items[@walks.start_of(ring) + at] and legs[..at + 1][..at] == legs[..at]
       add_leg(@arcs.group(leg.arc), leg.is_reversed, edit points)
     }
 
-    prove legs[..legs.size] == legs
     extract.rings.extend(points[offset..])
     extract.rings.extend(points[..offset])
     extract.rings.close()
@@ -131,9 +126,5 @@ inline fn add_leg(arc: [Point], is_reversed: Bool, edit points: List<Point>) {
   claim points == old points + (if is_reversed { arc.reversed() } else { arc })[..arc.size - 1]
 
   if not is_reversed { return points.extend(arc[..arc.size - 1]) }
-  for at in 0..arc.size - 1 {
-    invariant points == old points + arc.reversed()[..at]
-
-    points.push(arc[arc.size - 1 - at])
-  }
+  for at in 0..arc.size - 1 { points.push(arc[arc.size - 1 - at]) }
 }

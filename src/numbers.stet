@@ -7,7 +7,7 @@ part proofs/numbers
 
 import leb128
 import cursor/bits
-import ./bitstream { Words, bits_in, bits_join, bits_of, middle_bits, window_has_bits }
+import ./bitstream { Words, bits_in, bits_join, bits_of, window_has_bits }
 import ./huffman { Code, Symbol, Weights, symbol_count }
 
 // What a number stands for. FORMAT.md says where each one is used.
@@ -82,8 +82,6 @@ fn Learner.rebuild(edit self) {
 
   // Halving also lets the code follow the data, as it passes from a town into farmland.
   while total_of(@weights) > huffman.max_total_weight {
-    invariant every weight in @weights { 0 < weight <= max_count }
-
     for edit weight in @weights { weight = (weight + 1) / 2 }
   }
 
@@ -99,11 +97,7 @@ pub inline fn total_of(weights: [Int]) -> Int {
   claim result == weights.sum()
 
   var total = 0
-  for at, weight in weights {
-    invariant total == weights[..at].sum() and 0 <= total <= at * max_count
-
-    total += weight
-  }
+  for weight in weights { total += weight }
 
   total
 }
@@ -194,7 +188,6 @@ pub fn Writer.cost(self, field: Field, number: u64) -> Int {
   claim result == @words().number_bits(field, number).size
 
   class = class_of(number)
-  proof word_is_listed(@model, field, number)
   @model.code(field).length(class) + middle_width(class)
 }
 
@@ -236,8 +229,6 @@ pub fn Writer.adapt(edit self) {
   claim @log == old @log + [:adapt]
 
   @model.adapt()
-  prove (old @model).after(:adapt) == @model
-  proof one_more_event(@log, :adapt)
   @log = proof_only(@log + [:adapt])
 }
 
@@ -246,12 +237,8 @@ pub fn Writer.finish(take self) -> List<u8> {
   claim is_stream_for(result, old @log)
 
   var output = take @output
-  spec stream = output.stream()
   padding = (8 - output.held) % 8
   output.put(0, padding)
-  prove output.held == 0
-    and bits_in(output.bytes, 0, 8 * output.bytes.size) == stream + bits_of(0, padding)
-  proof padding_is_zero(output.bytes, stream, padding)
   take output.bytes
 }
 
@@ -274,7 +261,6 @@ pub fn Reader.new(bytes: [u8], plan: ProofOnly<List<Event>> = no_plan()) -> Read
   claim result.plan == plan and result.log.size == 0
   claim if is_stream_for(bytes, plan) { result.is_on_plan() }
 
-  proof if is_stream_for(bytes, plan) { earlier_events_are_written(plan, 0) }
   Reader { bytes, plan }
 }
 
@@ -361,13 +347,7 @@ pub fn Reader.adapt(edit self) {
   claim if (old self).is_bound_for(old @log + [:adapt]) { @has_reached(old @log + [:adapt]) }
 
   @model.adapt()
-  prove (old @model).after(:adapt) == @model
   @log = proof_only(@log + [:adapt])
-  proof {
-    unfold @is_on_plan()
-    unfold (old self).is_on_plan()
-    one_more_event(old @log, :adapt)
-  }
 }
 
 // Whether only the padding is left.
@@ -376,7 +356,6 @@ pub fn Reader.is_at_end(self) -> Bool {
   claim if @has_reached(@plan) { result }
 
   padding = 8 * @bytes.size - @position
-  proof if @has_reached(@plan) { unfold @is_on_plan() }
   if padding >= 8 { return false }
   rest = short_bits_at(@bytes, @position, padding)
   proof if @has_reached(@plan) { same_bits_are_same_number(rest, 0, padding) }

@@ -42,7 +42,6 @@ pub fn round_trips(extract: Extract) -> Bool {
   writer = encode(network)
   spec origin = Origin { network, log: writer.log }
   unpacked = unpack(file_of(writer), proof_only(origin))
-  prove unpacked.rings.closed() == extract.rings.closed()
   proof unpacked.rings.same_groups_are_equal(extract.rings)
   unpacked == extract
 }
@@ -84,7 +83,6 @@ fn file_of(take writer: Writer) -> List<u8> {
   var file = copy signature.bytes
   file.push(version)
   file.extend(stream)
-  prove file[header_size..] == stream
   with_checksum(file)
 }
 

@@ -124,16 +124,12 @@ pub spec fn runs_on_y(last: Step, is_square: Bool) -> Bool {
 proof fn rise_has_sign(run: Int, main: Int, other: Int) {
   require main != 0
   claim (if run * other < 0 { run * other - main.abs() / 2 } else { run * other + main.abs() / 2 })
-        / main
-      == if ((main < 0) != (other < 0)) != (run < 0) {
-        -climb_over(run.abs(), main.abs(), other.abs())
-      } else {
-        climb_over(run.abs(), main.abs(), other.abs())
-      } by {
-    cases run < 0
-    cases main < 0
-    cases other < 0
-  }
+      / main
+    == if ((main < 0) != (other < 0)) != (run < 0) {
+      -climb_over(run.abs(), main.abs(), other.abs())
+    } else {
+      climb_over(run.abs(), main.abs(), other.abs())
+    }
 }
 
 pub proof fn step_along(last: Step, is_square: Bool, residual: Residual) {

@@ -8,11 +8,7 @@ pub fn describe(decoded: Decoded, file_size: Size) -> Text {
 
   network = decoded.network
   var vertices = i128(0), text = ""
-  for at, leg in network.walks.items {
-    invariant 0 <= vertices <= at << 56
-
-    vertices += network.arcs.group(leg.arc).size - 1
-  }
+  for leg in network.walks.items { vertices += network.arcs.group(leg.arc).size - 1 }
 
   [straight, square, parallelogram] = decoded.predictor_uses
   text.add("parcels: {network.ring_counts.size}\n")

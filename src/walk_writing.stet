@@ -132,10 +132,7 @@ fn Encoder.write_arc(
   path = if has_new_end { points } else { points[..points.size - 1] }
   if path.size > 1 { corners.write(edit writer, heading, path) }
 
-  proof {
-    new_junctions_have_no_exits(network, old self, self)
-    one_more_arc(network.arc_ends, arc)
-  }
+  proof { new_junctions_have_no_exits(network, old self, self) }
 
   forward = @add_exit(ends.from)
   backward = @add_exit(ends.to)

@@ -3,7 +3,7 @@
 //   POLYGON ((0 0, 9000 0, 9000 9000, 0 0), (5000 1000, 8000 4000, 8000 1000, 5000 1000))
 //
 // Any ring that ends where it starts is accepted, even if it crosses itself or has no area.
-import ./spelling { line_of, point_text, points_with_commas, ring_text, rings_with_commas }
+import ./spelling { line_of, point_text, ring_text, rings_with_commas }
 import ./groups { Groups }
 import ./survey { Extract, Point }
 
@@ -65,9 +65,6 @@ fn Parser.read_ring(edit self, edit extract: Extract) {
   first = @read_point()
   var latest = first, is_closed = false
   while @has_next_item() {
-    invariant extract.rings.closed() == old extract.rings.closed()
-      and (not is_closed or extract.rings.open().size > 0)
-
     extract.rings.push(latest)
     latest = @read_point()
     is_closed = latest == first
@@ -131,7 +128,6 @@ pub fn write<E>(extract: Extract, add: fn([u8]) fails E) {
   for parcel, ring_count in extract.ring_counts {
     invariant first_ring == extract.ring_counts[..parcel].sum()
 
-    prove extract.ring_counts[..parcel + 1].sum() <= extract.ring_counts.sum()
     write_line(extract.rings, first_ring, first_ring + ring_count, edit text)
     first_ring += ring_count
     if text.size >= piece_size {
@@ -155,7 +151,6 @@ fn write_line(rings: Groups<Point>, first: Size, end: Size, edit text: List<u8>)
   for index in first..end - 1 {
     invariant text == old text + "POLYGON (".bytes + rings_with_commas(parcel[..index - first])
 
-    prove parcel[..index - first + 1][..index - first] == parcel[..index - first]
     write_ring(rings.group(index), edit text)
     text.extend(", ")
   }
@@ -168,9 +163,7 @@ fn write_ring(ring: [Point], edit text: List<u8>) {
   claim text == old text + ring_text(ring)
 
   text.push('(')
-  for at, point in ring {
-    invariant text == old text + "(".bytes + points_with_commas(ring[..at])
-
+  for point in ring {
     write_point(point, edit text)
     text.extend(", ")
   }

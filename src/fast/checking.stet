@@ -82,28 +82,21 @@ pub simd fn Comparer.compare(edit self, trace: Trace, is_last: Bool) fails Unusu
   @plotter.plot(trace, edit @plot)
   var parcels: Size = 0, rings: Size = 0
   while parcels < @plot.ring_counts.size {
-    invariant parcels <= @plot.ring_counts.size and rings <= @plot.rings.size
     invariant old @rings_left() == @plot.outlines()[..rings] + @rings_left()
     invariant old @counts_left() == @plot.ring_counts[..parcels] + @counts_left()
 
-    spec before = self
     region = @regions.last() else fail Unusual {}
     expected = region.ring_counts[@parcel..].first_items(@plot.ring_counts.size - parcels)
     if expected != @plot.ring_counts[parcels..][..expected.size] { fail Unusual {} }
 
     ring_count = expected.sum(count => Int(count))
     compare_rings(region, @ring, @plot.rings[rings..][..ring_count], @plot.spots)
-    prove @plot.outlines()[rings..rings + ring_count] == region.rings()[@ring..@ring + ring_count]
     (parcels, rings) = (parcels + expected.size, rings + ring_count)
     (@parcel, @ring) = (@parcel + expected.size, @ring + ring_count)
-    prove before.rings_left() == @plot.outlines()[rings - ring_count..rings] + @rings_left()
-    prove before.counts_left() == expected + @counts_left()
     if @parcel == region.ring_counts.size {
       if @ring != region.ring_ends.size { fail Unusual {} }
-      spec finished = self
       @regions.pop()
       (@parcel, @ring) = (0, 0)
-      prove @rings_left() == finished.rings_left() and @counts_left() == finished.counts_left()
     }
   }
 
@@ -129,8 +122,6 @@ inline fn compare_rings(region: Region, first_ring: Size, rings: [Ring], spots: 
     }
 
     if not is_same_ring(region, region.vertices[start..end], rings[at], spots) { fail Unusual {} }
-    prove looked_up(region.anchor, region.spots, region.vertices[start..end])
-      == looked_up(region.anchor, region.spots, region.vertices)[start..end]
     start = end
   }
 }
@@ -179,7 +170,6 @@ proof fn either_point_restores(anchor: Point, start: Point, spot: Spot) {
   }
 
   stride = spot -% spot_of(start)
-  prove spot -% (spot_of(start) -% stride_of(reach, reach)) == stride +% stride_of(reach, reach)
   if (stride +% stride_of(reach, reach)) & beyond_reach == 0 {
     prove -reach <= x_of(stride) < reach and -reach <= y_of(stride) < reach
     spot_is_restored(anchor, point_near(start, spot))

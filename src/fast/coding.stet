@@ -5,7 +5,7 @@ part proofs/coding
 import hint
 import leb128
 import cursor/bits { bit_at }
-import /src/bitstream { Words, bit_of, bits_in, bits_join, bits_of, middle_bits }
+import /src/bitstream { Words, bit_of, bits_in, bits_join, bits_of }
 import /src/corners { fields_for }
 import /src/prediction { Heading, Predictor, Step }
 import /src/huffman { symbol_count }
@@ -45,18 +45,6 @@ inline fn Tables.install(edit self, field: Int, code: Code) {
   }
 
   for class in 0..symbol_count {
-    invariant every token in 0..token_count {
-      if field * symbol_count <= token < field * symbol_count + class {
-        @has_code(
-          token,
-          code.words[token - field * symbol_count],
-          code.lengths[token - field * symbol_count],
-        )
-      } else {
-        @has_same(token, old self)
-      }
-    }
-
     token = field * symbol_count + class
     @widths[token] = code.lengths[class] + middle_widths[class]
     @flips[token] = (u64(code.words[class]) <<% middle_widths[class]) ^ highest_bits[class]
@@ -76,11 +64,7 @@ simd fn Model.adapt(edit self) {
   claim @tables.are_right() and @offers == old @offers
 
   hint.no_inline()
-  @learner.adapt((field, code) => {
-    invariant @tables.are_right()
-
-    @tables.install(field, code)
-  })
+  @learner.adapt((field, code) => { @tables.install(field, code) })
 }
 
 // The end of the output. The last `held` bits of `latest` don't fill a byte yet.
@@ -241,10 +225,6 @@ simd fn after_long_arc(start: Pen, edit model: Model, edit out: [u8], strides: [
   var costs = model.predictor_costs(), pen = start
   var at = 0
   while at < count {
-    invariant 0 <= at <= count
-      and model.tables == old model.tables
-      and costs.are_for(model.tables, strides, at)
-
     size = min(count - at, window)
     model.offers.make(strides[at..])
     proof offers_are_for_part(model.offers, strides, at, size)
@@ -257,12 +237,10 @@ simd fn after_long_arc(start: Pen, edit model: Model, edit out: [u8], strides: [
   spec head = pen.stream(out)
   at = 0
   while at < count {
-    invariant 0 <= at <= count and model.tables == old model.tables
     invariant pen.stream(out) == head + model.tables.points_bits(predictor, strides, at)
 
     size = min(count - at, window)
     model.offers.make(strides[at..])
-    proof offers_are_for_part(model.offers, strides, at, size)
     pen.put_points(
       edit model,
       edit out,
@@ -320,8 +298,6 @@ inline fn add_costs(
 
   var costs = before
   for at in start..end {
-    invariant costs.are_for(model.tables, place.strides, place.done + at - start)
-
     spec point = place.done + at - start
     proof {
       point_is_spelled(model, 0, at, place.strides, point)
@@ -363,22 +339,6 @@ inline fn Pen.put_predictor(edit self, edit model: Model, edit out: [u8], predic
     @stream(out) == old @stream(out) + model.tables.predictor_bits(predictor)
   }
 
-  prove stand_for(
-    token_of(:predictor, u8(predictor)),
-    u64(predictor >> 1),
-    :predictor,
-    u64(predictor),
-  ) by {
-    cases predictor
-  }
-
-  proof number_is_spelled(
-    model.tables,
-    token_of(:predictor, u8(predictor)),
-    u64(predictor >> 1),
-    :predictor,
-    u64(predictor),
-  )
   @put(edit model, edit out, token_of(:predictor, u8(predictor)), u64(predictor >> 1))
 }
 
@@ -405,7 +365,6 @@ inline fn Pen.put_points(
 
   spec var added = List<Int>()
   for at in start..end {
-    invariant model.tables == old model.tables and model.offers == old model.offers
     invariant @stream(out) == old @stream(out) + added
     invariant model.tables.points_bits(predictor, place.strides, place.done + at - start)
       == earlier + added

@@ -73,11 +73,7 @@ pub inline fn Pattern.read(self, text: [u8]) -> Spot? {
   same = u64(masks.bitmask_x32(at => text[at] == @text[at]))
   if @needed & ~(same | (@free & digits_in(text))) != 0 { return none }
   prove @can_match()
-  prove every at in 0..@size {
-    has_bit(same, at) or has_bit(@free, at) and has_bit(digits_in(text), at)
-  }
 
-  prove every at in 0..@size { has_bit(@free, at) == @is_free(at) }
   proof match_is_read(self, text)
   @base +% last_digits(text, @x_at, @y_at)
 }
@@ -110,17 +106,9 @@ pub simd fn read_with_pattern(text: [u8]) -> (Point, Pattern)? {
     )
     proof large_number_splits(text, 0, x_end, point.x)
     proof large_number_splits(text, x_end + 1, y_end, point.y)
-    prove pattern.text[..pattern.x_at] == text[..pattern.x_at]
-    prove pattern.text[x_end + 1..pattern.y_at] == text[x_end + 1..pattern.y_at]
-    prove every at in 0..32 { pattern.text[at] == text[at] }
     prove pattern.corner.x == value(text, 0, x_end - 8) * pattern_reach
     prove pattern.corner.y == value(text, x_end + 1, y_end - 8) * pattern_reach
-    prove point.x == pattern.corner.x + value_of_eight(text, x_end - 8)
-    prove point.y == pattern.corner.y + value_of_eight(text, y_end - 8)
     prove pattern.base == spot_of(pattern.corner) by { spots_add(pattern.corner, point) }
-    prove are_digits(pattern.text, 0, x_end) and are_digits(pattern.text, x_end + 1, y_end)
-    prove is_comma(pattern.text[y_end..pattern.size])
-    prove pattern.has_layout()
   }
 
   (point, pattern)
@@ -170,7 +158,6 @@ inline fn last_digits(text: [u8], x_at: Offset, y_at: Offset) -> Stride {
   for k in 0..4 { fours[k] = i32(twos[2 * k]) * 100 + i32(twos[2 * k + 1]) }
   prove every k in 0..4 { fours[k] == twos[2 * k] * 100 + twos[2 * k + 1] }
   for k in 0..8 { narrow[k] = i16(fours[k % 4]) }
-  prove every k in 0..4 { narrow[k] == fours[k] }
   for k in 0..4 {
     eights[k] = i32(narrow[2 * k]) * 10_000 + i32(narrow[2 * k + 1])
   }
@@ -220,15 +207,11 @@ inline fn number_at(text: [u8], others: u64, start: Size) -> (Int, Size)? {
   count = (others >> first).trailing_zeros()
   if not (1 <= count <= 14) { return none }
 
-  prove every at in 0..count { not has_bit(others, first + at) }
-  prove are_digits(text, first, first + count)
   var number = value_of(text, first, min(count, 8))
   if count > 8 {
     proof value_splits(text, first, first + 8, first + count)
     number = number * powers_of_ten[count - 8] + value_of(text, first + 8, count - 8)
   }
-
-  prove number == value(text, first, first + count)
 
   (if is_negative { -number } else { number }, first + count)
 }

@@ -51,10 +51,7 @@ pub type Learner {
 }
   claim every order in @orders { has_each_class(order) }
 
-pub fn Learner.new() -> Learner {
-  proof ascending_has_each_class()
-  Learner {}
-}
+pub fn Learner.new() -> Learner { Learner {} }
 
 const ascending = ascending_order()
 
@@ -107,17 +104,10 @@ simd fn rebuild(edit weights: [Weight], edit order: Order) -> Code {
   }
 
   for at in 0..symbol_count { keys[at] = keys_by_class[order[at]] }
-  prove every at in 0..symbol_count { keys[at] == weights[order[at]] * symbol_count + order[at] }
   spec unsorted = keys
   sort(edit keys)
   spec sorted = keys
   for at in 0..symbol_count {
-    invariant every done in 0..at {
-      order[done] == sorted[done] % symbol_count and keys[done] == sorted[done] / symbol_count
-    }
-
-    invariant every later in at..symbol_count { keys[later] == sorted[later] }
-
     order[at] = u8(keys[at] % symbol_count)
     keys[at] /= symbol_count
   }
@@ -139,13 +129,6 @@ inline fn sort(edit keys: [u32; symbol_count]) {
     spec before = keys
     var place = at
     while place > 0 and keys[place - 1] > key {
-      invariant 0 <= place <= at
-      invariant every other in 0..symbol_count {
-        keys[other] == before[if place < other <= at { other - 1 } else { other }]
-      }
-
-      invariant every other in place..at { before[other] > key }
-
       keys[place] = keys[place - 1]
       place -= 1
     }
@@ -194,9 +177,6 @@ inline fn code_for(weights: [u32; symbol_count], order: Order) -> Code {
       next_words[other] == first_words[other] + count_of(code.lengths[..class], other)
     }
 
-    invariant every done in 0..class { code.words[done] < 1 << code.lengths[done] }
-
-    proof one_more_class(code.lengths, class)
     code.words[class] = next_words[code.lengths[class]]
     next_words[code.lengths[class]] += 1
   }
@@ -217,11 +197,6 @@ inline fn give_length(edit lengths: [Length; symbol_count], classes: [Class], le
   }
 
   for at, class in classes {
-    invariant every done in 0..at { lengths[classes[done]] == length }
-    invariant every each in 0..symbol_count {
-      lengths[each] == length or lengths[each] == (old lengths)[each]
-    }
-
     invariant every other in 1..max_length + 1 {
       count_of(lengths, other)
         <= count_of(old lengths, other) + if other == length { at } else { 0 }
@@ -305,7 +280,6 @@ inline fn Builder.join(
   claim never panics
   claim @is_at(next, weights) and next.leaf == old next.leaf + 2 - branch_count
 
-  proof lightest_are_light(self, next, weights, first, second, branch_count)
   @branches[next.made] = first + second
   next = Progress {
     made: next.made + 1,

@@ -1,8 +1,9 @@
-import arrays
 import /src/huffman
 
 fn expect_same_code(code: Code, weights: [Weight; symbol_count]) {
-  plain = huffman.Code.new(arrays.map(weights, weight => Int(weight)))
+  var plain_weights = [0; symbol_count]
+  for class, weight in weights { plain_weights[class] = weight }
+  plain = huffman.Code.new(plain_weights)
   for class, length in code.lengths {
     expect (code.words[class], length) == (plain.word(class), plain.length(class))
     expect code.decode(u64(code.words[class]) << (64 - length)) == class

@@ -7,7 +7,7 @@ import /src/corners { fields_for }
 import /src/huffman { symbol_count }
 import /src/numbers { Field, class_of }
 import /src/prediction { Heading, Prediction, Predictor, Residual, Step, climb_over, signed_climb }
-import ./learning { Token, token_count, token_of }
+import ./learning { token_count, token_of }
 import ./spots { Stride, step_of, stride_has_parts, stride_is_restored, stride_of, x_of, y_of }
 
 const lanes = 8
@@ -70,9 +70,7 @@ pub simd fn Offers.make(edit self, strides: [Stride]) {
       @are_right(at, strides[at], strides[at + 1], strides[at + 2])
     }
 
-    spec before = self
     @make_block(block * lanes, strides[block * lanes..][..lanes + 2])
-    proof right_offers_grow(before, self, strides, block * lanes, lanes)
   }
 
   if count % lanes != 0 {
@@ -88,8 +86,6 @@ fn Offers.make_plainly(edit self, start: Size, strides: [Stride]) {
 
   hint.no_inline()
   for lane in 0..strides.size - 2 {
-    invariant @are_kept(old self, start) and @are_right_from(start, strides, lane)
-
     spec before = self
     @make_one_plainly(start + lane, strides[lane], strides[lane + 1], strides[lane + 2])
     proof lane_is_added(before, self, start, strides, lane)
@@ -181,8 +177,6 @@ inline fn Offers.make_block(edit self, start: Size, strides: [Stride]) {
   }
 
   for k in 0..lanes {
-    invariant @are_kept(old self, start) and @are_right_from(start, strides, k)
-
     spec before = self
     @make_one(start + k, before_x[k], before_y[k], last_x[k], last_y[k], x[k], y[k])
     proof {
@@ -268,9 +262,7 @@ inline fn Offers.make_one(
 
   prove @has_offer(0, at, Predictor.straight.predict(heading), Step { x, y })
   prove @has_offer(2, at, Predictor.square.predict(heading), Step { x, y })
-  prove @has_offer(4, at, Predictor.parallelogram.predict(heading), Step { x, y }) by {
-    cases completes
-  }
+  prove @has_offer(4, at, Predictor.parallelogram.predict(heading), Step { x, y })
 }
 
 inline fn size_of(number: i32) -> i32 { max(number, 0 -% number) }
@@ -324,7 +316,6 @@ inline fn half_and_token(base: u32, number: i32) -> (u32, ShortToken) {
 
   half = u32(number ^ (number >> 31))
   prove half == leb128.zigzag(number) >> 1 and leb128.zigzag(number) & 1 == Int(number < 0)
-  prove (leb128.zigzag(number) >> 1).bit_width() == half.bit_width() <= 22
   (half, base | (2 * width_of(half)) | u32(number < 0))
 }
 

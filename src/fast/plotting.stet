@@ -5,8 +5,7 @@ import /src/prediction { Heading, Predictor, Residual, Step, point_after }
 import /src/survey { Point }
 import ./reading { Unusual }
 import ./spots {
-  Spot, Stride, is_near, origin, point_near, spot_of, step_of, stride_has_parts, stride_of, x_of,
-  y_of,
+  Spot, Stride, is_near, origin, point_near, spot_of, step_of, stride_of, x_of, y_of,
 }
 import ./tracing { Leg, Trace, Way, max_items }
 
@@ -47,10 +46,7 @@ pub fn Plot.is_sound(self) -> Bool {
     == (@ring_counts.sum() == @rings.size and every ring in @rings { ring.is_in(@spots.size) })
 
   var rings = 0
-  for at, count in @ring_counts {
-    invariant rings == @ring_counts[..at].sum() and 0 <= rings <= @rings.size
-
-    prove @ring_counts[..at + 1].sum() <= @ring_counts.sum()
+  for count in @ring_counts {
     rings += count
     if rings > @rings.size { return false }
   }
@@ -116,8 +112,6 @@ pub simd fn Plotter.plot(edit self, trace: Trace, edit plot: Plot) fails Unusual
 
   var at: Size = 0, legs = trace.legs[..], jumps = trace.jumps[..], residuals = trace.residuals[..]
   for walk in trace.walks {
-    invariant at < plot.spots.size
-
     leg_count = Int(walk.last_leg) + 1
     if walk.start > @junctions.size or leg_count > legs.size { fail Unusual {} }
     start = if walk.start == @junctions.size {
@@ -183,8 +177,6 @@ inline fn Plotter.plot_walk(
   corner = spots[0] -% stride_of(reach, reach)
   var at = 0, used = 0, here = start
   for leg in legs {
-    invariant 0 <= at < spots.size and 0 <= used <= residuals.size
-
     end = at + leg.corner_count + 1
     if end >= spots.size or leg.to > @junctions.size { fail Unusual {} }
     if leg.way is :forward | :backward {
@@ -231,10 +223,7 @@ inline fn Plotter.copy_corners(self, leg: Leg, edit into: [Spot]) {
 
   is_backward = Int(leg.way is :backward)
   var corner = leg.first_corner + is_backward * (into.size - 1)
-  for at, edit spot in into {
-    invariant corner
-      == leg.first_corner + if leg.way is :backward { into.size - 1 - at } else { at }
-
+  for edit spot in into {
     spot = @corners[corner]
     corner += 1 - 2 * is_backward
   }
@@ -260,11 +249,9 @@ inline fn draw(
   var spot = walk[from], last = spot -% walk[max(from - 1, 0)]
   var before_last = walk[max(from - 1, 0)] -% walk[max(from - 2, 0)]
   for at, (first, second) in residuals {
-    invariant corners.size == old corners.size + at and walk[..from + 1] == (old walk)[..from + 1]
     invariant spot == walk[from + at]
       and last == stride_to(walk, from + at)
       and before_last == stride_to(walk, from + at - 1)
-    invariant every done in 0..at { is_drawn(way, residuals[done], walk, from + done) }
 
     // Larger numbers could lead so far that a spot would seem to be in reach again.
     if first | second >= 4 * reach { fail Unusual {} }
@@ -303,11 +290,6 @@ pub inline fn stride_for(
     result == stride_of(step.x, step.y)
   }
 
-  proof {
-    stride_has_parts(last)
-    stride_has_parts(before_last)
-  }
-
   if way is :parallelogram and before_last != 0 and last != 0 {
     stride_of(from_zigzag(first), from_zigzag(second)) -% before_last
   } else if last == 0 {
@@ -338,7 +320,6 @@ pub proof fn corner_is_restored(way: Way, before_last: Stride, last: Stride, str
   })
 
   prove residual_of(u32(first), u32(second)) == residual
-  stride_has_parts(stride)
 }
 
 pub spec fn predictor_of(way: Way) -> Predictor {
@@ -386,7 +367,6 @@ inline fn stride_along(last: Stride, is_square: Bool, run: u32, miss: u32) -> St
     result == stride_of(step.x, step.y)
   }
 
-  proof stride_has_parts(last)
   (x, y) = (Int(x_of(last)), Int(y_of(last)))
   (main, other) = (max(x.abs(), y.abs()), min(x.abs(), y.abs()))
   turns = -Int(is_square)

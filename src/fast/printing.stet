@@ -32,15 +32,11 @@ pub simd fn Page.print(edit self, plot: Plot) {
   var at: Size = 0, next_ring: Size = 0
   for parcel, ring_count in plot.ring_counts {
     invariant at <= @buffer.size and next_ring == counts[..parcel].sum() <= plot.rings.size
-    invariant @buffer[..at] == text_of(counts[..parcel], plot.outlines()[..next_ring])
 
-    prove counts[..parcel + 1].sum() <= counts.sum() == plot.ring_counts.sum()
     rings = plot.rings[next_ring..next_ring + ring_count]
     at = put_line(edit @buffer, at, rings, plot.spots)
     prove rings.map(ring => ring.points(plot.spots))
       == plot.outlines()[..next_ring + ring_count][next_ring..]
-    prove counts[..parcel + 1][..parcel] == counts[..parcel]
-    prove plot.outlines()[..next_ring + ring_count][..next_ring] == plot.outlines()[..next_ring]
     next_ring += ring_count
   }
 
@@ -77,18 +73,8 @@ inline fn put_line(edit out: List<u8>, start: Size, rings: [Ring], spots: [Spot]
     prove out[..at] == before
     at = put_ring(edit out, at, ring, spots)
     at = put_text(edit out, at, ", ")
-    prove outlines[..index + 1][..index] == outlines[..index]
   }
 
-  prove outlines[..rings.size] == outlines
-  proof comma_is_dropped(
-    out,
-    at,
-    (old out)[..start]
-      + "POLYGON (".bytes
-      + rings_with_commas(outlines[..rings.size - 1])
-      + ring_text(outlines[rings.size - 1]),
-  )
   put_text(edit out, at - 2, ")\n")
 }
 
@@ -114,16 +100,11 @@ inline fn put_ring(edit out: [u8], start: Size, ring: Ring, all_spots: [Spot]) -
     invariant count > spots.size or next == ring.place_of(count)
     invariant wrote(out, old out, start, at, "(".bytes + points_with_commas(closed[..count]))
 
-    spec (before, cut) = (out, at)
     point = point_near(ring.start, spots[next])
-    prove point == closed[count] and closed[..count + 1][..count] == closed[..count]
     at += put_point(edit out[at..][..room_for_point], point)
-    prove out[..cut] == before[..cut] and out[cut..at] == point_text(point) + ", ".bytes
-    prove out[..at] == before[..cut] + point_text(point) + ", ".bytes
     next = place_after(next, spots.size)
   }
 
-  prove closed[..spots.size + 1] == closed and closed[..spots.size] == points
   proof comma_is_dropped(
     out,
     at,
@@ -143,7 +124,6 @@ inline fn put_point(edit out: [u8], point: Point) -> Size {
   if has_ten_digits(point.x) and has_ten_digits(point.y) {
     put_ten_digits(edit out, 0, u64(point.x))
     out[10] = ' '
-    prove out[..11] == signed_decimal(point.x) + " ".bytes
     put_ten_digits(edit out, 11, u64(point.y))
     return put_text(edit out, 21, ", ")
   }
@@ -168,11 +148,7 @@ inline fn put_ten_digits(edit out: [u8], at: Size, number: u64) {
   out.store_le32(at + 2, four_digits[Int(high % 10_000)])
   out.store_le32(at + 6, four_digits[Int(low)])
   prove out[at..at + 10] == four_of(high / 10_000)[2..] + four_of(high % 10_000) + four_of(low)
-  proof if number >= 10 * eight_digits {
-    four_more_digits(number)
-    four_more_digits(high)
-    short_number(high / 10_000)
-  }
+  proof if number >= 10 * eight_digits { four_more_digits(high) }
 }
 
 fn put_any_point(edit out: [u8], point: Point) -> Size {
@@ -191,7 +167,6 @@ inline fn put_number(edit out: [u8], start: Size, number: Int) -> Size {
   claim wrote(out, old out, start, result, signed_decimal(number))
 
   out[start] = '-'
-  prove out[..start + Int(number < 0)] == (old out)[..start] + if number < 0 { ['-'] } else { [] }
   put_unsigned(edit out, start + Int(number < 0), u64(i128(number).abs()))
 }
 
@@ -212,8 +187,6 @@ inline fn put_unsigned(edit out: [u8], start: Size, size: u64) -> Size {
     proof eight_more_digits(high)
   }
 
-  prove wrote(out, old out, start, at, decimal(high))
-  proof eight_more_digits(size)
   put_eight_digits(edit out, at, size % eight_digits)
 }
 
@@ -235,7 +208,6 @@ inline fn put_leading_digits(edit out: [u8], at: Size, number: u64) -> Size {
   proof zeros_are_counted(digits, zeros)
   proof zeros_are_dropped(number, zeros)
   prove out[at..at + 8] == bytes_of(digits >> (8 * zeros))
-  prove out[at..at + 8 - zeros] == bytes_of(digits)[zeros..]
   at + 8 - zeros
 }
 

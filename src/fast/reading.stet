@@ -5,7 +5,7 @@ import hint
 import cursor/bits { word_matches }
 import /src/bitstream { Words, bits_in, bits_join, bits_of, parts_make_number, window_has_bits }
 import /src/huffman { symbol_count }
-import /src/numbers { Field, class_of, from_parts, middle_of, middle_width, too_many_numbers }
+import /src/numbers { Field, from_parts, middle_width, too_many_numbers }
 import ./learning { Class, Code, Learner, field_count, token_count, token_of }
 
 // A cursor holds at least this many bits after `refill`.
@@ -228,12 +228,8 @@ simd fn read_at(edit model: Model, input: [u8], position: Int, field: Field) -> 
   model.learner.count(Int(field), token_of(field, class))
   (length, width) = (code.lengths[class], middle_width(class))
   middle = bits_at(input, position + length) >> 1 >> (63 - width)
-  proof window_has_bits(window_at(input, position), input, position, length)
   proof window_has_bits(bits_at(input, position + length), input, position + length, width)
   proof number_has_bits(model.tables.codes, field, class, middle)
-  prove bits_in(input, position, position + length + width)
-    == bits_in(input, position, position + length)
-      + bits_in(input, position + length, position + length + width)
   (from_parts(class, middle), position + length + width)
 }
 
@@ -244,10 +240,6 @@ inline fn bits_at(input: [u8], position: Int) -> u64 {
 
   (high, low) = (window_at(input, position), window_at(input, position + 32))
   both = (high & 0xffff_ffff_0000_0000) | (low >> 32)
-  prove every at in 0..64 {
-    has_bit(both, 63 - at)
-      == if at < 32 { has_bit(high, 63 - at) } else { has_bit(low, 63 - (at - 32)) }
-  }
 
   both
 }

@@ -2,7 +2,7 @@
 // rings make. Each core does that for a region at a time, and seams.stet then joins the regions.
 import hint
 import /src/survey { Extract, Point }
-import ./scanning { Sheet, restored, rings_of }
+import ./scanning { Sheet, rings_of }
 import ./spots { Spot, point_near }
 import ./tracing { max_items }
 
@@ -32,7 +32,6 @@ pub fn Region.of(take sheet: Sheet, seed: u64) -> Region {
   distinct.shrink_to_fit()
   is_junction = find_junctions(vertices, ring_ends, distinct.size)
   cells = cells_of(distinct)
-  prove looked_up(anchor, distinct, vertices) == restored(anchor, old sheet.spots)
   Region { anchor, ring_counts, ring_ends, vertices, spots: distinct, is_junction, cells }
 }
 
@@ -134,9 +133,6 @@ simd fn replace_hashes(edit hashes: [u32], edit spots: [Spot], edit table: [u32]
   for at in 0..hashes.size {
     invariant count <= at
     invariant every later in at..spots.size { spots[later] == (old spots)[later] }
-    invariant every done in 0..at {
-      hashes[done] < count and spots[hashes[done]] == (old spots)[done]
-    }
 
     if hashes.get(at + prefetch_distance) is some(ahead) {
       table.prefetch(slot_for(ahead, table.size))

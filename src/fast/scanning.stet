@@ -109,14 +109,11 @@ fn Scanner.add_any_line(edit self, line: [u8], edit polygon: Extract) fails BadL
   wkt.read_polygon(line, edit polygon) catch error { fail BadLine { number: @line_count, error } }
   if @rest.ring_counts.is_empty() {
     is_added = @sheets[@sheets.size - 1].add_polygon(polygon)
-    prove @sheets[..@sheets.size - 1] == (old @sheets)[..@sheets.size - 1]
     if is_added { return }
 
-    prove @sheets == old @sheets
     var sheet = Sheet { anchor: polygon.rings.items.first() else origin }
     if is_near(max_anchor, origin, sheet.anchor) and sheet.add_polygon(polygon) {
       @sheets.push(sheet)
-      prove @sheets[..@sheets.size - 1] == old @sheets
       return
     }
   }
@@ -162,8 +159,6 @@ fn Sheet.add_polygon(edit self, polygon: Extract) -> Bool {
     }
 
     @ring_ends.push(u32(@spots.size))
-    prove fits(@anchor, ring)
-    prove restored(@anchor, @spots[before.spots.size..]) == ring
     proof ring_is_added(before, self)
   }
 
@@ -188,42 +183,14 @@ simd fn Sheet.add_usual_lines(edit self, text: [u8], start: Size) -> Size {
 
   var at = start, pattern = no_pattern
   loop {
-    invariant @is_whole() and is_for(@anchor, pattern) and start <= at
-    invariant (old @rings()).is_prefix_of(@rings())
-      and (old @ring_counts).is_prefix_of(@ring_counts)
-    invariant are_lines(
-      text,
-      start,
-      at,
-      @ring_counts[old @ring_counts.size..],
-      @rings()[old @ring_ends.size..],
-    )
-
-    spec (before, cut) = (self, at)
     (spot_count, ring_count) = (@spots.size, @ring_ends.size)
     at = @add_usual_line(text, at, edit pattern) else {
       @spots.truncate(spot_count)
       @ring_ends.truncate(ring_count)
-      prove self == before
       return at
     }
 
-    spec rings = @rings()
     @ring_counts.push(u32(@ring_ends.size - ring_count))
-    prove @rings() == rings
-    proof line_is_added(
-      text,
-      start,
-      cut,
-      at,
-      before.ring_counts[old @ring_counts.size..],
-      before.rings()[old @ring_ends.size..],
-      rings[ring_count..],
-    )
-    prove rings[old @ring_ends.size..]
-      == before.rings()[old @ring_ends.size..] + rings[ring_count..]
-    prove @ring_counts[old @ring_counts.size..]
-      == before.ring_counts[old @ring_counts.size..] + [u32(rings[ring_count..].size)]
   }
 }
 
@@ -245,15 +212,7 @@ inline fn Sheet.add_usual_line(edit self, text: [u8], start: Size, edit pattern:
   spec first = at
   spec var comma = at, rings = List<[Point]>()
   loop {
-    invariant @extends(old self) and is_for(@anchor, pattern)
     invariant @is_whole() and @rings() == old @rings() + rings
-    invariant if rings.size == 0 {
-      at == first
-    } else {
-      first <= comma < at <= text.size
-        and are_rings(text, first, comma, rings)
-        and is_comma(text[comma..at])
-    }
 
     if text[at] != '(' { return none }
     spec (before, cut) = (self, at)
@@ -269,10 +228,6 @@ inline fn Sheet.add_usual_line(edit self, text: [u8], start: Size, edit pattern:
 
   if text[at] != ')' { return none }
   at += 1 + Int(text[at + 1] == '\r')
-  prove @rings()[old @ring_ends.size..] == rings
-  prove if at < text.size and text[at] == '\n' { is_line(text, start, at + 1, rings) } by {
-    unfold is_line(text, start, at + 1, rings)
-  }
 
   if text[at] == '\n' { at + 1 } else { none }
 }
@@ -305,10 +260,8 @@ inline fn Sheet.add_usual_ring(edit self, text: [u8], start: Size, edit pattern:
   @spots.push(first)
   var at: Size = start + pattern.size
   while at + lookahead <= text.size {
-    invariant @extends(old self) and @ring_ends == old @ring_ends and start < at
     invariant ring.size > 0 and ring[0] == point_near(@anchor, first)
     invariant ring == restored(@anchor, @spots[old @spots.size..])
-    invariant are_points(text, start, at, ring)
 
     next = text[at..at + lookahead]
     if pattern.read(next) is some(spot) {
@@ -334,7 +287,6 @@ inline fn Sheet.add_usual_ring(edit self, text: [u8], start: Size, edit pattern:
       (point, size) = try read_point(next)
       first_point = point_near(@anchor, first)
       if next[size] == ',' and is_near(ring_reach, first_point, point) {
-        proof nearby_point_is_restored(@anchor, first_point, point)
         proof point_is_listed(
           text,
           start,

@@ -215,7 +215,6 @@ inline fn read_walk(
   // `edge_count - blind_at` is how many steps there have been since one that was zero.
   var here = start, edge_count = 0, blind_at = 0
   for legs_left in reverse 0..Int(last_leg) + 1 {
-    invariant graph.is_sound() and max(here, start) < graph.recent_exits.size
     invariant 0 <= blind_at <= edge_count <= (last_leg + 1 - legs_left) * max_items
 
     model.adapt()
@@ -360,7 +359,6 @@ inline fn Graph.add_arc(edit self, from: u32, to: u32, corner_count: u32) -> u32
   corners_end = Int(first_corner) + corner_count
   if arc >= max_items or corners_end >= max_items { fail Unusual {} }
   @arcs.push(Arc { ends: from ^ to, corners_end: u32(corners_end) })
-  prove from ^ (from ^ to) == to and to ^ (from ^ to) == from
   @add_exit(from, u32(2 * arc))
   @add_exit(to, u32(2 * arc + 1))
   first_corner

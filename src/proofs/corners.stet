@@ -63,7 +63,4 @@ proof fn two_events_are_next(log: [Event], numbers: ((Field, u64), (Field, u64))
   require (log + events_for(numbers)).is_prefix_of(plan)
   claim plan.get(log.size) == events_for(numbers)[0]
     and plan.get(log.size + 1) == events_for(numbers)[1]
-
-  prove (log + events_for(numbers))[log.size] == plan[log.size]
-    and (log + events_for(numbers))[log.size + 1] == plan[log.size + 1]
 }

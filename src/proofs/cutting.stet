@@ -55,15 +55,6 @@ spec fn keep(roles: [Role], earlier: [Role]) -> Bool {
   }
 }
 
-proof fn roles_are_kept(earlier: [Role], roles: [Role], ring: [Vertex]) {
-  require keep(roles, earlier), has_roles(earlier, ring)
-  claim has_roles(roles, ring)
-
-  prove every at in 0..ring.size { has_role(roles, ring, at) } by {
-    prove has_role(earlier, ring, at)
-  }
-}
-
 // A route goes from a junction to a junction, and through each other vertex as all rings do.
 spec fn is_route(roles: [Role], is_junction: [Bool], route: [Vertex]) -> Bool {
   route.size >= 2
@@ -91,13 +82,6 @@ spec fn route_from(ring: [Vertex], start: Int) -> [Vertex] {
 proof fn arc_reverses(roles: [Role], is_junction: [Bool], path: [Vertex]) {
   require is_arc(roles, is_junction, path)
   claim is_arc(roles, is_junction, path.reversed())
-
-  prove every at in 1..path.size - 1 {
-    passes(roles, path.reversed()[at - 1], path.reversed()[at], path.reversed()[at + 1])
-      and not is_junction[path.reversed()[at]]
-  } by {
-    prove passes(roles, path[path.size - 2 - at], path[path.size - 1 - at], path[path.size - at])
-  }
 }
 
 // A route that has an arc's first edge has the whole arc.
@@ -118,9 +102,6 @@ proof fn route_follows_arc(
 
   if last > 1 {
     route_follows_arc(roles, is_junction, route, at, path, last - 1)
-    prove route[at + (last - 1)] == path[last - 1] and route[at + (last - 2)] == path[last - 2]
-    prove passes(roles, path[last - 2], path[last - 1], path[last])
-    prove passes(roles, route[at + last - 2], route[at + last - 1], route[at + last])
   }
 }
 
@@ -142,8 +123,6 @@ proof fn arcs_start_alike(
   claim k == m and first[0] == second[0] and first[1] == second[1]
 
   if k > 0 and m > 0 {
-    prove passes(roles, first[k - 1], first[k], first[k + 1])
-      and passes(roles, second[m - 1], second[m], second[m + 1])
     arcs_start_alike(roles, is_junction, first, k - 1, second, m - 1)
   }
 }
@@ -153,9 +132,6 @@ proof fn arc_never_turns_back(roles: [Role], is_junction: [Bool], path: [Vertex]
   require is_arc(roles, is_junction, path), 0 <= k < m < path.size - 1
   decreases m - k
   claim path[k] != path[m + 1] or path[k + 1] != path[m]
-
-  prove passes(roles, path[k], path[k + 1], path[k + 2])
-    and passes(roles, path[m - 1], path[m], path[m + 1])
 
   if m > k + 2 { arc_never_turns_back(roles, is_junction, path, k + 1, m - 1) }
 }
@@ -219,8 +195,6 @@ proof fn new_arc_has_new_edges(
 
   claim have_each_edge_once(paths + [path])
 
-  unfold have_each_edge_once(paths)
-  unfold have_each_edge_once(paths + [path])
   prove every other in paths {
     every k in 0..path.size - 1 {
       every m in 0..other.size - 1 {
@@ -235,10 +209,6 @@ proof fn new_arc_has_new_edges(
 
   prove every k in 0..path.size - 1 {
     every m in 0..path.size - 1 { not is_same_edge(path, k, path, m) or k == m }
-  } by {
-    if is_same_edge(path, k, path, m) {
-      shared_edge_means_same_start(roles, is_junction, path, k, path, m)
-    }
   }
 }
 
@@ -347,11 +317,6 @@ spec fn Cutter.has_walked(self, route: [Vertex], done: Int) -> Bool {
     }
 }
 
-proof fn nothing_is_cut(cutter: Cutter) {
-  require cutter.paths.size == 0
-  claim have_each_edge_once(cutter.paths) by { unfold have_each_edge_once(cutter.paths) }
-}
-
 proof fn ring_is_route(cutter: Cutter, ring: [Vertex], start: Int) {
   require cutter.is_junction.size == cutter.ground.roles.size,
     has_roles(cutter.ground.roles, ring),
@@ -361,18 +326,6 @@ proof fn ring_is_route(cutter: Cutter, ring: [Vertex], start: Int) {
   }
 
   claim cutter.is_route(route_from(ring, start))
-
-  route = route_from(ring, start)
-  prove every at in 0..route.size { route[at] < cutter.is_junction.size } by {
-    prove has_role(cutter.ground.roles, ring, place_of(start + at, ring.size))
-  }
-
-  prove every at in 1..ring.size {
-    cutter.is_junction[route[at]]
-      or passes(cutter.ground.roles, route[at - 1], route[at], route[at + 1])
-  } by {
-    prove has_role(cutter.ground.roles, ring, place_of(start + at, ring.size))
-  }
 }
 
 // A ring that had a vertex of an arc would follow it back to a junction.
@@ -393,7 +346,6 @@ proof fn lone_ring_misses_arc(
   claim ring[at] != path[k]
 
   if k > 0 {
-    prove has_role(roles, ring, at) and passes(roles, path[k - 1], path[k], path[k + 1])
     lone_ring_misses_arc(
       roles,
       is_junction,
@@ -414,7 +366,6 @@ proof fn lone_ring_gets_junction(before: Cutter, cutter: Cutter, ring: [Vertex])
   claim cutter.is_between_rings()
 
   prove every arc in 0..cutter.paths.size { cutter.has_arc(arc) } by {
-    prove before.has_arc(arc)
     path = before.paths[arc]
     prove every k in 0..path.size - 1 { ring[0] != path[k] } by {
       lone_ring_misses_arc(before.ground.roles, before.is_junction, ring, 0, path, k)
@@ -427,10 +378,6 @@ proof fn missing_edge_is_new(cutter: Cutter, from: Vertex, next: Vertex) {
   require cutter.has_arcs()
   claim cutter.junction_numbers.get(from) is some(some(_))
     or not cutter.legs_by_edge.has((from, next))
-
-  if cutter.legs_by_edge.get((from, next)) is some(leg) {
-    prove cutter.leaves_by(leg, from, next) and cutter.has_arc(leg.arc)
-  }
 }
 
 proof fn arc_is_added(before: Cutter, cutter: Cutter, path: [Vertex], ends: Ends) {
@@ -473,23 +420,9 @@ proof fn arc_is_added(before: Cutter, cutter: Cutter, path: [Vertex], ends: Ends
   claim cutter.has_arcs()
 
   prove every arc in 0..before.paths.size { cutter.has_arc(arc) } by { prove before.has_arc(arc) }
-  prove cutter.has_arc(before.paths.size)
-  prove every arc, other in before.paths {
-    is_arc(cutter.ground.roles, cutter.is_junction, other)
-      and (path[0] != other[0] or path[1] != other[1])
-      and (path[0] != other[other.size - 1] or path[1] != other[other.size - 2])
-  } by {
-    prove before.has_arc(arc)
-  }
 
   new_arc_has_new_edges(cutter.ground.roles, cutter.is_junction, before.paths, path)
-  prove cutter.network.arc_ends[..before.paths.size] == before.network.arc_ends
-  prove every edge, known in cutter.legs_by_edge { cutter.leaves_by(known, edge.0, edge.1) } by {
-    prove cutter.legs_by_edge.get(edge) == known
-    if before.legs_by_edge.get(edge) is some(earlier) {
-      prove before.leaves_by(earlier, edge.0, edge.1)
-    }
-  }
+  prove every edge, known in cutter.legs_by_edge { cutter.leaves_by(known, edge.0, edge.1) }
 }
 
 proof fn leg_is_on_route(cutter: Cutter, route: [Vertex], done: Int, leg: Leg) {
@@ -506,11 +439,9 @@ proof fn leg_is_on_route(cutter: Cutter, route: [Vertex], done: Int, leg: Leg) {
   claim cutter.junction_numbers[route[done]] == ends_of(cutter.network.arc_ends, leg).from
   claim cutter.junction_numbers[route[end]] == ends_of(cutter.network.arc_ends, leg).to
 
-  prove cutter.has_arc(leg.arc)
   arc_reverses(cutter.ground.roles, cutter.is_junction, cutter.paths[leg.arc])
   course = cutter.course(leg)
   route_follows_arc(cutter.ground.roles, cutter.is_junction, route, done, course, course.size - 1)
-  prove route[done..end + 1] == course and route[end] == course[course.size - 1]
   prove points_of(cutter.network.arcs.closed(), leg) == placed(cutter.ground.places, course)
 }
 
@@ -541,17 +472,12 @@ proof fn leg_is_walked(
   leg_is_on_route(chosen, route, done, leg)
   prove every arc in 0..cutter.paths.size { cutter.has_arc(arc) } by { prove chosen.has_arc(arc) }
   prove cutter.has_arcs()
-  prove cutter.network.walks.items[..before.network.walks.items.size] == before.network.walks.items
-  prove cutter.is_sound()
 
   legs = before.network.walks.open()
   more_arcs_keep_path(before.network.arcs.closed(), cutter.network.arcs.closed(), legs)
-  prove (legs + [leg])[..legs.size] == legs
   prove placed(cutter.ground.places, route[..end])
     == placed(cutter.ground.places, route[..done])
       + placed(cutter.ground.places, route[done..end + 1])[..end - done]
-  prove path_of(cutter.network.arcs.closed(), legs + [leg])
-    == placed(cutter.ground.places, route[..end])
   prove every earlier in legs {
     ends_of(cutter.network.arc_ends, earlier) == ends_of(before.network.arc_ends, earlier)
   }
@@ -590,7 +516,6 @@ proof fn walk_is_closed(ready: Cutter, walked: Cutter, cutter: Cutter, ring: [Ve
   }
 
   network = cutter.network
-  prove network.extends(ready.network)
   prove every arc in 0..cutter.paths.size { cutter.has_arc(arc) } by { prove walked.has_arc(arc) }
   prove cutter.is_sound()
   prove every arc, ends in network.arc_ends {
@@ -607,20 +532,11 @@ proof fn walk_is_closed(ready: Cutter, walked: Cutter, cutter: Cutter, ring: [Ve
     walk_is_kept(ready.network, network, earlier)
   }
 
-  prove is_round(network.arc_ends, network.walks.closed()[index])
   prove every arc, points in network.arcs.closed() { points.size >= 2 } by {
     prove cutter.has_arc(arc)
   }
 
   prove network.is_sound()
-  prove network.is_in_order()
-
-  (points, path) = (
-    placed(cutter.ground.places, ring),
-    path_of(network.arcs.closed(), network.walks.closed()[index]),
-  )
-  prove route_from(ring, start)[..ring.size] == ring[start..] + ring[..start]
-  prove path == points[start..] + points[..start]
 }
 
 proof fn points_have_each_edge_once(cutter: Cutter) {

@@ -8,9 +8,7 @@ pub const least_weights = [
 
 pub proof fn least_weights_add_up(height: Int) {
   require 1 <= height <= max_length + 1
-  claim least_weights[height + 1] == least_weights[height] + least_weights[height - 1] by {
-    cases height
-  }
+  claim least_weights[height + 1] == least_weights[height] + least_weights[height - 1]
 }
 
 // Each node's height, and how many leaves had a parent before each branch was made.
@@ -65,12 +63,6 @@ spec fn share(depth: Int, length: Int) -> Int {
   if 0 <= depth <= length { 1 << (length - depth) } else { 0 }
 }
 
-proof fn shares_double(depth: Int, length: Int) {
-  require 0 <= depth, 1 <= length <= max_length
-  claim share(depth, length) == 2 * share(depth, length - 1) + Int(depth == length)
-  claim if depth < length { share(depth, length) == 2 * share(depth + 1, length) }
-}
-
 proof fn leaves_share_root(tree: Tree, depths: [u8; node_count]) {
   require tree.is_whole(), depths[node_count - 1] == 0
   require every node in 0..node_count - 1 {
@@ -80,13 +72,8 @@ proof fn leaves_share_root(tree: Tree, depths: [u8; node_count]) {
   claim shares_of(depths)[..symbol_count].sum() == 1 << max_length
 
   shares = shares_of(depths)
-  prove every node in 0..node_count - 1 { 2 * shares[node] == shares[tree.parents[node]] } by {
-    shares_double(depths[tree.parents[node]], max_length)
-  }
 
   children_share_branches(tree, shares, symbol_count - 1)
-  prove shares[symbol_count..node_count].sum()
-    == shares[symbol_count..node_count - 1].sum() + shares[node_count - 1]
 }
 
 proof fn children_share_branches(tree: Tree, shares: [Int], made: Int) {
@@ -102,7 +89,6 @@ proof fn children_share_branches(tree: Tree, shares: [Int], made: Int) {
 
   if made > 0 {
     children_share_branches(tree, shares, made - 1)
-    prove has_children(tree.parents, taken, made - 1)
     whole = shares[symbol_count + made - 1]
     halves_add_up(shares, 0, taken[made - 1], taken[made], whole)
     halves_add_up(
@@ -112,8 +98,6 @@ proof fn children_share_branches(tree: Tree, shares: [Int], made: Int) {
       branches_taken(taken, made),
       whole,
     )
-    prove shares[symbol_count..symbol_count + made].sum()
-      == shares[symbol_count..symbol_count + made - 1].sum() + whole
   }
 }
 
@@ -122,14 +106,6 @@ proof fn halves_add_up(shares: [Int], first: Int, start: Int, end: Int, whole: I
     every node in start..end { 2 * shares[node] == whole }
   claim 2 * (shares[first..end].sum() - shares[first..start].sum())
     == if end == start { 0 } else if end == start + 1 { whole } else { 2 * whole }
-
-  if end > start {
-    prove shares[first..start + 1].sum() == shares[first..start].sum() + shares[start]
-  }
-
-  if end > start + 1 {
-    prove shares[first..end].sum() == shares[first..start + 1].sum() + shares[start + 1]
-  }
 }
 
 proof fn order_has_each_symbol(order: [Int]) {
@@ -149,9 +125,7 @@ pub proof fn sum_in_order(order: [Int], ordered: [Int], by_symbol: [Int]) {
 
   claim ordered.sum() == by_symbol.sum()
 
-  permutation_sum(order, range_list(0, symbol_count), symbol => by_symbol.get(symbol) else 0)
   prove ordered == order.map(symbol => by_symbol.get(symbol) else 0)
-  prove by_symbol == range_list(0, symbol_count).map(symbol => by_symbol.get(symbol) else 0)
 }
 
 // How many words of a length are taken, or start with a shorter one.
@@ -174,10 +148,7 @@ proof fn shares_add_up(lengths: [u8]) {
   claim words_up_to(lengths, max_length) == shares_of(lengths).sum()
     and words_up_to(lengths, 0) == 0
 
-  if lengths.last() is some(last) {
-    shares_add_up(lengths[..lengths.size - 1])
-    prove shares_of(lengths) == shares_of(lengths[..lengths.size - 1]) + [share(last, max_length)]
-  }
+  if lengths.last() is some(last) { shares_add_up(lengths[..lengths.size - 1]) }
 }
 
 proof fn one_more_length(lengths: [u8], length: Int) {
@@ -188,10 +159,7 @@ proof fn one_more_length(lengths: [u8], length: Int) {
   claim lengths.count(each => each < length + 1)
     == lengths.count(each => each < length) + lengths.count(each => each == length)
 
-  if lengths.last() is some(last) {
-    one_more_length(lengths[..lengths.size - 1], length)
-    shares_double(last, length)
-  }
+  if lengths.last() is some(last) { one_more_length(lengths[..lengths.size - 1], length) }
 }
 
 proof fn words_fit(lengths: [u8], length: Int) {
@@ -255,8 +223,8 @@ spec fn Code.lists(self, symbol: Symbol) -> Bool {
 
 proof fn one_more_bit(window: u64, length: Int) {
   require 1 <= length <= max_length
-  claim window >> (64 - length) < 1 << length by { cases length }
-  claim length == 1 or (window >> (64 - length)) / 2 == window >> (65 - length) by { cases length }
+  claim window >> (64 - length) < 1 << length
+  claim length == 1 or (window >> (64 - length)) / 2 == window >> (65 - length)
 }
 
 // Once a window's first bits are below their tier's end, it starts with no longer word.
@@ -266,7 +234,6 @@ proof fn no_longer_word(code: Code, window: u64, length: Int, longer: Int) {
   claim window >> (64 - longer) < 2 * code.tiers[longer - 1].end <= code.tiers[longer].end
 
   if longer > length + 1 { no_longer_word(code, window, length, longer - 1) }
-  one_more_bit(window, longer)
 }
 
 proof fn word_is_found(code: Code, window: u64, length: Int) {
@@ -280,7 +247,6 @@ proof fn word_is_found(code: Code, window: u64, length: Int) {
   claim every symbol: Symbol {
     code.starts(window, symbol) == (symbol == code.symbols[place])
   } by {
-    prove code.lists(symbol)
     other = Int(code.lengths[symbol])
     if other > length { no_longer_word(code, window, length, other) }
     if other < length and code.starts(window, symbol) {

@@ -93,14 +93,6 @@ pub proof fn walk_is_kept(earlier: Network, later: Network, index: Int) {
   claim later.ring(index) == earlier.ring(index)
   claim if is_round(earlier.arc_ends, legs) { is_round(later.arc_ends, legs) }
 
-  prove every at, leg in legs {
-    leg == earlier.walks.items[earlier.walks.start_of(index) + at]
-  }
-
-  prove every leg in legs {
-    ends_of(later.arc_ends, leg) == ends_of(earlier.arc_ends, leg)
-  }
-
   more_arcs_keep_path(earlier.arcs.closed(), later.arcs.closed(), legs)
 }
 

@@ -25,9 +25,6 @@ proof fn word_is_listed(model: Model, field: Field, number: u64) {
   spec code = model.learners[Int(field)].code
   claim model.words().of(field, number)
     == bits_of(code.word(class_of(number)), code.length(class_of(number)))
-
-  token = Int(field) * symbol_count + class_of(number)
-  prove token / symbol_count == Int(field) and token % symbol_count == class_of(number)
 }
 
 // To a proof, this is none if it would panic.
@@ -74,8 +71,6 @@ proof fn one_more_event(log: [Event], event: Event) {
   claim bits_for(log + [event]) == bits_for(log) + event_bits(log, event)
   claim model_after(log + [event])
     == if model_after(log) is some(model) { model.after(event) } else { none }
-
-  prove (log + [event])[..log.size] == log
 }
 
 proof fn earlier_events_are_written(log: [Event], count: Int) {
@@ -83,11 +78,7 @@ proof fn earlier_events_are_written(log: [Event], count: Int) {
   decreases log.size - count
   claim model_after(log[..count]) is not none and bits_for(log[..count]).is_prefix_of(bits_for(log))
 
-  if count < log.size {
-    earlier_events_are_written(log, count + 1)
-    prove log[..count + 1] == log[..count] + [log[count]]
-    one_more_event(log[..count], log[count])
-  }
+  if count < log.size { earlier_events_are_written(log, count + 1) }
 }
 
 proof fn byte_is_moved(bytes: [u8], latest: u64, held: Int) {
@@ -97,20 +88,11 @@ proof fn byte_is_moved(bytes: [u8], latest: u64, held: Int) {
   claim bits_in(longer, 0, 8 * longer.size) + bits_of(latest, held - 8)
     == bits_in(bytes, 0, 8 * bytes.size) + bits_of(latest, held)
 
-  prove every at in 0..8 * bytes.size { bits.bit_at(longer, at) == bits.bit_at(bytes, at) }
   prove every at in 0..8 {
     bits.bit_at(longer, 8 * bytes.size + at) == bitstream.bit_of(latest, held - 1 - at)
   } by {
-    prove (8 * bytes.size + at) / 8 == bytes.size and (8 * bytes.size + at) % 8 == at
-    prove Int(u8.wrap(latest >> (held - 8)) >> (7 - at)) % 2
-        == Int(has_bit(latest, held - 1 - at)) by {
-      cases at
-    }
+    prove Int(u8.wrap(latest >> (held - 8)) >> (7 - at)) % 2 == Int(has_bit(latest, held - 1 - at))
   }
-
-  prove bits_in(longer, 0, 8 * longer.size)
-    == bits_in(bytes, 0, 8 * bytes.size) + bits_of(latest, held)[..8]
-  prove bits_of(latest, held - 8) == bits_of(latest, held)[8..]
 }
 
 proof fn halves_make_middle(middle: u64, width: Int) {
@@ -119,30 +101,14 @@ proof fn halves_make_middle(middle: u64, width: Int) {
   claim bits_of(middle, width)
     == bits_of(middle >> 32, width - 32) + bits_of(middle & 0xffff_ffff, 32)
 
-  prove ((middle >> 32) <<% 32) | (middle & 0xffff_ffff) == middle
-
   bits_join(middle >> 32, width - 32, middle & 0xffff_ffff, 32)
-}
-
-proof fn padding_is_zero(bytes: [u8], stream: [Int], padding: Int) {
-  require padding >= 0, bits_in(bytes, 0, 8 * bytes.size) == stream + bits_of(0, padding)
-  claim bits_in(bytes, 0, stream.size) == stream
-    and bits_in(bytes, stream.size, 8 * bytes.size) == bits_of(0, padding)
-
-  prove bits_in(bytes, 0, stream.size) == bits_in(bytes, 0, 8 * bytes.size)[..stream.size]
-  prove bits_in(bytes, stream.size, 8 * bytes.size)
-    == bits_in(bytes, 0, 8 * bytes.size)[stream.size..]
 }
 
 proof fn same_bits_are_same_number(a: u64, b: u64, width: Int) {
   require 0 <= width < 64, a >> width == 0, b >> width == 0, bits_of(a, width) == bits_of(b, width)
   claim a == b
 
-  prove every place in 0..64 { has_bit(a, place) == has_bit(b, place) } by {
-    if place < width {
-      prove bits_of(a, width)[width - 1 - place] == bits_of(b, width)[width - 1 - place]
-    }
-  }
+  prove every place in 0..64 { has_bit(a, place) == has_bit(b, place) }
 }
 
 proof fn planned_number_is_next(reader: Reader, field: Field, number: u64) {
@@ -152,15 +118,7 @@ proof fn planned_number_is_next(reader: Reader, field: Field, number: u64) {
   claim reader.position + expected.size <= 8 * reader.bytes.size
   claim bits_in(reader.bytes, reader.position, reader.position + expected.size) == expected
 
-  unfold reader.is_on_plan()
-  prove reader.plan[..reader.log.size + 1] == reader.log + [:number(field, number)]
   earlier_events_are_written(reader.plan, reader.log.size + 1)
-  one_more_event(reader.log, :number(field, number))
-  prove bits_for(reader.plan)[reader.position..reader.position + expected.size] == expected
-  prove bits_in(reader.bytes, reader.position, reader.position + expected.size)
-    == bits_in(reader.bytes, 0, bits_for(reader.plan).size)[
-      reader.position..reader.position + expected.size
-    ]
 }
 
 proof fn number_is_found(
@@ -191,9 +149,7 @@ proof fn number_is_found(
   (word, size) = (u64(code.word(class_of(number))), code.length(class_of(number)))
   code.word_fits(class_of(number))
   window_has_bits(window, bytes, start, size)
-  prove bits_in(bytes, start, start + size) == expected[..size]
   same_bits_are_same_number(window >> 1 >> (63 - size), word, size)
   prove code.starts(window, class_of(number))
-  prove bits_in(bytes, start + length, start + length + width) == expected[size..]
   same_bits_are_same_number(middle, middle_of(number), width)
 }

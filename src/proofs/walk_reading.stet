@@ -116,7 +116,6 @@ proof fn exit_is_listed(arc_ends: [Ends], known_arcs: Int, leg: Leg) {
     == leg
 
   if leg.arc < known_arcs - 1 { exit_is_listed(arc_ends, known_arcs - 1, leg) }
-  one_more_arc(arc_ends, known_arcs - 1)
 }
 
 proof fn leg_has_move(network: Network, known: Known, leg: Leg, heading: Heading, is_last: Bool) {
@@ -152,7 +151,6 @@ proof fn leg_is_added(earlier: Network, network: Network, leg: Leg) {
       - 1
 
   more_arcs_keep_path(earlier.arcs.closed(), network.arcs.closed(), earlier.walks.open())
-  prove network.walks.open()[..earlier.walks.open().size] == earlier.walks.open()
 }
 
 proof fn sent_path_is_known(decoder: Decoder, ring: Int) {
@@ -182,7 +180,6 @@ proof fn walk_is_added(first: Decoder, walked: Decoder, decoder: Decoder, offset
 
   claim network.is_sound()
 
-  prove network.extends(first.network())
   prove every index in 0..before.walks.count() {
     network.start_offsets[index]
       < path_of(network.arcs.closed(), network.walks.closed()[index]).size

@@ -207,10 +207,7 @@ proof fn earlier_legs_are_in_order(legs: [Leg], count: Int) {
   decreases legs.size - count
   claim are_legs_in_order(legs[..count]) and arcs_in(legs[..count]) <= arcs_in(legs)
 
-  if count < legs.size {
-    earlier_legs_are_in_order(legs, count + 1)
-    prove legs[..count + 1][..count] == legs[..count]
-  }
+  if count < legs.size { earlier_legs_are_in_order(legs, count + 1) }
 }
 
 proof fn earlier_ends_are_in_order(arc_ends: [Ends], count: Int) {
@@ -219,10 +216,7 @@ proof fn earlier_ends_are_in_order(arc_ends: [Ends], count: Int) {
   claim are_ends_in_order(arc_ends[..count])
     and junctions_in(arc_ends[..count]) <= junctions_in(arc_ends)
 
-  if count < arc_ends.size {
-    earlier_ends_are_in_order(arc_ends, count + 1)
-    prove arc_ends[..count + 1][..count] == arc_ends[..count]
-  }
+  if count < arc_ends.size { earlier_ends_are_in_order(arc_ends, count + 1) }
 }
 
 proof fn leg_is_in_order(network: Network, ring: Int, at: Int) {
@@ -249,17 +243,8 @@ proof fn leg_is_in_order(network: Network, ring: Int, at: Int) {
       and junctions_in(network.arc_ends[..arcs + 1]) == max(junctions, max(ends.from, ends.to) + 1)
   }
 
-  prove is_round(network.arc_ends, legs_of(network, ring)) and leg == network.walks.items[count]
-  earlier_legs_are_in_order(network.walks.items, count)
   earlier_legs_are_in_order(network.walks.items, count + 1)
-  prove network.walks.items[..count + 1][..count] == network.walks.items[..count]
-  earlier_ends_are_in_order(network.arc_ends, arcs)
-  if leg.arc < arcs {
-    prove network.arc_ends[..arcs][leg.arc] == network.arc_ends[leg.arc]
-  } else {
-    earlier_ends_are_in_order(network.arc_ends, arcs + 1)
-    prove network.arc_ends[..arcs + 1][..arcs] == network.arc_ends[..arcs]
-  }
+  if leg.arc < arcs {} else { earlier_ends_are_in_order(network.arc_ends, arcs + 1) }
 }
 
 proof fn walk_starts(network: Network, known: Known, ring: Int) {
@@ -267,8 +252,6 @@ proof fn walk_starts(network: Network, known: Known, ring: Int) {
   claim legs_of(network, ring).size > 0 and junction_on(network, ring, 0) <= known.junctions
   claim junction_on(network, ring, 0) < network.junctions.size
   claim known.after_start(network, ring).is_on(network, ring, 0)
-
-  prove is_round(network.arc_ends, legs_of(network, ring))
 
   leg_is_in_order(network, ring, 0)
 }
@@ -299,8 +282,6 @@ proof fn one_more_arc(arc_ends: [Ends], arc: Size) {
     exits_of(arc_ends[..arc + 1], junction)
       == exits_of(arc_ends[..arc], junction) + new_exits(arc_ends[arc], arc, junction)
   }
-
-  prove arc_ends[..arc + 1][..arc] == arc_ends[..arc]
 }
 
 proof fn unreached_junction_has_no_exits(arc_ends: [Ends], junction: Int) {

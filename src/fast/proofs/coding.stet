@@ -49,8 +49,8 @@ spec fn Tables.bits_for(self, token: Token, half: u64) -> [Int] {
 
 proof fn class_has_parts(class: Int) {
   require 0 <= class < symbol_count
-  claim middle_widths[class] == middle_width(class) by { cases class }
-  claim highest_bits[class] == (u64(1) << (class / 2)) >> 1 by { cases class }
+  claim middle_widths[class] == middle_width(class)
+  claim highest_bits[class] == (u64(1) << (class / 2)) >> 1
 }
 
 // A number's token and half give the bits that FORMAT.md does.
@@ -60,7 +60,6 @@ proof fn number_is_spelled(tables: Tables, token: Token, half: u64, field: Field
     and tables.bits_for(token, half) == tables.all_words().number_bits(field, number)
 
   class_has_parts(class_of(number))
-  prove token % symbol_count == class_of(number)
   prove (number >> 1) ^ ((u64(1) << (class_of(number) / 2)) >> 1) == middle_of(number) by bits
 }
 
@@ -76,20 +75,13 @@ proof fn flips_give_bits(tables: Tables, token: Token, half: u64) {
       and bits_of(half ^ tables.flips[token], width) == tables.bits_for(token, half)
   }
 
-  class_has_parts(class)
   (word, middle, shift) =
     (u64(tables.words[token]), half ^ highest_bits[class], Int(middle_widths[class]))
-  highest_bit_is_dropped(half)
   if width <= max_store {
     join_fits(word, width - shift, middle, shift)
     prove half ^ tables.flips[token] == (word <<% shift) ^ middle
     bits_join(word, width - shift, middle, shift)
   }
-}
-
-proof fn highest_bit_is_dropped(half: u64) {
-  require half.bit_width() < 64
-  claim (half ^ ((u64(1) << half.bit_width()) >> 1)) >> max(half.bit_width() - 1, 0) == 0 by bits
 }
 
 proof fn join_fits(high: u64, high_width: Int, low: u64, low_width: Int) {
@@ -140,27 +132,16 @@ proof fn store_adds_bits(before: [u8], after: [u8], size: Size, latest: u64, fil
   claim bits_in(after, 0, 8 * (size + filled / 8)) + bits_of(latest, filled % 8)
     == bits_in(before, 0, 8 * size) + bits_of(latest, filled)
 
-  prove every at in 0..8 * size { bit_at(after, at) == bit_at(before, at) } by {
-    prove after[..size][at / 8] == before[..size][at / 8]
-  }
+  prove every at in 0..8 * size { bit_at(after, at) == bit_at(before, at) }
 
   prove every at in 0..filled {
     bit_at(after, 8 * size + at) == bit_of(latest, filled - 1 - at)
   } by {
     word = latest <<% (64 - filled)
     prove (8 * size + at) / 8 == size + at / 8 and (8 * size + at) % 8 == at % 8
-    prove after[size + at / 8] == u8.wrap(word >> (56 - 8 * (at / 8)))
     prove Int(u8.wrap(word >> (56 - 8 * (at / 8))) >> (7 - at % 8)) % 2
-        == Int(has_bit(word, 63 - at)) by {
-      cases at
-    }
-
-    prove has_bit(word, 63 - at) == has_bit(latest, filled - 1 - at)
+      == Int(has_bit(word, 63 - at))
   }
-
-  prove bits_in(after, 0, 8 * (size + filled / 8))
-    == bits_in(before, 0, 8 * size) + bits_of(latest, filled)[..filled - filled % 8]
-  prove bits_of(latest, filled % 8) == bits_of(latest, filled)[filled - filled % 8..]
 }
 
 // An arc's strides, and how many of its points come before the offers in question.
@@ -194,28 +175,11 @@ proof fn offers_are_for_arc(offers: Offers, all: [Stride], start: Size, strides:
     start + strides.size <= min(all.size, window + lead),
     strides == all[start..start + strides.size]
   claim have_points(offers, start, start + strides.size - lead, strides, 0)
-
-  prove every at in start..start + strides.size - lead {
-    has_point(offers, at, strides, at - start)
-  } by {
-    unfold has_point(offers, at, strides, at - start)
-    prove offers.are_right(at, all[at], all[at + 1], all[at + 2])
-  }
 }
 
 proof fn offers_are_for_part(offers: Offers, strides: [Stride], done: Size, size: Size) {
   require done + size + lead <= strides.size, size <= window, are_for(offers, strides[done..])
   claim have_points(offers, 0, size, strides, done)
-
-  prove every at in 0..size { has_point(offers, at, strides, done + at) } by {
-    unfold has_point(offers, at, strides, done + at)
-    prove offers.are_right(
-      at,
-      strides[done..][at],
-      strides[done..][at + 1],
-      strides[done..][at + 2],
-    )
-  }
 }
 
 spec fn predictor_for(choice: Choice) -> Predictor {
@@ -258,7 +222,6 @@ proof fn offer_is_spelled(model: Model, row: Int, at: Int, field: Field, number:
     field,
     leb128.zigzag(number),
   )
-  flips_give_bits(model.tables, model.offers.tokens[row][at], model.offers.halves[row][at])
 }
 
 proof fn point_is_spelled(model: Model, choice: Choice, at: Int, strides: [Stride], point: Int) {
@@ -274,10 +237,8 @@ proof fn point_is_spelled(model: Model, choice: Choice, at: Int, strides: [Strid
   claim model.point_cost(choice, at)
     == model.offer_bits(row, at).size + model.offer_bits(row + 1, at).size
 
-  unfold has_point(model.offers, at, strides, point)
   heading = Heading { last: step_of(strides[point + 1]), before_last: step_of(strides[point]) }
   (predicted, step) = (predictor_for(choice).predict(heading), step_of(strides[point + 2]))
-  prove model.offers.has_offer(row, at, predicted, step) by { cases choice }
   offer_is_spelled(model, row, at, fields_for(predicted).0, predicted.residual(step).first)
   offer_is_spelled(model, row + 1, at, fields_for(predicted).1, predicted.residual(step).second)
   prove model.tables.all_words().point_bits(predictor_for(choice), heading, step)
@@ -298,16 +259,4 @@ proof fn cheapest_is_added(
       + tables.predictor_bits(choice)
       + tables.points_bits(choice, strides, strides.size - lead)
   claim tables.all_words().add_cheapest(before, steps_of(strides), after)
-
-  (words, steps) = (tables.all_words(), steps_of(strides))
-  prove every other: Predictor {
-    words.arc_bits(other, steps).size == cost_of(costs, Int(other))
-  } by {
-    cases other
-  }
-
-  prove after == before + words.arc_bits(predictor_for(choice), steps)
-  prove every other: Predictor {
-    words.arc_bits(predictor_for(choice), steps).size <= words.arc_bits(other, steps).size
-  }
 }

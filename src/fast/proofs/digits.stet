@@ -57,9 +57,7 @@ spec fn value_of_word(word: u64) -> Int {
     + low_nibble(word, 7)
 }
 
-proof fn nibbles_add_up(word: u64) {
-  claim value_of_nibbles(word, 8) == value_of_word(word) by { unfold value_of_nibbles(word, 8) 9 }
-}
+proof fn nibbles_add_up(word: u64) { claim value_of_nibbles(word, 8) == value_of_word(word) }
 
 // Zeros in front of some digits don't change their value.
 proof fn nibbles_have_value(word: u64, text: [u8], start: Int, count: Int, done: Int) {
@@ -72,7 +70,6 @@ proof fn nibbles_have_value(word: u64, text: [u8], start: Int, count: Int, done:
   claim value_of_nibbles(word, done) == value(text, start, start + max(done - 8 + count, 0))
 
   if done > 0 { nibbles_have_value(word, text, start, count, done - 1) }
-  if done > 8 - count { value_grows(text, start, start + done - 8 + count) }
 }
 
 proof fn spots_add(corner: Point, point: Point) {
@@ -81,39 +78,15 @@ proof fn spots_add(corner: Point, point: Point) {
   claim spot_of(corner) == spot_of(point) -% (point.x - corner.x + ((point.y - corner.y) << 32))
 }
 
-proof fn value_grows(text: [u8], start: Int, end: Int) {
-  require start < end, are_digits(text, start, end)
-  claim value(text, start, end) == 10 * value(text, start, end - 1) + (text[end - 1] - '0')
-}
-
-proof fn short_values(text: [u8], start: Int) {
-  require 0 <= start <= text.size - 8
-  claim value(text, start, start) == 0
-  claim every count in 1..9 {
-    if are_digits(text, start, start + count) {
-      value(text, start, start + count)
-        == 10 * value(text, start, start + count - 1) + (text[start + count - 1] - '0')
-    }
-  } by {
-    value_grows(text, start, start + count)
-  }
-}
-
 proof fn value_splits(text: [u8], start: Int, middle: Int, end: Int) {
   require start <= middle <= end <= middle + 8, are_digits(text, start, end)
   decreases end - middle
   claim value(text, start, end)
-      == value(text, start, middle) * scales[end - middle] + value(text, middle, end) by {
-    cases end - middle
-  }
+    == value(text, start, middle) * scales[end - middle] + value(text, middle, end)
 
-  claim value(text, middle, end) < scales[end - middle] by { cases end - middle }
+  claim value(text, middle, end) < scales[end - middle]
 
-  if middle < end {
-    value_splits(text, start, middle, end - 1)
-    value_grows(text, start, end)
-    value_grows(text, middle, end)
-  }
+  if middle < end { value_splits(text, start, middle, end - 1) }
 }
 
 const scales = [1, 10, 100, 1000, 10_000, 100_000, 1_000_000, 10_000_000, 100_000_000]
@@ -123,10 +96,6 @@ proof fn last_eight_split(text: [u8], start: Int, end: Int) {
   claim parsed_int(text[start..end])
     == value(text, start, end - 8) * pattern_reach + value_of_eight(text, end - 8)
   claim 0 <= value_of_eight(text, end - 8) < pattern_reach
-
-  value_splits(text, start, end - 8, end)
-  short_values(text, end - 8)
-  prove value(text, end - 8, end) == value_of_eight(text, end - 8)
 }
 
 proof fn large_number_splits(text: [u8], start: Int, end: Int, number: Int) {
@@ -135,11 +104,7 @@ proof fn large_number_splits(text: [u8], start: Int, end: Int, number: Int) {
   claim number == value(text, start, end - 8) * pattern_reach + value_of_eight(text, end - 8)
   claim 0 <= value_of_eight(text, end - 8) < pattern_reach and number < 1_000_000 * pattern_reach
 
-  prove text[start] != '-'
-
-  if end - start < 8 { value_splits(text, start, start, end) }
   last_eight_split(text, start, end)
-  value_splits(text, start, start, end - 8)
 }
 
 spec fn Pattern.is_free(self, at: Int) -> Bool {
@@ -181,7 +146,6 @@ proof fn match_is_read(pattern: Pattern, text: [u8]) {
   }
 
   space = pattern.x_at + 8
-  prove text[..pattern.x_at] == pattern.text[..pattern.x_at]
   prove text[space + 1..pattern.y_at] == pattern.text[space + 1..pattern.y_at]
   last_eight_split(text, 0, space)
   last_eight_split(text, space + 1, pattern.point_size)
@@ -194,5 +158,4 @@ proof fn match_is_read(pattern: Pattern, text: [u8]) {
   prove spot_of(point) == Int.wrap(
     pattern.base + value_of_eight(text, pattern.x_at) + (value_of_eight(text, pattern.y_at) << 32)
   )
-  prove is_point_with(space, text[..pattern.point_size], point)
 }

@@ -5,21 +5,9 @@ spec fn has_each_class(order: Order) -> Bool {
   is_permutation(order.map(class => Int(class)), range_list(0, symbol_count))
 }
 
-proof fn ascending_has_each_class() {
-  claim has_each_class(ascending)
-
-  unfold has_each_class(ascending)
-  prove every at in 0..symbol_count { ascending[at] == at } by { cases at }
-  prove ascending.map(class => Int(class)) == range_list(0, symbol_count)
-}
-
 proof fn every_class_has_length(order: Order, lengths: [Length; symbol_count]) {
   require has_each_class(order), every at in 0..symbol_count { lengths[order[at]] > 0 }
-  claim every class in 0..symbol_count { lengths[class] > 0 } by {
-    unfold has_each_class(order)
-    prove range_list(0, symbol_count).has(class)
-    prove order.map(each => Int(each)).has(class)
-  }
+  claim every class in 0..symbol_count { lengths[class] > 0 }
 }
 
 spec fn is_ascending(keys: [u32]) -> Bool {
@@ -48,7 +36,6 @@ proof fn key_is_moved(before: [u32; symbol_count], keys: [u32; symbol_count], pl
   claim is_permutation(keys, before)
 
   prove keys[..] == before[..place] + [before[at]] + before[place..at] + before[at + 1..]
-  prove before[..] == before[..place] + before[place..at] + [before[at]] + before[at + 1..]
 }
 
 proof fn keys_come_apart(
@@ -73,33 +60,17 @@ proof fn keys_come_apart(
 
   claim has_each_class(order) and are_leaves(leaves)
 
-  unfold has_each_class(earlier)
-  unfold has_each_class(order)
   prove order.map(class => Int(class)) == sorted.map(key => Int(key % symbol_count))
   prove earlier.map(class => Int(class)) == unsorted.map(key => Int(key % symbol_count))
   prove is_permutation(
     sorted.map(key => Int(key % symbol_count)),
     unsorted.map(key => Int(key % symbol_count)),
   )
-  prove every key in unsorted { key / symbol_count == weights[key % symbol_count] }
-  prove every at in 0..symbol_count { leaves[at] == weights[order[at]] } by {
-    prove unsorted.has(sorted[at])
-  }
 
   huffman.sum_in_order(order.map(class => Int(class)), leaves.map(leaf => Int(leaf)), weights)
 }
 
 spec fn count_of(lengths: [u8], length: Int) -> Int { lengths.count(each => each == length) }
-
-proof fn one_more_class(lengths: [Length; symbol_count], class: Int) {
-  require 0 <= class < symbol_count
-  claim every other in 1..max_length + 1 {
-    count_of(lengths[..class + 1], other)
-      == count_of(lengths[..class], other) + Int(lengths[class] == other)
-  }
-
-  claim count_of(lengths[..class + 1], lengths[class]) <= count_of(lengths, lengths[class])
-}
 
 // How many leaves have a parent once there are `made` branches.
 spec fn Tree.leaves(self, made: Int) -> Int {
@@ -130,9 +101,7 @@ proof fn leaves_grow(tree: Tree, fewer: Int, made: Int) {
   claim 0 <= tree.leaves(fewer) <= tree.leaves(made) <= symbol_count
     and tree.joined[fewer] <= tree.joined[made]
 
-  counts_grow(tree, 0, fewer)
   counts_grow(tree, fewer, made)
-  counts_grow(tree, made, symbol_count - 1)
 }
 
 proof fn counts_grow(tree: Tree, fewer: Int, made: Int) {
@@ -212,9 +181,6 @@ proof fn pairs_are_made(weights: [u32; symbol_count], builder: Builder, next: Pr
   claim builder.is_at(next, weights)
 
   ones_come_first(weights, next.leaf)
-  prove weights[..next.leaf].sum() == next.leaf
-    and builder.branches[0..next.made].sum() == 2 * next.made
-  prove weights.sum() == weights[..next.leaf].sum() + weights[next.leaf..].sum()
 }
 
 proof fn lightest_are_light(
@@ -231,7 +197,7 @@ proof fn lightest_are_light(
   spec left = weights[next.leaf + 2 - branch_count..].sum()
     + builder.branches[next.branch + branch_count..next.made].sum()
   claim next.made < symbol_count - 1 and min(first, second) >= builder.floor
-  claim left >= 0 and first + second + left <= max_total_weight by { cases branch_count }
+  claim left >= 0 and first + second + left <= max_total_weight
 }
 
 proof fn branch_is_made(
@@ -261,12 +227,8 @@ proof fn branch_is_made(
 
   lightest_are_light(before, last, weights, first, second, branch_count)
   height = builder.heights[next.made]
-  prove 1 <= height <= max_length + 1
   prove next.branch == 0 or before.branches[next.branch - 1] <= builder.floor
   prove builder.floor >= least_weights[height] and before.floor >= least_weights[height - 1]
   least_weights_add_up(height)
-  prove first + second >= least_weights[height + 1] and height <= max_length
   prove is_joined(builder.joined, builder.heights, next.made)
-  prove builder.branches[next.branch..next.made]
-    == before.branches[next.branch..last.made] + [builder.branches[last.made]]
 }

@@ -28,11 +28,6 @@ proof fn right_offer_is_kept(
 ) {
   require after.are_kept(before, end), 0 <= at < min(end, window), before.are_right(at, a, b, c)
   claim after.are_right(at, a, b, c)
-
-  prove every row in 0..row_count {
-    after.halves[row][at] == before.halves[row][at]
-      and after.tokens[row][at] == before.tokens[row][at]
-  }
 }
 
 proof fn lane_is_added(before: Offers, after: Offers, start: Size, strides: [Stride], lane: Size) {
@@ -73,18 +68,6 @@ proof fn right_offers_grow(
   require after.are_right_from(start, strides[start..][..count + 2], count)
   claim every at in 0..start + count {
     after.are_right(at, strides[at], strides[at + 1], strides[at + 2])
-  } by {
-    if at < start {
-      right_offer_is_kept(before, after, start, at, strides[at], strides[at + 1], strides[at + 2])
-    } else {
-      block = strides[start..][..count + 2]
-      prove after.are_right(
-        start + (at - start),
-        block[at - start],
-        block[at - start + 1],
-        block[at - start + 2],
-      )
-    }
   }
 }
 

@@ -58,35 +58,14 @@ proof fn halves_join(low: u32, high: u32) {
   ]
 }
 
-proof fn one_more_digit(number: Int) {
-  require number >= 0
-  claim decimal(number)
-    == if number < 10 { [digit(number)] } else { decimal(number / 10) + [digit(number)] }
-}
-
 proof fn short_number(number: Int) {
   require 0 <= number < 10_000
   claim decimal(number) == four_of(number)[zeros_in(number)..]
-
-  one_more_digit(number)
-  one_more_digit(number / 10)
-  one_more_digit(number / 100)
-  one_more_digit(number / 1000)
-  prove number / 10 / 10 == number / 100 and number / 100 / 10 == number / 1000
 }
 
 proof fn four_more_digits(number: Int) {
   require number >= 10_000
   claim decimal(number) == decimal(number / 10_000) + four_of(number % 10_000)
-
-  one_more_digit(number)
-  one_more_digit(number / 10)
-  one_more_digit(number / 100)
-  one_more_digit(number / 1000)
-  prove number / 10 / 10 == number / 100
-    and number / 100 / 10 == number / 1000
-    and number / 1000 / 10 == number / 10_000
-  prove four_of(number % 10_000) == four_of(number)
 }
 
 proof fn eight_more_digits(number: Int) {
@@ -94,10 +73,6 @@ proof fn eight_more_digits(number: Int) {
   claim decimal(number) == decimal(number / eight_digits) + eight_of(number % eight_digits)
 
   four_more_digits(number)
-  four_more_digits(number / 10_000)
-  prove number / 10_000 / 10_000 == number / eight_digits
-  prove number % eight_digits / 10_000 == number / 10_000 % 10_000
-    and number % eight_digits % 10_000 == number % 10_000
 }
 
 proof fn zeros_are_counted(digits: u64, zeros: Int) {
@@ -108,7 +83,6 @@ proof fn zeros_are_counted(digits: u64, zeros: Int) {
   claim bytes_of(digits >> (8 * zeros))[..8 - zeros] == bytes_of(digits)[zeros..]
 
   prove every at in 0..8 { at >= zeros or u8.wrap(digits >> (8 * at)) == '0' } by bits
-  prove zeros == 7 or u8.wrap(digits >> (8 * zeros)) != '0' by bits
   prove every at in 0..8 {
     at + zeros >= 8
       or u8.wrap((digits >> (8 * zeros)) >> (8 * at)) == u8.wrap(digits >> (8 * (at + zeros)))
@@ -123,30 +97,11 @@ proof fn zeros_are_dropped(number: Int, zeros: Int) {
 
   (high, low) = (number / 10_000, number % 10_000)
   short_number(high)
-  short_number(low)
-  first_digit_of_four(high)
-  first_digit_of_four(low)
-  prove every at in 0..4 {
-    eight_of(number)[at] == four_of(high)[at] and eight_of(number)[4 + at] == four_of(low)[at]
-  }
 
-  if number >= 10_000 {
-    four_more_digits(number)
-    prove eight_of(number)[zeros_in(high)] != '0'
-    prove zeros == zeros_in(high)
-  } else {
-    prove low == 0 or eight_of(number)[4 + zeros_in(low)] != '0'
-    prove zeros == 4 + zeros_in(low)
-  }
+  if number >= 10_000 { four_more_digits(number) }
 }
 
 spec fn zeros_in(number: Int) -> Int { Int(number < 10) + Int(number < 100) + Int(number < 1000) }
-
-proof fn first_digit_of_four(number: Int) {
-  require 0 <= number < 10_000
-  claim every at in 0..4 { at >= zeros_in(number) or four_of(number)[at] == '0' }
-  claim (number == 0) == (four_of(number)[zeros_in(number)] == '0')
-}
 
 proof fn comma_is_dropped(out: [u8], end: Int, text: [u8]) {
   require 0 <= end <= out.size, out[..end] == text + ", ".bytes

@@ -50,8 +50,6 @@ proof fn number_has_bits(codes: [Code; field_count], field: Field, class: Class,
     == word_of(codes[Int(field)], class) + bits_of(middle, middle_width(class))
 
   parts_make_number(class, middle)
-  token = Int(field) * symbol_count + class
-  prove token / symbol_count == Int(field) and token % symbol_count == class
 }
 
 // The flips take away the word, and add the number's highest and lowest bits.
@@ -62,10 +60,7 @@ proof fn flips_give_number(class: Class, word: u64, taken: u64) {
   require width <= 28, taken < 1 << 28, taken >> width == word
 
   claim middle >> width == 0 and taken == (word <<% width) | middle
-  claim (2 * taken) ^ (from_parts(class, 0) ^ (word <<% (width + 1)))
-      == from_parts(class, middle) by {
-    cases class
-  }
+  claim (2 * taken) ^ (from_parts(class, 0) ^ (word <<% (width + 1))) == from_parts(class, middle)
 }
 
 proof fn entry_has_number(
@@ -105,9 +100,7 @@ proof fn entry_has_number(
 proof fn shifts_agree(window: u64, length: Int, width: Int) {
   require 0 <= length <= index_bits, 0 <= width, 0 < length + width <= 28
   claim (window >> (64 - length - width)) >> width
-      == (window >> (64 - index_bits)) >> (index_bits - length) by {
-    cases length
-  }
+    == (window >> (64 - index_bits)) >> (index_bits - length)
 }
 
 proof fn flips_are_small(class: Class, word: Int, length: Int) {
@@ -116,5 +109,5 @@ proof fn flips_are_small(class: Class, word: Int, length: Int) {
     length + middle_width(class) <= 28,
     length > 0
   claim word << (middle_width(class) + 1) < 1 << 29
-  claim from_parts(class, 0) ^ u64(word << (middle_width(class) + 1)) < 1 << 29 by { cases class }
+  claim from_parts(class, 0) ^ u64(word << (middle_width(class) + 1)) < 1 << 29
 }

@@ -45,16 +45,6 @@ proof fn ring_is_added(before: Sheet, after: Sheet) {
   require after.ring_ends == before.ring_ends + [u32(after.spots.size)]
   claim after.is_whole()
   claim after.rings() == before.rings() + [restored(after.anchor, after.spots[before.spots.size..])]
-
-  points = restored(after.anchor, after.spots)
-  prove points[..before.spots.size] == restored(before.anchor, before.spots)
-  prove every ring in 0..before.ring_ends.size {
-    ring_of(points, after.ring_ends, ring)
-      == ring_of(restored(before.anchor, before.spots), before.ring_ends, ring)
-  }
-
-  prove ring_of(points, after.ring_ends, before.ring_ends.size)
-    == restored(after.anchor, after.spots[before.spots.size..])
 }
 
 proof fn point_is_listed(
@@ -72,21 +62,13 @@ proof fn point_is_listed(
   require is_point(text[cut..cut + lookahead][..comma], point),
     is_comma(text[cut..cut + lookahead][comma..size])
   claim are_points(text, start, cut + size, points + [point])
-
-  prove text[cut..cut + lookahead][..comma] == text[cut..cut + comma]
-  prove is_point(text[cut..cut + comma], point) and is_comma(text[cut + comma..cut + size])
-  prove (points + [point])[..points.size] == points
 }
 
 proof fn ring_is_closed(text: [u8], start: Int, cut: Int, size: Int, ring: [Point]) {
   require 0 < start <= cut <= text.size - lookahead, 0 <= size < lookahead, ring.size > 0
   require text[start - 1] == '(', are_points(text, start, cut, ring)
   require is_point(text[cut..cut + lookahead][..size], ring[0]), text[cut + size] == ')'
-  claim is_ring(text, start - 1, cut + size + 1, ring) by {
-    unfold is_ring(text, start - 1, cut + size + 1, ring)
-  }
-
-  prove text[cut..cut + lookahead][..size] == text[cut..cut + size]
+  claim is_ring(text, start - 1, cut + size + 1, ring)
 }
 
 proof fn ring_is_listed(
@@ -108,24 +90,4 @@ proof fn ring_is_listed(
   }
 
   claim are_rings(text, start, end, rings + [ring])
-
-  prove end <= text.size by { unfold is_ring(text, cut, end, ring) }
-  prove (rings + [ring])[..rings.size] == rings
-}
-
-proof fn line_is_added(
-  text: [u8],
-  start: Int,
-  cut: Int,
-  end: Int,
-  counts: [u32],
-  rings: [[Point]],
-  more: [[Point]],
-) {
-  require start <= cut < end, more.size < 1 << 32
-  require are_lines(text, start, cut, counts, rings), is_line(text, cut, end, more)
-  claim are_lines(text, start, end, counts + [u32(more.size)], rings + more)
-
-  prove (counts + [u32(more.size)])[..counts.size] == counts
-  prove (rings + more)[..rings.size] == rings and (rings + more)[rings.size..] == more
 }
