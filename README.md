@@ -53,23 +53,54 @@ at a fifth to a tenth of the speed and in up to six times the memory. Above all,
 file, and an extract in which some ring reaches more than 268 km from its first point.
 
 ## How sure it is
-**Proved,** for every input:
-- Of the three counts of bits for an arc, the predictor that's chosen has the lowest. That a count
-  is what's really written is only tested.
-- A junction is restored from its name.
-- In the plain code, a corner is restored exactly from its two stored numbers, given the same
-  prediction, and that arithmetic can't overflow. A number is restored from its class and its
-  remaining bits. The fast path has its own arithmetic for both, which is only tested.
+The claims are at the top of the functions that they're about, and their lemmas are in `src/proofs/`
+and `src/fast/proofs/`. Both implementations are proved against `src/spelling.stet`, for the text,
+and `src/bitstream.stet`, for the bits. No proof covers time or memory.
+
+**Proved of the plain code,** for every input:
+- **The round trip.** Whatever file it makes of some polygons, it unpacks to exactly those, with the
+  same vertices, starting points, directions, holes and order. This doesn't rest on `pack`'s check.
+  That packing finishes, and doesn't panic on the way, is only tested.
+- No edge is stored twice, whichever way the neighbors run along it.
+- No other predictor would have written fewer bits for an arc, counting the bits really written.
+- The line that's printed for a polygon spells its exact coordinates.
+
+**Proved of the fast path,** a stage at a time:
+- **Reading.** Each line that the fast scanner takes gives just the polygon that it spells. Cutting
+  points to 32 bits and giving them numbers moves none, and merges none that differ.
+- **The check.** It passes only if the rings that it unpacked are the ones that were read, in their
+  full coordinates, order and grouping, with none left over. No file is finished until it has passed.
+- **Printing.** The text spells those same coordinates, as the plain code's does.
+- **Corners.** Each step gets the plain code's two numbers. For steps of up to 536 km, those give the
+  step back exactly. The arithmetic can't overflow in either direction.
+- **Numbers.** The writer adds just a number's Huffman word and its remaining bits. The reader
+  returns a number that has just the bits that it moved over.
+- No other predictor would have written fewer bits for an arc's steps, counting the bits really
+  written.
+
+The fast path's whole round trip isn't proved, and rests on the check below. These parts of it are
+only tested: dividing the input among cores and passing batches between them, finding junctions and
+shared arcs, following walks, and that both sides learn the plain code's Huffman codes. So it's only
+tested that it stores each edge once, and that `unpack` finds the rings that `pack`'s check did.
+
+**Proved of a damaged file,** even one with a forged checksum:
+- The plain code refuses any file whose signature, version or checksum is wrong.
+- Nothing makes the plain code panic as it decodes, counts or prints a file, or the fast path as it
+  traces, plots or prints one. The one exception is a stream of 2^51 numbers, which takes 256 TB. The
+  code around those, which reads the file and joins the fast path's stages, is only tested. A small
+  file can still ask for more memory than there is.
 
 **Checked on every run:** `pack` unpacks its own result and compares it with the polygons that it
 read. If they differed, it would stop, and leave no output. `unpack` and `info` check a CRC-32. A
 file named by `-o` may be drafted during these checks, but only takes that name once they've passed.
 
-**Only tested:**
-- Reading and writing WKT, and that packing always passes its own check. In the fast path, reading
-  includes giving equal points one number, so that comes before what the check compares.
-- The fast path gives the plain code's bytes, text and errors, however the input is divided.
-- Each distinct edge is stored once, and no sliver, overlap, spike or repeated point is changed.
+**Only tested,** besides what's named above:
+- That the plain reader of WKT gets the coordinates that a line spells. It also reads the lines that
+  the fast scanner leaves to it: unusual spellings, and a few in each piece of the input. Like the
+  division of the input, that comes before what the check compares.
+- The fast path gives the plain code's bytes, text and errors, however the input is divided, and
+  its text for any file that it accepts. It passes its own check, and refuses a wrong checksum.
 - A second reader, written from FORMAT.md, gets the same polygons, and finds no cheaper predictor.
-- A flipped bit or a cut is refused, and damage under a forged checksum causes no panic.
+  The proofs take the predictors and the classes of numbers as the plain code defines them.
+- A flipped bit or a cut is refused.
 - A failed or interrupted run leaves the file named by `-o` either as it was or complete.
