@@ -31,6 +31,12 @@ test "so do overlapping and degenerate polygons" (
   expect_plain_file(crowded_extract(parcels), region_size % 6 + 1, Int(size) + 1)
 }
 
+test "so does a ring that goes round twice and meets no other, alone or before a copy" {
+  twice = "POLYGON ((0 0, 9 0, 9 9, 0 0, 9 0, 9 9, 0 0))\n"
+  next = each("", "POLYGON ((0 0, 9 0, 9 9, 0 0))\n", copy twice)
+  expect_plain_file(parse("{twice}{next}"), each(1, 2), 100)
+}
+
 test "so do the longest jumps that the fast path takes" {
   (low, high) = (-max_anchor, max_anchor - 1)
   text = "POLYGON (({low} {high}, {low} {high}))\nPOLYGON (({high} {low}, {high} {low}))\n"
