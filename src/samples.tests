@@ -35,5 +35,29 @@ pub fn crowded_extract(parcels: [List<CrowdedRing>]) -> Extract {
 
 fn on_grid(ring: CrowdedRing) -> Ring { ring.map(spot => Point { x: spot % 3, y: spot / 3 }) }
 
+// Crowded rings have a junction at nearly every vertex. These have few or none, since each follows
+// one of three tracks that lie apart. It may start anywhere, run either way, go round several times
+// and cut a corner.
+pub data Circuit { track: Track, start: u8, is_reversed: Bool, laps: Laps, skipped: u8? }
+
+type Track = Int where 0 <= it < 3
+type Laps = Int where 1 <= it <= 3
+
+pub fn sparse_extract(parcels: [List<Circuit>]) -> Extract {
+  extract_of(parcels.map(circuits => circuits.map(circuit => on_track(circuit))))
+}
+
+fn on_track(circuit: Circuit) -> Ring {
+  size = 3 + circuit.track
+  var ring = List.filled_by(size * circuit.laps, at => {
+    corner = (circuit.start + at) % size
+    Point { x: 100 * circuit.track + corner, y: corner * corner }
+  })
+
+  if circuit.is_reversed { ring.reverse() }
+  if circuit.skipped is some(at) and at < ring.size { _ = ring.remove(at) }
+  ring
+}
+
 // Three plots, a road, an enclave and two houses.
 pub const street: Str = embed "../examples/street.wkt"

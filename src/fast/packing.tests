@@ -3,7 +3,9 @@ import system { FakeDisk }
 import tasks
 import /src/packed
 import /src/prediction { Step, point_after }
-import /src/samples { CrowdedRing, crowded_extract, extract_of, parse, street }
+import /src/samples {
+  Circuit, CrowdedRing, crowded_extract, extract_of, parse, sparse_extract, street,
+}
 import /src/survey { Extract, Point }
 import ./sample_regions { regions_of }
 import ./scanning { max_anchor, ring_reach }
@@ -29,6 +31,14 @@ test "so do overlapping and degenerate polygons" (
   size: u8,
 ) {
   expect_plain_file(crowded_extract(parcels), region_size % 6 + 1, Int(size) + 1)
+}
+
+test "so do rings that have few junctions or none" (
+  parcels: List<List<Circuit>>,
+  region_size: u8,
+  size: u8,
+) {
+  expect_plain_file(sparse_extract(parcels), region_size % 6 + 1, Int(size) + 1)
 }
 
 test "so does a ring that goes round twice and meets no other, alone or before a copy" {

@@ -4,7 +4,7 @@ import /src/groups { Groups }
 import /src/network { Network }
 import /src/numbers { Writer }
 import /src/packed
-import /src/samples { CrowdedRing, crowded_extract, parse, street }
+import /src/samples { Circuit, CrowdedRing, crowded_extract, parse, sparse_extract, street }
 import /src/survey { Extract, Point }
 import /src/walks
 import /src/wkt
@@ -40,6 +40,12 @@ test "overlapping and degenerate polygons come back, with no help from the plain
   size: u8,
 ) {
   extract = crowded_extract(parcels)
+  file = packed.pack(extract)
+  expect unpacked(packed.checked_stream(file), Int(size) + 1) == text_of(extract)
+}
+
+test "so do rings that have few junctions or none" (parcels: List<List<Circuit>>, size: u8) {
+  extract = sparse_extract(parcels)
   file = packed.pack(extract)
   expect unpacked(packed.checked_stream(file), Int(size) + 1) == text_of(extract)
 }
