@@ -155,24 +155,20 @@ inline fn Cutter.cut_ring(edit self, region: Region, ring: [u32], edit script: S
     @path.grow_to(lead + 2 * size, 0)
   }
 
-  var stop_count: Size = 0
   for at, vertex in ring {
     @path[lead + at] = region.spots[vertex]
     @path[lead + at + size] = region.spots[vertex]
-    @stops[stop_count] = Stop { at: u32(lead + at), vertex }
-    stop_count += Int(@marks[vertex] & 1)
   }
 
-  var stop: Size = 0
+  var stop_count = @list_stops(ring)
   if stop_count == 0 {
-    // A ring that meets no other, such as a lone building's, still needs somewhere to start.
+    // A ring that meets no other, such as a lone building's, still needs somewhere to start. If it
+    // goes round more than once, it stops there each time.
     @make_junction(ring[0])
-    @stops[0] = Stop { at: lead, vertex: ring[0] }
-    stop_count = 1
-  } else {
-    stop = @best_start(stop_count)
+    stop_count = @list_stops(ring)
   }
 
+  var stop = @best_start(stop_count)
   first = Int(@stops[stop].at)
   @path[first - 1] = @path[first]
   @path[first - 2] = @path[first]
@@ -209,6 +205,17 @@ inline fn Cutter.cut_ring(edit self, region: Region, ring: [u32], edit script: S
   }
 
   script.put(:start_offset, u64(if first == lead { 0 } else { size + lead - first }))
+}
+
+// Puts each visit of a ring to a junction at the start of `stops`, and returns how many there are.
+inline fn Cutter.list_stops(edit self, ring: [u32]) -> Size {
+  var count: Size = 0
+  for at, vertex in ring {
+    @stops[count] = Stop { at: u32(lead + at), vertex }
+    count += Int(@marks[vertex] & 1)
+  }
+
+  count
 }
 
 inline fn Cutter.make_junction(edit self, vertex: u32) {
