@@ -1,6 +1,8 @@
 // These tests run the real main on a simulated machine.
+import sim
 import server/scenarios {
   CommandResult, check_all_or_nothing, check_concurrent, read_file, read_file_bytes, run_command,
+  write_file,
 }
 import ./samples { parse, street }
 
@@ -136,4 +138,39 @@ test "whatever fails, the output is the old file or the whole new one" with scen
 test "two runs that write one file act as if one ran after the other" with scenarios {
   name = either_name()
   with_tool(() => check_concurrent("pack {name}.wkt -o kept", "unpack {name}.parc -o kept"))
+}
+
+// Every version has the same length and line breaks, so a mix of two can be a valid extract.
+fn version(number: Int, line_count: Size) -> Text {
+  "POLYGON (({number} 1, 20 30, {number} 1))\n".repeat(line_count)
+}
+
+test "an extract that's rewritten while it's read is refused, and never mixed" with scenarios {
+  // The first is left to the plain code, and the second is more than the fast path reads at once.
+  line_count = each(1000, 10_000)
+  (before, after) = (version(1, line_count), version(2, line_count))
+  with_tool(() => {
+    for operation in 1..100 {
+      write_file("live.wkt", before)
+      write_file("kept", "an earlier result")
+      (run, rewrite) = sim.pause_at_file_operation(
+        operation,
+        1m,
+        () => run_command("pack live.wkt -o kept"),
+        _ => write_file("live.wkt", after),
+      )
+
+      if run == CommandResult {} {
+        text = run_command("unpack kept").stdout
+        expect text == before or text == after
+      } else {
+        expect run == failure(2, "\"live.wkt\": it has changed since it was read")
+        expect read_file("kept") == "an earlier result"
+      }
+
+      if rewrite is none { return }
+    }
+
+    panic("some operations were left out")
+  })
 }
