@@ -30,4 +30,6 @@
 - "Cheapest" means the fewest bits for that arc, with the codes as they stand when it's reached. A
   tie goes to straight, and then to square.
 - The same polygons in the same order always give the same packed file, on any number of cores.
+- `pack` refuses an input file whose size or time changes while it's being read, even if it only
+  grows. The exit code is 2.
 - `-o` replaces an existing file, unless it's the named input. `pack` won't write to a terminal.

@@ -3,7 +3,7 @@ import cli
 import cores
 import io
 import system
-import ./fast/loading
+import ./fast/loading { Loaded }
 import ./fast/packing
 import ./fast/scanning { BadLine }
 import ./fast/reading { Unusual }
@@ -81,22 +81,49 @@ fn pack(input: Path?, output: Path?) {
   check_distinct(input, output)
   if output is none and Terminal.is_terminal(:output) { fail BadOutput.is_terminal }
 
-  if file_size(input) is some(size) {
-    if size <= small_text_size { return pack_plainly(read_plainly(input), output) }
-    if size > large_text_size { cores.use_huge_pages() }
-  }
-
   seed = Random.bytes(8).load_le64(0)
-  match take loading.load(input, loading.part_size, seed) {
+  match take load(open_input(input), seed) {
     :regions(regions) =>
       packing.pack(regions, seed, packing.batch_size, output, can_take_back(output))
     :extract(extract) => pack_plainly(extract, output)
   }
 }
 
-fn read_plainly(input: Path?) -> Extract {
+// Returns none for standard input, unless that's redirected from a file.
+fn open_input(input: Path?) -> io.File? {
+  if input is some(path) { io.open(path) } else { io.open_stdin() }
+}
+
+fn load(take input: io.File?, seed: u64) -> Loaded {
+  file = take input else return loading.load_stream(io.stdin(), loading.part_size, seed)
+  if file.stat().kind is not :file {
+    return loading.load_stream(file.into_reader(), loading.part_size, seed)
+  }
+
+  // Text has no checksum, so nothing later could tell that it's a mix of two versions. Such a mix
+  // may have a bad line that neither version has, so a change is reported first.
+  reading = file.fail_if_changed(() => {
+    Reading.loaded(load_by_size(file, seed)) catch BadLine(line) { Reading.refused(line) }
+  })
+
+  match take reading {
+    :loaded(loaded) => loaded
+    :refused(line) => fail line
+  }
+}
+
+type Reading = loaded(Loaded) | refused(BadLine)
+
+fn load_by_size(file: io.File, seed: u64) -> Loaded {
+  size = file.size()
+  if size <= small_text_size { return :extract(read_plainly(file)) }
+  if size > large_text_size { cores.use_huge_pages() }
+  loading.load_file(file, size, loading.part_size, seed)
+}
+
+fn read_plainly(file: io.File) -> Extract {
   var extract = Extract {}
-  io.reader_or_stdin(input).each_line(line => {
+  file.each_line(line => {
     wkt.read_polygon(line, edit extract) catch error {
       fail BadLine { number: extract.ring_counts.size + 1, error }
     }

@@ -147,8 +147,11 @@ fn version(number: Int, line_count: Size) -> Text {
 
 test "an extract that's rewritten while it's read is refused, and never mixed" with scenarios {
   // The first is left to the plain code, and the second is more than the fast path reads at once.
-  line_count = each(1000, 10_000)
-  (before, after) = (version(1, line_count), version(2, line_count))
+  line_count = each(900, 10_000)
+
+  // With five digits, a read ends inside a ring, which a mix would leave open.
+  number = each(1, 10_000)
+  (before, after) = (version(number, line_count), version(number + 1, line_count))
   with_tool(() => {
     for operation in 1..100 {
       write_file("live.wkt", before)

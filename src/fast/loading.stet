@@ -27,30 +27,22 @@ data Part {
 
 data Parts { parts: List<Part> = [], line_count: Size = 0 }
 
-pub fn load(path: Path?, size: Size, seed: u64) -> Loaded {
-  if path is some(name) { load_file(name, size, seed) } else { load_stream(io.stdin(), size, seed) }
-}
-
-fn load_file(path: Path, size: Size, seed: u64) -> Loaded {
+pub fn load_file(file: io.File, file_size: Size, size: Size, seed: u64) -> Loaded {
   require size > 0
 
-  file = io.open(path)
-  stat = file.stat()
-  if stat.kind is not :file { return load_stream(file.into_reader(), size, seed) }
-
-  if stat.size <= size / 16 {
+  if file_size <= size / 16 {
     var parts = Parts {}
-    parts.add(read_part(file, 0, stat.size, stat.size, seed))
+    parts.add(read_part(file, 0, file_size, file_size, seed))
     return parts.finish()
   }
 
   // The cores get the same number of parts, so that they finish together.
-  even_size = stat.size.ceil_div(stat.size.ceil_div(size).round_up(cores.count()))
+  even_size = file_size.ceil_div(file_size.ceil_div(size).round_up(cores.count()))
   parts = cores.fold(
-    List.filled_by(stat.size.ceil_div(even_size), at => at * even_size),
+    List.filled_by(file_size.ceil_div(even_size), at => at * even_size),
     :in_order,
     Parts {},
-    start => read_part(file, start, min(start + even_size, stat.size), stat.size, seed),
+    start => read_part(file, start, min(start + even_size, file_size), file_size, seed),
     (edit earlier, take part) => earlier.add(part),
   )
 
@@ -120,7 +112,7 @@ fn Stream.next(edit self, size: Size) -> Lines? {
   if text.is_empty() { none } else { Lines { text, is_first: replace(edit @is_first, false) } }
 }
 
-fn load_stream(take reader: io.Reader, size: Size, seed: u64) -> Loaded {
+pub fn load_stream(take reader: io.Reader, size: Size, seed: u64) -> Loaded {
   (parts, _) = cores.fold_stream(
     Stream { reader },
     (edit stream) => stream.next(size),

@@ -23,7 +23,8 @@ fn answer(size: Size, as_stream: Bool) -> Answer {
   loaded = (if as_stream {
     load_stream(io.reader("in"), size, 0)
   } else {
-    load_file("in", size, 0)
+    file = io.open("in")
+    load_file(file, file.size(), size, 0)
   }) catch BadLine(line) {
     return :refused(line)
   }
