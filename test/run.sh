@@ -21,4 +21,9 @@ head -c 20 in.parc | "$PROGRAM" unpack -o out.wkt 2> err || code=$?
 grep -q checksum err
 cmp in.wkt out.wkt
 
+code=0
+"$PROGRAM" pack -o out.wkt < out.wkt 2> err || code=$?
+cmp in.wkt out.wkt
+[ "$code" = 2 ]
+
 "$PROGRAM" --help | grep -q usage
