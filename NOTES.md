@@ -32,4 +32,5 @@
 - The same polygons in the same order always give the same packed file, on any number of cores.
 - `pack` refuses an input file whose size or time changes while it's being read, even if it only
   grows. The exit code is 2.
-- `-o` replaces an existing file, unless it's the named input. `pack` won't write to a terminal.
+- `-o` replaces an existing file, unless that's the input, whether it's named or redirected with
+  `<`. `pack` won't write to a terminal.

@@ -78,20 +78,14 @@ fn run(command: Command) {
 }
 
 fn pack(input: Path?, output: Path?) {
-  check_distinct(input, output)
   if output is none and Terminal.is_terminal(:output) { fail BadOutput.is_terminal }
 
   seed = Random.bytes(8).load_le64(0)
-  match take load(open_input(input), seed) {
+  match take load(open_input(input, output), seed) {
     :regions(regions) =>
       packing.pack(regions, seed, packing.batch_size, output, can_take_back(output))
     :extract(extract) => pack_plainly(extract, output)
   }
-}
-
-// Returns none for standard input, unless that's redirected from a file.
-fn open_input(input: Path?) -> io.File? {
-  if input is some(path) { io.open(path) } else { io.open_stdin() }
 }
 
 fn load(take input: io.File?, seed: u64) -> Loaded {
@@ -138,14 +132,19 @@ fn pack_plainly(extract: Extract, output: Path?) {
 }
 
 fn unpack(input: Path?, output: Path?) {
-  check_distinct(input, output)
-  if input is some(path) and file_size(path) is some(size) {
-    if size <= small_packed_size { return unpack_plainly(io.reader(path).read_all(), output) }
-    if size > large_packed_size { cores.use_huge_pages() }
-    if can_take_back(output) { return unpack_as_read(path, output) }
+  file = open_input(input, output) else return unpack_whole(io.read_stdin(), output)
+  stat = file.stat()
+  if stat.kind is :file {
+    if stat.size <= small_packed_size { return unpack_plainly(file.read_all(), output) }
+    if stat.size > large_packed_size { cores.use_huge_pages() }
+    if can_take_back(output) { return unpack_as_read(file, output) }
   }
 
-  file = io.reader_or_stdin(input).read_all()
+  unpack_whole(file.read_all(), output)
+}
+
+// Writes nothing until all of the file has been checked.
+fn unpack_whole(file: [u8], output: Path?) {
   stream = packed.checked_stream(file)
   unpacking.check(stream, unpacking.batch_size) catch Unusual {} {
     return unpack_plainly(file, output)
@@ -157,22 +156,15 @@ fn unpack(input: Path?, output: Path?) {
 }
 
 // Nothing is left of a try that fails, and the plain code then finds out what's wrong.
-fn unpack_as_read(path: Path, output: Path?) {
-  unpacking.unpack_file(path, unpacking.batch_size, unpacking.read_margin, output) catch _ {
-    unpack_plainly(io.reader(path).read_all(), output)
+fn unpack_as_read(file: io.File, output: Path?) {
+  unpacking.unpack_file(file, unpacking.batch_size, unpacking.read_margin, output) catch _ {
+    unpack_plainly(file.read_all(), output)
   }
 }
 
 fn unpack_plainly(file: [u8], output: Path?) {
   extract = packed.unpack(file)
   io.save_or_print(output, add => wkt.write(extract, add))
-}
-
-// Returns none unless the input is an ordinary file.
-fn file_size(input: Path?) -> Size? {
-  path = input else return none
-  stat = io.stat(path) catch _ { return none }  // Reading it will say what's wrong.
-  if stat is some(file) and file.kind == :file { file.size } else { none }
 }
 
 // Whether what's written to an output stays out of sight until it's complete, so that it can be
@@ -183,8 +175,13 @@ fn can_take_back(output: Path?) -> Bool {
   stat?.kind is none | some(:file)
 }
 
-fn check_distinct(input: Path?, output: Path?) {
-  if input is some(from) and output is some(to) and io.is_same_file(from, to) {
+// Returns none for standard input, unless that's redirected from a file. Fails if the output is the
+// same file, however either is named.
+fn open_input(input: Path?, output: Path?) -> io.File? {
+  file = if input is some(path) { io.open(path) } else { try io.open_stdin() }
+  if output is some(path) and io.stat(path) is some(stat) and stat.is_same_file(file.stat()) {
     fail BadOutput.is_input
   }
+
+  file
 }

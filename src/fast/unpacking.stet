@@ -45,8 +45,7 @@ pub fn unpack(stream: [u8], size: Size, output: Path?) {
 
 // Unpacks a file as it's read. Its checksum is only known at the end, so this is just for an output
 // that can be taken back. A parcel that takes more than `margin` bytes may be Unusual.
-pub fn unpack_file(path: Path, size: Size, margin: Size, output: Path?) {
-  file = io.open(path)
+pub fn unpack_file(file: io.File, size: Size, margin: Size, output: Path?) {
   source = Source.of(file)
   with Batches = new_relay(4) {
     cores.each(4, core => if core == 1 {

@@ -53,7 +53,7 @@ test "so do rings that have few junctions or none" (parcels: List<List<Circuit>>
 fn unpacked_file(file: [u8], size: Size, margin: Size) -> List<u8>? {
   io.save("in", file)
   io.save("out", "before")
-  unpack_file("in", size, margin, "out") catch Unusual {} {
+  unpack_file(io.open("in"), size, margin, "out") catch Unusual {} {
     expect io.read_text("out") == "before" and io.list_names(".") == ["in", "out"]
     return none
   }
