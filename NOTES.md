@@ -7,6 +7,14 @@
 - **Does "lossless" cover the spelling of the text?** It's taken to cover what SPEC.md lists, and
   the order of parcels and holes. Spacing, letter case, line endings, `+` and leading zeros aren't
   kept.
+- **Should `unpack` have a limit on what a file may stand for?** It has none, since SPEC.md gives
+  none and a limit could refuse a real extract. A valid file of 2.6 KB can stand for 50 million
+  vertices and take 1.6 GB, and a larger one can use up all memory. `info` counts them first.
+- **Should Ctrl-C remove the draft of the output?** It doesn't. A run that's interrupted leaves a
+  hidden `.NAME.*.saving~` beside the output, up to as large, until the next run writes that name.
+- **Should standard output be guarded as `-o` is?** It isn't, so `unpack x.parc >> x.parc` adds text
+  to the packed file, which is then refused as damaged. Guarding it would need access to more than
+  the files on the command line.
 
 ## Rules that must always hold
 1. Every outline comes back with the same vertices, starting point, direction and holes, in the
@@ -33,4 +41,4 @@
 - `pack` refuses an input file whose size or time changes while it's being read, even if it only
   grows. The exit code is 2.
 - `-o` replaces an existing file, unless that's the input, whether it's named or redirected with
-  `<`. `pack` won't write to a terminal.
+  `<`. `pack` won't write to a terminal, unless `-o` names it, as `/dev/stdout` does.

@@ -15,8 +15,8 @@ The input has one WKT polygon on each line, in whole millimeters. Further rings 
 
 `unpack` writes that spelling, so such a file comes back byte for byte. With no file or no `-o`, the
 standard streams are used. The exit code is 1 for a wrong polygon or a damaged file, and 2 for a
-wrong command or a file that can't be read or written. [FORMAT.md](FORMAT.md) describes the packed
-file.
+wrong command, a file that can't be read or written, or an extract that changes while it's read.
+[FORMAT.md](FORMAT.md) describes the packed file.
 
 ## Size and speed
 These are for a made-up canton of 816,000 parcels and buildings, with 7.6 million vertices. No real
@@ -63,7 +63,8 @@ and `src/bitstream.stet`, for the bits. No proof covers time or memory.
   That packing finishes, and doesn't panic on the way, is only tested.
 - No edge is stored twice, whichever way the neighbors run along it.
 - No other predictor would have written fewer bits for an arc, counting the bits really written.
-- The line that's printed for a polygon spells its exact coordinates.
+- The line that's printed for a polygon spells its exact coordinates. That every line then reaches
+  the output, once and in order, is only tested.
 
 **Proved of the fast path,** a stage at a time:
 - **Reading.** Each line that the fast scanner takes gives just the polygon that it spells. Cutting
@@ -82,6 +83,7 @@ The fast path's whole round trip isn't proved, and rests on the check below. The
 only tested: dividing the input among cores and passing batches between them, finding junctions and
 shared arcs, following walks, and that both sides learn the plain code's Huffman codes. So it's only
 tested that it stores each edge once, and that `unpack` finds the rings that `pack`'s check did.
+Nearly every real extract takes the fast path.
 
 **Proved of a damaged file,** even one with a forged checksum:
 - The plain code refuses any file whose signature, version or checksum is wrong.
@@ -104,3 +106,6 @@ file named by `-o` may be drafted during these checks, but only takes that name 
   The proofs take the predictors and the classes of numbers as the plain code defines them.
 - A flipped bit or a cut is refused.
 - A failed or interrupted run leaves the file named by `-o` either as it was or complete.
+- The file named by `-o` is never the input, and an extract that's rewritten while it's read is
+  refused. A change is told by the file's size and time, so one that keeps both is missed. Nor can
+  `pack` tell that a pipe or a file was cut short between two lines.
