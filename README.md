@@ -106,6 +106,8 @@ file named by `-o` may be drafted during these checks, but only takes that name 
   The proofs take the predictors and the classes of numbers as the plain code defines them.
 - A flipped bit or a cut is refused.
 - A failed or interrupted run leaves the file named by `-o` either as it was or complete.
-- The file named by `-o` is never the input, and an extract that's rewritten while it's read is
-  refused. A change is told by the file's size and time, so one that keeps both is missed. Nor can
-  `pack` tell that a pipe or a file was cut short between two lines.
+- `-o` won't replace the input, unless that comes through a pipe, or is a standard input that's
+  partly read or open for writing.
+- An extract that's rewritten while it's read is refused. A change is told by the file's size and
+  time, so one that keeps both is missed. Nor can `pack` tell that a pipe or a file was cut short
+  between two lines.
