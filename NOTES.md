@@ -1,20 +1,7 @@
 # Notes
 
 ## Open questions
-- **What do the office's extracts look like?** SPEC.md names no format. The program reads one WKT
-  `POLYGON` on each line, and a parcel is known by its line. Parcel numbers, other attributes and
-  `MULTIPOLYGON` are refused, and never dropped.
-- **Does "lossless" cover the spelling of the text?** It's taken to cover what SPEC.md lists, and
-  the order of parcels and holes. Spacing, letter case, line endings, `+` and leading zeros aren't
-  kept.
-- **Should `unpack` have a limit on what a file may stand for?** It has none, since SPEC.md gives
-  none and a limit could refuse a real extract. A valid file of 2.6 KB can stand for 50 million
-  vertices and take 1.6 GB, and a larger one can use up all memory. `info` counts them first.
-- **Should Ctrl-C remove the draft of the output?** It doesn't. A run that's interrupted leaves a
-  hidden `.NAME.*.saving~` beside the output, up to as large, until the next run writes that name.
-- **Should standard output be guarded as `-o` is?** It isn't, so `unpack x.parc >> x.parc` adds text
-  to the packed file, which is then refused as damaged. Guarding it would need access to more than
-  the files on the command line.
+None.
 
 ## Rules that must always hold
 1. Every outline comes back with the same vertices, starting point, direction and holes, in the
@@ -26,6 +13,9 @@
 5. A damaged file is refused. It never gives me wrong parcels, or crashes the program.
 6. A run that fails leaves my files as they were.
 7. A whole canton takes seconds.
+8. Every parcel comes back under its own number, with its parts and holes as I sent them.
+9. Each line that `get` gives me is exactly the one that `unpack` gives for that parcel.
+10. `--neighbors` misses no parcel that adjoins one I asked for, and adds none that doesn't.
 
 ## Other rules
 - A coordinate may be any signed 64-bit whole number. A decimal point is refused, even in `12.0`,
@@ -33,6 +23,13 @@
 - A ring has to end at its first point. Nothing else is asked of it: it may have no area, cross
   itself, or lie outside its outline. `POLYGON EMPTY` and an empty extract are accepted.
 - A blank line is refused, since skipping it would move every later parcel to another line.
+- Attributes other than the parcel number are refused, and never dropped.
+- The geometry's spacing, letter case, line endings, `+` and leading zeros aren't kept. A space at
+  either end of a parcel number is part of it. A byte-order mark before the first one isn't.
+- A missing or repeated number is reported at column 1, and a malformed one at its first character
+  that's wrong or too many. Either comes ahead of a mistake in the same line's geometry.
+- An empty extract that's packed with `--numbered` gives a numbered file.
+- Parcels that overlap or coincide adjoin like any others, if they have an edge in common.
 - An edge is shared only if both neighbors have both of its ends as consecutive vertices. A vertex
   that only one of them has on a straight boundary is never given to the other.
 - "Cheapest" means the fewest bits for that arc, with the codes as they stand when it's reached. A
@@ -42,3 +39,9 @@
   grows. The exit code is 2.
 - `-o` replaces an existing file, unless that's the input, whether it's named or redirected with
   `<`. `pack` won't write to a terminal, unless `-o` names it, as `/dev/stdout` does.
+- Standard output isn't guarded as `-o` is, so `unpack x.parc >> x.parc` adds text to the packed
+  file, which is then refused as damaged.
+- `unpack` and `get` have no limit on what a file may stand for. A valid file of 2.6 KB can stand for
+  50 million vertices and take 1.6 GB, and a larger one can use up all memory. `info` counts them.
+- Ctrl-C may leave a hidden `.NAME.*.saving~` beside the output, up to as large, until the next run
+  writes that name.
