@@ -1,18 +1,32 @@
-# The packed file, version 1
+# The packed file
 
 | Bytes | Holds |
 |-|-|
 | 4 | `PARC` |
-| 1 | the version, 1 |
+| 1 | the version, 1 or 2 |
+| 8 | in version 2 only, the size of the labels in bytes, lowest byte first |
+| that size | in version 2 only, the labels |
 | any | a stream of numbers, highest bit first, padded with zeros to a whole byte |
 | 4 | the CRC-32 of all that comes before, lowest byte first |
+
+In version 1, every parcel is a `POLYGON`. Version 2 is only written for an extract that needs it.
+
+## Labels
+
+    labels = flags for the parcels, flags for the rings
+    flags  = their count in 8 bytes, lowest first, and a bit for each
+
+The bits start from the lowest of each byte, and are padded to a whole byte. Both counts have to be
+the stream's. A parcel's flag says that it's a `MULTIPOLYGON`, and a ring's that it's the last in a
+part of one. A reader ignores the padding, and the flags of a `POLYGON`'s rings and of any parcel's
+last ring.
 
 ## Walks
 Each name below is a number in the field of that name. Signed numbers are zigzagged, so that 0, -1,
 1, -2… become 0, 1, 2, 3… Sums and differences of coordinates wrap around at 64 bits.
 
     file   = parcel_count, and that many parcels
-    parcel = ring_count, and that many walks: the outline, and then the holes
+    parcel = ring_count, and that many walks: each part's outline, and then its holes
     walk   = start, [jump, jump], leg_count, one more leg than that, start_offset
     leg    = move                      if it's odd: a known arc
            | move, [ending], [points]  if it's even: a new arc

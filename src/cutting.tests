@@ -4,7 +4,7 @@ import ./samples { CrowdedRing, crowded_extract, parse }
 fn arcs_for(text: Str) -> List<Text> {
   extract = parse(text)
   network = cut(extract)
-  expect network.to_extract() == extract
+  expect network.to_extract(extract.labels) == extract
   List.filled_by(network.arcs.count(), arc => {
     network.arcs.group(arc).map(point => "{point.x} {point.y}").join(", ")
   })
@@ -61,7 +61,7 @@ test "the walks rebuild the rings, and the arcs have each edge once" (
 ) {
   extract = crowded_extract(parcels)
   network = cut(extract)
-  expect network.to_extract() == extract
+  expect network.to_extract(extract.labels) == extract
 
   var sent = Set<Edge>(), stored = List<Edge>()
   for index in 0..extract.rings.count() {

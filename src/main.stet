@@ -72,7 +72,8 @@ fn run(command: Command) {
     :unpack(files) => unpack(files.file?.path(), files.out?.path())
     :info(input) => {
       file = io.reader_or_stdin(input.file?.path()).read_all()
-      io.write_stdout(summary.describe(packed.decode(file), file.size))
+      (decoded, _) = packed.decode(file)
+      io.write_stdout(summary.describe(decoded, file.size))
     }
   }
 }
@@ -118,7 +119,7 @@ fn load_by_size(file: io.File, seed: u64) -> Loaded {
 fn read_plainly(file: io.File) -> Extract {
   var extract = Extract {}
   file.each_line(line => {
-    wkt.read_polygon(line, edit extract) catch error {
+    wkt.read_parcel(line, edit extract) catch error {
       fail BadLine { number: extract.ring_counts.size + 1, error }
     }
   })
@@ -145,7 +146,8 @@ fn unpack(input: Path?, output: Path?) {
 
 // Writes nothing until all of the file has been checked.
 fn unpack_whole(file: [u8], output: Path?) {
-  stream = packed.checked_stream(file)
+  packed.Contents { labels, stream } = packed.contents_of(file)
+  if labels is not none { return unpack_plainly(file, output) }
   unpacking.check(stream, unpacking.batch_size) catch Unusual {} {
     return unpack_plainly(file, output)
   }

@@ -75,6 +75,25 @@ test "an empty extract, CR LF and a last line with no ending" with scenarios {
   })
 }
 
+test "a MULTIPOLYGON stays one, with any number of parts" with scenarios {
+  input = concat([
+    "multipolygon(((0 0,90 0,90 90,0 0),(50 10,80 40,80 10,50 10)),((90 90,0 90,0 0,+090 90)))\r\n",
+    "MultiPolygon empty\nMULTIPOLYGON(((0 0, 9 0, 9 9, 0 0)))\nPOLYGON ((0 0, 9 0, 9 9, 0 0))",
+  ])
+  output = """
+    MULTIPOLYGON (((0 0, 90 0, 90 90, 0 0), (50 10, 80 40, 80 10, 50 10)), ((90 90, 0 90, 0 0, 90 90)))
+    MULTIPOLYGON EMPTY
+    MULTIPOLYGON (((0 0, 9 0, 9 9, 0 0)))
+    POLYGON ((0 0, 9 0, 9 9, 0 0))
+    """
+  with_tool(() => {
+    expect run_command("pack -o parts.parc", input: input) == CommandResult {}
+    expect run_command("unpack parts.parc") == CommandResult { stdout: "{output}\n" }
+    expect run_command("info parts.parc").stdout
+      .starts_with("parcels: 4\nrings: 5\nvertices: 15\nstored edges: 11\n")
+  })
+}
+
 test "a polygon that's too wide for the fast path comes back too" with scenarios {
   text = "{each(copy street, village())}POLYGON ((0 0, 9000000000 0, 0 5, 0 0))\n{street}"
   with_tool(() => {

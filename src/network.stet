@@ -3,6 +3,7 @@
 part proofs/network
 
 import ./groups { Groups }
+import ./labels { Labels }
 import ./survey { Extract, Point }
 
 // The numbers of the junctions at an arc's ends.
@@ -94,13 +95,14 @@ pub spec fn has_each_edge_once(arcs: [[Point]]) -> Bool {
 }
 
 // Follows the walks, to rebuild the extract that they were cut from.
-pub fn Network.to_extract(self) -> Extract {
+pub fn Network.to_extract(self, take labels: Labels) -> Extract {
   proved require @is_sound()
   claim never panics
   claim @stands_for(result.rings.closed()) and result.rings.open().size == 0
   claim result.ring_counts == @ring_counts and every ring in result.rings.closed() { ring.size > 0 }
+  claim identical(result.labels, old labels)
 
-  var extract = Extract { ring_counts: @ring_counts }, points = List<Point>()
+  var extract = Extract { ring_counts: @ring_counts, labels }, points = List<Point>()
   for ring, offset in @start_offsets {
     invariant extract.rings.count() == ring and extract.rings.open().size == 0
 

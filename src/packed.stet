@@ -1,6 +1,8 @@
-// The packed file: a signature, a version, the stream of walks and a checksum.
+// The packed file: a signature, a version, any labels, the stream of walks and a checksum.
 import crc
 import ./cutting
+import ./label_coding
+import ./labels { Labels }
 import ./network { Network }
 import ./numbers { Event, Reader, Writer, is_stream_for, too_many_numbers }
 import ./survey { Extract }
@@ -8,6 +10,7 @@ import ./walks { Decoded, log_for }
 
 pub const signature = "PARC"
 pub const version = u8(1)
+pub const labeled_version = u8(2)
 const header_size = signature.size + 1
 pub const checksum_size = 4
 
@@ -22,7 +25,7 @@ pub table Refusal | message: Str {
 pub fn pack(extract: Extract) -> List<u8> {
   claim unpacks_to(result, extract)
 
-  file = file_of(encode(cutting.cut(extract)))
+  file = file_of(extract.labels, encode(cutting.cut(extract)))
   if not unpacks_to(file, extract) { panic("the packed file doesn't unpack to the same parcels") }
   file
 }
@@ -40,14 +43,18 @@ pub fn round_trips(extract: Extract) -> Bool {
 
   network = cutting.cut(extract)
   writer = encode(network)
-  spec origin = Origin { network, log: writer.log }
-  unpacked = unpack(file_of(writer), proof_only(origin))
+  spec origin = Origin { network, labels: extract.labels, log: writer.log }
+  unpacked = unpack(file_of(extract.labels, writer), proof_only(origin))
   proof unpacked.rings.same_groups_are_equal(extract.rings)
   unpacked == extract
 }
 
 // For proofs, what a file is thought to have been made from.
-pub spec data Origin { network: Network = Network {}, log: List<Event> = [] }
+pub spec data Origin {
+  network: Network = Network {},
+  labels: Labels = Labels {},
+  log: List<Event> = [],
+}
 
 fn unknown_origin() -> ProofOnly<Origin> { proof_only(Origin {}) }
 
@@ -59,11 +66,11 @@ spec fn holds(file: [u8], log: [Event]) -> Bool {
   is_framed(file) and is_stream_for(file[header_size..file.size - checksum_size], log)
 }
 
-// Whether a file has the signature, the version and the right checksum.
+// Whether a file has the signature, a known version and the right checksum.
 spec fn is_framed(file: [u8]) -> Bool {
   file.size >= header_size + checksum_size
     and file.starts_with(signature)
-    and file[signature.size] == version
+    and (file[signature.size] == version or file[signature.size] == labeled_version)
     and crc.crc32(0, file[..file.size - checksum_size]) == file.load_le32(file.size - checksum_size)
 }
 
@@ -76,14 +83,28 @@ fn encode(network: Network) -> Writer {
   writer
 }
 
-fn file_of(take writer: Writer) -> List<u8> {
+fn file_of(labels: Labels, take writer: Writer) -> List<u8> {
   claim holds(result, old writer.log)
 
   stream = writer.finish()
-  var file = copy signature.bytes
-  file.push(version)
+  var file = front_for(labels)
   file.extend(stream)
   with_checksum(file)
+}
+
+// Returns all that comes before the stream. Blank labels are left out.
+pub fn front_for(labels: Labels) -> List<u8> {
+  var front = copy signature.bytes
+  if labels.are_blank() {
+    front.push(version)
+  } else {
+    coded = label_coding.encode(labels)
+    front.push(labeled_version)
+    front.put_le64(u64(coded.size))
+    front.extend(coded)
+  }
+
+  front
 }
 
 pub fn with_checksum(take bytes: List<u8>) -> List<u8> {
@@ -103,34 +124,63 @@ pub fn unpack(file: [u8], origin: ProofOnly<Origin> = unknown_origin()) -> Extra
       and result.ring_counts == origin.network.ring_counts
   }
 
-  decode(file, origin).network.to_extract()
+  (decoded, labels) = decode(file, origin)
+  decoded.network.to_extract(labels)
 }
 
-pub fn decode(file: [u8], origin: ProofOnly<Origin> = unknown_origin()) -> Decoded fails Refusal {
+pub fn decode(file: [u8], origin: ProofOnly<Origin> = unknown_origin()) -> (Decoded, Labels)
+    fails Refusal {
   claim never panics except [too_many_numbers]
   claim if succeeds {
+    (decoded, labels) = result
     is_framed(file)
-      and result.is_sound()
-      and result.network.ring_counts.sum() == result.network.walks.count()
+      and decoded.is_sound()
+      and decoded.network.ring_counts.sum() == decoded.network.walks.count()
+      and labels.are_for(decoded.network.ring_counts.size, decoded.network.walks.count())
   }
 
-  claim if is_from(file, origin) { succeeds and result.network.has_walks_of(origin.network) }
+  claim if is_from(file, origin) { succeeds and result.0.network.has_walks_of(origin.network) }
 
-  var reader = Reader.new(checked_stream(file), proof_only(origin.log))
+  contents = contents_of(file)
+  var reader = Reader.new(contents.stream, proof_only(origin.log))
   decoded = walks.read(edit reader, proof_only(origin.network)) catch _ { fail :malformed }
   if not reader.is_at_end() { fail :malformed }
-  decoded
+
+  (parcel_count, ring_count) = (decoded.network.ring_counts.size, decoded.network.walks.count())
+  labels = take contents.labels else Labels.blank(parcel_count, ring_count)
+  if not labels.are_for(parcel_count, ring_count) { fail :malformed }
+  (decoded, labels)
+}
+
+// A file's labels, unless it leaves them out, and its stream of walks.
+pub data Contents { labels: Labels?, stream: [u8] }
+
+pub fn contents_of(file: [u8]) -> Contents fails Refusal {
+  claim never panics
+  claim if succeeds { is_framed(file) }
+
+  body = checked_body(file)
+  if file[signature.size] == version { return Contents { labels: none, stream: body } }
+  labeled_contents(body) else fail :malformed
+}
+
+fn labeled_contents(body: [u8]) -> Contents? {
+  end = 8 + try Size.of(try body.le64(0))
+  labels = try label_coding.decode(try body.slice(8, end))
+  Contents { labels, stream: body[end..] }
 }
 
 // Returns what lies between the header and the checksum, if those are right.
-pub fn checked_stream(file: [u8]) -> [u8] fails Refusal {
+fn checked_body(file: [u8]) -> [u8] fails Refusal {
   claim never panics
   claim succeeds == is_framed(file)
   claim if succeeds { result == file[header_size..file.size - checksum_size] }
 
   if not file.starts_with(signature) { fail :not_packed }
   if file.size < header_size + checksum_size { fail :bad_checksum }
-  if file[signature.size] != version { fail :unknown_version }
+  if file[signature.size] != version and file[signature.size] != labeled_version {
+    fail :unknown_version
+  }
 
   end = file.size - checksum_size
   if crc.crc32(0, file[..end]) != file.load_le32(end) { fail :bad_checksum }

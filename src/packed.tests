@@ -1,5 +1,5 @@
 import codec
-import ./samples { CrowdedRing, Ring, crowded_extract, extract_of, parse, street }
+import ./samples { CrowdedRing, Ring, Shape, crowded_extract, extract_of, lines_of, parse, street }
 
 test "any polygons come back the same" (parcels: List<List<Ring>>) {
   extract = extract_of(parcels)
@@ -9,6 +9,17 @@ test "any polygons come back the same" (parcels: List<List<Ring>>) {
 test "overlapping and degenerate polygons come back the same" (parcels: List<List<CrowdedRing>>) {
   extract = crowded_extract(parcels)
   expect unpack(pack(extract)) == extract
+}
+
+test "so do parcels with parts" (shapes: List<Shape>) {
+  extract = parse(lines_of(shapes))
+  expect unpack(pack(extract)) == extract and round_trips(extract)
+}
+
+test "labels for too few or too many parcels or rings are refused" {
+  labels = parse(each("MULTIPOLYGON EMPTY", "MULTIPOLYGON (((0 0, 0 0)))\nPOLYGON EMPTY")).labels
+  writer = encode(cutting.cut(parse("POLYGON ((0 0, 0 0))")))
+  expect refusal_of(file_of(labels, writer)) == :malformed
 }
 
 // Files that people have kept must stay readable, so a change to these bytes needs a new version.
@@ -47,7 +58,7 @@ fn refusal_of(file: [u8]) -> Refusal? {
 test "a refusal says what's wrong" {
   file = pack(parse(street))
   expect refusal_of(street) == :not_packed
-  expect refusal_of(concat([signature, [u8(2)], file[header_size..]])) == :unknown_version
+  expect refusal_of(concat([signature, [u8(3)], file[header_size..]])) == :unknown_version
   expect refusal_of(file[..file.size - 1]) == :bad_checksum
   expect refusal_of(with_checksum(concat([file[..file.size - checksum_size], [u8(0)]])))
     == :malformed

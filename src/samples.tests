@@ -1,10 +1,11 @@
 // Extracts for the tests of several modules.
+import ./labels { Labels }
 import ./survey { Extract, Point }
 import ./wkt
 
 pub fn parse(text: Str) -> Extract {
   var extract = Extract {}
-  for line in text.lines() { wkt.read_polygon(line, edit extract) }
+  for line in text.lines() { wkt.read_parcel(line, edit extract) }
   extract
 }
 
@@ -22,6 +23,7 @@ pub fn extract_of(parcels: [List<Ring>]) -> Extract {
     extract.ring_counts.push(rings.size)
   }
 
+  extract.labels = Labels.blank(parcels.size, extract.rings.count())
   extract
 }
 
@@ -34,6 +36,27 @@ pub fn crowded_extract(parcels: [List<CrowdedRing>]) -> Extract {
 }
 
 fn on_grid(ring: CrowdedRing) -> Ring { ring.map(spot => Point { x: spot % 3, y: spot / 3 }) }
+
+pub type Shape = polygon(List<CrowdedRing>) | multi(List<CrowdedPart>)
+pub type CrowdedPart = List<CrowdedRing> where it.size > 0
+
+// Spells a shape as `unpack` should, with no help from the program.
+pub fn Shape.wkt(self) -> Text {
+  match self {
+    :polygon(rings) => "POLYGON {rings_wkt(rings)}"
+    :multi(parts) => "MULTIPOLYGON {bracketed(parts.map(rings => rings_wkt(rings)))}"
+  }
+}
+
+fn rings_wkt(rings: [CrowdedRing]) -> Text {
+  bracketed(rings.map(ring => bracketed((ring + [ring[0]]).map(spot => "{spot % 3} {spot / 3}"))))
+}
+
+fn bracketed(items: [Text]) -> Text {
+  if items.is_empty() { "EMPTY" } else { "({items.join(", ")})" }
+}
+
+pub fn lines_of(shapes: [Shape]) -> Text { shapes.map(shape => "{shape.wkt()}\n").join("") }
 
 // Crowded rings have a junction at nearly every vertex. These have few or none, since each follows
 // one of three tracks that lie apart. It may start anywhere, run either way, go round several times

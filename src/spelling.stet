@@ -1,21 +1,41 @@
 // What the usual spellings of WKT say, for the claims on reading and printing. None of this is run.
+import ./labels { Label }
 import ./survey { Point }
 
 // The text that `unpack` writes: a line for each of the counts, which has that many of the rings.
 pub spec fn text_of(ring_counts: [Int], rings: [[Point]]) -> [u8] {
   count = ring_counts.last() else return []
   first = (rings.size - count).clamp(0, rings.size)
-  text_of(ring_counts[..ring_counts.size - 1], rings[..first]) + line_of(rings[first..])
+  text_of(ring_counts[..ring_counts.size - 1], rings[..first])
+    + line_of(Label { is_multi: false, ends_part: [] }, rings[first..])
 }
 
-pub spec fn line_of(rings: [[Point]]) -> [u8] {
-  last = rings.last() else return "POLYGON EMPTY\n".bytes
-  "POLYGON (".bytes + rings_with_commas(rings[..rings.size - 1]) + ring_text(last) + ")\n".bytes
+pub spec fn line_of(label: Label, rings: [[Point]]) -> [u8] {
+  last = rings.last() else return head_of(label) + "EMPTY\n".bytes
+  head_of(label)
+    + opening_of(label)
+    + rings_with_commas(label, rings[..rings.size - 1])
+    + ring_text(last)
+    + if label.is_multi { "))\n".bytes } else { ")\n".bytes }
 }
 
-pub spec fn rings_with_commas(rings: [[Point]]) -> [u8] {
+pub spec fn head_of(label: Label) -> [u8] {
+  if label.is_multi { "MULTIPOLYGON ".bytes } else { "POLYGON ".bytes }
+}
+
+pub spec fn opening_of(label: Label) -> [u8] {
+  if label.is_multi { "((".bytes } else { "(".bytes }
+}
+
+pub spec fn rings_with_commas(label: Label, rings: [[Point]]) -> [u8] {
   last = rings.last() else return []
-  rings_with_commas(rings[..rings.size - 1]) + ring_text(last) + ", ".bytes
+  rings_with_commas(label, rings[..rings.size - 1])
+    + ring_text(last)
+    + comma_after(label, rings.size - 1)
+}
+
+pub spec fn comma_after(label: Label, ring: Int) -> [u8] {
+  if label.is_multi and label.ends_part.get(ring) == true { "), (".bytes } else { ", ".bytes }
 }
 
 pub spec fn ring_text(ring: [Point]) -> [u8] {

@@ -1,5 +1,6 @@
 // The polygons of a survey extract, exactly as they were sent.
 import ./groups { Groups }
+import ./labels { Labels }
 
 // A position, in whole millimeters.
 pub data Point { x: Int, y: Int }
@@ -8,20 +9,23 @@ pub data Extract {
   // The rings of all parcels, in order. A ring doesn't repeat its first vertex at its end.
   rings: Groups<Point> = Groups.new(),
 
-  // How many of the rings belong to each parcel. Its first is its outline, and the rest are holes.
+  // How many of the rings belong to each parcel. Each part has its outline, and then its holes.
   ring_counts: List<Size> = [],
+  labels: Labels = Labels {},
 }
 
-// Whether each point is in a ring, each ring is in a parcel, and no ring is empty.
+// Whether each point is in a ring, each ring is in a parcel, no ring is empty, and all have labels.
 pub spec fn Extract.is_whole(self) -> Bool {
   @rings.open().size == 0
     and @ring_counts.sum() == @rings.count()
+    and @labels.are_for(@ring_counts.size, @rings.count())
     and every ring in @rings.closed() { ring.size > 0 }
 }
 
 pub fn Extract.clear(edit self) {
   @rings.clear()
   @ring_counts.clear()
+  @labels.clear()
 }
 
 // Adds another extract's parcels after this one's.
@@ -42,4 +46,5 @@ pub fn Extract.append(edit self, more: Extract) {
   }
 
   @ring_counts.extend(more.ring_counts)
+  @labels.append(more.labels)
 }

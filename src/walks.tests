@@ -1,4 +1,5 @@
 import ./cutting
+import ./labels { Labels }
 import ./samples { CrowdedRing, Ring, crowded_extract, extract_of, parse }
 
 fn encoded(network: Network) -> List<u8> {
@@ -105,7 +106,8 @@ fn read_walk_ending_with(rest: [(Field, u64)]) -> Decoded {
 }
 
 test "a walk that can't be is refused" {
-  expect read_walk_ending_with([(:move, 1), (:start_offset, 1)]).network.to_extract()
+  expect read_walk_ending_with([(:move, 1), (:start_offset, 1)]).network
+      .to_extract(Labels.blank(1, 1))
     == parse("POLYGON ((1 1, 0 0, 1 1))")
   expect read_walk_ending_with([(:move, 1), (:start_offset, 2)]) fails BadWalk.start_past_end
   expect read_walk_ending_with([(:move, 3)]) fails BadWalk.unknown_exit

@@ -1,15 +1,18 @@
-// Reads and writes polygons as well-known text (WKT), one on each line:
+// Reads and writes parcels as well-known text (WKT), one on each line:
 //
 //   POLYGON ((0 0, 9000 0, 9000 9000, 0 0), (5000 1000, 8000 4000, 8000 1000, 5000 1000))
+//   MULTIPOLYGON (((0 0, 9 0, 9 9, 0 0)), ((20 0, 29 0, 29 9, 20 0)))
 //
 // Any ring that ends where it starts is accepted, even if it crosses itself or has no area.
-import ./spelling { line_of, point_text, ring_text, rings_with_commas }
+import ./spelling { head_of, line_of, opening_of, point_text, ring_text, rings_with_commas }
 import ./groups { Groups }
+import ./labels { Label }
 import ./survey { Extract, Point }
 
 pub table Problem | message: Str {
   no_polygon      | "expected POLYGON"
   no_open         | "expected ("
+  empty_part      | "a part can't be EMPTY"
   no_comma        | "expected a comma or )"
   no_coordinate   | "expected a coordinate in whole millimeters"
   too_large       | "the coordinate doesn't fit in 64 bits"
@@ -26,31 +29,60 @@ const letters = ascii_set_where(c => c is 'a'..='z' | 'A'..='Z')
 
 type Parser { line: [u8], at: Size = 0 }
 
-// Adds the polygon on a line to the extract. After a failure, the extract may hold a part of it.
-pub fn read_polygon(line: [u8], edit extract: Extract) {
+// Adds the parcel on a line to the extract. After a failure, the extract may hold a part of it.
+pub fn read_parcel(line: [u8], edit extract: Extract) {
   claim if succeeds and (old extract).is_whole() { extract.is_whole() }
   claim if succeeds { extract.ring_counts.size == old extract.ring_counts.size + 1 }
 
-  var parser = Parser { line }, ring_count: Size = 0
-  if not parser.eat_keyword("POLYGON") { fail parser.error(:no_polygon) }
+  var parser = Parser { line }
+  first_ring = extract.rings.count()
+  is_multi = not parser.eat_keyword("POLYGON")
+  if is_multi and not parser.eat_keyword("MULTIPOLYGON") { fail parser.error(:no_polygon) }
   if not parser.eat_keyword("EMPTY") {
-    if not parser.eat('(') { fail parser.error(:no_open) }
-    loop {
-      invariant extract.ring_counts == old extract.ring_counts
-        and extract.rings.count() == old extract.rings.count() + ring_count
-      invariant if (old extract).is_whole() {
-        extract.rings.open().size == 0 and every ring in extract.rings.closed() { ring.size > 0 }
-      }
-
-      parser.read_ring(edit extract)
-      ring_count += 1
-      if not parser.has_next_item() { break }
-    }
+    if is_multi { parser.read_parts(edit extract) } else { parser.read_rings(false, edit extract) }
   }
 
   parser.skip_blanks()
   if parser.at < line.size { fail parser.error(:trailing_text) }
-  extract.ring_counts.push(ring_count)
+  extract.ring_counts.push(extract.rings.count() - first_ring)
+  extract.labels.is_multi.push(is_multi)
+}
+
+// What stays true of a whole extract while a parcel's rings are added.
+spec fn has_whole_rings(extract: Extract) -> Bool {
+  extract.rings.open().size == 0
+    and extract.labels.ends_part.size == extract.rings.count()
+    and every ring in extract.rings.closed() { ring.size > 0 }
+}
+
+fn Parser.read_parts(edit self, edit extract: Extract) {
+  claim if succeeds and has_whole_rings(old extract) { has_whole_rings(extract) }
+
+  if not @eat('(') { fail @error(:no_open) }
+  loop {
+    invariant if has_whole_rings(old extract) { has_whole_rings(extract) }
+
+    @skip_blanks()
+    if_empty = @error(:empty_part)
+    if @eat_keyword("EMPTY") { fail if_empty }
+    @read_rings(true, edit extract)
+    if not @has_next_item() { break }
+  }
+}
+
+// Reads an outline and its holes.
+fn Parser.read_rings(edit self, is_part: Bool, edit extract: Extract) {
+  claim if succeeds and has_whole_rings(old extract) { has_whole_rings(extract) }
+
+  if not @eat('(') { fail @error(:no_open) }
+  loop {
+    invariant if has_whole_rings(old extract) { has_whole_rings(extract) }
+
+    @read_ring(edit extract)
+    is_last = not @has_next_item()
+    extract.labels.ends_part.push(is_part and is_last)
+    if is_last { break }
+  }
 }
 
 fn Parser.read_ring(edit self, edit extract: Extract) {
@@ -128,7 +160,8 @@ pub fn write<E>(extract: Extract, add: fn([u8]) fails E) {
   for parcel, ring_count in extract.ring_counts {
     invariant first_ring == extract.ring_counts[..parcel].sum()
 
-    write_line(extract.rings, first_ring, first_ring + ring_count, edit text)
+    label = extract.labels.label(parcel, first_ring, first_ring + ring_count)
+    write_line(label, extract.rings, first_ring, first_ring + ring_count, edit text)
     first_ring += ring_count
     if text.size >= piece_size {
       add(text)
@@ -139,24 +172,29 @@ pub fn write<E>(extract: Extract, add: fn([u8]) fails E) {
   add(text)
 }
 
-fn write_line(rings: Groups<Point>, first: Size, end: Size, edit text: List<u8>) {
-  require first <= end <= rings.count()
+fn write_line(label: Label, rings: Groups<Point>, first: Size, end: Size, edit text: List<u8>) {
+  require first <= end <= rings.count(), label.ends_part.size == end - first
   proved require every ring in rings.closed() { ring.size > 0 }
   claim never panics
   spec parcel = rings.closed()[first..end]
-  claim text == old text + line_of(parcel)
+  claim text == old text + line_of(label, parcel)
 
-  if first == end { return text.extend("POLYGON EMPTY\n") }
-  text.extend("POLYGON (")
+  text.extend(if label.is_multi { "MULTIPOLYGON " } else { "POLYGON " })
+  if first == end { return text.extend("EMPTY\n") }
+  text.extend(if label.is_multi { "((" } else { "(" })
   for index in first..end - 1 {
-    invariant text == old text + "POLYGON (".bytes + rings_with_commas(parcel[..index - first])
+    invariant text
+      == old text
+        + head_of(label)
+        + opening_of(label)
+        + rings_with_commas(label, parcel[..index - first])
 
     write_ring(rings.group(index), edit text)
-    text.extend(", ")
+    text.extend(if label.is_multi and label.ends_part[index - first] { "), (" } else { ", " })
   }
 
   write_ring(rings.group(end - 1), edit text)
-  text.extend(")\n")
+  text.extend(if label.is_multi { "))\n" } else { ")\n" })
 }
 
 fn write_ring(ring: [Point], edit text: List<u8>) {

@@ -1,4 +1,4 @@
-import ./samples { Ring, extract_of, parse }
+import ./samples { Ring, Shape, extract_of, lines_of, parse }
 
 fn text_of(extract: Extract) -> Text {
   var text = List<u8>()
@@ -8,7 +8,7 @@ fn text_of(extract: Extract) -> Text {
 
 fn error_in(line: Str) -> (Int, Problem)? {
   var extract = Extract {}
-  read_polygon(line, edit extract) catch e { return (e.column, e.problem) }
+  read_parcel(line, edit extract) catch e { return (e.column, e.problem) }
   none
 }
 
@@ -47,7 +47,7 @@ test "what's written reads back the same" (parcels: List<List<Ring>>) {
 
 test "a mistake is reported with its column" {
   expect error_in("") == (1, :no_polygon)
-  expect error_in("MULTIPOLYGON (((0 0, 0 0)))") == (1, :no_polygon)
+  expect error_in("MULTIPOINT ((0 0), (0 0))") == (1, :no_polygon)
   expect error_in("POLYGON Z ((0 0 0, 0 0 0))") == (9, :no_open)
   expect error_in("POLYGON (0 0, 0 0)") == (10, :no_open)
   expect error_in("POLYGON (())") == (11, :no_coordinate)
@@ -61,4 +61,19 @@ test "a mistake is reported with its column" {
   expect error_in("POLYGON ((0 0, 1 0, 1 1))") == (24, :not_closed)
   expect error_in("POLYGON ((0 0))") == (14, :not_closed)
   expect error_in("POLYGON ((0 0, 0 0)) 17") == (22, :trailing_text)
+}
+
+test "parts keep their order and their own holes" (shapes: List<Shape>) {
+  expect text_of(parse(lines_of(shapes))) == lines_of(shapes)
+}
+
+test "a mistake in a MULTIPOLYGON is reported with its column" {
+  expect error_in("MULTIPOLYGON") == (13, :no_open)
+  expect error_in("MULTIPOLYGON ()") == (15, :no_open)
+  expect error_in("MULTIPOLYGON ((0 0, 0 0))") == (16, :no_open)
+  expect error_in("MULTIPOLYGON (EMPTY)") == (15, :empty_part)
+  expect error_in("MULTIPOLYGON (((0 0, 0 0)), empty)") == (29, :empty_part)
+  expect error_in("MULTIPOLYGON (((0 0, 0 0)), ((0 0, 1 1)))") == (39, :not_closed)
+  expect error_in("MULTIPOLYGON (((0 0, 0 0))") == (27, :no_comma)
+  expect error_in("MULTIPOLYGON (((0 0, 0 0))))") == (28, :trailing_text)
 }

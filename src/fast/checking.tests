@@ -12,7 +12,7 @@ fn check(text: Str, more: [u8] = []) {
   var retracer = Retracer.new(), trace = Trace {}, comparer = Comparer.new()
   comparer.regions = regions_of(parse(sent), each(1, 2)).reversed()
   retracer.add(
-    concat([packed.checked_stream(file), more]),
+    concat([packed.contents_of(file).stream, more]),
     extract.ring_counts.size,
     true,
     edit trace,

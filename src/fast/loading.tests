@@ -9,7 +9,7 @@ type Answer = polygons(Extract) | refused(BadLine)
 fn plain_answer() -> Answer {
   var extract = Extract {}
   io.reader("in").each_line(line => {
-    wkt.read_polygon(line, edit extract) catch error {
+    wkt.read_parcel(line, edit extract) catch error {
       fail BadLine { number: extract.ring_counts.size + 1, error }
     }
   }) catch BadLine(line) {

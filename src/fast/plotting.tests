@@ -1,5 +1,6 @@
 import leb128
 import /src/cutting
+import /src/labels { Labels }
 import /src/numbers { Field, Writer }
 import /src/prediction { Heading, Predictor, Residual, Step }
 import /src/samples { CrowdedRing, crowded_extract, extract_of, parse, street }
@@ -24,6 +25,7 @@ fn plotted(input: [u8]) -> Extract {
     }
   }
 
+  extract.labels = Labels.blank(extract.ring_counts.size, extract.rings.count())
   extract
 }
 

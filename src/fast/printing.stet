@@ -2,6 +2,7 @@
 part proofs/printing
 
 import hint
+import /src/labels { Label }
 import /src/spelling {
   line_of, point_text, points_with_commas, ring_text, rings_with_commas, text_of,
 }
@@ -51,9 +52,10 @@ spec fn wrote(out: [u8], before: [u8], start: Int, end: Int, text: [u8]) -> Bool
 // Each of these functions writes at `at`, and returns where its text ends.
 inline fn put_line(edit out: List<u8>, start: Size, rings: [Ring], spots: [Spot]) -> Size {
   spec outlines = rings.map(ring => ring.points(spots))
+  spec label = Label { is_multi: false, ends_part: [] }
   proved require start <= out.size, every ring in rings { ring.is_in(spots.size) }
   claim never panics
-  claim wrote(out, old out, start, result, line_of(outlines))
+  claim wrote(out, old out, start, result, line_of(label, outlines))
 
   out.grow_to(start + room_for_keywords, 0)
   if rings.is_empty() { return put_text(edit out, start, "POLYGON EMPTY\n") }
@@ -65,7 +67,7 @@ inline fn put_line(edit out: List<u8>, start: Size, rings: [Ring], spots: [Spot]
       old out,
       start,
       at,
-      "POLYGON (".bytes + rings_with_commas(outlines[..index]),
+      "POLYGON (".bytes + rings_with_commas(label, outlines[..index]),
     )
 
     spec before = out[..at]

@@ -1,6 +1,7 @@
 // Numbers the distinct points of a few megabytes of input, and finds the junctions that its own
 // rings make. Each core does that for a region at a time, and seams.stet then joins the regions.
 import hint
+import /src/labels { Labels }
 import /src/survey { Extract, Point }
 import ./scanning { Sheet, rings_of }
 import ./spots { Spot, point_near }
@@ -86,6 +87,7 @@ pub fn Region.add_to(self, edit extract: Extract) {
   }
 
   for count in @ring_counts { extract.ring_counts.push(count) }
+  extract.labels.append(Labels.blank(@ring_counts.size, @ring_ends.size))
 }
 
 pub inline fn hash(number: Int, seed: u64) -> u32 {

@@ -1,4 +1,5 @@
 import sim
+import /src/labels { Labels }
 import /src/samples { Ring, extract_of, street }
 import ./spots { point_near }
 
@@ -11,6 +12,7 @@ fn Scanner.to_extract(self) -> Extract {
     }
 
     for count in sheet.ring_counts { extract.ring_counts.push(count) }
+    extract.labels.append(Labels.blank(sheet.ring_counts.size, sheet.ring_ends.size))
   }
 
   extract.append(@rest)
@@ -21,7 +23,7 @@ fn Scanner.to_extract(self) -> Extract {
 fn expect_plain_answer(text: [u8]) {
   var scanner = Scanner {}, extract = Extract {}
   for at, line in text.lines() {
-    wkt.read_polygon(line, edit extract) catch error {
+    wkt.read_parcel(line, edit extract) catch error {
       expected = BadLine { number: at + 1, error }
       scanner.add_lines(text) catch bad {
         expect bad == expected

@@ -32,7 +32,7 @@ fn unpacked(stream: [u8], size: Size) -> List<u8>? {
 
 test "a street comes back, in batches of any size" {
   file = packed.pack(parse(street))
-  expect unpacked(packed.checked_stream(file), each(1, 2, 12, batch_size)) == street.bytes
+  expect unpacked(packed.contents_of(file).stream, each(1, 2, 12, batch_size)) == street.bytes
 }
 
 test "overlapping and degenerate polygons come back, with no help from the plain code" (
@@ -41,13 +41,13 @@ test "overlapping and degenerate polygons come back, with no help from the plain
 ) {
   extract = crowded_extract(parcels)
   file = packed.pack(extract)
-  expect unpacked(packed.checked_stream(file), Int(size) + 1) == text_of(extract)
+  expect unpacked(packed.contents_of(file).stream, Int(size) + 1) == text_of(extract)
 }
 
 test "so do rings that have few junctions or none" (parcels: List<List<Circuit>>, size: u8) {
   extract = sparse_extract(parcels)
   file = packed.pack(extract)
-  expect unpacked(packed.checked_stream(file), Int(size) + 1) == text_of(extract)
+  expect unpacked(packed.contents_of(file).stream, Int(size) + 1) == text_of(extract)
 }
 
 fn unpacked_file(file: [u8], size: Size, margin: Size) -> List<u8>? {
@@ -83,7 +83,7 @@ test "a file that's read as it goes is left alone if a byte is wrong, missing or
 // Whatever the fast path accepts, the plain code has to accept too, as the same polygons.
 fn expect_plain_answer(take body: List<u8>) {
   file = packed.with_checksum(body)
-  text = unpacked(packed.checked_stream(file), 8) else return
+  text = unpacked(packed.contents_of(file).stream, 8) else return
   expect text == text_of(packed.unpack(file))
 }
 
