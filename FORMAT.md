@@ -9,17 +9,23 @@
 | any | a stream of numbers, highest bit first, padded with zeros to a whole byte |
 | 4 | the CRC-32 of all that comes before, lowest byte first |
 
-In version 1, every parcel is a `POLYGON`. Version 2 is only written for an extract that needs it.
+In version 1, every parcel is a `POLYGON` with no number. Version 2 is only written for an extract
+that needs it.
 
 ## Labels
 
-    labels = flags for the parcels, flags for the rings
-    flags  = their count in 8 bytes, lowest first, and a bit for each
+    labels  = flags for the parcels, flags for the rings, numbers
+    flags   = their count in 8 bytes, lowest first, and a bit for each
+    numbers = the byte 0, or else the byte 1 and a change for each parcel
 
 The bits start from the lowest of each byte, and are padded to a whole byte. Both counts have to be
 the stream's. A parcel's flag says that it's a `MULTIPOLYGON`, and a ring's that it's the last in a
 part of one. A reader ignores the padding, and the flags of a `POLYGON`'s rings and of any parcel's
 last ring.
+
+A change makes a parcel's number from the one before, which at first is empty. Its first byte says
+how many characters are kept. Its second says how many are added, and those follow. The result has
+to be 1 to 64 characters, from space to `~`.
 
 ## Walks
 Each name below is a number in the field of that name. Signed numbers are zigzagged, so that 0, -1,

@@ -84,6 +84,22 @@ pub fn Groups.close(edit self) {
   @ends.push(@items.size)
 }
 
+// Adds the closed groups of `more`.
+pub fn Groups.append<T: Plain>(edit self, more: Groups<T>) {
+  claim if old @open().size == 0 {
+    identical(@closed(), old @closed() + more.closed()) and @open().size == 0
+  }
+
+  for index in 0..more.count() {
+    invariant if old @open().size == 0 {
+      identical(@closed(), old @closed() + more.closed()[..index]) and @open().size == 0
+    }
+
+    @extend(more.group(index))
+    @close()
+  }
+}
+
 pub fn Groups.clear(edit self) {
   @items.clear()
   @ends.clear()

@@ -1,10 +1,13 @@
 // Stores labels as bytes, as FORMAT.md describes.
-import ./labels { Labels }
+import ./groups { Groups }
+import ./labels { Labels, max_number_size, number_size }
 
 pub fn encode(labels: Labels) -> List<u8> {
   var bytes = List<u8>()
   put_flags(labels.is_multi, edit bytes)
   put_flags(labels.ends_part, edit bytes)
+  bytes.push(u8(labels.is_numbered))
+  put_numbers(labels.numbers, edit bytes)
   bytes
 }
 
@@ -14,7 +17,10 @@ pub fn decode(bytes: [u8]) -> Labels? {
 
   (is_multi, after_parcels) = try read_flags(bytes)
   (ends_part, rest) = try read_flags(after_parcels)
-  if rest.is_empty() { Labels { is_multi, ends_part } } else { none }
+  if rest.first() is not some(0 | 1) { return none }
+  is_numbered = rest[0] == 1
+  numbers = try read_numbers(rest[1..], if is_numbered { is_multi.size } else { 0 })
+  Labels { is_numbered, numbers, is_multi, ends_part }
 }
 
 fn put_flags(flags: [Bool], edit bytes: List<u8>) {
@@ -40,3 +46,46 @@ fn read_flags(bytes: [u8]) -> (List<Bool>, [u8])? {
 }
 
 fn has_bit(byte: u8, bit: Int) -> Bool { (byte >> bit) & 1 == 1 }
+
+// A number is stored as a change to the one before it.
+fn put_numbers(numbers: Groups<u8>, edit bytes: List<u8>) {
+  for index in 0..numbers.count() {
+    put_change(
+      if index == 0 { [] } else { numbers.group(index - 1) },
+      numbers.group(index),
+      edit bytes,
+    )
+  }
+}
+
+fn read_numbers(bytes: [u8], count: Size) -> Groups<u8>? {
+  var numbers = Groups.new<u8>(), number = List<u8>(), at: Size = 0
+  for _ in 0..count {
+    at += try apply_change(bytes[at..], edit number)
+    if number.is_empty() or number_size(number) < number.size { return none }
+    numbers.extend(number)
+    numbers.close()
+  }
+
+  if at == bytes.size { numbers } else { none }
+}
+
+fn put_change(previous: [u8], number: [u8], edit bytes: List<u8>) {
+  require number.size <= max_number_size
+
+  var same: Size = 0
+  while same < min(previous.size, number.size) and previous[same] == number[same] { same += 1 }
+  bytes.push(u8(same))
+  bytes.push(u8(number.size - same))
+  bytes.extend(number[same..])
+}
+
+// Makes the change that some bytes start with, and returns its size.
+fn apply_change(bytes: [u8], edit number: List<u8>) -> Size? {
+  kept = Int(try bytes.first())
+  added = try bytes.slice(2, 2 + Int(try bytes.get(1)))
+  if kept > number.size { return none }
+  number.truncate(kept)
+  number.extend(added)
+  2 + added.size
+}

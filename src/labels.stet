@@ -1,8 +1,28 @@
 // What the lines of an extract say besides their rings. Cutting and predicting never look at this:
 // to them, a parcel is just the rings of all its parts.
+import ./groups { Groups }
+
+pub const max_number_size = 64
+
+pub spec fn is_number(text: [u8]) -> Bool {
+  1 <= text.size <= 64 and every byte in text { ' ' <= byte <= '~' }
+}
+
+// Returns how much of the start of a text could be a parcel number.
+pub inline fn number_size(text: [u8]) -> Size {
+  claim result <= text.size and (result == 0 or is_number(text[..result]))
+  claim if is_number(text) { result == text.size }
+
+  longest = text.first_items(max_number_size)
+  longest.find_where(byte => byte is not ' '..='~') else longest.size
+}
 
 // The labels of some consecutive parcels.
 pub data Labels {
+  // Either every parcel has a number, or none has.
+  is_numbered: Bool = false,
+  numbers: Groups<u8> = Groups.new(),
+
   // For each parcel, whether it's a MULTIPOLYGON.
   is_multi: List<Bool> = [],
 
@@ -10,32 +30,42 @@ pub data Labels {
   ends_part: List<Bool> = [],
 }
 
-// One parcel's share of those.
-pub data Label { is_multi: Bool, ends_part: [Bool] }
+// One parcel's share of those. `number` is empty if it has none.
+pub data Label { number: [u8], is_multi: Bool, ends_part: [Bool] }
 
-// Returns the labels of parcels that are just POLYGONs.
+// Returns the labels of parcels that are just POLYGONs, with no numbers.
 pub fn Labels.blank(parcel_count: Size, ring_count: Size) -> Labels {
   Labels { is_multi: List.filled(parcel_count, false), ends_part: List.filled(ring_count, false) }
 }
 
-pub fn Labels.are_blank(self) -> Bool { not (@is_multi.has(true) or @ends_part.has(true)) }
+pub fn Labels.are_blank(self) -> Bool {
+  not (@is_numbered or @is_multi.has(true) or @ends_part.has(true))
+}
 
 // Whether these are the labels of just so many parcels and rings.
 pub fn Labels.are_for(self, parcel_count: Int, ring_count: Int) -> Bool {
-  @is_multi.size == parcel_count and @ends_part.size == ring_count
+  @is_multi.size == parcel_count
+    and @ends_part.size == ring_count
+    and @numbers.count() == if @is_numbered { parcel_count } else { 0 }
 }
 
 // Returns the label of a parcel, whose rings are `first_ring..end_ring`.
 pub inline fn Labels.label(self, parcel: Size, first_ring: Size, end_ring: Size) -> Label {
-  Label { is_multi: @is_multi[parcel], ends_part: @ends_part[first_ring..end_ring] }
+  Label {
+    number: if @is_numbered { @numbers.group(parcel) } else { [] },
+    is_multi: @is_multi[parcel],
+    ends_part: @ends_part[first_ring..end_ring],
+  }
 }
 
 pub fn Labels.clear(edit self) {
+  @numbers.clear()
   @is_multi.clear()
   @ends_part.clear()
 }
 
 pub fn Labels.append(edit self, more: Labels) {
+  @numbers.append(more.numbers)
   @is_multi.extend(more.is_multi)
   @ends_part.extend(more.ends_part)
 }

@@ -15,9 +15,15 @@ import ./wkt
 
 // Packs land parcels without loss, storing each common boundary once.
 type Command =
-  | pack(Files)    // pack WKT polygons, one on each line, in whole millimeters
+  | pack(Packing)  // pack WKT polygons, one on each line, in whole millimeters
   | unpack(Files)  // write a packed file's polygons as WKT
   | info(Input)    // count what a packed file holds
+
+data Packing {
+  file: cli.FileOrDash?,  // the input, if it isn't standard input
+  out: cli.FileOrDash?,   // write this file, and not standard output
+  numbered: Bool,         // each line starts with a parcel number and a tab
+}
 
 data Files {
   file: cli.FileOrDash?,  // the input, if it isn't standard input
@@ -29,6 +35,7 @@ data Input {
 }
 
 Command is cli.Cli
+Packing is cli.Cli { file as "FILE", out as "-o --out FILE" }
 Files is cli.Cli { file as "FILE", out as "-o --out FILE" }
 Input is cli.Cli { file as "FILE" }
 
@@ -68,37 +75,40 @@ fn report(exit_code: u8, message: Str) -> u8 {
 
 fn run(command: Command) {
   match command {
-    :pack(files) => pack(files.file?.path(), files.out?.path())
+    :pack(options) => pack(options.file?.path(), options.out?.path(), options.numbered)
     :unpack(files) => unpack(files.file?.path(), files.out?.path())
     :info(input) => {
       file = io.reader_or_stdin(input.file?.path()).read_all()
-      (decoded, _) = packed.decode(file)
-      io.write_stdout(summary.describe(decoded, file.size))
+      (decoded, labels) = packed.decode(file)
+      io.write_stdout(summary.describe(decoded, labels.is_numbered, file.size))
     }
   }
 }
 
-fn pack(input: Path?, output: Path?) {
+fn pack(input: Path?, output: Path?, is_numbered: Bool) {
   if output is none and Terminal.is_terminal(:output) { fail BadOutput.is_terminal }
 
   seed = Random.bytes(8).load_le64(0)
-  match take load(open_input(input, output), seed) {
+  match take load(open_input(input, output), is_numbered, seed) {
     :regions(regions) =>
       packing.pack(regions, seed, packing.batch_size, output, can_take_back(output))
     :extract(extract) => pack_plainly(extract, output)
   }
 }
 
-fn load(take input: io.File?, seed: u64) -> Loaded {
-  file = take input else return loading.load_stream(io.stdin(), loading.part_size, seed)
+fn load(take input: io.File?, is_numbered: Bool, seed: u64) -> Loaded {
+  file =
+    take input else return loading.load_stream(io.stdin(), loading.part_size, is_numbered, seed)
   if file.stat().kind is not :file {
-    return loading.load_stream(file.into_reader(), loading.part_size, seed)
+    return loading.load_stream(file.into_reader(), loading.part_size, is_numbered, seed)
   }
 
   // Text has no checksum, so nothing later could tell that it's a mix of two versions. Such a mix
   // may have a bad line that neither version has, so a change is reported first.
   reading = file.fail_if_changed(() => {
-    Reading.loaded(load_by_size(file, seed)) catch BadLine(line) { Reading.refused(line) }
+    Reading.loaded(load_by_size(file, is_numbered, seed)) catch BadLine(line) {
+      Reading.refused(line)
+    }
   })
 
   match take reading {
@@ -109,15 +119,15 @@ fn load(take input: io.File?, seed: u64) -> Loaded {
 
 type Reading = loaded(Loaded) | refused(BadLine)
 
-fn load_by_size(file: io.File, seed: u64) -> Loaded {
+fn load_by_size(file: io.File, is_numbered: Bool, seed: u64) -> Loaded {
   size = file.size()
-  if size <= small_text_size { return :extract(read_plainly(file)) }
+  if size <= small_text_size { return :extract(read_plainly(file, is_numbered)) }
   if size > large_text_size { cores.use_huge_pages() }
-  loading.load_file(file, size, loading.part_size, seed)
+  loading.load_file(file, size, loading.part_size, is_numbered, seed)
 }
 
-fn read_plainly(file: io.File) -> Extract {
-  var extract = Extract {}
+fn read_plainly(file: io.File, is_numbered: Bool) -> Extract {
+  var extract = Extract.new(is_numbered)
   file.each_line(line => {
     wkt.read_parcel(line, edit extract) catch error {
       fail BadLine { number: extract.ring_counts.size + 1, error }

@@ -94,6 +94,19 @@ test "a MULTIPOLYGON stays one, with any number of parts" with scenarios {
   })
 }
 
+const block: Str = embed "../examples/block.wkt"
+
+test "every parcel comes back under its number, and info says that it has one" with scenarios {
+  text = each(block, "")
+  with_tool(() => {
+    write_file("new.wkt", text)
+    expect run_command("pack --numbered {each("new.wkt", "-")} -o new.parc", input: text)
+      == CommandResult {}
+    expect run_command("unpack new.parc") == CommandResult { stdout: text }
+    expect run_command("info new.parc").stdout.ends_with("\nnumbered: yes\n")
+  })
+}
+
 test "a polygon that's too wide for the fast path comes back too" with scenarios {
   text = "{each(copy street, village())}POLYGON ((0 0, 9000000000 0, 0 5, 0 0))\n{street}"
   with_tool(() => {

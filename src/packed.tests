@@ -11,8 +11,8 @@ test "overlapping and degenerate polygons come back the same" (parcels: List<Lis
   expect unpack(pack(extract)) == extract
 }
 
-test "so do parcels with parts" (shapes: List<Shape>) {
-  extract = parse(lines_of(shapes))
+test "so do parcels with parts and numbers" (shapes: List<Shape>, is_numbered: Bool) {
+  extract = parse(lines_of(shapes, is_numbered), is_numbered)
   expect unpack(pack(extract)) == extract and round_trips(extract)
 }
 

@@ -3,8 +3,8 @@ import ./labels { Labels }
 import ./survey { Extract, Point }
 import ./wkt
 
-pub fn parse(text: Str) -> Extract {
-  var extract = Extract {}
+pub fn parse(text: Str, is_numbered: Bool = false) -> Extract {
+  var extract = Extract.new(is_numbered)
   for line in text.lines() { wkt.read_parcel(line, edit extract) }
   extract
 }
@@ -56,7 +56,16 @@ fn bracketed(items: [Text]) -> Text {
   if items.is_empty() { "EMPTY" } else { "({items.join(", ")})" }
 }
 
-pub fn lines_of(shapes: [Shape]) -> Text { shapes.map(shape => "{shape.wkt()}\n").join("") }
+// Any numbers count up from 7/8, so that they soon get another digit.
+pub fn lines_of(shapes: [Shape], is_numbered: Bool) -> Text {
+  var text = ""
+  for at, shape in shapes {
+    if is_numbered { text.add("7/{8 + at}\t") }
+    text.add("{shape.wkt()}\n")
+  }
+
+  text
+}
 
 // Crowded rings have a junction at nearly every vertex. These have few or none, since each follows
 // one of three tracks that lie apart. It may start anywhere, run either way, go round several times

@@ -7,7 +7,7 @@ pub spec fn text_of(ring_counts: [Int], rings: [[Point]]) -> [u8] {
   count = ring_counts.last() else return []
   first = (rings.size - count).clamp(0, rings.size)
   text_of(ring_counts[..ring_counts.size - 1], rings[..first])
-    + line_of(Label { is_multi: false, ends_part: [] }, rings[first..])
+    + line_of(Label { number: [], is_multi: false, ends_part: [] }, rings[first..])
 }
 
 pub spec fn line_of(label: Label, rings: [[Point]]) -> [u8] {
@@ -20,7 +20,11 @@ pub spec fn line_of(label: Label, rings: [[Point]]) -> [u8] {
 }
 
 pub spec fn head_of(label: Label) -> [u8] {
-  if label.is_multi { "MULTIPOLYGON ".bytes } else { "POLYGON ".bytes }
+  number_text(label.number) + if label.is_multi { "MULTIPOLYGON ".bytes } else { "POLYGON ".bytes }
+}
+
+pub spec fn number_text(number: [u8]) -> [u8] {
+  if number.size == 0 { [] } else { number + "\t".bytes }
 }
 
 pub spec fn opening_of(label: Label) -> [u8] {

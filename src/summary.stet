@@ -2,7 +2,7 @@
 import ./prediction { Predictor }
 import ./walks { Decoded }
 
-pub fn describe(decoded: Decoded, file_size: Size) -> Text {
+pub fn describe(decoded: Decoded, is_numbered: Bool, file_size: Size) -> Text {
   proved require decoded.is_sound()
   claim never panics
 
@@ -29,5 +29,6 @@ pub fn describe(decoded: Decoded, file_size: Size) -> Text {
     text.add("bits per vertex: {(8.0 * F64(file_size) / F64(vertices)).to_fixed(1)}\n")
   }
 
+  if is_numbered { text.add("numbered: yes\n") }
   text
 }

@@ -14,6 +14,8 @@ pub data Extract {
   labels: Labels = Labels {},
 }
 
+pub fn Extract.new(is_numbered: Bool) -> Extract { Extract { labels: Labels { is_numbered } } }
+
 // Whether each point is in a ring, each ring is in a parcel, no ring is empty, and all have labels.
 pub spec fn Extract.is_whole(self) -> Bool {
   @rings.open().size == 0
@@ -35,16 +37,7 @@ pub fn Extract.append(edit self, more: Extract) {
     @rings.closed() == old @rings.closed() + more.rings.closed() and @rings.open().size == 0
   }
 
-  for ring in 0..more.rings.count() {
-    invariant if old @rings.open().size == 0 {
-      @rings.closed() == old @rings.closed() + more.rings.closed()[..ring]
-        and @rings.open().size == 0
-    }
-
-    @rings.extend(more.rings.group(ring))
-    @rings.close()
-  }
-
+  @rings.append(more.rings)
   @ring_counts.extend(more.ring_counts)
   @labels.append(more.labels)
 }

@@ -3,13 +3,17 @@
 //   POLYGON ((0 0, 9000 0, 9000 9000, 0 0), (5000 1000, 8000 4000, 8000 1000, 5000 1000))
 //   MULTIPOLYGON (((0 0, 9 0, 9 9, 0 0)), ((20 0, 29 0, 29 9, 20 0)))
 //
+// In a numbered extract, each line starts with a parcel number and a tab.
+//
 // Any ring that ends where it starts is accepted, even if it crosses itself or has no area.
 import ./spelling { head_of, line_of, opening_of, point_text, ring_text, rings_with_commas }
 import ./groups { Groups }
-import ./labels { Label }
+import ./labels { Label, number_size }
 import ./survey { Extract, Point }
 
 pub table Problem | message: Str {
+  no_number       | "expected a parcel number and a tab"
+  bad_number      | "a parcel number has 1 to 64 ASCII characters, from space to ~"
   no_polygon      | "expected POLYGON"
   no_open         | "expected ("
   empty_part      | "a part can't be EMPTY"
@@ -35,6 +39,11 @@ pub fn read_parcel(line: [u8], edit extract: Extract) {
   claim if succeeds { extract.ring_counts.size == old extract.ring_counts.size + 1 }
 
   var parser = Parser { line }
+  if extract.labels.is_numbered {
+    extract.labels.numbers.extend(parser.read_number())
+    extract.labels.numbers.close()
+  }
+
   first_ring = extract.rings.count()
   is_multi = not parser.eat_keyword("POLYGON")
   if is_multi and not parser.eat_keyword("MULTIPOLYGON") { fail parser.error(:no_polygon) }
@@ -46,6 +55,19 @@ pub fn read_parcel(line: [u8], edit extract: Extract) {
   if parser.at < line.size { fail parser.error(:trailing_text) }
   extract.ring_counts.push(extract.rings.count() - first_ring)
   extract.labels.is_multi.push(is_multi)
+}
+
+fn Parser.read_number(edit self) -> [u8] {
+  claim if succeeds {
+    labels.is_number(result) and @line[..@at] == result + "\t".bytes
+  }
+
+  (number, geometry) = @line.cut('\t')
+  if number.is_empty() or geometry is none { fail @error(:no_number) }
+  @at = number_size(number)
+  if @at < number.size { fail @error(:bad_number) }
+  @at += 1
+  number
 }
 
 // What stays true of a whole extract while a parcel's rings are added.
@@ -178,6 +200,11 @@ fn write_line(label: Label, rings: Groups<Point>, first: Size, end: Size, edit t
   claim never panics
   spec parcel = rings.closed()[first..end]
   claim text == old text + line_of(label, parcel)
+
+  if not label.number.is_empty() {
+    text.extend(label.number)
+    text.push('\t')
+  }
 
   text.extend(if label.is_multi { "MULTIPOLYGON " } else { "POLYGON " })
   if first == end { return text.extend("EMPTY\n") }

@@ -6,8 +6,8 @@ fn text_of(extract: Extract) -> Text {
   text.utf8_lossy()
 }
 
-fn error_in(line: Str) -> (Int, Problem)? {
-  var extract = Extract {}
+fn error_in(line: Str, is_numbered: Bool = false) -> (Int, Problem)? {
+  var extract = Extract.new(is_numbered)
   read_parcel(line, edit extract) catch e { return (e.column, e.problem) }
   none
 }
@@ -63,8 +63,9 @@ test "a mistake is reported with its column" {
   expect error_in("POLYGON ((0 0, 0 0)) 17") == (22, :trailing_text)
 }
 
-test "parts keep their order and their own holes" (shapes: List<Shape>) {
-  expect text_of(parse(lines_of(shapes))) == lines_of(shapes)
+test "parts keep their order and their own holes" (shapes: List<Shape>, is_numbered: Bool) {
+  text = lines_of(shapes, is_numbered)
+  expect text_of(parse(text, is_numbered)) == text
 }
 
 test "a mistake in a MULTIPOLYGON is reported with its column" {
@@ -76,4 +77,19 @@ test "a mistake in a MULTIPOLYGON is reported with its column" {
   expect error_in("MULTIPOLYGON (((0 0, 0 0)), ((0 0, 1 1)))") == (39, :not_closed)
   expect error_in("MULTIPOLYGON (((0 0, 0 0))") == (27, :no_comma)
   expect error_in("MULTIPOLYGON (((0 0, 0 0))))") == (28, :trailing_text)
+}
+
+test "a number is all that comes before the first tab" {
+  number = each(" ", " 012 a~ ", "POLYGON EMPTY", "9".repeat(64))
+  expect text_of(parse("{number}\t\t polygon empty", true)) == "{number}\tPOLYGON EMPTY\n"
+}
+
+test "a mistake in a numbered line is reported with its column in the whole line" {
+  expect error_in(each("", "12", "12 POLYGON EMPTY", "\tPOLYGON EMPTY"), true) == (1, :no_number)
+  expect error_in("12{each("\u{1f}", "\u{7f}", "ä", "\r")}\tPOLYGON EMPTY", true)
+    == (3, :bad_number)
+  expect error_in("{"9".repeat(65)}\tPOLYGON EMPTY", true) == (65, :bad_number)
+  expect error_in("12\t", true) == (4, :no_polygon)
+  expect error_in("12\tPOLYGON ((0 0))", true) == (17, :not_closed)
+  expect error_in("12\tPOLYGON EMPTY", false) == (1, :no_polygon)
 }

@@ -27,13 +27,19 @@ data Part {
 
 data Parts { parts: List<Part> = [], line_count: Size = 0 }
 
-pub fn load_file(file: io.File, file_size: Size, size: Size, seed: u64) -> Loaded {
+pub fn load_file(
+  file: io.File,
+  file_size: Size,
+  size: Size,
+  is_numbered: Bool,
+  seed: u64,
+) -> Loaded {
   require size > 0
 
   if file_size <= size / 16 {
     var parts = Parts {}
-    parts.add(read_part(file, 0, file_size, file_size, seed))
-    return parts.finish()
+    parts.add(read_part(file, 0, file_size, file_size, is_numbered, seed))
+    return parts.finish(is_numbered)
   }
 
   // The cores get the same number of parts, so that they finish together.
@@ -42,17 +48,31 @@ pub fn load_file(file: io.File, file_size: Size, size: Size, seed: u64) -> Loade
     List.filled_by(file_size.ceil_div(even_size), at => at * even_size),
     :in_order,
     Parts {},
-    start => read_part(file, start, min(start + even_size, file_size), file_size, seed),
+    start => read_part(
+      file,
+      start,
+      min(start + even_size, file_size),
+      file_size,
+      is_numbered,
+      seed,
+    ),
     (edit earlier, take part) => earlier.add(part),
   )
 
-  parts.finish()
+  parts.finish(is_numbered)
 }
 
 // Reads the lines that start in `start..end`.
-fn read_part(file: io.File, start: Size, end: Size, file_size: Size, seed: u64) -> Part {
+fn read_part(
+  file: io.File,
+  start: Size,
+  end: Size,
+  file_size: Size,
+  is_numbered: Bool,
+  seed: u64,
+) -> Part {
   var at = line_start(file, start, end)
-  var scanner = Scanner.new()
+  var scanner = Scanner.new(is_numbered)
   var buffer = List<u8>()
   var held: Size = 0
   stop = if at == end or end == file_size { end } else { line_start(file, end, file_size) }
@@ -112,21 +132,21 @@ fn Stream.next(edit self, size: Size) -> Lines? {
   if text.is_empty() { none } else { Lines { text, is_first: replace(edit @is_first, false) } }
 }
 
-pub fn load_stream(take reader: io.Reader, size: Size, seed: u64) -> Loaded {
+pub fn load_stream(take reader: io.Reader, size: Size, is_numbered: Bool, seed: u64) -> Loaded {
   (parts, _) = cores.fold_stream(
     Stream { reader },
     (edit stream) => stream.next(size),
     :in_order,
     Parts {},
     (take lines) => {
-      var scanner = Scanner.new()
+      var scanner = Scanner.new(is_numbered)
       scan(edit scanner, lines.text, lines.is_first) catch bad_line { return Part { bad_line } }
       part_of(scanner, seed)
     },
     (edit parts, take part) => parts.add(part),
   )
 
-  parts.finish()
+  parts.finish(is_numbered)
 }
 
 // A byte-order mark at the start of the input is dropped, but still counts as starting a line.
@@ -154,15 +174,17 @@ fn Parts.add(edit self, take part: Part) fails BadLine {
   @parts.push(part)
 }
 
-fn Parts.finish(take self) -> Loaded {
+fn Parts.finish(take self, is_numbered: Bool) -> Loaded {
   vertex_count = @parts.sum(part => part.regions.sum(region => region.vertices.size))
-  if vertex_count < max_items - 1 and @parts.all(part => part.rest.ring_counts.is_empty()) {
+  if not is_numbered
+      and vertex_count < max_items - 1
+      and @parts.all(part => part.rest.ring_counts.is_empty()) {
     var regions = List<Frozen<Region>>()
     for part in take @parts { regions.append(take part.regions) }
     return :regions(regions)
   }
 
-  var extract = Extract {}
+  var extract = Extract.new(is_numbered)
   for part in take @parts {
     for region in part.regions { region.add_to(edit extract) }
     extract.append(part.rest)

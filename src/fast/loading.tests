@@ -21,10 +21,10 @@ fn plain_answer() -> Answer {
 
 fn answer(size: Size, as_stream: Bool) -> Answer {
   loaded = (if as_stream {
-    load_stream(io.reader("in"), size, 0)
+    load_stream(io.reader("in"), size, false, 0)
   } else {
     file = io.open("in")
-    load_file(file, file.size(), size, 0)
+    load_file(file, file.size(), size, false, 0)
   }) catch BadLine(line) {
     return :refused(line)
   }

@@ -52,7 +52,7 @@ spec fn wrote(out: [u8], before: [u8], start: Int, end: Int, text: [u8]) -> Bool
 // Each of these functions writes at `at`, and returns where its text ends.
 inline fn put_line(edit out: List<u8>, start: Size, rings: [Ring], spots: [Spot]) -> Size {
   spec outlines = rings.map(ring => ring.points(spots))
-  spec label = Label { is_multi: false, ends_part: [] }
+  spec label = Label { number: [], is_multi: false, ends_part: [] }
   proved require start <= out.size, every ring in rings { ring.is_in(spots.size) }
   claim never panics
   claim wrote(out, old out, start, result, line_of(label, outlines))

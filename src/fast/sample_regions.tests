@@ -9,7 +9,7 @@ pub fn regions_of(extract: Extract, size: Size) -> List<Frozen<Region>> {
   var text = List<u8>(), regions = List<Frozen<Region>>()
   wkt.write(extract, piece => text.extend(piece))
   for lines in text.split_inclusive('\n').chunks(size) {
-    var scanner = Scanner.new()
+    var scanner = Scanner.new(extract.labels.is_numbered)
     scanner.add_lines(lines.join([]))
     expect scanner.rest.ring_counts.is_empty()
     for sheet in scanner.sheets.filter(sheet => not sheet.ring_counts.is_empty()) {

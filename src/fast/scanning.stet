@@ -75,13 +75,13 @@ spec fn rings_on(sheets: [Sheet]) -> [[Point]] {
   rings_on(sheets[..sheets.size - 1]) + last.rings()
 }
 
-pub fn Scanner.new() -> Scanner { Scanner {} }
+pub fn Scanner.new(is_numbered: Bool) -> Scanner { Scanner { rest: Extract.new(is_numbered) } }
 
 pub fn Scanner.finish(take self) -> (List<Sheet>, Extract) { (take @sheets, take @rest) }
 
 // Reads some lines. Only the last line of the whole input may lack its line feed.
 pub fn Scanner.add_lines(edit self, text: [u8]) fails BadLine {
-  var at: Size = 0, scratch = Extract {}
+  var at: Size = 0, scratch = Extract.new(@rest.labels.is_numbered)
   while at < text.size {
     if @rest.ring_counts.is_empty() {
       edit sheet = @sheets[@sheets.size - 1]
