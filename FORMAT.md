@@ -23,9 +23,14 @@ the stream's. A parcel's flag says that it's a `MULTIPOLYGON`, and a ring's that
 part of one. A reader ignores the padding, and the flags of a `POLYGON`'s rings and of any parcel's
 last ring.
 
-A change makes a parcel's number from the one before, which at first is empty. Its first byte says
-how many characters are kept. Its second says how many are added, and those follow. The result has
-to be 1 to 64 characters, from space to `~`.
+A change makes a parcel's number from the one before, which at first is empty. The result has to be
+1 to 64 characters, from space to `~`. `pack` uses the first row that will do.
+
+| Its first byte | The change |
+|-|-|
+| n, below 100 | The last two characters become the two digits of n. |
+| 100 + n, below 164 | The character after the first n goes up by one. Any run of 9s just after it becomes 0s. |
+| 164 + n | The first n characters are kept. The next byte says how many are added, and those follow. |
 
 ## Walks
 Each name below is a number in the field of that name. Signed numbers are zigzagged, so that 0, -1,

@@ -70,19 +70,59 @@ fn read_numbers(bytes: [u8], count: Size) -> Groups<u8>? {
   if at == bytes.size { numbers } else { none }
 }
 
+// A change's first byte says what kind it is. Those below `count_up` are the last two digits.
+const count_up = 100
+const respell = count_up + max_number_size
+
 fn put_change(previous: [u8], number: [u8], edit bytes: List<u8>) {
   require number.size <= max_number_size
 
-  var same: Size = 0
-  while same < min(previous.size, number.size) and previous[same] == number[same] { same += 1 }
-  bytes.push(u8(same))
+  same = previous.common_prefix(number).size
+  if new_ending(previous, number, same) is some(ending) { return bytes.push(ending) }
+  if counts_up_at(same, previous, number) { return bytes.push(u8(count_up + same)) }
+  bytes.push(u8(respell + same))
   bytes.push(u8(number.size - same))
   bytes.extend(number[same..])
 }
 
+// Returns a number's last two digits, if nothing else about it has changed.
+fn new_ending(previous: [u8], number: [u8], same: Size) -> u8? {
+  if previous.size != number.size or not 2 <= number.size <= same + 2 { return none }
+  (tens, units) = (number[number.size - 2], number[number.size - 1])
+  if tens.is_digit() and units.is_digit() { 10 * (tens - '0') + (units - '0') } else { none }
+}
+
+fn counts_up_at(place: Size, previous: [u8], number: [u8]) -> Bool {
+  if not (place < number.size == previous.size) { return false }
+  end = end_of_nines(previous, place)
+  Int(number[place]) == Int(previous[place]) + 1
+    and number[place + 1..end].all(byte => byte == '0')
+    and number[end..] == previous[end..]
+}
+
+// Returns where the run of nines after a place ends.
+fn end_of_nines(number: [u8], place: Size) -> Size { number.skip(place + 1, "9") }
+
 // Makes the change that some bytes start with, and returns its size.
 fn apply_change(bytes: [u8], edit number: List<u8>) -> Size? {
-  kept = Int(try bytes.first())
+  code = try bytes.first()
+  if code < count_up {
+    if number.size < 2 { return none }
+    number[number.size - 2] = '0' + code / 10
+    number[number.size - 1] = '0' + code % 10
+    return 1
+  }
+
+  if code < respell {
+    place = Int(code) - count_up
+    if place >= number.size or number[place] >= '~' { return none }
+    end = end_of_nines(number, place)
+    number[place] += 1
+    number[place + 1..end].fill('0')
+    return 1
+  }
+
+  kept = Int(code) - respell
   added = try bytes.slice(2, 2 + Int(try bytes.get(1)))
   if kept > number.size { return none }
   number.truncate(kept)

@@ -34,3 +34,36 @@ test "any numbers come back the same" (numbers: Set<Number>) {
 test "a change that doesn't lead to a parcel number is refused" {
   expect decode(encode(numbered(["1", each("", "1\t", "1\n2", "ä")]))) is none
 }
+
+type Digit = Int where 0 <= it < 5
+type SimilarNumber = List<Digit> where 1 <= it.size <= 3
+
+test "numbers that are much alike come back the same" (numbers: Set<SimilarNumber>) {
+  labels = numbered(numbers.map(number => number.map(at => ["0", "1", "9", ":", "~"][at]).join("")))
+  expect decode(encode(labels)) == labels
+}
+
+test "numbers that count up take little more than a byte, wherever they count" {
+  style = each(0..7)
+  labels = numbered(List.filled_by(1200, at => match style {
+    0 => "{at}"
+    1 => "{4001 + at / 300}/{at % 300 + 1}"
+    2 => "{at}/4009"
+    3 => "CH{at.zero_pad(12)}-9a"
+    4 => "{"x".repeat(60)}{1000 + at}"
+    5 => "{at / 26}{Char(u8('a' + at % 26))}"
+    else => "4001/{3 * at + at % 2}"
+  }))
+
+  bytes = encode(labels)
+  expect bytes.size < 1700 and decode(bytes) == labels
+}
+
+test "whatever a change's first byte is, it's refused or leads to a parcel number" {
+  first = each("~", "9", "199", "9".repeat(64))
+  sound = encode(numbered([first, "abcd"]))
+  for code in 0..256 {
+    labels = decode(concat([sound[..sound.size - 6], [u8(code)]])) else continue
+    expect number_size(labels.numbers.group(1)) == first.size
+  }
+}
