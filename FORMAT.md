@@ -24,7 +24,8 @@ part of one. A reader ignores the padding, and the flags of a `POLYGON`'s rings 
 last ring.
 
 A change makes a parcel's number from the one before, which at first is empty. The result has to be
-1 to 64 characters, from space to `~`. `pack` uses the first row that will do.
+1 to 64 characters, from space to `~`, and no other parcel's number. `pack` uses the first row that
+will do.
 
 | Its first byte | The change |
 |-|-|

@@ -1,6 +1,6 @@
 // Stores labels as bytes, as FORMAT.md describes.
 import ./groups { Groups }
-import ./labels { Labels, max_number_size, number_size }
+import ./labels { Labels, first_repeat, max_number_size, number_size }
 
 pub fn encode(labels: Labels) -> List<u8> {
   var bytes = List<u8>()
@@ -67,7 +67,7 @@ fn read_numbers(bytes: [u8], count: Size) -> Groups<u8>? {
     numbers.close()
   }
 
-  if at == bytes.size { numbers } else { none }
+  if at == bytes.size and first_repeat(numbers) is none { numbers } else { none }
 }
 
 // A change's first byte says what kind it is. Those below `count_up` are the last two digits.

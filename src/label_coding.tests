@@ -35,6 +35,10 @@ test "a change that doesn't lead to a parcel number is refused" {
   expect decode(encode(numbered(["1", each("", "1\t", "1\n2", "ä")]))) is none
 }
 
+test "a number that's repeated is refused" {
+  expect decode(encode(numbered(["11", "12", "11"]))) is none
+}
+
 type Digit = Int where 0 <= it < 5
 type SimilarNumber = List<Digit> where 1 <= it.size <= 3
 

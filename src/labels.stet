@@ -69,3 +69,41 @@ pub fn Labels.append(edit self, more: Labels) {
   @is_multi.extend(more.is_multi)
   @ends_part.extend(more.ends_part)
 }
+
+// A number that's on two lines, which are counted from 1.
+pub data Repeat { number: List<u8>, line: Int, first_line: Int }
+
+pub spec fn are_distinct(numbers: [[u8]]) -> Bool {
+  every later in 0..numbers.size {
+    every earlier in 0..later { numbers[earlier] != numbers[later] }
+  }
+}
+
+pub fn first_repeat(numbers: Groups<u8>) -> Repeat? {
+  spec all = numbers.closed()
+  claim never panics
+  claim if result is none { are_distinct(all) }
+  claim if result is some(repeat) {
+    1 <= repeat.first_line < repeat.line <= all.size
+      and all[repeat.first_line - 1] == repeat.number
+      and all[repeat.line - 1] == repeat.number
+      and are_distinct(all[..repeat.line - 1])
+  }
+
+  var seen = Map<[u8], Bool>()
+  seen.reserve(numbers.count())
+  for index in 0..numbers.count() {
+    number = numbers.group(index)
+    first = seen.position_or_insert(number, true)
+    if first < index {
+      return Repeat { number, line: index + 1, first_line: first + 1 }
+    }
+  }
+
+  none
+}
+
+// A reader calls this where it stops, at the end or at a bad line, so the earliest mistake wins.
+pub fn refuse_repeat(numbers: Groups<u8>) fails Repeat {
+  if first_repeat(numbers) is some(repeat) { fail repeat }
+}

@@ -8,6 +8,7 @@ import ./fast/packing
 import ./fast/scanning { BadLine }
 import ./fast/reading { Unusual }
 import ./fast/unpacking
+import ./labels { Repeat, refuse_repeat }
 import ./packed
 import ./summary
 import ./survey { Extract }
@@ -60,6 +61,13 @@ fn main() -> u8 {
       BadLine(line) => {
         report(1, "line {line.number}, column {line.error.column}: {line.error.problem.message}")
       }
+      Repeat(repeat) => {
+        number = repeat.number.utf8_lossy()
+        report(
+          1,
+          "line {repeat.line}, column 1: the number \"{number}\" is already on line {repeat.first_line}",
+        )
+      }
       packed.Refusal(refusal) => report(1, refusal.message)
       BadOutput(output) => report(2, output.message)
       io.Error(error) => report(2, "{error}")
@@ -106,18 +114,23 @@ fn load(take input: io.File?, is_numbered: Bool, seed: u64) -> Loaded {
   // Text has no checksum, so nothing later could tell that it's a mix of two versions. Such a mix
   // may have a bad line that neither version has, so a change is reported first.
   reading = file.fail_if_changed(() => {
-    Reading.loaded(load_by_size(file, is_numbered, seed)) catch BadLine(line) {
-      Reading.refused(line)
+    Reading.loaded(load_by_size(file, is_numbered, seed)) catch e {
+      match e {
+        BadLine(line) => Reading.refused(line)
+        Repeat(repeat) => Reading.repeated(repeat)
+        io.Error(error) => fail error
+      }
     }
   })
 
   match take reading {
     :loaded(loaded) => loaded
     :refused(line) => fail line
+    :repeated(repeat) => fail repeat
   }
 }
 
-type Reading = loaded(Loaded) | refused(BadLine)
+type Reading = loaded(Loaded) | refused(BadLine) | repeated(Repeat)
 
 fn load_by_size(file: io.File, is_numbered: Bool, seed: u64) -> Loaded {
   size = file.size()
@@ -130,10 +143,12 @@ fn read_plainly(file: io.File, is_numbered: Bool) -> Extract {
   var extract = Extract.new(is_numbered)
   file.each_line(line => {
     wkt.read_parcel(line, edit extract) catch error {
+      refuse_repeat(extract.labels.numbers)
       fail BadLine { number: extract.ring_counts.size + 1, error }
     }
   })
 
+  refuse_repeat(extract.labels.numbers)
   extract
 }
 

@@ -107,6 +107,25 @@ test "every parcel comes back under its number, and info says that it has one" w
   })
 }
 
+test "the earliest wrong line is reported, whether it's a repeat or not" with scenarios {
+  (first, second) = ("4001/7\tPOLYGON EMPTY\n", "4001/8\tPOLYGON EMPTY\n")
+  repeat = "line 3, column 1: the number \"4001/7\" is already on line 1"
+  (rest, message) = each(
+    ("4001/7\tPOLYGON ((0 0, 9 0, 9 9, 0 0))\n4001/9\tPOLYGON ((0 0, 9 0))\n", repeat),
+    ("4001/7\tPOLYGON EMPTY\n4001/8\tPOLYGON EMPTY\n", repeat),
+    ("4001/7\tPOINT (0 0)\n", repeat),
+    ("4001/9\tPOINT (0 0)\n4001/7\tPOLYGON EMPTY\n", "line 3, column 8: expected POLYGON"),
+    ("POLYGON EMPTY\n", "line 3, column 1: expected a parcel number and a tab"),
+  )
+  text = "{first}{second}{rest}"
+  with_tool(() => {
+    write_file("twice.wkt", text)
+    expect run_command("pack --numbered {each("twice.wkt", "-")} -o twice.parc", input: text)
+      == failure(1, message)
+    expect read_file_bytes("twice.parc") is none
+  })
+}
+
 test "a polygon that's too wide for the fast path comes back too" with scenarios {
   text = "{each(copy street, village())}POLYGON ((0 0, 9000000000 0, 0 5, 0 0))\n{street}"
   with_tool(() => {

@@ -2,6 +2,8 @@
 // packed file.
 import cores
 import io
+import /src/groups { Groups }
+import /src/labels { Repeat, refuse_repeat }
 import /src/survey { Extract }
 import ./regions { Region }
 import ./scanning { BadLine, Scanner }
@@ -25,7 +27,7 @@ data Part {
   bad_line: BadLine? = none,
 }
 
-data Parts { parts: List<Part> = [], line_count: Size = 0 }
+data Parts { parts: List<Part> = [], line_count: Size = 0, numbers: Groups<u8> = Groups.new() }
 
 pub fn load_file(
   file: io.File,
@@ -85,7 +87,10 @@ fn read_part(
 
     last_feed = buffer[held..held + count].find_last('\n')
     whole = if at == stop { held + count } else { last_feed.map(feed => held + feed + 1) else 0 }
-    scan(edit scanner, buffer[..whole], is_first) catch bad_line { return Part { bad_line } }
+    scan(edit scanner, buffer[..whole], is_first) catch bad_line {
+      return Part { ..part_of(scanner, seed), bad_line }
+    }
+
     held += count - whole
     if whole > 0 { buffer.copy_items(whole, 0, held) }
   }
@@ -140,7 +145,10 @@ pub fn load_stream(take reader: io.Reader, size: Size, is_numbered: Bool, seed: 
     Parts {},
     (take lines) => {
       var scanner = Scanner.new(is_numbered)
-      scan(edit scanner, lines.text, lines.is_first) catch bad_line { return Part { bad_line } }
+      scan(edit scanner, lines.text, lines.is_first) catch bad_line {
+        return Part { ..part_of(scanner, seed), bad_line }
+      }
+
       part_of(scanner, seed)
     },
     (edit parts, take part) => parts.add(part),
@@ -168,13 +176,19 @@ fn part_of(take scanner: Scanner, seed: u64) -> Part {
   part
 }
 
-fn Parts.add(edit self, take part: Part) fails BadLine {
-  if part.bad_line is some(line) { fail BadLine { ..line, number: @line_count + line.number } }
+fn Parts.add(edit self, take part: Part) fails BadLine | Repeat {
+  @numbers.append(part.rest.labels.numbers)
+  if part.bad_line is some(line) {
+    refuse_repeat(@numbers)
+    fail BadLine { ..line, number: @line_count + line.number }
+  }
+
   @line_count += part.regions.sum(region => region.ring_counts.size) + part.rest.ring_counts.size
   @parts.push(part)
 }
 
 fn Parts.finish(take self, is_numbered: Bool) -> Loaded {
+  refuse_repeat(@numbers)
   vertex_count = @parts.sum(part => part.regions.sum(region => region.vertices.size))
   if not is_numbered
       and vertex_count < max_items - 1

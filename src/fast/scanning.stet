@@ -106,7 +106,11 @@ fn Scanner.add_any_line(edit self, line: [u8], edit polygon: Extract) fails BadL
 
   @line_count += 1
   polygon.clear()
-  wkt.read_parcel(line, edit polygon) catch error { fail BadLine { number: @line_count, error } }
+  wkt.read_parcel(line, edit polygon) catch error {
+    @rest.labels.numbers.append(polygon.labels.numbers)  // A repeat would come ahead of this error.
+    fail BadLine { number: @line_count, error }
+  }
+
   if @rest.ring_counts.is_empty() and polygon.labels.are_blank() {
     is_added = @sheets[@sheets.size - 1].add_polygon(polygon)
     if is_added { return }
