@@ -98,8 +98,8 @@ fn pack(input: Path?, output: Path?, is_numbered: Bool) {
 
   seed = Random.bytes(8).load_le64(0)
   match take load(open_input(input, output), is_numbered, seed) {
-    :regions(regions) =>
-      packing.pack(regions, seed, packing.batch_size, output, can_take_back(output))
+    :regions(regions, labels) =>
+      packing.pack(regions, labels, seed, packing.batch_size, output, can_take_back(output))
     :extract(extract) => pack_plainly(extract, output)
   }
 }

@@ -93,7 +93,7 @@ fn file_of(labels: Labels, take writer: Writer) -> List<u8> {
 }
 
 // Returns all that comes before the stream. Blank labels are left out.
-pub fn front_for(labels: Labels) -> List<u8> {
+fn front_for(labels: Labels) -> List<u8> {
   var front = copy signature.bytes
   if labels.are_blank() {
     front.push(version)
@@ -102,6 +102,16 @@ pub fn front_for(labels: Labels) -> List<u8> {
     front.push(labeled_version)
     front.put_le64(u64(coded.size))
     front.extend(coded)
+  }
+
+  front
+}
+
+// The fast path's own check only covers the stream, so its labels are read back and compared here.
+pub fn checked_front(labels: Labels) -> List<u8> {
+  front = front_for(labels)
+  if not labels.are_blank() and labeled_contents(front[header_size..])?.labels != labels {
+    panic("the packed file doesn't unpack to the same numbers and parts")
   }
 
   front

@@ -2,8 +2,7 @@
 // packed file.
 import cores
 import io
-import /src/groups { Groups }
-import /src/labels { Repeat, refuse_repeat }
+import /src/labels { Labels, Repeat, refuse_repeat }
 import /src/survey { Extract }
 import ./regions { Region }
 import ./scanning { BadLine, Scanner }
@@ -18,16 +17,17 @@ const piece_size = 1 << 18
 const byte_order_mark = [u8(0xef), 0xbb, 0xbf]
 
 // The polygons, in the form that the fast path or the plain code needs.
-pub type Loaded = regions(List<Frozen<Region>>) | extract(Extract)
+pub type Loaded = regions(List<Frozen<Region>>, Labels) | extract(Extract)
 
-// The parcels in `rest` follow those in `regions`.
+// The parcels in `rest` follow those in `regions`, and `labels` are for both.
 data Part {
   regions: List<Frozen<Region>> = [],
   rest: Extract = Extract {},
+  labels: Labels,
   bad_line: BadLine? = none,
 }
 
-data Parts { parts: List<Part> = [], line_count: Size = 0, numbers: Groups<u8> = Groups.new() }
+data Parts { parts: List<Part> = [], line_count: Size = 0, labels: Labels }
 
 pub fn load_file(
   file: io.File,
@@ -39,9 +39,9 @@ pub fn load_file(
   require size > 0
 
   if file_size <= size / 16 {
-    var parts = Parts {}
+    var parts = Parts { labels: Labels { is_numbered } }
     parts.add(read_part(file, 0, file_size, file_size, is_numbered, seed))
-    return parts.finish(is_numbered)
+    return parts.finish()
   }
 
   // The cores get the same number of parts, so that they finish together.
@@ -49,7 +49,7 @@ pub fn load_file(
   parts = cores.fold(
     List.filled_by(file_size.ceil_div(even_size), at => at * even_size),
     :in_order,
-    Parts {},
+    Parts { labels: Labels { is_numbered } },
     start => read_part(
       file,
       start,
@@ -61,7 +61,7 @@ pub fn load_file(
     (edit earlier, take part) => earlier.add(part),
   )
 
-  parts.finish(is_numbered)
+  parts.finish()
 }
 
 // Reads the lines that start in `start..end`.
@@ -142,7 +142,7 @@ pub fn load_stream(take reader: io.Reader, size: Size, is_numbered: Bool, seed: 
     Stream { reader },
     (edit stream) => stream.next(size),
     :in_order,
-    Parts {},
+    Parts { labels: Labels { is_numbered } },
     (take lines) => {
       var scanner = Scanner.new(is_numbered)
       scan(edit scanner, lines.text, lines.is_first) catch bad_line {
@@ -154,7 +154,7 @@ pub fn load_stream(take reader: io.Reader, size: Size, is_numbered: Bool, seed: 
     (edit parts, take part) => parts.add(part),
   )
 
-  parts.finish(is_numbered)
+  parts.finish()
 }
 
 // A byte-order mark at the start of the input is dropped, but still counts as starting a line.
@@ -167,8 +167,8 @@ fn scan(edit scanner: Scanner, text: [u8], is_first: Bool) fails BadLine {
 }
 
 fn part_of(take scanner: Scanner, seed: u64) -> Part {
-  (sheets, rest) = scanner.finish()
-  var part = Part { rest }
+  (sheets, rest, labels) = scanner.finish()
+  var part = Part { rest, labels }
   for sheet in take sheets {
     if not sheet.ring_counts.is_empty() { part.regions.push(Frozen.of(Region.of(sheet, seed))) }
   }
@@ -177,9 +177,9 @@ fn part_of(take scanner: Scanner, seed: u64) -> Part {
 }
 
 fn Parts.add(edit self, take part: Part) fails BadLine | Repeat {
-  @numbers.append(part.rest.labels.numbers)
+  @labels.append(part.labels)
   if part.bad_line is some(line) {
-    refuse_repeat(@numbers)
+    refuse_repeat(@labels.numbers)
     fail BadLine { ..line, number: @line_count + line.number }
   }
 
@@ -187,22 +187,21 @@ fn Parts.add(edit self, take part: Part) fails BadLine | Repeat {
   @parts.push(part)
 }
 
-fn Parts.finish(take self, is_numbered: Bool) -> Loaded {
-  refuse_repeat(@numbers)
+fn Parts.finish(take self) -> Loaded {
+  refuse_repeat(@labels.numbers)
   vertex_count = @parts.sum(part => part.regions.sum(region => region.vertices.size))
-  if not is_numbered
-      and vertex_count < max_items - 1
-      and @parts.all(part => part.rest.ring_counts.is_empty()) {
+  if vertex_count < max_items - 1 and @parts.all(part => part.rest.ring_counts.is_empty()) {
     var regions = List<Frozen<Region>>()
     for part in take @parts { regions.append(take part.regions) }
-    return :regions(regions)
+    return :regions(regions, take @labels)
   }
 
-  var extract = Extract.new(is_numbered)
+  var extract = Extract {}
   for part in take @parts {
     for region in part.regions { region.add_to(edit extract) }
     extract.append(part.rest)
   }
 
+  extract.labels = take @labels
   :extract(extract)
 }

@@ -4,46 +4,51 @@ import /src/wkt
 
 with Fs, Disk, FileInfo, FileControl = FakeDisk.new()
 
-type Answer = polygons(Extract) | refused(BadLine)
+type Answer = polygons(Extract) | refused(BadLine) | repeated(Repeat)
 
-fn plain_answer() -> Answer {
-  var extract = Extract {}
+fn plain_answer(is_numbered: Bool) -> Answer {
+  var extract = Extract.new(is_numbered), bad_line: BadLine? = none
   io.reader("in").each_line(line => {
     wkt.read_parcel(line, edit extract) catch error {
       fail BadLine { number: extract.ring_counts.size + 1, error }
     }
   }) catch BadLine(line) {
-    return :refused(line)
+    bad_line = line
   }
 
-  :polygons(extract)
+  if labels.first_repeat(extract.labels.numbers) is some(repeat) { return :repeated(repeat) }
+  if bad_line is some(line) { :refused(line) } else { :polygons(extract) }
 }
 
-fn answer(size: Size, as_stream: Bool) -> Answer {
+fn answer(size: Size, as_stream: Bool, is_numbered: Bool) -> Answer {
   loaded = (if as_stream {
-    load_stream(io.reader("in"), size, false, 0)
+    load_stream(io.reader("in"), size, is_numbered, 0)
   } else {
     file = io.open("in")
-    load_file(file, file.size(), size, false, 0)
-  }) catch BadLine(line) {
-    return :refused(line)
+    load_file(file, file.size(), size, is_numbered, 0)
+  }) catch e {
+    return match e {
+      BadLine(line) => :refused(line)
+      Repeat(repeat) => :repeated(repeat)
+      io.Error(error) => fail error
+    }
   }
 
   match loaded {
     :extract(extract) => :polygons(extract)
-    :regions(regions) => {
-      var extract = Extract {}
+    :regions(regions, labels) => {
+      var extract = Extract { labels }
       for region in regions { region.add_to(edit extract) }
       :polygons(extract)
     }
   }
 }
 
-fn expect_plain_answer(text: [u8], sizes: [Size]) {
+fn expect_plain_answer(text: [u8], sizes: [Size], is_numbered: Bool = false) {
   io.save("in", text)
-  expected = plain_answer()
+  expected = plain_answer(is_numbered)
   for size in sizes {
-    for as_stream in [false, true] { expect answer(size, as_stream) == expected }
+    for as_stream in [false, true] { expect answer(size, as_stream, is_numbered) == expected }
   }
 }
 
@@ -82,4 +87,19 @@ test "a line that's longer than a piece or a part" {
   long =
     "POLYGON (({"2600000000 1200000000, ".repeat(2 * piece_size / 23)}2600000000 1200000000))\n"
   expect_plain_answer("{mark}{long}{street}{long}", [piece_size / 2, part_size])
+}
+
+test "numbers stay with their parcels, and the earliest mistake wins, in parts of any size" {
+  lines = [
+    "2\tMULTIPOLYGON (((0 0, 0 0)), ((9000000000 0, 9000000000 0)))\n",
+    "3\tMULTIPOLYGON (((9000000000 0, 9000000000 0)))\n",
+    "1\tPOLYGON\n",
+    "4\tPOLYGON\n",
+    "5\t{empty}\r\n",
+  ]
+  expect_plain_answer(
+    "{mark}1\t{empty}\n{each(lines)}{each(lines)}6\t{empty}",
+    [1, 40, 5000],
+    is_numbered: true,
+  )
 }

@@ -3,7 +3,8 @@
 import cores
 import crc
 import io
-import /src/packed { signature, version }
+import /src/labels { Labels }
+import /src/packed
 import ./checking { Comparer, Retracer }
 import ./coding { Coder }
 import ./reading { Unusual }
@@ -36,18 +37,25 @@ locked port Batches = Relay<Batch>
 // it is written until all of it has been.
 pub fn pack(
   take regions: List<Frozen<Region>>,
+  labels: Labels,
   seed: u64,
   size: Size,
   output: Path?,
   can_take_back: Bool,
 ) {
+  require labels.are_for(
+    regions.sum(region => region.ring_counts.size),
+    regions.sum(region => region.ring_ends.size),
+  )
+
+  front = packed.checked_front(labels)
   seams = Seams.of(regions, seed)
   var batches = List.filled(batch_count, Batch {})
   regions.reverse()
   batches[0].regions = regions
   with Batches = Relay.new(4, batches) {
     cores.each(4, core => match core {
-      0 => relay.saving(() => save(output, can_take_back))
+      0 => relay.saving(() => save(front, output, can_take_back))
       1 => cut_all(seams, size)
       2 => code_all()
       else => trace_all()
@@ -88,23 +96,24 @@ fn trace_all() {
   })
 }
 
-fn save(output: Path?, can_take_back: Bool) {
-  if can_take_back { return io.save_or_print(output, add => compare_all(add)) }
+fn save(front: [u8], output: Path?, can_take_back: Bool) {
+  if can_take_back {
+    return io.save_or_print(output, add => compare_all(front, add))
+  }
 
   var file = List<u8>()
-  compare_all(piece => file.extend(piece))
+  compare_all(front, piece => file.extend(piece))
   io.save_or_print(output, add => add(file))
 }
 
-fn compare_all(add: fn([u8]) fails io.Error) {
+fn compare_all(front: [u8], add: fn([u8]) fails io.Error) {
   // A file is only finished once the check has passed its last parcel.
   claim if succeeds {
     Comparer.compare(is_last: true) returned _ and Comparer.compare never failed
   }
 
-  header = concat([signature, [version]])
-  add(header)
-  var comparer = Comparer.new(), checksum = crc.crc32(0, header), is_finished = false
+  add(front)
+  var comparer = Comparer.new(), checksum = crc.crc32(0, front), is_finished = false
   relay.run(Batches, 3, (edit batch) => {
     comparer.regions.append(batch.regions.take())
     comparer.compare(batch.trace, batch.is_last)

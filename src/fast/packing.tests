@@ -4,7 +4,7 @@ import tasks
 import /src/packed
 import /src/prediction { Step, point_after }
 import /src/samples {
-  Circuit, CrowdedRing, crowded_extract, extract_of, parse, sparse_extract, street,
+  Circuit, CrowdedRing, Shape, crowded_extract, extract_of, lines_of, parse, sparse_extract, street,
 }
 import /src/survey { Extract, Point }
 import ./sample_regions { regions_of }
@@ -13,7 +13,14 @@ import ./scanning { max_anchor, ring_reach }
 with Fs, Disk, FileInfo, FileControl = FakeDisk.new()
 
 fn expect_plain_file(extract: Extract, region_size: Size, size: Size) {
-  pack(regions_of(extract, region_size), 1, size, "out", can_take_back: size % 2 == 0)
+  pack(
+    regions_of(extract, region_size),
+    extract.labels,
+    1,
+    size,
+    "out",
+    can_take_back: size % 2 == 0,
+  )
   expect io.read("out") == packed.pack(extract)
 }
 
@@ -31,6 +38,16 @@ test "so do overlapping and degenerate polygons" (
   size: u8,
 ) {
   expect_plain_file(crowded_extract(parcels), region_size % 6 + 1, Int(size) + 1)
+}
+
+test "so do parcels with parts and numbers" (
+  shapes: List<Shape>,
+  is_numbered: Bool,
+  region_size: u8,
+  size: u8,
+) {
+  extract = parse(lines_of(shapes, is_numbered), is_numbered)
+  expect_plain_file(extract, region_size % 6 + 1, Int(size) + 1)
 }
 
 test "so do rings that have few junctions or none" (
@@ -79,6 +96,8 @@ test "if cutting would move a vertex, the check stops it, and the output is left
   can_take_back = each(false, true)
   io.save("out", "before")
   sim.allow_panics(1)
-  expect tasks.isolated(() => pack([wrong], 1, 100, "out", can_take_back)) fails tasks.StopReport(_)
+  expect tasks.isolated(
+    () => pack([wrong], Labels.blank(2, 2), 1, 100, "out", can_take_back)
+  ) fails tasks.StopReport(_)
   expect io.read_text("out") == "before" and io.list_names(".") == ["out"]
 }

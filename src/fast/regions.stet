@@ -1,7 +1,6 @@
 // Numbers the distinct points of a few megabytes of input, and finds the junctions that its own
 // rings make. Each core does that for a region at a time, and seams.stet then joins the regions.
 import hint
-import /src/labels { Labels }
 import /src/survey { Extract, Point }
 import ./scanning { Sheet, rings_of }
 import ./spots { Spot, point_near }
@@ -59,7 +58,7 @@ pub inline fn Region.bounds(self, ring: Size) -> (Size, Size) {
   (if ring == 0 { 0 } else { @ring_ends[ring - 1] }, @ring_ends[ring])
 }
 
-// Adds the region's parcels to an extract, for the plain code.
+// Adds the region's parcels to an extract, for the plain code. A region has no labels to add.
 pub fn Region.add_to(self, edit extract: Extract) {
   spec is_closed = old extract.rings.open().size == 0
   claim extract.ring_counts == old extract.ring_counts + @ring_counts.map(count => Size(count))
@@ -87,7 +86,6 @@ pub fn Region.add_to(self, edit extract: Extract) {
   }
 
   for count in @ring_counts { extract.ring_counts.push(count) }
-  extract.labels.append(Labels.blank(@ring_counts.size, @ring_ends.size))
 }
 
 pub inline fn hash(number: Int, seed: u64) -> u32 {

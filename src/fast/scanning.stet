@@ -3,6 +3,7 @@
 part proofs/scanning
 
 import hint
+import /src/labels { Labels }
 import /src/spelling { are_lines, are_points, are_rings, is_comma, is_line, is_point, is_ring }
 import /src/survey { Extract, Point }
 import /src/wkt
@@ -62,6 +63,9 @@ pub type Scanner {
 
   // This has all the parcels from the first one that fits on no sheet.
   pub readonly rest: Extract = Extract {},
+
+  // These are for all the parcels, wherever their rings are.
+  pub readonly labels: Labels = Labels {},
   line_count: Size = 0,
 }
   claim @sheets.size > 0 and @sheets[@sheets.size - 1].is_whole()
@@ -75,19 +79,22 @@ spec fn rings_on(sheets: [Sheet]) -> [[Point]] {
   rings_on(sheets[..sheets.size - 1]) + last.rings()
 }
 
-pub fn Scanner.new(is_numbered: Bool) -> Scanner { Scanner { rest: Extract.new(is_numbered) } }
+pub fn Scanner.new(is_numbered: Bool) -> Scanner { Scanner { labels: Labels { is_numbered } } }
 
-pub fn Scanner.finish(take self) -> (List<Sheet>, Extract) { (take @sheets, take @rest) }
+pub fn Scanner.finish(take self) -> (List<Sheet>, Extract, Labels) {
+  (take @sheets, take @rest, take @labels)
+}
 
 // Reads some lines. Only the last line of the whole input may lack its line feed.
 pub fn Scanner.add_lines(edit self, text: [u8]) fails BadLine {
-  var at: Size = 0, scratch = Extract.new(@rest.labels.is_numbered)
+  var at: Size = 0, scratch = Extract.new(@labels.is_numbered)
   while at < text.size {
-    if @rest.ring_counts.is_empty() {
+    if @rest.ring_counts.is_empty() and not @labels.is_numbered {
       edit sheet = @sheets[@sheets.size - 1]
-      had = sheet.ring_counts.size
+      (had, had_rings) = (sheet.ring_counts.size, sheet.ring_ends.size)
       at = sheet.add_usual_lines(text, at)
       @line_count += sheet.ring_counts.size - had
+      @labels.append(Labels.blank(sheet.ring_counts.size - had, sheet.ring_ends.size - had_rings))
       if at == text.size { break }
     }
 
@@ -107,11 +114,12 @@ fn Scanner.add_any_line(edit self, line: [u8], edit polygon: Extract) fails BadL
   @line_count += 1
   polygon.clear()
   wkt.read_parcel(line, edit polygon) catch error {
-    @rest.labels.numbers.append(polygon.labels.numbers)  // A repeat would come ahead of this error.
+    @labels.numbers.append(polygon.labels.numbers)  // A repeat would come ahead of this error.
     fail BadLine { number: @line_count, error }
   }
 
-  if @rest.ring_counts.is_empty() and polygon.labels.are_blank() {
+  @labels.append(polygon.labels)
+  if @rest.ring_counts.is_empty() {
     is_added = @sheets[@sheets.size - 1].add_polygon(polygon)
     if is_added { return }
 

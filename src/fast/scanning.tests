@@ -1,5 +1,4 @@
 import sim
-import /src/labels { Labels }
 import /src/samples { Ring, extract_of, street }
 import ./spots { point_near }
 
@@ -12,10 +11,10 @@ fn Scanner.to_extract(self) -> Extract {
     }
 
     for count in sheet.ring_counts { extract.ring_counts.push(count) }
-    extract.labels.append(Labels.blank(sheet.ring_counts.size, sheet.ring_ends.size))
   }
 
   extract.append(@rest)
+  extract.labels = @labels
   extract
 }
 
