@@ -3,7 +3,7 @@
 part proofs/scanning
 
 import hint
-import /src/labels { Labels }
+import /src/labels { Labels, number_size }
 import /src/spelling { are_lines, are_points, are_rings, is_comma, is_line, is_point, is_ring }
 import /src/survey { Extract, Point }
 import /src/wkt
@@ -89,12 +89,11 @@ pub fn Scanner.finish(take self) -> (List<Sheet>, Extract, Labels) {
 pub fn Scanner.add_lines(edit self, text: [u8]) fails BadLine {
   var at: Size = 0, scratch = Extract.new(@labels.is_numbered)
   while at < text.size {
-    if @rest.ring_counts.is_empty() and not @labels.is_numbered {
+    if @rest.ring_counts.is_empty() {
       edit sheet = @sheets[@sheets.size - 1]
-      (had, had_rings) = (sheet.ring_counts.size, sheet.ring_ends.size)
-      at = sheet.add_usual_lines(text, at)
+      had = sheet.ring_counts.size
+      at = sheet.add_usual_lines(text, at, edit @labels)
       @line_count += sheet.ring_counts.size - had
-      @labels.append(Labels.blank(sheet.ring_counts.size - had, sheet.ring_ends.size - had_rings))
       if at == text.size { break }
     }
 
@@ -179,7 +178,7 @@ fn Sheet.add_polygon(edit self, polygon: Extract) -> Bool {
 }
 
 // Reads lines for as long as they're usual and fit on the sheet, and returns where it stopped.
-simd fn Sheet.add_usual_lines(edit self, text: [u8], start: Size) -> Size {
+simd fn Sheet.add_usual_lines(edit self, text: [u8], start: Size, edit labels: Labels) -> Size {
   proved require @is_whole()
   claim @is_whole()
 
@@ -195,18 +194,43 @@ simd fn Sheet.add_usual_lines(edit self, text: [u8], start: Size) -> Size {
 
   var at = start, pattern = no_pattern
   loop {
-    (spot_count, ring_count) = (@spots.size, @ring_ends.size)
-    at = @add_usual_line(text, at, edit pattern) else {
+    (spot_count, ring_count, flag_count) = (@spots.size, @ring_ends.size, labels.ends_part.size)
+    tab = if labels.is_numbered { end_of_number(text, at) else return at } else { at }
+    geometry = tab + Int(labels.is_numbered)
+    is_multi = text.get(geometry) == 'M'
+    end = @add_usual_geometry(text, geometry, is_multi, edit pattern, edit labels.ends_part) else {
       @spots.truncate(spot_count)
       @ring_ends.truncate(ring_count)
+      labels.ends_part.truncate(flag_count)
       return at
     }
 
     @ring_counts.push(u32(@ring_ends.size - ring_count))
+    labels.is_multi.push(is_multi)
+    if labels.is_numbered {
+      labels.numbers.extend(text[at..tab])
+      labels.numbers.close()
+    }
+
+    at = end
   }
 }
 
-inline fn Sheet.add_usual_line(edit self, text: [u8], start: Size, edit pattern: Pattern) -> Size? {
+// Returns none unless a line starts with a parcel number and a tab.
+inline fn end_of_number(text: [u8], start: Size) -> Size? {
+  end = start + number_size(text[start..])
+  if start < end and text.get(end) == '\t' { end } else { none }
+}
+
+// Reads the rest of a line.
+inline fn Sheet.add_usual_geometry(
+  edit self,
+  text: [u8],
+  start: Size,
+  is_multi: Bool,
+  edit pattern: Pattern,
+  edit ends_part: List<Bool>,
+) -> Size? {
   proved require @is_whole(), is_for(@anchor, pattern)
   claim @extends(old self) and is_for(@anchor, pattern)
   claim if result is some(end) {
@@ -216,11 +240,7 @@ inline fn Sheet.add_usual_line(edit self, text: [u8], start: Size, edit pattern:
       and is_line(text, start, end, @rings()[old @ring_ends.size..])
   }
 
-  if start + lookahead > text.size or text[start..start + 7] != "POLYGON".bytes { return none }
-  var at: Size = start + 7 + Int(text[start + 7] == ' ')
-  if text[at] != '(' { return none }
-
-  at += 1
+  var at = try end_of_opening(text, start, is_multi)
   spec first = at
   spec var comma = at, rings = List<[Point]>()
   loop {
@@ -234,14 +254,32 @@ inline fn Sheet.add_usual_line(edit self, text: [u8], start: Size, edit pattern:
     proof ring_is_listed(text, first, comma, cut, at, rings, ring)
     spec rings = rings + [ring]
     spec comma = at
+    is_part_end = is_multi and text[at] == ')'
+    ends_part.push(is_part_end)
+    at += Int(is_part_end)
     if text[at] != ',' { break }
     at += 1 + Int(text[at + 1] == ' ')
+    if is_part_end {
+      if text[at] != '(' { return none }
+      at += 1
+    }
   }
 
   if text[at] != ')' { return none }
   at += 1 + Int(text[at + 1] == '\r')
 
   if text[at] == '\n' { at + 1 } else { none }
+}
+
+// Reads the keyword and the brackets that come before the first ring.
+inline fn end_of_opening(text: [u8], start: Size, is_multi: Bool) -> Size? {
+  if start + lookahead > text.size { return none }
+  if is_multi and text[start..start + 5] != "MULTI".bytes { return none }
+  word = if is_multi { start + 5 } else { start }
+  if text[word..word + 7] != "POLYGON".bytes { return none }
+  open = word + 7 + Int(text[word + 7] == ' ')
+  last = open + Int(is_multi)
+  if text[open] == '(' and text[last] == '(' { last + 1 } else { none }
 }
 
 // Reads a ring's points and its closing bracket.

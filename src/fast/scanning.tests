@@ -19,8 +19,8 @@ fn Scanner.to_extract(self) -> Extract {
 }
 
 // Checks that the text gives the plain reader's polygons, or its first error.
-fn expect_plain_answer(text: [u8]) {
-  var scanner = Scanner {}, extract = Extract {}
+fn expect_plain_answer(text: [u8], is_numbered: Bool = false) {
+  var scanner = Scanner.new(is_numbered), extract = Extract.new(is_numbered)
   for at, line in text.lines() {
     wkt.read_parcel(line, edit extract) catch error {
       expected = BadLine { number: at + 1, error }
@@ -47,17 +47,40 @@ const usual = concat([
 test "the usual spellings don't need the plain reader" {
   text = concat([usual, " ".repeat(lookahead)])
   var sheet = Sheet { anchor: Point { x: 2_600_000_000, y: 1_200_000_000 } }
-  expect sheet.add_usual_lines(text, 0) == usual.size
+  var labels = Labels {}
+  expect sheet.add_usual_lines(text, 0, edit labels) == usual.size
   expect (sheet.ring_counts, sheet.ring_ends) == ([2, 1], [3, 4, 6])
 }
 
+fn numbered(town: Str) -> List<u8> {
+  concat([
+    "{town}0\tMULTIPOLYGON (((0 0, 9 0, 0 0), (5 1, 5 1)), ((7 7, 7 7)))\n",
+    "{town}\tPOLYGON ((1 1, 1 1))\n",
+    "{town} 2\tMULTIPOLYGON(((0 0,0 0)),((5 1,5 1),(7 7,7 7)))\r\n",
+  ])
+}
+
+test "nor do numbers and parts" {
+  var sheet = Sheet {}, labels = Labels { is_numbered: true }
+  text = numbered("M")
+  expect sheet.add_usual_lines(concat([text, " ".repeat(lookahead)]), 0, edit labels) == text.size
+  expect labels.numbers.items == "M0MM 2".bytes and labels.is_multi == [true, false, true]
+  expect labels.ends_part == [false, true, true, false, true, false, true]
+}
+
 test "any one byte that's changed, added or dropped gets the plain answer" {
-  whole = concat([usual, usual, usual])
-  for at in usual.size..2 * usual.size {
-    expect_plain_answer(concat([whole[..at], whole[at + 1..]]))
-    for byte in "0 ,()-+.:/\t\r\n".bytes {
-      expect_plain_answer(concat([whole[..at], [byte], whole[at + 1..]]))
-      expect_plain_answer(concat([whole[..at], [byte], whole[at..]]))
+  is_numbered = each(false, true)
+  whole = if is_numbered {
+    concat([numbered("1"), numbered("0"), numbered("2")])
+  } else {
+    concat([usual, usual, usual])
+  }
+
+  for at in whole.size / 3..2 * whole.size / 3 {
+    expect_plain_answer(concat([whole[..at], whole[at + 1..]]), is_numbered)
+    for byte in "0 ,()-+.:/\t\r\nM\u{7f}".bytes {
+      expect_plain_answer(concat([whole[..at], [byte], whole[at + 1..]]), is_numbered)
+      expect_plain_answer(concat([whole[..at], [byte], whole[at..]]), is_numbered)
     }
   }
 }
@@ -65,6 +88,15 @@ test "any one byte that's changed, added or dropped gets the plain answer" {
 test "a text that ends anywhere gets the plain answer" {
   whole = concat([usual, street])
   for size in 0..=usual.size + 300 { expect_plain_answer(whole[..size]) }
+
+  labeled = concat([numbered("1"), numbered("2")])
+  for size in 0..=labeled.size { expect_plain_answer(labeled[..size], is_numbered: true) }
+}
+
+test "parcel numbers of every length get the plain answer" {
+  for size in 0..70 {
+    expect_plain_answer(numbered("x".repeat(size)), is_numbered: true)
+  }
 }
 
 fn any_coordinate() -> Int { Sim.below(10.pow(Sim.below(19))) * sim.one_of([1, 1, -1]) }
