@@ -84,6 +84,14 @@ pub fn Groups.close(edit self) {
   @ends.push(@items.size)
 }
 
+// Adds some items and ends their group.
+pub fn Groups.add<T: Plain>(edit self, items: [T]) {
+  claim identical(@closed(), old @closed() + [old @open() + items]) and @open().size == 0
+
+  @extend(items)
+  @close()
+}
+
 // Adds the closed groups of `more`.
 pub fn Groups.append<T: Plain>(edit self, more: Groups<T>) {
   claim if old @open().size == 0 {
@@ -95,8 +103,7 @@ pub fn Groups.append<T: Plain>(edit self, more: Groups<T>) {
       identical(@closed(), old @closed() + more.closed()[..index]) and @open().size == 0
     }
 
-    @extend(more.group(index))
-    @close()
+    @add(more.group(index))
   }
 }
 

@@ -63,8 +63,7 @@ fn read_numbers(bytes: [u8], count: Size) -> Groups<u8>? {
   for _ in 0..count {
     at += try apply_change(bytes[at..], edit number)
     if number.is_empty() or number_size(number) < number.size { return none }
-    numbers.extend(number)
-    numbers.close()
+    numbers.add(number)
   }
 
   if at == bytes.size and first_repeat(numbers) is none { numbers } else { none }

@@ -3,10 +3,7 @@ type Number = List<Printable> where 1 <= it.size <= 64
 
 fn numbered(numbers: [Text]) -> Labels {
   var labels = Labels { ..Labels.blank(numbers.size, 0), is_numbered: true }
-  for number in numbers {
-    labels.numbers.extend(number.bytes)
-    labels.numbers.close()
-  }
+  for number in numbers { labels.numbers.add(number.bytes) }
 
   labels
 }

@@ -51,9 +51,38 @@ pub fn Labels.are_for(self, parcel_count: Int, ring_count: Int) -> Bool {
 
 // Returns the label of a parcel, whose rings are `first_ring..end_ring`.
 pub inline fn Labels.label(self, parcel: Size, first_ring: Size, end_ring: Size) -> Label {
+  claim result == @label_at(parcel, first_ring, end_ring)
+
   Label {
     number: if @is_numbered { @numbers.group(parcel) } else { [] },
     is_multi: @is_multi[parcel],
+    ends_part: @ends_part[first_ring..end_ring],
+  }
+}
+
+pub spec fn Labels.label_at(self, parcel: Int, first_ring: Int, end_ring: Int) -> Label {
+  Label {
+    number: if @is_numbered { @numbers.closed().get(parcel) else [] } else { [] },
+    is_multi: @is_multi.get(parcel) == true,
+    ends_part: if 0 <= first_ring <= end_ring <= @ends_part.size {
+      @ends_part[first_ring..end_ring]
+    } else {
+      []
+    },
+  }
+}
+
+// Returns the labels of the parcels in `first..end`, whose rings are `first_ring..end_ring`.
+pub fn Labels.slice(self, first: Size, end: Size, first_ring: Size, end_ring: Size) -> Labels {
+  var numbers = Groups.new<u8>()
+  if @is_numbered {
+    for parcel in first..end { numbers.add(@numbers.group(parcel)) }
+  }
+
+  Labels {
+    is_numbered: @is_numbered,
+    numbers,
+    is_multi: @is_multi[first..end],
     ends_part: @ends_part[first_ring..end_ring],
   }
 }

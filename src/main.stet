@@ -171,13 +171,12 @@ fn unpack(input: Path?, output: Path?) {
 
 // Writes nothing until all of the file has been checked.
 fn unpack_whole(file: [u8], output: Path?) {
-  packed.Contents { labels, stream } = packed.contents_of(file)
-  if labels is not none { return unpack_plainly(file, output) }
-  unpacking.check(stream, unpacking.batch_size) catch Unusual {} {
+  contents = packed.contents_of(file)
+  unpacking.check(contents, unpacking.batch_size) catch Unusual {} {
     return unpack_plainly(file, output)
   }
 
-  unpacking.unpack(stream, unpacking.batch_size, output) catch Unusual {} {
+  unpacking.unpack(contents, unpacking.batch_size, output) catch Unusual {} {
     panic("the stream passed its check")
   }
 }

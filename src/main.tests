@@ -4,7 +4,7 @@ import server/scenarios {
   CommandResult, check_all_or_nothing, check_concurrent, read_file, read_file_bytes, run_command,
   write_file,
 }
-import ./samples { parse, street }
+import ./samples { block, parse, street }
 
 fn corner(at: Int, row: Int) -> Text {
   "{2_600_000_000 + 20_000 * at + at * at * 37 % 9973} {row + at * at * at % 7919}"
@@ -93,8 +93,6 @@ test "a MULTIPOLYGON stays one, with any number of parts" with scenarios {
       .starts_with("parcels: 4\nrings: 5\nvertices: 15\nstored edges: 11\n")
   })
 }
-
-const block: Str = embed "../examples/block.wkt"
 
 test "every parcel comes back under its number, and info says that it has one" with scenarios {
   text = each(block, "")

@@ -93,3 +93,6 @@ fn on_track(circuit: Circuit) -> Ring {
 
 // Three plots, a road, an enclave and two houses.
 pub const street: Str = embed "../examples/street.wkt"
+
+// Numbered parcels, which meet parcel 12 in several ways.
+pub const block: Str = embed "../examples/block.wkt"

@@ -1,13 +1,13 @@
 // What the usual spellings of WKT say, for the claims on reading and printing. None of this is run.
-import ./labels { Label }
+import ./labels { Label, Labels }
 import ./survey { Point }
 
 // The text that `unpack` writes: a line for each of the counts, which has that many of the rings.
-pub spec fn text_of(ring_counts: [Int], rings: [[Point]]) -> [u8] {
+pub spec fn text_of(labels: Labels, ring_counts: [Int], rings: [[Point]]) -> [u8] {
   count = ring_counts.last() else return []
-  first = (rings.size - count).clamp(0, rings.size)
-  text_of(ring_counts[..ring_counts.size - 1], rings[..first])
-    + line_of(Label { number: [], is_multi: false, ends_part: [] }, rings[first..])
+  (parcel, first) = (ring_counts.size - 1, (rings.size - count).clamp(0, rings.size))
+  text_of(labels, ring_counts[..parcel], rings[..first])
+    + line_of(labels.label_at(parcel, first, rings.size), rings[first..])
 }
 
 pub spec fn line_of(label: Label, rings: [[Point]]) -> [u8] {

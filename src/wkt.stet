@@ -39,10 +39,7 @@ pub fn read_parcel(line: [u8], edit extract: Extract) {
   claim if succeeds { extract.ring_counts.size == old extract.ring_counts.size + 1 }
 
   var parser = Parser { line }
-  if extract.labels.is_numbered {
-    extract.labels.numbers.extend(parser.read_number())
-    extract.labels.numbers.close()
-  }
+  if extract.labels.is_numbered { extract.labels.numbers.add(parser.read_number()) }
 
   first_ring = extract.rings.count()
   is_multi = not parser.eat_keyword("POLYGON")

@@ -2,9 +2,10 @@
 part proofs/printing
 
 import hint
-import /src/labels { Label }
+import /src/labels { Label, Labels }
 import /src/spelling {
-  line_of, point_text, points_with_commas, ring_text, rings_with_commas, text_of,
+  head_of, line_of, opening_of, point_text, points_with_commas, ring_text, rings_with_commas,
+  text_of,
 }
 import /src/survey { Point }
 import ./plotting { Plot, Ring, place_after }
@@ -20,22 +21,23 @@ pub fn Page.text(self) -> [u8] { @buffer[..@size] }
 
 // Two coordinates of 20 characters, what follows each, and the most that a store can overrun.
 const room_for_point = 20 + 1 + 20 + 2 + 8
-const room_for_keywords = 16
+const room_for_keywords = 24
 
 // Replaces the text with a line for each parcel.
-pub simd fn Page.print(edit self, plot: Plot) {
-  require plot.is_sound()
+pub simd fn Page.print(edit self, plot: Plot, labels: Labels) {
+  require plot.is_sound(), labels.are_for(plot.ring_counts.size, plot.rings.size)
   claim never panics
   spec counts = plot.ring_counts.map(count => Int(count))
   claim @size <= @buffer.size and counts.sum() <= plot.rings.size
-  claim @text() == text_of(counts, plot.outlines()[..counts.sum()])
+  claim @text() == text_of(labels, counts, plot.outlines()[..counts.sum()])
 
   var at: Size = 0, next_ring: Size = 0
   for parcel, ring_count in plot.ring_counts {
     invariant at <= @buffer.size and next_ring == counts[..parcel].sum() <= plot.rings.size
 
     rings = plot.rings[next_ring..next_ring + ring_count]
-    at = put_line(edit @buffer, at, rings, plot.spots)
+    label = labels.label(parcel, next_ring, next_ring + ring_count)
+    at = put_line(edit @buffer, at, label, rings, plot.spots)
     prove rings.map(ring => ring.points(plot.spots))
       == plot.outlines()[..next_ring + ring_count][next_ring..]
     next_ring += ring_count
@@ -50,38 +52,62 @@ spec fn wrote(out: [u8], before: [u8], start: Int, end: Int, text: [u8]) -> Bool
 }
 
 // Each of these functions writes at `at`, and returns where its text ends.
-inline fn put_line(edit out: List<u8>, start: Size, rings: [Ring], spots: [Spot]) -> Size {
+inline fn put_line(
+  edit out: List<u8>,
+  start: Size,
+  label: Label,
+  rings: [Ring],
+  spots: [Spot],
+) -> Size {
   spec outlines = rings.map(ring => ring.points(spots))
-  spec label = Label { number: [], is_multi: false, ends_part: [] }
+  proved require label.ends_part.size == rings.size
   proved require start <= out.size, every ring in rings { ring.is_in(spots.size) }
   claim never panics
   claim wrote(out, old out, start, result, line_of(label, outlines))
 
-  out.grow_to(start + room_for_keywords, 0)
-  if rings.is_empty() { return put_text(edit out, start, "POLYGON EMPTY\n") }
+  out.grow_to(start + label.number.size + room_for_keywords, 0)
+  var at = put_head(edit out, start, label)
+  if rings.is_empty() { return put_text(edit out, at, "EMPTY\n") }
 
-  var at = put_text(edit out, start, "POLYGON (")
+  at = put_either(edit out, at, label.is_multi, "((", "(")
   for index, ring in rings {
     invariant wrote(
       out,
       old out,
       start,
       at,
-      "POLYGON (".bytes + rings_with_commas(label, outlines[..index]),
+      head_of(label) + opening_of(label) + rings_with_commas(label, outlines[..index]),
     )
 
     spec before = out[..at]
     out.grow_to(at + (ring.size + 1) * room_for_point + room_for_keywords, 0)
     prove out[..at] == before
     at = put_ring(edit out, at, ring, spots)
-    at = put_text(edit out, at, ", ")
+    if index == rings.size - 1 { break }
+    at = put_either(edit out, at, label.is_multi and label.ends_part[index], "), (", ", ")
   }
 
-  put_text(edit out, at - 2, ")\n")
+  put_either(edit out, at, label.is_multi, "))\n", ")\n")
 }
 
-inline fn put_text(edit out: [u8], at: Size, text: Str) -> Size {
-  claim wrote(out, old out, at, result, text.bytes)
+inline fn put_head(edit out: [u8], start: Size, label: Label) -> Size {
+  claim wrote(out, old out, start, result, head_of(label))
+
+  var at = start
+  if not label.number.is_empty() {
+    at = put_text(edit out, put_text(edit out, at, label.number), "\t")
+  }
+
+  put_either(edit out, at, label.is_multi, "MULTIPOLYGON ", "POLYGON ")
+}
+
+// With a branch for each text, the size of each copy is a constant.
+inline fn put_either(edit out: [u8], at: Size, is_first: Bool, first: Str, second: Str) -> Size {
+  if is_first { put_text(edit out, at, first) } else { put_text(edit out, at, second) }
+}
+
+inline fn put_text(edit out: [u8], at: Size, text: [u8]) -> Size {
+  claim wrote(out, old out, at, result, text)
 
   out[at..at + text.size].copy_from(text)
   at + text.size

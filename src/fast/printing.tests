@@ -1,3 +1,4 @@
+import random
 import /src/prediction { Step, point_after }
 import /src/samples { extract_of }
 import /src/wkt
@@ -10,7 +11,18 @@ fn AnyRing.points(self) -> samples.Ring {
   @offsets.map(((x, y)) => point_after(@start, Step { x, y }))
 }
 
-fn expect_plain_text(parcels: [List<AnyRing>]) {
+fn any_labels(parcel_count: Size, ring_count: Size, seed: u64) -> Labels {
+  var rng = random.new(seed), labels = Labels { is_numbered: seed % 2 == 1 }
+  for _ in 0..ring_count { labels.ends_part.push(rng.below(2) == 0) }
+  for _ in 0..parcel_count {
+    labels.is_multi.push(rng.below(2) == 0)
+    if labels.is_numbered { labels.numbers.add("7".repeat(1 << rng.below(7)).bytes) }
+  }
+
+  labels
+}
+
+fn expect_plain_text(parcels: [List<AnyRing>], seed: u64) {
   var plot = Plot { ring_counts: parcels.map(rings => u32(rings.size)) }
   for ring in parcels.flatten() {
     start_offset = ring.start_offset % ring.offsets.size
@@ -27,15 +39,16 @@ fn expect_plain_text(parcels: [List<AnyRing>]) {
   }
 
   var page = Page.new(), plain = List<u8>()
-  wkt.write(
-    extract_of(parcels.map(rings => rings.map(ring => ring.points()))),
-    piece => plain.extend(piece),
-  )
-  page.print(plot)
+  var extract = extract_of(parcels.map(rings => rings.map(ring => ring.points())))
+  extract.labels = any_labels(parcels.size, plot.rings.size, seed)
+  wkt.write(extract, piece => plain.extend(piece))
+  page.print(plot, extract.labels)
   expect page.text() == plain
 }
 
-test "the text is the plain code's" (parcels: List<List<AnyRing>>) { expect_plain_text(parcels) }
+test "the text is the plain code's" (parcels: List<List<AnyRing>>, seed: u64) {
+  expect_plain_text(parcels, seed)
+}
 
 test "numbers on both sides of each power of ten" {
   for power in 0..=18 {
@@ -46,7 +59,7 @@ test "numbers on both sides of each power of ten" {
         start_offset: 1,
       }
 
-      expect_plain_text([[ring], [], [ring, ring]])
+      expect_plain_text([[ring], [], [ring, ring]], u64(power))
     }
   }
 }

@@ -207,10 +207,7 @@ simd fn Sheet.add_usual_lines(edit self, text: [u8], start: Size, edit labels: L
 
     @ring_counts.push(u32(@ring_ends.size - ring_count))
     labels.is_multi.push(is_multi)
-    if labels.is_numbered {
-      labels.numbers.extend(text[at..tab])
-      labels.numbers.close()
-    }
+    if labels.is_numbered { labels.numbers.add(text[at..tab]) }
 
     at = end
   }

@@ -1,7 +1,9 @@
 // Reads the stream in a packed file a little at a time, so that it's never held whole.
 import crc
 import io
-import /src/packed { checksum_size, signature, version }
+import /src/label_coding
+import /src/labels { Labels }
+import /src/packed { checksum_size, labeled_version, signature, version }
 import ./reading { Unusual }
 
 pub type Source {
@@ -11,13 +13,30 @@ pub type Source {
   checksum: u32,
 }
 
-// Any damage or failure is Unusual here. The plain code then reads the file whole, and finds out
-// what's wrong.
-pub fn Source.of(file: io.File) -> Source fails Unusual {
-  header = concat([signature, [version]])
-  end = (file.size() catch _ { fail Unusual {} }) - checksum_size
-  if end < header.size or bytes_at(file, 0, header.size) != header { fail Unusual {} }
-  Source { at: header.size, end, checksum: crc.crc32(0, header) }
+// Reads all that comes before the stream, and returns any labels too. Any damage or failure is
+// Unusual here. The plain code then reads the file whole, and finds out what's wrong.
+pub fn open(file: io.File) -> (Source, Labels?) fails Unusual {
+  size = file.size() catch _ { fail Unusual {} }
+  var source = Source {
+    at: 0,
+    end: Size.of(size - checksum_size) else fail Unusual {},
+    checksum: 0,
+  }
+
+  header = source.next_bytes(file, signature.size + 1)
+  if header == concat([signature, [version]]) { return (source, none) }
+  if header != concat([signature, [labeled_version]]) { fail Unusual {} }
+
+  labels_size = Size.of(source.next_bytes(file, 8).load_le64(0)) else fail Unusual {}
+  labels = label_coding.decode(source.next_bytes(file, labels_size)) else fail Unusual {}
+  (source, labels)
+}
+
+fn Source.next_bytes(edit self, file: io.File, count: Size) -> List<u8> fails Unusual {
+  var bytes = List<u8>()
+  @add_to(file, count, edit bytes)
+  if bytes.size < count { fail Unusual {} }
+  bytes
 }
 
 // Adds up to `count` more bytes of the stream to `input`.

@@ -1,6 +1,8 @@
 // Unpacks a stream on four cores, which trace, plot, print and write it.
 import cores
 import io
+import /src/labels { Labels }
+import /src/packed { Contents }
 import ./plotting { Plot, Plotter }
 import ./printing { Page }
 import ./reading { Unusual }
@@ -18,6 +20,7 @@ pub const read_margin = 1 << 18
 data Batch {
   trace: Trace = Trace {},
   plot: Plot = Plot {},
+  labels: Labels = Labels {},
   page: Page = Page.new(),
   is_last: Bool = false,
 }
@@ -25,20 +28,24 @@ data Batch {
 locked port Batches = Relay<Batch>
 
 // Fails if `unpack` would, but writes nothing.
-pub fn check(stream: [u8], size: Size) {
+pub fn check(contents: Contents, size: Size) {
   with Batches = new_relay(2) {
-    cores.each(2, stage => if stage == 0 { trace_all(stream, size) } else { plot_all() })
+    cores.each(2, stage => if stage == 0 {
+      trace_all(contents.stream, size)
+    } else {
+      plot_all(contents.labels)
+    })
   }
 }
 
 // Writes the text while it's reading the stream. So a pipe may have had some by the time that this
 // fails, though a file is left as it was.
-pub fn unpack(stream: [u8], size: Size, output: Path?) {
+pub fn unpack(contents: Contents, size: Size, output: Path?) {
   with Batches = new_relay(4) {
     cores.each(4, core => if core == 1 {
-      trace_all(stream, size)
+      trace_all(contents.stream, size)
     } else {
-      run_later_stage(core, output)
+      run_later_stage(core, contents.labels, output)
     })
   }
 }
@@ -46,12 +53,12 @@ pub fn unpack(stream: [u8], size: Size, output: Path?) {
 // Unpacks a file as it's read. Its checksum is only known at the end, so this is just for an output
 // that can be taken back. A parcel that takes more than `margin` bytes may be Unusual.
 pub fn unpack_file(file: io.File, size: Size, margin: Size, output: Path?) {
-  source = Source.of(file)
+  (source, labels) = sources.open(file)
   with Batches = new_relay(4) {
     cores.each(4, core => if core == 1 {
       trace_file(file, source, size, margin)
     } else {
-      run_later_stage(core, output)
+      run_later_stage(core, labels, output)
     })
   }
 }
@@ -60,10 +67,10 @@ fn new_relay(stage_count: Size) -> Relay<Batch> {
   Relay.new(stage_count, List.filled(batch_count, Batch {}))
 }
 
-fn run_later_stage(core: Int, output: Path?) {
+fn run_later_stage(core: Int, labels: Labels?, output: Path?) {
   match core {
     0 => relay.saving(() => io.save_or_print(output, add => write_all(add)))
-    2 => plot_all()
+    2 => plot_all(labels)
     else => print_all()
   }
 }
@@ -101,17 +108,35 @@ fn trace_all(stream: [u8], size: Size) {
   })
 }
 
-fn plot_all() {
-  var plotter = Plotter.new()
+fn plot_all(labels: Labels?) {
+  var plotter = Plotter.new(), labeled = Labeled {}
   relay.run(Batches, 1, (edit batch) => {
     plotter.plot(batch.trace, edit batch.plot)
+    batch.labels = if labels is some(all) {
+      labeled.next(all, batch.plot, batch.is_last)
+    } else {
+      Labels.blank(batch.plot.ring_counts.size, batch.plot.rings.size)
+    }
+
     batch.is_last
   })
 }
 
+// How many parcels and rings have been given their labels.
+data Labeled { parcels: Size = 0, rings: Size = 0 }
+
+// Returns the labels of the next plot. They mustn't run out early, or be left over.
+fn Labeled.next(edit self, all: Labels, plot: Plot, is_last: Bool) -> Labels fails Unusual {
+  (first, first_ring) = (@parcels, @rings)
+  (@parcels, @rings) = (first + plot.ring_counts.size, first_ring + plot.rings.size)
+  if @parcels > all.is_multi.size or @rings > all.ends_part.size { fail Unusual {} }
+  if is_last and not all.are_for(@parcels, @rings) { fail Unusual {} }
+  all.slice(first, @parcels, first_ring, @rings)
+}
+
 fn print_all() {
   relay.run(Batches, 2, (edit batch) => {
-    batch.page.print(batch.plot)
+    batch.page.print(batch.plot, batch.labels)
     batch.is_last
   })
 }

@@ -4,7 +4,9 @@ import /src/groups { Groups }
 import /src/network { Network }
 import /src/numbers { Writer }
 import /src/packed
-import /src/samples { Circuit, CrowdedRing, crowded_extract, parse, sparse_extract, street }
+import /src/samples {
+  Circuit, CrowdedRing, Shape, block, crowded_extract, lines_of, parse, sparse_extract, street,
+}
 import /src/survey { Extract, Point }
 import /src/walks
 import /src/wkt
@@ -18,21 +20,21 @@ fn text_of(extract: Extract) -> List<u8> {
 with Fs, Disk, FileInfo, FileControl = FakeDisk.new()
 
 // Returns none if the stream is left to the plain code, which `check` has to foretell.
-fn unpacked(stream: [u8], size: Size) -> List<u8>? {
+fn unpacked(contents: Contents, size: Size) -> List<u8>? {
   io.save("out", "before")
-  check(stream, size) catch Unusual {} {
-    expect unpack(stream, size, "out") fails Unusual {}
+  check(contents, size) catch Unusual {} {
+    expect unpack(contents, size, "out") fails Unusual {}
     expect io.read_text("out") == "before" and io.list_names(".") == ["out"]
     return none
   }
 
-  unpack(stream, size, "out")
+  unpack(contents, size, "out")
   io.read("out")
 }
 
 test "a street comes back, in batches of any size" {
   file = packed.pack(parse(street))
-  expect unpacked(packed.contents_of(file).stream, each(1, 2, 12, batch_size)) == street.bytes
+  expect unpacked(packed.contents_of(file), each(1, 2, 12, batch_size)) == street.bytes
 }
 
 test "overlapping and degenerate polygons come back, with no help from the plain code" (
@@ -41,13 +43,13 @@ test "overlapping and degenerate polygons come back, with no help from the plain
 ) {
   extract = crowded_extract(parcels)
   file = packed.pack(extract)
-  expect unpacked(packed.contents_of(file).stream, Int(size) + 1) == text_of(extract)
+  expect unpacked(packed.contents_of(file), Int(size) + 1) == text_of(extract)
 }
 
 test "so do rings that have few junctions or none" (parcels: List<List<Circuit>>, size: u8) {
   extract = sparse_extract(parcels)
   file = packed.pack(extract)
-  expect unpacked(packed.contents_of(file).stream, Int(size) + 1) == text_of(extract)
+  expect unpacked(packed.contents_of(file), Int(size) + 1) == text_of(extract)
 }
 
 fn unpacked_file(file: [u8], size: Size, margin: Size) -> List<u8>? {
@@ -69,7 +71,7 @@ test "a file comes back as it's read, unless a parcel outruns the margin" {
 }
 
 test "a file that's read as it goes is left alone if a byte is wrong, missing or extra" {
-  file = packed.pack(parse(street))
+  file = packed.pack(each(parse(street), parse(block, is_numbered: true)))
   for at in 0..file.size {
     var damaged = copy file
     damaged[at] ^= u8(1) << (at % 8)
@@ -80,10 +82,41 @@ test "a file that's read as it goes is left alone if a byte is wrong, missing or
   expect unpacked_file(concat([file, [u8(0)]]), 8, 60) is none
 }
 
+test "numbers and parts stay with their parcels, in batches of any size" (
+  shapes: List<Shape>,
+  is_numbered: Bool,
+  size: u8,
+) {
+  text = lines_of(shapes, is_numbered)
+  file = packed.pack(parse(text, is_numbered))
+  expect unpacked(packed.contents_of(file), Int(size) + 1) == text.bytes
+  expect unpacked_file(file, Int(size) + 1, read_margin) == text.bytes
+}
+
+test "labels for too few or too many parcels or rings are left to the plain code" {
+  file = packed.pack(parse(street))
+  (parcel_count, ring_count) = (each(6, 7, 8), each(7, 8, 9))
+  contents = Contents { ..packed.contents_of(file), labels: Labels.blank(parcel_count, ring_count) }
+  expect (unpacked(contents, each(1, 100)) is none) == ((parcel_count, ring_count) != (7, 8))
+}
+
+test "a flipped bit in the labels, under a forged checksum, gets the plain answer" {
+  file = packed.pack(parse(block, is_numbered: true))
+  body = file[..file.size - 4]
+  for bit in 0..8 * (body.size - packed.contents_of(file).stream.size) {
+    var damaged = copy body
+    damaged[bit / 8] ^= u8(1) << (bit % 8)
+    forged = packed.with_checksum(damaged)
+    text = unpacked_file(forged, 8, read_margin) else continue
+    expect text == text_of(packed.unpack(forged))
+    expect text == text_of(parse(text.utf8_lossy(), is_numbered: true))
+  }
+}
+
 // Whatever the fast path accepts, the plain code has to accept too, as the same polygons.
 fn expect_plain_answer(take body: List<u8>) {
   file = packed.with_checksum(body)
-  text = unpacked(packed.contents_of(file).stream, 8) else return
+  text = unpacked(packed.contents_of(file), 8) else return
   expect text == text_of(packed.unpack(file))
 }
 
@@ -103,7 +136,7 @@ test "a flipped bit, a cut or an extra byte under a forged checksum gets the pla
 }
 
 test "a count of parcels that's cut short is left to the plain code" {
-  expect unpacked(each([], [0xfe], [0xfe, 0, 0]), 8) is none
+  expect unpacked(Contents { labels: none, stream: each([], [0xfe], [0xfe, 0, 0]) }, 8) is none
 }
 
 test "changed bytes under a forged checksum get the plain answer" (
