@@ -8,6 +8,7 @@ import ./fast/packing
 import ./fast/scanning { BadLine }
 import ./fast/reading { Unusual }
 import ./fast/unpacking
+import ./fetching { UnknownNumber }
 import ./labels { Repeat, refuse_repeat }
 import ./packed
 import ./summary
@@ -16,8 +17,9 @@ import ./wkt
 
 // Packs land parcels without loss, storing each common boundary once.
 type Command =
-  | pack(Packing)  // pack WKT polygons, one on each line, in whole millimeters
-  | unpack(Files)  // write a packed file's polygons as WKT
+  | pack(Packing)  // pack WKT polygons or multipolygons, one on each line, in whole millimeters
+  | unpack(Files)  // write a packed file's parcels as WKT
+  | get(Fetching)  // write the parcels that have these numbers
   | info(Input)    // count what a packed file holds
 
 data Packing {
@@ -31,6 +33,14 @@ data Files {
   out: cli.FileOrDash?,   // write this file, and not standard output
 }
 
+data Fetching {
+  file: cli.FileOrDash,  // the packed file, or - for standard input
+  numbers: Numbers,      // put -- before them if one starts with a dash
+  out: cli.FileOrDash?,  // write this file, and not standard output
+}
+
+type Numbers = List<Text> where it.size > 0
+
 data Input {
   file: cli.FileOrDash?,  // the packed file, if it isn't standard input
 }
@@ -38,12 +48,15 @@ data Input {
 Command is cli.Cli
 Packing is cli.Cli { file as "FILE", out as "-o --out FILE" }
 Files is cli.Cli { file as "FILE", out as "-o --out FILE" }
+Fetching is cli.Cli { file as "FILE", numbers as "NUMBER", out as "-o --out FILE" }
 Input is cli.Cli { file as "FILE" }
 
 table BadOutput | message: Str {
   is_input      | "the output would replace the input"
   is_terminal   | "a packed file can't be shown on a terminal, so name a file with -o"
 }
+
+data NotNumbered {}
 
 // For a file of up to this size, the plain code is quicker than starting the other cores. It also
 // reads to the end of a file that doesn't know its size, such as one in /proc.
@@ -69,6 +82,10 @@ fn main() -> u8 {
         )
       }
       packed.Refusal(refusal) => report(1, refusal.message)
+      NotNumbered(_) =>
+        report(1, "the file has no parcel numbers: it wasn't packed with --numbered")
+      UnknownNumber(unknown) =>
+        report(1, "no parcel has the number \"{unknown.number.utf8_lossy()}\"")
       BadOutput(output) => report(2, output.message)
       io.Error(error) => report(2, "{error}")
     }
@@ -85,6 +102,7 @@ fn run(command: Command) {
   match command {
     :pack(options) => pack(options.file?.path(), options.out?.path(), options.numbered)
     :unpack(files) => unpack(files.file?.path(), files.out?.path())
+    :get(options) => get(options.file.path(), options.out?.path(), options.numbers)
     :info(input) => {
       file = io.reader_or_stdin(input.file?.path()).read_all()
       (decoded, labels) = packed.decode(file)
@@ -191,6 +209,22 @@ fn unpack_as_read(file: io.File, output: Path?) {
 fn unpack_plainly(file: [u8], output: Path?) {
   extract = packed.unpack(file)
   io.save_or_print(output, add => wkt.write(extract, add))
+}
+
+fn get(input: Path?, output: Path?, numbers: [Text]) {
+  file = if open_input(input, output) is some(opened) { opened.read_all() } else { io.read_stdin() }
+  extract = numbered_extract(file)
+  parcels = fetching.find(extract.labels.numbers, Set.of(numbers.map(number => copy number.bytes)))
+  text = wkt.lines_for(extract, parcels)
+  io.save_or_print(output, add => add(text))
+}
+
+fn numbered_extract(file: [u8]) -> Extract {
+  claim if succeeds { result.is_whole() }
+
+  extract = packed.unpack(file)
+  if not extract.labels.is_numbered { fail NotNumbered {} }
+  extract
 }
 
 // Whether what's written to an output stays out of sight until it's complete, so that it can be

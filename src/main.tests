@@ -31,6 +31,11 @@ fn with_tool(scene: fn()) {
     files.push(("{name}.parc", file))
   }
 
+  numbered = packed.pack(parse(block, is_numbered: true))
+  files.push(("cut-block.parc", copy numbered[..numbered.size - 1]))
+  files.push(("forged-block.parc", packed.with_checksum(copy numbered[..numbered.size - 6])))
+  files.push(("block.parc", numbered))
+
   scenarios.run(
     main,
     autostart: false,
@@ -122,6 +127,52 @@ test "the earliest wrong line is reported, whether it's a repeat or not" with sc
       == failure(1, message)
     expect read_file_bytes("twice.parc") is none
   })
+}
+
+fn block_lines(numbers: [Str]) -> Text {
+  lines = Map.of(block.lines(), line => (line.cut('\t').0, "{line}\n"))
+  numbers.map(number => lines[number]).join("")
+}
+
+test "get writes the parcels in the order asked, each once" with scenarios {
+  text = block_lines(["Aarau 7", "10", "012"])
+  with_tool(() => {
+    expect run_command("get block.parc 'Aarau 7' 10 012 10") == CommandResult { stdout: text }
+
+    file = read_file_bytes("block.parc") else panic("it's missing")
+    expect run_command("get - -o kept 'Aarau 7' 10 012", input: file) == CommandResult {}
+    expect read_file("kept") == text
+  })
+}
+
+test "a number may look like an option" with scenarios {
+  text = "-o\tPOLYGON EMPTY\n-\tMULTIPOLYGON EMPTY\n"
+  with_tool(() => {
+    expect run_command("pack --numbered -o new.parc", input: text) == CommandResult {}
+    expect run_command("get new.parc -- -o -") == CommandResult { stdout: text }
+  })
+}
+
+test "a get that fails says why, and writes nothing" with scenarios {
+  command = each("get", "get -o kept")
+  with_tool(() => {
+    expect run_command("{command} block.parc 12 0012 '12 '")
+      == failure(1, "no parcel has the number \"0012\"")
+    expect run_command("{command} street.parc 1")
+      == failure(1, "the file has no parcel numbers: it wasn't packed with --numbered")
+    expect run_command("{command} cut-block.parc 12")
+      == failure(1, "the file is damaged or incomplete: its checksum is wrong")
+    expect run_command("{command} forged-block.parc 12")
+      == failure(1, "the file is damaged: it doesn't describe a set of parcels")
+    expect run_command("{command} block.parc").exit_code == 2
+    expect run_command("get block.parc 12 -o ./block.parc")
+      == failure(2, "the output would replace the input")
+    expect read_file("kept") == "an earlier result"
+  })
+}
+
+test "whatever fails, get's output is the old file or the whole new one" with scenarios {
+  with_tool(() => check_all_or_nothing("get block.parc 12 -o kept"))
 }
 
 test "a polygon that's too wide for the fast path comes back too" with scenarios {

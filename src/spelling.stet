@@ -1,6 +1,6 @@
 // What the usual spellings of WKT say, for the claims on reading and printing. None of this is run.
 import ./labels { Label, Labels }
-import ./survey { Point }
+import ./survey { Extract, Point }
 
 // The text that `unpack` writes: a line for each of the counts, which has that many of the rings.
 pub spec fn text_of(labels: Labels, ring_counts: [Int], rings: [[Point]]) -> [u8] {
@@ -8,6 +8,18 @@ pub spec fn text_of(labels: Labels, ring_counts: [Int], rings: [[Point]]) -> [u8
   (parcel, first) = (ring_counts.size - 1, (rings.size - count).clamp(0, rings.size))
   text_of(labels, ring_counts[..parcel], rings[..first])
     + line_of(labels.label_at(parcel, first, rings.size), rings[first..])
+}
+
+// The text that `get` writes: the lines of some of an extract's parcels.
+pub spec fn text_for(extract: Extract, parcels: [Size]) -> [u8] {
+  last = parcels.last() else return []
+  text_for(extract, parcels[..parcels.size - 1]) + line_for(extract, last)
+}
+
+pub spec fn line_for(extract: Extract, parcel: Int) -> [u8] {
+  label =
+    extract.labels.label_at(parcel, extract.first_ring(parcel), extract.first_ring(parcel + 1))
+  line_of(label, extract.rings_of(parcel))
 }
 
 pub spec fn line_of(label: Label, rings: [[Point]]) -> [u8] {

@@ -24,6 +24,28 @@ pub spec fn Extract.is_whole(self) -> Bool {
     and every ring in @rings.closed() { ring.size > 0 }
 }
 
+// The rings of all of a parcel's parts.
+pub spec fn Extract.rings_of(self, parcel: Int) -> [[Point]] {
+  (first, end) = (@first_ring(parcel), @first_ring(parcel + 1))
+  if 0 <= first <= end <= @rings.count() { @rings.closed()[first..end] } else { [] }
+}
+
+pub spec fn Extract.first_ring(self, parcel: Int) -> Int {
+  if 0 <= parcel <= @ring_counts.size { @ring_counts[..parcel].sum() } else { 0 }
+}
+
+// Returns where each parcel's rings start, and then where the last one's end.
+pub fn Extract.first_rings(self) -> List<Size> {
+  proved require @is_whole()
+  claim never panics
+  claim result.size == @ring_counts.size + 1
+  claim every parcel, first in result { first == @first_ring(parcel) <= @rings.count() }
+
+  var firsts: List<Size> = [0]
+  for parcel, count in @ring_counts { firsts.push(firsts[parcel] + count) }
+  firsts
+}
+
 pub fn Extract.clear(edit self) {
   @rings.clear()
   @ring_counts.clear()

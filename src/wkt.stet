@@ -6,7 +6,9 @@
 // In a numbered extract, each line starts with a parcel number and a tab.
 //
 // Any ring that ends where it starts is accepted, even if it crosses itself or has no area.
-import ./spelling { head_of, line_of, opening_of, point_text, ring_text, rings_with_commas }
+import ./spelling {
+  head_of, line_for, line_of, opening_of, point_text, ring_text, rings_with_commas, text_for,
+}
 import ./groups { Groups }
 import ./labels { Label, number_size }
 import ./survey { Extract, Point }
@@ -179,8 +181,7 @@ pub fn write<E>(extract: Extract, add: fn([u8]) fails E) {
   for parcel, ring_count in extract.ring_counts {
     invariant first_ring == extract.ring_counts[..parcel].sum()
 
-    label = extract.labels.label(parcel, first_ring, first_ring + ring_count)
-    write_line(label, extract.rings, first_ring, first_ring + ring_count, edit text)
+    write_parcel(extract, parcel, first_ring, edit text)
     first_ring += ring_count
     if text.size >= piece_size {
       add(text)
@@ -189,6 +190,31 @@ pub fn write<E>(extract: Extract, add: fn([u8]) fails E) {
   }
 
   add(text)
+}
+
+// Returns the lines of some parcels, in the order given.
+pub fn lines_for(extract: Extract, parcels: [Size]) -> List<u8> {
+  proved require extract.is_whole()
+  claim result == text_for(extract, parcels)
+
+  first_rings = extract.first_rings()
+  var text = List<u8>()
+  for parcel in parcels {
+    write_parcel(extract, parcel, first_rings[parcel], edit text)
+  }
+
+  text
+}
+
+fn write_parcel(extract: Extract, parcel: Size, first_ring: Size, edit text: List<u8>) {
+  require parcel < extract.ring_counts.size
+  proved require extract.is_whole(), first_ring == extract.first_ring(parcel)
+  claim never panics
+  claim text == old text + line_for(extract, parcel)
+
+  end_ring = first_ring + extract.ring_counts[parcel]
+  label = extract.labels.label(parcel, first_ring, end_ring)
+  write_line(label, extract.rings, first_ring, end_ring, edit text)
 }
 
 fn write_line(label: Label, rings: Groups<Point>, first: Size, end: Size, edit text: List<u8>) {
