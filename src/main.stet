@@ -37,6 +37,7 @@ data Fetching {
   file: cli.FileOrDash,  // the packed file, or - for standard input
   numbers: Numbers,      // put -- before them if one starts with a dash
   out: cli.FileOrDash?,  // write this file, and not standard output
+  neighbors: Bool,       // add the parcels that share an edge with them, from end to end
 }
 
 type Numbers = List<Text> where it.size > 0
@@ -102,7 +103,8 @@ fn run(command: Command) {
   match command {
     :pack(options) => pack(options.file?.path(), options.out?.path(), options.numbered)
     :unpack(files) => unpack(files.file?.path(), files.out?.path())
-    :get(options) => get(options.file.path(), options.out?.path(), options.numbers)
+    :get(options) =>
+      get(options.file.path(), options.out?.path(), options.numbers, options.neighbors)
     :info(input) => {
       file = io.reader_or_stdin(input.file?.path()).read_all()
       (decoded, labels) = packed.decode(file)
@@ -211,10 +213,12 @@ fn unpack_plainly(file: [u8], output: Path?) {
   io.save_or_print(output, add => wkt.write(extract, add))
 }
 
-fn get(input: Path?, output: Path?, numbers: [Text]) {
+fn get(input: Path?, output: Path?, numbers: [Text], with_neighbors: Bool) {
   file = if open_input(input, output) is some(opened) { opened.read_all() } else { io.read_stdin() }
   extract = numbered_extract(file)
-  parcels = fetching.find(extract.labels.numbers, Set.of(numbers.map(number => copy number.bytes)))
+  var parcels =
+    fetching.find(extract.labels.numbers, Set.of(numbers.map(number => copy number.bytes)))
+  if with_neighbors { parcels.append(fetching.neighbors(extract, parcels)) }
   text = wkt.lines_for(extract, parcels)
   io.save_or_print(output, add => add(text))
 }

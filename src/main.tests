@@ -145,6 +145,17 @@ test "get writes the parcels in the order asked, each once" with scenarios {
   })
 }
 
+test "neighbors follow, once each and in order, if they share a whole edge" with scenarios {
+  with_tool(() => {
+    expect run_command("get --neighbors block.parc 12")
+      == CommandResult { stdout: block_lines(["12", "012", "12a", "Aarau 7"]) }
+    expect run_command("get --neighbors block.parc CH527735063214 12a 12")
+      == CommandResult { stdout: block_lines(["CH527735063214", "12a", "12", "012", "Aarau 7"]) }
+    expect run_command("get --neighbors block.parc 10 12A 8 9")
+      == CommandResult { stdout: block_lines(["10", "12A", "8", "9", "012"]) }
+  })
+}
+
 test "a number may look like an option" with scenarios {
   text = "-o\tPOLYGON EMPTY\n-\tMULTIPOLYGON EMPTY\n"
   with_tool(() => {
