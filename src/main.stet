@@ -226,9 +226,13 @@ fn get(input: Path?, output: Path?, numbers: [Text], with_neighbors: Bool) {
 fn numbered_extract(file: [u8]) -> Extract {
   claim if succeeds { result.is_whole() }
 
-  extract = packed.unpack(file)
-  if not extract.labels.is_numbered { fail NotNumbered {} }
-  extract
+  if file.size > large_packed_size { cores.use_huge_pages() }
+  contents = packed.contents_of(file)
+  labels = take contents.labels else fail NotNumbered {}
+  if not labels.is_numbered { fail NotNumbered {} }
+  unpacking.to_extract(contents.stream, labels, unpacking.batch_size) catch Unusual {} {
+    packed.unpack(file)
+  }
 }
 
 // Whether what's written to an output stays out of sight until it's complete, so that it can be

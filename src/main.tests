@@ -156,6 +156,15 @@ test "neighbors follow, once each and in order, if they share a whole edge" with
   })
 }
 
+test "parcels that are too wide for the fast path are fetched too" with scenarios {
+  north = "n\tMULTIPOLYGON (((0 0, 9000000000 0, 0 5, 0 0)))\n"
+  south = "s\tPOLYGON ((0 0, 0 -5, 9000000000 0, 0 0))\n"
+  with_tool(() => {
+    expect run_command("pack --numbered -o new.parc", input: north + south) == CommandResult {}
+    expect run_command("get --neighbors new.parc s") == CommandResult { stdout: south + north }
+  })
+}
+
 test "a number may look like an option" with scenarios {
   text = "-o\tPOLYGON EMPTY\n-\tMULTIPOLYGON EMPTY\n"
   with_tool(() => {

@@ -2,7 +2,7 @@
 import hint
 import leb128
 import /src/prediction { Heading, Predictor, Residual, Step, point_after }
-import /src/survey { Point }
+import /src/survey { Extract, Point }
 import ./reading { Unusual }
 import ./spots {
   Spot, Stride, is_near, origin, point_near, spot_of, step_of, stride_of, x_of, y_of,
@@ -52,6 +52,31 @@ pub fn Plot.is_sound(self) -> Bool {
   }
 
   rings == @rings.size and @rings.all(ring => ring.is_in(@spots.size))
+}
+
+// Adds the plot's parcels to an extract. A plot has no labels to add.
+pub fn Plot.add_to(self, edit extract: Extract) {
+  require @is_sound()
+  spec is_closed = old extract.rings.open().size == 0
+  claim never panics
+  claim extract.ring_counts == old extract.ring_counts + @ring_counts.map(count => Size(count))
+  claim if is_closed {
+    extract.rings.closed() == old extract.rings.closed() + @outlines()
+      and extract.rings.open().size == 0
+  }
+
+  for ring in @rings {
+    spots = @spots[ring.first_spot..][..ring.size]
+    var next = ring.start_offset
+    for _ in 0..ring.size {
+      extract.rings.push(point_near(ring.start, spots[next]))
+      next = place_after(next, ring.size)
+    }
+
+    extract.rings.close()
+  }
+
+  for count in @ring_counts { extract.ring_counts.push(count) }
 }
 
 pub inline fn Ring.is_in(self, spot_count: Size) -> Bool {

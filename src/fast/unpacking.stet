@@ -3,6 +3,7 @@ import cores
 import io
 import /src/labels { Labels }
 import /src/packed { Contents }
+import /src/survey { Extract }
 import ./plotting { Plot, Plotter }
 import ./printing { Page }
 import ./reading { Unusual }
@@ -61,6 +62,24 @@ pub fn unpack_file(file: io.File, size: Size, margin: Size, output: Path?) {
       run_later_stage(core, labels, output)
     })
   }
+}
+
+// Unpacks a stream into memory, on one core.
+pub fn to_extract(stream: [u8], take labels: Labels, size: Size) -> Extract fails Unusual {
+  require size > 0
+  claim if succeeds { result.is_whole() }
+
+  var tracer = Tracer.new(), trace = Trace {}, plotter = Plotter.new(), plot = Plot {}
+  var extract = Extract { labels }
+  while not tracer.has_read_all() {
+    tracer.read(stream, size, size, edit trace)
+    plotter.plot(trace, edit plot)
+    plot.add_to(edit extract)
+  }
+
+  if not tracer.is_at_end(stream) { fail Unusual {} }
+  if not extract.labels.are_for(extract.ring_counts.size, extract.rings.count()) { fail Unusual {} }
+  extract
 }
 
 fn new_relay(stage_count: Size) -> Relay<Batch> {

@@ -19,17 +19,27 @@ fn text_of(extract: Extract) -> List<u8> {
 
 with Fs, Disk, FileInfo, FileControl = FakeDisk.new()
 
-// Returns none if the stream is left to the plain code, which `check` has to foretell.
+// Returns none if the stream is left to the plain code, which `check` has to foretell. If there are
+// labels, `to_extract` has to agree too.
 fn unpacked(contents: Contents, size: Size) -> List<u8>? {
   io.save("out", "before")
   check(contents, size) catch Unusual {} {
     expect unpack(contents, size, "out") fails Unusual {}
     expect io.read_text("out") == "before" and io.list_names(".") == ["out"]
+    if contents.labels is some(labels) {
+      expect to_extract(contents.stream, labels, size) fails Unusual {}
+    }
+
     return none
   }
 
   unpack(contents, size, "out")
-  io.read("out")
+  text = io.read("out")
+  if contents.labels is some(labels) {
+    expect text_of(to_extract(contents.stream, labels, size)) == text
+  }
+
+  text
 }
 
 test "a street comes back, in batches of any size" {
@@ -111,6 +121,18 @@ test "a flipped bit in the labels, under a forged checksum, gets the plain answe
     expect text == text_of(packed.unpack(forged))
     expect text == text_of(parse(text.utf8_lossy(), is_numbered: true))
   }
+}
+
+test "so does one in the stream that follows them" {
+  file = packed.pack(parse(block, is_numbered: true))
+  body = file[..file.size - 4]
+  for bit in 8 * (body.size - packed.contents_of(file).stream.size)..8 * body.size {
+    var damaged = copy body
+    damaged[bit / 8] ^= u8(1) << (bit % 8)
+    expect_plain_answer(damaged)
+  }
+
+  expect_plain_answer(concat([body, [u8(0)]]))
 }
 
 // Whatever the fast path accepts, the plain code has to accept too, as the same polygons.
