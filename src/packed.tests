@@ -36,6 +36,18 @@ test "version 1 of the format" {
   expect unpack(file) == parse(street)
 }
 
+test "version 2 of the format" {
+  text = "99a\tMULTIPOLYGON (((0 0, 0 0)), ((1 1, 1 1)))\n199\tPOLYGON EMPTY\n"
+    + "200\tMULTIPOLYGON EMPTY\n207\tPOLYGON EMPTY\n"
+  hex = concat([
+    "50415243021f0000000000000004000000000000000502000000000000000301a403393961a4033139396407",
+    "0804000000000000c3c30000000000009bbb85f7",
+  ])
+  file = codec.from_hex(hex) else panic("not hex")
+  expect pack(parse(text, is_numbered: true)) == file
+  expect unpack(file) == parse(text, is_numbered: true)
+}
+
 test "the check that ends packing notices another start, direction or grouping" {
   file = pack(parse("POLYGON ((0 0, 9 0, 9 9, 0 0), (5 1, 5 1))"))
   expect not unpacks_to(
@@ -65,7 +77,7 @@ test "a refusal says what's wrong" {
 }
 
 test "a file is refused if any bit is flipped, or if it's cut anywhere" {
-  file = pack(parse(street))
+  file = pack(each(parse(street), parse(samples.block, is_numbered: true)))
   for at in 0..file.size {
     expect refusal_of(file[..at]) is not none
     for bit in 0..8 {

@@ -43,3 +43,14 @@ for values in ([0, 1], [0, 1, 2, 3, 5], [-2**63, -2**30, -1, 0, 7, 2**30, 2**30 
     for parcels in (1, 2, 3, 5, 8, 200):
         check([[[(rng.choice(values), rng.choice(values)) for _ in range(rng.randint(1, 9))]
                 for _ in range(rng.randint(0, 2))] for _ in range(parcels)])
+
+numbers = [f"4001/{at}" for at in range(1, 130)]
+numbers += [f"{at}-9 b" for at in range(1, 220)] + ["~" * 64, " "]
+for options, names in (([], [""] * 50), (["--numbered"], numbers)):
+    parcels = [rng.choice([(name, "POLYGON", rng.choice(villages)),
+                           (name, "MULTIPOLYGON", rng.sample(villages, rng.randint(0, 4)))])
+               for name in names]
+    spell = {"POLYGON": canton.wkt, "MULTIPOLYGON": canton.multi_wkt}
+    text = "".join((name and name + "\t") + spell[keyword](rest) for name, keyword, rest in parcels)
+    file = subprocess.check_output([os.environ["PROGRAM"], "pack", *options], input=text.encode())
+    assert plain_reader.read_labeled(file) == parcels

@@ -29,8 +29,12 @@ os.link("in", "hard")
 for parcels in (4, 1600):
     text = "".join(map(canton.wkt, canton.polygons(parcels))).encode()
     packed = subprocess.check_output([os.environ["PROGRAM"], "pack"], input=text)
-    for (command, given, wanted), operands in itertools.product(
-            [("pack", text, packed), ("unpack", packed, text)], INPUTS):
+    lines = [b"%d\t%s" % pair for pair in enumerate(text.splitlines(keepends=True))]
+    numbered = subprocess.check_output([os.environ["PROGRAM"], "pack", "--numbered"],
+                                       input=b"".join(lines))
+    cases = list(itertools.product([("pack", text, packed), ("unpack", packed, text)], INPUTS))
+    cases += [(("get", numbered, lines[2]), [*file, "2"]) for file in INPUTS if file]
+    for (command, given, wanted), operands in cases:
         source.write_bytes(given)
         for output in NAMES:
             case = [command, *operands, "-o", output]

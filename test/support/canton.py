@@ -90,5 +90,10 @@ def wkt(rings):
     return "POLYGON ((" + "), (".join(texts) + "))\n" if rings else "POLYGON EMPTY\n"
 
 
+def multi_wkt(parts):
+    texts = (wkt(rings)[len("POLYGON "):-1] for rings in parts)
+    return "MULTIPOLYGON (" + ", ".join(texts) + ")\n" if parts else "MULTIPOLYGON EMPTY\n"
+
+
 if __name__ == "__main__":
     sys.stdout.writelines(map(wkt, polygons(*map(int, sys.argv[1:]))))

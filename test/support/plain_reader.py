@@ -3,6 +3,7 @@
 It also prices every arc under each predictor, and fails if the file didn't use the cheapest.
 """
 import heapq
+import io
 import zlib
 from collections import defaultdict
 from fractions import Fraction
@@ -67,10 +68,8 @@ def predict(predictor, path):
 
 
 class Reader:
-    def __init__(self, file):
-        assert file[:5] == b"PARC\x01"
-        assert zlib.crc32(file[:-4]).to_bytes(4, "little") == file[-4:]
-        self.bits, self.at = "".join(f"{byte:08b}" for byte in file[5:-4]), 0
+    def __init__(self, stream):
+        self.bits, self.at = "".join(f"{byte:08b}" for byte in stream), 0
         self.fields = defaultdict(Field)
         self.junctions, self.exits, self.arcs = [], defaultdict(list), []
         self.last_named, self.last_start = 0, (0, 0)
@@ -155,8 +154,54 @@ class Reader:
 
 def read(file):
     """Returns the polygons in a file, and the arcs that it spells out."""
-    reader = Reader(file)
+    return read_stream(body_of(file, version=1))
+
+
+def body_of(file, version):
+    assert file[:5] == b"PARC" + bytes([version])
+    assert zlib.crc32(file[:-4]).to_bytes(4, "little") == file[-4:]
+    return file[5:-4]
+
+
+def read_stream(stream):
+    reader = Reader(stream)
     polygons = [[reader.walk() for _ in range(reader.number("ring_count"))]
                 for _ in range(reader.number("parcel_count"))]
     assert reader.bits[reader.at:] in ["0" * n for n in range(8)]
     return polygons, reader.arcs
+
+
+def read_flags(labels):
+    count = int.from_bytes(labels.read(8), "little")
+    bits = int.from_bytes(labels.read((count + 7) // 8), "little")
+    return [bits >> at & 1 for at in range(count)]
+
+
+def read_change(labels, number):
+    [code] = labels.read(1)
+    if code < 100:
+        return f"{number[:-2]}{code:02}"
+    if code < 164:
+        kept, (character, *after) = number[:code - 100], number[code - 100:]
+        return kept + chr(ord(character) + 1) + "".join(after).lstrip("9").rjust(len(after), "0")
+    return number[:code - 164] + labels.read(labels.read(1)[0]).decode()
+
+
+def read_labeled(file):
+    """Returns each parcel of a version 2 file: its number or "", its keyword, and what follows."""
+    body = io.BytesIO(body_of(file, version=2))
+    labels = io.BytesIO(body.read(int.from_bytes(body.read(8), "little")))
+    is_multi, ends_part, [is_numbered] = read_flags(labels), read_flags(labels), labels.read(1)
+    parcels, number = [], ""
+    for rings in read_stream(body.read())[0]:
+        if is_numbered:
+            number = read_change(labels, number)
+        parts = [[]]
+        for ring in rings:
+            parts[-1].append(ring)
+            if ends_part.pop(0):
+                parts.append([])
+        parcels.append((number, "MULTIPOLYGON", parts[:-1]) if is_multi.pop(0)
+                       else (number, "POLYGON", rings))
+    assert not (is_multi or ends_part or labels.read())
+    return parcels
