@@ -108,6 +108,17 @@ pub spec fn are_distinct(numbers: [[u8]]) -> Bool {
   }
 }
 
+// Whether the numbers are ones that `pack` accepts.
+pub spec fn are_numbers(numbers: Groups<u8>) -> Bool {
+  numbers.open().size == 0
+    and are_distinct(numbers.closed())
+    and every number in numbers.closed() { is_number(number) }
+}
+
+pub spec fn Labels.are_sound(self) -> Bool {
+  are_numbers(@numbers) and @are_for(@is_multi.size, @ends_part.size)
+}
+
 pub fn first_repeat(numbers: Groups<u8>) -> Repeat? {
   spec all = numbers.closed()
   claim never panics
@@ -122,6 +133,9 @@ pub fn first_repeat(numbers: Groups<u8>) -> Repeat? {
   var seen = Map<[u8], Bool>()
   seen.reserve(numbers.count())
   for index in 0..numbers.count() {
+    invariant seen.size == index and every at in 0..index { seen.entry_list()[at].key == all[at] }
+    invariant are_distinct(all[..index])
+
     number = numbers.group(index)
     first = seen.position_or_insert(number, true)
     if first < index {

@@ -1,8 +1,8 @@
 // The packed file: a signature, a version, any labels, the stream of walks and a checksum.
 import crc
 import ./cutting
-import ./label_coding
-import ./labels { Labels }
+import ./label_coding { is_coding_of }
+import ./labels { Labels, are_numbers }
 import ./network { Network }
 import ./numbers { Event, Reader, Writer, is_stream_for, too_many_numbers }
 import ./survey { Extract }
@@ -38,7 +38,7 @@ fn unpacks_to(file: [u8], extract: Extract) -> Bool {
 // The round trip, with no help from the check in `pack`. Only proofs see the origin that
 // `unpack` is given, so this is how it unpacks the file when it's given none.
 pub fn round_trips(extract: Extract) -> Bool {
-  proved require extract.is_whole()
+  proved require extract.is_whole(), are_numbers(extract.labels.numbers)
   claim succeeds and result
 
   network = cutting.cut(extract)
@@ -59,11 +59,37 @@ pub spec data Origin {
 fn unknown_origin() -> ProofOnly<Origin> { proof_only(Origin {}) }
 
 spec fn is_from(file: [u8], origin: Origin) -> Bool {
-  origin.network.is_whole() and origin.log == log_for(origin.network) and holds(file, origin.log)
+  origin.network.is_whole()
+    and origin.labels.are_for(origin.network.ring_counts.size, origin.network.walks.count())
+    and origin.labels.are_sound()
+    and origin.log == log_for(origin.network)
+    and holds(file, origin.labels, origin.log)
 }
 
-spec fn holds(file: [u8], log: [Event]) -> Bool {
-  is_framed(file) and is_stream_for(file[header_size..file.size - checksum_size], log)
+spec fn holds(file: [u8], labels: Labels, log: [Event]) -> Bool {
+  has_labels(file, labels)
+    and is_stream_for(file[stream_start(file)..file.size - checksum_size], log)
+}
+
+spec fn has_labels(file: [u8], labels: Labels) -> Bool {
+  is_framed(file)
+    and stream_start(file) <= file.size - checksum_size
+    and is_front(file[..stream_start(file)], labels)
+}
+
+spec fn is_front(front: [u8], labels: Labels) -> Bool {
+  front.size == stream_start(front)
+    and front.starts_with(signature)
+    and if labels.are_blank() {
+      front[signature.size] == version
+    } else {
+      front[signature.size] == labeled_version and is_coding_of(front[header_size + 8..], labels)
+    }
+}
+
+spec fn stream_start(file: [u8]) -> Int {
+  if file.get(signature.size) == version { return header_size }
+  header_size + 8 + if file.size < header_size + 8 { 0 } else { file.load_le64(header_size) }
 }
 
 // Whether a file has the signature, a known version and the right checksum.
@@ -84,7 +110,7 @@ fn encode(network: Network) -> Writer {
 }
 
 fn file_of(labels: Labels, take writer: Writer) -> List<u8> {
-  claim holds(result, old writer.log)
+  claim holds(result, labels, old writer.log)
 
   stream = writer.finish()
   var file = front_for(labels)
@@ -94,6 +120,8 @@ fn file_of(labels: Labels, take writer: Writer) -> List<u8> {
 
 // Returns all that comes before the stream. Blank labels are left out.
 fn front_for(labels: Labels) -> List<u8> {
+  claim is_front(result, labels)
+
   var front = copy signature.bytes
   if labels.are_blank() {
     front.push(version)
@@ -109,8 +137,11 @@ fn front_for(labels: Labels) -> List<u8> {
 
 // The fast path's own check only covers the stream, so its labels are read back and compared here.
 pub fn checked_front(labels: Labels) -> List<u8> {
+  claim is_front(result, labels)
+
   front = front_for(labels)
-  if not labels.are_blank() and labeled_contents(front[header_size..])?.labels != labels {
+  if not labels.are_blank()
+      and labeled_contents(front[header_size..], proof_only(labels))?.labels != labels {
     panic("the packed file doesn't unpack to the same numbers and parts")
   }
 
@@ -132,6 +163,7 @@ pub fn unpack(file: [u8], origin: ProofOnly<Origin> = unknown_origin()) -> Extra
     succeeds
       and origin.network.stands_for(result.rings.closed())
       and result.ring_counts == origin.network.ring_counts
+      and identical(result.labels, origin.labels)
   }
 
   (decoded, labels) = decode(file, origin)
@@ -149,9 +181,13 @@ pub fn decode(file: [u8], origin: ProofOnly<Origin> = unknown_origin()) -> (Deco
       and labels.are_for(decoded.network.ring_counts.size, decoded.network.walks.count())
   }
 
-  claim if is_from(file, origin) { succeeds and result.0.network.has_walks_of(origin.network) }
+  claim if is_from(file, origin) {
+    succeeds
+      and result.0.network.has_walks_of(origin.network)
+      and identical(result.1, origin.labels)
+  }
 
-  contents = contents_of(file)
+  contents = contents_of(file, origin)
   var reader = Reader.new(contents.stream, proof_only(origin.log))
   decoded = walks.read(edit reader, proof_only(origin.network)) catch _ { fail :malformed }
   if not reader.is_at_end() { fail :malformed }
@@ -165,18 +201,28 @@ pub fn decode(file: [u8], origin: ProofOnly<Origin> = unknown_origin()) -> (Deco
 // A file's labels, unless it leaves them out, and its stream of walks.
 pub data Contents { labels: Labels?, stream: [u8] }
 
-pub fn contents_of(file: [u8]) -> Contents fails Refusal {
+pub fn contents_of(file: [u8], origin: ProofOnly<Origin> = unknown_origin()) -> Contents
+    fails Refusal {
   claim never panics
   claim if succeeds { is_framed(file) }
+  claim if has_labels(file, origin.labels) and origin.labels.are_sound() {
+    succeeds
+      and result.stream == file[stream_start(file)..file.size - checksum_size]
+      and if result.labels is some(labels) {
+        identical(labels, origin.labels)
+      } else {
+        origin.labels.are_blank()
+      }
+  }
 
   body = checked_body(file)
   if file[signature.size] == version { return Contents { labels: none, stream: body } }
-  labeled_contents(body) else fail :malformed
+  labeled_contents(body, proof_only(origin.labels)) else fail :malformed
 }
 
-fn labeled_contents(body: [u8]) -> Contents? {
+fn labeled_contents(body: [u8], sent: ProofOnly<Labels>) -> Contents? {
   end = 8 + try Size.of(try body.le64(0))
-  labels = try label_coding.decode(try body.slice(8, end))
+  labels = try label_coding.decode(try body.slice(8, end), sent)
   Contents { labels, stream: body[end..] }
 }
 

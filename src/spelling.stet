@@ -110,41 +110,120 @@ pub spec fn is_ring(text: [u8], start: Int, end: Int, ring: [Point]) -> Bool {
     }
 }
 
-// "(0 0, 9 0, 0 0), (5 1, 5 1)"
-pub spec fn are_rings(text: [u8], start: Int, end: Int, rings: [[Point]]) -> Bool {
+// What follows a ring that isn't the last: ", ", or "), (" if it ends a part.
+pub spec fn is_gap(text: [u8], ends_part: Bool) -> Bool {
+  if not ends_part { return is_comma(text) }
+  text.size >= 2
+    and text[0] == ')'
+    and is_comma(text[1..text.size - 1])
+    and text[text.size - 1] == '('
+}
+
+// "(0 0, 9 0, 0 0), (5 1, 5 1)". `ends_part` is for all but the last ring.
+pub spec fn are_rings(
+  text: [u8],
+  start: Int,
+  end: Int,
+  ends_part: [Bool],
+  rings: [[Point]],
+) -> Bool {
   last = rings.last() else return false
-  if rings.size == 1 { return is_ring(text, start, end, last) }
+  if rings.size == 1 {
+    return ends_part.size == 0 and is_ring(text, start, end, last)
+  }
+
+  is_new_part = ends_part.last() else return false
   0 <= start and end <= text.size and any cut in start..end {
     is_ring(text, cut, end, last) and any comma in start..cut {
-      are_rings(text, start, comma, rings[..rings.size - 1]) and is_comma(text[comma..cut])
+      are_rings(text, start, comma, ends_part[..ends_part.size - 1], rings[..rings.size - 1])
+        and is_gap(text[comma..cut], is_new_part)
     }
   }
 }
 
-// "POLYGON ((0 0, 9 0, 0 0))", and a line ending.
-pub spec fn is_line(text: [u8], start: Int, end: Int, rings: [[Point]]) -> Bool {
-  opaque
-  if not (0 <= start and start + 11 <= end <= text.size) { return false }
-  open = start + 7 + Int(text[start + 7] == ' ')
-  close = end - 2 - Int(text[end - 2] == '\r')
-  text[start..start + 7] == "POLYGON".bytes
+// "POLYGON (" or "MULTIPOLYGON (("
+pub spec fn is_opening(text: [u8], start: Int, end: Int, is_multi: Bool) -> Bool {
+  word = if is_multi { start + 5 } else { start }
+  if not (0 <= start and word + 8 <= end <= text.size) { return false }
+  open = word + 7 + Int(text[word + 7] == ' ')
+  (not is_multi or text[start..word] == "MULTI".bytes)
+    and text[word..word + 7] == "POLYGON".bytes
+    and end == open + 1 + Int(is_multi)
     and text[open] == '('
-    and are_rings(text, open + 1, close, rings)
-    and text[close] == ')'
+    and text[end - 1] == '('
+}
+
+// ")" or "))", and a line ending.
+pub spec fn is_closing(text: [u8], start: Int, end: Int, is_multi: Bool) -> Bool {
+  last = start + Int(is_multi)
+  0 <= start
+    and last + 2 <= end <= text.size
+    and text[start] == ')'
+    and text[last] == ')'
+    and end == last + 2 + Int(text[last + 1] == '\r')
     and text[end - 1] == '\n'
 }
 
-// A line for each of the counts, which has that many of the rings.
-pub spec fn are_lines(
+// "POLYGON ((0 0, 9 0, 0 0))" or "MULTIPOLYGON (((0 0, 0 0)), ((9 0, 9 0)))", and a line ending.
+pub spec fn is_geometry(
   text: [u8],
   start: Int,
   end: Int,
-  ring_counts: [u32],
+  is_multi: Bool,
+  ends_part: [Bool],
   rings: [[Point]],
 ) -> Bool {
-  count = ring_counts.last() else return start == end and rings.size == 0
-  count <= rings.size and any cut in start..end {
-    are_lines(text, start, cut, ring_counts[..ring_counts.size - 1], rings[..rings.size - count])
-      and is_line(text, cut, end, rings[rings.size - count..])
+  opaque
+  ends_part.last() == is_multi
+    and (is_multi or not ends_part.has(true))
+    and any open in start..end {
+      is_opening(text, start, open, is_multi) and any close in open..end {
+        are_rings(text, open, close, ends_part[..ends_part.size - 1], rings)
+          and is_closing(text, close, end, is_multi)
+      }
+    }
+}
+
+// Some parcels that have been read. There's a number for each, or else for none.
+pub spec data Parcels {
+  numbers: List<[u8]>,
+  is_multi: List<Bool>,
+  ring_counts: List<u32>,
+  ends_part: List<Bool>,
+  rings: List<[Point]>,
+}
+
+// A line for each of the parcels.
+pub spec fn are_lines(text: [u8], start: Int, end: Int, parcels: Parcels) -> Bool {
+  decreases parcels.ring_counts.size
+
+  count = parcels.ring_counts.last()
+    else return start == end
+      and parcels.numbers.size + parcels.is_multi.size + parcels.ends_part.size + parcels.rings.size
+        == 0
+
+  is_multi = parcels.is_multi.last() else return false
+  head = number_text(parcels.numbers.last() else [])
+  first = parcels.rings.size - count
+  if first < 0 or parcels.ends_part.size != parcels.rings.size { return false }
+  earlier = Parcels {
+    numbers: parcels.numbers[..max(parcels.numbers.size - 1, 0)],
+    is_multi: parcels.is_multi[..parcels.is_multi.size - 1],
+    ring_counts: parcels.ring_counts[..parcels.ring_counts.size - 1],
+    ends_part: parcels.ends_part[..first],
+    rings: parcels.rings[..first],
+  }
+
+  0 <= start and end <= text.size and any cut in start..end {
+    are_lines(text, start, cut, earlier)
+      and head.is_prefix_of(text[cut..])
+      and is_geometry(
+        text,
+        cut + head.size,
+        end,
+        is_multi,
+        parcels.ends_part[first..],
+        parcels.rings[first..],
+      )
   }
 }

@@ -1,6 +1,7 @@
 // The second stage of unpacking, which turns traced walks into points.
 import hint
 import leb128
+import /src/groups { Groups }
 import /src/prediction { Heading, Predictor, Residual, Step, point_after }
 import /src/survey { Extract, Point }
 import ./reading { Unusual }
@@ -65,18 +66,35 @@ pub fn Plot.add_to(self, edit extract: Extract) {
       and extract.rings.open().size == 0
   }
 
-  for ring in @rings {
-    spots = @spots[ring.first_spot..][..ring.size]
-    var next = ring.start_offset
-    for _ in 0..ring.size {
-      extract.rings.push(point_near(ring.start, spots[next]))
-      next = place_after(next, ring.size)
+  for index, ring in @rings {
+    invariant if is_closed {
+      extract.rings.closed() == old extract.rings.closed() + @outlines()[..index]
+        and extract.rings.open().size == 0
     }
 
+    ring.add_to(@spots, edit extract.rings)
     extract.rings.close()
   }
 
   for count in @ring_counts { extract.ring_counts.push(count) }
+}
+
+inline fn Ring.add_to(self, all_spots: [Spot], edit rings: Groups<Point>) {
+  proved require @is_in(all_spots.size)
+  claim never panics
+  claim rings.closed() == old rings.closed()
+    and rings.open() == old rings.open() + @points(all_spots)
+
+  spots = all_spots[@first_spot..][..@size]
+  var next = @start_offset
+  for count in 0..@size {
+    invariant count == @size or next == @place_of(count)
+    invariant rings.closed() == old rings.closed()
+      and rings.open() == old rings.open() + @points(all_spots)[..count]
+
+    rings.push(point_near(@start, spots[next]))
+    next = place_after(next, @size)
+  }
 }
 
 pub inline fn Ring.is_in(self, spot_count: Size) -> Bool {

@@ -4,7 +4,10 @@ part proofs/scanning
 
 import hint
 import /src/labels { Labels, number_size }
-import /src/spelling { are_lines, are_points, are_rings, is_comma, is_line, is_point, is_ring }
+import /src/spelling {
+  Parcels, are_lines, are_points, are_rings, is_closing, is_comma, is_gap, is_geometry, is_opening,
+  is_point, is_ring, number_text,
+}
 import /src/survey { Extract, Point }
 import /src/wkt
 import ./digits {
@@ -70,6 +73,7 @@ pub type Scanner {
 }
   claim @sheets.size > 0 and @sheets[@sheets.size - 1].is_whole()
   claim @rest.rings.open().size == 0 and (@rest.ring_counts.size > 0 or @rest.rings.count() == 0)
+  claim @labels.numbers.open().size == 0
 
 // All that has been read, in order.
 spec fn Scanner.rings(self) -> [[Point]] { rings_on(@sheets) + @rest.rings.closed() }
@@ -179,21 +183,25 @@ fn Sheet.add_polygon(edit self, polygon: Extract) -> Bool {
 
 // Reads lines for as long as they're usual and fit on the sheet, and returns where it stopped.
 simd fn Sheet.add_usual_lines(edit self, text: [u8], start: Size, edit labels: Labels) -> Size {
-  proved require @is_whole()
-  claim @is_whole()
+  proved require @is_whole(), labels.numbers.open().size == 0
+  claim @is_whole() and labels.numbers.open().size == 0
 
-  // The sheet keeps what it had, and gains just the polygons that the lines spell.
-  claim (old @rings()).is_prefix_of(@rings()) and (old @ring_counts).is_prefix_of(@ring_counts)
-  claim are_lines(
-    text,
-    start,
-    result,
-    @ring_counts[old @ring_counts.size..],
-    @rings()[old @ring_ends.size..],
-  )
+  // The sheet and the labels keep what they had, and gain just the parcels that the lines spell.
+  claim any parcels: Parcels {
+    have_gained(self, labels, old self, old labels, parcels)
+      and are_lines(text, start, result, parcels)
+  }
 
   var at = start, pattern = no_pattern
+  spec var gained = Parcels { numbers: [], is_multi: [], ring_counts: [], ends_part: [], rings: [] }
   loop {
+    invariant @is_whole()
+      and is_for(@anchor, pattern)
+      and labels.numbers.open().size == 0
+      and start <= at
+    invariant have_gained(self, labels, old self, old labels, gained)
+      and are_lines(text, start, at, gained)
+
     (spot_count, ring_count, flag_count) = (@spots.size, @ring_ends.size, labels.ends_part.size)
     tab = if labels.is_numbered { end_of_number(text, at) else return at } else { at }
     geometry = tab + Int(labels.is_numbered)
@@ -206,6 +214,10 @@ simd fn Sheet.add_usual_lines(edit self, text: [u8], start: Size, edit labels: L
     }
 
     @ring_counts.push(u32(@ring_ends.size - ring_count))
+    spec (number, ends_part, rings) =
+      (text[at..tab], labels.ends_part[flag_count..], @rings()[ring_count..])
+    proof line_is_listed(text, start, at, end, gained, number, is_multi, ends_part, rings)
+    spec gained = with_parcel(gained, number, is_multi, ends_part, rings)
     labels.is_multi.push(is_multi)
     if labels.is_numbered { labels.numbers.add(text[at..tab]) }
 
@@ -234,25 +246,47 @@ inline fn Sheet.add_usual_geometry(
     start < end
       and @is_whole()
       and (old @rings()).is_prefix_of(@rings())
-      and is_line(text, start, end, @rings()[old @ring_ends.size..])
+      and ends_part.size - old ends_part.size == @ring_ends.size - old @ring_ends.size
+      and end <= text.size
+      and is_geometry(
+        text,
+        start,
+        end,
+        is_multi,
+        ends_part[old ends_part.size..],
+        @rings()[old @ring_ends.size..],
+      )
   }
+
+  claim (old ends_part).is_prefix_of(ends_part)
 
   var at = try end_of_opening(text, start, is_multi)
   spec first = at
-  spec var comma = at, rings = List<[Point]>()
+  spec var comma = at, rings = List<[Point]>(), flags = List<Bool>()
   loop {
     invariant @is_whole() and @rings() == old @rings() + rings
+    invariant ends_part == old ends_part + flags
+      and flags.size == rings.size
+      and (is_multi or not flags.has(true))
+    invariant if rings.size == 0 {
+      at == first
+    } else {
+      first <= comma < at <= text.size
+        and are_rings(text, first, comma, flags[..rings.size - 1], rings)
+        and is_gap(text[comma..at], flags[rings.size - 1])
+    }
 
     if text[at] != '(' { return none }
     spec (before, cut) = (self, at)
     at = try @add_usual_ring(text, at + 1, edit pattern)
     spec ring = restored(@anchor, @spots[before.spots.size..])
     proof ring_is_added(before, self)
-    proof ring_is_listed(text, first, comma, cut, at, rings, ring)
+    proof ring_is_listed(text, first, comma, cut, at, flags, rings, ring)
     spec rings = rings + [ring]
     spec comma = at
     is_part_end = is_multi and text[at] == ')'
     ends_part.push(is_part_end)
+    spec flags = flags + [is_part_end]
     at += Int(is_part_end)
     if text[at] != ',' { break }
     at += 1 + Int(text[at + 1] == ' ')
@@ -265,11 +299,16 @@ inline fn Sheet.add_usual_geometry(
   if text[at] != ')' { return none }
   at += 1 + Int(text[at + 1] == '\r')
 
-  if text[at] == '\n' { at + 1 } else { none }
+  if text[at] != '\n' { return none }
+  proof geometry_is_closed(text, start, first, comma, at + 1, is_multi, flags, rings)
+  prove ends_part[old ends_part.size..] == flags and @rings()[old @ring_ends.size..] == rings
+  at + 1
 }
 
 // Reads the keyword and the brackets that come before the first ring.
 inline fn end_of_opening(text: [u8], start: Size, is_multi: Bool) -> Size? {
+  claim if result is some(end) { is_opening(text, start, end, is_multi) }
+
   if start + lookahead > text.size { return none }
   if is_multi and text[start..start + 5] != "MULTI".bytes { return none }
   word = if is_multi { start + 5 } else { start }

@@ -72,6 +72,9 @@ pub fn to_extract(stream: [u8], take labels: Labels, size: Size) -> Extract fail
   var tracer = Tracer.new(), trace = Trace {}, plotter = Plotter.new(), plot = Plot {}
   var extract = Extract { labels }
   while not tracer.has_read_all() {
+    invariant extract.rings.open().size == 0 and extract.ring_counts.sum() == extract.rings.count()
+    invariant every ring in extract.rings.closed() { ring.size > 0 }
+
     tracer.read(stream, size, size, edit trace)
     plotter.plot(trace, edit plot)
     plot.add_to(edit extract)

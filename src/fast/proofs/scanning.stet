@@ -77,17 +77,94 @@ proof fn ring_is_listed(
   comma: Int,
   cut: Int,
   end: Int,
+  ends_part: [Bool],
   rings: [[Point]],
   ring: [Point],
 ) {
-  require 0 <= start <= cut < end, is_ring(text, cut, end, ring)
+  require 0 <= start <= cut < end, is_ring(text, cut, end, ring), ends_part.size == rings.size
   require if rings.size == 0 {
     cut == start
   } else {
     start <= comma < cut <= text.size
-      and are_rings(text, start, comma, rings)
-      and is_comma(text[comma..cut])
+      and are_rings(text, start, comma, ends_part[..rings.size - 1], rings)
+      and is_gap(text[comma..cut], ends_part[rings.size - 1])
   }
 
-  claim are_rings(text, start, end, rings + [ring])
+  claim are_rings(text, start, end, ends_part, rings + [ring])
+}
+
+proof fn geometry_is_closed(
+  text: [u8],
+  start: Int,
+  open: Int,
+  close: Int,
+  end: Int,
+  is_multi: Bool,
+  ends_part: [Bool],
+  rings: [[Point]],
+) {
+  require ends_part.last() == is_multi, is_multi or not ends_part.has(true), open <= close
+  require is_opening(text, start, open, is_multi), is_closing(text, close, end, is_multi)
+  require are_rings(text, open, close, ends_part[..ends_part.size - 1], rings)
+  claim is_geometry(text, start, end, is_multi, ends_part, rings)
+}
+
+// Whether a sheet and the labels have just what they had, and then some more parcels.
+spec fn have_gained(
+  sheet: Sheet,
+  labels: Labels,
+  earlier_sheet: Sheet,
+  earlier: Labels,
+  parcels: Parcels,
+) -> Bool {
+  sheet.rings() == earlier_sheet.rings() + parcels.rings
+    and sheet.ring_counts == earlier_sheet.ring_counts + parcels.ring_counts
+    and labels.numbers.closed() == earlier.numbers.closed() + parcels.numbers
+    and labels.is_multi == earlier.is_multi + parcels.is_multi
+    and labels.ends_part == earlier.ends_part + parcels.ends_part
+    and parcels.numbers.size == if labels.is_numbered { parcels.ring_counts.size } else { 0 }
+}
+
+spec fn with_parcel(
+  parcels: Parcels,
+  number: [u8],
+  is_multi: Bool,
+  ends_part: [Bool],
+  rings: [[Point]],
+) -> Parcels {
+  Parcels {
+    numbers: if number.size == 0 { parcels.numbers } else { parcels.numbers + [number] },
+    is_multi: parcels.is_multi + [is_multi],
+    ring_counts: parcels.ring_counts + [u32.wrap(rings.size)],
+    ends_part: parcels.ends_part + ends_part,
+    rings: parcels.rings + rings,
+  }
+}
+
+proof fn line_is_listed(
+  text: [u8],
+  start: Int,
+  cut: Int,
+  end: Int,
+  parcels: Parcels,
+  number: [u8],
+  is_multi: Bool,
+  ends_part: [Bool],
+  rings: [[Point]],
+) {
+  require 0 <= start <= cut < end <= text.size, are_lines(text, start, cut, parcels)
+  require number.size > 0 or parcels.numbers.size == 0, ends_part.size == rings.size < 1 << 32
+  require number_text(number).is_prefix_of(text[cut..])
+  require is_geometry(text, cut + number_text(number).size, end, is_multi, ends_part, rings)
+
+  spec all = with_parcel(parcels, number, is_multi, ends_part, rings)
+  claim are_lines(text, start, end, all)
+
+  first = parcels.rings.size
+  prove parcels.ends_part.size == first
+  prove all.rings[..first] == parcels.rings and all.rings[first..] == rings
+  prove all.ends_part[..first] == parcels.ends_part and all.ends_part[first..] == ends_part
+  prove all.numbers[..max(all.numbers.size - 1, 0)] == parcels.numbers
+  prove all.is_multi[..all.is_multi.size - 1] == parcels.is_multi
+  prove all.ring_counts[..all.ring_counts.size - 1] == parcels.ring_counts
 }
