@@ -74,6 +74,11 @@ pub spec fn Labels.label_at(self, parcel: Int, first_ring: Int, end_ring: Int) -
 
 // Returns the labels of the parcels in `first..end`, whose rings are `first_ring..end_ring`.
 pub fn Labels.slice(self, first: Size, end: Size, first_ring: Size, end_ring: Size) -> Labels {
+  claim result.are_for(end - first, end_ring - first_ring) and result.is_numbered == @is_numbered
+  claim if @is_numbered and first < end { result.numbers.closed() == @numbers.closed()[first..end] }
+  claim result.is_multi == @is_multi[first..end]
+    and result.ends_part == @ends_part[first_ring..end_ring]
+
   var numbers = Groups.new<u8>()
   if @is_numbered {
     for parcel in first..end { numbers.add(@numbers.group(parcel)) }
@@ -94,6 +99,11 @@ pub fn Labels.clear(edit self) {
 }
 
 pub fn Labels.append(edit self, more: Labels) {
+  claim @is_multi == old @is_multi + more.is_multi and @ends_part == old @ends_part + more.ends_part
+  claim if old @numbers.open().size == 0 {
+    @numbers.closed() == old @numbers.closed() + more.numbers.closed()
+  }
+
   @numbers.append(more.numbers)
   @is_multi.extend(more.is_multi)
   @ends_part.extend(more.ends_part)

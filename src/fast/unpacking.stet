@@ -2,6 +2,7 @@
 import cores
 import io
 import /src/labels { Labels }
+import /src/numbers { too_many_numbers }
 import /src/packed { Contents }
 import /src/survey { Extract }
 import ./plotting { Plot, Plotter }
@@ -67,7 +68,8 @@ pub fn unpack_file(file: io.File, size: Size, margin: Size, output: Path?) {
 // Unpacks a stream into memory, on one core.
 pub fn to_extract(stream: [u8], take labels: Labels, size: Size) -> Extract fails Unusual {
   require size > 0
-  claim if succeeds { result.is_whole() }
+  claim never panics except [too_many_numbers]
+  claim if succeeds { result.is_whole() and identical(result.labels, old labels) }
 
   var tracer = Tracer.new(), trace = Trace {}, plotter = Plotter.new(), plot = Plot {}
   var extract = Extract { labels }
