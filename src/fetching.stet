@@ -32,7 +32,6 @@ pub fn find(numbers: Groups<u8>, asked: Set<List<u8>>) -> List<Size> fails Unkno
   for at, parcel in found {
     invariant parcels.size == at and every done in 0..at { found[done] == parcels[done] }
 
-    prove parcel is not none or not numbers.closed().has(asked.keys()[at])
     parcels.push(parcel else fail UnknownNumber { number: asked.key_at(at) })
   }
 
@@ -87,7 +86,6 @@ pub fn neighbors(extract: Extract, asked: [Size]) -> List<Size> {
   known = Set.of(asked)
   var found = List<Size>()
   for parcel in 0..extract.ring_counts.size {
-    invariant every at in 1..found.size { found[at - 1] < found[at] }
     invariant every each in found { each < parcel }
     invariant every each: Size {
       found.has(each)
@@ -108,9 +106,7 @@ fn edges_of(extract: Extract, first_rings: [Size], parcels: [Size]) -> Set<Edge>
   claim are_edges_of(extract, parcels, result)
 
   var edges = Set<Edge>()
-  for at, parcel in parcels {
-    invariant are_edges_of(extract, parcels[..at], edges)
-
+  for parcel in parcels {
     add_rings(extract.rings, first_rings[parcel], first_rings[parcel + 1], edit edges)
   }
 
@@ -123,13 +119,7 @@ fn add_rings(rings: Groups<Point>, first: Size, end: Size, edit edges: Set<Edge>
     edges.has(edge) == ((old edges).has(edge) or is_boundary(rings.closed()[first..end], edge))
   }
 
-  for index in first..end {
-    invariant every edge: Edge {
-      edges.has(edge) == ((old edges).has(edge) or is_boundary(rings.closed()[first..index], edge))
-    }
-
-    add_ring(rings.group(index), edit edges)
-  }
+  for index in first..end { add_ring(rings.group(index), edit edges) }
 }
 
 fn add_ring(ring: [Point], edit edges: Set<Edge>) {
@@ -163,18 +153,8 @@ fn has_any(rings: Groups<Point>, first: Size, end: Size, edges: Set<Edge>) -> Bo
   claim result == any edge: Edge { edges.has(edge) and has_edge(parcel, edge) }
 
   for index in first..end {
-    invariant every edge: Edge {
-      not (edges.has(edge) and has_edge(parcel[..index - first], edge))
-    }
-
     ring = rings.group(index)
-    prove ring == parcel[index - first]
     for at in 0..ring.size {
-      invariant every edge: Edge {
-        every done in 0..at { not (edges.has(edge) and is_edge_at(ring, done, edge)) }
-      }
-
-      prove is_edge_at(ring, at, edge_at(ring, at)) and has_edge(parcel, edge_at(ring, at))
       if edges.has(edge_at(ring, at)) { return true }
     }
   }

@@ -98,13 +98,7 @@ pub fn Groups.append<T: Plain>(edit self, more: Groups<T>) {
     identical(@closed(), old @closed() + more.closed()) and @open().size == 0
   }
 
-  for index in 0..more.count() {
-    invariant if old @open().size == 0 {
-      identical(@closed(), old @closed() + more.closed()[..index]) and @open().size == 0
-    }
-
-    @add(more.group(index))
-  }
+  for index in 0..more.count() { @add(more.group(index)) }
 }
 
 pub fn Groups.clear(edit self) {

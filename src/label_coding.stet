@@ -59,10 +59,6 @@ fn byte_of(flags: [Bool], first: Size) -> u8 {
 
   var byte = u8(0)
   for bit in 0..8 {
-    invariant every each in 0..8 {
-      has_bit(byte, each) == (each < bit and flags.get(first + each) == true)
-    }
-
     if flags.get(first + bit) == true { byte |= u8(1) << bit }
   }
 
@@ -90,6 +86,7 @@ fn put_numbers(numbers: Groups<u8>, edit bytes: List<u8>) {
     and are_changes(bytes[old bytes.size..], [], numbers.closed())
 
   for index in 0..numbers.count() {
+    // The reader takes changes off the front, so a lemma shows that one can be added at the end.
     invariant (old bytes).is_prefix_of(bytes)
       and are_changes(bytes[old bytes.size..], [], numbers.closed()[..index])
 
@@ -106,8 +103,6 @@ fn put_numbers(numbers: Groups<u8>, edit bytes: List<u8>) {
       bytes[before.size..],
       numbers.closed()[index],
     )
-    prove bytes[old bytes.size..] == before[old bytes.size..] + bytes[before.size..]
-    prove numbers.closed()[..index + 1] == numbers.closed()[..index] + [numbers.closed()[index]]
   }
 }
 

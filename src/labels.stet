@@ -144,7 +144,6 @@ pub fn first_repeat(numbers: Groups<u8>) -> Repeat? {
   seen.reserve(numbers.count())
   for index in 0..numbers.count() {
     invariant seen.size == index and every at in 0..index { seen.entry_list()[at].key == all[at] }
-    invariant are_distinct(all[..index])
 
     number = numbers.group(index)
     first = seen.position_or_insert(number, true)

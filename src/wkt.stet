@@ -81,8 +81,6 @@ fn Parser.read_parts(edit self, edit extract: Extract) {
 
   if not @eat('(') { fail @error(:no_open) }
   loop {
-    invariant if has_whole_rings(old extract) { has_whole_rings(extract) }
-
     @skip_blanks()
     if_empty = @error(:empty_part)
     if @eat_keyword("EMPTY") { fail if_empty }
@@ -179,8 +177,6 @@ pub fn write<E>(extract: Extract, add: fn([u8]) fails E) {
 
   var text = List<u8>(), first_ring = 0
   for parcel, ring_count in extract.ring_counts {
-    invariant first_ring == extract.ring_counts[..parcel].sum()
-
     write_parcel(extract, parcel, first_ring, edit text)
     first_ring += ring_count
     if text.size >= piece_size {

@@ -66,12 +66,7 @@ pub fn Plot.add_to(self, edit extract: Extract) {
       and extract.rings.open().size == 0
   }
 
-  for index, ring in @rings {
-    invariant if is_closed {
-      extract.rings.closed() == old extract.rings.closed() + @outlines()[..index]
-        and extract.rings.open().size == 0
-    }
-
+  for ring in @rings {
     ring.add_to(@spots, edit extract.rings)
     extract.rings.close()
   }

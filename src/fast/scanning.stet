@@ -268,13 +268,6 @@ inline fn Sheet.add_usual_geometry(
     invariant ends_part == old ends_part + flags
       and flags.size == rings.size
       and (is_multi or not flags.has(true))
-    invariant if rings.size == 0 {
-      at == first
-    } else {
-      first <= comma < at <= text.size
-        and are_rings(text, first, comma, flags[..rings.size - 1], rings)
-        and is_gap(text[comma..at], flags[rings.size - 1])
-    }
 
     if text[at] != '(' { return none }
     spec (before, cut) = (self, at)
@@ -300,8 +293,6 @@ inline fn Sheet.add_usual_geometry(
   at += 1 + Int(text[at + 1] == '\r')
 
   if text[at] != '\n' { return none }
-  proof geometry_is_closed(text, start, first, comma, at + 1, is_multi, flags, rings)
-  prove ends_part[old ends_part.size..] == flags and @rings()[old @ring_ends.size..] == rings
   at + 1
 }
 

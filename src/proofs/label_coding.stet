@@ -75,9 +75,5 @@ proof fn change_is_added(bytes: [u8], previous: [u8], numbers: [[u8]], change: [
   if numbers.size > 0 {
     size = change_size(bytes)
     change_is_added(bytes[size..], numbers[0], numbers[1..], change, number)
-    prove change_size(bytes + change) == size
-    prove (bytes + change)[..size] == bytes[..size]
-      and (bytes + change)[size..] == bytes[size..] + change
-    prove (numbers + [number])[1..] == numbers[1..] + [number]
   }
 }

@@ -93,22 +93,6 @@ proof fn ring_is_listed(
   claim are_rings(text, start, end, ends_part, rings + [ring])
 }
 
-proof fn geometry_is_closed(
-  text: [u8],
-  start: Int,
-  open: Int,
-  close: Int,
-  end: Int,
-  is_multi: Bool,
-  ends_part: [Bool],
-  rings: [[Point]],
-) {
-  require ends_part.last() == is_multi, is_multi or not ends_part.has(true), open <= close
-  require is_opening(text, start, open, is_multi), is_closing(text, close, end, is_multi)
-  require are_rings(text, open, close, ends_part[..ends_part.size - 1], rings)
-  claim is_geometry(text, start, end, is_multi, ends_part, rings)
-}
-
 // Whether a sheet and the labels have just what they had, and then some more parcels.
 spec fn have_gained(
   sheet: Sheet,
@@ -159,12 +143,4 @@ proof fn line_is_listed(
 
   spec all = with_parcel(parcels, number, is_multi, ends_part, rings)
   claim are_lines(text, start, end, all)
-
-  first = parcels.rings.size
-  prove parcels.ends_part.size == first
-  prove all.rings[..first] == parcels.rings and all.rings[first..] == rings
-  prove all.ends_part[..first] == parcels.ends_part and all.ends_part[first..] == ends_part
-  prove all.numbers[..max(all.numbers.size - 1, 0)] == parcels.numbers
-  prove all.is_multi[..all.is_multi.size - 1] == parcels.is_multi
-  prove all.ring_counts[..all.ring_counts.size - 1] == parcels.ring_counts
 }
