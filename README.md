@@ -9,14 +9,36 @@ parallelogram. Every outline comes back with the same vertices, starting point, 
     out/parcelpack info tmp/street.parc
     out/parcelpack unpack tmp/street.parc | cmp - examples/street.wkt
 
-The input has one WKT polygon on each line, in whole millimeters. Further rings are holes.
+The input has one WKT polygon or multipolygon on each line, in whole millimeters. Further rings of a
+polygon or a part are its holes. A parcel may be `EMPTY`, but a part may not.
 
     POLYGON ((0 0, 9000 0, 9000 9000, 0 0), (5000 1000, 8000 4000, 8000 1000, 5000 1000))
+    MULTIPOLYGON (((0 0, 9 0, 9 9, 0 0)), ((20 0, 29 0, 29 9, 20 0)))
 
 `unpack` writes that spelling, so such a file comes back byte for byte. With no file or no `-o`, the
-standard streams are used. The exit code is 1 for a wrong polygon or a damaged file, and 2 for a
-wrong command, a file that can't be read or written, or an extract that changes while it's read.
-[FORMAT.md](FORMAT.md) describes the packed file.
+standard streams are used. The exit code is 1 for a wrong line, a damaged file or a number that a
+file doesn't have. It's 2 for a wrong command, a file that can't be read or written, or an extract
+that changes while it's read. [FORMAT.md](FORMAT.md) describes the packed file.
+
+Ctrl-C may leave a hidden draft beside the output. Standard output isn't guarded as `-o` is, so
+`unpack x.parc >> x.parc` damages the packed file.
+
+## Numbers and neighbors
+With `--numbered`, each line starts with a parcel number and a tab. A number is 1 to 64 ASCII
+characters, from space to `~`. It's compared exactly, and no two lines may have the same one.
+
+    out/parcelpack pack --numbered examples/block.wkt -o tmp/block.parc
+    out/parcelpack get tmp/block.parc 'Aarau 7' 012
+    out/parcelpack get --neighbors tmp/block.parc 12
+
+`unpack` writes the numbers back. `get` writes those parcels' lines in the order asked, each once,
+and `--neighbors` then adds the parcels that adjoin them, in the extract's order. The file may be `-`
+for standard input. Put `--` before the numbers if one starts with a dash.
+
+Two parcels adjoin if they have an edge of nonzero length with exactly the same two ends, in any
+part or hole. Meeting at a point isn't enough. **Parcels that lie along the same line with different
+vertices don't count as adjoining,** so `--neighbors` leaves out a neighbor on the ground if the
+survey gave it no such edge, even by a millimeter.
 
 ## Size and speed
 These are for a made-up canton of 816,000 parcels and buildings, with 7.6 million vertices. No real
@@ -35,12 +57,16 @@ From a file to a file, on four cores:
 |-|-:|-:|
 | The canton | 0.29 s, 127 MB | 0.20 s, 87 MB |
 | Shuffled within each municipality (16.7 MB when packed) | 0.30 s, 132 MB | 0.20 s, 86 MB |
+| With numbers that count up, and all as `MULTIPOLYGON`s (16.7 MB) | 0.45 s, 175 MB | 0.30 s, 107 MB |
 | Ten times as large | 2.8 s, 1.0 GB | 2.0 s, 0.7 GB |
 | Ten times as large, and shuffled | 3.0 s, 1.1 GB | 2.2 s, 0.7 GB |
 
+`get` unpacks the whole file in memory, on one core. For a thousand of the canton's parcels and
+their neighbors, that takes 0.55 s and 250 MB.
+
 Unpacking from or to a pipe takes about twice as long, since the file is read through once before
-anything is written. A small file can stand for very many vertices, so look at a stranger's with
-`info`, which doesn't expand it.
+anything is written. A small file can stand for very many vertices, and `unpack` and `get` set no
+limit, so look at a stranger's with `info`, which doesn't expand it.
 
 ## The plain code and the fast path
 The program has two implementations, which write the same bytes. The plain one is in `src/`, and
@@ -50,7 +76,8 @@ four stages, each on its own core.
 
 The plain code runs `info`, takes files of a few kilobytes, and does whatever the fast path can't,
 at a fifth to a tenth of the speed and in up to six times the memory. Above all, that's a damaged
-file, and an extract in which some ring reaches more than 268 km from its first point.
+file, and an extract in which some ring reaches more than 268 km from its first point, or starts
+more than 1,073 km from its parcel's.
 
 ## How sure it is
 The claims are at the top of the functions that they're about, and their lemmas are in `src/proofs/`
@@ -58,20 +85,27 @@ and `src/fast/proofs/`. Both implementations are proved against `src/spelling.st
 and `src/bitstream.stet`, for the bits. No proof covers time or memory.
 
 **Proved of the plain code,** for every input:
-- **The round trip.** Whatever file it makes of some polygons, it unpacks to exactly those, with the
-  same vertices, starting points, directions, holes and order. This doesn't rest on `pack`'s check.
-  That packing finishes, and doesn't panic on the way, is only tested.
+- **The round trip.** Whatever file it makes of some parcels, it unpacks to exactly those, with the
+  same numbers, parts, vertices, starting points, directions, holes and order. This doesn't rest on
+  `pack`'s check. That packing finishes, and doesn't panic on the way, is only tested.
+- If the numbers that were read have a repeat, the first one is found, with the line that first had
+  it. The fast path uses this code too, and the code that stores numbers and parts.
 - No edge is stored twice, whichever way the neighbors run along it.
 - No other predictor would have written fewer bits for an arc, counting the bits really written.
-- The line that's printed for a polygon spells its exact coordinates. That every line then reaches
-  the output, once and in order, is only tested.
+- The line that's printed for a parcel spells its number, its parts and its exact coordinates, and
+  is the same for `get` as for `unpack`. That every line then reaches the output, once and in order,
+  is only tested.
+- **Fetching.** Among the parcels that were unpacked, `get` finds the one that has each number, and
+  refuses only if there's none. `--neighbors` finds all the others that adjoin those and no more,
+  each once and in order. The unpacking is usually the fast path's.
 
 **Proved of the fast path,** a stage at a time:
-- **Reading.** Each line that the fast scanner takes gives just the polygon that it spells. Cutting
-  points to 32 bits and giving them numbers moves none, and merges none that differ.
+- **Reading.** Each line that the fast scanner takes gives just the number, parts and rings that it
+  spells. Cutting points to 32 bits and numbering them moves none, and merges none that differ.
 - **The check.** It passes only if the rings that it unpacked are the ones that were read, in their
   full coordinates, order and grouping, with none left over. No file is finished until it has passed.
-- **Printing.** The text spells those same coordinates, as the plain code's does.
+- **Printing.** The text spells those same coordinates, with the numbers and parts that it's given,
+  as the plain code's does. `get` works on those same coordinates too.
 - **Corners.** Each step gets the plain code's two numbers. For steps of up to 536 km, those give the
   step back exactly. The arithmetic can't overflow in either direction.
 - **Numbers.** The writer adds just a number's Huffman word and its remaining bits. The reader
@@ -81,8 +115,9 @@ and `src/bitstream.stet`, for the bits. No proof covers time or memory.
 
 The fast path's whole round trip isn't proved, and rests on the check below. These parts of it are
 only tested: dividing the input among cores and passing batches between them, finding junctions and
-shared arcs, following walks, and that both sides learn the plain code's Huffman codes. So it's only
-tested that it stores each edge once, and that `unpack` finds the rings that `pack`'s check did.
+shared arcs, following walks, keeping numbers and parts in step with their rings from stage to stage,
+and that both sides learn the plain code's Huffman codes. So it's only tested that it stores each
+edge once, and that `unpack` and `get` find the parcels that `pack`'s check did.
 Nearly every real extract takes the fast path.
 
 **Proved of a damaged file,** even one with a forged checksum:
@@ -92,18 +127,20 @@ Nearly every real extract takes the fast path.
   code around those, which reads the file and joins the fast path's stages, is only tested. A small
   file can still ask for more memory than there is.
 
-**Checked on every run:** `pack` unpacks its own result and compares it with the polygons that it
-read. If they differed, it would stop, and leave no output. `unpack` and `info` check a CRC-32. A
+**Checked on every run:** `pack` unpacks its own result and compares it with the parcels that it
+read. If they differed, it would stop, and leave no output. The other commands check a CRC-32. A
 file named by `-o` may be drafted during these checks, but only takes that name once they've passed.
 
 **Only tested,** besides what's named above:
-- That the plain reader of WKT gets the coordinates that a line spells. It also reads the lines that
+- That the plain reader of WKT gets the parcel that a line spells. It also reads the lines that
   the fast scanner leaves to it: unusual spellings, and a few in each piece of the input. Like the
   division of the input, that comes before what the check compares.
 - The fast path gives the plain code's bytes, text and errors, however the input is divided, and
   its text for any file that it accepts. It passes its own check, and refuses a wrong checksum.
-- A second reader, written from FORMAT.md, gets the same polygons, and finds no cheaper predictor.
+- A second reader, written from FORMAT.md, gets the same parcels, and finds no cheaper predictor.
   The proofs take the predictors and the classes of numbers as the plain code defines them.
+- The earliest wrong line is reported, and the first unknown number.
+- Numbers that count up add at most two bytes each to a canton.
 - A flipped bit or a cut is refused.
 - A failed or interrupted run leaves the file named by `-o` either as it was or complete.
 - `-o` won't replace the input, unless that comes through a pipe, or is a standard input that's
