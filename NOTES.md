@@ -1,7 +1,12 @@
 # Notes
 
 ## Open questions
-None.
+- **What should `pack --meters` do with a fraction of a millimeter, such as `12.0004`?** The ticket
+  says to take any number of decimals, but a packed file holds whole millimeters. Rounding would move
+  a vertex, and could join two boundaries that differ, against rules 1 and 3. So those rules win:
+  any number of decimals is taken, but a digit other than 0 after the third makes a wrong line. An
+  export with floating-point noise, such as `2600123.4559999998`, has to be rounded before it's
+  packed. If `pack` should round it, rules 1 and 3 need an exception.
 
 ## Rules that must always hold
 1. Every outline comes back with the same vertices, starting point, direction and holes, in the
@@ -16,16 +21,24 @@ None.
 8. Every parcel comes back under its own number, with its parts and holes as I sent them.
 9. Each line that `get` gives me is exactly the one that `unpack` gives for that parcel.
 10. `--neighbors` misses no parcel that adjoins one I asked for, and adds none that doesn't.
+11. An extract in meters packs to the same bytes as the same extract in millimeters.
+12. What `unpack --meters` writes, `pack --meters` takes back, with `--numbered` if it has numbers,
+    and makes the same packed file of it.
 
 ## Other rules
-- A coordinate may be any signed 64-bit whole number. A decimal point is refused, even in `12.0`,
-  since it suggests that the extract is in meters. So is a third coordinate.
+- A coordinate may be any signed 64-bit whole number of millimeters. Without `--meters`, a decimal
+  point is refused, even in `12.0`, since it suggests that the extract is in meters. A third
+  coordinate is always refused.
+- With `--meters`, a coordinate that's malformed, finer than a millimeter or out of range is reported
+  at its first character, which may be its sign. If it's more than one of those, the message is for
+  the first of them.
 - A ring has to end at its first point. Nothing else is asked of it: it may have no area, cross
   itself, or lie outside its outline. `POLYGON EMPTY` and an empty extract are accepted.
 - A blank line is refused, since skipping it would move every later parcel to another line.
 - Attributes other than the parcel number are refused, and never dropped.
-- The geometry's spacing, letter case, line endings, `+` and leading zeros aren't kept. A space at
-  either end of a parcel number is part of it. A byte-order mark before the first one isn't.
+- The geometry's spacing, letter case, line endings, `+`, leading zeros, number of decimals and the
+  sign of a zero aren't kept. A space at either end of a parcel number is part of it. A byte-order
+  mark before the first one isn't.
 - A missing or repeated number is reported at column 1, and a malformed one at its first character
   that's wrong or too many. Either comes ahead of a mistake in the same line's geometry.
 - An empty extract that's packed with `--numbered` gives a numbered file.
