@@ -13,14 +13,15 @@ import ./labels { Repeat, refuse_repeat }
 import ./packed
 import ./summary
 import ./survey { Extract }
+import ./units { Unit }
 import ./wkt
 
 // Packs land parcels without loss, storing each common boundary once.
 type Command =
-  | pack(Packing)  // pack WKT polygons or multipolygons, one on each line, in whole millimeters
-  | unpack(Files)  // write a packed file's parcels as WKT
-  | get(Fetching)  // write the parcels that have these numbers
-  | info(Input)    // count what a packed file holds
+  | pack(Packing)      // pack WKT polygons or multipolygons, one on each line, in whole millimeters
+  | unpack(Unpacking)  // write a packed file's parcels as WKT
+  | get(Fetching)      // write the parcels that have these numbers
+  | info(Input)        // count what a packed file holds
 
 data Packing {
   file: cli.FileOrDash?,  // the input, if it isn't standard input
@@ -28,9 +29,10 @@ data Packing {
   numbered: Bool,         // each line starts with a parcel number and a tab
 }
 
-data Files {
+data Unpacking {
   file: cli.FileOrDash?,  // the input, if it isn't standard input
   out: cli.FileOrDash?,   // write this file, and not standard output
+  meters: Bool,           // write coordinates in meters, with three decimals
 }
 
 data Fetching {
@@ -38,6 +40,7 @@ data Fetching {
   numbers: Numbers,      // put -- before them if one starts with a dash
   out: cli.FileOrDash?,  // write this file, and not standard output
   neighbors: Bool,       // add the parcels that share an edge with them, from end to end
+  meters: Bool,          // write coordinates in meters, with three decimals
 }
 
 type Numbers = List<Text> where it.size > 0
@@ -48,7 +51,7 @@ data Input {
 
 Command is cli.Cli
 Packing is cli.Cli { file as "FILE", out as "-o --out FILE" }
-Files is cli.Cli { file as "FILE", out as "-o --out FILE" }
+Unpacking is cli.Cli { file as "FILE", out as "-o --out FILE" }
 Fetching is cli.Cli { file as "FILE", numbers as "NUMBER", out as "-o --out FILE" }
 Input is cli.Cli { file as "FILE" }
 
@@ -102,15 +105,24 @@ fn report(exit_code: u8, message: Str) -> u8 {
 fn run(command: Command) {
   match command {
     :pack(options) => pack(options.file?.path(), options.out?.path(), options.numbered)
-    :unpack(files) => unpack(files.file?.path(), files.out?.path())
-    :get(options) =>
-      get(options.file.path(), options.out?.path(), options.numbers, options.neighbors)
+    :unpack(options) => unpack(options.file?.path(), options.out?.path(), unit_for(options.meters))
+    :get(options) => get(
+      options.file.path(),
+      options.out?.path(),
+      options.numbers,
+      options.neighbors,
+      unit_for(options.meters),
+    )
     :info(input) => {
       file = io.reader_or_stdin(input.file?.path()).read_all()
       (decoded, labels) = packed.decode(file)
       io.write_stdout(summary.describe(decoded, labels.is_numbered, file.size))
     }
   }
+}
+
+fn unit_for(in_meters: Bool) -> Unit {
+  if in_meters { :meters } else { :millimeters }
 }
 
 fn pack(input: Path?, output: Path?, is_numbered: Bool) {
@@ -177,11 +189,19 @@ fn pack_plainly(extract: Extract, output: Path?) {
   io.save_or_print(output, add => add(file))
 }
 
-fn unpack(input: Path?, output: Path?) {
+fn unpack(input: Path?, output: Path?, unit: Unit) {
+  // The fast path only prints millimeters.
+  if unit is :meters {
+    return unpack_plainly(read_input(input, output), output, unit)
+  }
+
   file = open_input(input, output) else return unpack_whole(io.read_stdin(), output)
   stat = file.stat()
   if stat.kind is :file {
-    if stat.size <= small_packed_size { return unpack_plainly(file.read_all(), output) }
+    if stat.size <= small_packed_size {
+      return unpack_plainly(file.read_all(), output, :millimeters)
+    }
+
     if stat.size > large_packed_size { cores.use_huge_pages() }
     if can_take_back(output) { return unpack_as_read(file, output) }
   }
@@ -193,7 +213,7 @@ fn unpack(input: Path?, output: Path?) {
 fn unpack_whole(file: [u8], output: Path?) {
   contents = packed.contents_of(file)
   unpacking.check(contents, unpacking.batch_size) catch Unusual {} {
-    return unpack_plainly(file, output)
+    return unpack_plainly(file, output, :millimeters)
   }
 
   unpacking.unpack(contents, unpacking.batch_size, output) catch Unusual {} {
@@ -204,22 +224,21 @@ fn unpack_whole(file: [u8], output: Path?) {
 // Nothing is left of a try that fails, and the plain code then finds out what's wrong.
 fn unpack_as_read(file: io.File, output: Path?) {
   unpacking.unpack_file(file, unpacking.batch_size, unpacking.read_margin, output) catch _ {
-    unpack_plainly(file.read_all(), output)
+    unpack_plainly(file.read_all(), output, :millimeters)
   }
 }
 
-fn unpack_plainly(file: [u8], output: Path?) {
+fn unpack_plainly(file: [u8], output: Path?, unit: Unit) {
   extract = packed.unpack(file)
-  io.save_or_print(output, add => wkt.write(extract, add))
+  io.save_or_print(output, add => wkt.write(extract, unit, add))
 }
 
-fn get(input: Path?, output: Path?, numbers: [Text], with_neighbors: Bool) {
-  file = if open_input(input, output) is some(opened) { opened.read_all() } else { io.read_stdin() }
-  extract = numbered_extract(file)
+fn get(input: Path?, output: Path?, numbers: [Text], with_neighbors: Bool, unit: Unit) {
+  extract = numbered_extract(read_input(input, output))
   var parcels =
     fetching.find(extract.labels.numbers, Set.of(numbers.map(number => copy number.bytes)))
   if with_neighbors { parcels.append(fetching.neighbors(extract, parcels)) }
-  text = wkt.lines_for(extract, parcels)
+  text = wkt.lines_for(extract, parcels, unit)
   io.save_or_print(output, add => add(text))
 }
 
@@ -241,6 +260,10 @@ fn can_take_back(output: Path?) -> Bool {
   path = output else return false
   stat = io.stat_no_follow(path) catch _ { return false }  // Saving will say what's wrong.
   stat?.kind is none | some(:file)
+}
+
+fn read_input(input: Path?, output: Path?) -> List<u8> {
+  if open_input(input, output) is some(file) { file.read_all() } else { io.read_stdin() }
 }
 
 // Returns none for standard input, unless that's redirected from a file. Fails if the output is the

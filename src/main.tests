@@ -173,6 +173,63 @@ test "a number may look like an option" with scenarios {
   })
 }
 
+// Parcel 14 misses the others by a millimeter.
+const hamlet = """
+  12.5\tPOLYGON ((2600000000 1200000000, 2600012500 1200000000, 2600012500 1200020250, 2600000001 1200020250, 2600000000 1200000000))
+  13\tMULTIPOLYGON (((2600012500 1200020250, 2600012500 1200000000, 2600030070 1200000000, 2600012500 1200020250)), ((0 0, -500 5, -5 -12000, 0 0)))
+  14\tPOLYGON ((2600012501 1200000000, 2600012500 1200020250, 2600020000 1200040000, 2600012501 1200000000))
+  15\tPOLYGON EMPTY
+
+  """
+
+test "get writes meters, and leaves a number that looks like them alone" with scenarios {
+  text = """
+    13\tMULTIPOLYGON (((2600012.500 1200020.250, 2600012.500 1200000.000, 2600030.070 1200000.000, 2600012.500 1200020.250)), ((0.000 0.000, -0.500 0.005, -0.005 -12.000, 0.000 0.000)))
+    12.5\tPOLYGON ((2600000.000 1200000.000, 2600012.500 1200000.000, 2600012.500 1200020.250, 2600000.001 1200020.250, 2600000.000 1200000.000))
+
+    """
+  with_tool(() => {
+    expect run_command("pack --numbered -o hamlet.parc", input: hamlet) == CommandResult {}
+    expect run_command("get --meters --neighbors hamlet.parc 13") == CommandResult { stdout: text }
+    expect run_command("get --meters hamlet.parc 13 12.5 -o kept") == CommandResult {}
+    expect read_file("kept") == text
+  })
+}
+
+test "a file that was packed from millimeters is unpacked in meters" with scenarios {
+  input = """
+    POLYGON ((0 -1, 999 -1000, 1001 20, 0 -1))
+    POLYGON ((9223372036854775807 0, 0 -9223372036854775808, 9223372036854775807 0))
+
+    """
+  output = """
+    POLYGON ((0.000 -0.001, 0.999 -1.000, 1.001 0.020, 0.000 -0.001))
+    POLYGON ((9223372036854775.807 0.000, 0.000 -9223372036854775.808, 9223372036854775.807 0.000))
+
+    """
+  with_tool(() => {
+    expect run_command("pack -o old.parc", input: input) == CommandResult {}
+    expect run_command("unpack --meters old.parc") == CommandResult { stdout: output }
+
+    file = read_file_bytes("old.parc") else panic("it wasn't written")
+    expect run_command("unpack --meters -o kept", input: file) == CommandResult {}
+    expect read_file("kept") == output
+  })
+}
+
+test "an unpacking in meters that fails says why, and writes nothing" with scenarios {
+  (name, output) = (either_name(), each("", "-o kept"))
+  with_tool(() => {
+    expect run_command("unpack --meters cut-{name}.parc {output}")
+      == failure(1, "the file is damaged or incomplete: its checksum is wrong")
+    expect run_command("unpack --meters forged-{name}.parc {output}")
+      == failure(1, "the file is damaged: it doesn't describe a set of parcels")
+    expect run_command("unpack --meters kept -o ./kept")
+      == failure(2, "the output would replace the input")
+    expect read_file("kept") == "an earlier result"
+  })
+}
+
 test "a get that fails says why, and writes nothing" with scenarios {
   command = each("get", "get -o kept")
   with_tool(() => {

@@ -1,33 +1,34 @@
 // What the usual spellings of WKT say, for the claims on reading and printing. None of this is run.
 import ./labels { Label, Labels }
 import ./survey { Extract, Point }
+import ./units { Unit }
 
 // The text that `unpack` writes: a line for each of the counts, which has that many of the rings.
-pub spec fn text_of(labels: Labels, ring_counts: [Int], rings: [[Point]]) -> [u8] {
+pub spec fn text_of(labels: Labels, ring_counts: [Int], rings: [[Point]], unit: Unit) -> [u8] {
   count = ring_counts.last() else return []
   (parcel, first) = (ring_counts.size - 1, (rings.size - count).clamp(0, rings.size))
-  text_of(labels, ring_counts[..parcel], rings[..first])
-    + line_of(labels.label_at(parcel, first, rings.size), rings[first..])
+  text_of(labels, ring_counts[..parcel], rings[..first], unit)
+    + line_of(labels.label_at(parcel, first, rings.size), rings[first..], unit)
 }
 
 // The text that `get` writes: the lines of some of an extract's parcels.
-pub spec fn text_for(extract: Extract, parcels: [Size]) -> [u8] {
+pub spec fn text_for(extract: Extract, parcels: [Size], unit: Unit) -> [u8] {
   last = parcels.last() else return []
-  text_for(extract, parcels[..parcels.size - 1]) + line_for(extract, last)
+  text_for(extract, parcels[..parcels.size - 1], unit) + line_for(extract, last, unit)
 }
 
-pub spec fn line_for(extract: Extract, parcel: Int) -> [u8] {
+pub spec fn line_for(extract: Extract, parcel: Int, unit: Unit) -> [u8] {
   label =
     extract.labels.label_at(parcel, extract.first_ring(parcel), extract.first_ring(parcel + 1))
-  line_of(label, extract.rings_of(parcel))
+  line_of(label, extract.rings_of(parcel), unit)
 }
 
-pub spec fn line_of(label: Label, rings: [[Point]]) -> [u8] {
+pub spec fn line_of(label: Label, rings: [[Point]], unit: Unit) -> [u8] {
   last = rings.last() else return head_of(label) + "EMPTY\n".bytes
   head_of(label)
     + opening_of(label)
-    + rings_with_commas(label, rings[..rings.size - 1])
-    + ring_text(last)
+    + rings_with_commas(label, rings[..rings.size - 1], unit)
+    + ring_text(last, unit)
     + if label.is_multi { "))\n".bytes } else { ")\n".bytes }
 }
 
@@ -43,10 +44,10 @@ pub spec fn opening_of(label: Label) -> [u8] {
   if label.is_multi { "((".bytes } else { "(".bytes }
 }
 
-pub spec fn rings_with_commas(label: Label, rings: [[Point]]) -> [u8] {
+pub spec fn rings_with_commas(label: Label, rings: [[Point]], unit: Unit) -> [u8] {
   last = rings.last() else return []
-  rings_with_commas(label, rings[..rings.size - 1])
-    + ring_text(last)
+  rings_with_commas(label, rings[..rings.size - 1], unit)
+    + ring_text(last, unit)
     + comma_after(label, rings.size - 1)
 }
 
@@ -54,18 +55,25 @@ pub spec fn comma_after(label: Label, ring: Int) -> [u8] {
   if label.is_multi and label.ends_part.get(ring) == true { "), (".bytes } else { ", ".bytes }
 }
 
-pub spec fn ring_text(ring: [Point]) -> [u8] {
+pub spec fn ring_text(ring: [Point], unit: Unit) -> [u8] {
   first = ring.first() else return []
-  "(".bytes + points_with_commas(ring) + point_text(first) + ")".bytes
+  "(".bytes + points_with_commas(ring, unit) + point_text(first, unit) + ")".bytes
 }
 
-pub spec fn points_with_commas(points: [Point]) -> [u8] {
+pub spec fn points_with_commas(points: [Point], unit: Unit) -> [u8] {
   last = points.last() else return []
-  points_with_commas(points[..points.size - 1]) + point_text(last) + ", ".bytes
+  points_with_commas(points[..points.size - 1], unit) + point_text(last, unit) + ", ".bytes
 }
 
-pub spec fn point_text(point: Point) -> [u8] {
-  signed_decimal(point.x) + " ".bytes + signed_decimal(point.y)
+pub spec fn point_text(point: Point, unit: Unit) -> [u8] {
+  coordinate_text(point.x, unit) + " ".bytes + coordinate_text(point.y, unit)
+}
+
+spec fn coordinate_text(millimeters: Int, unit: Unit) -> [u8] {
+  match unit {
+    :millimeters => signed_decimal(millimeters)
+    :meters => fixed_point_text(millimeters, 3)
+  }
 }
 
 // What's read may be spelled in a few more ways.

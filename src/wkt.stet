@@ -12,6 +12,7 @@ import ./spelling {
 import ./groups { Groups }
 import ./labels { Label, number_size }
 import ./survey { Extract, Point }
+import ./units { Unit }
 
 pub table Problem | message: Str {
   no_number       | "expected a parcel number and a tab"
@@ -171,13 +172,13 @@ fn Parser.error(self, problem: Problem) -> SyntaxError { SyntaxError { column: @
 const piece_size = 1 << 16
 
 // Writes a line for each parcel. The text is passed to `add` in pieces, and is never held whole.
-pub fn write<E>(extract: Extract, add: fn([u8]) fails E) {
+pub fn write<E>(extract: Extract, unit: Unit, add: fn([u8]) fails E) {
   proved require extract.is_whole()
   claim never panics
 
   var text = List<u8>(), first_ring = 0
   for parcel, ring_count in extract.ring_counts {
-    write_parcel(extract, parcel, first_ring, edit text)
+    write_parcel(extract, parcel, first_ring, unit, edit text)
     first_ring += ring_count
     if text.size >= piece_size {
       add(text)
@@ -189,36 +190,43 @@ pub fn write<E>(extract: Extract, add: fn([u8]) fails E) {
 }
 
 // Returns the lines of some parcels, in the order given.
-pub fn lines_for(extract: Extract, parcels: [Size]) -> List<u8> {
+pub fn lines_for(extract: Extract, parcels: [Size], unit: Unit) -> List<u8> {
   proved require extract.is_whole()
-  claim result == text_for(extract, parcels)
+  claim result == text_for(extract, parcels, unit)
 
   first_rings = extract.first_rings()
   var text = List<u8>()
   for parcel in parcels {
-    write_parcel(extract, parcel, first_rings[parcel], edit text)
+    write_parcel(extract, parcel, first_rings[parcel], unit, edit text)
   }
 
   text
 }
 
-fn write_parcel(extract: Extract, parcel: Size, first_ring: Size, edit text: List<u8>) {
+fn write_parcel(extract: Extract, parcel: Size, first_ring: Size, unit: Unit, edit text: List<u8>) {
   require parcel < extract.ring_counts.size
   proved require extract.is_whole(), first_ring == extract.first_ring(parcel)
   claim never panics
-  claim text == old text + line_for(extract, parcel)
+  claim text == old text + line_for(extract, parcel, unit)
 
   end_ring = first_ring + extract.ring_counts[parcel]
   label = extract.labels.label(parcel, first_ring, end_ring)
-  write_line(label, extract.rings, first_ring, end_ring, edit text)
+  write_line(label, extract.rings, first_ring, end_ring, unit, edit text)
 }
 
-fn write_line(label: Label, rings: Groups<Point>, first: Size, end: Size, edit text: List<u8>) {
+fn write_line(
+  label: Label,
+  rings: Groups<Point>,
+  first: Size,
+  end: Size,
+  unit: Unit,
+  edit text: List<u8>,
+) {
   require first <= end <= rings.count(), label.ends_part.size == end - first
   proved require every ring in rings.closed() { ring.size > 0 }
   claim never panics
   spec parcel = rings.closed()[first..end]
-  claim text == old text + line_of(label, parcel)
+  claim text == old text + line_of(label, parcel, unit)
 
   if not label.number.is_empty() {
     text.extend(label.number)
@@ -233,33 +241,40 @@ fn write_line(label: Label, rings: Groups<Point>, first: Size, end: Size, edit t
       == old text
         + head_of(label)
         + opening_of(label)
-        + rings_with_commas(label, parcel[..index - first])
+        + rings_with_commas(label, parcel[..index - first], unit)
 
-    write_ring(rings.group(index), edit text)
+    write_ring(rings.group(index), unit, edit text)
     text.extend(if label.is_multi and label.ends_part[index - first] { "), (" } else { ", " })
   }
 
-  write_ring(rings.group(end - 1), edit text)
+  write_ring(rings.group(end - 1), unit, edit text)
   text.extend(if label.is_multi { "))\n" } else { ")\n" })
 }
 
-fn write_ring(ring: [Point], edit text: List<u8>) {
-  claim text == old text + ring_text(ring)
+fn write_ring(ring: [Point], unit: Unit, edit text: List<u8>) {
+  claim text == old text + ring_text(ring, unit)
 
   text.push('(')
   for point in ring {
-    write_point(point, edit text)
+    write_point(point, unit, edit text)
     text.extend(", ")
   }
 
-  write_point(ring[0], edit text)
+  write_point(ring[0], unit, edit text)
   text.push(')')
 }
 
-fn write_point(point: Point, edit text: List<u8>) {
-  claim text == old text + point_text(point)
+fn write_point(point: Point, unit: Unit, edit text: List<u8>) {
+  claim text == old text + point_text(point, unit)
 
-  text.extend_number(point.x, 10)
+  write_coordinate(point.x, unit, edit text)
   text.push(' ')
-  text.extend_number(point.y, 10)
+  write_coordinate(point.y, unit, edit text)
+}
+
+fn write_coordinate(millimeters: Int, unit: Unit, edit text: List<u8>) {
+  match unit {
+    :millimeters => text.extend_number(millimeters, 10)
+    :meters => text.extend(units.in_meters(millimeters))
+  }
 }

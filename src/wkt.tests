@@ -2,7 +2,7 @@ import ./samples { Ring, Shape, extract_of, lines_of, parse }
 
 fn text_of(extract: Extract) -> Text {
   var text = List<u8>()
-  write(extract, piece => text.extend(piece))
+  write(extract, :millimeters, piece => text.extend(piece))
   text.utf8_lossy()
 }
 

@@ -1,4 +1,4 @@
-// Writes plotted parcels as WKT, in the same spelling as wkt.stet.
+// Writes plotted parcels as WKT in millimeters, in the same spelling as wkt.stet.
 part proofs/printing
 
 import hint
@@ -29,7 +29,7 @@ pub simd fn Page.print(edit self, plot: Plot, labels: Labels) {
   claim never panics
   spec counts = plot.ring_counts.map(count => Int(count))
   claim @size <= @buffer.size and counts.sum() <= plot.rings.size
-  claim @text() == text_of(labels, counts, plot.outlines()[..counts.sum()])
+  claim @text() == text_of(labels, counts, plot.outlines()[..counts.sum()], :millimeters)
 
   var at: Size = 0, next_ring: Size = 0
   for parcel, ring_count in plot.ring_counts {
@@ -63,7 +63,7 @@ inline fn put_line(
   proved require label.ends_part.size == rings.size
   proved require start <= out.size, every ring in rings { ring.is_in(spots.size) }
   claim never panics
-  claim wrote(out, old out, start, result, line_of(label, outlines))
+  claim wrote(out, old out, start, result, line_of(label, outlines, :millimeters))
 
   out.grow_to(start + label.number.size + room_for_keywords, 0)
   var at = put_head(edit out, start, label)
@@ -76,7 +76,9 @@ inline fn put_line(
       old out,
       start,
       at,
-      head_of(label) + opening_of(label) + rings_with_commas(label, outlines[..index]),
+      head_of(label)
+        + opening_of(label)
+        + rings_with_commas(label, outlines[..index], :millimeters),
     )
 
     spec before = out[..at]
@@ -118,7 +120,8 @@ inline fn put_ring(edit out: [u8], start: Size, ring: Ring, all_spots: [Spot]) -
   proved require ring.is_in(all_spots.size),
     start + (ring.size + 1) * room_for_point + room_for_keywords <= out.size
   claim never panics
-  claim wrote(out, old out, start, result, ring_text(points)) and result + 2 <= out.size
+  claim wrote(out, old out, start, result, ring_text(points, :millimeters))
+    and result + 2 <= out.size
 
   spots = all_spots[ring.first_spot..][..ring.size]
   spec closed = points + [points[0]]
@@ -126,7 +129,13 @@ inline fn put_ring(edit out: [u8], start: Size, ring: Ring, all_spots: [Spot]) -
   for count in 0..spots.size + 1 {
     invariant start < at <= start + 1 + count * room_for_point
     invariant count > spots.size or next == ring.place_of(count)
-    invariant wrote(out, old out, start, at, "(".bytes + points_with_commas(closed[..count]))
+    invariant wrote(
+      out,
+      old out,
+      start,
+      at,
+      "(".bytes + points_with_commas(closed[..count], :millimeters),
+    )
 
     point = point_near(ring.start, spots[next])
     at += put_point(edit out[at..][..room_for_point], point)
@@ -136,7 +145,10 @@ inline fn put_ring(edit out: [u8], start: Size, ring: Ring, all_spots: [Spot]) -
   proof comma_is_dropped(
     out,
     at,
-    (old out)[..start] + "(".bytes + points_with_commas(points) + point_text(points[0]),
+    (old out)[..start]
+      + "(".bytes
+      + points_with_commas(points, :millimeters)
+      + point_text(points[0], :millimeters),
   )
   put_text(edit out, at - 2, ")")
 }
@@ -147,7 +159,7 @@ const eight_digits = 100_000_000
 inline fn put_point(edit out: [u8], point: Point) -> Size {
   require out.size == room_for_point
   claim never panics
-  claim wrote(out, old out, 0, result, point_text(point) + ", ".bytes)
+  claim wrote(out, old out, 0, result, point_text(point, :millimeters) + ", ".bytes)
 
   if has_ten_digits(point.x) and has_ten_digits(point.y) {
     put_ten_digits(edit out, 0, u64(point.x))
@@ -182,7 +194,7 @@ inline fn put_ten_digits(edit out: [u8], at: Size, number: u64) {
 fn put_any_point(edit out: [u8], point: Point) -> Size {
   require out.size == room_for_point
   claim never panics
-  claim wrote(out, old out, 0, result, point_text(point) + ", ".bytes)
+  claim wrote(out, old out, 0, result, point_text(point, :millimeters) + ", ".bytes)
 
   hint.no_inline()
   after_x = put_text(edit out, put_number(edit out, 0, point.x), " ")

@@ -41,7 +41,7 @@ fn expect_plain_text(parcels: [List<AnyRing>], seed: u64) {
   var page = Page.new(), plain = List<u8>()
   var extract = extract_of(parcels.map(rings => rings.map(ring => ring.points())))
   extract.labels = any_labels(parcels.size, plot.rings.size, seed)
-  wkt.write(extract, piece => plain.extend(piece))
+  wkt.write(extract, :millimeters, piece => plain.extend(piece))
   page.print(plot, extract.labels)
   expect page.text() == plain
 }

@@ -6,7 +6,7 @@ import ./scanning { Scanner }
 
 fn expect_plain_vertices(extract: Extract, seed: u64) {
   var scanner = Scanner.new(is_numbered: false)
-  wkt.write(extract, text => scanner.add_lines(text))
+  wkt.write(extract, :millimeters, text => scanner.add_lines(text))
   region = Region.of(scanner.sheets[scanner.sheets.size - 1], seed)
   (vertices, places) = cutting.number_vertices(extract.rings.items)
   expect region.vertices == vertices.map(vertex => u32(vertex))

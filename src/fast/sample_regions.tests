@@ -7,7 +7,7 @@ import ./scanning { Scanner }
 // Starts a new region after every `size` parcels.
 pub fn regions_of(extract: Extract, size: Size) -> List<Frozen<Region>> {
   var text = List<u8>(), regions = List<Frozen<Region>>()
-  wkt.write(extract, piece => text.extend(piece))
+  wkt.write(extract, :millimeters, piece => text.extend(piece))
   for lines in text.split_inclusive('\n').chunks(size) {
     var scanner = Scanner.new(extract.labels.is_numbered)
     scanner.add_lines(lines.join([]))

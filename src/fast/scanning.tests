@@ -124,7 +124,7 @@ test "rings that cross from one pattern of digits to another" {
       y: y + north,
     })
 
-    wkt.write(extract_of([[ring, ring], [ring]]), piece => text.extend(piece))
+    wkt.write(extract_of([[ring, ring], [ring]]), :millimeters, piece => text.extend(piece))
   }
 
   expect_plain_answer(text)
@@ -132,6 +132,6 @@ test "rings that cross from one pattern of digits to another" {
 
 test "any polygons get the plain answer" (parcels: List<List<Ring>>) {
   var text = List<u8>()
-  wkt.write(extract_of(parcels), piece => text.extend(piece))
+  wkt.write(extract_of(parcels), :millimeters, piece => text.extend(piece))
   expect_plain_answer(text)
 }

@@ -13,7 +13,7 @@ import /src/wkt
 
 fn text_of(extract: Extract) -> List<u8> {
   var text = List<u8>()
-  wkt.write(extract, piece => text.extend(piece))
+  wkt.write(extract, :millimeters, piece => text.extend(piece))
   text
 }
 
