@@ -14,7 +14,7 @@ import ./packed
 import ./summary
 import ./survey { Extract }
 import ./units { Unit }
-import ./wkt
+import ./wkt { Dialect }
 
 // Packs land parcels without loss, storing each common boundary once.
 type Command =
@@ -27,6 +27,7 @@ data Packing {
   file: cli.FileOrDash?,  // the input, if it isn't standard input
   out: cli.FileOrDash?,   // write this file, and not standard output
   numbered: Bool,         // each line starts with a parcel number and a tab
+  meters: Bool,           // the coordinates are in meters, such as 2600123.456
 }
 
 data Unpacking {
@@ -104,7 +105,10 @@ fn report(exit_code: u8, message: Str) -> u8 {
 
 fn run(command: Command) {
   match command {
-    :pack(options) => pack(options.file?.path(), options.out?.path(), options.numbered)
+    :pack(options) => {
+      dialect = Dialect { is_numbered: options.numbered, unit: unit_for(options.meters) }
+      pack(options.file?.path(), options.out?.path(), dialect)
+    }
     :unpack(options) => unpack(options.file?.path(), options.out?.path(), unit_for(options.meters))
     :get(options) => get(
       options.file.path(),
@@ -125,28 +129,27 @@ fn unit_for(in_meters: Bool) -> Unit {
   if in_meters { :meters } else { :millimeters }
 }
 
-fn pack(input: Path?, output: Path?, is_numbered: Bool) {
+fn pack(input: Path?, output: Path?, dialect: Dialect) {
   if output is none and Terminal.is_terminal(:output) { fail BadOutput.is_terminal }
 
   seed = Random.bytes(8).load_le64(0)
-  match take load(open_input(input, output), is_numbered, seed) {
+  match take load(open_input(input, output), dialect, seed) {
     :regions(regions, labels) =>
       packing.pack(regions, labels, seed, packing.batch_size, output, can_take_back(output))
     :extract(extract) => pack_plainly(extract, output)
   }
 }
 
-fn load(take input: io.File?, is_numbered: Bool, seed: u64) -> Loaded {
-  file =
-    take input else return loading.load_stream(io.stdin(), loading.part_size, is_numbered, seed)
+fn load(take input: io.File?, dialect: Dialect, seed: u64) -> Loaded {
+  file = take input else return loading.load_stream(io.stdin(), loading.part_size, dialect, seed)
   if file.stat().kind is not :file {
-    return loading.load_stream(file.into_reader(), loading.part_size, is_numbered, seed)
+    return loading.load_stream(file.into_reader(), loading.part_size, dialect, seed)
   }
 
   // Text has no checksum, so nothing later could tell that it's a mix of two versions. Such a mix
   // may have a bad line that neither version has, so a change is reported first.
   reading = file.fail_if_changed(() => {
-    Reading.loaded(load_by_size(file, is_numbered, seed)) catch e {
+    Reading.loaded(load_by_size(file, dialect, seed)) catch e {
       match e {
         BadLine(line) => Reading.refused(line)
         Repeat(repeat) => Reading.repeated(repeat)
@@ -164,17 +167,17 @@ fn load(take input: io.File?, is_numbered: Bool, seed: u64) -> Loaded {
 
 type Reading = loaded(Loaded) | refused(BadLine) | repeated(Repeat)
 
-fn load_by_size(file: io.File, is_numbered: Bool, seed: u64) -> Loaded {
+fn load_by_size(file: io.File, dialect: Dialect, seed: u64) -> Loaded {
   size = file.size()
-  if size <= small_text_size { return :extract(read_plainly(file, is_numbered)) }
+  if size <= small_text_size { return :extract(read_plainly(file, dialect)) }
   if size > large_text_size { cores.use_huge_pages() }
-  loading.load_file(file, size, loading.part_size, is_numbered, seed)
+  loading.load_file(file, size, loading.part_size, dialect, seed)
 }
 
-fn read_plainly(file: io.File, is_numbered: Bool) -> Extract {
-  var extract = Extract.new(is_numbered)
+fn read_plainly(file: io.File, dialect: Dialect) -> Extract {
+  var extract = Extract.new(dialect.is_numbered)
   file.each_line(line => {
-    wkt.read_parcel(line, edit extract) catch error {
+    wkt.read_parcel(line, dialect.unit, edit extract) catch error {
       refuse_repeat(extract.labels.numbers)
       fail BadLine { number: extract.ring_counts.size + 1, error }
     }

@@ -217,6 +217,63 @@ test "a file that was packed from millimeters is unpacked in meters" with scenar
   })
 }
 
+test "meters in any spelling pack to the same bytes as millimeters" with scenarios {
+  text = """
+    12.5\tPOLYGON ((2600000 1200000, 2600012.5 1200000.0, 2600012.500000 1200020.25, 2600000.001 1200020.250, 2600000.000 1200000.00))
+    13\tMULTIPOLYGON (((2600012.50 1200020.25, +2600012.5 1200000, 2600030.07 1200000, 2600012.5 1200020.25)), ((0 0, -0.5 0.005, -0.005 -12, 0.000 -0.0)))
+    14\tPOLYGON ((2600012.501 1200000, 2600012.5 1200020.25, 2600020 1200040, 2600012.501 1200000))
+    15\tPOLYGON EMPTY
+
+    """
+  with_tool(() => {
+    write_file("new.wkt", text)
+    expect run_command("pack --meters --numbered {each("new.wkt", "-")} -o new.parc", input: text)
+      == CommandResult {}
+    expect read_file_bytes("new.parc") == packed.pack(parse(hamlet, is_numbered: true))
+    expect run_command("unpack new.parc") == CommandResult { stdout: hamlet }
+  })
+}
+
+test "what's unpacked in meters packs to the same file" with scenarios {
+  (name, option) = each(("street", ""), ("village", ""), ("block", "--numbered"))
+  with_tool(() => {
+    expect run_command("unpack --meters {name}.parc -o new.wkt") == CommandResult {}
+    expect run_command("pack --meters {option} new.wkt -o new.parc") == CommandResult {}
+    expect read_file_bytes("new.parc") == read_file_bytes("{name}.parc")
+  })
+}
+
+test "the earliest wrong coordinate is reported, and nothing is written" with scenarios {
+  (option, text, message) = each(
+    (
+      "--meters",
+      "POLYGON ((0 0, 9.5 0, 9.5 9, 0 0))\nPOLYGON ((0 0, 12. 0, 9 9, 0 0))\nPOLYGON ((0 0, .5 0, 9 9, 0 0))\n",
+      "line 2, column 16: expected a coordinate in meters, such as 12 or -0.5",
+    ),
+    (
+      "--meters",
+      "POLYGON ((0 0, 9223372036854775.807 -9223372036854775.808, 0 0))\nPOLYGON ((0 0, 9 9223372036854775.808, 0 0))\n",
+      "line 2, column 18: the coordinate's millimeters don't fit in 64 bits",
+    ),
+    (
+      "--meters",
+      "POLYGON ((0 0, 12.0000 0, 0 0))\nPOLYGON ((0 0, 12.0004 0, 0 0))\n",
+      "line 2, column 16: the coordinate has a fraction of a millimeter, which can't be stored",
+    ),
+    (
+      "",
+      "POLYGON ((0 0, 12.0 0, 9 9, 0 0))\n",
+      "line 1, column 16: expected a coordinate in whole millimeters",
+    ),
+  )
+  with_tool(() => {
+    write_file("wrong.wkt", text)
+    expect run_command("pack {option} {each("wrong.wkt", "-")} -o kept", input: text)
+      == failure(1, message)
+    expect read_file("kept") == "an earlier result"
+  })
+}
+
 test "an unpacking in meters that fails says why, and writes nothing" with scenarios {
   (name, output) = (either_name(), each("", "-o kept"))
   with_tool(() => {

@@ -1,11 +1,12 @@
 // Extracts for the tests of several modules.
 import ./labels { Labels }
 import ./survey { Extract, Point }
+import ./units { Unit }
 import ./wkt
 
-pub fn parse(text: Str, is_numbered: Bool = false) -> Extract {
+pub fn parse(text: Str, is_numbered: Bool = false, unit: Unit = :millimeters) -> Extract {
   var extract = Extract.new(is_numbered)
-  for line in text.lines() { wkt.read_parcel(line, edit extract) }
+  for line in text.lines() { wkt.read_parcel(line, unit, edit extract) }
   extract
 }
 

@@ -23,25 +23,32 @@ pub table Problem | message: Str {
   no_comma        | "expected a comma or )"
   no_coordinate   | "expected a coordinate in whole millimeters"
   too_large       | "the coordinate doesn't fit in 64 bits"
+  no_meters       | "expected a coordinate in meters, such as 12 or -0.5"
+  too_fine        | "the coordinate has a fraction of a millimeter, which can't be stored"
+  too_many_meters | "the coordinate's millimeters don't fit in 64 bits"
   not_closed      | "the ring doesn't return to its first point"
   trailing_text   | "expected the end of the line"
 }
+
+// What `pack` has to be told about an extract's lines.
+pub data Dialect { is_numbered: Bool = false, unit: Unit = :millimeters }
 
 // `column` counts bytes, from 1.
 pub data SyntaxError { column: Int, problem: Problem }
 
 const blanks = ascii_set(" \t")
+const coordinate_ends = ascii_set(" \t,)")
 const digits = ascii_set("0123456789")
 const letters = ascii_set_where(c => c is 'a'..='z' | 'A'..='Z')
 
-type Parser { line: [u8], at: Size = 0 }
+type Parser { line: [u8], unit: Unit, at: Size = 0 }
 
 // Adds the parcel on a line to the extract. After a failure, the extract may hold a part of it.
-pub fn read_parcel(line: [u8], edit extract: Extract) {
+pub fn read_parcel(line: [u8], unit: Unit, edit extract: Extract) {
   claim if succeeds and (old extract).is_whole() { extract.is_whole() }
   claim if succeeds { extract.ring_counts.size == old extract.ring_counts.size + 1 }
 
-  var parser = Parser { line }
+  var parser = Parser { line, unit }
   if extract.labels.is_numbered { extract.labels.numbers.add(parser.read_number()) }
 
   first_ring = extract.rings.count()
@@ -141,12 +148,34 @@ fn Parser.read_point(edit self) -> Point {
 
 fn Parser.read_coordinate(edit self) -> Int {
   @skip_blanks()
+  match @unit {
+    :millimeters => @read_millimeters()
+    :meters => @read_meters()
+  }
+}
+
+fn Parser.read_millimeters(edit self) -> Int {
   first_digit = if @line.get(@at) is some('-' | '+') { @at + 1 } else { @at }
   end = @line.skip(first_digit, digits)
   is_whole = @line.get(end) is none | some(' ' | '\t' | ',' | ')')
   if end == first_digit or not is_whole { fail @error(:no_coordinate) }
   coordinate = @line[@at..end].to_int() else fail @error(:too_large)
   @at = end
+  coordinate
+}
+
+fn Parser.read_meters(edit self) -> Int {
+  rest = @line[@at..]
+  size = rest.find_in(coordinate_ends) else rest.size
+  coordinate = units.from_meters(rest[..size]) catch flaw {
+    fail @error(match flaw {
+      :malformed => :no_meters
+      :too_fine => :too_fine
+      :too_large => :too_many_meters
+    })
+  }
+
+  @at += size
   coordinate
 }
 

@@ -1,14 +1,14 @@
 import ./samples { Ring, Shape, extract_of, lines_of, parse }
 
-fn text_of(extract: Extract) -> Text {
+fn text_of(extract: Extract, unit: Unit = :millimeters) -> Text {
   var text = List<u8>()
-  write(extract, :millimeters, piece => text.extend(piece))
+  write(extract, unit, piece => text.extend(piece))
   text.utf8_lossy()
 }
 
-fn error_in(line: Str, is_numbered: Bool = false) -> (Int, Problem)? {
+fn error_in(line: Str, is_numbered: Bool = false, unit: Unit = :millimeters) -> (Int, Problem)? {
   var extract = Extract.new(is_numbered)
-  read_parcel(line, edit extract) catch e { return (e.column, e.problem) }
+  read_parcel(line, unit, edit extract) catch e { return (e.column, e.problem) }
   none
 }
 
@@ -92,4 +92,33 @@ test "a mistake in a numbered line is reported with its column in the whole line
   expect error_in("12\t", true) == (4, :no_polygon)
   expect error_in("12\tPOLYGON ((0 0))", true) == (17, :not_closed)
   expect error_in("12\tPOLYGON EMPTY", false) == (1, :no_polygon)
+}
+
+test "what's written in meters reads back the same" (parcels: List<List<Ring>>) {
+  extract = extract_of(parcels)
+  expect parse(text_of(extract, :meters), unit: :meters) == extract
+}
+
+test "a ring in meters may end with another spelling of its first point" {
+  expect parse("POLYGON((12\t-0.5,0 0 ,+012.00000 -0.500))", unit: :meters)
+    == parse("POLYGON ((12000 -500, 0 0, 12000 -500))")
+  expect error_in("POLYGON ((12 0, 12.001 0))", unit: :meters) == (25, :not_closed)
+}
+
+test "a wrong coordinate in meters is reported where it starts" {
+  (wrong, problem): (Str, Problem) = each(
+    (".5", :no_meters),
+    ("-12.", :no_meters),
+    ("1e3", :no_meters),
+    ("1.5(", :no_meters),
+    ("-12.0004", :too_fine),
+    ("+9223372036854775.808", :too_many_meters),
+  )
+  expect error_in("POLYGON (({wrong} 0, 0 0))", unit: :meters) == (11, problem)
+  expect error_in("1.5\tPOLYGON ((0 0, 0.5  {wrong}", true, :meters) == (25, problem)
+}
+
+test "a missing or third coordinate is refused in meters too" {
+  expect error_in("POLYGON ((0.5{each("", ")", ",5 0")}", unit: :meters) == (14, :no_meters)
+  expect error_in("POLYGON ((0 0 0.5, 0 0 0.5))", unit: :meters) == (15, :no_comma)
 }

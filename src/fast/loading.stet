@@ -4,6 +4,7 @@ import cores
 import io
 import /src/labels { Labels, Repeat, refuse_repeat }
 import /src/survey { Extract }
+import /src/wkt { Dialect }
 import ./regions { Region }
 import ./scanning { BadLine, Scanner }
 import ./tracing { max_items }
@@ -33,14 +34,14 @@ pub fn load_file(
   file: io.File,
   file_size: Size,
   size: Size,
-  is_numbered: Bool,
+  dialect: Dialect,
   seed: u64,
 ) -> Loaded {
   require size > 0
 
   if file_size <= size / 16 {
-    var parts = Parts { labels: Labels { is_numbered } }
-    parts.add(read_part(file, 0, file_size, file_size, is_numbered, seed))
+    var parts = Parts.new(dialect)
+    parts.add(read_part(file, 0, file_size, file_size, dialect, seed))
     return parts.finish()
   }
 
@@ -49,15 +50,8 @@ pub fn load_file(
   parts = cores.fold(
     List.filled_by(file_size.ceil_div(even_size), at => at * even_size),
     :in_order,
-    Parts { labels: Labels { is_numbered } },
-    start => read_part(
-      file,
-      start,
-      min(start + even_size, file_size),
-      file_size,
-      is_numbered,
-      seed,
-    ),
+    Parts.new(dialect),
+    start => read_part(file, start, min(start + even_size, file_size), file_size, dialect, seed),
     (edit earlier, take part) => earlier.add(part),
   )
 
@@ -70,11 +64,11 @@ fn read_part(
   start: Size,
   end: Size,
   file_size: Size,
-  is_numbered: Bool,
+  dialect: Dialect,
   seed: u64,
 ) -> Part {
   var at = line_start(file, start, end)
-  var scanner = Scanner.new(is_numbered)
+  var scanner = Scanner.new(dialect)
   var buffer = List<u8>()
   var held: Size = 0
   stop = if at == end or end == file_size { end } else { line_start(file, end, file_size) }
@@ -137,14 +131,14 @@ fn Stream.next(edit self, size: Size) -> Lines? {
   if text.is_empty() { none } else { Lines { text, is_first: replace(edit @is_first, false) } }
 }
 
-pub fn load_stream(take reader: io.Reader, size: Size, is_numbered: Bool, seed: u64) -> Loaded {
+pub fn load_stream(take reader: io.Reader, size: Size, dialect: Dialect, seed: u64) -> Loaded {
   (parts, _) = cores.fold_stream(
     Stream { reader },
     (edit stream) => stream.next(size),
     :in_order,
-    Parts { labels: Labels { is_numbered } },
+    Parts.new(dialect),
     (take lines) => {
-      var scanner = Scanner.new(is_numbered)
+      var scanner = Scanner.new(dialect)
       scan(edit scanner, lines.text, lines.is_first) catch bad_line {
         return Part { ..part_of(scanner, seed), bad_line }
       }
@@ -174,6 +168,10 @@ fn part_of(take scanner: Scanner, seed: u64) -> Part {
   }
 
   part
+}
+
+fn Parts.new(dialect: Dialect) -> Parts {
+  Parts { labels: Labels { is_numbered: dialect.is_numbered } }
 }
 
 fn Parts.add(edit self, take part: Part) fails BadLine | Repeat {

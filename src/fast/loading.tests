@@ -6,10 +6,10 @@ with Fs, Disk, FileInfo, FileControl = FakeDisk.new()
 
 type Answer = polygons(Extract) | refused(BadLine) | repeated(Repeat)
 
-fn plain_answer(is_numbered: Bool) -> Answer {
-  var extract = Extract.new(is_numbered), bad_line: BadLine? = none
+fn plain_answer(dialect: Dialect) -> Answer {
+  var extract = Extract.new(dialect.is_numbered), bad_line: BadLine? = none
   io.reader("in").each_line(line => {
-    wkt.read_parcel(line, edit extract) catch error {
+    wkt.read_parcel(line, dialect.unit, edit extract) catch error {
       fail BadLine { number: extract.ring_counts.size + 1, error }
     }
   }) catch BadLine(line) {
@@ -20,12 +20,12 @@ fn plain_answer(is_numbered: Bool) -> Answer {
   if bad_line is some(line) { :refused(line) } else { :polygons(extract) }
 }
 
-fn answer(size: Size, as_stream: Bool, is_numbered: Bool) -> Answer {
+fn answer(size: Size, as_stream: Bool, dialect: Dialect) -> Answer {
   loaded = (if as_stream {
-    load_stream(io.reader("in"), size, is_numbered, 0)
+    load_stream(io.reader("in"), size, dialect, 0)
   } else {
     file = io.open("in")
-    load_file(file, file.size(), size, is_numbered, 0)
+    load_file(file, file.size(), size, dialect, 0)
   }) catch e {
     return match e {
       BadLine(line) => :refused(line)
@@ -44,11 +44,11 @@ fn answer(size: Size, as_stream: Bool, is_numbered: Bool) -> Answer {
   }
 }
 
-fn expect_plain_answer(text: [u8], sizes: [Size], is_numbered: Bool = false) {
+fn expect_plain_answer(text: [u8], sizes: [Size], dialect: Dialect = Dialect {}) {
   io.save("in", text)
-  expected = plain_answer(is_numbered)
+  expected = plain_answer(dialect)
   for size in sizes {
-    for as_stream in [false, true] { expect answer(size, as_stream, is_numbered) == expected }
+    for as_stream in [false, true] { expect answer(size, as_stream, dialect) == expected }
   }
 }
 
@@ -83,6 +83,15 @@ test "polygons keep their order, and an error its line, among wide and far ones"
   expect_plain_answer("{street.repeat(4)}{middle}{street.repeat(4)}{last}", [97, 1160, 5000])
 }
 
+test "meters are read as meters in every part, and a wrong one keeps its line" {
+  middle = each("", "0.5", "9000000.001", "0.0005", "12.")
+  expect_plain_answer(
+    "{street.repeat(4)}POLYGON ((0 0, 1{middle} 0, 0.0 0))\n{street.repeat(4)}",
+    [97, 1160, 5000],
+    Dialect { unit: :meters },
+  )
+}
+
 test "a line that's longer than a piece or a part" {
   long =
     "POLYGON (({"2600000000 1200000000, ".repeat(2 * piece_size / 23)}2600000000 1200000000))\n"
@@ -100,6 +109,6 @@ test "numbers stay with their parcels, and the earliest mistake wins, in parts o
   expect_plain_answer(
     "{mark}1\t{empty}\n{each(lines)}{each(lines)}6\t{empty}",
     [1, 40, 5000],
-    is_numbered: true,
+    Dialect { is_numbered: true },
   )
 }

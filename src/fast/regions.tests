@@ -5,7 +5,7 @@ import /src/wkt
 import ./scanning { Scanner }
 
 fn expect_plain_vertices(extract: Extract, seed: u64) {
-  var scanner = Scanner.new(is_numbered: false)
+  var scanner = Scanner.new(wkt.Dialect {})
   wkt.write(extract, :millimeters, text => scanner.add_lines(text))
   region = Region.of(scanner.sheets[scanner.sheets.size - 1], seed)
   (vertices, places) = cutting.number_vertices(extract.rings.items)

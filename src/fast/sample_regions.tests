@@ -9,7 +9,7 @@ pub fn regions_of(extract: Extract, size: Size) -> List<Frozen<Region>> {
   var text = List<u8>(), regions = List<Frozen<Region>>()
   wkt.write(extract, :millimeters, piece => text.extend(piece))
   for lines in text.split_inclusive('\n').chunks(size) {
-    var scanner = Scanner.new(extract.labels.is_numbered)
+    var scanner = Scanner.new(wkt.Dialect { is_numbered: extract.labels.is_numbered })
     scanner.add_lines(lines.join([]))
     expect scanner.rest.ring_counts.is_empty()
     for sheet in scanner.sheets.filter(sheet => not sheet.ring_counts.is_empty()) {

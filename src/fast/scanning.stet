@@ -1,5 +1,5 @@
-// Reads WKT into Spots. Lines in the usual spellings are read here, and wkt.stet reads the rest, so
-// it alone decides what's an error.
+// Reads WKT into Spots. Lines in the usual spellings of millimeters are read here, and wkt.stet
+// reads the rest, so it alone decides what's an error.
 part proofs/scanning
 
 import hint
@@ -9,7 +9,8 @@ import /src/spelling {
   is_point, is_ring, number_text,
 }
 import /src/survey { Extract, Point }
-import /src/wkt
+import /src/units { Unit }
+import /src/wkt { Dialect }
 import ./digits {
   Pattern, have_same_start, lookahead, no_pattern, pattern_reach, read_point, read_with_pattern,
 }
@@ -69,6 +70,7 @@ pub type Scanner {
 
   // These are for all the parcels, wherever their rings are.
   pub readonly labels: Labels = Labels {},
+  unit: Unit,
   line_count: Size = 0,
 }
   claim @sheets.size > 0 and @sheets[@sheets.size - 1].is_whole()
@@ -83,7 +85,9 @@ spec fn rings_on(sheets: [Sheet]) -> [[Point]] {
   rings_on(sheets[..sheets.size - 1]) + last.rings()
 }
 
-pub fn Scanner.new(is_numbered: Bool) -> Scanner { Scanner { labels: Labels { is_numbered } } }
+pub fn Scanner.new(dialect: Dialect) -> Scanner {
+  Scanner { labels: Labels { is_numbered: dialect.is_numbered }, unit: dialect.unit }
+}
 
 pub fn Scanner.finish(take self) -> (List<Sheet>, Extract, Labels) {
   (take @sheets, take @rest, take @labels)
@@ -93,7 +97,7 @@ pub fn Scanner.finish(take self) -> (List<Sheet>, Extract, Labels) {
 pub fn Scanner.add_lines(edit self, text: [u8]) fails BadLine {
   var at: Size = 0, scratch = Extract.new(@labels.is_numbered)
   while at < text.size {
-    if @rest.ring_counts.is_empty() {
+    if @unit is :millimeters and @rest.ring_counts.is_empty() {
       edit sheet = @sheets[@sheets.size - 1]
       had = sheet.ring_counts.size
       at = sheet.add_usual_lines(text, at, edit @labels)
@@ -116,7 +120,7 @@ fn Scanner.add_any_line(edit self, line: [u8], edit polygon: Extract) fails BadL
 
   @line_count += 1
   polygon.clear()
-  wkt.read_parcel(line, edit polygon) catch error {
+  wkt.read_parcel(line, @unit, edit polygon) catch error {
     @labels.numbers.append(polygon.labels.numbers)  // A repeat would come ahead of this error.
     fail BadLine { number: @line_count, error }
   }

@@ -19,10 +19,10 @@ fn Scanner.to_extract(self) -> Extract {
 }
 
 // Checks that the text gives the plain reader's polygons, or its first error.
-fn expect_plain_answer(text: [u8], is_numbered: Bool = false) {
-  var scanner = Scanner.new(is_numbered), extract = Extract.new(is_numbered)
+fn expect_plain_answer(text: [u8], is_numbered: Bool = false, unit: Unit = :millimeters) {
+  var scanner = Scanner.new(Dialect { is_numbered, unit }), extract = Extract.new(is_numbered)
   for at, line in text.lines() {
-    wkt.read_parcel(line, edit extract) catch error {
+    wkt.read_parcel(line, unit, edit extract) catch error {
       expected = BadLine { number: at + 1, error }
       scanner.add_lines(text) catch bad {
         expect bad == expected
@@ -91,6 +91,11 @@ test "a text that ends anywhere gets the plain answer" {
 
   labeled = concat([numbered("1"), numbered("2")])
   for size in 0..=labeled.size { expect_plain_answer(labeled[..size], is_numbered: true) }
+}
+
+test "whole meters aren't taken for millimeters, though they're spelled alike" {
+  expect_plain_answer(numbered("1") + numbered("2"), is_numbered: true, unit: :meters)
+  expect_plain_answer(concat([usual, usual]), unit: :meters)
 }
 
 test "parcel numbers of every length get the plain answer" {
