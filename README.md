@@ -9,8 +9,9 @@ parallelogram. Every outline comes back with the same vertices, starting point, 
     out/parcelpack info tmp/street.parc
     out/parcelpack unpack tmp/street.parc | cmp - examples/street.wkt
 
-The input has one WKT polygon or multipolygon on each line, in whole millimeters. Further rings of a
-polygon or a part are its holes. A parcel may be `EMPTY`, but a part may not.
+The input has one WKT polygon or multipolygon on each line, in whole millimeters or in
+[meters](#meters). Further rings of a polygon or a part are its holes. A parcel may be `EMPTY`, but
+a part may not.
 
     POLYGON ((0 0, 9000 0, 9000 9000, 0 0), (5000 1000, 8000 4000, 8000 1000, 5000 1000))
     MULTIPOLYGON (((0 0, 9 0, 9 9, 0 0)), ((20 0, 29 0, 29 9, 20 0)))
@@ -40,6 +41,22 @@ part or hole. Meeting at a point isn't enough. **Parcels that lie along the same
 vertices don't count as adjoining,** so `--neighbors` leaves out a neighbor on the ground if the
 survey gave it no such edge, even by a millimeter.
 
+## Meters
+With `--meters`, `pack` reads coordinates in meters, and `unpack` and `get` write them in meters.
+The packed file doesn't record the unit, so any file can be written in either. Parcel numbers are
+never converted.
+
+    out/parcelpack unpack --meters tmp/street.parc -o tmp/meters.wkt
+    out/parcelpack pack --meters tmp/meters.wkt | cmp - tmp/street.parc
+
+`pack --meters` takes an optional sign, digits, and optionally a point with any number of digits
+after it: `12`, `-0.5` or `12.000000`, but not `.5`, `12.` or `1e3`. **A fraction of a millimeter,
+such as `12.0004`, makes a wrong line,** since rounding it would move a vertex. Coordinates are
+written with exactly three decimals: `2600123.450`, `0.000`, `-0.005`.
+
+Without the option a decimal point is refused, but an extract that has only whole meters, with no
+point, is taken as millimeters.
+
 ## Size and speed
 These are for a made-up canton of 816,000 parcels and buildings, with 7.6 million vertices. No real
 extract was at hand. The order matters: a file is smallest when neighbors are near each other in it.
@@ -58,6 +75,7 @@ From a file to a file, on four cores:
 | The canton | 0.29 s, 127 MB | 0.20 s, 87 MB |
 | Shuffled within each municipality (16.7 MB when packed) | 0.30 s, 132 MB | 0.20 s, 86 MB |
 | With numbers that count up, and all as `MULTIPOLYGON`s (16.7 MB) | 0.45 s, 175 MB | 0.30 s, 107 MB |
+| With `--meters` | 0.5 s, 130 MB | 1.0 s, 380 MB |
 | Ten times as large | 2.8 s, 1.0 GB | 2.0 s, 0.7 GB |
 | Ten times as large, and shuffled | 3.0 s, 1.1 GB | 2.2 s, 0.7 GB |
 
@@ -79,6 +97,9 @@ at a fifth to a tenth of the speed and in up to six times the memory. Above all,
 file, and an extract in which some ring reaches more than 268 km from its first point, or starts
 more than 1,073 km from its parcel's.
 
+The fast path only scans and prints millimeters. So the plain code runs `unpack --meters`, and for
+`pack --meters` its reader reads each line, on all cores, ahead of the fast path's four stages.
+
 ## How sure it is
 The claims are at the top of the functions that they're about, and their lemmas are in `src/proofs/`
 and `src/fast/proofs/`. Both implementations are proved against `src/spelling.stet`, for the text,
@@ -92,9 +113,12 @@ and `src/bitstream.stet`, for the bits. No proof covers time or memory.
   it. The fast path uses this code too, and the code that stores numbers and parts.
 - No edge is stored twice, whichever way the neighbors run along it.
 - No other predictor would have written fewer bits for an arc, counting the bits really written.
-- The line that's printed for a parcel spells its number, its parts and its exact coordinates, and
-  is the same for `get` as for `unpack`. That every line then reaches the output, once and in order,
-  is only tested.
+- The line that's printed for a parcel spells its number, its parts and its exact coordinates, in
+  either unit, and is the same for `get` as for `unpack`. That every line then reaches the output,
+  once and in order, is only tested.
+- **A coordinate in meters.** It's called malformed just if it isn't spelled as above, and is never
+  taken with a digit other than 0 after the third decimal. Any coordinate, spelled as it's written
+  with three decimals, reads back as the same millimeters. Finding it in its line is only tested.
 - **Fetching.** Among the parcels that were unpacked, `get` finds the one that has each number, and
   refuses only if there's none. `--neighbors` finds all the others that adjoin those and no more,
   each once and in order. The unpacking is usually the fast path's.
@@ -133,8 +157,12 @@ file named by `-o` may be drafted during these checks, but only takes that name 
 
 **Only tested,** besides what's named above:
 - That the plain reader of WKT gets the parcel that a line spells. It also reads the lines that
-  the fast scanner leaves to it: unusual spellings, and a few in each piece of the input. Like the
-  division of the input, that comes before what the check compares.
+  the fast scanner leaves to it: all those in meters, unusual spellings, and a few in each piece of
+  the input. Like the division of the input, that comes before what the check compares.
+- Meters with fewer or more than three decimals, a `+` or leading zeros give the right millimeters,
+  and a coordinate that's out of range is refused.
+- An extract in meters packs to the same bytes as in millimeters, and so does what
+  `unpack --meters` writes of it.
 - The fast path gives the plain code's bytes, text and errors, however the input is divided, and
   its text for any file that it accepts. It passes its own check, and refuses a wrong checksum.
 - A second reader, written from FORMAT.md, gets the same parcels, and finds no cheaper predictor.
