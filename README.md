@@ -101,66 +101,69 @@ The fast path only scans and prints millimeters. So the plain code runs `unpack 
 `pack --meters` its reader reads each line, on all cores, ahead of the fast path's four stages.
 
 ## How sure it is
-The claims are at the top of the functions that they're about, and their lemmas are in `src/proofs/`
-and `src/fast/proofs/`. Both implementations are proved against `src/spelling.stet`, for the text,
-and `src/bitstream.stet`, for the bits. No proof covers time or memory.
+Nearly every real extract is packed by the fast path. **Its whole round trip isn't proved,** so
+`pack` checks it on every run: it unpacks its own result, and compares that with the parcels that it
+read. If they differed, it would stop, and leave no output. The other commands check a CRC-32. A
+file named by `-o` may be drafted during these checks, but only takes that name once they've passed.
+
+The proofs are of separate parts. The code that joins them to each other, to the options and to the
+files is only tested. No proof covers time or memory, or rules out a panic unless it says so. The
+claims are at the top of the functions that they're about, and their lemmas are in `src/proofs/` and
+`src/fast/proofs/`. Both implementations are proved against `src/spelling.stet`, for the text, and
+`src/bitstream.stet`, for the bits.
 
 **Proved of the plain code,** for every input:
 - **The round trip.** Whatever file it makes of some parcels, it unpacks to exactly those, with the
   same numbers, parts, vertices, starting points, directions, holes and order. This doesn't rest on
-  `pack`'s check. That packing finishes, and doesn't panic on the way, is only tested.
-- If the numbers that were read have a repeat, the first one is found, with the line that first had
-  it. The fast path uses this code too, and the code that stores numbers and parts.
-- No edge is stored twice, whichever way the neighbors run along it.
-- No other predictor would have written fewer bits for an arc, counting the bits really written.
-- The line that's printed for a parcel spells its number, its parts and its exact coordinates, in
-  either unit, and is the same for `get` as for `unpack`. That every line then reaches the output,
-  once and in order, is only tested.
-- **A coordinate in meters.** It's called malformed just if it isn't spelled as above, and is never
-  taken with a digit other than 0 after the third decimal. Any coordinate, spelled as it's written
-  with three decimals, reads back as the same millimeters. Finding it in its line is only tested.
+  `pack`'s check.
+- **Parcel numbers.** If those that were read have a repeat, the first one is found, with the line
+  that first had it. The fast path finds repeats, and stores numbers and parts, with the same code.
+- **Sharing.** No edge is stored twice, whichever way the neighbors run along it.
+- **Predictors.** No other predictor would have written fewer bits for an arc.
+- **Printing.** A parcel's line spells its number, its parts and its exact coordinates, in either
+  unit, and is the same for `get` as for `unpack`. That every line then reaches the output, once and
+  in order, is only tested.
+- **Meters.** Any coordinate that `unpack --meters` writes reads back as the same millimeters. A
+  fraction of a millimeter is never accepted, nor is a spelling that [Meters](#meters) rules out.
+  That other spellings, such as `12` or `+12.5000`, are accepted with the right value is only tested.
+  So are refusing a coordinate that's out of range, and finding each coordinate in its line.
 - **Fetching.** Among the parcels that were unpacked, `get` finds the one that has each number, and
-  refuses only if there's none. `--neighbors` finds all the others that adjoin those and no more,
-  each once and in order. The unpacking is usually the fast path's.
+  calls a number unknown only if there's none. `--neighbors` finds all the others that adjoin those
+  and no more, each once and in order. The unpacking is usually the fast path's.
 
 **Proved of the fast path,** a stage at a time:
 - **Reading.** Each line that the fast scanner takes gives just the number, parts and rings that it
-  spells. Cutting points to 32 bits and numbering them moves none, and merges none that differ.
-- **The check.** It passes only if the rings that it unpacked are the ones that were read, in their
-  full coordinates, order and grouping, with none left over. No file is finished until it has passed.
-- **Printing.** The text spells those same coordinates, with the numbers and parts that it's given,
+  spells. It takes no line in meters. Putting the points in their compact form moves none, and
+  merges none that differ.
+- **`pack`'s check.** It passes only if the rings that it unpacked are the ones that were read, with
+  the same coordinates, in the same order and parcels, and with none left over. The last stage only
+  succeeds once it has passed. That a failed check leaves no output is only tested.
+- **Printing.** The text spells the unpacked coordinates, with the numbers and parts that it's given,
   as the plain code's does. `get` works on those same coordinates too.
-- **Corners.** Each step gets the plain code's two numbers. For steps of up to 536 km, those give the
-  step back exactly. The arithmetic can't overflow in either direction.
-- **Numbers.** The writer adds just a number's Huffman word and its remaining bits. The reader
-  returns a number that has just the bits that it moved over.
-- No other predictor would have written fewer bits for an arc's steps, counting the bits really
-  written.
+- **Corners.** Each is predicted as in the plain code. Where edges are under 536 km, what's stored
+  for a corner gives it back exactly, with no overflow.
+- **Bits.** Each value is written as just the bits that the writer's Huffman code gives it. A value
+  that's read matches the bits that were taken for it, in the reader's code.
+- **Predictors.** No other predictor would have written fewer bits for an arc, as it was cut.
 
-The fast path's whole round trip isn't proved, and rests on the check below. These parts of it are
-only tested: dividing the input among cores and passing batches between them, finding junctions and
-shared arcs, following walks, keeping numbers and parts in step with their rings from stage to stage,
-and that both sides learn the plain code's Huffman codes. So it's only tested that it stores each
-edge once, and that `unpack` and `get` find the parcels that `pack`'s check did.
-Nearly every real extract takes the fast path.
+These parts of the fast path are only tested: dividing the input among cores and passing batches
+between them, finding junctions and shared arcs, following walks, keeping numbers and parts with
+their rings, and that its writer and reader learn the plain code's Huffman codes. So it's only tested
+that it stores each edge once, and that `unpack` and `get`, in either unit, find the parcels that
+`pack`'s check did.
 
-**Proved of a damaged file,** even one with a forged checksum:
-- The plain code refuses any file whose signature, version or checksum is wrong.
-- Nothing makes the plain code panic as it decodes, counts or prints a file, or the fast path as it
-  traces, plots or prints one. The one exception is a stream of 2^51 numbers, which takes 256 TB. The
-  code around those, which reads the file and joins the fast path's stages, is only tested. A small
-  file can still ask for more memory than there is.
-
-**Checked on every run:** `pack` unpacks its own result and compares it with the parcels that it
-read. If they differed, it would stop, and leave no output. The other commands check a CRC-32. A
-file named by `-o` may be drafted during these checks, but only takes that name once they've passed.
+**Proved of a damaged file:**
+- The plain code refuses any file whose signature, version or checksum is wrong. A file that was
+  altered and given a matching checksum may unpack to other parcels, with no warning.
+- No file, even such a one, makes the plain code panic as it decodes, counts or prints it, or the
+  fast path as it decodes or prints it. The one exception takes a file of 256 TB. That `get` doesn't
+  panic as it finds and gathers its lines is only tested. A small file can still ask for more memory
+  than there is.
 
 **Only tested,** besides what's named above:
 - That the plain reader of WKT gets the parcel that a line spells. It also reads the lines that
   the fast scanner leaves to it: all those in meters, unusual spellings, and a few in each piece of
   the input. Like the division of the input, that comes before what the check compares.
-- Meters with fewer or more than three decimals, a `+` or leading zeros give the right millimeters,
-  and a coordinate that's out of range is refused.
 - An extract in meters packs to the same bytes as in millimeters, and so does what
   `unpack --meters` writes of it.
 - The fast path gives the plain code's bytes, text and errors, however the input is divided, and
