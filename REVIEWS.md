@@ -33,3 +33,37 @@ README.md or NOTES.md allows each of these. I saw each, and it could hurt a user
 The limits that the owner has already settled are as documented: drafts after Ctrl-C, `>>` onto the
 input, neighbors with different vertices, and no limit on unpacking. `--meters` makes the last more
 costly: a valid file of 15 KB took 13 MB to unpack, and 768 MB with the option.
+
+## 2027-01-08, of e3cb033, where the review above didn't look
+**No bug found.** Tried mostly on the program that `stet release` makes:
+- 14,000 generated extracts, to see whether the fast path misreads what the plain code packed, since
+  `pack` doesn't check that. They had points that agree in their low 32 bits, and neighbors that
+  stretch over thousands of kilometers. Over 400 had 15,000 to 90,000 parcels in random order, so that
+  boundaries were shared between cores. The text, the count of stored edges and `get --neighbors`
+  were right, and the bytes were the same from a file, from a pipe and on fewer cores.
+- Three earlier versions (f8b3993, e08eba5 and 73124ca). They pack a canton to today's bytes, and the
+  first also did so for each generated extract that it could take. Without `--meters`, the speed is
+  that of 73124ca.
+- 3,000 extracts with a line ending within three bytes of where the input is divided, in both units.
+  Most had a blank line, a repeated number, a stray CR or a byte-order mark there. Each mistake was
+  reported at the right line and column.
+- An extract of 5 GB and 17.9 million parcels, which came back byte for byte. 12 other large shapes,
+  such as two coordinate systems on alternate lines, one parcel of 800,000 parts, and parts that are
+  2,600 km apart. No run on those took over 4 s. `get` took 90,000 numbers in 0.3 s.
+- 8,000 runs, 24 at a time, half of them on a damaged file or to a full disk. None hung, or left a draft.
+- Closed, stalled and non-blocking streams, named pipes, folders, file names that are very long or
+  not UTF-8, a limit on file size or on open files, and extracts in UTF-16 or with only CRs.
+
+### For the owner to decide
+The five questions above still stand. README.md or NOTES.md allows these too. I saw each, and it
+could hurt a user.
+
+6. **Should `-o` replace a file of another kind?** With two extracts in a folder, `pack -o *.wkt`
+   exits with 0, and the first extract is lost under the second one's packed file.
+7. **Should `-o` be refused when it can't be compared with standard input?** This widens question 4.
+   `get - 4001/1 -o x.parc <> x.parc` exits with 0, and leaves one line in place of all the parcels.
+   `{ read header; pack --numbered -o x.wkt; } < x.wkt` replaces the extract with its packed file.
+   `get x.parc 4001/1 | pack --numbered -o x.parc` leaves a valid file of one parcel.
+8. **Should a number with a space at its end be noticed?** An export that pads its numbers to one
+   width packs without warning, but `get x.parc 12` then says that no parcel has that number. If `12`
+   is there both with and without the space, that's no repeat, and `get` gives just the one without.
