@@ -411,3 +411,26 @@ test "an extract that's rewritten while it's read is refused, and never mixed" w
     panic("some operations were left out")
   })
 }
+
+const over_packed = "is a packed file, so text may not replace it"
+const over_other = "is not a packed file, so pack may not replace it"
+
+fn refusal_of(output: Str, reason: Str) -> CommandResult {
+  failure(2, "the output \"{output}\" {reason}")
+}
+
+test "text doesn't replace the packed file that it came from through a pipe" with scenarios {
+  with_tool(() => {
+    file = read_file_bytes("block.parc") else panic("it's missing")
+    expect run_command("{each("get - 12", "unpack")} -o block.parc", input: file)
+      == refusal_of("block.parc", over_packed)
+    expect read_file_bytes("block.parc") == file
+  })
+}
+
+test "pack -o *.wkt doesn't replace the first extract" with scenarios {
+  with_tool(() => {
+    expect run_command("pack -o street.wkt village.wkt") == refusal_of("street.wkt", over_other)
+    expect read_file("street.wkt") == street
+  })
+}
