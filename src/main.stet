@@ -10,11 +10,15 @@ import ./fast/reading { Unusual }
 import ./fast/unpacking
 import ./fetching { UnknownNumber }
 import ./labels { Repeat, refuse_repeat }
+import ./outputs
 import ./packed
 import ./summary
 import ./survey { Extract }
 import ./units { Unit }
 import ./wkt { Dialect }
+
+// No command has a way around the rules for what -o may replace.
+claim never uses files except [files.read, outputs.write]
 
 // Packs land parcels without loss, storing each common boundary once.
 type Command =
@@ -189,7 +193,7 @@ fn read_plainly(file: io.File, dialect: Dialect) -> Extract {
 
 fn pack_plainly(extract: Extract, output: Path?) {
   file = packed.pack(extract)
-  io.save_or_print(output, add => add(file))
+  outputs.write(output, :parcels, add => add(file))
 }
 
 fn unpack(input: Path?, output: Path?, unit: Unit) {
@@ -233,7 +237,7 @@ fn unpack_as_read(file: io.File, output: Path?) {
 
 fn unpack_plainly(file: [u8], output: Path?, unit: Unit) {
   extract = packed.unpack(file)
-  io.save_or_print(output, add => wkt.write(extract, unit, add))
+  outputs.write(output, :text, add => wkt.write(extract, unit, add))
 }
 
 fn get(input: Path?, output: Path?, numbers: [Text], with_neighbors: Bool, unit: Unit) {
@@ -242,7 +246,7 @@ fn get(input: Path?, output: Path?, numbers: [Text], with_neighbors: Bool, unit:
     fetching.find(extract.labels.numbers, Set.of(numbers.map(number => copy number.bytes)))
   if with_neighbors { parcels.append(fetching.neighbors(extract, parcels)) }
   text = wkt.lines_for(extract, parcels, unit)
-  io.save_or_print(output, add => add(text))
+  outputs.write(output, :text, add => add(text))
 }
 
 fn numbered_extract(file: [u8]) -> Extract {

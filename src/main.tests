@@ -434,3 +434,48 @@ test "pack -o *.wkt doesn't replace the first extract" with scenarios {
     expect read_file("street.wkt") == street
   })
 }
+
+table Job      | command: Str | input: Str     | rest: Str        | packs: Bool {
+  pack_small   | "pack"       | "street.wkt"   | ""               | true
+  pack_large   | "pack"       | "village.wkt"  | ""               | true
+  unpack_small | "unpack"     | "street.parc"  | ""               | false
+  unpack_large | "unpack"     | "village.parc" | ""               | false
+  get          | "get"        | "block.parc"   | "12 --neighbors" | false
+}
+
+// These make files that start as a packed one does, and files that nearly do.
+table Opening | text: Str {
+  signature   | "PARC"
+  lower_case  | "PARc"
+  short       | "PAR"
+  late        | " PARC"
+  nothing     | ""
+}
+
+type NearVersion = u8 where it <= 3
+
+test "-o replaces a file just if it's empty or of the same kind" (
+  job: Job,
+  in_meters: Bool,
+  is_piped: Bool,
+  opening: Opening,
+  rest: List<NearVersion>,
+) with scenarios {
+  earlier = concat([opening.text, rest])
+  was_packed = opening is :signature and rest.first() is some(1 | 2)
+  source = if is_piped { "-" } else { job.input }
+  command = "{job.command} {source} {job.rest} {if in_meters { "--meters" } else { "" }}"
+  with_tool(() => {
+    input = read_file_bytes(job.input) else panic("it's missing")
+    expect run_command("{command} -o new", input: input) == CommandResult {}
+
+    write_file("out", earlier)
+    run = run_command("{command} -o out", input: input)
+    if earlier.is_empty() or was_packed == job.packs {
+      expect run == CommandResult {} and read_file_bytes("out") == read_file_bytes("new")
+    } else {
+      expect read_file_bytes("out") == earlier
+      expect run == refusal_of("out", if was_packed { over_packed } else { over_other })
+    }
+  })
+}

@@ -4,6 +4,7 @@ import cores
 import crc
 import io
 import /src/labels { Labels }
+import /src/outputs
 import /src/packed
 import ./checking { Comparer, Retracer }
 import ./coding { Coder }
@@ -98,12 +99,12 @@ fn trace_all() {
 
 fn save(front: [u8], output: Path?, can_take_back: Bool) {
   if can_take_back {
-    return io.save_or_print(output, add => compare_all(front, add))
+    return outputs.write(output, :parcels, add => compare_all(front, add))
   }
 
   var file = List<u8>()
   compare_all(front, piece => file.extend(piece))
-  io.save_or_print(output, add => add(file))
+  outputs.write(output, :parcels, add => add(file))
 }
 
 fn compare_all(front: [u8], add: fn([u8]) fails io.Error) {

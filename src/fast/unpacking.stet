@@ -3,6 +3,7 @@ import cores
 import io
 import /src/labels { Labels }
 import /src/numbers { too_many_numbers }
+import /src/outputs
 import /src/packed { Contents }
 import /src/survey { Extract }
 import ./plotting { Plot, Plotter }
@@ -93,7 +94,7 @@ fn new_relay(stage_count: Size) -> Relay<Batch> {
 
 fn run_later_stage(core: Int, labels: Labels?, output: Path?) {
   match core {
-    0 => relay.saving(() => io.save_or_print(output, add => write_all(add)))
+    0 => relay.saving(() => outputs.write(output, :text, add => write_all(add)))
     2 => plot_all(labels)
     else => print_all()
   }

@@ -1,0 +1,70 @@
+#!/usr/bin/env python3
+"""However the input arrives and the output is named, -o only replaces a file of its own kind."""
+import itertools
+import os
+import pathlib
+import subprocess
+import sys
+
+sys.dont_write_bytecode = True
+sys.path.insert(0, str(pathlib.Path(__file__).resolve().parent / "support"))
+import canton
+
+# Each is an operand, and the shell line around the command.
+INPUTS = [("in", "{}"), ("-", "{} < in"), ("-", "{} <> in"), ("-", "cat in | {}"),
+          ("/dev/stdin", "cat in | {}"), ("-", "(read header; {}) < headed")]
+PACKED = [b"PARC\1", b"PARC\2cut short"]
+OTHERS = [b"\n", b"PARC", b"PARC\3", b"PARC\tPOLYGON EMPTY\n"]
+
+
+def shell(line):
+    return subprocess.run(line, shell=True, stdin=subprocess.DEVNULL, capture_output=True,
+                          timeout=45)
+
+
+def objection(command, earlier):
+    if command.startswith("pack"):
+        return "is not a packed file" if earlier in OTHERS else None
+    return "is a packed file" if earlier in PACKED else None
+
+
+def try_files(command, wanted):
+    for (operand, line), name, earlier in itertools.product(
+            INPUTS, ["out", "soft"], [b"", *PACKED, *OTHERS]):
+        out.write_bytes(earlier)
+        run = shell(line.format(f'"$PROGRAM" {command.format(operand)} -o {name}'))
+        reason = objection(command, earlier)
+        assert out.read_bytes() == (earlier if reason else wanted), (run.args, earlier)
+        assert run.returncode == (2 if reason else 0), run
+        assert not reason or f'"{name}"' in run.stderr.decode() and reason in run.stderr.decode()
+
+
+def try_streams(command, wanted):
+    for ending in ("/dev/stdout | cat > out", "/dev/stdout > out", "fifo & cat fifo > out; wait $!"):
+        run = shell(f'"$PROGRAM" {command.format("in")} -o {ending}')
+        assert (run.returncode, run.stderr, out.read_bytes()) == (0, b"", wanted), run
+    assert shell(f'"$PROGRAM" {command.format("in")} -o /dev/zero').returncode == 0
+
+
+def try_command(command, given):
+    """Returns what the command writes."""
+    pathlib.Path("in").write_bytes(given)
+    pathlib.Path("headed").write_bytes(b"a header\n" + given)
+    wanted = subprocess.check_output([os.environ["PROGRAM"], *command.format("in").split()])
+    try_files(command, wanted)
+    try_streams(command, wanted)
+    return wanted
+
+
+out = pathlib.Path("out")
+os.symlink("out", "soft")
+os.mkfifo("fifo")
+
+# The first extract is left to the plain code, and the second isn't.
+for parcels in (4, 1600):
+    text = "".join(f"{at}\t{canton.wkt(rings)}" for at, rings in enumerate(canton.polygons(parcels)))
+    packed = try_command("pack --numbered {}", text.encode())
+    assert try_command("unpack {}", packed) == text.encode()
+    try_command("get {} 2", packed)
+
+assert sorted(os.listdir()) == ["fifo", "headed", "in", "out", "soft"]
