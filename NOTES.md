@@ -24,6 +24,8 @@
 11. An extract in meters packs to the same bytes as the same extract in millimeters.
 12. What `unpack --meters` writes, `pack --meters` takes back, with `--numbered` if it has numbers,
     and makes the same packed file of it.
+13. However the input arrives, `-o` never puts text in place of a packed file, or a packed file in
+    place of another kind of file.
 
 ## Other rules
 - A coordinate may be any signed 64-bit whole number of millimeters. Without `--meters`, a decimal
@@ -50,8 +52,11 @@
 - The same polygons in the same order always give the same packed file, on any number of cores.
 - `pack` refuses an input file whose size or time changes while it's being read, even if it only
   grows. The exit code is 2.
-- `-o` replaces an existing file, unless that's the input, whether it's named or redirected with
-  `<`. `pack` won't write to a terminal, unless `-o` names it, as `/dev/stdout` does.
+- An input that can't be opened is reported first. Then comes an output that's the input, whether
+  that's named or redirected with `<`, then one of the wrong kind, and then a mistake in the input.
+- `-o /dev/stdout` is a link like any other, so it's refused if `>>` has sent it to a file of the
+  wrong kind.
+- `pack` won't write to a terminal, unless `-o` names it, as `/dev/stdout` does.
 - Standard output isn't guarded as `-o` is, so `unpack x.parc >> x.parc` adds text to the packed
   file, which is then refused as damaged.
 - `unpack` and `get` have no limit on what a file may stand for. A valid file of 2.6 KB can stand for

@@ -10,7 +10,7 @@ import ./fast/reading { Unusual }
 import ./fast/unpacking
 import ./fetching { UnknownNumber }
 import ./labels { Repeat, refuse_repeat }
-import ./outputs
+import ./outputs { Content }
 import ./packed
 import ./summary
 import ./survey { Extract }
@@ -96,6 +96,8 @@ fn main() -> u8 {
       UnknownNumber(unknown) =>
         report(1, "no parcel has the number \"{unknown.number.utf8_lossy()}\"")
       BadOutput(output) => report(2, output.message)
+      outputs.Refusal(refusal) =>
+        report(2, "the output \"{refusal.name}\" {refusal.reason.message}")
       io.Error(error) => report(2, "{error}")
     }
   }
@@ -137,7 +139,7 @@ fn pack(input: Path?, output: Path?, dialect: Dialect) {
   if output is none and Terminal.is_terminal(:output) { fail BadOutput.is_terminal }
 
   seed = Random.bytes(8).load_le64(0)
-  match take load(open_input(input, output), dialect, seed) {
+  match take load(open_input(input, output, :parcels), dialect, seed) {
     :regions(regions, labels) =>
       packing.pack(regions, labels, seed, packing.batch_size, output, can_take_back(output))
     :extract(extract) => pack_plainly(extract, output)
@@ -202,7 +204,7 @@ fn unpack(input: Path?, output: Path?, unit: Unit) {
     return unpack_plainly(read_input(input, output), output, unit)
   }
 
-  file = open_input(input, output) else return unpack_whole(io.read_stdin(), output)
+  file = open_input(input, output, :text) else return unpack_whole(io.read_stdin(), output)
   stat = file.stat()
   if stat.kind is :file {
     if stat.size <= small_packed_size {
@@ -270,16 +272,15 @@ fn can_take_back(output: Path?) -> Bool {
 }
 
 fn read_input(input: Path?, output: Path?) -> List<u8> {
-  if open_input(input, output) is some(file) { file.read_all() } else { io.read_stdin() }
+  if open_input(input, output, :text) is some(file) { file.read_all() } else { io.read_stdin() }
 }
 
 // Returns none for standard input, unless that's redirected from a file. Fails if the output is the
-// same file, however either is named.
-fn open_input(input: Path?, output: Path?) -> io.File? {
-  file = if input is some(path) { io.open(path) } else { try io.open_stdin() }
-  if output is some(path) and io.stat(path) is some(stat) and stat.is_same_file(file.stat()) {
-    fail BadOutput.is_input
-  }
-
+// same file, however either is named. An output of the wrong kind for `content` is refused here
+// too, so that it's reported ahead of any mistake in the input.
+fn open_input(input: Path?, output: Path?, content: Content) -> io.File? {
+  file: io.File? = if input is some(path) { io.open(path) } else { io.open_stdin() }
+  if outputs.leads_to(output, file?.stat()) { fail BadOutput.is_input }
+  outputs.check(output, content)
   file
 }

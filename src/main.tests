@@ -1,8 +1,9 @@
 // These tests run the real main on a simulated machine.
+import file_details
 import sim
 import server/scenarios {
-  CommandResult, check_all_or_nothing, check_concurrent, read_file, read_file_bytes, run_command,
-  write_file,
+  CommandResult, check_all_or_nothing, check_concurrent, main_host, read_file, read_file_bytes,
+  run_command, start_command, write_file,
 }
 import ./samples { block, parse, street }
 
@@ -21,8 +22,14 @@ fn village() -> Text {
   plots.join("")
 }
 
+// `kept` is an output for text, and `kept.parc`, which holds this, is one for `pack`.
+const kept_packed = "PARC\u{1}an earlier result"
+
 fn with_tool(scene: fn()) {
-  var files: List<(Text, List<u8>)> = [("kept", copy "an earlier result".bytes)]
+  var files: List<(Text, List<u8>)> = [
+    ("kept", copy "an earlier result".bytes),
+    ("kept.parc", copy kept_packed.bytes),
+  ]
   for (name, text) in [("street", copy street), ("village", village())] {
     file = packed.pack(parse(text))
     files.push(("{name}.wkt", copy text.bytes))
@@ -268,9 +275,9 @@ test "the earliest wrong coordinate is reported, and nothing is written" with sc
   )
   with_tool(() => {
     write_file("wrong.wkt", text)
-    expect run_command("pack {option} {each("wrong.wkt", "-")} -o kept", input: text)
+    expect run_command("pack {option} {each("wrong.wkt", "-")} -o kept.parc", input: text)
       == failure(1, message)
-    expect read_file("kept") == "an earlier result"
+    expect read_file("kept.parc") == kept_packed
   })
 }
 
@@ -342,9 +349,9 @@ test "info counts what a file holds" with scenarios {
 test "a run that fails says why, and leaves the files alone" with scenarios {
   name = either_name()
   with_tool(() => {
-    expect run_command("pack -o kept", input: "POLYGON EMPTY\nPOLYGON ((0.5 0, 0.5 0))")
+    expect run_command("pack -o kept.parc", input: "POLYGON EMPTY\nPOLYGON ((0.5 0, 0.5 0))")
       == failure(1, "line 2, column 11: expected a coordinate in whole millimeters")
-    expect run_command("pack -o kept", input: "POLYGON EMPTY\n\nPOLYGON EMPTY\n")
+    expect run_command("pack -o kept.parc", input: "POLYGON EMPTY\n\nPOLYGON EMPTY\n")
       == failure(1, "line 2, column 1: expected POLYGON")
     expect run_command("unpack {name}.wkt -o kept") == failure(1, "this isn't a packed parcel file")
     expect run_command(
@@ -358,20 +365,23 @@ test "a run that fails says why, and leaves the files alone" with scenarios {
       == failure(2, "the output would replace the input")
     expect run_command("pack street.wkt", has_terminal: true).exit_code == 2
     expect run_command("squeeze street.wkt").exit_code == 2
-    expect read_file("kept") == "an earlier result"
+    expect read_file("kept") == "an earlier result" and read_file("kept.parc") == kept_packed
   })
 }
 
 test "whatever fails, the output is the old file or the whole new one" with scenarios {
   name = either_name()
   with_tool(
-    () => check_all_or_nothing(each("pack {name}.wkt -o kept", "unpack {name}.parc -o kept"))
+    () => check_all_or_nothing(each("pack {name}.wkt -o kept.parc", "unpack {name}.parc -o kept"))
   )
 }
 
 test "two runs that write one file act as if one ran after the other" with scenarios {
   name = either_name()
-  with_tool(() => check_concurrent("pack {name}.wkt -o kept", "unpack {name}.parc -o kept"))
+  first = each("pack {name}.wkt", "unpack {name}.parc")
+  second = each("pack --meters {name}.wkt", "unpack --meters {name}.parc")
+  output = each("kept", "kept.parc")
+  with_tool(() => check_concurrent("{first} -o {output}", "{second} -o {output}"))
 }
 
 // Every version has the same length and line breaks, so a mix of two can be a valid extract.
@@ -389,20 +399,20 @@ test "an extract that's rewritten while it's read is refused, and never mixed" w
   with_tool(() => {
     for operation in 1..100 {
       write_file("live.wkt", before)
-      write_file("kept", "an earlier result")
+      write_file("kept.parc", kept_packed)
       (run, rewrite) = sim.pause_at_file_operation(
         operation,
         1m,
-        () => run_command("pack live.wkt -o kept"),
+        () => run_command("pack live.wkt -o kept.parc"),
         _ => write_file("live.wkt", after),
       )
 
       if run == CommandResult {} {
-        text = run_command("unpack kept").stdout
+        text = run_command("unpack kept.parc").stdout
         expect text == before or text == after
       } else {
         expect run == failure(2, "\"live.wkt\": it has changed since it was read")
-        expect read_file("kept") == "an earlier result"
+        expect read_file("kept.parc") == kept_packed
       }
 
       if rewrite is none { return }
@@ -477,5 +487,52 @@ test "-o replaces a file just if it's empty or of the same kind" (
       expect read_file_bytes("out") == earlier
       expect run == refusal_of("out", if was_packed { over_packed } else { over_other })
     }
+  })
+}
+
+test "an output of the wrong kind is reported ahead of a mistake in the input" with scenarios {
+  (command, output, reason) = each(
+    ("pack", "kept", over_other),
+    ("pack --numbered street.wkt", "kept", over_other),
+    ("pack --numbered village.wkt", "kept", over_other),
+    ("unpack", "kept.parc", over_packed),
+    ("unpack cut-street.parc", "kept.parc", over_packed),
+    ("unpack cut-village.parc", "kept.parc", over_packed),
+    ("unpack --meters street.wkt", "kept.parc", over_packed),
+    ("get street.parc 12", "kept.parc", over_packed),
+    ("get block.parc 0012", "kept.parc", over_packed),
+  )
+  with_tool(() => {
+    expect run_command("{command} -o {output}", input: "POINT") == refusal_of(output, reason)
+  })
+}
+
+test "an output that can't be read is refused, unless it's empty" with scenarios {
+  command = each("pack street.wkt", "unpack village.parc", "get block.parc 12")
+  earlier = each("", "text", kept_packed)
+  with_tool(() => {
+    write_file("out", earlier)
+    main_host().edit_disk(disk => {
+      with Fs, Disk, FileInfo, FileControl = edit disk {
+        file_details.chmod("out", 0o200) catch _ { panic("it's missing") }
+      }
+    })
+
+    expect run_command("{command} -o out")
+      == if earlier.is_empty() { CommandResult {} } else { failure(2, "\"out\": access is denied") }
+  })
+}
+
+test "a file that appears while the input is awaited isn't replaced either" with scenarios {
+  job = each(Job.all)
+  (late, reason) = if job.packs { (street, over_other) } else { (kept_packed, over_packed) }
+  with_tool(() => {
+    tool = start_command("{job.command} - {job.rest} -o late")
+    tool.type_bytes(read_file_bytes(job.input) else panic("it's missing"))
+    expect tool.wait_for_exit(1s) is none
+    write_file("late", late)
+    tool.close_input()
+    expect tool.wait_for_exit(1m) == 2 and tool.stderr() == refusal_of("late", reason).stderr
+    expect read_file("late") == late
   })
 }

@@ -1,8 +1,16 @@
 // Writes a command's result, unless that would destroy a file by mistake.
 import io
+import ./packed
 
 // What a command writes: WKT, or a packed file.
 pub type Content = text | parcels
+
+pub data Refusal { name: Text, reason: Reason }
+
+pub table Reason | message: Str {
+  packed         | "is a packed file, so text may not replace it"
+  not_packed     | "is not a packed file, so pack may not replace it"
+}
 
 spec fn is_packed(file: [u8]) -> Bool {
   file.size >= 5 and file.starts_with("PARC") and (file[4] == 1 or file[4] == 2)
@@ -30,10 +38,59 @@ pub fn write<E>(
   claim before io.save_or_print(saved, _) {
     if saved is some(path) {
       last io.stat(seen) returned stat and identical(seen, path) and every file: List<u8> {
-        if is_file_with_bytes(stat) and io.holds(path.display(), file) { may_replace(content, file) }
+        if is_file_with_bytes(stat) and io.holds(path.display(), file) {
+          may_replace(content, file)
+        }
       }
     }
   }
 
-  io.save_or_print(output, fill)
+  checked = stat_of(output)
+  check(output, content)
+  io.save_or_print(output, add => {
+    fill(add)
+
+    // Another run may have put a file there while the draft was written. The same file isn't
+    // checked twice, since through /dev/stdout it would now hold this run's own bytes.
+    if not leads_to(output, checked) { check(output, content) }
+  })
 }
+
+// Fails if the output is a file that the content may not replace, or one whose kind can't be read.
+pub fn check(output: Path?, content: Content) {
+  claim never uses files except [files.read]
+
+  // A device or a pipe is never opened.
+  claim before io.open(_) { last io.stat(_) returned stat and is_file_with_bytes(stat) }
+  claim if output is some(path) and not fails io.Error(_) {
+    last io.stat(seen) returned stat and identical(seen, path) and every file: List<u8> {
+      if io.holds(path.display(), file) {
+        succeeds == (not is_file_with_bytes(stat) or may_replace(content, file))
+      }
+    }
+  }
+
+  path = output else return
+  stat = io.stat(path) else return
+  if stat.kind is not :file or stat.size == 0 { return }
+
+  is_over_packed =
+    io.open(path).read_exact(0, packed.header_size) is some(start) and packed.has_header(start)
+  if objection(content, is_over_packed) is some(reason) {
+    fail Refusal { name: path.display(), reason }
+  }
+}
+
+table objection(content: Content, is_over_packed: Bool) -> Reason? {
+  :text    | true  => :packed
+  :text    | false => none
+  :parcels | true  => none
+  :parcels | false => :not_packed
+}
+
+// Whether the output is this file, under any name.
+pub fn leads_to(output: Path?, file: io.Stat?) -> Bool {
+  file is some(known) and stat_of(output) is some(found) and found.is_same_file(known)
+}
+
+fn stat_of(output: Path?) -> io.Stat? { io.stat(try output) }

@@ -11,7 +11,7 @@ import ./walks { Decoded, log_for }
 pub const signature = "PARC"
 pub const version = u8(1)
 pub const labeled_version = u8(2)
-const header_size = signature.size + 1
+pub const header_size = signature.size + 1
 pub const checksum_size = 4
 
 pub table Refusal | message: Str {
@@ -224,6 +224,13 @@ fn labeled_contents(body: [u8], sent: ProofOnly<Labels>) -> Contents? {
   end = 8 + try Size.of(try body.le64(0))
   labels = try label_coding.decode(try body.slice(8, end), sent)
   Contents { labels, stream: body[end..] }
+}
+
+// Whether a file starts as a packed one does, whatever follows.
+pub fn has_header(file: [u8]) -> Bool {
+  file.size >= header_size
+    and file.starts_with(signature)
+    and (file[signature.size] == version or file[signature.size] == labeled_version)
 }
 
 // Returns what lies between the header and the checksum, if those are right.

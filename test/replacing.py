@@ -43,7 +43,7 @@ def try_streams(command, wanted):
     for ending in ("/dev/stdout | cat > out", "/dev/stdout > out", "fifo & cat fifo > out; wait $!"):
         run = shell(f'"$PROGRAM" {command.format("in")} -o {ending}')
         assert (run.returncode, run.stderr, out.read_bytes()) == (0, b"", wanted), run
-    assert shell(f'"$PROGRAM" {command.format("in")} -o /dev/zero').returncode == 0
+    assert shell(f'"$PROGRAM" {command.format("in")} -o /dev/null').returncode == 0
 
 
 def try_command(command, given):

@@ -1,5 +1,6 @@
 #!/usr/bin/env python3
-"""However the input and the output are named, one file is never both, and two files always work."""
+"""However the input and the output are named, one file is never both, and two files are never
+taken for one."""
 import itertools
 import os
 import pathlib
@@ -44,5 +45,7 @@ for parcels in (4, 1600):
             assert refusal.stderr == b"parcelpack: the output would replace the input\n", case
 
         pathlib.Path("out").write_bytes(given)
+        assert b"a packed file" in run(command, *operands, "-o", "out").stderr
+        pathlib.Path("out").write_bytes(wanted[:-1])
         assert run(command, *operands, "-o", "out").returncode == 0
         assert pathlib.Path("out").read_bytes() == wanted == run(command, *operands).stdout

@@ -94,10 +94,10 @@ test "if cutting would move a vertex, the check stops it, and the output is left
   region = regions_of(parse(text), 2)[0]
   wrong = Frozen.of(Region { ..region.value, is_junction: [true, false, false, false] })
   can_take_back = each(false, true)
-  io.save("out", "before")
+  io.save("out", "PARC\u{1}before")
   sim.allow_panics(1)
   expect tasks.isolated(
     () => pack([wrong], Labels.blank(2, 2), 1, 100, "out", can_take_back)
   ) fails tasks.StopReport(_)
-  expect io.read_text("out") == "before" and io.list_names(".") == ["out"]
+  expect io.read_text("out") == "PARC\u{1}before" and io.list_names(".") == ["out"]
 }
