@@ -424,6 +424,7 @@ test "an extract that's rewritten while it's read is refused, and never mixed" w
 
 const over_packed = "is a packed file, so text may not replace it"
 const over_other = "is not a packed file, so pack may not replace it"
+const over_parcels = "isn't empty, so an extract with no parcels may not replace it"
 
 fn refusal_of(output: Str, reason: Str) -> CommandResult {
   failure(2, "the output \"{output}\" {reason}")
@@ -534,5 +535,14 @@ test "a file that appears while the input is awaited isn't replaced either" with
     tool.close_input()
     expect tool.wait_for_exit(1m) == 2 and tool.stderr() == refusal_of("late", reason).stderr
     expect read_file("late") == late
+  })
+}
+
+test "a pipe whose writer failed doesn't wipe out a packed file" with scenarios {
+  with_tool(() => {
+    nothing = run_command("unpack typo.parc").stdout
+    expect run_command("pack -o village.parc", input: nothing)
+      == refusal_of("village.parc", over_parcels)
+    expect run_command("unpack village.parc") == CommandResult { stdout: village() }
   })
 }
