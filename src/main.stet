@@ -195,7 +195,7 @@ fn read_plainly(file: io.File, dialect: Dialect) -> Extract {
 
 fn pack_plainly(extract: Extract, output: Path?) {
   file = packed.pack(extract)
-  outputs.write(output, :parcels, add => add(file))
+  outputs.write(output, Content.for_parcels(extract.ring_counts.size), add => add(file))
 }
 
 fn unpack(input: Path?, output: Path?, unit: Unit) {

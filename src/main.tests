@@ -465,6 +465,16 @@ table Opening | text: Str {
 
 type NearVersion = u8 where it <= 3
 
+// Returns a file, and whether it's packed. Few drawn ones are, so each is also given a header.
+fn each_earlier_file(opening: Opening, rest: [u8]) -> (List<u8>, Bool) {
+  file = concat([each("", "PARC\u{1}", "PARC\u{2}"), opening.text, rest])
+  (file, file.starts_with("PARC\u{1}") or file.starts_with("PARC\u{2}"))
+}
+
+fn flag(name: Str, is_given: Bool) -> Str {
+  if is_given { name } else { "" }
+}
+
 test "-o replaces a file just if it's empty or of the same kind" (
   job: Job,
   in_meters: Bool,
@@ -472,10 +482,9 @@ test "-o replaces a file just if it's empty or of the same kind" (
   opening: Opening,
   rest: List<NearVersion>,
 ) with scenarios {
-  earlier = concat([opening.text, rest])
-  was_packed = opening is :signature and rest.first() is some(1 | 2)
+  (earlier, was_packed) = each_earlier_file(opening, rest)
   source = if is_piped { "-" } else { job.input }
-  command = "{job.command} {source} {job.rest} {if in_meters { "--meters" } else { "" }}"
+  command = "{job.command} {source} {job.rest} {flag("--meters", in_meters)}"
   with_tool(() => {
     input = read_file_bytes(job.input) else panic("it's missing")
     expect run_command("{command} -o new", input: input) == CommandResult {}
@@ -544,5 +553,32 @@ test "a pipe whose writer failed doesn't wipe out a packed file" with scenarios 
     expect run_command("pack -o village.parc", input: nothing)
       == refusal_of("village.parc", over_parcels)
     expect run_command("unpack village.parc") == CommandResult { stdout: village() }
+  })
+}
+
+test "an empty extract packs to a new name, and replaces no file that has bytes" (
+  is_numbered: Bool,
+  in_meters: Bool,
+  opening: Opening,
+  rest: List<NearVersion>,
+) with scenarios {
+  (earlier, was_packed) = each_earlier_file(opening, rest)
+
+  // The plain code takes an empty file, and the fast path takes an empty pipe.
+  source = each("empty.wkt", "-")
+  command = "pack {source} {flag("--numbered", is_numbered)} {flag("--meters", in_meters)}"
+  with_tool(() => {
+    write_file("empty.wkt", "")
+    expect run_command("{command} -o new") == CommandResult {}
+    expect read_file_bytes("new") == packed.pack(Extract.new(is_numbered))
+
+    write_file("out", earlier)
+    run = run_command("{command} -o out")
+    if earlier.is_empty() {
+      expect run == CommandResult {} and read_file_bytes("out") == read_file_bytes("new")
+    } else {
+      expect read_file_bytes("out") == earlier
+      expect run == refusal_of("out", if was_packed { over_parcels } else { over_other })
+    }
   })
 }

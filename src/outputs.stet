@@ -2,8 +2,12 @@
 import io
 import ./packed
 
-// What a command writes: WKT, or a packed file.
-pub type Content = text | parcels
+// What a command writes: WKT, a packed file with some parcels, or one with none.
+pub type Content = text | parcels | no_parcels
+
+pub fn Content.for_parcels(count: Size) -> Content {
+  if count == 0 { :no_parcels } else { :parcels }
+}
 
 pub data Refusal { name: Text, reason: Reason }
 
@@ -25,6 +29,7 @@ spec fn may_replace(content: Content, file: [u8]) -> Bool {
   match content {
     :text => not is_packed(file)
     :parcels => is_packed(file)
+    :no_parcels => false
   }
 }
 
@@ -84,8 +89,8 @@ pub fn check(output: Path?, content: Content) {
 table objection(content: Content, is_over_packed: Bool) -> Reason? {
   :text    | true  => :packed
   :text    | false => none
-  :parcels | true  => none
-  :parcels | false => :not_packed
+  _ | true  => none
+  _ | false => :not_packed
 }
 
 // Whether the output is this file, under any name.

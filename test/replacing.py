@@ -1,5 +1,6 @@
 #!/usr/bin/env python3
-"""However the input arrives and the output is named, -o only replaces a file of its own kind."""
+"""However the input arrives and the output is named, -o only replaces a file of its own kind,
+and never with an empty extract."""
 import itertools
 import os
 import pathlib
@@ -23,9 +24,11 @@ def shell(line):
 
 
 def objection(command, earlier):
-    if command.startswith("pack"):
-        return "is not a packed file" if earlier in OTHERS else None
-    return "is a packed file" if earlier in PACKED else None
+    if not command.startswith("pack"):
+        return "is a packed file" if earlier in PACKED else None
+    if earlier in OTHERS:
+        return "is not a packed file"
+    return "no parcels" if earlier and os.path.getsize("in") == 0 else None
 
 
 def try_files(command, wanted):
@@ -66,5 +69,8 @@ for parcels in (4, 1600):
     packed = try_command("pack --numbered {}", text.encode())
     assert try_command("unpack {}", packed) == text.encode()
     try_command("get {} 2", packed)
+
+for options in ("", "--numbered", "--meters", "--numbered --meters"):
+    assert try_command("unpack {}", try_command("pack {} " + options, b"")) == b""
 
 assert sorted(os.listdir()) == ["fifo", "headed", "in", "out", "soft"]

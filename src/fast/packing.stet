@@ -4,7 +4,7 @@ import cores
 import crc
 import io
 import /src/labels { Labels }
-import /src/outputs
+import /src/outputs { Content }
 import /src/packed
 import ./checking { Comparer, Retracer }
 import ./coding { Coder }
@@ -50,13 +50,14 @@ pub fn pack(
   )
 
   front = packed.checked_front(labels)
+  content = Content.for_parcels(regions.sum(region => region.ring_counts.size))
   seams = Seams.of(regions, seed)
   var batches = List.filled(batch_count, Batch {})
   regions.reverse()
   batches[0].regions = regions
   with Batches = Relay.new(4, batches) {
     cores.each(4, core => match core {
-      0 => relay.saving(() => save(front, output, can_take_back))
+      0 => relay.saving(() => save(front, output, content, can_take_back))
       1 => cut_all(seams, size)
       2 => code_all()
       else => trace_all()
@@ -97,14 +98,14 @@ fn trace_all() {
   })
 }
 
-fn save(front: [u8], output: Path?, can_take_back: Bool) {
+fn save(front: [u8], output: Path?, content: Content, can_take_back: Bool) {
   if can_take_back {
-    return outputs.write(output, :parcels, add => compare_all(front, add))
+    return outputs.write(output, content, add => compare_all(front, add))
   }
 
   var file = List<u8>()
   compare_all(front, piece => file.extend(piece))
-  outputs.write(output, :parcels, add => add(file))
+  outputs.write(output, content, add => add(file))
 }
 
 fn compare_all(front: [u8], add: fn([u8]) fails io.Error) {
