@@ -26,6 +26,7 @@
     and makes the same packed file of it.
 13. However the input arrives, `-o` never puts text in place of a packed file, or a packed file in
     place of another kind of file.
+14. An empty extract never costs me a file's contents.
 
 ## Other rules
 - A coordinate may be any signed 64-bit whole number of millimeters. Without `--meters`, a decimal
@@ -54,6 +55,7 @@
   grows. The exit code is 2.
 - An input that can't be opened is reported first. Then comes an output that's the input, whether
   that's named or redirected with `<`, then one of the wrong kind, and then a mistake in the input.
+  So an empty extract over a file that isn't packed is refused for that file's kind.
 - `-o /dev/stdout` is a link like any other, so it's refused if `>>` has sent it to a file of the
   wrong kind.
 - `pack` won't write to a terminal, unless `-o` names it, as `/dev/stdout` does.

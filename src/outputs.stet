@@ -14,6 +14,7 @@ pub data Refusal { name: Text, reason: Reason }
 pub table Reason | message: Str {
   packed         | "is a packed file, so text may not replace it"
   not_packed     | "is not a packed file, so pack may not replace it"
+  not_empty      | "isn't empty, so an extract with no parcels may not replace it"
 }
 
 spec fn is_packed(file: [u8]) -> Bool {
@@ -87,10 +88,11 @@ pub fn check(output: Path?, content: Content) {
 }
 
 table objection(content: Content, is_over_packed: Bool) -> Reason? {
-  :text    | true  => :packed
-  :text    | false => none
-  _ | true  => none
-  _ | false => :not_packed
+  :text       | true  => :packed
+  :text       | false => none
+  _           | false => :not_packed
+  :parcels    | true  => none
+  :no_parcels | true  => :not_empty
 }
 
 // Whether the output is this file, under any name.
