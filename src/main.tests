@@ -582,3 +582,29 @@ test "an empty extract packs to a new name, and replaces no file that has bytes"
     }
   })
 }
+
+test "a padded extract is kept through each mistake, and get points to its number" with scenarios {
+  plots = [
+    "PARC\tPOLYGON ((0 0, 900 0, 900 900, 0 0))\n",
+    "12  \tPOLYGON ((0 0, 900 900, 0 900, 0 0))\n",
+    " 12\tPOLYGON EMPTY\n",
+  ].join("")
+  with_tool(() => {
+    write_file("plots.wkt", plots)
+    write_file("other.wkt", "POLYGON EMPTY\n")
+    write_file("plots.parc", "")
+    write_file("copy.parc", "PARC\u{1}cut short")
+
+    expect run_command("pack --numbered plots.wkt -o plots.parc") == CommandResult {}
+    expect run_command("pack -o plots.parc") == refusal_of("plots.parc", over_parcels)
+    expect run_command("pack -o plots.wkt other.wkt") == refusal_of("plots.wkt", over_other)
+    expect run_command("pack --numbered plots.wkt -o copy.parc") == CommandResult {}
+    for command in ["get copy.parc PARC", "unpack --meters copy.parc"] {
+      expect run_command("{command} -o plots.parc") == refusal_of("plots.parc", over_packed)
+    }
+
+    expect run_command("get plots.parc PARC 12")
+      == failure(1, `no parcel has the number "12", but one has "12  ", and spaces count`)
+    expect run_command("unpack plots.parc") == CommandResult { stdout: plots }
+  })
+}
