@@ -608,3 +608,46 @@ test "a padded extract is kept through each mistake, and get points to its numbe
     expect run_command("unpack plots.parc") == CommandResult { stdout: plots }
   })
 }
+
+// No two of these are the same number, however they're padded.
+table Core | text: Str {
+  plain    | "12a"
+  capital  | "12A"
+  zero     | "012a"
+  parted   | "12 a"
+  quoted   | `"12\`
+  blank    | ""
+}
+
+type Padding = Int where 0 <= it <= 2
+data Padded { before: Padding, core: Core, after: Padding }
+
+fn Padded.number(self) -> Text { "{" ".repeat(@before)}{@core.text}{" ".repeat(@after)}" }
+
+test "get names the first number that differs only by spaces at its ends, and no other" (
+  drawn: List<Padded>,
+  before: Padding,
+  after: Padding,
+) with scenarios {
+  var held = List<Padded>()
+  for one in drawn {
+    if one.number() != "" and held.all(other => other.number() != one.number()) { held.push(one) }
+  }
+
+  text = held.map(one => "{one.number()}\tPOLYGON EMPTY\n").join("")
+  with_tool(() => {
+    expect run_command("pack --numbered -o new.parc", input: text) == CommandResult {}
+    for core in Core.all {
+      asked = Padded { before, core, after }.number()
+      unknown = "no parcel has the number \"{asked}\""
+      run = run_command("get new.parc '{asked}'")
+      if held.any(one => one.number() == asked) {
+        expect run == CommandResult { stdout: "{asked}\tPOLYGON EMPTY\n" }
+      } else if held.first_where(one => one.core == core) is some(alike) {
+        expect run == failure(1, "{unknown}, but one has \"{alike.number()}\", and spaces count")
+      } else {
+        expect run == failure(1, unknown)
+      }
+    }
+  })
+}
