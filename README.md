@@ -27,6 +27,9 @@ Ctrl-C may leave a hidden draft beside the output. Standard output isn't guarded
 ## Numbers and neighbors
 With `--numbered`, each line starts with a parcel number and a tab. A number is 1 to 64 ASCII
 characters, from space to `~`. It's compared exactly, and no two lines may have the same one.
+**Spaces at either end count, also in finding repeats,** so `"12"` and `"12 "` are two numbers, and
+`get` doesn't fetch one for the other. If a number is unknown, but the file has some that differ from
+it only by such spaces, the message gives the first of them.
 
     out/parcelpack pack --numbered examples/block.wkt -o tmp/block.parc
     out/parcelpack get tmp/block.parc 'Aarau 7' 012

@@ -4,7 +4,8 @@ part proofs/fetching
 import ./groups { Groups }
 import ./survey { Extract, Point }
 
-pub data UnknownNumber { number: List<u8> }
+// `lookalike` is a parcel's number that differs from this one only by spaces at its ends.
+pub data UnknownNumber { number: List<u8>, lookalike: List<u8>? }
 
 // Returns the parcel that has each of the numbers that are asked for, in their order.
 pub fn find(numbers: Groups<u8>, asked: Set<List<u8>>) -> List<Size> fails UnknownNumber {
@@ -32,10 +33,22 @@ pub fn find(numbers: Groups<u8>, asked: Set<List<u8>>) -> List<Size> fails Unkno
   for at, parcel in found {
     invariant parcels.size == at and every done in 0..at { found[done] == parcels[done] }
 
-    parcels.push(parcel else fail UnknownNumber { number: asked.key_at(at) })
+    number = asked.key_at(at)
+    parcels.push(parcel else fail UnknownNumber { number, lookalike: lookalike(numbers, number) })
   }
 
   parcels
+}
+
+// Returns the first number that's the one asked for, apart from any spaces at the ends of either.
+fn lookalike(numbers: Groups<u8>, asked: [u8]) -> List<u8>? {
+  bare = asked.trim_chars(" ")
+  for parcel in 0..numbers.count() {
+    number = numbers.group(parcel)
+    if number.trim_chars(" ") == bare { return number }
+  }
+
+  none
 }
 
 data Edge { from: Point, to: Point }

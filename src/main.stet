@@ -93,8 +93,14 @@ fn main() -> u8 {
       packed.Refusal(refusal) => report(1, refusal.message)
       NotNumbered(_) =>
         report(1, "the file has no parcel numbers: it wasn't packed with --numbered")
-      UnknownNumber(unknown) =>
-        report(1, "no parcel has the number \"{unknown.number.utf8_lossy()}\"")
+      UnknownNumber(unknown) => {
+        var message = "no parcel has the number \"{unknown.number.utf8_lossy()}\""
+        if unknown.lookalike is some(number) {
+          message += ", but one has \"{number.utf8_lossy()}\", and spaces count"
+        }
+
+        report(1, message)
+      }
       BadOutput(output) => report(2, output.message)
       outputs.Refusal(refusal) =>
         report(2, "the output \"{refusal.name}\" {refusal.reason.message}")
