@@ -651,3 +651,10 @@ test "get names the first number that differs only by spaces at its ends, and no
     }
   })
 }
+
+test "the help sums up pack with both units" with scenarios {
+  with_tool(() => {
+    help = run_command(each("--help", "pack --help")).stdout
+    expect help.lines().any(line => line.contains("millimeters") and line.contains("--meters"))
+  })
+}
