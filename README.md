@@ -57,8 +57,10 @@ after it: `12`, `-0.5` or `12.000000`, but not `.5`, `12.` or `1e3`. **A fractio
 such as `12.0004`, makes a wrong line,** since rounding it would move a vertex. Coordinates are
 written with exactly three decimals: `2600123.450`, `0.000`, `-0.005`.
 
-Without the option a decimal point is refused, but an extract that has only whole meters, with no
-point, is taken as millimeters.
+**`pack` can't tell that the unit is wrong.** An extract in millimeters is valid in meters too, so
+with `--meters` by mistake, `12000 9000` is stored as 12 km and 9 km, with no warning. Without the
+option a decimal point is refused, but an extract that has only whole meters, with no point, is taken
+as millimeters.
 
 ## Size and speed
 These are for a made-up canton of 816,000 parcels and buildings, with 7.6 million vertices. No real

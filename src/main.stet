@@ -22,10 +22,10 @@ claim never uses files except [files.read, outputs.write]
 
 // Packs land parcels without loss, storing each common boundary once.
 type Command =
-  | pack(Packing)      // pack WKT polygons or multipolygons, one on each line, in whole millimeters
+  | pack(Packing)  // pack WKT polygons or multipolygons, one per line, in millimeters or --meters
   | unpack(Unpacking)  // write a packed file's parcels as WKT
-  | get(Fetching)      // write the parcels that have these numbers
-  | info(Input)        // count what a packed file holds
+  | get(Fetching)  // write the parcels that have these numbers
+  | info(Input)  // count what a packed file holds
 
 data Packing {
   file: cli.FileOrDash?,  // the input, if it isn't standard input
