@@ -1,12 +1,7 @@
 # Notes
 
 ## Open questions
-- **What should `pack --meters` do with a fraction of a millimeter, such as `12.0004`?** The ticket
-  says to take any number of decimals, but a packed file holds whole millimeters. Rounding would move
-  a vertex, and could join two boundaries that differ, against rules 1 and 3. So those rules win:
-  any number of decimals is taken, but a digit other than 0 after the third makes a wrong line. An
-  export with floating-point noise, such as `2600123.4559999998`, has to be rounded before it's
-  packed. If `pack` should round it, rules 1 and 3 need an exception.
+None.
 
 ## Rules that must always hold
 1. Every outline comes back with the same vertices, starting point, direction and holes, in the
@@ -27,6 +22,8 @@
 13. However the input arrives, `-o` never puts text in place of a packed file, or a packed file in
     place of another kind of file.
 14. An empty extract never costs me a file's contents.
+15. Nothing is ever rounded. A fraction of a millimeter is refused, even if it's floating-point
+    noise, as in `2600123.4559999998`.
 
 ## Other rules
 - A coordinate may be any signed 64-bit whole number of millimeters. Without `--meters`, a decimal

@@ -21,6 +21,26 @@ standard streams are used. The exit code is 1 for a wrong line, a damaged file o
 file doesn't have. It's 2 for a wrong command, a file that can't be read or written, or an extract
 that changes while it's read. [FORMAT.md](FORMAT.md) describes the packed file.
 
+## What `-o` may replace
+| The output is | `pack` | `pack`, with no parcels | `unpack` and `get` |
+|-|-|-|-|
+| a new name, or a file of no bytes | writes it | writes it | write it |
+| a packed file | replaces it | refuses | refuse |
+| any other file | refuses | refuses | replace it |
+
+A file counts as packed if it starts with `PARC` and then the byte 1 or 2, whatever its name, and even
+if the rest is damaged. The input itself is refused too, and so is a file that can't be read to tell
+its kind. A refusal exits with 2 and changes no file, and no option overrides it. Links are followed.
+Devices and pipes are written, and never read.
+
+**An extract with any parcels still replaces a packed file,** since `pack` can't tell a shorter
+extract from an intended update. So `get x.parc 4001/1 | pack --numbered -o x.parc` leaves one parcel
+in place of them all.
+
+Runs don't lock the output. It's checked before the input is read and again before it's written, and
+once more if another file took its name during the writing. So a file is only missed if it arrives in
+the last moment, while the result is synced, or is rewritten in place during the writing.
+
 Ctrl-C may leave a hidden draft beside the output. Standard output isn't guarded as `-o` is, so
 `unpack x.parc >> x.parc` damages the packed file.
 
@@ -54,8 +74,8 @@ never converted.
 
 `pack --meters` takes an optional sign, digits, and optionally a point with any number of digits
 after it: `12`, `-0.5` or `12.000000`, but not `.5`, `12.` or `1e3`. **A fraction of a millimeter,
-such as `12.0004`, makes a wrong line,** since rounding it would move a vertex. Coordinates are
-written with exactly three decimals: `2600123.450`, `0.000`, `-0.005`.
+such as `12.0004`, makes a wrong line,** since rounding it would move a vertex. So does floating-point
+noise. Coordinates are written with exactly three decimals: `2600123.450`, `0.000`, `-0.005`.
 
 **`pack` can't tell that the unit is wrong.** An extract in millimeters is valid in meters too, so
 with `--meters` by mistake, `12000 9000` is stored as 12 km and 9 km, with no warning. Without the
@@ -165,6 +185,14 @@ that it stores each edge once, and that `unpack` and `get`, in either unit, find
   panic as it finds and gathers its lines is only tested. A small file can still ask for more memory
   than there is.
 
+**Proved of `-o`:**
+- One function does all the writing of files. It never starts on an ordinary file with any bytes
+  that [the table](#what--o-may-replace) refuses, so long as that file doesn't change as it's checked.
+- That check refuses nothing else, unless it can't look at the file. It opens no device or pipe.
+
+It's only tested that each command tells that function truly what it's writing, that a refusal comes
+ahead of a mistake in the input, and that a file which arrives during the writing is checked.
+
 **Only tested,** besides what's named above:
 - That the plain reader of WKT gets the parcel that a line spells. It also reads the lines that
   the fast scanner leaves to it: all those in meters, unusual spellings, and a few in each piece of
@@ -175,12 +203,13 @@ that it stores each edge once, and that `unpack` and `get`, in either unit, find
   its text for any file that it accepts. It passes its own check, and refuses a wrong checksum.
 - A second reader, written from FORMAT.md, gets the same parcels, and finds no cheaper predictor.
   The proofs take the predictors and the classes of numbers as the plain code defines them.
-- The earliest wrong line is reported, and the first unknown number.
+- The earliest wrong line is reported, and the first unknown number, with any that differs from it
+  only by spaces.
 - Numbers that count up add at most two bytes each to a canton.
 - A flipped bit or a cut is refused.
 - A failed or interrupted run leaves the file named by `-o` either as it was or complete.
-- `-o` won't replace the input, unless that comes through a pipe, or is a standard input that's
-  partly read or open for writing.
+- `-o` won't replace the input. If that comes through a pipe, or is a standard input that's partly
+  read or open for writing, it's refused for its kind.
 - An extract that's rewritten while it's read is refused. A change is told by the file's size and
   time, so one that keeps both is missed. Nor can `pack` tell that a pipe or a file was cut short
   between two lines.
