@@ -40,7 +40,7 @@ pub fn write<E>(
   content: Content,
   fill: fn(fn([u8]) fails io.Error) fails E | io.Error,
 ) {
-  claim never uses files except [files.read, io.save_or_print, fill]
+  claim never uses files except [files.read, io.save_or_print]
   claim before io.save_or_print(saved, _) {
     if saved is some(path) {
       last io.stat(seen) returned stat and identical(seen, path) and every file: List<u8> {
@@ -67,7 +67,10 @@ pub fn check(output: Path?, content: Content) {
   claim never uses files except [files.read]
 
   // A device or a pipe is never opened.
-  claim before io.open(_) { last io.stat(_) returned stat and is_file_with_bytes(stat) }
+  claim before io.open(opened) {
+    last io.stat(seen) returned stat and identical(seen, opened) and is_file_with_bytes(stat)
+  }
+
   claim if output is some(path) and not fails io.Error(_) {
     last io.stat(seen) returned stat and identical(seen, path) and every file: List<u8> {
       if io.holds(path.display(), file) {
