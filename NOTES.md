@@ -1,7 +1,11 @@
 # Notes
 
 ## Open questions
-None.
+- **Should runs that write the same name lock each other out?** The output is checked until just
+  before the result is synced and takes its name. If a `pack` and an `unpack` both finish on one new
+  or empty name within that moment, both succeed and the last one wins, against rule 13. So may an
+  empty extract, against rule 14. A lock would need access to the output's folder, which the program
+  doesn't have today.
 
 ## Rules that must always hold
 1. Every outline comes back with the same vertices, starting point, direction and holes, in the
