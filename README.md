@@ -41,8 +41,9 @@ Runs don't lock the output. It's checked before the input is read and again befo
 once more if another file took its name during the writing. So a file is only missed if it arrives in
 the last moment, while the result is synced, or is rewritten in place during the writing.
 
-Ctrl-C may leave a hidden draft beside the output. Standard output isn't guarded as `-o` is, so
-`unpack x.parc >> x.parc` damages the packed file.
+Ctrl-C may leave a hidden `.NAME.*.saving~` beside the output, up to as large, until the next run
+writes that name. Standard output isn't guarded as `-o` is, so `unpack x.parc >> x.parc` damages the
+packed file.
 
 ## Numbers and neighbors
 With `--numbered`, each line starts with a parcel number and a tab. A number is 1 to 64 ASCII
@@ -108,8 +109,8 @@ From a file to a file, on four cores:
 their neighbors, that takes 0.55 s and 250 MB.
 
 Unpacking from or to a pipe takes about twice as long, since the file is read through once before
-anything is written. A small file can stand for very many vertices, and `unpack` and `get` set no
-limit, so look at a stranger's with `info`, which doesn't expand it.
+anything is written. A valid file of 2.6 KB can stand for 50 million vertices and take 1.6 GB, and
+`unpack` and `get` set no limit, so look at a stranger's with `info`, which doesn't expand it.
 
 ## The plain code and the fast path
 The program has two implementations, which write the same bytes. The plain one is in `src/`, and
@@ -210,6 +211,6 @@ ahead of a mistake in the input, and that a file which arrives during the writin
 - A failed or interrupted run leaves the file named by `-o` either as it was or complete.
 - `-o` won't replace the input. If that comes through a pipe, or is a standard input that's partly
   read or open for writing, it's refused for its kind.
-- An extract that's rewritten while it's read is refused. A change is told by the file's size and
-  time, so one that keeps both is missed. Nor can `pack` tell that a pipe or a file was cut short
-  between two lines.
+- An extract that changes while it's read is refused, even if it only grows. A change is told by the
+  file's size and time, so one that keeps both is missed. Nor can `pack` tell that a pipe or a file
+  was cut short between two lines.
