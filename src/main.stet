@@ -10,7 +10,7 @@ import ./fast/reading { Unusual }
 import ./fast/unpacking
 import ./fetching { UnknownNumber }
 import ./labels { Repeat, refuse_repeat }
-import ./outputs { Content }
+import ./outputs { BadOutput, Content }
 import ./packed
 import ./summary
 import ./survey { Extract }
@@ -60,11 +60,6 @@ Unpacking is cli.Cli { file as "FILE", out as "-o --out FILE" }
 Fetching is cli.Cli { file as "FILE", numbers as "NUMBER", out as "-o --out FILE" }
 Input is cli.Cli { file as "FILE" }
 
-table BadOutput | message: Str {
-  is_input      | "the output would replace the input"
-  is_terminal   | "a packed file can't be shown on a terminal, so name a file with -o"
-}
-
 data NotNumbered {}
 
 // For a file of up to this size, the plain code is quicker than starting the other cores. It also
@@ -101,9 +96,7 @@ fn main() -> u8 {
 
         report(1, message)
       }
-      BadOutput(output) => report(2, output.message)
-      outputs.Refusal(refusal) =>
-        report(2, "the output \"{refusal.name}\" {refusal.reason.message}")
+      BadOutput(output) => report(2, output.message())
       io.Error(error) => report(2, "{error}")
     }
   }
@@ -142,12 +135,14 @@ fn unit_for(in_meters: Bool) -> Unit {
 }
 
 fn pack(input: Path?, output: Path?, dialect: Dialect) {
-  if output is none and Terminal.is_terminal(:output) { fail BadOutput.is_terminal }
+  outputs.refuse_terminal(output)
+  file = open_input(input)
+  outputs.check_before_reading(file, output, :parcels)
 
   seed = Random.bytes(8).load_le64(0)
-  match take load(open_input(input, output, :parcels), dialect, seed) {
+  match take load(file, dialect, seed) {
     :regions(regions, labels) =>
-      packing.pack(regions, labels, seed, packing.batch_size, output, can_take_back(output))
+      packing.pack(regions, labels, seed, packing.batch_size, output, outputs.can_take_back(output))
     :extract(extract) => pack_plainly(extract, output)
   }
 }
@@ -205,12 +200,13 @@ fn pack_plainly(extract: Extract, output: Path?) {
 }
 
 fn unpack(input: Path?, output: Path?, unit: Unit) {
-  // The fast path only prints millimeters.
-  if unit is :meters {
-    return unpack_plainly(read_input(input, output), output, unit)
-  }
+  opened = open_input(input)
+  outputs.check_before_reading(opened, output, :text)
 
-  file = open_input(input, output, :text) else return unpack_whole(io.read_stdin(), output)
+  // The fast path only prints millimeters.
+  if unit is :meters { return unpack_plainly(read_input(opened), output, unit) }
+
+  file = opened else return unpack_whole(io.read_stdin(), output)
   stat = file.stat()
   if stat.kind is :file {
     if stat.size <= small_packed_size {
@@ -218,7 +214,7 @@ fn unpack(input: Path?, output: Path?, unit: Unit) {
     }
 
     if stat.size > large_packed_size { cores.use_huge_pages() }
-    if can_take_back(output) { return unpack_as_read(file, output) }
+    if outputs.can_take_back(output) { return unpack_as_read(file, output) }
   }
 
   unpack_whole(file.read_all(), output)
@@ -249,7 +245,9 @@ fn unpack_plainly(file: [u8], output: Path?, unit: Unit) {
 }
 
 fn get(input: Path?, output: Path?, numbers: [Text], with_neighbors: Bool, unit: Unit) {
-  extract = numbered_extract(read_input(input, output))
+  opened = open_input(input)
+  outputs.check_before_reading(opened, output, :text)
+  extract = numbered_extract(read_input(opened))
   var parcels =
     fetching.find(extract.labels.numbers, Set.of(numbers.map(number => copy number.bytes)))
   if with_neighbors { parcels.append(fetching.neighbors(extract, parcels)) }
@@ -269,24 +267,11 @@ fn numbered_extract(file: [u8]) -> Extract {
   }
 }
 
-// Whether what's written to an output stays out of sight until it's complete, so that it can be
-// written before all of it has been checked. That isn't so of a pipe or of /dev/stdout.
-fn can_take_back(output: Path?) -> Bool {
-  path = output else return false
-  stat = io.stat_no_follow(path) catch _ { return false }  // Saving will say what's wrong.
-  stat?.kind is none | some(:file)
+fn read_input(file: io.File?) -> List<u8> {
+  if file is some(opened) { opened.read_all() } else { io.read_stdin() }
 }
 
-fn read_input(input: Path?, output: Path?) -> List<u8> {
-  if open_input(input, output, :text) is some(file) { file.read_all() } else { io.read_stdin() }
-}
-
-// Returns none for standard input, unless that's redirected from a file. Fails if the output is the
-// same file, however either is named. An output of the wrong kind for `content` is refused here
-// too, so that it's reported ahead of any mistake in the input.
-fn open_input(input: Path?, output: Path?, content: Content) -> io.File? {
-  file: io.File? = if input is some(path) { io.open(path) } else { io.open_stdin() }
-  if outputs.leads_to(output, file?.stat()) { fail BadOutput.is_input }
-  outputs.check(output, content)
-  file
+// Returns none for standard input, unless that's redirected from a file.
+fn open_input(input: Path?) -> io.File? {
+  if input is some(path) { io.open(path) } else { io.open_stdin() }
 }

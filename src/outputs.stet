@@ -1,4 +1,5 @@
-// Writes a command's result, unless that would destroy a file by mistake.
+// Writes a command's result, unless that would destroy a file by mistake. All the rules for `-o`
+// are here. An output with no path is standard output.
 import io
 import ./packed
 
@@ -9,12 +10,20 @@ pub fn Content.for_parcels(count: Size) -> Content {
   if count == 0 { :no_parcels } else { :parcels }
 }
 
-pub data Refusal { name: Text, reason: Reason }
+pub type BadOutput = is_terminal | is_input | would_be_lost(name: Text, Objection)
 
-pub table Reason | message: Str {
-  packed         | "is a packed file, so text may not replace it"
-  not_packed     | "is not a packed file, so pack may not replace it"
-  not_empty      | "isn't empty, so an extract with no parcels may not replace it"
+pub table Objection | message: Str {
+  packed            | "is a packed file, so text may not replace it"
+  not_packed        | "is not a packed file, so pack may not replace it"
+  not_empty         | "isn't empty, so an extract with no parcels may not replace it"
+}
+
+pub fn BadOutput.message(self) -> Text {
+  match self {
+    :is_terminal => "a packed file can't be shown on a terminal, so name a file with -o"
+    :is_input => "the output would replace the input"
+    :would_be_lost(name, reason) => "the output \"{name}\" {reason.message}"
+  }
 }
 
 spec fn is_packed(file: [u8]) -> Bool {
@@ -34,7 +43,27 @@ spec fn may_replace(content: Content, file: [u8]) -> Bool {
   }
 }
 
-// Writes what `fill` adds, to standard output if there's no path.
+// A packed file only goes to a terminal if `-o` names it.
+pub fn refuse_terminal(output: Path?) {
+  if output is none and Terminal.is_terminal(:output) { fail BadOutput.is_terminal }
+}
+
+// Fails if the output is the input, however either is named. An output of the wrong kind is refused
+// here as well as in `write`, so that it's reported ahead of any mistake in the input.
+pub fn check_before_reading(input: io.File?, output: Path?, content: Content) {
+  if leads_to(output, input?.stat()) { fail BadOutput.is_input }
+  check_kind(output, content)
+}
+
+// Whether what's written to an output stays out of sight until it's complete, so that it can be
+// written before all of it has been checked. That isn't so of a pipe or of /dev/stdout.
+pub fn can_take_back(output: Path?) -> Bool {
+  path = output else return false
+  stat = io.stat_no_follow(path) catch _ { return false }  // Saving will say what's wrong.
+  stat?.kind is none | some(:file)
+}
+
+// Writes what `fill` adds.
 pub fn write<E>(
   output: Path?,
   content: Content,
@@ -52,18 +81,18 @@ pub fn write<E>(
   }
 
   checked = stat_of(output)
-  check(output, content)
+  check_kind(output, content)
   io.save_or_print(output, add => {
     fill(add)
 
     // Another run may have put a file there while the draft was written. The same file isn't
     // checked twice, since through /dev/stdout it would now hold this run's own bytes.
-    if not leads_to(output, checked) { check(output, content) }
+    if not leads_to(output, checked) { check_kind(output, content) }
   })
 }
 
 // Fails if the output is a file that the content may not replace, or one whose kind can't be read.
-pub fn check(output: Path?, content: Content) {
+fn check_kind(output: Path?, content: Content) {
   claim never uses files except [files.read]
 
   // A device or a pipe is never opened.
@@ -86,11 +115,11 @@ pub fn check(output: Path?, content: Content) {
   is_over_packed =
     io.open(path).read_exact(0, packed.header_size) is some(start) and packed.has_header(start)
   if objection(content, is_over_packed) is some(reason) {
-    fail Refusal { name: path.display(), reason }
+    fail BadOutput.would_be_lost(path.display(), reason)
   }
 }
 
-table objection(content: Content, is_over_packed: Bool) -> Reason? {
+table objection(content: Content, is_over_packed: Bool) -> Objection? {
   :text       | true  => :packed
   :text       | false => none
   _           | false => :not_packed
@@ -99,7 +128,7 @@ table objection(content: Content, is_over_packed: Bool) -> Reason? {
 }
 
 // Whether the output is this file, under any name.
-pub fn leads_to(output: Path?, file: io.Stat?) -> Bool {
+fn leads_to(output: Path?, file: io.Stat?) -> Bool {
   file is some(known) and stat_of(output) is some(found) and found.is_same_file(known)
 }
 

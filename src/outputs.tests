@@ -11,7 +11,7 @@ test "a file that another run saves while the draft is written is checked too" {
   expect write(output, content, add => {
     add("a draft")
     io.save("out", other)
-  }) fails Refusal { .. }
+  }) fails BadOutput.would_be_lost(_, _)
 
   expect io.read_text("out") == other and io.list_names(".") == ["link", "out"]
 }
