@@ -112,8 +112,8 @@ fn check_kind(output: Path?, content: Content) {
   stat = io.stat(path) else return
   if stat.kind is not :file or stat.size == 0 { return }
 
-  is_over_packed =
-    io.open(path).read_exact(0, packed.header_size) is some(start) and packed.has_header(start)
+  start = io.open(path).read_exact(0, packed.header_size)
+  is_over_packed = start is some(header) and packed.version_of(header) is not none
   if objection(content, is_over_packed) is some(reason) {
     fail BadOutput.would_be_lost(path.display(), reason)
   }

@@ -8,10 +8,19 @@ import ./numbers { Event, Reader, Writer, is_stream_for, too_many_numbers }
 import ./survey { Extract }
 import ./walks { Decoded, log_for }
 
+// The header is the signature and a version's byte.
 pub const signature = "PARC"
-pub const version = u8(1)
-pub const labeled_version = u8(2)
 pub const header_size = signature.size + 1
+
+pub table Version | byte: u8 {
+  unlabeled       | 1
+  labeled         | 2
+}
+
+// Any labels follow their size, which takes this many bytes.
+pub const labels_size_width = 8
+const labels_start = header_size + labels_size_width
+
 pub const checksum_size = 4
 
 pub table Refusal | message: Str {
@@ -81,22 +90,23 @@ spec fn is_front(front: [u8], labels: Labels) -> Bool {
   front.size == stream_start(front)
     and front.starts_with(signature)
     and if labels.are_blank() {
-      front[signature.size] == version
+      front[signature.size] == Version.unlabeled.byte
     } else {
-      front[signature.size] == labeled_version and is_coding_of(front[header_size + 8..], labels)
+      front[signature.size] == Version.labeled.byte and is_coding_of(front[labels_start..], labels)
     }
 }
 
 spec fn stream_start(file: [u8]) -> Int {
-  if file.get(signature.size) == version { return header_size }
-  header_size + 8 + if file.size < header_size + 8 { 0 } else { file.load_le64(header_size) }
+  if file.get(signature.size) == Version.unlabeled.byte { return header_size }
+  labels_start + if file.size < labels_start { 0 } else { file.load_le64(header_size) }
 }
 
 // Whether a file has the signature, a known version and the right checksum.
 spec fn is_framed(file: [u8]) -> Bool {
   file.size >= header_size + checksum_size
     and file.starts_with(signature)
-    and (file[signature.size] == version or file[signature.size] == labeled_version)
+    and (file[signature.size] == Version.unlabeled.byte
+      or file[signature.size] == Version.labeled.byte)
     and crc.crc32(0, file[..file.size - checksum_size]) == file.load_le32(file.size - checksum_size)
 }
 
@@ -124,10 +134,10 @@ fn front_for(labels: Labels) -> List<u8> {
 
   var front = copy signature.bytes
   if labels.are_blank() {
-    front.push(version)
+    front.push(Version.unlabeled.byte)
   } else {
     coded = label_coding.encode(labels)
-    front.push(labeled_version)
+    front.push(Version.labeled.byte)
     front.put_le64(u64(coded.size))
     front.extend(coded)
   }
@@ -215,37 +225,39 @@ pub fn contents_of(file: [u8], origin: ProofOnly<Origin> = unknown_origin()) -> 
       }
   }
 
-  body = checked_body(file)
-  if file[signature.size] == version { return Contents { labels: none, stream: body } }
-  labeled_contents(body, proof_only(origin.labels)) else fail :malformed
+  (version, body) = checked_body(file)
+  match version {
+    :unlabeled => Contents { labels: none, stream: body }
+    :labeled => labeled_contents(body, proof_only(origin.labels)) else fail :malformed
+  }
 }
 
 fn labeled_contents(body: [u8], sent: ProofOnly<Labels>) -> Contents? {
-  end = 8 + try Size.of(try body.le64(0))
-  labels = try label_coding.decode(try body.slice(8, end), sent)
+  end = labels_size_width + try Size.of(try body.le64(0))
+  labels = try label_coding.decode(try body.slice(labels_size_width, end), sent)
   Contents { labels, stream: body[end..] }
 }
 
-// Whether a file starts as a packed one does, whatever follows.
-pub fn has_header(file: [u8]) -> Bool {
-  file.size >= header_size
-    and file.starts_with(signature)
-    and (file[signature.size] == version or file[signature.size] == labeled_version)
+// Returns the version of a file that starts as a packed one does, whatever follows its header.
+pub fn version_of(file: [u8]) -> Version? {
+  if file.size < header_size or not file.starts_with(signature) { return none }
+  Version.all.first_where(version => version.byte == file[signature.size])
 }
 
-// Returns what lies between the header and the checksum, if those are right.
-fn checked_body(file: [u8]) -> [u8] fails Refusal {
+// Returns the version, and what lies between the header and the checksum, if those are right.
+fn checked_body(file: [u8]) -> (Version, [u8]) fails Refusal {
   claim never panics
   claim succeeds == is_framed(file)
-  claim if succeeds { result == file[header_size..file.size - checksum_size] }
+  claim if succeeds {
+    (version, body) = result
+    version.byte == file[signature.size] and body == file[header_size..file.size - checksum_size]
+  }
 
   if not file.starts_with(signature) { fail :not_packed }
   if file.size < header_size + checksum_size { fail :bad_checksum }
-  if file[signature.size] != version and file[signature.size] != labeled_version {
-    fail :unknown_version
-  }
+  version = version_of(file) else fail :unknown_version
 
   end = file.size - checksum_size
   if crc.crc32(0, file[..end]) != file.load_le32(end) { fail :bad_checksum }
-  file[header_size..end]
+  (version, file[header_size..end])
 }

@@ -3,7 +3,7 @@ import crc
 import io
 import /src/label_coding
 import /src/labels { Labels }
-import /src/packed { checksum_size, labeled_version, signature, version }
+import /src/packed { checksum_size, header_size, labels_size_width }
 import ./reading { Unusual }
 
 pub type Source {
@@ -23,11 +23,11 @@ pub fn open(file: io.File) -> (Source, Labels?) fails Unusual {
     checksum: 0,
   }
 
-  header = source.next_bytes(file, signature.size + 1)
-  if header == concat([signature, [version]]) { return (source, none) }
-  if header != concat([signature, [labeled_version]]) { fail Unusual {} }
+  version = packed.version_of(source.next_bytes(file, header_size)) else fail Unusual {}
+  if version is :unlabeled { return (source, none) }
 
-  labels_size = Size.of(source.next_bytes(file, 8).load_le64(0)) else fail Unusual {}
+  labels_size = Size.of(source.next_bytes(file, labels_size_width).load_le64(0))
+    else fail Unusual {}
   labels = label_coding.decode(source.next_bytes(file, labels_size)) else fail Unusual {}
   (source, labels)
 }

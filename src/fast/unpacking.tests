@@ -191,7 +191,7 @@ fn with_points_moved(extract: Extract, places: [Point; 9]) -> List<u8> {
 
   var writer = Writer.new()
   walks.write(network, edit writer)
-  concat([packed.signature, [packed.version], writer.finish()])
+  concat([packed.signature, [packed.Version.unlabeled.byte], writer.finish()])
 }
 
 // These are around the plotter's reach, its anchors' reach, and the size of a spot.
