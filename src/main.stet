@@ -5,7 +5,6 @@ import io
 import system
 import ./fast/loading { Loaded }
 import ./fast/packing
-import ./fast/scanning { BadLine }
 import ./fast/reading { Unusual }
 import ./fast/unpacking
 import ./fetching { UnknownNumber }
@@ -15,7 +14,7 @@ import ./packed
 import ./summary
 import ./survey { Extract }
 import ./units { Unit }
-import ./wkt { Dialect }
+import ./wkt { BadLine, Dialect }
 
 // No command has a way around the rules for what -o may replace.
 claim never uses files except [files.read, outputs.write]

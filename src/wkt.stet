@@ -36,6 +36,9 @@ pub data Dialect { is_numbered: Bool = false, unit: Unit = :millimeters }
 // `column` counts bytes, from 1.
 pub data SyntaxError { column: Int, problem: Problem }
 
+// A mistake in an extract, whose lines are counted from 1.
+pub data BadLine { number: Int, error: SyntaxError }
+
 const blanks = ascii_set(" \t")
 const coordinate_ends = ascii_set(" \t,)")
 const digits = ascii_set("0123456789")

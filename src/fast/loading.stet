@@ -4,9 +4,9 @@ import cores
 import io
 import /src/labels { Labels, Repeat, refuse_repeat }
 import /src/survey { Extract }
-import /src/wkt { Dialect }
+import /src/wkt { BadLine, Dialect }
 import ./regions { Region }
-import ./scanning { BadLine, Scanner }
+import ./scanning { Scanner }
 import ./tracing { max_items }
 
 // Larger parts have fewer seams, but their hash tables fit less well in a core's cache.

@@ -10,7 +10,7 @@ import /src/spelling {
 }
 import /src/survey { Extract, Point }
 import /src/units { Unit }
-import /src/wkt { Dialect }
+import /src/wkt { BadLine, Dialect }
 import ./digits {
   Pattern, have_same_start, lookahead, no_pattern, pattern_reach, read_point, read_with_pattern,
 }
@@ -58,8 +58,6 @@ pub spec fn restored(near: Point, spots: [Spot]) -> [Point] {
 pub const ring_reach = 1 << 28
 const sheet_reach = 1 << 30
 pub const max_anchor = 1 << 50
-
-pub data BadLine { number: Int, error: wkt.SyntaxError }
 
 pub type Scanner {
   // The last sheet is the one that's being filled.
