@@ -8,7 +8,8 @@ import ./fast/packing
 import ./fast/reading { Unusual }
 import ./fast/unpacking
 import ./fetching { UnknownNumber }
-import ./labels { Repeat, refuse_repeat }
+import ./inputs
+import ./labels { Repeat }
 import ./outputs { BadOutput, Content }
 import ./packed
 import ./summary
@@ -135,7 +136,7 @@ fn unit_for(in_meters: Bool) -> Unit {
 
 fn pack(input: Path?, output: Path?, dialect: Dialect) {
   outputs.refuse_terminal(output)
-  file = open_input(input)
+  file = inputs.open(input)
   outputs.check_before_reading(file, output, :parcels)
 
   seed = Random.bytes(8).load_le64(0)
@@ -152,45 +153,14 @@ fn load(take input: io.File?, dialect: Dialect, seed: u64) -> Loaded {
     return loading.load_stream(file.into_reader(), loading.part_size, dialect, seed)
   }
 
-  // Text has no checksum, so nothing later could tell that it's a mix of two versions. Such a mix
-  // may have a bad line that neither version has, so a change is reported first.
-  reading = file.fail_if_changed(() => {
-    Reading.loaded(load_by_size(file, dialect, seed)) catch e {
-      match e {
-        BadLine(line) => Reading.refused(line)
-        Repeat(repeat) => Reading.repeated(repeat)
-        io.Error(error) => fail error
-      }
-    }
-  })
-
-  match take reading {
-    :loaded(loaded) => loaded
-    :refused(line) => fail line
-    :repeated(repeat) => fail repeat
-  }
+  inputs.while_unchanged(file, () => load_by_size(file, dialect, seed))
 }
-
-type Reading = loaded(Loaded) | refused(BadLine) | repeated(Repeat)
 
 fn load_by_size(file: io.File, dialect: Dialect, seed: u64) -> Loaded {
   size = file.size()
-  if size <= small_text_size { return :extract(read_plainly(file, dialect)) }
+  if size <= small_text_size { return :extract(inputs.read_extract(file, dialect)) }
   if size > large_text_size { cores.use_huge_pages() }
   loading.load_file(file, size, loading.part_size, dialect, seed)
-}
-
-fn read_plainly(file: io.File, dialect: Dialect) -> Extract {
-  var extract = Extract.new(dialect.is_numbered)
-  file.each_line(line => {
-    wkt.read_parcel(line, dialect.unit, edit extract) catch error {
-      refuse_repeat(extract.labels.numbers)
-      fail BadLine { number: extract.ring_counts.size + 1, error }
-    }
-  })
-
-  refuse_repeat(extract.labels.numbers)
-  extract
 }
 
 fn pack_plainly(extract: Extract, output: Path?) {
@@ -199,11 +169,11 @@ fn pack_plainly(extract: Extract, output: Path?) {
 }
 
 fn unpack(input: Path?, output: Path?, unit: Unit) {
-  opened = open_input(input)
+  opened = inputs.open(input)
   outputs.check_before_reading(opened, output, :text)
 
   // The fast path only prints millimeters.
-  if unit is :meters { return unpack_plainly(read_input(opened), output, unit) }
+  if unit is :meters { return unpack_plainly(inputs.read_all(opened), output, unit) }
 
   file = opened else return unpack_whole(io.read_stdin(), output)
   stat = file.stat()
@@ -244,9 +214,9 @@ fn unpack_plainly(file: [u8], output: Path?, unit: Unit) {
 }
 
 fn get(input: Path?, output: Path?, numbers: [Text], with_neighbors: Bool, unit: Unit) {
-  opened = open_input(input)
+  opened = inputs.open(input)
   outputs.check_before_reading(opened, output, :text)
-  extract = numbered_extract(read_input(opened))
+  extract = numbered_extract(inputs.read_all(opened))
   var parcels =
     fetching.find(extract.labels.numbers, Set.of(numbers.map(number => copy number.bytes)))
   if with_neighbors { parcels.append(fetching.neighbors(extract, parcels)) }
@@ -264,13 +234,4 @@ fn numbered_extract(file: [u8]) -> Extract {
   unpacking.to_extract(contents.stream, labels, unpacking.batch_size) catch Unusual {} {
     packed.unpack(file)
   }
-}
-
-fn read_input(file: io.File?) -> List<u8> {
-  if file is some(opened) { opened.read_all() } else { io.read_stdin() }
-}
-
-// Returns none for standard input, unless that's redirected from a file.
-fn open_input(input: Path?) -> io.File? {
-  if input is some(path) { io.open(path) } else { io.open_stdin() }
 }
