@@ -4,6 +4,9 @@ part proofs/fetching
 import ./groups { Groups }
 import ./survey { Extract, Point }
 
+// The file was packed without parcel numbers.
+pub data NotNumbered {}
+
 // `lookalike` is a parcel's number that differs from this one only by spaces at its ends.
 pub data UnknownNumber { number: List<u8>, lookalike: List<u8>? }
 

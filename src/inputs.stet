@@ -10,6 +10,12 @@ pub fn open(path: Path?) -> io.File? {
   if path is some(named) { io.open(named) } else { io.open_stdin() }
 }
 
+// Returns none unless the input is an ordinary file.
+pub fn size_of(input: io.File?) -> Int? {
+  stat = try input?.stat()
+  if stat.kind is :file { stat.size } else { none }
+}
+
 pub fn read_all(input: io.File?) -> List<u8> {
   if input is some(file) { file.read_all() } else { io.read_stdin() }
 }

@@ -5,7 +5,9 @@ import server/scenarios {
   CommandResult, check_all_or_nothing, check_concurrent, main_host, read_file, read_file_bytes,
   run_command, start_command, write_file,
 }
+import ./routes { small_packed_size, small_text_size }
 import ./samples { block, parse, street }
+import ./survey { Extract }
 
 fn corner(at: Int, row: Int) -> Text {
   "{2_600_000_000 + 20_000 * at + at * at * 37 % 9973} {row + at * at * at % 7919}"
