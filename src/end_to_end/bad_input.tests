@@ -1,0 +1,85 @@
+// An input that's wrong, damaged, missing or changing is refused with its reason, and no file
+// changes.
+import sim
+import server/scenarios { CommandResult, read_file, read_file_bytes, run_command, write_file }
+import /src/main { either_name, failure, kept_packed, with_tool }
+
+// Every version has the same length and line breaks, so a mix of two can be a valid extract.
+fn version(number: Int, line_count: Size) -> Text {
+  "POLYGON (({number} 1, 20 30, {number} 1))\n".repeat(line_count)
+}
+
+test "the earliest wrong line is reported, whether it's a repeat or not" with scenarios {
+  (first, second) = ("4001/7\tPOLYGON EMPTY\n", "4001/8\tPOLYGON EMPTY\n")
+  repeat = "line 3, column 1: the number \"4001/7\" is already on line 1"
+  (rest, message) = each(
+    ("4001/7\tPOLYGON ((0 0, 9 0, 9 9, 0 0))\n4001/9\tPOLYGON ((0 0, 9 0))\n", repeat),
+    ("4001/7\tPOLYGON EMPTY\n4001/8\tPOLYGON EMPTY\n", repeat),
+    ("4001/7\tPOINT (0 0)\n", repeat),
+    ("4001/9\tPOINT (0 0)\n4001/7\tPOLYGON EMPTY\n", "line 3, column 8: expected POLYGON"),
+    ("POLYGON EMPTY\n", "line 3, column 1: expected a parcel number and a tab"),
+  )
+  text = "{first}{second}{rest}"
+  with_tool(() => {
+    write_file("twice.wkt", text)
+    expect run_command("pack --numbered {each("twice.wkt", "-")} -o twice.parc", input: text)
+      == failure(1, message)
+    expect read_file_bytes("twice.parc") is none
+  })
+}
+
+test "a run that fails says why, and leaves the files alone" with scenarios {
+  name = either_name()
+  with_tool(() => {
+    expect run_command("pack -o kept.parc", input: "POLYGON EMPTY\nPOLYGON ((0.5 0, 0.5 0))")
+      == failure(1, "line 2, column 11: expected a coordinate in whole millimeters")
+    expect run_command("pack -o kept.parc", input: "POLYGON EMPTY\n\nPOLYGON EMPTY\n")
+      == failure(1, "line 2, column 1: expected POLYGON")
+    expect run_command("unpack {name}.wkt -o kept") == failure(1, "this isn't a packed parcel file")
+    expect run_command(
+      each("unpack cut-{name}.parc", "unpack cut-{name}.parc -o kept", "info cut-{name}.parc")
+    ) == failure(1, "the file is damaged or incomplete: its checksum is wrong")
+    expect run_command("unpack forged-{name}.parc {each("", "-o kept", "-o missing/new")}")
+      == failure(1, "the file is damaged: it doesn't describe a set of parcels")
+    expect run_command("pack kept -o new") == failure(1, "line 1, column 1: expected POLYGON")
+    expect run_command("pack missing -o kept") == failure(2, "\"missing\": no such file or folder")
+    expect run_command(each("pack kept -o ./kept", "unpack kept -o kept"))
+      == failure(2, "the output would replace the input")
+    expect run_command("pack street.wkt", has_terminal: true).exit_code == 2
+    expect run_command("squeeze street.wkt").exit_code == 2
+    expect read_file("kept") == "an earlier result" and read_file("kept.parc") == kept_packed
+  })
+}
+
+test "an extract that's rewritten while it's read is refused, and never mixed" with scenarios {
+  // The first is left to the plain code, and the second is more than the fast path reads at once.
+  line_count = each(900, 10_000)
+
+  // With five digits, a read ends inside a ring, which a mix would leave open.
+  number = each(1, 10_000)
+  (before, after) = (version(number, line_count), version(number + 1, line_count))
+  with_tool(() => {
+    for operation in 1..100 {
+      write_file("live.wkt", before)
+      write_file("kept.parc", kept_packed)
+      (run, rewrite) = sim.pause_at_file_operation(
+        operation,
+        1m,
+        () => run_command("pack live.wkt -o kept.parc"),
+        _ => write_file("live.wkt", after),
+      )
+
+      if run == CommandResult {} {
+        text = run_command("unpack kept.parc").stdout
+        expect text == before or text == after
+      } else {
+        expect run == failure(2, "\"live.wkt\": it has changed since it was read")
+        expect read_file("kept.parc") == kept_packed
+      }
+
+      if rewrite is none { return }
+    }
+
+    panic("some operations were left out")
+  })
+}
