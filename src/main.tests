@@ -1,6 +1,6 @@
 // Sets up a simulated machine that runs the real main, and tests the command line on it. The tests
 // of what the commands do are in end_to_end/, a file for each subject.
-import server/scenarios { CommandResult, run_command }
+import server/scenarios { CommandResult, read_file, run_command }
 import ./routes { small_packed_size, small_text_size }
 import ./samples { block, parse, street }
 
@@ -19,12 +19,14 @@ pub fn village() -> Text {
   plots.join("")
 }
 
-// `kept` is an output for text, and `kept.parc`, which holds this, is one for `pack`.
+// What's in `kept`, which is an output for text, and in `kept.parc`, which is one for `pack`.
+const kept_text = "an earlier result"
 pub const kept_packed = "PARC\u{1}an earlier result"
 
+// Each sample's packed file comes whole, cut short, and cut short under a forged checksum.
 pub fn with_tool(scene: fn()) {
   var files: List<(Text, List<u8>)> = [
-    ("kept", copy "an earlier result".bytes),
+    ("kept", copy kept_text.bytes),
     ("kept.parc", copy kept_packed.bytes),
   ]
   for (name, text) in [("street", copy street), ("village", village())] {
@@ -48,6 +50,11 @@ pub fn with_tool(scene: fn()) {
   )
 }
 
+pub fn expect_outputs_kept() {
+  expect read_file("kept") == kept_text and read_file("kept.parc") == kept_packed
+}
+
+// Runs a test with the plain code's extract, and again with the fast path's.
 pub fn either_name() -> Str { each("street", "village") }
 
 pub fn failure(exit_code: Int, message: Str) -> CommandResult {
@@ -64,5 +71,13 @@ test "the help sums up pack with both units" with scenarios {
   with_tool(() => {
     help = run_command(each("--help", "pack --help")).stdout
     expect help.lines().any(line => line.contains("millimeters") and line.contains("--meters"))
+  })
+}
+
+test "an unknown command, or a get with no number, exits with 2" with scenarios {
+  command = each("squeeze street.wkt", "get block.parc", "get -o kept block.parc")
+  with_tool(() => {
+    expect run_command(command).exit_code == 2
+    expect_outputs_kept()
   })
 }

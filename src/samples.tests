@@ -97,3 +97,11 @@ pub const street: Str = embed "../examples/street.wkt"
 
 // Numbered parcels, which meet parcel 12 in several ways.
 pub const block: Str = embed "../examples/block.wkt"
+
+// The first number is a packed file's signature, and the others differ only by spaces.
+pub const padded = """
+  PARC\tPOLYGON ((0 0, 900 0, 900 900, 0 0))
+  12  \tPOLYGON ((0 0, 900 900, 0 900, 0 0))
+   12\tPOLYGON EMPTY
+
+  """

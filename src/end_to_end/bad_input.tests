@@ -1,12 +1,20 @@
-// An input that's wrong, damaged, missing or changing is refused with its reason, and no file
-// changes.
+// An input that's wrong, changing or damaged is refused with its reason, and no file changes.
 import sim
 import server/scenarios { CommandResult, read_file, read_file_bytes, run_command, write_file }
-import /src/main { either_name, failure, kept_packed, with_tool }
+import /src/main { either_name, expect_outputs_kept, failure, kept_packed, with_tool }
 
 // Every version has the same length and line breaks, so a mix of two can be a valid extract.
 fn version(number: Int, line_count: Size) -> Text {
   "POLYGON (({number} 1, 20 30, {number} 1))\n".repeat(line_count)
+}
+
+fn commands_that_unpack(damage: Str, name: Str) -> List<Text> {
+  commands = [
+    "unpack {damage}-{name}.parc",
+    "unpack --meters {damage}-{name}.parc",
+    "get {damage}-block.parc 12",
+  ]
+  commands.flat_map(command => [copy command, "{command} -o kept"])
 }
 
 test "the earliest wrong line is reported, whether it's a repeat or not" with scenarios {
@@ -28,26 +36,21 @@ test "the earliest wrong line is reported, whether it's a repeat or not" with sc
   })
 }
 
-test "a run that fails says why, and leaves the files alone" with scenarios {
-  name = either_name()
+test "a decimal point or a blank line is reported with its line and column" with scenarios {
+  (rest, message) = each(
+    ("POLYGON ((0.5 0, 0.5 0))", "line 2, column 11: expected a coordinate in whole millimeters"),
+    ("\nPOLYGON EMPTY\n", "line 2, column 1: expected POLYGON"),
+  )
   with_tool(() => {
-    expect run_command("pack -o kept.parc", input: "POLYGON EMPTY\nPOLYGON ((0.5 0, 0.5 0))")
-      == failure(1, "line 2, column 11: expected a coordinate in whole millimeters")
-    expect run_command("pack -o kept.parc", input: "POLYGON EMPTY\n\nPOLYGON EMPTY\n")
-      == failure(1, "line 2, column 1: expected POLYGON")
-    expect run_command("unpack {name}.wkt -o kept") == failure(1, "this isn't a packed parcel file")
-    expect run_command(
-      each("unpack cut-{name}.parc", "unpack cut-{name}.parc -o kept", "info cut-{name}.parc")
-    ) == failure(1, "the file is damaged or incomplete: its checksum is wrong")
-    expect run_command("unpack forged-{name}.parc {each("", "-o kept", "-o missing/new")}")
-      == failure(1, "the file is damaged: it doesn't describe a set of parcels")
+    expect run_command("pack -o kept.parc", input: "POLYGON EMPTY\n{rest}") == failure(1, message)
+    expect_outputs_kept()
+  })
+}
+
+test "pack refuses a file that isn't an extract" with scenarios {
+  with_tool(() => {
     expect run_command("pack kept -o new") == failure(1, "line 1, column 1: expected POLYGON")
-    expect run_command("pack missing -o kept") == failure(2, "\"missing\": no such file or folder")
-    expect run_command(each("pack kept -o ./kept", "unpack kept -o kept"))
-      == failure(2, "the output would replace the input")
-    expect run_command("pack street.wkt", has_terminal: true).exit_code == 2
-    expect run_command("squeeze street.wkt").exit_code == 2
-    expect read_file("kept") == "an earlier result" and read_file("kept.parc") == kept_packed
+    expect_outputs_kept()
   })
 }
 
@@ -81,5 +84,33 @@ test "an extract that's rewritten while it's read is refused, and never mixed" w
     }
 
     panic("some operations were left out")
+  })
+}
+
+test "unpack refuses a file that isn't a packed one" with scenarios {
+  name = either_name()
+  with_tool(() => {
+    expect run_command("unpack {name}.wkt -o kept") == failure(1, "this isn't a packed parcel file")
+    expect_outputs_kept()
+  })
+}
+
+test "a packed file that's cut short is refused for its checksum" with scenarios {
+  name = either_name()
+  refusal = failure(1, "the file is damaged or incomplete: its checksum is wrong")
+  with_tool(() => {
+    for command in commands_that_unpack("cut", name) { expect run_command(command) == refusal }
+    expect run_command("info cut-{name}.parc") == refusal
+    expect_outputs_kept()
+  })
+}
+
+test "with a forged checksum it's still refused, ahead of an unwritable output" with scenarios {
+  name = either_name()
+  refusal = failure(1, "the file is damaged: it doesn't describe a set of parcels")
+  with_tool(() => {
+    for command in commands_that_unpack("forged", name) { expect run_command(command) == refusal }
+    expect run_command("unpack forged-{name}.parc -o missing/new") == refusal
+    expect_outputs_kept()
   })
 }

@@ -1,7 +1,7 @@
 // Which parcels `get` writes, and what it says about a number that it can't find.
 import server/scenarios { CommandResult, read_file, read_file_bytes, run_command }
-import /src/main { failure, with_tool }
-import /src/samples { block }
+import /src/main { expect_outputs_kept, failure, with_tool }
+import /src/samples { block, padded }
 
 fn block_lines(numbers: [Str]) -> Text {
   lines = Map.of(block.lines(), line => (line.cut('\t').0, "{line}\n"))
@@ -62,21 +62,20 @@ test "parcels that are too wide for the fast path are fetched too" with scenario
   })
 }
 
-test "a get that fails says why, and writes nothing" with scenarios {
+test "get reports the first unknown number, and writes nothing" with scenarios {
   command = each("get", "get -o kept")
   with_tool(() => {
     expect run_command("{command} block.parc 12 0012 '12 '")
       == failure(1, "no parcel has the number \"0012\"")
-    expect run_command("{command} street.parc 1")
-      == failure(1, "the file has no parcel numbers: it wasn't packed with --numbered")
-    expect run_command("{command} cut-block.parc 12")
-      == failure(1, "the file is damaged or incomplete: its checksum is wrong")
-    expect run_command("{command} forged-block.parc 12")
-      == failure(1, "the file is damaged: it doesn't describe a set of parcels")
-    expect run_command("{command} block.parc").exit_code == 2
-    expect run_command("get block.parc 12 -o ./block.parc")
-      == failure(2, "the output would replace the input")
-    expect read_file("kept") == "an earlier result"
+    expect_outputs_kept()
+  })
+}
+
+test "get points to a padded number that was asked for without its spaces" with scenarios {
+  with_tool(() => {
+    expect run_command("pack --numbered -o new.parc", input: padded) == CommandResult {}
+    expect run_command("get new.parc PARC 12")
+      == failure(1, `no parcel has the number "12", but one has "12  ", and spaces count`)
   })
 }
 
@@ -105,5 +104,14 @@ test "get names the first number that differs only by spaces at its ends, and no
         expect run == failure(1, unknown)
       }
     }
+  })
+}
+
+test "get refuses a file with no numbers, and writes nothing" with scenarios {
+  command = each("get", "get -o kept")
+  with_tool(() => {
+    expect run_command("{command} street.parc 1")
+      == failure(1, "the file has no parcel numbers: it wasn't packed with --numbered")
+    expect_outputs_kept()
   })
 }

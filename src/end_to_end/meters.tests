@@ -1,6 +1,6 @@
 // Reading and writing coordinates with `--meters`.
 import server/scenarios { CommandResult, read_file, read_file_bytes, run_command, write_file }
-import /src/main { either_name, failure, kept_packed, with_tool }
+import /src/main { failure, kept_packed, with_tool }
 import /src/packed
 import /src/samples { parse }
 
@@ -102,18 +102,5 @@ test "the earliest wrong coordinate is reported, and nothing is written" with sc
     expect run_command("pack {option} {each("wrong.wkt", "-")} -o kept.parc", input: text)
       == failure(1, message)
     expect read_file("kept.parc") == kept_packed
-  })
-}
-
-test "an unpacking in meters that fails says why, and writes nothing" with scenarios {
-  (name, output) = (either_name(), each("", "-o kept"))
-  with_tool(() => {
-    expect run_command("unpack --meters cut-{name}.parc {output}")
-      == failure(1, "the file is damaged or incomplete: its checksum is wrong")
-    expect run_command("unpack --meters forged-{name}.parc {output}")
-      == failure(1, "the file is damaged: it doesn't describe a set of parcels")
-    expect run_command("unpack --meters kept -o ./kept")
-      == failure(2, "the output would replace the input")
-    expect read_file("kept") == "an earlier result"
   })
 }

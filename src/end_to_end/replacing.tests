@@ -4,9 +4,9 @@ import server/scenarios {
   CommandResult, check_all_or_nothing, check_concurrent, main_host, read_file, read_file_bytes,
   run_command, start_command, write_file,
 }
-import /src/main { either_name, failure, kept_packed, village, with_tool }
+import /src/main { either_name, expect_outputs_kept, failure, kept_packed, village, with_tool }
 import /src/packed
-import /src/samples { street }
+import /src/samples { padded, street }
 import /src/survey { Extract }
 
 const over_packed = "is a packed file, so text may not replace it"
@@ -46,6 +46,26 @@ fn flag(name: Str, is_given: Bool) -> Str {
   if is_given { name } else { "" }
 }
 
+test "pack doesn't write to a terminal" with scenarios {
+  with_tool(() => {
+    expect run_command("pack street.wkt", has_terminal: true).exit_code == 2
+    expect_outputs_kept()
+  })
+}
+
+test "-o doesn't replace the input, however it's named" with scenarios {
+  command = each(
+    "pack kept -o ./kept",
+    "unpack kept -o kept",
+    "unpack --meters kept -o ./kept",
+    "get block.parc 12 -o ./block.parc",
+  )
+  with_tool(() => {
+    expect run_command(command) == failure(2, "the output would replace the input")
+    expect_outputs_kept()
+  })
+}
+
 test "-o replaces a file just if it's empty or of the same kind" (
   job: Job,
   in_meters: Bool,
@@ -71,10 +91,13 @@ test "-o replaces a file just if it's empty or of the same kind" (
   })
 }
 
-test "text doesn't replace the packed file that it came from through a pipe" with scenarios {
+test "text doesn't replace a packed file, even one that it came from through a pipe"
+    with scenarios {
+  command = each("get - 12", "unpack", "get copy.parc 12", "unpack --meters copy.parc")
   with_tool(() => {
     file = read_file_bytes("block.parc") else panic("it's missing")
-    expect run_command("{each("get - 12", "unpack")} -o block.parc", input: file)
+    write_file("copy.parc", file)
+    expect run_command("{command} -o block.parc", input: file)
       == refusal_of("block.parc", over_packed)
     expect read_file_bytes("block.parc") == file
   })
@@ -84,6 +107,31 @@ test "pack -o *.wkt doesn't replace the first extract" with scenarios {
   with_tool(() => {
     expect run_command("pack -o street.wkt village.wkt") == refusal_of("street.wkt", over_other)
     expect read_file("street.wkt") == street
+  })
+}
+
+test "an extract whose first number is PARC doesn't count as packed" with scenarios {
+  with_tool(() => {
+    write_file("padded.wkt", padded)
+    expect run_command("pack -o padded.wkt street.wkt") == refusal_of("padded.wkt", over_other)
+    expect read_file("padded.wkt") == padded
+  })
+}
+
+test "a numbered extract replaces an empty file, or a packed one that's cut short" with scenarios {
+  earlier = each("", "PARC\u{1}cut short")
+  with_tool(() => {
+    write_file("padded.wkt", padded)
+    write_file("out", earlier)
+    expect run_command("pack --numbered padded.wkt -o out") == CommandResult {}
+    expect run_command("unpack out") == CommandResult { stdout: padded }
+  })
+}
+
+test "a missing input is reported ahead of an output of the wrong kind" with scenarios {
+  with_tool(() => {
+    expect run_command("pack missing -o kept") == failure(2, "\"missing\": no such file or folder")
+    expect_outputs_kept()
   })
 }
 
@@ -167,32 +215,6 @@ test "a pipe whose writer failed doesn't wipe out a packed file" with scenarios 
     expect run_command("pack -o village.parc", input: nothing)
       == refusal_of("village.parc", over_parcels)
     expect run_command("unpack village.parc") == CommandResult { stdout: village() }
-  })
-}
-
-test "a padded extract is kept through each mistake, and get points to its number" with scenarios {
-  plots = [
-    "PARC\tPOLYGON ((0 0, 900 0, 900 900, 0 0))\n",
-    "12  \tPOLYGON ((0 0, 900 900, 0 900, 0 0))\n",
-    " 12\tPOLYGON EMPTY\n",
-  ].join("")
-  with_tool(() => {
-    write_file("plots.wkt", plots)
-    write_file("other.wkt", "POLYGON EMPTY\n")
-    write_file("plots.parc", "")
-    write_file("copy.parc", "PARC\u{1}cut short")
-
-    expect run_command("pack --numbered plots.wkt -o plots.parc") == CommandResult {}
-    expect run_command("pack -o plots.parc") == refusal_of("plots.parc", over_parcels)
-    expect run_command("pack -o plots.wkt other.wkt") == refusal_of("plots.wkt", over_other)
-    expect run_command("pack --numbered plots.wkt -o copy.parc") == CommandResult {}
-    for command in ["get copy.parc PARC", "unpack --meters copy.parc"] {
-      expect run_command("{command} -o plots.parc") == refusal_of("plots.parc", over_packed)
-    }
-
-    expect run_command("get plots.parc PARC 12")
-      == failure(1, `no parcel has the number "12", but one has "12  ", and spaces count`)
-    expect run_command("unpack plots.parc") == CommandResult { stdout: plots }
   })
 }
 

@@ -1,7 +1,7 @@
 // What's packed comes back the same, and `info` counts it.
 import server/scenarios { CommandResult, read_file, read_file_bytes, run_command, write_file }
 import /src/main { village, with_tool }
-import /src/samples { block, street }
+import /src/samples { block, padded, street }
 
 test "parcels are packed and unpacked, by files or by streams" with scenarios {
   (name, text) = each(("street", copy street), ("village", village()))
@@ -47,7 +47,7 @@ test "a MULTIPOLYGON stays one, with any number of parts" with scenarios {
 }
 
 test "every parcel comes back under its number, and info says that it has one" with scenarios {
-  text = each(block, "")
+  text = each(block, padded, "")
   with_tool(() => {
     write_file("new.wkt", text)
     expect run_command("pack --numbered {each("new.wkt", "-")} -o new.parc", input: text)
