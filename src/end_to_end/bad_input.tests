@@ -40,9 +40,13 @@ test "a decimal point or a blank line is reported with its line and column" with
   (rest, message) = each(
     ("POLYGON ((0.5 0, 0.5 0))", "line 2, column 11: expected a coordinate in whole millimeters"),
     ("\nPOLYGON EMPTY\n", "line 2, column 1: expected POLYGON"),
+    ("\nPOLYGON ((0 0, 9 0, 9 9))\n", "line 2, column 1: expected POLYGON"),
   )
+  text = "POLYGON EMPTY\n{rest}"
   with_tool(() => {
-    expect run_command("pack -o kept.parc", input: "POLYGON EMPTY\n{rest}") == failure(1, message)
+    write_file("wrong.wkt", text)
+    expect run_command("pack {each("wrong.wkt", "")} -o kept.parc", input: text)
+      == failure(1, message)
     expect_outputs_kept()
   })
 }
@@ -101,6 +105,9 @@ test "a packed file that's cut short is refused for its checksum" with scenarios
   with_tool(() => {
     for command in commands_that_unpack("cut", name) { expect run_command(command) == refusal }
     expect run_command("info cut-{name}.parc") == refusal
+
+    write_file("stub.parc", "PARC\u{1}cut short")
+    expect run_command("unpack stub.parc") == refusal
     expect_outputs_kept()
   })
 }

@@ -92,6 +92,11 @@ test "the earliest wrong coordinate is reported, and nothing is written" with sc
       "line 2, column 16: the coordinate has a fraction of a millimeter, which can't be stored",
     ),
     (
+      "--meters",
+      "POLYGON ((0 0, 2600123.4559999998 0, 9 9, 0 0))\n",
+      "line 1, column 16: the coordinate has a fraction of a millimeter, which can't be stored",
+    ),
+    (
       "",
       "POLYGON ((0 0, 12.0 0, 9 9, 0 0))\n",
       "line 1, column 16: expected a coordinate in whole millimeters",

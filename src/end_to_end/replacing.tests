@@ -57,6 +57,7 @@ test "-o doesn't replace the input, however it's named" with scenarios {
   command = each(
     "pack kept -o ./kept",
     "unpack kept -o kept",
+    "unpack street.parc -o ./street.parc",
     "unpack --meters kept -o ./kept",
     "get block.parc 12 -o ./block.parc",
   )

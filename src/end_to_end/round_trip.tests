@@ -3,6 +3,14 @@ import server/scenarios { CommandResult, read_file, read_file_bytes, run_command
 import /src/main { village, with_tool }
 import /src/samples { block, padded, street }
 
+// Two plots side by side, and a third that fills a hole in the first.
+const enclave = """
+  POLYGON ((0 0, 900 0, 900 900, 0 900, 0 0), (300 300, 300 600, 600 600, 600 300, 300 300))
+  POLYGON ((900 0, 1800 0, 1800 900, 900 900, 900 0))
+  POLYGON ((600 600, 300 600, 300 300, 600 300, 600 600))
+
+  """
+
 test "parcels are packed and unpacked, by files or by streams" with scenarios {
   (name, text) = each(("street", copy street), ("village", village()))
   with_tool(() => {
@@ -24,6 +32,14 @@ test "an empty extract, CR LF and a last line with no ending" with scenarios {
     expect run_command("pack -o new.parc", input: input) == CommandResult {}
     expect run_command("unpack new.parc") == CommandResult { stdout: output }
     expect run_command("info new.parc").exit_code == 0
+  })
+}
+
+test "a byte-order mark at the start of an extract is dropped" with scenarios {
+  with_tool(() => {
+    write_file("new.wkt", "\u{feff}{enclave}")
+    expect run_command("pack new.wkt -o new.parc") == CommandResult {}
+    expect run_command("unpack new.parc") == CommandResult { stdout: enclave }
   })
 }
 
@@ -84,5 +100,26 @@ test "info counts what a file holds" with scenarios {
     """
   with_tool(() => {
     expect run_command("info street.parc") == CommandResult { stdout: "{expected}\n" }
+  })
+}
+
+test "info counts a hole and the parcel that fills it as one arc" with scenarios {
+  expected = """
+    parcels: 3
+    rings: 4
+    vertices: 16
+    stored edges: 11
+    junctions: 3
+    arcs: 4
+      straight: 1
+      square: 0
+      parallelogram: 3
+      with nothing to predict: 0
+    bytes: 54
+    bits per vertex: 27.0
+    """
+  with_tool(() => {
+    expect run_command("pack -o new.parc", input: enclave) == CommandResult {}
+    expect run_command("info new.parc") == CommandResult { stdout: "{expected}\n" }
   })
 }
