@@ -1,13 +1,28 @@
-// Extracts for the tests of several modules.
+// Extracts for the tests of several modules, and what the plain code makes of them.
 import ./labels { Labels }
+import ./network { Network }
+import ./numbers { Writer }
 import ./survey { Extract, Point }
 import ./units { Unit }
+import ./walks
 import ./wkt
 
 pub fn parse(text: Str, is_numbered: Bool = false, unit: Unit = :millimeters) -> Extract {
   var extract = Extract.new(is_numbered)
   for line in text.lines() { wkt.read_parcel(line, unit, edit extract) }
   extract
+}
+
+pub fn wkt_of(extract: Extract, unit: Unit = :millimeters) -> Text {
+  var text = List<u8>()
+  wkt.write(extract, unit, piece => text.extend(piece))
+  text.into_text() else panic("WKT is ASCII")
+}
+
+pub fn stream_of(network: Network) -> List<u8> {
+  var writer = Writer.new()
+  walks.write(network, edit writer)
+  writer.finish()
 }
 
 // A ring of any points at all.

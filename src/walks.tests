@@ -1,15 +1,9 @@
 import ./cutting
 import ./labels { Labels }
-import ./samples { CrowdedRing, Ring, crowded_extract, extract_of, parse }
-
-fn encoded(network: Network) -> List<u8> {
-  var writer = Writer.new()
-  write(network, edit writer)
-  writer.finish()
-}
+import ./samples { CrowdedRing, Ring, crowded_extract, extract_of, parse, stream_of }
 
 fn expect_round_trip(network: Network) {
-  bytes = encoded(network)
+  bytes = stream_of(network)
   var reader = Reader.new(bytes)
   expect read(edit reader).network == network
   expect reader.is_at_end()
@@ -82,7 +76,7 @@ test "two square neighbors, worked by hand" {
     (:parallelogram_miss, 0),
     (:start_offset, 1),
   ]
-  expect encoded(network) == stream(numbers)
+  expect stream_of(network) == stream(numbers)
   expect read_stream(numbers) == Decoded { network, predictor_uses: [1, 0, 2] }
 }
 

@@ -1,10 +1,4 @@
-import ./samples { Ring, Shape, extract_of, lines_of, parse }
-
-fn text_of(extract: Extract, unit: Unit = :millimeters) -> Text {
-  var text = List<u8>()
-  write(extract, unit, piece => text.extend(piece))
-  text.utf8_lossy()
-}
+import ./samples { Ring, Shape, extract_of, lines_of, parse, wkt_of }
 
 fn error_in(line: Str, is_numbered: Bool = false, unit: Unit = :millimeters) -> (Int, Problem)? {
   var extract = Extract.new(is_numbered)
@@ -18,11 +12,11 @@ test "a polygon with a hole" {
   expect extract.ring_counts == [2]
   expect extract.rings.group(0)
     == [Point { x: 0, y: 0 }, Point { x: 9, y: 0 }, Point { x: 9, y: -9 }]
-  expect text_of(extract) == text
+  expect wkt_of(extract) == text
 }
 
 test "other spellings are written back in the usual one" {
-  expect text_of(parse(" polygon((+1\t02,3 -0 , 1 2 ) ) \nPolygon empty"))
+  expect wkt_of(parse(" polygon((+1\t02,3 -0 , 1 2 ) ) \nPolygon empty"))
     == "POLYGON ((1 2, 3 0, 1 2))\nPOLYGON EMPTY\n"
 }
 
@@ -32,17 +26,17 @@ test "repeated points and the largest coordinates are kept" {
     "POLYGON ((1 1, 1 1, 2 2, 1 1, 1 1))\n",
     "POLYGON ((-9223372036854775808 9223372036854775807, -9223372036854775808 9223372036854775807))\n",
   )
-  expect text_of(parse(text)) == text
+  expect wkt_of(parse(text)) == text
 }
 
 test "a text of several pieces" {
   text = "POLYGON ((1 2, 3 4, 1 2))\n".repeat(6000)
-  expect text_of(parse(text)) == text
+  expect wkt_of(parse(text)) == text
 }
 
 test "what's written reads back the same" (parcels: List<List<Ring>>) {
   extract = extract_of(parcels)
-  expect parse(text_of(extract)) == extract
+  expect parse(wkt_of(extract)) == extract
 }
 
 test "a mistake is reported with its column" {
@@ -65,7 +59,7 @@ test "a mistake is reported with its column" {
 
 test "parts keep their order and their own holes" (shapes: List<Shape>, is_numbered: Bool) {
   text = lines_of(shapes, is_numbered)
-  expect text_of(parse(text, is_numbered)) == text
+  expect wkt_of(parse(text, is_numbered)) == text
 }
 
 test "a mistake in a MULTIPOLYGON is reported with its column" {
@@ -81,7 +75,7 @@ test "a mistake in a MULTIPOLYGON is reported with its column" {
 
 test "a number is all that comes before the first tab" {
   number = each(" ", " 012 a~ ", "POLYGON EMPTY", "9".repeat(64))
-  expect text_of(parse("{number}\t\t polygon empty", true)) == "{number}\tPOLYGON EMPTY\n"
+  expect wkt_of(parse("{number}\t\t polygon empty", true)) == "{number}\tPOLYGON EMPTY\n"
 }
 
 test "a mistake in a numbered line is reported with its column in the whole line" {
@@ -96,7 +90,7 @@ test "a mistake in a numbered line is reported with its column in the whole line
 
 test "what's written in meters reads back the same" (parcels: List<List<Ring>>) {
   extract = extract_of(parcels)
-  expect parse(text_of(extract, :meters), unit: :meters) == extract
+  expect parse(wkt_of(extract, :meters), unit: :meters) == extract
 }
 
 test "a ring in meters may end with another spelling of its first point" {

@@ -3,9 +3,8 @@ import /src/cutting
 import /src/labels { Labels }
 import /src/numbers { Field, Writer }
 import /src/prediction { Heading, Predictor, Residual, Step }
-import /src/samples { CrowdedRing, crowded_extract, extract_of, parse, street }
+import /src/samples { CrowdedRing, crowded_extract, extract_of, parse, stream_of, street }
 import /src/survey { Extract }
-import /src/walks
 import ./tracing { Tracer }
 
 fn plotted(input: [u8]) -> Extract {
@@ -29,17 +28,13 @@ fn plotted(input: [u8]) -> Extract {
   extract
 }
 
-fn stream_of(extract: Extract) -> List<u8> {
-  var writer = Writer.new()
-  walks.write(cutting.cut(extract), edit writer)
-  writer.finish()
-}
+fn replotted(extract: Extract) -> Extract { plotted(stream_of(cutting.cut(extract))) }
 
-test "a street is plotted" { expect plotted(stream_of(parse(street))) == parse(street) }
+test "a street is plotted" { expect replotted(parse(street)) == parse(street) }
 
 test "overlapping and degenerate polygons are plotted" (parcels: List<List<CrowdedRing>>) {
   extract = crowded_extract(parcels)
-  expect plotted(stream_of(extract)) == extract
+  expect replotted(extract) == extract
 }
 
 type Offset = Int where -reach / 2 <= it < reach / 2
@@ -49,7 +44,7 @@ test "rings of up to 536 km are plotted, wherever they are" (rings: List<(Point,
   extract = extract_of([
     rings.map(((center, ring)) => ring.map(((x, y)) => point_after(center, Step { x, y }))),
   ])
-  expect plotted(stream_of(extract)) == extract
+  expect replotted(extract) == extract
 }
 
 test "a slope is followed as it is in the plain code" (
@@ -78,19 +73,19 @@ test "a walk can return to the junctions of an earlier anchor" {
     POLYGON ((5 0, 9 0, 5 9, 5 0))
     POLYGON (({far + 5} 0, {far + 9} 0, {far + 5} 9, {far + 5} 0))
     """)
-  expect plotted(stream_of(extract)) == extract
+  expect replotted(extract) == extract
 }
 
 test "a ring that joins two far junctions is left to the plain code" {
   far = each(reach + 1, 1 << 32, (1 << 32) + 1)
   text = "POLYGON ((0 0, 0 0))\nPOLYGON (({far} 0, {far} 0))\nPOLYGON ((0 0, {far} 0, 0 0))"
-  expect plotted(stream_of(parse(text))) fails Unusual {}
+  expect replotted(parse(text)) fails Unusual {}
 }
 
 test "a wider ring is left to the plain code" {
   far = each(reach, -reach - 1, 1 << 32)
   text = each("POLYGON ((0 0, {far} 0, 0 5, 0 0))", "POLYGON ((0 0, 5 0, 5 {far}, 0 0))")
-  expect plotted(stream_of(parse(text))) fails Unusual {}
+  expect replotted(parse(text)) fails Unusual {}
 }
 
 // `pack` makes a repeated point a junction, but the format lets a file have one as a corner.
@@ -106,7 +101,7 @@ test "a zero step inside an arc is left to the plain code" {
 
 test "a trace whose lists don't fit together is left to the plain code" {
   var tracer = Tracer.new(), trace = Trace {}, plotter = Plotter.new(), plot = Plot {}
-  tracer.read(stream_of(parse(street)), 100, 1000, edit trace)
+  tracer.read(stream_of(cutting.cut(parse(street))), 100, 1000, edit trace)
   match each(0..6) {
     0 => trace.jumps.clear()
     1 => trace.residuals.clear()

@@ -1,7 +1,6 @@
 import random
 import /src/prediction { Step, point_after }
-import /src/samples { extract_of }
-import /src/wkt
+import /src/samples { extract_of, wkt_of }
 import ./spots { spot_of }
 
 type Offsets = List<(i32, i32)> where it.size > 0
@@ -38,12 +37,11 @@ fn expect_plain_text(parcels: [List<AnyRing>], seed: u64) {
     plot.spots.extend(spots)
   }
 
-  var page = Page.new(), plain = List<u8>()
+  var page = Page.new()
   var extract = extract_of(parcels.map(rings => rings.map(ring => ring.points())))
   extract.labels = any_labels(parcels.size, plot.rings.size, seed)
-  wkt.write(extract, :millimeters, piece => plain.extend(piece))
   page.print(plot, extract.labels)
-  expect page.text() == plain
+  expect page.text() == wkt_of(extract).bytes
 }
 
 test "the text is the plain code's" (parcels: List<List<AnyRing>>, seed: u64) {

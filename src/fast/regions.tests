@@ -1,12 +1,12 @@
 import /src/cutting
-import /src/samples { CrowdedRing, crowded_extract, parse, street }
+import /src/samples { CrowdedRing, crowded_extract, parse, street, wkt_of }
 import /src/survey { Extract }
 import /src/wkt
 import ./scanning { Scanner }
 
 fn expect_plain_vertices(extract: Extract, seed: u64) {
   var scanner = Scanner.new(wkt.Dialect {})
-  wkt.write(extract, :millimeters, text => scanner.add_lines(text))
+  scanner.add_lines(wkt_of(extract))
   region = Region.of(scanner.sheets[scanner.sheets.size - 1], seed)
   (vertices, places) = cutting.number_vertices(extract.rings.items)
   expect region.vertices == vertices.map(vertex => u32(vertex))

@@ -1,4 +1,5 @@
 // Regions for the tests of several modules.
+import /src/samples { wkt_of }
 import /src/survey { Extract }
 import /src/wkt
 import ./regions { Region }
@@ -6,9 +7,9 @@ import ./scanning { Scanner }
 
 // Starts a new region after every `size` parcels.
 pub fn regions_of(extract: Extract, size: Size) -> List<Frozen<Region>> {
-  var text = List<u8>(), regions = List<Frozen<Region>>()
-  wkt.write(extract, :millimeters, piece => text.extend(piece))
-  for lines in text.split_inclusive('\n').chunks(size) {
+  text = wkt_of(extract)
+  var regions = List<Frozen<Region>>()
+  for lines in text.bytes.split_inclusive('\n').chunks(size) {
     var scanner = Scanner.new(wkt.Dialect { is_numbered: extract.labels.is_numbered })
     scanner.add_lines(lines.join([]))
     expect scanner.rest.ring_counts.is_empty()

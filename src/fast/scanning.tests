@@ -1,5 +1,5 @@
 import sim
-import /src/samples { Ring, extract_of, street }
+import /src/samples { Ring, extract_of, street, wkt_of }
 import ./spots { point_near }
 
 fn Scanner.to_extract(self) -> Extract {
@@ -120,7 +120,7 @@ test "numbers of every length, and rings of every width" (_seed: u8) {
 }
 
 test "rings that cross from one pattern of digits to another" {
-  var text = List<u8>()
+  var text = ""
   edges = [10_000_000, 100_000_000, 2_700_000_000, 10_000_000_000]
   (x, y) = (each(edges), each(edges))
   for step in [1, -1, 0, 99_999_999] {
@@ -129,14 +129,12 @@ test "rings that cross from one pattern of digits to another" {
       y: y + north,
     })
 
-    wkt.write(extract_of([[ring, ring], [ring]]), :millimeters, piece => text.extend(piece))
+    text.add(wkt_of(extract_of([[ring, ring], [ring]])))
   }
 
   expect_plain_answer(text)
 }
 
 test "any polygons get the plain answer" (parcels: List<List<Ring>>) {
-  var text = List<u8>()
-  wkt.write(extract_of(parcels), :millimeters, piece => text.extend(piece))
-  expect_plain_answer(text)
+  expect_plain_answer(wkt_of(extract_of(parcels)))
 }

@@ -1,14 +1,11 @@
 import /src/corners
 import /src/cutting
 import /src/numbers { Writer }
-import /src/prediction { Heading, Step, point_after }
-import /src/samples { CrowdedRing, crowded_extract, parse, street }
+import /src/prediction { Heading, point_after }
+import /src/samples { CrowdedRing, crowded_extract, parse, stream_of, street }
 import /src/survey { Extract }
-import /src/walks
 import ./sample_regions { regions_of }
-import ./spots { x_of, y_of }
-
-fn step_of(stride: Stride) -> Step { Step { x: x_of(stride), y: y_of(stride) } }
+import ./spots { step_of }
 
 // Writes a script's numbers with the plain code.
 fn perform(script: Script, edit writer: Writer) {
@@ -41,9 +38,7 @@ fn expect_plain_stream(extract: Extract, region_size: Size, script_size: Size) {
     if cutter.regions.is_empty() { break }
   }
 
-  var plain = Writer.new()
-  walks.write(cutting.cut(extract), edit plain)
-  expect writer.finish() == plain.finish()
+  expect writer.finish() == stream_of(cutting.cut(extract))
 }
 
 test "a street's numbers are the plain code's, however it's divided" {

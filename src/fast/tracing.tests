@@ -1,14 +1,6 @@
 import /src/cutting
 import /src/network { Network }
-import /src/numbers { Writer }
-import /src/samples { CrowdedRing, crowded_extract, parse, street }
-import /src/walks
-
-fn stream_of(network: Network) -> List<u8> {
-  var writer = Writer.new()
-  walks.write(network, edit writer)
-  writer.finish()
-}
+import /src/samples { CrowdedRing, crowded_extract, parse, stream_of, street }
 
 // Traces a network's stream a few parcels at a time, and compares each leg with the network's.
 fn expect_traced(network: Network, at_once: Size) {

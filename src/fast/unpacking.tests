@@ -2,20 +2,12 @@ import system { FakeDisk }
 import /src/cutting
 import /src/groups { Groups }
 import /src/network { Network }
-import /src/numbers { Writer }
 import /src/packed
 import /src/samples {
-  Circuit, CrowdedRing, Shape, block, crowded_extract, lines_of, parse, sparse_extract, street,
+  Circuit, CrowdedRing, Shape, block, crowded_extract, lines_of, parse, sparse_extract, stream_of,
+  street, wkt_of,
 }
 import /src/survey { Extract, Point }
-import /src/walks
-import /src/wkt
-
-fn text_of(extract: Extract) -> List<u8> {
-  var text = List<u8>()
-  wkt.write(extract, :millimeters, piece => text.extend(piece))
-  text
-}
 
 with Fs, Disk, FileInfo, FileControl = FakeDisk.new()
 
@@ -36,7 +28,7 @@ fn unpacked(contents: Contents, size: Size) -> List<u8>? {
   unpack(contents, size, "out")
   text = io.read("out")
   if contents.labels is some(labels) {
-    expect text_of(to_extract(contents.stream, labels, size)) == text
+    expect wkt_of(to_extract(contents.stream, labels, size)).bytes == text
   }
 
   text
@@ -53,13 +45,13 @@ test "overlapping and degenerate polygons come back, with no help from the plain
 ) {
   extract = crowded_extract(parcels)
   file = packed.pack(extract)
-  expect unpacked(packed.contents_of(file), Int(size) + 1) == text_of(extract)
+  expect unpacked(packed.contents_of(file), Int(size) + 1) == wkt_of(extract).bytes
 }
 
 test "so do rings that have few junctions or none" (parcels: List<List<Circuit>>, size: u8) {
   extract = sparse_extract(parcels)
   file = packed.pack(extract)
-  expect unpacked(packed.contents_of(file), Int(size) + 1) == text_of(extract)
+  expect unpacked(packed.contents_of(file), Int(size) + 1) == wkt_of(extract).bytes
 }
 
 fn unpacked_file(file: [u8], size: Size, margin: Size) -> List<u8>? {
@@ -118,8 +110,8 @@ test "a flipped bit in the labels, under a forged checksum, gets the plain answe
     damaged[bit / 8] ^= u8(1) << (bit % 8)
     forged = packed.with_checksum(damaged)
     text = unpacked_file(forged, 8, read_margin) else continue
-    expect text == text_of(packed.unpack(forged))
-    expect text == text_of(parse(text.utf8_lossy(), is_numbered: true))
+    expect text == wkt_of(packed.unpack(forged)).bytes
+    expect text == wkt_of(parse(text.utf8_lossy(), is_numbered: true)).bytes
   }
 }
 
@@ -139,7 +131,7 @@ test "so does one in the stream that follows them" {
 fn expect_plain_answer(take body: List<u8>) {
   file = packed.with_checksum(body)
   text = unpacked(packed.contents_of(file), 8) else return
-  expect text == text_of(packed.unpack(file))
+  expect text == wkt_of(packed.unpack(file)).bytes
 }
 
 const header_size = 5
@@ -189,9 +181,7 @@ fn with_points_moved(extract: Extract, places: [Point; 9]) -> List<u8> {
     network.arcs.close()
   }
 
-  var writer = Writer.new()
-  walks.write(network, edit writer)
-  concat([packed.signature, [packed.Version.unlabeled.byte], writer.finish()])
+  concat([packed.signature, [packed.Version.unlabeled.byte], stream_of(network)])
 }
 
 // These are around the plotter's reach, its anchors' reach, and the size of a spot.
