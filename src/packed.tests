@@ -1,4 +1,5 @@
 import codec
+import ./forgeries { with_bit_flipped, with_bytes_changed, with_extra_byte }
 import ./samples { CrowdedRing, Ring, Shape, crowded_extract, extract_of, lines_of, parse, street }
 
 test "any polygons come back the same" (parcels: List<List<Ring>>) {
@@ -72,8 +73,7 @@ test "a refusal says what's wrong" {
   expect refusal_of(street) == :not_packed
   expect refusal_of(concat([signature, [u8(3)], file[header_size..]])) == :unknown_version
   expect refusal_of(file[..file.size - 1]) == :bad_checksum
-  expect refusal_of(with_checksum(concat([file[..file.size - checksum_size], [u8(0)]])))
-    == :malformed
+  expect refusal_of(with_extra_byte(file)) == :malformed
 }
 
 test "a file is refused if any bit is flipped, or if it's cut anywhere" {
@@ -88,10 +88,9 @@ test "a file is refused if any bit is flipped, or if it's cut anywhere" {
   }
 }
 
-// The checksum stops accidents, but someone could forge it. Then the file has to be refused, or
-// else be a true description of some other parcels.
-fn expect_forgery_is_harmless(take body: List<u8>) {
-  extract = unpack(with_checksum(body)) catch _ { return }
+// A forged file has to be refused, or else be a true description of some other parcels.
+fn expect_forgery_is_harmless(file: [u8]) {
+  extract = unpack(file) catch _ { return }
   expect extract.ring_counts.sum() == extract.rings.count()
   for ring in 0..extract.rings.count() { expect extract.rings.group(ring).size > 0 }
 }
@@ -99,9 +98,7 @@ fn expect_forgery_is_harmless(take body: List<u8>) {
 test "a flipped bit under a forged checksum is harmless" {
   file = pack(parse(street))
   for bit in 8 * header_size..8 * (file.size - checksum_size) {
-    var body = copy file[..file.size - checksum_size]
-    body[bit / 8] ^= u8(1) << (bit % 8)
-    expect_forgery_is_harmless(body)
+    expect_forgery_is_harmless(with_bit_flipped(file, bit))
   }
 }
 
@@ -109,11 +106,5 @@ test "changed bytes under a forged checksum are harmless" (
   parcels: List<List<CrowdedRing>>,
   changes: List<(u16, u8)>,
 ) {
-  var body = pack(crowded_extract(parcels))
-  body.truncate(body.size - checksum_size)
-  for (at, byte) in changes.first_items(3) {
-    body[header_size + Int(at) % (body.size - header_size)] = byte
-  }
-
-  expect_forgery_is_harmless(body)
+  expect_forgery_is_harmless(with_bytes_changed(pack(crowded_extract(parcels)), changes))
 }

@@ -1,8 +1,9 @@
 import system { FakeDisk }
 import /src/cutting
+import /src/forgeries { with_bit_flipped, with_bytes_changed, with_extra_byte }
 import /src/groups { Groups }
 import /src/network { Network }
-import /src/packed
+import /src/packed { Version, checksum_size, signature, with_checksum }
 import /src/samples {
   Circuit, CrowdedRing, Shape, block, crowded_extract, lines_of, parse, sparse_extract, stream_of,
   street, wkt_of,
@@ -102,13 +103,23 @@ test "labels for too few or too many parcels or rings are left to the plain code
   expect (unpacked(contents, each(1, 100)) is none) == ((parcel_count, ring_count) != (7, 8))
 }
 
+// Whatever the fast path accepts, the plain code has to accept too, as the same parcels.
+fn expect_plain_answer(file: [u8]) {
+  text = unpacked(packed.contents_of(file), 8) else return
+  expect text == wkt_of(packed.unpack(file)).bytes
+}
+
+// Returns where a file's stream starts and ends.
+fn stream_bounds(file: [u8]) -> (Int, Int) {
+  end = file.size - checksum_size
+  (end - packed.contents_of(file).stream.size, end)
+}
+
 test "a flipped bit in the labels, under a forged checksum, gets the plain answer" {
   file = packed.pack(parse(block, is_numbered: true))
-  body = file[..file.size - 4]
-  for bit in 0..8 * (body.size - packed.contents_of(file).stream.size) {
-    var damaged = copy body
-    damaged[bit / 8] ^= u8(1) << (bit % 8)
-    forged = packed.with_checksum(damaged)
+  (start, _) = stream_bounds(file)
+  for bit in 0..8 * start {
+    forged = with_bit_flipped(file, bit)
     text = unpacked_file(forged, 8, read_margin) else continue
     expect text == wkt_of(packed.unpack(forged)).bytes
     expect text == wkt_of(parse(text.utf8_lossy(), is_numbered: true)).bytes
@@ -117,36 +128,17 @@ test "a flipped bit in the labels, under a forged checksum, gets the plain answe
 
 test "so does one in the stream that follows them" {
   file = packed.pack(parse(block, is_numbered: true))
-  body = file[..file.size - 4]
-  for bit in 8 * (body.size - packed.contents_of(file).stream.size)..8 * body.size {
-    var damaged = copy body
-    damaged[bit / 8] ^= u8(1) << (bit % 8)
-    expect_plain_answer(damaged)
-  }
-
-  expect_plain_answer(concat([body, [u8(0)]]))
+  (start, end) = stream_bounds(file)
+  for bit in 8 * start..8 * end { expect_plain_answer(with_bit_flipped(file, bit)) }
+  expect_plain_answer(with_extra_byte(file))
 }
-
-// Whatever the fast path accepts, the plain code has to accept too, as the same polygons.
-fn expect_plain_answer(take body: List<u8>) {
-  file = packed.with_checksum(body)
-  text = unpacked(packed.contents_of(file), 8) else return
-  expect text == wkt_of(packed.unpack(file)).bytes
-}
-
-const header_size = 5
 
 test "a flipped bit, a cut or an extra byte under a forged checksum gets the plain answer" {
   file = packed.pack(parse(street))
-  body = file[..file.size - 4]
-  for bit in 8 * header_size..8 * body.size {
-    var damaged = copy body
-    damaged[bit / 8] ^= u8(1) << (bit % 8)
-    expect_plain_answer(damaged)
-  }
-
-  for size in header_size..body.size { expect_plain_answer(copy body[..size]) }
-  expect_plain_answer(concat([body, [u8(0)]]))
+  (start, end) = stream_bounds(file)
+  for bit in 8 * start..8 * end { expect_plain_answer(with_bit_flipped(file, bit)) }
+  for size in start..end { expect_plain_answer(with_checksum(copy file[..size])) }
+  expect_plain_answer(with_extra_byte(file))
 }
 
 test "a count of parcels that's cut short is left to the plain code" {
@@ -157,13 +149,7 @@ test "changed bytes under a forged checksum get the plain answer" (
   parcels: List<List<CrowdedRing>>,
   changes: List<(u16, u8)>,
 ) {
-  var body = packed.pack(crowded_extract(parcels))
-  body.truncate(body.size - 4)
-  for (at, byte) in changes.first_items(3) {
-    body[header_size + Int(at) % (body.size - header_size)] = byte
-  }
-
-  expect_plain_answer(body)
+  expect_plain_answer(with_bytes_changed(packed.pack(crowded_extract(parcels)), changes))
 }
 
 // Returns a file that's valid, but that `pack` wouldn't write. Each point of a crowded extract is
@@ -181,7 +167,7 @@ fn with_points_moved(extract: Extract, places: [Point; 9]) -> List<u8> {
     network.arcs.close()
   }
 
-  concat([packed.signature, [packed.Version.unlabeled.byte], stream_of(network)])
+  with_checksum(concat([signature, [Version.unlabeled.byte], stream_of(network)]))
 }
 
 // These are around the plotter's reach, its anchors' reach, and the size of a spot.
