@@ -1,34 +1,22 @@
-#!/usr/bin/env python3
+#!/usr/bin/env -S python3 -B
 """Packs a whole canton, and large extracts whose shapes would show up any quadratic work."""
 import filecmp
 import os
-import pathlib
 import random
-import subprocess
-import sys
-import time
 
-sys.dont_write_bytecode = True
-sys.path.insert(0, str(pathlib.Path(__file__).resolve().parent / "support"))
-import canton
-
-
-def seconds_for(*arguments):
-    start = time.monotonic()
-    subprocess.run([os.environ["PROGRAM"], *arguments], check=True, timeout=45)
-    return time.monotonic() - start
+from support import canton
+from support.program import run
 
 
 def round_trip(name, polygons):
     """Returns the size of the packed file."""
     with open("in.wkt", "w") as file:
         file.writelines(map(canton.wkt, polygons))
-    packing = seconds_for("pack", "in.wkt", "-o", "packed")
-    unpacking = seconds_for("unpack", "packed", "-o", "out.wkt")
+    run("pack", "in.wkt", "-o", "packed")
+    run("unpack", "packed", "-o", "out.wkt")
     assert filecmp.cmp("in.wkt", "out.wkt", shallow=False), name
     size = os.path.getsize("packed")
-    print(f"{name}: {os.path.getsize('in.wkt'):,} to {size:,} bytes,",
-          f"packed in {packing:.1f} s, unpacked in {unpacking:.1f} s")
+    print(f"{name}: {os.path.getsize('in.wkt'):,} to {size:,} bytes")
     return size
 
 

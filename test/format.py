@@ -1,27 +1,20 @@
-#!/usr/bin/env python3
+#!/usr/bin/env -S python3 -B
 """Reads the built program's files with a second reader, which checks each arc's predictor too."""
-import os
 import pathlib
 import random
 import re
-import subprocess
-import sys
 
-HERE = pathlib.Path(__file__).resolve().parent
-sys.dont_write_bytecode = True
-sys.path.insert(0, str(HERE / "support"))
-import canton
-import plain_reader
+from support import canton, plain_reader
+from support.program import run
 
 
 def check(polygons):
     text = "".join(map(canton.wkt, polygons)).encode()
-    file = subprocess.check_output([os.environ["PROGRAM"], "pack"], input=text)
+    file = run("pack", input=text).stdout
     unpacked, arcs = plain_reader.read(file)
     assert unpacked == polygons
 
-    sent = {frozenset(edge) for rings in polygons for ring in rings
-            for edge in zip(ring, ring[1:] + ring[:1])}
+    sent = {frozenset(edge) for rings in polygons for edge in canton.edges(rings)}
     stored = [frozenset(edge) for arc in arcs for edge in zip(arc, arc[1:])]
     assert set(stored) == sent and len(stored) == len(sent)
 
@@ -31,7 +24,8 @@ def parse(line):
             for ring in re.findall(r"\(([^()]+)\)", line)]
 
 
-check([parse(line) for line in (HERE.parent / "examples/street.wkt").read_text().splitlines()])
+street = pathlib.Path(__file__).resolve().parent.parent / "examples/street.wkt"
+check([parse(line) for line in street.read_text().splitlines()])
 
 rng = random.Random(1)
 villages = list(canton.polygons(3200))
@@ -52,5 +46,5 @@ for options, names in (([], [""] * 50), (["--numbered"], numbers)):
                for name in names]
     spell = {"POLYGON": canton.wkt, "MULTIPOLYGON": canton.multi_wkt}
     text = "".join((name and name + "\t") + spell[keyword](rest) for name, keyword, rest in parcels)
-    file = subprocess.check_output([os.environ["PROGRAM"], "pack", *options], input=text.encode())
+    file = run("pack", *options, input=text.encode()).stdout
     assert plain_reader.read_labeled(file) == parcels

@@ -1,24 +1,10 @@
-#!/usr/bin/env python3
+#!/usr/bin/env -S python3 -B
 """Packs a canton in meters, with any number of decimals, and unpacks it in meters."""
-import os
 import pathlib
 import random
-import subprocess
-import sys
-import time
 
-sys.dont_write_bytecode = True
-sys.path.insert(0, str(pathlib.Path(__file__).resolve().parent / "support"))
-import canton
-
-
-def run(*arguments, input=b"", code=0):
-    start = time.monotonic()
-    result = subprocess.run([os.environ["PROGRAM"], *arguments], input=input, capture_output=True,
-                            timeout=45)
-    print(f"{' '.join(arguments[:3])}: {time.monotonic() - start:.2f} s")
-    assert result.returncode == code, result.stderr
-    return result
+from support import canton
+from support.program import run
 
 
 def three_decimals(millimeters):

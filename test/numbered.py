@@ -1,29 +1,16 @@
-#!/usr/bin/env python3
+#!/usr/bin/env -S python3 -B
 """Packs a canton of numbered MULTIPOLYGONs, and fetches a thousand with their neighbors."""
 import itertools
 import os
 import pathlib
 import random
-import subprocess
-import sys
-import time
 
-sys.dont_write_bytecode = True
-sys.path.insert(0, str(pathlib.Path(__file__).resolve().parent / "support"))
-import canton
-
-
-def run(*arguments, code=0):
-    start = time.monotonic()
-    result = subprocess.run([os.environ["PROGRAM"], *arguments], capture_output=True, text=True,
-                            timeout=45)
-    print(f"{' '.join(arguments[:3])}: {time.monotonic() - start:.2f} s")
-    assert result.returncode == code, result.stderr
-    return result
+from support import canton
+from support.program import run
 
 
 def edges_of(parts):
-    return (edge for rings in parts for ring in rings for edge in zip(ring, ring[1:] + ring[:1]))
+    return canton.edges(ring for rings in parts for ring in rings)
 
 
 rng = random.Random(1)
@@ -49,11 +36,11 @@ edges = {edge for at in asked for a, b in edges_of(parcels[at]) if a != b
 touched = {at for at, parts in enumerate(parcels) if not edges.isdisjoint(edges_of(parts))}
 neighbors = sorted(touched - set(asked))
 assert len(neighbors) > 2000
-fetched = run("get", "--neighbors", "packed", *(numbers[at] for at in asked)).stdout
+fetched = run("get", "--neighbors", "packed", *(numbers[at] for at in asked)).stdout.decode()
 assert fetched == "".join(lines[at] for at in asked + neighbors)
 
 # The two lines are read by different cores.
 with extract.open("a") as file:
     file.write(lines[6] + "not a parcel\n")
-assert run("pack", "--numbered", "in.wkt", "-o", "packed", code=1).stderr == (
+assert run("pack", "--numbered", "in.wkt", "-o", "packed", code=1).stderr.decode() == (
     f'parcelpack: line {len(lines) + 1}, column 1: the number "4001/7" is already on line 7\n')

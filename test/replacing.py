@@ -1,26 +1,18 @@
-#!/usr/bin/env python3
+#!/usr/bin/env -S python3 -B
 """However the input arrives and the output is named, -o only replaces a file of its own kind,
 and never with an empty extract."""
 import itertools
 import os
 import pathlib
-import subprocess
-import sys
 
-sys.dont_write_bytecode = True
-sys.path.insert(0, str(pathlib.Path(__file__).resolve().parent / "support"))
-import canton
+from support import canton
+from support.program import run, shell
 
 # Each is an operand, and the shell line around the command.
 INPUTS = [("in", "{}"), ("-", "{} < in"), ("-", "{} <> in"), ("-", "cat in | {}"),
           ("/dev/stdin", "cat in | {}"), ("-", "(read header; {}) < headed")]
 PACKED = [b"PARC\1", b"PARC\2cut short"]
 OTHERS = [b"\n", b"PARC", b"PARC\3", b"PARC\tPOLYGON EMPTY\n"]
-
-
-def shell(line):
-    return subprocess.run(line, shell=True, stdin=subprocess.DEVNULL, capture_output=True,
-                          timeout=45)
 
 
 def objection(command, earlier):
@@ -35,17 +27,18 @@ def try_files(command, wanted):
     for (operand, line), name, earlier in itertools.product(
             INPUTS, ["out", "soft"], [b"", *PACKED, *OTHERS]):
         out.write_bytes(earlier)
-        run = shell(line.format(f'"$PROGRAM" {command.format(operand)} -o {name}'))
+        result = shell(line.format(f'"$PROGRAM" {command.format(operand)} -o {name}'))
         reason = objection(command, earlier)
-        assert out.read_bytes() == (earlier if reason else wanted), (run.args, earlier)
-        assert run.returncode == (2 if reason else 0), run
-        assert not reason or f'"{name}"' in run.stderr.decode() and reason in run.stderr.decode()
+        assert out.read_bytes() == (earlier if reason else wanted), (result.args, earlier)
+        assert result.returncode == (2 if reason else 0), result
+        message = result.stderr.decode()
+        assert not reason or f'"{name}"' in message and reason in message
 
 
 def try_streams(command, wanted):
     for ending in ("/dev/stdout | cat > out", "/dev/stdout > out", "fifo & cat fifo > out; wait $!"):
-        run = shell(f'"$PROGRAM" {command.format("in")} -o {ending}')
-        assert (run.returncode, run.stderr, out.read_bytes()) == (0, b"", wanted), run
+        result = shell(f'"$PROGRAM" {command.format("in")} -o {ending}')
+        assert (result.returncode, result.stderr, out.read_bytes()) == (0, b"", wanted), result
     assert shell(f'"$PROGRAM" {command.format("in")} -o /dev/null').returncode == 0
 
 
@@ -53,7 +46,7 @@ def try_command(command, given):
     """Returns what the command writes."""
     pathlib.Path("in").write_bytes(given)
     pathlib.Path("headed").write_bytes(b"a header\n" + given)
-    wanted = subprocess.check_output([os.environ["PROGRAM"], *command.format("in").split()])
+    wanted = run(*command.format("in").split()).stdout
     try_files(command, wanted)
     try_streams(command, wanted)
     return wanted

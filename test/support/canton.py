@@ -85,6 +85,11 @@ def polygons(parcels, seed=1, shuffled=False):
             yield turned
 
 
+def edges(rings):
+    """Yields each edge of the rings, as its two ends in the order that its ring has them."""
+    return (edge for ring in rings for edge in zip(ring, ring[1:] + ring[:1]))
+
+
 def wkt(rings):
     texts = (", ".join(f"{x} {y}" for x, y in ring + ring[:1]) for ring in rings)
     return "POLYGON ((" + "), (".join(texts) + "))\n" if rings else "POLYGON EMPTY\n"
