@@ -101,7 +101,7 @@ inline fn numbers_for(
   ((first_field, leb128.zigzag(residual.first)), (second_field, leb128.zigzag(residual.second)))
 }
 
-// Adds `count` points to a path that has at least one, and returns their predictor. For proofs,
+// Adds `count` points to a path that has just its first, and returns their predictor. For proofs,
 // `sent` is the path that the writer is thought to have had.
 pub fn read(
   edit reader: Reader,

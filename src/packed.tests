@@ -2,12 +2,12 @@ import codec
 import ./forgeries { with_bit_flipped, with_bytes_changed, with_extra_byte }
 import ./samples { CrowdedRing, Ring, Shape, crowded_extract, extract_of, lines_of, parse, street }
 
-test "any polygons come back the same" (parcels: List<List<Ring>>) {
+test "any parcels come back the same" (parcels: List<List<Ring>>) {
   extract = extract_of(parcels)
   expect unpack(pack(extract)) == extract and round_trips(extract)
 }
 
-test "overlapping and degenerate polygons come back the same" (parcels: List<List<CrowdedRing>>) {
+test "overlapping and degenerate parcels come back the same" (parcels: List<List<CrowdedRing>>) {
   extract = crowded_extract(parcels)
   expect unpack(pack(extract)) == extract
 }

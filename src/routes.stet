@@ -39,16 +39,16 @@ pub fn pack(take input: io.File?, output: Path?, dialect: Dialect) {
 
 fn load(take input: io.File?, dialect: Dialect, seed: u64) -> Loaded {
   // A pipe or a device may bring any amount, so the fast path reads it.
-  file = take input else return loading.load_stream(io.stdin(), loading.part_size, dialect, seed)
+  file = take input else return loading.load_stream(io.stdin(), loading.chunk_size, dialect, seed)
   if file.stat().kind is not :file {
-    return loading.load_stream(file.into_reader(), loading.part_size, dialect, seed)
+    return loading.load_stream(file.into_reader(), loading.chunk_size, dialect, seed)
   }
 
   inputs.while_unchanged(file, () => {
     size = file.size()
     if size <= small_text_size { return Loaded.extract(inputs.read_extract(file, dialect)) }
     if size > large_text_size { cores.use_huge_pages() }
-    loading.load_file(file, size, loading.part_size, dialect, seed)
+    loading.load_file(file, size, loading.chunk_size, dialect, seed)
   })
 }
 

@@ -1,4 +1,4 @@
-// The polygons of a survey extract, exactly as they were sent.
+// The parcels of a survey extract, exactly as they were sent.
 import ./groups { Groups }
 import ./labels { Labels }
 

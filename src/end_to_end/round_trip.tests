@@ -73,7 +73,7 @@ test "every parcel comes back under its number, and info says that it has one" w
   })
 }
 
-test "a polygon that's too wide for the fast path comes back too" with scenarios {
+test "a parcel that's too wide for the fast path comes back too" with scenarios {
   text = "{each(copy street, village())}POLYGON ((0 0, 9000000000 0, 0 5, 0 0))\n{street}"
   with_tool(() => {
     expect run_command("pack -o new.parc", input: text) == CommandResult {}

@@ -1,4 +1,4 @@
-// Unpacks a stream as it's being written, and compares it with the polygons that were read. The
+// Unpacks a stream as it's being written, and compares it with the parcels that were read. The
 // user may keep only the packed file, so a difference stops the program.
 import /src/prediction { Step, step_between }
 import /src/survey { Point }

@@ -1,4 +1,4 @@
-// Reads the WKT input on all cores, in parts of whole lines. How it's divided has no effect on the
+// Reads the WKT input on all cores, in chunks of whole lines. How it's divided has no effect on the
 // packed file.
 import cores
 import io
@@ -9,26 +9,26 @@ import ./regions { Region }
 import ./scanning { Scanner }
 import ./tracing { max_items }
 
-// Larger parts have fewer seams, but their hash tables fit less well in a core's cache.
-pub const part_size = 8 << 20
+// Larger chunks have fewer seams, but their hash tables fit less well in a core's cache.
+pub const chunk_size = 8 << 20
 
-// A part of a file is read this much at a time, so that the text stays in the cache.
+// A chunk of a file is read this much at a time, so that the text stays in the cache.
 const piece_size = 1 << 18
 
 const byte_order_mark = [u8(0xef), 0xbb, 0xbf]
 
-// The polygons, in the form that the fast path or the plain code needs.
+// The parcels, in the form that the fast path or the plain code needs.
 pub type Loaded = regions(List<Frozen<Region>>, Labels) | extract(Extract)
 
 // The parcels in `rest` follow those in `regions`, and `labels` are for both.
-data Part {
+data Chunk {
   regions: List<Frozen<Region>> = [],
   rest: Extract = Extract {},
   labels: Labels,
   bad_line: BadLine? = none,
 }
 
-data Parts { parts: List<Part> = [], line_count: Size = 0, labels: Labels }
+data Chunks { chunks: List<Chunk> = [], line_count: Size = 0, labels: Labels }
 
 pub fn load_file(
   file: io.File,
@@ -40,33 +40,33 @@ pub fn load_file(
   require size > 0
 
   if file_size <= size / 16 {
-    var parts = Parts.new(dialect)
-    parts.add(read_part(file, 0, file_size, file_size, dialect, seed))
-    return parts.finish()
+    var chunks = Chunks.new(dialect)
+    chunks.add(read_chunk(file, 0, file_size, file_size, dialect, seed))
+    return chunks.finish()
   }
 
-  // The cores get the same number of parts, so that they finish together.
+  // The cores get the same number of chunks, so that they finish together.
   even_size = file_size.ceil_div(file_size.ceil_div(size).round_up(cores.count()))
-  parts = cores.fold(
+  chunks = cores.fold(
     List.filled_by(file_size.ceil_div(even_size), at => at * even_size),
     :in_order,
-    Parts.new(dialect),
-    start => read_part(file, start, min(start + even_size, file_size), file_size, dialect, seed),
-    (edit earlier, take part) => earlier.add(part),
+    Chunks.new(dialect),
+    start => read_chunk(file, start, min(start + even_size, file_size), file_size, dialect, seed),
+    (edit earlier, take chunk) => earlier.add(chunk),
   )
 
-  parts.finish()
+  chunks.finish()
 }
 
 // Reads the lines that start in `start..end`.
-fn read_part(
+fn read_chunk(
   file: io.File,
   start: Size,
   end: Size,
   file_size: Size,
   dialect: Dialect,
   seed: u64,
-) -> Part {
+) -> Chunk {
   var at = line_start(file, start, end)
   var scanner = Scanner.new(dialect)
   var buffer = List<u8>()
@@ -82,14 +82,14 @@ fn read_part(
     last_feed = buffer[held..held + count].find_last('\n')
     whole = if at == stop { held + count } else { last_feed.map(feed => held + feed + 1) else 0 }
     scan(edit scanner, buffer[..whole], is_first) catch bad_line {
-      return Part { ..part_of(scanner, seed), bad_line }
+      return Chunk { ..chunk_of(scanner, seed), bad_line }
     }
 
     held += count - whole
     if whole > 0 { buffer.copy_items(whole, 0, held) }
   }
 
-  part_of(scanner, seed)
+  chunk_of(scanner, seed)
 }
 
 // Returns where the first line in `from..limit` starts, or else `limit`.
@@ -132,23 +132,23 @@ fn Stream.next(edit self, size: Size) -> Lines? {
 }
 
 pub fn load_stream(take reader: io.Reader, size: Size, dialect: Dialect, seed: u64) -> Loaded {
-  (parts, _) = cores.fold_stream(
+  (chunks, _) = cores.fold_stream(
     Stream { reader },
     (edit stream) => stream.next(size),
     :in_order,
-    Parts.new(dialect),
+    Chunks.new(dialect),
     (take lines) => {
       var scanner = Scanner.new(dialect)
       scan(edit scanner, lines.text, lines.is_first) catch bad_line {
-        return Part { ..part_of(scanner, seed), bad_line }
+        return Chunk { ..chunk_of(scanner, seed), bad_line }
       }
 
-      part_of(scanner, seed)
+      chunk_of(scanner, seed)
     },
-    (edit parts, take part) => parts.add(part),
+    (edit chunks, take chunk) => chunks.add(chunk),
   )
 
-  parts.finish()
+  chunks.finish()
 }
 
 // A byte-order mark at the start of the input is dropped, but still counts as starting a line.
@@ -160,44 +160,44 @@ fn scan(edit scanner: Scanner, text: [u8], is_first: Bool) fails BadLine {
   scanner.add_lines(text)
 }
 
-fn part_of(take scanner: Scanner, seed: u64) -> Part {
+fn chunk_of(take scanner: Scanner, seed: u64) -> Chunk {
   (sheets, rest, labels) = scanner.finish()
-  var part = Part { rest, labels }
+  var chunk = Chunk { rest, labels }
   for sheet in take sheets {
-    if not sheet.ring_counts.is_empty() { part.regions.push(Frozen.of(Region.of(sheet, seed))) }
+    if not sheet.ring_counts.is_empty() { chunk.regions.push(Frozen.of(Region.of(sheet, seed))) }
   }
 
-  part
+  chunk
 }
 
-fn Parts.new(dialect: Dialect) -> Parts {
-  Parts { labels: Labels { is_numbered: dialect.is_numbered } }
+fn Chunks.new(dialect: Dialect) -> Chunks {
+  Chunks { labels: Labels { is_numbered: dialect.is_numbered } }
 }
 
-fn Parts.add(edit self, take part: Part) fails BadLine | Repeat {
-  @labels.append(part.labels)
-  if part.bad_line is some(line) {
+fn Chunks.add(edit self, take chunk: Chunk) fails BadLine | Repeat {
+  @labels.append(chunk.labels)
+  if chunk.bad_line is some(line) {
     refuse_repeat(@labels.numbers)
     fail BadLine { ..line, number: @line_count + line.number }
   }
 
-  @line_count += part.regions.sum(region => region.ring_counts.size) + part.rest.ring_counts.size
-  @parts.push(part)
+  @line_count += chunk.regions.sum(region => region.ring_counts.size) + chunk.rest.ring_counts.size
+  @chunks.push(chunk)
 }
 
-fn Parts.finish(take self) -> Loaded {
+fn Chunks.finish(take self) -> Loaded {
   refuse_repeat(@labels.numbers)
-  vertex_count = @parts.sum(part => part.regions.sum(region => region.vertices.size))
-  if vertex_count < max_items - 1 and @parts.all(part => part.rest.ring_counts.is_empty()) {
+  vertex_count = @chunks.sum(chunk => chunk.regions.sum(region => region.vertices.size))
+  if vertex_count < max_items - 1 and @chunks.all(chunk => chunk.rest.ring_counts.is_empty()) {
     var regions = List<Frozen<Region>>()
-    for part in take @parts { regions.append(take part.regions) }
+    for chunk in take @chunks { regions.append(take chunk.regions) }
     return :regions(regions, take @labels)
   }
 
   var extract = Extract {}
-  for part in take @parts {
-    for region in part.regions { region.add_to(edit extract) }
-    extract.append(part.rest)
+  for chunk in take @chunks {
+    for region in chunk.regions { region.add_to(edit extract) }
+    extract.append(chunk.rest)
   }
 
   extract.labels = take @labels

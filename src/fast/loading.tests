@@ -4,7 +4,7 @@ import /src/wkt
 
 with Fs, Disk, FileInfo, FileControl = FakeDisk.new()
 
-type Answer = polygons(Extract) | refused(BadLine) | repeated(Repeat)
+type Answer = parcels(Extract) | refused(BadLine) | repeated(Repeat)
 
 fn plain_answer(dialect: Dialect) -> Answer {
   var extract = Extract.new(dialect.is_numbered), bad_line: BadLine? = none
@@ -17,7 +17,7 @@ fn plain_answer(dialect: Dialect) -> Answer {
   }
 
   if labels.first_repeat(extract.labels.numbers) is some(repeat) { return :repeated(repeat) }
-  if bad_line is some(line) { :refused(line) } else { :polygons(extract) }
+  if bad_line is some(line) { :refused(line) } else { :parcels(extract) }
 }
 
 fn answer(size: Size, as_stream: Bool, dialect: Dialect) -> Answer {
@@ -35,11 +35,11 @@ fn answer(size: Size, as_stream: Bool, dialect: Dialect) -> Answer {
   }
 
   match loaded {
-    :extract(extract) => :polygons(extract)
+    :extract(extract) => :parcels(extract)
     :regions(regions, labels) => {
       var extract = Extract { labels }
       for region in regions { region.add_to(edit extract) }
-      :polygons(extract)
+      :parcels(extract)
     }
   }
 }
@@ -55,7 +55,7 @@ fn expect_plain_answer(text: [u8], sizes: [Size], dialect: Dialect = Dialect {})
 const empty = "POLYGON EMPTY"
 const mark = "\u{feff}"
 
-test "line endings and byte-order marks are read as `each_line` reads them, in parts of any size" {
+test "line endings and byte-order marks are read as `each_line` reads them, in chunks of any size" {
   text = each(
     "",
     "\n",
@@ -72,7 +72,7 @@ test "line endings and byte-order marks are read as `each_line` reads them, in p
   expect_plain_answer(text, [1, 2, 3, 13, 14, 15, 100])
 }
 
-test "polygons keep their order, and an error its line, among wide and far ones" {
+test "parcels keep their order, and an error its line, among wide and far ones" {
   middle = each(
     "",
     "POLYGON ((0 0, 9000000000 0, 0 0))\n",
@@ -83,7 +83,7 @@ test "polygons keep their order, and an error its line, among wide and far ones"
   expect_plain_answer("{street.repeat(4)}{middle}{street.repeat(4)}{last}", [97, 1160, 5000])
 }
 
-test "meters are read as meters in every part, and a wrong one keeps its line" {
+test "meters are read as meters in every chunk, and a wrong one keeps its line" {
   middle = each("", "0.5", "9000000.001", "0.0005", "12.")
   expect_plain_answer(
     "{street.repeat(4)}POLYGON ((0 0, 1{middle} 0, 0.0 0))\n{street.repeat(4)}",
@@ -92,13 +92,13 @@ test "meters are read as meters in every part, and a wrong one keeps its line" {
   )
 }
 
-test "a line that's longer than a piece or a part" {
+test "a line that's longer than a piece or a chunk" {
   long =
     "POLYGON (({"2600000000 1200000000, ".repeat(2 * piece_size / 23)}2600000000 1200000000))\n"
-  expect_plain_answer("{mark}{long}{street}{long}", [piece_size / 2, part_size])
+  expect_plain_answer("{mark}{long}{street}{long}", [piece_size / 2, chunk_size])
 }
 
-test "numbers stay with their parcels, and the earliest mistake wins, in parts of any size" {
+test "numbers stay with their parcels, and the earliest mistake wins, in chunks of any size" {
   lines = [
     "2\tMULTIPOLYGON (((0 0, 0 0)), ((9000000000 0, 9000000000 0)))\n",
     "3\tMULTIPOLYGON (((9000000000 0, 9000000000 0)))\n",

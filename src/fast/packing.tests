@@ -32,7 +32,7 @@ test "so do parcels that take a bit each" {
   expect_plain_file(parse("{street}{"POLYGON EMPTY\n".repeat(40)}{street}"), 9, each(1, 3, 8))
 }
 
-test "so do overlapping and degenerate polygons" (
+test "so do overlapping and degenerate parcels" (
   parcels: List<List<CrowdedRing>>,
   region_size: u8,
   size: u8,

@@ -32,7 +32,7 @@ fn replotted(extract: Extract) -> Extract { plotted(stream_of(cutting.cut(extrac
 
 test "a street is plotted" { expect replotted(parse(street)) == parse(street) }
 
-test "overlapping and degenerate polygons are plotted" (parcels: List<List<CrowdedRing>>) {
+test "overlapping and degenerate parcels are plotted" (parcels: List<List<CrowdedRing>>) {
   extract = crowded_extract(parcels)
   expect replotted(extract) == extract
 }

@@ -20,6 +20,6 @@ test "a street has the plain code's vertices and junctions, whatever the seed" (
   expect_plain_vertices(parse(street), seed)
 }
 
-test "so do overlapping and degenerate polygons" (parcels: List<List<CrowdedRing>>, seed: u64) {
+test "so do overlapping and degenerate parcels" (parcels: List<List<CrowdedRing>>, seed: u64) {
   expect_plain_vertices(crowded_extract(parcels), seed)
 }

@@ -112,48 +112,49 @@ pub fn Scanner.add_lines(edit self, text: [u8]) fails BadLine {
   }
 }
 
-fn Scanner.add_any_line(edit self, line: [u8], edit polygon: Extract) fails BadLine {
-  // Wherever the polygon goes, it keeps its full coordinates and its place.
-  claim if succeeds { @rings() == old @rings() + polygon.rings.closed() }
+// Reads a line with the plain reader, into `parcel`, which is scratch space for just that one.
+fn Scanner.add_any_line(edit self, line: [u8], edit parcel: Extract) fails BadLine {
+  // Wherever the parcel goes, it keeps its full coordinates and its place.
+  claim if succeeds { @rings() == old @rings() + parcel.rings.closed() }
 
   @line_count += 1
-  polygon.clear()
-  wkt.read_parcel(line, @unit, edit polygon) catch error {
-    @labels.numbers.append(polygon.labels.numbers)  // A repeat would come ahead of this error.
+  parcel.clear()
+  wkt.read_parcel(line, @unit, edit parcel) catch error {
+    @labels.numbers.append(parcel.labels.numbers)  // A repeat would come ahead of this error.
     fail BadLine { number: @line_count, error }
   }
 
-  @labels.append(polygon.labels)
+  @labels.append(parcel.labels)
   if @rest.ring_counts.is_empty() {
-    is_added = @sheets[@sheets.size - 1].add_polygon(polygon)
+    is_added = @sheets[@sheets.size - 1].add_parcel(parcel)
     if is_added { return }
 
-    var sheet = Sheet { anchor: polygon.rings.items.first() else origin }
-    if is_near(max_anchor, origin, sheet.anchor) and sheet.add_polygon(polygon) {
+    var sheet = Sheet { anchor: parcel.rings.items.first() else origin }
+    if is_near(max_anchor, origin, sheet.anchor) and sheet.add_parcel(parcel) {
       @sheets.push(sheet)
       return
     }
   }
 
-  @rest.append(polygon)
+  @rest.append(parcel)
 }
 
-// Returns false if the polygon doesn't fit on the sheet.
-fn Sheet.add_polygon(edit self, polygon: Extract) -> Bool {
+// Returns false if the parcel doesn't fit on the sheet.
+fn Sheet.add_parcel(edit self, parcel: Extract) -> Bool {
   proved require @is_whole()
   claim @is_whole()
   claim if result {
-    @rings() == old @rings() + polygon.rings.closed()
-      and @ring_counts == old @ring_counts + [u32(polygon.rings.count())]
+    @rings() == old @rings() + parcel.rings.closed()
+      and @ring_counts == old @ring_counts + [u32(parcel.rings.count())]
   } else {
     self == old self
   }
 
-  if @spots.size + polygon.rings.items.size >= max_items { return false }
-  for index in 0..polygon.rings.count() {
-    invariant every earlier in 0..index { fits(@anchor, polygon.rings.closed()[earlier]) }
+  if @spots.size + parcel.rings.items.size >= max_items { return false }
+  for index in 0..parcel.rings.count() {
+    invariant every earlier in 0..index { fits(@anchor, parcel.rings.closed()[earlier]) }
 
-    ring = polygon.rings.group(index)
+    ring = parcel.rings.group(index)
     if not (is_near(sheet_reach, @anchor, ring[0])
         and ring.all(point => is_near(ring_reach, ring[0], point))) {
       return false
@@ -164,11 +165,11 @@ fn Sheet.add_polygon(edit self, polygon: Extract) -> Bool {
     }
   }
 
-  for index in 0..polygon.rings.count() {
-    invariant @is_whole() and @rings() == old @rings() + polygon.rings.closed()[..index]
+  for index in 0..parcel.rings.count() {
+    invariant @is_whole() and @rings() == old @rings() + parcel.rings.closed()[..index]
 
     spec before = self
-    ring = polygon.rings.group(index)
+    ring = parcel.rings.group(index)
     for at, point in ring {
       invariant @spots == before.spots + ring[..at].map(each => spot_of(each))
 
@@ -179,7 +180,7 @@ fn Sheet.add_polygon(edit self, polygon: Extract) -> Bool {
     proof ring_is_added(before, self)
   }
 
-  @ring_counts.push(u32(polygon.rings.count()))
+  @ring_counts.push(u32(parcel.rings.count()))
   true
 }
 

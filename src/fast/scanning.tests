@@ -18,7 +18,7 @@ fn Scanner.to_extract(self) -> Extract {
   extract
 }
 
-// Checks that the text gives the plain reader's polygons, or its first error.
+// Checks that the text gives the plain reader's parcels, or its first error.
 fn expect_plain_answer(text: [u8], is_numbered: Bool = false, unit: Unit = :millimeters) {
   var scanner = Scanner.new(Dialect { is_numbered, unit }), extract = Extract.new(is_numbered)
   for at, line in text.lines() {
@@ -135,6 +135,6 @@ test "rings that cross from one pattern of digits to another" {
   expect_plain_answer(text)
 }
 
-test "any polygons get the plain answer" (parcels: List<List<Ring>>) {
+test "any parcels get the plain answer" (parcels: List<List<Ring>>) {
   expect_plain_answer(wkt_of(extract_of(parcels)))
 }

@@ -45,7 +45,7 @@ test "a street's numbers are the plain code's, however it's divided" {
   expect_plain_stream(parse(street), each(1..8), each(1, 10, 100))
 }
 
-test "so are those of overlapping and degenerate polygons" (
+test "so are those of overlapping and degenerate parcels" (
   parcels: List<List<CrowdedRing>>,
   region_size: u8,
   script_size: u8,

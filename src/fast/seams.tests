@@ -29,7 +29,7 @@ test "a street has the same junctions, however it's divided" {
   expect_plain_junctions(parse(street), each(1..8), 0)
 }
 
-test "so do overlapping and degenerate polygons" (
+test "so do overlapping and degenerate parcels" (
   parcels: List<List<CrowdedRing>>,
   size: u8,
   seed: u64,

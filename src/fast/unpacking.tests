@@ -40,7 +40,7 @@ test "a street comes back, in batches of any size" {
   expect unpacked(packed.contents_of(file), each(1, 2, 12, batch_size)) == street.bytes
 }
 
-test "overlapping and degenerate polygons come back, with no help from the plain code" (
+test "overlapping and degenerate parcels come back, with no help from the plain code" (
   parcels: List<List<CrowdedRing>>,
   size: u8,
 ) {
