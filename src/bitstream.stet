@@ -3,8 +3,8 @@
 import leb128
 import cursor/bits { bit_at }
 import ./corners { fields_for }
+import ./entropy_coding { Field, class_of, from_parts, middle_of, middle_width }
 import ./huffman { Symbol, symbol_count }
-import ./numbers { Field, class_of, from_parts, middle_of, middle_width }
 import ./prediction { Heading, Predictor, Step }
 
 // The lowest `width` bits of a value, highest first.

@@ -6,7 +6,7 @@ part proofs/corners
 
 import leb128
 import ./bitstream { Words }
-import ./numbers { Event, Field, Reader, Writer, words_after }
+import ./entropy_coding { Event, Field, Reader, Writer, words_after }
 import ./prediction { Heading, Prediction, Predictor, Residual, Step, point_after, step_between }
 import ./survey { Point }
 
@@ -114,7 +114,7 @@ pub fn read(
   spec written = with_points(old reader.log, start, sent)
   spec is_sent =
     sent.size == count + 1 and sent[0] == (old path)[0] and (old reader).is_bound_for(written)
-  claim never panics except [numbers.too_many_numbers]
+  claim never panics except [entropy_coding.too_many_numbers]
   claim reader.plan == old reader.plan and (fails or path.size == count + 1)
   claim if is_sent { succeeds and path == sent and reader.has_reached(written) }
 

@@ -1,10 +1,10 @@
 // The packed file: a signature, a version, any labels, the stream of walks and a checksum.
 import crc
 import ./cutting
+import ./entropy_coding { Event, Reader, Writer, is_stream_for, too_many_numbers }
 import ./label_coding { is_coding_of }
 import ./labels { Labels, are_numbers }
 import ./network { Network }
-import ./numbers { Event, Reader, Writer, is_stream_for, too_many_numbers }
 import ./survey { Extract }
 import ./walks { Decoded, log_for }
 

@@ -1,7 +1,7 @@
 // Extracts for the tests of several modules, and what the plain code makes of them.
+import ./entropy_coding { Writer }
 import ./labels { Labels }
 import ./network { Network }
-import ./numbers { Writer }
 import ./survey { Extract, Point }
 import ./units { Unit }
 import ./walks

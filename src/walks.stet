@@ -5,11 +5,11 @@ part walk_writing, walk_reading, proofs/walks, proofs/walk_reading
 
 import leb128
 import ./corners { with_points }
+import ./entropy_coding { Event, Field, Reader, Writer, too_many_numbers }
 import ./network {
   Ends, Leg, Network, arcs_in, are_ends_in_order, are_legs_in_order, ends_of, joins, junctions_in,
   more_arcs_keep_path, path_of, walk_is_kept,
 }
-import ./numbers { Event, Field, Reader, Writer, too_many_numbers }
 import ./prediction { Heading, point_after, step_between }
 import ./survey { Point }
 

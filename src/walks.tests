@@ -111,7 +111,7 @@ test "a walk that can't be is refused" {
     (:ring_count, 1),
     (:start, each(1, 2, 4, u64.max_value())),
   ]) fails BadWalk.unknown_junction
-  expect read_stream([(:parcel_count, 1 << 40)]) fails numbers.CutShort {}
+  expect read_stream([(:parcel_count, 1 << 40)]) fails entropy_coding.CutShort {}
   expect read_stream([(:parcel_count, u64.max_value())]) fails BadWalk.impossible_count
 }
 

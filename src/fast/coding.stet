@@ -1,5 +1,5 @@
-// The second stage of packing, which writes a script's numbers as numbers.stet would, and gives
-// each arc its cheapest predictor.
+// The second stage of packing, which writes a script's numbers as entropy_coding.stet would, and
+// gives each arc its cheapest predictor.
 part proofs/coding
 
 import hint
@@ -7,9 +7,9 @@ import leb128
 import cursor/bits { bit_at }
 import /src/bitstream { Words, bit_of, bits_in, bits_join, bits_of }
 import /src/corners { fields_for }
+import /src/entropy_coding { Field, class_of, middle_of, middle_width }
 import /src/prediction { Heading, Predictor, Step }
 import /src/huffman { symbol_count }
-import /src/numbers { Field, class_of, middle_of, middle_width }
 import ./learning { Code, Learner, Token, field_count, stand_for, token_count, token_of }
 import ./offers { Offers, window }
 import ./scripting { Script, half_of, is_in, lead, token_for }

@@ -1,5 +1,5 @@
 import /src/corners
-import /src/numbers { Writer }
+import /src/entropy_coding { Writer }
 import /src/prediction { Heading, Step, point_after }
 import /src/survey { Point }
 import ./spots { stride_of }

@@ -1,14 +1,15 @@
-// Learns the same codes as numbers.stet. A canton rebuilds them 9,000 times, so each rebuild starts
-// from the order that the last one found, and hurries through the many classes that are unused.
+// Learns the same codes as entropy_coding.stet. A canton rebuilds them 9,000 times, so each rebuild
+// starts from the order that the last one found, and hurries through the many classes that are
+// unused.
 part proofs/learning
 
 import hint
-import /src/huffman {
-  least_weights, least_weights_add_up, max_length, max_total_weight, symbol_count,
-}
-import /src/numbers {
+import /src/entropy_coding {
   Field, Weight, class_of, first_interval, longest_interval, max_count, too_many_numbers, total_of,
   weight_per_use,
+}
+import /src/huffman {
+  least_weights, least_weights_add_up, max_length, max_total_weight, symbol_count,
 }
 
 // There's room for one more field than there is, so that any 11 bits are a token.

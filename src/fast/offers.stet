@@ -4,8 +4,8 @@ part proofs/offers
 import hint
 import leb128
 import /src/corners { fields_for }
+import /src/entropy_coding { Field, class_of }
 import /src/huffman { symbol_count }
-import /src/numbers { Field, class_of }
 import /src/prediction { Heading, Prediction, Predictor, Residual, Step, climb_over, signed_climb }
 import ./learning { token_count, token_of }
 import ./spots { Stride, step_of, stride_has_parts, stride_is_restored, stride_of, x_of, y_of }

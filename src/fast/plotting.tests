@@ -1,7 +1,7 @@
 import leb128
 import /src/cutting
+import /src/entropy_coding { Field, Writer }
 import /src/labels { Labels }
-import /src/numbers { Field, Writer }
 import /src/prediction { Heading, Predictor, Residual, Step }
 import /src/samples { CrowdedRing, crowded_extract, extract_of, parse, stream_of, street }
 import /src/survey { Extract }

@@ -1,11 +1,12 @@
-// Reads the stream of numbers that numbers.stet describes, with one table lookup for most of them.
+// Reads the stream of numbers that entropy_coding.stet describes, with one table lookup for most of
+// them.
 part proofs/reading
 
 import hint
 import cursor/bits { word_matches }
 import /src/bitstream { Words, bits_in, bits_join, bits_of, parts_make_number, window_has_bits }
+import /src/entropy_coding { Field, from_parts, middle_width, too_many_numbers }
 import /src/huffman { symbol_count }
-import /src/numbers { Field, from_parts, middle_width, too_many_numbers }
 import ./learning { Class, Code, Learner, field_count, token_count, token_of }
 
 // A cursor holds at least this many bits after `refill`.

@@ -1,4 +1,4 @@
-import /src/numbers { Writer }
+import /src/entropy_coding { Writer }
 
 type Action = one(Field, u64) | two(Field, u64, Field, u64) | adapt | resume
 

@@ -2,7 +2,7 @@
 // of cutting.stet and walk_writing.stet, and lists the numbers that the stream has to hold.
 import hint
 import leb128
-import /src/numbers { Field }
+import /src/entropy_coding { Field }
 import /src/prediction { step_between }
 import /src/survey { Point }
 import /src/walks { junction_name, new_junction }

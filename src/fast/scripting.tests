@@ -1,6 +1,6 @@
 import /src/corners
 import /src/cutting
-import /src/numbers { Writer }
+import /src/entropy_coding { Writer }
 import /src/prediction { Heading, point_after }
 import /src/samples { CrowdedRing, crowded_extract, parse, stream_of, street }
 import /src/survey { Extract }

@@ -6,7 +6,7 @@
 // and the next one checks it.
 import hint
 import leb128
-import /src/numbers { Field, too_many_numbers }
+import /src/entropy_coding { Field, too_many_numbers }
 import /src/prediction { Predictor, Step }
 import /src/walks { named_junction, new_junction }
 import ./reading { Cursor, Model, Position, Unusual, quick_bits, window_bits }

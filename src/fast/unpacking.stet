@@ -1,8 +1,8 @@
 // Unpacks a stream on four cores, which trace, plot, print and write it.
 import cores
 import io
+import /src/entropy_coding { too_many_numbers }
 import /src/labels { Labels }
-import /src/numbers { too_many_numbers }
 import /src/outputs
 import /src/packed { Contents }
 import /src/survey { Extract }

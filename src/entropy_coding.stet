@@ -3,7 +3,7 @@
 // A number is the Huffman word of its class, and then the bits that the class leaves open. Each
 // field has a code of its own, which both sides learn from the numbers so far, so a file needs no
 // tables. The codes only change in `adapt`, so until then a number's cost is known exactly.
-part proofs/numbers
+part proofs/entropy_coding
 
 import leb128
 import cursor/bits

@@ -1,4 +1,4 @@
-part of numbers
+part of entropy_coding
 
 spec fn word_of(code: Code, class: Int) -> [Int] {
   if 0 <= class < symbol_count { bits_of(code.word(class), code.length(class)) } else { [] }
