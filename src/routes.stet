@@ -2,9 +2,9 @@
 // changes the time and the memory that a run takes.
 import cores
 import io
+import ./fast/giving_up { GaveUp }
 import ./fast/loading { Loaded }
 import ./fast/packing
-import ./fast/reading { Unusual }
 import ./fast/unpacking
 import ./fetching { NotNumbered }
 import ./inputs
@@ -97,8 +97,8 @@ fn try_as_read(file: io.File, output: Path?) -> Bool {
 // Writes nothing until all of the file has been checked. Returns false if the fast path gives up.
 fn try_once_checked(file: [u8], output: Path?) -> Bool {
   contents = packed.contents_of(file)
-  unpacking.check(contents, unpacking.batch_size) catch Unusual {} { return false }
-  unpacking.unpack(contents, unpacking.batch_size, output) catch Unusual {} {
+  unpacking.check(contents, unpacking.batch_size) catch GaveUp {} { return false }
+  unpacking.unpack(contents, unpacking.batch_size, output) catch GaveUp {} {
     panic("the stream passed its check")
   }
 
@@ -114,7 +114,7 @@ pub fn numbered_extract(file: [u8]) -> Extract {
   contents = packed.contents_of(file)
   labels = take contents.labels else fail NotNumbered {}
   if not labels.is_numbered { fail NotNumbered {} }
-  unpacking.to_extract(contents.stream, labels, unpacking.batch_size) catch Unusual {} {
+  unpacking.to_extract(contents.stream, labels, unpacking.batch_size) catch GaveUp {} {
     packed.unpack(file)
   }
 }

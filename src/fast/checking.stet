@@ -1,9 +1,10 @@
 // Unpacks a stream as it's being written, and compares it with the parcels that were read. The
-// user may keep only the packed file, so a difference stops the program.
+// user may keep only the packed file, so a difference stops the program. Here, `GaveUp` means that
+// the check failed.
 import /src/prediction { Step, step_between }
 import /src/survey { Point }
+import ./giving_up { GaveUp }
 import ./plotting { Plot, Plotter, Ring, beyond_reach, place_after, reach }
-import ./reading { Unusual }
 import ./regions { Region, looked_up }
 import ./spots { Spot, is_within, point_near, spot_is_restored, spot_of, stride_of, x_of, y_of }
 import ./tracing { Trace, Tracer, max_items }
@@ -24,7 +25,7 @@ pub fn Retracer.new() -> Retracer { Retracer {} }
 // Takes the whole bytes that some more parcels added to the stream, and replaces `trace` with those
 // that are sure to have arrived in full.
 pub fn Retracer.add(edit self, bytes: [u8], parcel_count: Size, is_last: Bool, edit trace: Trace)
-    fails Unusual {
+    fails GaveUp {
   @input.extend(bytes)
   @waiting += parcel_count
   if @waiting <= parcels_in_last_byte and not is_last { return trace.clear() }
@@ -35,7 +36,7 @@ pub fn Retracer.add(edit self, bytes: [u8], parcel_count: Size, is_last: Bool, e
     max_items,
     edit trace,
   )
-  if is_last and not @tracer.is_at_end(@input) { fail Unusual {} }
+  if is_last and not @tracer.is_at_end(@input) { fail GaveUp {} }
   @tracer.drop_read_bytes(edit @input)
   @waiting -= trace.ring_counts.size
 }
@@ -74,7 +75,7 @@ spec fn counts_in(last_first: [Frozen<Region>]) -> [u32] {
 }
 
 // Fails unless a trace has the parcels that come next, and the last one has all that are left.
-pub simd fn Comparer.compare(edit self, trace: Trace, is_last: Bool) fails Unusual {
+pub simd fn Comparer.compare(edit self, trace: Trace, is_last: Bool) fails GaveUp {
   claim if succeeds { old @rings_left() == @plot.outlines() + @rings_left() }
   claim if succeeds { old @counts_left() == @plot.ring_counts + @counts_left() }
   claim if succeeds and is_last { @rings_left().size == 0 and @counts_left().size == 0 }
@@ -85,22 +86,22 @@ pub simd fn Comparer.compare(edit self, trace: Trace, is_last: Bool) fails Unusu
     invariant old @rings_left() == @plot.outlines()[..rings] + @rings_left()
     invariant old @counts_left() == @plot.ring_counts[..parcels] + @counts_left()
 
-    region = @regions.last() else fail Unusual {}
+    region = @regions.last() else fail GaveUp {}
     expected = region.ring_counts[@parcel..].first_items(@plot.ring_counts.size - parcels)
-    if expected != @plot.ring_counts[parcels..][..expected.size] { fail Unusual {} }
+    if expected != @plot.ring_counts[parcels..][..expected.size] { fail GaveUp {} }
 
     ring_count = expected.sum(count => Int(count))
     compare_rings(region, @ring, @plot.rings[rings..][..ring_count], @plot.spots)
     (parcels, rings) = (parcels + expected.size, rings + ring_count)
     (@parcel, @ring) = (@parcel + expected.size, @ring + ring_count)
     if @parcel == region.ring_counts.size {
-      if @ring != region.ring_ends.size { fail Unusual {} }
+      if @ring != region.ring_ends.size { fail GaveUp {} }
       @regions.pop()
       (@parcel, @ring) = (0, 0)
     }
   }
 
-  if rings != @plot.rings.size or (is_last and not @regions.is_empty()) { fail Unusual {} }
+  if rings != @plot.rings.size or (is_last and not @regions.is_empty()) { fail GaveUp {} }
 }
 
 // A ring's start is this near to its region's anchor, and its points are within `reach` of that. So
@@ -108,7 +109,7 @@ pub simd fn Comparer.compare(edit self, trace: Trace, is_last: Bool) fails Unusu
 const start_reach = (1 << 31) - reach
 
 inline fn compare_rings(region: Region, first_ring: Size, rings: [Ring], spots: [Spot])
-    fails Unusual {
+    fails GaveUp {
   claim if succeeds {
     first_ring + rings.size <= region.ring_ends.size
       and every at, ring in rings { ring.points(spots) == region.rings()[first_ring + at] }
@@ -121,7 +122,7 @@ inline fn compare_rings(region: Region, first_ring: Size, rings: [Ring], spots: 
       rings[done].points(spots) == region.rings()[first_ring + done]
     }
 
-    if not is_same_ring(region, region.vertices[start..end], rings[at], spots) { fail Unusual {} }
+    if not is_same_ring(region, region.vertices[start..end], rings[at], spots) { fail GaveUp {} }
     start = end
   }
 }

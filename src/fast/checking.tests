@@ -22,7 +22,7 @@ fn check(text: Str, more: [u8] = []) {
 
 test "the check passes the same parcels, but not with a byte after them" {
   check(sent)
-  expect check(sent, [0]) fails Unusual {}
+  expect check(sent, [0]) fails GaveUp {}
 }
 
 test "it notices another start, direction, grouping, point or count" {
@@ -38,7 +38,7 @@ test "it notices another start, direction, grouping, point or count" {
       "POLYGON ((0 0, 9 0, 9 9, 0 0), (5 1, 5 1))",
       "{sent}\nPOLYGON EMPTY",
     )
-  ) fails Unusual {}
+  ) fails GaveUp {}
 }
 
 // Compares a plotted ring with one that has the same spots, and was read near the origin.

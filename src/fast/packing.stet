@@ -8,7 +8,7 @@ import /src/outputs { Content }
 import /src/packed
 import ./checking { Comparer, Retracer }
 import ./coding { Coder }
-import ./reading { Unusual }
+import ./giving_up { GaveUp }
 import ./regions { Region }
 import ./relay { Relay }
 import ./scripting { Cutter, Script }
@@ -61,7 +61,7 @@ pub fn pack(
       1 => cut_all(seams, size)
       2 => code_all()
       else => trace_all()
-    }) catch Unusual {} {
+    }) catch GaveUp {} {
       panic("the packed file doesn't unpack to the same parcels")
     }
   }
@@ -125,6 +125,6 @@ fn compare_all(front: [u8], add: fn([u8]) fails io.Error) {
     is_finished
   })
 
-  if not is_finished { fail Unusual {} }
+  if not is_finished { fail GaveUp {} }
   add(checksum.le_bytes())
 }

@@ -4,7 +4,7 @@ import leb128
 import /src/groups { Groups }
 import /src/prediction { Heading, Predictor, Residual, Step, point_after }
 import /src/survey { Extract, Point }
-import ./reading { Unusual }
+import ./giving_up { GaveUp }
 import ./spots {
   Spot, Stride, is_near, origin, point_near, spot_of, step_of, stride_of, x_of, y_of,
 }
@@ -138,11 +138,11 @@ pub fn Plotter.new() -> Plotter { Plotter {} }
 
 // Replaces `plot` with the parcels of a trace. That comes from another core, where no proof can
 // follow it, so one whose lists don't fit together is left to the plain code.
-pub simd fn Plotter.plot(edit self, trace: Trace, edit plot: Plot) fails Unusual {
+pub simd fn Plotter.plot(edit self, trace: Trace, edit plot: Plot) fails GaveUp {
   claim never panics
   claim if succeeds { plot.is_sound() }
 
-  if trace.vertex_count >= max_items { fail Unusual {} }
+  if trace.vertex_count >= max_items { fail GaveUp {} }
   plot.ring_counts.clear()
   plot.ring_counts.extend(trace.ring_counts)
   plot.rings.clear()
@@ -151,9 +151,9 @@ pub simd fn Plotter.plot(edit self, trace: Trace, edit plot: Plot) fails Unusual
   var at: Size = 0, legs = trace.legs[..], jumps = trace.jumps[..], residuals = trace.residuals[..]
   for walk in trace.walks {
     leg_count = Int(walk.last_leg) + 1
-    if walk.start > @junctions.size or leg_count > legs.size { fail Unusual {} }
+    if walk.start > @junctions.size or leg_count > legs.size { fail GaveUp {} }
     start = if walk.start == @junctions.size {
-      jump = jumps.first() else fail Unusual {}
+      jump = jumps.first() else fail GaveUp {}
       jumps = jumps[1..]
       point_after(@last_start, jump)
     } else {
@@ -169,7 +169,7 @@ pub simd fn Plotter.plot(edit self, trace: Trace, edit plot: Plot) fails Unusual
     residuals = residuals[used..]
   }
 
-  if not plot.is_sound() { fail Unusual {} }
+  if not plot.is_sound() { fail GaveUp {} }
 }
 
 inline fn Plotter.start_at(edit self, start: Point) {
@@ -205,7 +205,7 @@ inline fn Plotter.plot_walk(
   legs: [Leg],
   residuals: [(u32, u32)],
   edit spots: [Spot],
-) -> (Size, Size) fails Unusual {
+) -> (Size, Size) fails GaveUp {
   proved require start < @junctions.size, spots.size > 0
   claim never panics
   claim if succeeds { result.0 < spots.size and result.1 <= residuals.size }
@@ -216,32 +216,32 @@ inline fn Plotter.plot_walk(
   var at = 0, used = 0, here = start
   for leg in legs {
     end = at + leg.corner_count + 1
-    if end >= spots.size or leg.to > @junctions.size { fail Unusual {} }
+    if end >= spots.size or leg.to > @junctions.size { fail GaveUp {} }
     if leg.way is :forward | :backward {
       if leg.to == @junctions.size or Int(leg.first_corner) + leg.corner_count > @corners.size {
-        fail Unusual {}
+        fail GaveUp {}
       }
 
       @copy_corners(leg, edit spots[at + 1..end])
     } else {
       has_new_end = leg.to == @junctions.size
       count = Int(leg.corner_count) + Int(has_new_end)
-      if used + count > residuals.size { fail Unusual {} }
+      if used + count > residuals.size { fail GaveUp {} }
       draw(leg.way, residuals[used..used + count], corner, edit spots, at, edit @corners)
       used += count
       if has_new_end {
         @junctions.push(@corners.pop() else never)
       } else if @junctions[leg.to] == spots[end - 1] and (leg.to != here or end > at + 1) {
-        fail Unusual {}
+        fail GaveUp {}
       }
     }
 
     // Spots can't tell that a junction is far away if it has another anchor.
     spots[end] = @junctions[leg.to]
-    if is_outside(corner, spots[end]) { fail Unusual {} }
+    if is_outside(corner, spots[end]) { fail GaveUp {} }
     if leg.to < first_anchored {
       hint.cold_path()
-      if not is_near(reach, @last_start, @point_of(leg.to)) { fail Unusual {} }
+      if not is_near(reach, @last_start, @point_of(leg.to)) { fail GaveUp {} }
     }
 
     (at, here) = (end, leg.to)
@@ -275,7 +275,7 @@ inline fn draw(
   edit walk: [Spot],
   from: Size,
   edit corners: List<Spot>,
-) fails Unusual {
+) fails GaveUp {
   proved require from + residuals.size < walk.size
   claim never panics
   claim if succeeds { corners.size == old corners.size + residuals.size }
@@ -292,10 +292,10 @@ inline fn draw(
       and before_last == stride_to(walk, from + at - 1)
 
     // Larger numbers could lead so far that a spot would seem to be in reach again.
-    if first | second >= 4 * reach { fail Unusual {} }
+    if first | second >= 4 * reach { fail GaveUp {} }
     stride = stride_for(way, before_last, last, first, second)
     spot = spot +% stride
-    if stride == 0 or is_outside(corner, spot) { fail Unusual {} }
+    if stride == 0 or is_outside(corner, spot) { fail GaveUp {} }
     walk[from + 1 + at] = spot
     corners.push(spot)
     (before_last, last) = (last, stride)

@@ -79,13 +79,13 @@ test "a walk can return to the junctions of an earlier anchor" {
 test "a ring that joins two far junctions is left to the plain code" {
   far = each(reach + 1, 1 << 32, (1 << 32) + 1)
   text = "POLYGON ((0 0, 0 0))\nPOLYGON (({far} 0, {far} 0))\nPOLYGON ((0 0, {far} 0, 0 0))"
-  expect replotted(parse(text)) fails Unusual {}
+  expect replotted(parse(text)) fails GaveUp {}
 }
 
 test "a wider ring is left to the plain code" {
   far = each(reach, -reach - 1, 1 << 32)
   text = each("POLYGON ((0 0, {far} 0, 0 5, 0 0))", "POLYGON ((0 0, 5 0, 5 {far}, 0 0))")
-  expect replotted(parse(text)) fails Unusual {}
+  expect replotted(parse(text)) fails GaveUp {}
 }
 
 // `pack` makes a repeated point a junction, but the format lets a file have one as a corner.
@@ -96,7 +96,7 @@ test "a zero step inside an arc is left to the plain code" {
   writer.adapt()
   writer.put(:move, 2)
   for field in [Field.predictor, :blind, :blind, :start_offset] { writer.put(field, 0) }
-  expect plotted(writer.finish()) fails Unusual {}
+  expect plotted(writer.finish()) fails GaveUp {}
 }
 
 test "a trace whose lists don't fit together is left to the plain code" {
@@ -111,5 +111,5 @@ test "a trace whose lists don't fit together is left to the plain code" {
     else => trace.vertex_count -= 1
   }
 
-  expect plotter.plot(trace, edit plot) fails Unusual {}
+  expect plotter.plot(trace, edit plot) fails GaveUp {}
 }

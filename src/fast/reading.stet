@@ -7,6 +7,7 @@ import cursor/bits { word_matches }
 import /src/bitstream { Words, bits_in, bits_join, bits_of, parts_make_number, window_has_bits }
 import /src/entropy_coding { Field, from_parts, middle_width, too_many_numbers }
 import /src/huffman { symbol_count }
+import ./giving_up { GaveUp }
 import ./learning { Class, Code, Learner, field_count, token_count, token_of }
 
 // A cursor holds at least this many bits after `refill`.
@@ -96,9 +97,6 @@ simd fn Model.rebuild(edit self) {
   })
 }
 
-// The fast path doesn't handle this input, so the plain code has to unpack it, or refuse it.
-pub data Unusual {}
-
 // A count of bits. A refill fails once it's past the end of the stream, which stops a false count
 // before it costs time or memory.
 pub type Position = Int where 0 <= it <= 1 << 60
@@ -135,7 +133,7 @@ pub spec fn Cursor.has_read(
 
 pub inline fn Cursor.at(position: Position) -> Cursor { Cursor { position } }
 
-pub inline fn Cursor.refill(edit self, input: [u8]) fails Unusual {
+pub inline fn Cursor.refill(edit self, input: [u8]) fails GaveUp {
   claim @position == old @position
   claim if succeeds { @holds(input, window_bits) }
 
@@ -145,7 +143,7 @@ pub inline fn Cursor.refill(edit self, input: [u8]) fails Unusual {
     proof load_matches(input, @position)
   } else {
     hint.cold_path()
-    if @position > 8 * input.size { fail Unusual {} }
+    if @position > 8 * input.size { fail GaveUp {} }
     @window = window_at(input, @position)
   }
 
@@ -171,7 +169,7 @@ pub inline fn Cursor.get(edit self, edit model: Model, input: [u8], field: Field
   entry = model.tables.entries[Int(field)][Int(@window >> (64 - index_bits))]
   if entry.width == 0 {
     hint.cold_path()
-    return u32.of(@get_slowly(edit model, input, field)) else fail Unusual {}
+    return u32.of(@get_slowly(edit model, input, field)) else fail GaveUp {}
   }
 
   proof entry_has_number(model.tables, field, @window, input, @position, @fresh)
@@ -225,7 +223,7 @@ simd fn read_at(edit model: Model, input: [u8], position: Int, field: Field) -> 
 
   hint.no_inline()
   code = model.tables.codes[Int(field)]
-  class = code.decode(window_at(input, position)) else fail Unusual {}
+  class = code.decode(window_at(input, position)) else fail GaveUp {}
   model.learner.count(Int(field), token_of(field, class))
   (length, width) = (code.lengths[class], middle_width(class))
   middle = bits_at(input, position + length) >> 1 >> (63 - width)

@@ -63,7 +63,7 @@ test "past its end a stream reads as zeros, until the next refill fails" {
     expect cursor.get(edit model, [0b0000_0010], :move) == expected
   }
 
-  expect cursor.refill([0b0000_0010]) fails Unusual {}
+  expect cursor.refill([0b0000_0010]) fails GaveUp {}
 }
 
 // These are the runs of fields that tracing.stet reads between refills.

@@ -3,7 +3,7 @@
 // a moment doesn't hold up the others until the batches run out.
 import cores
 import queue { Queue, Request, Response }
-import ./reading { Unusual }
+import ./giving_up { GaveUp }
 
 // Each stage has a queue of the batches that are waiting for it.
 pub port type Relay<B: Owned> { queues: List<Queue<B>> }
@@ -24,21 +24,21 @@ internal fn Relay.stage_count(self) -> Size { @queues.size }
 // Calls `work` on each batch that reaches a stage, until it returns true to say that the batch was
 // the last.
 //
-// If `work` finds something unusual, the stages after it finish their batches and stop too, and the
+// If `work` gives up, the stages after it finish their batches and stop too, and the
 // last one fails. Failing at once would cancel that one, which then couldn't remove its draft.
 pub fn run<B: Owned, E>(
   relay: port Relay<B>,
   stage: Size,
-  work: fn(edit B) -> Bool fails Unusual | E,
-) fails Unusual | E {
+  work: fn(edit B) -> Bool fails GaveUp | E,
+) fails GaveUp | E {
   while queue.pop<B>((take request) => relay.handle(stage, request)) is :ok(next) {
     var batch = next
-    is_last = work(edit batch) catch Unusual {} { break }
+    is_last = work(edit batch) catch GaveUp {} { break }
     if not queue.put((take request) => relay.handle(stage + 1, request), batch) { break }
     if is_last { return }
   }
 
-  if stage == relay.stage_count() - 1 { fail Unusual {} }
+  if stage == relay.stage_count() - 1 { fail GaveUp {} }
   queue.close<B>((take request) => relay.handle(stage + 1, request))
 }
 

@@ -9,7 +9,8 @@ import leb128
 import /src/entropy_coding { Field, too_many_numbers }
 import /src/prediction { Predictor, Step }
 import /src/walks { named_junction, new_junction }
-import ./reading { Cursor, Model, Position, Unusual, quick_bits, window_bits }
+import ./giving_up { GaveUp }
+import ./reading { Cursor, Model, Position, quick_bits, window_bits }
 
 // The fast path numbers junctions, arcs and corners in 32 bits.
 pub const max_items = 1 << 30
@@ -119,7 +120,7 @@ pub fn Tracer.read(
   max_parcels: Size,
   enough_vertices: Size,
   edit trace: Trace,
-) fails Unusual {
+) fails GaveUp {
   claim never panics except [too_many_numbers]
   claim if succeeds { @position <= 8 * input.size }
 
@@ -138,7 +139,7 @@ pub fn Tracer.read(
   @parcels_left = left - u64(trace.ring_counts.size)
 }
 
-fn Tracer.read_parcel_count(edit self, input: [u8]) -> u64 fails Unusual {
+fn Tracer.read_parcel_count(edit self, input: [u8]) -> u64 fails GaveUp {
   var cursor = Cursor.at(0)
   cursor.refill(input)
   count = cursor.get_wide(edit @model, input, :parcel_count)
@@ -155,7 +156,7 @@ simd fn read_parcels(
   enough_vertices: Size,
   edit graph: Graph,
   edit trace: Trace,
-) -> Position fails Unusual {
+) -> Position fails GaveUp {
   proved require graph.is_sound()
   claim never panics except [too_many_numbers]
   claim graph.is_sound()
@@ -195,7 +196,7 @@ inline fn read_walk(
   input: [u8],
   edit graph: Graph,
   edit trace: Trace,
-) fails Unusual {
+) fails GaveUp {
   proved require cursor.holds(input, quick_bits(:start) + quick_bits(:leg_count)), graph.is_sound()
   claim never panics except [too_many_numbers]
   claim graph.is_sound()
@@ -250,8 +251,8 @@ inline fn read_walk(
 
   cursor.refill(input)
   start_offset = cursor.get(edit model, input, :start_offset)
-  if here != start or start_offset >= edge_count { fail Unusual {} }
-  if trace.vertex_count + edge_count >= max_items { fail Unusual {} }
+  if here != start or start_offset >= edge_count { fail GaveUp {} }
+  if trace.vertex_count + edge_count >= max_items { fail GaveUp {} }
   trace.walks.push(Walk { start, last_leg, start_offset })
   trace.vertex_count += edge_count
 }
@@ -275,12 +276,12 @@ inline fn read_points(
   count: u32,
   steps_before: Int,
   edit trace: Trace,
-) -> Way fails Unusual {
+) -> Way fails GaveUp {
   proved require cursor.holds(input, quick_bits(:predictor)), 0 <= steps_before <= 1 << 62
   claim never panics except [too_many_numbers]
 
   predictor = cursor.get(edit model, input, :predictor)
-  if predictor >= Predictor.all.size { fail Unusual {} }
+  if predictor >= Predictor.all.size { fail GaveUp {} }
 
   for steps in steps_before..steps_before + count {
     (first_field, second_field) = point_fields[predictor][min(steps, 2)]
@@ -294,7 +295,7 @@ inline fn read_points(
 }
 
 // Returns the junction that has a name, after adding it if it's new.
-inline fn Graph.junction_for(edit self, name: u32) -> u32 fails Unusual {
+inline fn Graph.junction_for(edit self, name: u32) -> u32 fails GaveUp {
   proved require @is_sound()
   claim never panics
   claim @is_sound()
@@ -302,17 +303,17 @@ inline fn Graph.junction_for(edit self, name: u32) -> u32 fails Unusual {
     and (fails or result < @recent_exits.size)
 
   known = @recent_exits.size
-  if known >= max_items { fail Unusual {} }
+  if known >= max_items { fail GaveUp {} }
   if name == new_junction {
     @recent_exits.push([0; recent_count])
     return u32(known)
   }
 
-  @last_named = named_junction(name, known, @last_named) else fail Unusual {}
+  @last_named = named_junction(name, known, @last_named) else fail GaveUp {}
   u32(@last_named)
 }
 
-inline fn Graph.known_leg(self, from: u32, newer_exits: u32) -> Leg fails Unusual {
+inline fn Graph.known_leg(self, from: u32, newer_exits: u32) -> Leg fails GaveUp {
   proved require @is_sound(), from < @recent_exits.size
   claim never panics
   claim if succeeds {
@@ -326,7 +327,7 @@ inline fn Graph.known_leg(self, from: u32, newer_exits: u32) -> Leg fails Unusua
     @older_exit(from, newer_exits - recent_count)
   }
 
-  if exit < 2 { fail Unusual {} }
+  if exit < 2 { fail GaveUp {} }
   arc = @arcs[exit >> 1]
   first_corner = @arcs[(exit >> 1) - 1].corners_end
   Leg {
@@ -347,7 +348,7 @@ fn Graph.older_exit(self, from: u32, newer_exits: u32) -> Exit {
 }
 
 // Returns the number of the arc's first corner.
-inline fn Graph.add_arc(edit self, from: u32, to: u32, corner_count: u32) -> u32 fails Unusual {
+inline fn Graph.add_arc(edit self, from: u32, to: u32, corner_count: u32) -> u32 fails GaveUp {
   proved require @is_sound(), max(from, to) < @recent_exits.size
   claim never panics
   claim @is_sound()
@@ -357,7 +358,7 @@ inline fn Graph.add_arc(edit self, from: u32, to: u32, corner_count: u32) -> u32
   arc = @arcs.size
   first_corner = @arcs[arc - 1].corners_end
   corners_end = Int(first_corner) + corner_count
-  if arc >= max_items or corners_end >= max_items { fail Unusual {} }
+  if arc >= max_items or corners_end >= max_items { fail GaveUp {} }
   @arcs.push(Arc { ends: from ^ to, corners_end: u32(corners_end) })
   @add_exit(from, u32(2 * arc))
   @add_exit(to, u32(2 * arc + 1))

@@ -34,5 +34,5 @@ test "a stream that's cut short is left to the plain code" {
   whole = stream_of(cutting.cut(parse(street)))
   input = whole[..each(2..whole.size)]
   var tracer = Tracer.new(), trace = Trace {}
-  expect tracer.read(input, 100, 1000, edit trace) fails Unusual {}
+  expect tracer.read(input, 100, 1000, edit trace) fails GaveUp {}
 }

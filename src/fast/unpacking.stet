@@ -6,9 +6,9 @@ import /src/labels { Labels }
 import /src/outputs
 import /src/packed { Contents }
 import /src/survey { Extract }
+import ./giving_up { GaveUp }
 import ./plotting { Plot, Plotter }
 import ./printing { Page }
-import ./reading { Unusual }
 import ./relay { Relay }
 import ./sources { Source }
 import ./tracing { Trace, Tracer }
@@ -54,7 +54,7 @@ pub fn unpack(contents: Contents, size: Size, output: Path?) {
 }
 
 // Unpacks a file as it's read. Its checksum is only known at the end, so this is just for an output
-// that can be taken back. A parcel that takes more than `margin` bytes may be Unusual.
+// that can be taken back. It may give up at a parcel that takes more than `margin` bytes.
 pub fn unpack_file(file: io.File, size: Size, margin: Size, output: Path?) {
   (source, labels) = sources.open(file)
   with Batches = new_relay(4) {
@@ -67,7 +67,7 @@ pub fn unpack_file(file: io.File, size: Size, margin: Size, output: Path?) {
 }
 
 // Unpacks a stream into memory, on one core.
-pub fn to_extract(stream: [u8], take labels: Labels, size: Size) -> Extract fails Unusual {
+pub fn to_extract(stream: [u8], take labels: Labels, size: Size) -> Extract fails GaveUp {
   require size > 0
   claim never panics except [too_many_numbers]
   claim if succeeds { result.is_whole() and identical(result.labels, old labels) }
@@ -83,8 +83,8 @@ pub fn to_extract(stream: [u8], take labels: Labels, size: Size) -> Extract fail
     plot.add_to(edit extract)
   }
 
-  if not tracer.is_at_end(stream) { fail Unusual {} }
-  if not extract.labels.are_for(extract.ring_counts.size, extract.rings.count()) { fail Unusual {} }
+  if not tracer.is_at_end(stream) { fail GaveUp {} }
+  if not extract.labels.are_for(extract.ring_counts.size, extract.rings.count()) { fail GaveUp {} }
   extract
 }
 
@@ -114,7 +114,7 @@ fn trace_file(file: io.File, start: Source, size: Size, margin: Size) {
     batch.is_last = tracer.has_read_all()
     if batch.is_last {
       source.finish(file)
-      if not tracer.is_at_end(input) { fail Unusual {} }
+      if not tracer.is_at_end(input) { fail GaveUp {} }
     }
 
     batch.is_last
@@ -128,7 +128,7 @@ fn trace_all(stream: [u8], size: Size) {
   relay.run(Batches, 0, (edit batch) => {
     tracer.read(stream, size, size, edit batch.trace)
     batch.is_last = tracer.has_read_all()
-    if batch.is_last and not tracer.is_at_end(stream) { fail Unusual {} }
+    if batch.is_last and not tracer.is_at_end(stream) { fail GaveUp {} }
     batch.is_last
   })
 }
@@ -151,11 +151,11 @@ fn plot_all(labels: Labels?) {
 data Labeled { parcels: Size = 0, rings: Size = 0 }
 
 // Returns the labels of the next plot. They mustn't run out early, or be left over.
-fn Labeled.next(edit self, all: Labels, plot: Plot, is_last: Bool) -> Labels fails Unusual {
+fn Labeled.next(edit self, all: Labels, plot: Plot, is_last: Bool) -> Labels fails GaveUp {
   (first, first_ring) = (@parcels, @rings)
   (@parcels, @rings) = (first + plot.ring_counts.size, first_ring + plot.rings.size)
-  if @parcels > all.is_multi.size or @rings > all.ends_part.size { fail Unusual {} }
-  if is_last and not all.are_for(@parcels, @rings) { fail Unusual {} }
+  if @parcels > all.is_multi.size or @rings > all.ends_part.size { fail GaveUp {} }
+  if is_last and not all.are_for(@parcels, @rings) { fail GaveUp {} }
   all.slice(first, @parcels, first_ring, @rings)
 }
 

@@ -16,11 +16,11 @@ with Fs, Disk, FileInfo, FileControl = FakeDisk.new()
 // labels, `to_extract` has to agree too.
 fn unpacked(contents: Contents, size: Size) -> List<u8>? {
   io.save("out", "before")
-  check(contents, size) catch Unusual {} {
-    expect unpack(contents, size, "out") fails Unusual {}
+  check(contents, size) catch GaveUp {} {
+    expect unpack(contents, size, "out") fails GaveUp {}
     expect io.read_text("out") == "before" and io.list_names(".") == ["out"]
     if contents.labels is some(labels) {
-      expect to_extract(contents.stream, labels, size) fails Unusual {}
+      expect to_extract(contents.stream, labels, size) fails GaveUp {}
     }
 
     return none
@@ -58,7 +58,7 @@ test "so do rings that have few junctions or none" (parcels: List<List<Circuit>>
 fn unpacked_file(file: [u8], size: Size, margin: Size) -> List<u8>? {
   io.save("in", file)
   io.save("out", "before")
-  unpack_file(io.open("in"), size, margin, "out") catch Unusual {} {
+  unpack_file(io.open("in"), size, margin, "out") catch GaveUp {} {
     expect io.read_text("out") == "before" and io.list_names(".") == ["in", "out"]
     return none
   }
