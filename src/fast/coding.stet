@@ -325,6 +325,9 @@ inline fn cheapest(costs: Costs) -> Choice {
     other >= result or cost_of(costs, result) < cost_of(costs, other)
   }
 
+  // The winner changes from arc to arc, so a branch would often be mispredicted. The first
+  // comparison gives 0 for straight and 1 for square, and the shift turns that 1 into 2 for a
+  // parallelogram.
   Costs { straight, square, parallelogram } = costs
   Int(min(square, parallelogram) < straight) << Int(parallelogram < square)
 }

@@ -191,12 +191,16 @@ simd fn find_junctions(vertices: [u32], ring_ends: [u32], vertex_count: Size) ->
 // if they have a cell in common.
 pub type Cell = u32
 
+// Each half of a spot loses its low 17 bits, which are its place within 131 m. That leaves 15 bits
+// of x, for the cell's bits 0 to 14, and 15 of y, which move from bit 49 down to bits 15 to 29.
 pub inline fn cell_of(spot: Spot) -> Cell {
   u32(((spot >> 17) & 0x7fff) | ((spot >> 34) & 0x3fff_8000))
 }
 
 simd fn cells_of(spots: [Spot]) -> List<Cell> {
-  // This remembers the cells of a patch of 32 by 32.
+  // This remembers recent cells, so that few are listed twice. A cell's place in it is the low 5
+  // bits of its x, and above them the low 5 of its y, so no two in a patch of 32 by 32 have the
+  // same one.
   var cells = List<Cell>(), recent = [Cell.max_value(); 1024]
   for spot in spots {
     cell = cell_of(spot)

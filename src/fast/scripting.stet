@@ -27,18 +27,28 @@ pub data Script {
 // token, and the rest of it is above them.
 pub type Item = u64
 
+// A token has 4 bits for its field, above 7 for its class. A class's lowest bit is the number's.
+const token_width = 11
+const field_mask = u64(0b1111 << 7)
+const lowest_bit = u64(1)
+
 pub inline fn item_of(field: Field, number: u64) -> Item {
   claim stand_for(token_for(result), half_of(result), field, number)
   claim every other: Field { is_in(result, other) == (other == field) }
 
-  ((number >> 1) << 11) | u64(token_of(field, 0)) | (number & 1)
+  ((number >> 1) << token_width) | u64(token_of(field, 0)) | (number & lowest_bit)
 }
 
-pub inline fn is_in(item: Item, field: Field) -> Bool { item & 0x780 == u64(token_of(field, 0)) }
+pub inline fn is_in(item: Item, field: Field) -> Bool {
+  item & field_mask == u64(token_of(field, 0))
+}
 
-pub inline fn half_of(item: Item) -> u64 { item >> 11 }
+pub inline fn half_of(item: Item) -> u64 { item >> token_width }
 
-pub inline fn token_for(item: Item) -> Token { Int(item & 0x781) | (2 * half_of(item).bit_width()) }
+// The rest of the class comes from the number's width, as in `class_of`.
+pub inline fn token_for(item: Item) -> Token {
+  Int(item & (field_mask | lowest_bit)) | (2 * half_of(item).bit_width())
+}
 
 pub inline fn Script.put(edit self, field: Field, number: u64) {
   @items.push(item_of(field, number))
@@ -170,6 +180,9 @@ inline fn Cutter.cut_ring(edit self, region: Region, ring: [u32], edit script: S
 
   var stop = @best_start(stop_count)
   first = Int(@stops[stop].at)
+
+  // Steps from before a walk's start count as zero, so the two spots before it become the start
+  // too. The walk doesn't need them, since it reaches those vertices in the ring's second copy.
   @path[first - 1] = @path[first]
   @path[first - 2] = @path[first]
 
@@ -185,9 +198,12 @@ inline fn Cutter.cut_ring(edit self, region: Region, ring: [u32], edit script: S
 
   var at = first, from = @marks[@stops[stop].vertex] >> 1
   for legs_left in reverse 0..stop_count {
-    stop = (stop + 1) & ((stop + 1 - stop_count) >> 63)
+    // The last stop is followed by stop 0. Once the walk has gone round like that, its stops are no
+    // longer after `first`, and it finds them in the ring's second copy.
+    stop = (stop + 1) & mask_if_negative(stop + 1 - stop_count)
     next = @stops[stop]
-    end = next.at + (size & ((Int(next.at) - first - 1) >> 63))
+    end = next.at + (size & mask_if_negative(Int(next.at) - first - 1))
+
     stride = @path[at + 1] -% @path[at]
     ordinal = @exit_ordinal(from, stride)
     exit_count = @junctions[from].exit_count
@@ -206,6 +222,10 @@ inline fn Cutter.cut_ring(edit self, region: Region, ring: [u32], edit script: S
 
   script.put(:start_offset, u64(if first == lead { 0 } else { size + lead - first }))
 }
+
+// Returns all ones for a negative number, and otherwise zero. It takes the place of a branch that
+// the processor couldn't predict, since a walk may start anywhere on its ring.
+inline fn mask_if_negative(number: Int) -> Int { number >> 63 }
 
 // Puts each visit of a ring to a junction at the start of `stops`, and returns how many there are.
 inline fn Cutter.list_stops(edit self, ring: [u32]) -> Size {
