@@ -34,6 +34,9 @@ data Batch {
 
 locked port Batches = Relay<Batch>
 
+// A batch passes through these in order, and each has the core of its own number.
+type Stage = cut | code | trace | save
+
 // If the output can be taken back, it's written while the rest is being checked. Otherwise none of
 // it is written until all of it has been.
 pub fn pack(
@@ -55,12 +58,12 @@ pub fn pack(
   var batches = List.filled(batch_count, Batch {})
   regions.reverse()
   batches[0].regions = regions
-  with Batches = Relay.new(4, batches) {
-    cores.each(4, core => match core {
-      0 => relay.saving(() => save(front, output, content, can_take_back))
-      1 => cut_all(seams, size)
-      2 => code_all()
-      else => trace_all()
+  with Batches = Relay.new(Stage.all.size, batches) {
+    cores.each(Stage.all.size, core => match Stage.all[core] {
+      :cut => cut_all(seams, size)
+      :code => code_all()
+      :trace => trace_all()
+      :save => relay.saving(() => save(front, output, content, can_take_back))
     }) catch GaveUp {} {
       panic("the packed file doesn't unpack to the same parcels")
     }
@@ -69,7 +72,7 @@ pub fn pack(
 
 fn cut_all(seams: Seams, size: Size) {
   var cutter = Cutter.new(seams)
-  relay.run(Batches, 0, (edit batch) => {
+  relay.run(Batches, Int(Stage.cut), (edit batch) => {
     cutter.regions.extend(batch.regions)
     cutter.cut(seams, size, edit batch.script)
     batch.is_last = cutter.regions.is_empty()
@@ -79,7 +82,7 @@ fn cut_all(seams: Seams, size: Size) {
 
 fn code_all() {
   var coder = Coder.new()
-  relay.run(Batches, 1, (edit batch) => {
+  relay.run(Batches, Int(Stage.code), (edit batch) => {
     batch.size = coder.write(batch.script, batch.is_last, edit batch.buffer)
     batch.is_last
   })
@@ -87,7 +90,7 @@ fn code_all() {
 
 fn trace_all() {
   var retracer = Retracer.new()
-  relay.run(Batches, 2, (edit batch) => {
+  relay.run(Batches, Int(Stage.trace), (edit batch) => {
     retracer.add(
       batch.buffer[..batch.size],
       batch.script.parcel_count,
@@ -116,7 +119,7 @@ fn compare_all(front: [u8], add: fn([u8]) fails io.Error) {
 
   add(front)
   var comparer = Comparer.new(), checksum = crc.crc32(0, front), is_finished = false
-  relay.run(Batches, 3, (edit batch) => {
+  relay.run(Batches, Int(Stage.save), (edit batch) => {
     comparer.regions.append(batch.regions.take())
     comparer.compare(batch.trace, batch.is_last)
     checksum = crc.crc32(checksum, batch.buffer[..batch.size])

@@ -30,10 +30,15 @@ data Batch {
 
 locked port Batches = Relay<Batch>
 
+// A batch passes through these in order, and each has the core of its own number. Only the first
+// two can give up.
+type Stage = trace | plot | print | write
+const checking_stages = [Stage.trace, :plot]
+
 // Fails if `unpack` would, but writes nothing.
 pub fn check(contents: Contents, size: Size) {
-  with Batches = new_relay(2) {
-    cores.each(2, stage => if stage == 0 {
+  with Batches = new_relay(checking_stages.size) {
+    cores.each(checking_stages.size, core => if checking_stages[core] is :trace {
       trace_all(contents.stream, size)
     } else {
       plot_all(contents.labels)
@@ -44,12 +49,8 @@ pub fn check(contents: Contents, size: Size) {
 // Writes the text while it's reading the stream. So a pipe may have had some by the time that this
 // fails, though a file is left as it was.
 pub fn unpack(contents: Contents, size: Size, output: Path?) {
-  with Batches = new_relay(4) {
-    cores.each(4, core => if core == 1 {
-      trace_all(contents.stream, size)
-    } else {
-      run_later_stage(core, contents.labels, output)
-    })
+  with Batches = new_relay(Stage.all.size) {
+    run_stages(contents.labels, output, () => trace_all(contents.stream, size))
   }
 }
 
@@ -57,12 +58,8 @@ pub fn unpack(contents: Contents, size: Size, output: Path?) {
 // that can be taken back. It may give up at a parcel that takes more than `margin` bytes.
 pub fn unpack_file(file: io.File, size: Size, margin: Size, output: Path?) {
   (source, labels) = sources.open(file)
-  with Batches = new_relay(4) {
-    cores.each(4, core => if core == 1 {
-      trace_file(file, source, size, margin)
-    } else {
-      run_later_stage(core, labels, output)
-    })
+  with Batches = new_relay(Stage.all.size) {
+    run_stages(labels, output, () => trace_file(file, source, size, margin))
   }
 }
 
@@ -92,19 +89,20 @@ fn new_relay(stage_count: Size) -> Relay<Batch> {
   Relay.new(stage_count, List.filled(batch_count, Batch {}))
 }
 
-fn run_later_stage(core: Int, labels: Labels?, output: Path?) {
-  match core {
-    0 => relay.saving(() => outputs.write(output, :text, add => write_all(add)))
-    2 => plot_all(labels)
-    else => print_all()
-  }
+fn run_stages(labels: Labels?, output: Path?, trace_stream: concurrent fn() fails GaveUp) {
+  cores.each(Stage.all.size, core => match Stage.all[core] {
+    :trace => trace_stream()
+    :plot => plot_all(labels)
+    :print => print_all()
+    :write => relay.saving(() => outputs.write(output, :text, add => write_all(add)))
+  })
 }
 
 fn trace_file(file: io.File, start: Source, size: Size, margin: Size) {
   require size > 0
 
   var source = start, tracer = Tracer.new(), input = List<u8>()
-  relay.run(Batches, 0, (edit batch) => {
+  relay.run(Batches, Int(Stage.trace), (edit batch) => {
     if input.size - tracer.position / 8 < margin and not source.is_empty() {
       tracer.drop_read_bytes(edit input)
       source.add_to(file, 2 * margin, edit input)
@@ -125,7 +123,7 @@ fn trace_all(stream: [u8], size: Size) {
   require size > 0
 
   var tracer = Tracer.new()
-  relay.run(Batches, 0, (edit batch) => {
+  relay.run(Batches, Int(Stage.trace), (edit batch) => {
     tracer.read(stream, size, size, edit batch.trace)
     batch.is_last = tracer.has_read_all()
     if batch.is_last and not tracer.is_at_end(stream) { fail GaveUp {} }
@@ -135,7 +133,7 @@ fn trace_all(stream: [u8], size: Size) {
 
 fn plot_all(labels: Labels?) {
   var plotter = Plotter.new(), labeled = Labeled {}
-  relay.run(Batches, 1, (edit batch) => {
+  relay.run(Batches, Int(Stage.plot), (edit batch) => {
     plotter.plot(batch.trace, edit batch.plot)
     batch.labels = if labels is some(all) {
       labeled.next(all, batch.plot, batch.is_last)
@@ -160,14 +158,14 @@ fn Labeled.next(edit self, all: Labels, plot: Plot, is_last: Bool) -> Labels fai
 }
 
 fn print_all() {
-  relay.run(Batches, 2, (edit batch) => {
+  relay.run(Batches, Int(Stage.print), (edit batch) => {
     batch.page.print(batch.plot, batch.labels)
     batch.is_last
   })
 }
 
 fn write_all(add: fn([u8]) fails io.Error) {
-  relay.run(Batches, 3, (edit batch) => {
+  relay.run(Batches, Int(Stage.write), (edit batch) => {
     add(batch.page.text())
     batch.is_last
   })
